@@ -1,0 +1,47 @@
+# Notes
+
+## Open questions for the owner
+- **Should anyone be able to take off a driver who has left the club?** The brief says that nobody can change another member's seat offer, so today nobody can, not even an admin. The sign-ups of a disabled account stay, and each hike that it's on warns everyone. If that car won't come, the leader has to cancel the hike and post it again.
+- **May a driver take the last place, and bring nobody?** Today they may, if no seat is free. No rider could use that place, so it would otherwise stay empty.
+- **Does a driver who moved ahead keep that place if their car stops being needed?** Today they don't. If an earlier driver adds seats, or an earlier rider offers a car, the order of sign-up decides again.
+- **May someone drive alone?** Today a driver offers at least one seat, since only a car that's needed earns a move ahead.
+
+## Rules that must always hold
+
+### Who's going
+1. Everyone shown as going has a seat, in their own car or in the car of a driver who's going. No car has more riders than its driver offered seats for.
+2. The group is never over its limit, and drivers count toward that.
+3. Everyone who has signed up is either in one car or on the waiting list, which is in order of sign-up.
+4. No rider goes while someone who signed up earlier waits. A driver only moves ahead when the earlier cars are full.
+5. Nobody waits while the group has a place that they could get to.
+6. When a driver withdraws, those who lose their seats are the latest riders, and they go to the front of the waiting list, in order.
+7. Nobody loses their place because someone else signs up, or because a rider withdraws.
+8. The number of people that one more driver would bring along is what really happens when one signs up.
+
+### Who may do what
+9. Nobody can make, change or withdraw another member's sign-up or seat offer. That goes for leaders and admins too.
+10. Nobody jumps the queue. A new sign-up goes to the back, and changing one keeps its turn.
+11. Only a leader posts a hike, and in their own name. Only that leader or an admin edits or cancels it.
+12. Once a hike has set off or been canceled, neither it nor its sign-ups change.
+
+### Who may see what
+13. A visitor, or a newcomer who hasn't been let in, sees no hikes and no members.
+14. A phone number is seen only by its owner and, until a day after a hike sets off, by that hike's leader and the people in the same car.
+15. Only leaders and admins see email addresses.
+
+| Who | May |
+|-|-|
+| Visitor | Create an account, sign in and reset their password |
+| Newcomer | Wait for a leader to let them in |
+| Member | See every hike with its cars and its waiting list. Sign up, change their own sign-up and withdraw |
+| Leader | Also post hikes, and edit or cancel their own. Let newcomers in, and invite or disable members |
+| Admin | Also edit or cancel any hike, and give roles. Admins can demote or disable each other |
+
+## Other rules that a user would notice
+- A group's limit is from 2 to 60, and a driver offers from 1 to 8 spare seats.
+- Posting a hike signs its leader up first, as a rider or a driver. They count toward the limit, and need a seat like anyone else.
+- Riders fill the cars in order of sign-up, so a withdrawal can move a rider to another car.
+- Someone who withdraws and signs up again goes to the back.
+- A leader may lower the limit below the number who are going. The list is then worked out again.
+- A hike can't be posted for, or moved to, a time that has passed. Canceling one can't be undone.
+- Times are entered and shown in the time zone of the reader's device.
