@@ -1,0 +1,27 @@
+// What a leader says about a hike. A form shows the message that follows each `where`.
+
+pub type Title = Text
+  where not it.is_blank() and it.char_count() <= 80, "Name the hike, in up to 80 characters."
+
+pub type MeetingPlace = Text
+  where not it.is_blank() and it.char_count() <= 120, "Say where to meet, in up to 120 characters."
+
+pub type Length = Text where it.char_count() <= 40, "Keep the length to 40 characters."
+pub type Description = Text where it.char_count() <= 4_000, "Keep this to 4,000 characters."
+pub type GroupLimit = Int where 2 <= it <= 60, "Choose a limit from 2 to 60 people."
+
+pub table Grade | label: Str {
+  easy          | "Easy"
+  moderate      | "Moderate"
+  strenuous     | "Strenuous"
+}
+
+pub data Details {
+  title: Title,
+  starts: Moment,
+  meeting_place: MeetingPlace,
+  limit: GroupLimit = 12,
+  grade: Grade = :moderate,
+  length: Length = "",
+  description: Description = "",
+}
