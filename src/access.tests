@@ -36,13 +36,16 @@ test "only leaders can tell what a member's email address is" with scenarios {
 // List what a lower role may use after `except`, so that a route that's added later is refused too.
 const only_for_admins = """
   /_calls/people/* except /_calls/people/list /_calls/people/invite /_calls/people/withdraw
-  /_calls/people/set_disabled
+  /_calls/people/set_disabled /_calls/people/let_in /_calls/people/newcomer_count
   """
+
+const only_for_members = "/_calls/hikes/* /_calls/leading/* /_calls/people/*"
 
 // This is called for each of two users, on one server. If the test can't make an export work, it
 // prints a line to add here, and a release waits for that.
 fn set_up_users(name: Str) -> Customer {
-  (user, signed_out, admin) = (joined(name), joined("old-{name}"), signed_in("admin"))
+  ((user, _), admin) = (invited(name), signed_in("admin"))
+  (newcomer, signed_out) = (joined("new-{name}"), joined("old-{name}"))
   expect signed_out.post("/_calls/sign_out", "").status() == 204
   ((leader, _), (leaver, leaver_id)) =
     (invited("leader-{name}", :leader), invited("left-{name}", :leader))
@@ -51,7 +54,11 @@ fn set_up_users(name: Str) -> Customer {
     people: [user],
     staff: [copy admin, copy leader],  // They may see every user's data.
     staff_only: ["/_calls/people/*", "/_calls/leading/*"],
-    refused: [(signed_out, "/_calls/account/my_name"), (leader, only_for_admins)],
+    refused: [
+      (signed_out, "/_calls/account/my_name"),
+      (newcomer, only_for_members),
+      (leader, only_for_admins),
+    ],
     leavers: [(leaver, admin.new_call(Server.people.set_disabled(leaver_id, true)))],
   }
 }

@@ -8,7 +8,7 @@ import ./state { State }
 pub data Listing { key id: Text, details: Details, leader: Text }
 
 export query upcoming(user: User, db: State, now: Now) -> List<Listing> {
-  access.upcoming_hikes(db, user, now).map(((id, hike)) => Listing {
+  access.upcoming_hikes(db, access.member(user), now).map(((id, hike)) => Listing {
     id,
     details: hike.details,
     leader: account.name_of(db, hike.leader_id),

@@ -4,6 +4,8 @@
 //
 // Nothing here sets a password or an address, since whoever can do that can sign in as anyone, and
 // read what's private to them. People choose their own passwords, by a link that's mailed to them.
+import calls
+import fields
 import server/backend { After, Staff, Tx }
 import server/members
 import server/password_reset
@@ -36,6 +38,8 @@ pub data Person {
   may_change: Bool,
 }
 
+pub Person is fields.Fields
+
 export query list(staff: Staff) -> List<Person> {
   database.members().list().items.map(member => Person {
     id: member.id,
@@ -47,6 +51,10 @@ export query list(staff: Staff) -> List<Person> {
     may_change: member.role < staff.role
       or (member.role == staff.role and staff.role >= Role.admin.rank() and member.id != staff.id),
   })
+}
+
+export query newcomer_count(_: Staff) -> Int {
+  database.members().list().items.count(it => it.role == Role.newcomer.rank() and not it.disabled)
 }
 
 // Adds a member, and mails them a link. Until they've used it, inviting them again sends a new one.
@@ -72,6 +80,14 @@ Invitation is backend.Change {
 export mutation withdraw(staff: Staff, edit db: State, edit tx: Tx, id: Text) {
   members.withdraw_invitation(edit tx, id, members.as_staff(staff), database)
   db.names.remove(id)
+}
+
+// This leaves alone anyone who has been given a role since the leader's screen was drawn.
+export mutation let_in(staff: Staff, edit _db: State, edit tx: Tx, id: Text) {
+  person = tx.members.get(id) else fail calls.not_found("That account no longer exists.")
+  if person.role == Role.newcomer.rank() {
+    members.set_role(edit tx, id, Role.member.rank(), members.as_staff(staff), database)
+  }
 }
 
 export mutation set_role(staff: Staff, edit _db: State, edit tx: Tx, id: Text, role: Role) {

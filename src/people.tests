@@ -1,10 +1,11 @@
-import test_tabs { open_tab }
-import server/scenarios { TestClient, anonymous, checkpoint }
-import ./account { mailed_code, signed_in }
+import test_tabs { css, open_tab }
+import server/scenarios { TestClient, anonymous, becomes_true, checkpoint }
+import ./account { joined, mailed_code, signed_in }
 import ./main { play }
 import ./people
 import ./reset
 import ./roles { Role }
+import ./hikes
 
 // Returns someone whom the admin has invited, and their account's id.
 pub fn invited(name: Str, role: Role = :member) -> (TestClient, Text) {
@@ -32,9 +33,11 @@ test "an admin invites someone as a leader, demotes them, and disables them"
 
     ann = signed_in("ann")
     expect ann.send(Server.people.list()).size == 2
-    office.click("Make ann@example.com member")
+    office.click("Change ann@example.com")
+    office.click("Make member")
     expect ann.send(Server.people.list()) fails e and e.kind is :forbidden
-    office.click("Disable ann@example.com")
+    office.click("Change ann@example.com")
+    office.click("Disable")
     expect ann.send(Server.people.list()) fails e and e.kind is :signed_out
   })
 }
@@ -56,5 +59,40 @@ test "an admin can disable another, even the first, but not themselves" with sce
     ann.send(Server.people.set_disabled(id_of(ann, "admin"), true))
     expect first.send(Server.people.list()) fails e and e.kind is :signed_out
     expect ann.send(Server.people.set_disabled(ann_id, true)) fails e and e.kind is :forbidden
+  })
+}
+
+test "a newcomer sees nothing until a leader lets them in" with scenarios, test_tabs {
+  play(() => {
+    ((lee, _), (ann, _), nia) = (invited("lee", :leader), invited("ann"), joined("nia"))
+    tab = nia.open_tab("/")
+    expect tab.is_visible("Your account is ready. Now a leader has to let you in to the club.")
+    expect nia.send(Server.hikes.upcoming()) fails e and e.kind is :forbidden
+    expect nia.send(Server.people.let_in(id_of(lee, "nia"))) fails e and e.kind is :forbidden
+    expect ann.send(Server.people.let_in(id_of(lee, "nia"))) fails e and e.kind is :forbidden
+
+    office = lee.open_tab("/people")
+    expect office.texts(css("nav .badge")) == ["1 new"]
+    office.click("Let nia@example.com in")
+    expect office.count(css("nav .badge")) == 0
+    expect becomes_true(1m, () => tab.is_visible("No hikes are planned yet."))
+  })
+}
+
+test "a newcomer who is turned away can't sign in" with scenarios, test_tabs {
+  play(() => {
+    nia = joined("nia")
+    office = invited("lee", :leader).0.open_tab("/people")
+    office.click("Turn nia@example.com away")
+    expect office.count(css("nav .badge")) == 0
+    expect nia.send(Server.account.my_name()) fails e and e.kind is :signed_out
+  })
+}
+
+test "letting someone in from an old screen doesn't take away a role" with scenarios {
+  play(() => {
+    (lee, lee_id) = invited("lee", :leader)
+    signed_in("admin").send(Server.people.let_in(lee_id))
+    expect lee.send(Server.account.is_leader())
   })
 }

@@ -2,13 +2,15 @@
 // in place of `User` refuses anyone whose rank is below a leader's.
 import calls
 
-pub type Role = member | leader | admin
+// Everyone who creates their own account starts as a newcomer, until a leader lets them in.
+pub type Role = newcomer | member | leader | admin
 
 // The gap is for roles that you add later, since a saved rank can't change its meaning.
 pub table Role.rank(self) -> Int {
-  :member => 0
-  :leader => 1
-  :admin  => 5
+  :newcomer => 0
+  :member   => 1
+  :leader   => 2
+  :admin    => 5
 }
 
 pub fn with_rank(rank: Int) -> Role {

@@ -20,7 +20,14 @@ view ErrorPage(error: CallError) at else in Porch {
   if error.kind is :signed_out and not Server.session_ended {
     <SignInForm/>
   } else {
-    <h1>{error.message}</h1>
-    <a href="/">"See all hikes"</a>
+    <div class="card stack">
+      <h1 class="refusal">{error.message}</h1>
+      <div class="row">
+        <a class="button" href="/" rel="external">"Go to the hikes"</a>
+        if error.kind is :forbidden {
+          <button class="ghost" on.click={Server.sign_out("/")}>"Sign out"</button>
+        }
+      </div>
+    </div>
   }
 }

@@ -2,7 +2,10 @@
 import avatar { Avatar }
 import icons { Icon }
 import router
+import widgets/dialog
+import widgets/toasts
 import ../../src/account
+import ../../src/people
 import ./sign_in { SignInAgain }
 
 // Goes around every screen, including the sign-in form.
@@ -11,7 +14,11 @@ pub view Layout(children: view()) {
   if Server.session_ended { <SignInAgain/> }
 
   // An invisible screen keeps its typing and its scroll position.
-  <div class.signed-out={Server.session_ended}>children()</div>
+  <div class.signed-out={Server.session_ended}>
+    children()
+    <dialog.ConfirmDialog/>
+    <toasts.ToastList/>
+  </div>
 
   // The last title wins, and the screen's may be private.
   if Server.session_ended { <title>"Sign in again"</title> }
@@ -46,6 +53,7 @@ pub view Shell(children: view()) in Layout {
         if @is_leader {
           <a href="/people" aria-current={if @section == "people" { "page" }}>
             <Icon name={icons.users}/>"People"
+            <NewcomerCount/>
           </a>
         }
       </nav>
@@ -56,6 +64,12 @@ pub view Shell(children: view()) in Layout {
     </header>
     <main class="flow">children()</main>
   </div>
+}
+
+view NewcomerCount() {
+  live waiting = Server.people.newcomer_count()
+
+  if @waiting is some(count) and count > 0 { <span class="badge warning">"{count} new"</span> }
 }
 
 view Brand() {
