@@ -1,0 +1,102 @@
+// Works out who's going on a hike. Places are never saved, and follow from the sign-ups and the
+// limit alone. The page uses this too, to say what a change would do before it's made.
+
+pub const most_spare_seats = 8
+
+pub type SpareSeats = Int where 1 <= it <= most_spare_seats, "Offer from 1 to 8 seats."
+pub type Travel = rider | driver(spare_seats: SpareSeats)
+
+// Someone who has signed up. A later sign-up has a higher `turn`.
+pub data Walker { key id: Text, name: Text, turn: Int, travel: Travel, note: Text = "" }
+
+pub fn Walker.is_driver(self) -> Bool { @travel is :driver(_) }
+
+pub fn Walker.spare_seats(self) -> Int {
+  match @travel {
+    :driver(seats) => seats
+    :rider => 0
+  }
+}
+
+// The drivers and the riders who are going, and everyone else. Each is in order of sign-up.
+pub data Plan { drivers: List<Walker>, riders: List<Walker>, waiting: List<Walker> }
+
+pub fn Plan.going(self) -> Int { @drivers.size + @riders.size }
+pub fn Plan.seats(self) -> Int { @drivers.sum(it => it.spare_seats()) }
+
+spec fn is_in_order(walkers: [Walker]) -> Bool {
+  every later in 0..walkers.size {
+    every earlier in 0..later { walkers[earlier].turn <= walkers[later].turn }
+  }
+}
+
+// Goes down the queue until the people so far could fill the group. All the drivers among them go,
+// which is how a driver moves ahead of riders who have no seat. The earliest riders get the places
+// that are left.
+pub fn plan(queue: [Walker], limit: Size) -> Plan {
+  // Drivers count toward the limit, and every rider who's going has a seat.
+  claim result.drivers.size + result.riders.size <= limit
+  claim result.riders.size <= result.seats()
+
+  // Nobody is lost or listed twice, and those who go are the earliest drivers and riders.
+  claim result.drivers + result.waiting.filter(it => it.is_driver())
+    == queue.filter(it => it.is_driver())
+  claim result.riders + result.waiting.filter(it => not it.is_driver())
+    == queue.filter(it => not it.is_driver())
+
+  // The waiting list is in order of sign-up, and comes after every rider who's going.
+  claim if is_in_order(queue) { is_in_order(result.riders + result.waiting) }
+
+  // A place only stays empty if nobody who's waiting could get there.
+  claim if result.going() < limit {
+    every walker in result.waiting {
+      not walker.is_driver() and result.riders.size == result.seats()
+    }
+  }
+
+  var drivers = List<Walker>(), riders = List<Walker>(), too_late = List<Walker>()
+  var seats = 0
+  for at, walker in queue {
+    invariant drivers + too_late.filter(it => it.is_driver())
+      == queue[..at].filter(it => it.is_driver())
+    invariant riders + too_late.filter(it => not it.is_driver())
+      == queue[..at].filter(it => not it.is_driver())
+    invariant too_late.is_empty() or drivers.size + min(riders.size, seats) >= limit
+    invariant every rider in riders { not rider.is_driver() }
+    invariant seats == drivers.sum(it => it.spare_seats())
+    invariant if is_in_order(queue) { is_in_order(riders + too_late + queue[at..]) }
+
+    if drivers.size + min(riders.size, seats) >= limit {
+      too_late.push(walker)
+    } else if walker.is_driver() {
+      drivers.push(walker)
+      seats += walker.spare_seats()
+    } else {
+      riders.push(walker)
+    }
+  }
+
+  seated = min(min(riders.size, seats), limit - drivers.size)
+  Plan { drivers, riders: riders[..seated], waiting: riders[seated..] + too_late }
+}
+
+pub data Car { driver: Walker, riders: List<Walker> }
+
+// Fills each car in turn, so a new sign-up never moves anyone to another car.
+pub fn Plan.cars(self) -> List<Car> {
+  claim result.map(car => car.driver) == @drivers
+  claim every car in result { car.riders.size <= car.driver.spare_seats() }
+  claim if @riders.size <= @seats() { result.flat_map(car => car.riders) == @riders }
+
+  var cars = List<Car>(), seated = 0
+  for at, driver in @drivers {
+    invariant seated == min(@drivers[..at].sum(it => it.spare_seats()), @riders.size)
+    invariant 0 <= seated and cars.flat_map(car => car.riders) == @riders[..seated]
+
+    end = min(seated + driver.spare_seats(), @riders.size)
+    cars.push(Car { driver, riders: @riders[seated..end] })
+    seated = end
+  }
+
+  cars
+}
