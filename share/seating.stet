@@ -24,6 +24,10 @@ pub data Plan { drivers: List<Walker>, riders: List<Walker>, waiting: List<Walke
 pub fn Plan.going(self) -> Int { @drivers.size + @riders.size }
 pub fn Plan.seats(self) -> Int { @drivers.sum(it => it.spare_seats()) }
 
+pub fn Plan.is_going(self, id: Str) -> Bool {
+  @drivers.any(it => it.id == id) or @riders.any(it => it.id == id)
+}
+
 spec fn is_in_order(walkers: [Walker]) -> Bool {
   every later in 0..walkers.size {
     every earlier in 0..later { walkers[earlier].turn <= walkers[later].turn }

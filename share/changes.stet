@@ -1,0 +1,38 @@
+// What a change to the sign-ups or the limit does to the people on a hike.
+import ./seating { Plan, SpareSeats, Travel, Walker }
+
+// Who got a place and who lost one, in order of sign-up.
+pub data Moves { promoted: List<Walker>, bumped: List<Walker> }
+
+// This leaves out anyone who's in only one of the plans, since they signed up or withdrew.
+pub fn moves(before: Plan, after: Plan) -> Moves {
+  Moves {
+    promoted: before.waiting.filter(walker => after.is_going(walker.id)),
+    bumped: after.waiting.filter(walker => before.is_going(walker.id)),
+  }
+}
+
+pub fn Moves.apart_from(self, id: Str) -> Moves {
+  Moves {
+    promoted: @promoted.filter(walker => walker.id != id),
+    bumped: @bumped.filter(walker => walker.id != id),
+  }
+}
+
+// The waiting people who would go if one more driver signed up. The driver takes a place too.
+pub fn brought_along(plan: Plan, limit: Size, seats: SpareSeats) -> List<Walker> {
+  places_left = max(limit - plan.going() - 1, 0)
+  plan.waiting[..min(min(seats, places_left), plan.waiting.size)]
+}
+
+// What would happen to the others if this person withdrew.
+pub fn if_withdrawn(queue: [Walker], limit: Size, id: Str) -> Moves {
+  rest = queue.filter(walker => walker.id != id)
+  moves(seating.plan(queue, limit), seating.plan(rest, limit))
+}
+
+// What would happen if this person traveled another way. They may be among those who move.
+pub fn if_traveling(queue: [Walker], limit: Size, id: Str, travel: Travel) -> Moves {
+  changed = queue.map(walker => if walker.id == id { Walker { ..walker, travel } } else { walker })
+  moves(seating.plan(queue, limit), seating.plan(changed, limit))
+}

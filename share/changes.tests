@@ -1,0 +1,80 @@
+import ./seating { Arrival, SmallLimit, names, plan, queue_from, queue_of }
+
+test "one more driver brings as many as their seats, the limit and the waiting list allow" {
+  queue = queue_of([1, 0, 0, 0, 0])
+  expect names(brought_along(plan(queue, 9), 9, 2)) == "CD"
+  expect names(brought_along(plan(queue, 9), 9, 8)) == "CDE"
+  expect names(brought_along(plan(queue, 4), 4, 8)) == "C"
+  expect names(brought_along(plan(queue, 3), 3, 8)) == ""
+  expect names(brought_along(plan(queue, 2), 2, 8)) == ""
+}
+
+test "a waiting driver takes over when a car is withdrawn" {
+  moved = if_withdrawn(queue_of([3, 0, 0, 0, 2]), 4, "A")
+  expect (names(moved.promoted), names(moved.bumped)) == ("E", "D")
+}
+
+test "a driver who moved ahead waits again if their car is no longer needed" {
+  moved = if_traveling(queue_of([1, 0, 0, 0, 1]), 4, "A", :driver(3))
+  expect (names(moved.promoted), names(moved.bumped)) == ("D", "E")
+}
+
+test "one more driver brings just those who were named" (
+  arrivals: List<Arrival>,
+  limit: SmallLimit,
+  seats: SpareSeats,
+) {
+  before = plan(queue_from(arrivals), limit)
+  after = plan(queue_from(arrivals + [Arrival.car(seats)]), limit)
+  expect moves(before, after).promoted == brought_along(before, limit, seats)
+}
+
+test "a new sign-up leaves everyone in the car that they were in" (
+  arrivals: List<Arrival>,
+  limit: SmallLimit,
+  next: Arrival,
+) {
+  cars_after = plan(queue_from(arrivals + [next]), limit).cars()
+  for i, car in plan(queue_from(arrivals), limit).cars() {
+    expect cars_after[i].driver == car.driver
+    expect cars_after[i].riders[..car.riders.size] == car.riders
+  }
+}
+
+test "nobody loses their place when a rider withdraws" (
+  arrivals: List<Arrival>,
+  limit: SmallLimit,
+) {
+  queue = queue_from(arrivals)
+  for rider in queue.filter(it => not it.is_driver()) {
+    expect if_withdrawn(queue, limit, rider.id).bumped.is_empty()
+  }
+}
+
+test "when a driver withdraws, the latest riders go to the front of the waiting list, in order" (
+  arrivals: List<Arrival>,
+  limit: SmallLimit,
+) {
+  queue = queue_from(arrivals)
+  before = plan(queue, limit)
+  for driver in queue.filter(it => it.is_driver()) {
+    after = plan(queue.filter(it => it != driver), limit)
+    latest_riders = before.riders[min(after.riders.size, before.riders.size)..]
+    still_waiting = before.waiting.filter(it => after.waiting.has(it))
+    expect after.waiting == latest_riders + still_waiting
+    expect if_withdrawn(queue, limit, driver.id).bumped == latest_riders
+  }
+}
+
+test "a driver only moves ahead when the earlier cars are full" (
+  arrivals: List<Arrival>,
+  limit: SmallLimit,
+) {
+  planned = plan(queue_from(arrivals), limit)
+  cars = planned.cars()
+  for i, car in cars {
+    if planned.waiting.any(it => it.turn < car.driver.turn) {
+      expect cars[..i].all(it => it.riders.size == it.driver.spare_seats())
+    }
+  }
+}
