@@ -1,4 +1,6 @@
-// What a leader says about a hike. A form shows the message that follows each `where`.
+// What a leader says about a hike, and what a member says when they sign up. A form shows the
+// message that follows each `where`.
+import ./seating { Travel }
 
 pub type Title = Text
   where not it.is_blank() and it.char_count() <= 80, "Name the hike, in up to 80 characters."
@@ -25,3 +27,7 @@ pub data Details {
   length: Length = "",
   description: Description = "",
 }
+
+pub type Note = Text where it.char_count() <= 120, "Keep the note to 120 characters."
+
+pub data Choice { travel: Travel = :rider, note: Note = "" }

@@ -2,8 +2,10 @@
 // test the user themselves.
 import calls
 import server/backend { User }
+import ../share/seating { Walker }
+import ./account
 import ./roles { Role }
-import ./state { Hike, State }
+import ./state { Hike, SignUp, State }
 
 // A caller who has been let in. Only this module can make one, so no export can skip the check.
 pub check Member { pub readonly id: Text, rank: Int }
@@ -19,4 +21,33 @@ pub fn member(user: User) -> Member {
 // The hikes that haven't set off yet, with their ids, soonest first.
 pub fn upcoming_hikes(db: State, _viewer: Member, now: Moment) -> List<(Text, Hike)> {
   db.hikes.all_by(it => it.starts).after(now).to_list()
+}
+
+pub fn hike(db: State, _viewer: Member, id: Str) -> Hike {
+  db.hikes.get(id) else fail calls.not_found("There's no such hike.")
+}
+
+// A hike whose sign-ups can still change.
+pub fn open_hike(db: State, viewer: Member, id: Str, now: Moment) -> Hike {
+  found = hike(db, viewer, id)
+  if not found.is_open(now) { fail calls.invalid("This hike has already set off.") }
+  found
+}
+
+// Everyone who has signed up for a hike, in order of sign-up.
+pub fn queue(db: State, _viewer: Member, hike_id: Str) -> List<Walker> {
+  var walkers = List<Walker>()
+  for row in db.sign_ups.all().under(hike_id) {
+    (_, id) = row.key()
+    SignUp { turn, choice } = row.value()
+    name = account.name_of(db, id)
+    walkers.push(Walker { id, name, turn, travel: choice.travel, note: choice.note })
+  }
+
+  walkers.sort_by(walker => walker.turn)
+  walkers
+}
+
+pub fn own_sign_up(db: State, viewer: Member, hike_id: Str) -> SignUp? {
+  db.sign_ups.get((hike_id, viewer.id))
 }

@@ -2,10 +2,10 @@ import server/access_test { Customer }
 import server/scenarios { anonymous }
 import server/two_worlds
 import ./account { joined, signed_in }
-import ./helpers { ridge_walk }
+import ./helpers { drive, lees_hike, ride, ridge_walk, withdraw }
 import ./main { play }
 import ./people { invited }
-import ./leading
+import ./leading { NewHike }
 
 // This fails if a member can see or change what's another's, or use what's only for leaders. It
 // finds each export by itself, so whatever the whole club shares is listed here.
@@ -14,7 +14,8 @@ test "each route keeps users apart" with scenarios {
   access_test.run(play, set_up_users, [
     :shared("/_calls/account/join"),
     :shared("/_calls/reset/*"),
-    :shared("/_calls/hikes/upcoming"),
+    :shared("/_calls/hikes/*"),
+    :shared_input("/_calls/sign_ups/*", "hike_id"),  // Any member may sign up for any hike.
   ])
 }
 
@@ -30,6 +31,10 @@ test "only leaders can tell what a member's email address is" with scenarios {
       () => admin.post_call(Server.people.invite("Ann", "ann@example.com", :member)),
       () => admin.post_call(Server.people.invite("Ann", "amy@example.com", :member)),
     )
+
+    (_, hike) = lees_hike()
+    ride(bo, hike)
+    withdraw(bo, hike)
   })
 }
 
@@ -39,7 +44,7 @@ const only_for_admins = """
   /_calls/people/set_disabled /_calls/people/let_in /_calls/people/newcomer_count
   """
 
-const only_for_members = "/_calls/hikes/* /_calls/leading/* /_calls/people/*"
+const only_for_members = "/_calls/hikes/* /_calls/sign_ups/* /_calls/leading/* /_calls/people/*"
 
 // This is called for each of two users, on one server. If the test can't make an export work, it
 // prints a line to add here, and a release waits for that.
@@ -49,7 +54,11 @@ fn set_up_users(name: Str) -> Customer {
   expect signed_out.post("/_calls/sign_out", "").status() == 204
   ((leader, _), (leaver, leaver_id)) =
     (invited("leader-{name}", :leader), invited("left-{name}", :leader))
-  _ = leader.send(Server.leading.post(ridge_walk()))
+  hike = leader.send(Server.leading.post(NewHike { details: ridge_walk() }))
+  ride(user, hike)
+  withdraw(user, hike)
+  drive(user, hike, 2)
+  ride(leaver, hike)
   Customer {
     people: [user],
     staff: [copy admin, copy leader],  // They may see every user's data.

@@ -1,6 +1,13 @@
 // What the scenes share.
+import calls { ExportCall, Seen }
 import time
-import ../share/hike { Details }
+import server/scenarios { TestClient }
+import ../share/hike { Choice, Details }
+import ../share/seating { Travel, Walker }
+import ./hikes
+import ./leading { NewHike }
+import ./people { invited }
+import ./sign_ups { Meeting, OwnSignUp }
 
 // A scene starts on Monday, March 1, 2027.
 pub fn march(day: Int) -> Moment {
@@ -10,3 +17,41 @@ pub fn march(day: Int) -> Moment {
 pub fn ridge_walk(limit: Int = 8, day: Int = 6) -> Details {
   Details { title: "Ridge Walk", starts: march(day), meeting_place: "Station car park", limit }
 }
+
+pub fn member(name: Str) -> TestClient { invited(name).0 }
+
+// Lee, a leader, posts the ridge walk. Returns Lee and the hike's id.
+pub fn lees_hike(limit: Int = 8, travel: Travel = :rider) -> (TestClient, Text) {
+  (lee, _) = invited("lee", :leader)
+  id = lee.send(Server.leading.post(NewHike { details: ridge_walk(limit), travel }))
+  (lee, id)
+}
+
+// The call that this person's screen would make now.
+pub fn signing_up(person: TestClient, hike_id: Str, travel: Travel) -> ExportCall<()> {
+  Details { starts, meeting_place, .. } = person.send(Server.hikes.one(hike_id)).details
+  Server.sign_ups.add(Seen.of(Meeting { hike_id, starts, meeting_place }), Choice { travel })
+}
+
+pub fn ride(person: TestClient, hike_id: Str) { person.send(signing_up(person, hike_id, :rider)) }
+
+pub fn drive(person: TestClient, hike_id: Str, seats: Int) {
+  person.send(signing_up(person, hike_id, :driver(seats)))
+}
+
+pub fn own_sign_up(person: TestClient, hike_id: Str) -> OwnSignUp {
+  person.send(Server.hikes.one(hike_id)).own else panic("they haven't signed up")
+}
+
+pub fn withdraw(person: TestClient, hike_id: Str) {
+  person.send(Server.sign_ups.withdraw(Seen.of(own_sign_up(person, hike_id))))
+}
+
+// Gives each car, with its driver first, and then the waiting list, as in "[lee ann] bo cy".
+pub fn seating_of(person: TestClient, hike_id: Str) -> Text {
+  plan = person.send(Server.hikes.one(hike_id)).plan
+  cars = plan.cars().map(car => "[{names([car.driver] + car.riders).join(" ")}]")
+  (cars + names(plan.waiting)).join(" ")
+}
+
+fn names(walkers: [Walker]) -> List<Text> { walkers.map(it => it.name) }

@@ -33,6 +33,7 @@ test "a member can't post a hike" with test_tabs {
     (ann, _) = invited("ann")
     expect not ann.open_tab("/").is_visible("Post a hike")
     expect ann.open_tab("/post").is_visible("Only a leader can post a hike.")
-    expect ann.send(Server.leading.post(ridge_walk())) fails e and e.kind is :forbidden
+    expect ann.send(Server.leading.post(NewHike { details: ridge_walk() })) fails e
+      and e.kind is :forbidden
   })
 }

@@ -3,7 +3,7 @@
 import server/members
 import server/saved_state
 import server/store
-import ../share/hike { Details }
+import ../share/hike { Choice, Details }
 import ./roles { Role }
 
 // A form shows the message that follows each `where`.
@@ -12,15 +12,22 @@ pub type UserName = Text
 
 pub data Hike { leader_id: Text, details: Details }
 
+pub fn Hike.is_open(self, now: Moment) -> Bool { now < @details.starts }
+
 pub data HikeIndexes { starts: store.Index<Moment> }
 
 pub HikeIndexes is store.Indexes<Text, Hike> {
   fn add_keys(edit self, _id: Text, hike: Hike) { @starts.add(hike.details.starts) }
 }
 
+// `turn` is this sign-up's place in the order of all the club's sign-ups.
+pub data SignUp { turn: Int, choice: Choice }
+
 pub type State {
-  pub names: store.Table<Text, UserName> = store.Table(),                           // by member id
+  pub names: store.Table<Text, UserName> = store.Table(),  // by member id
   pub hikes: store.Table<Text, Hike, store.InMemory, HikeIndexes> = store.Table(),  // by id
+  pub sign_ups: store.Table<(Text, Text), SignUp> = store.Table(),  // by hike id and member id
+  pub next_turn: Int = 0,
 }
 
 pub State is store.Tables
@@ -45,20 +52,34 @@ pub State is saved_state.Stored {
   // This runs after every change, whichever mutation, job or sign-up made it. If a rule is broken,
   // nothing is saved. state.tests breaks each on purpose.
   fn rules(before: State, after: State, edit tx: saved_state.Tx) {
-    // A new table won't compile until it's listed here. Give it a rule, or write `name: _`.
-    State { names, hikes } = after
+    State { names, hikes, sign_ups, next_turn } = after
+    is_leader = tx.role >= Role.leader.rank()
 
     only_own_name = names.all_changes(before.names, (member_id, _, _) => member_id == tx.user_id)
-    tx.guard_rule(
-      "only a leader can set someone else's name",
-      only_own_name or tx.role >= Role.leader.rank(),
-    )
+    tx.guard_rule("only a leader can set someone else's name", only_own_name or is_leader)
 
     posted_by_leader = hikes.all_new_values(
       before.hikes,
       hike => hike.leader_id,
-      id => id == tx.user_id and tx.role >= Role.leader.rank(),
+      id => id == tx.user_id and is_leader,
     )
     tx.guard_rule("only a leader posts a hike, and in their own name", posted_by_leader)
+
+    only_own =
+      sign_ups.all_changes(before.sign_ups, ((_, member_id), _, _) => member_id == tx.user_id)
+    tx.guard_rule("nobody changes another member's sign-up or seat offer", only_own)
+
+    in_turn = sign_ups.all_changes(before.sign_ups, (_, old_row, new_row) => {
+      turn = new_row?.turn else return true
+      if old_row is some(was) { turn == was.turn } else { before.next_turn <= turn < next_turn }
+    })
+
+    tx.guard_rule("nobody jumps the queue", in_turn and before.next_turn <= next_turn)
+
+    in_time = sign_ups.all_changes(before.sign_ups, ((hike_id, _), _, _) => {
+      hikes.get(hike_id) is some(hike) and hike.is_open(tx.now)
+    })
+
+    tx.guard_rule("sign-ups only change while their hike is open", in_time)
   }
 }

@@ -2,11 +2,22 @@
 // would notice if a rule were weakened or removed.
 import ./helpers { march, ridge_walk }
 
-// Lee leads a hike on March 6.
+// Lee leads a hike on March 6, and Ann has offered three seats.
 fn sample_state() -> State {
   var sample = State {}
   sample.hikes.insert("ridge", led_by("lee"))
+  sample.sign_ups.insert(("ridge", "ann"), offer(turn: 0, seats: 3))
+  sample.next_turn = 1
   sample
+}
+
+fn offer(turn: Int, seats: Int) -> SignUp {
+  SignUp { turn, choice: Choice { travel: :driver(seats) } }
+}
+
+fn force_sign_up(edit db: State, hike_id: Str, member_id: Str, turn: Int) {
+  db.sign_ups.put((hike_id, member_id), offer(turn, seats: 1))
+  db.next_turn = 2
 }
 
 fn led_by(leader_id: Str) -> Hike { Hike { leader_id, details: ridge_walk() } }
@@ -30,4 +41,29 @@ test "only a leader posts a hike, and in their own name" {
   expect is_allowed("lee", :leader, db => db.hikes.put("lake", led_by("lee")))
   expect not is_allowed("ann", :member, db => db.hikes.put("lake", led_by("ann")))
   expect not is_allowed("lee", :leader, db => db.hikes.put("lake", led_by("ann")))
+}
+
+test "nobody changes another member's sign-up or seat offer" {
+  expect is_allowed("ann", :member, db => force_sign_up(edit db, "ridge", "ann", turn: 0))
+  expect is_allowed("ann", :member, db => db.sign_ups.remove(("ridge", "ann")))
+
+  (other, role) =
+    each(("bo", Role.member), ("lee", Role.leader), ("al", Role.admin), ("", Role.admin))
+  expect not is_allowed(other, role, db => force_sign_up(edit db, "ridge", "ann", turn: 0))
+  expect not is_allowed(other, role, db => db.sign_ups.remove(("ridge", "ann")))
+  expect not is_allowed(other, role, db => force_sign_up(edit db, "ridge", "cy", turn: 1))
+}
+
+test "nobody jumps the queue" {
+  expect is_allowed("bo", :member, db => force_sign_up(edit db, "ridge", "bo", turn: 1))
+  expect not is_allowed("bo", :member, db => force_sign_up(edit db, "ridge", "bo", each(-1, 0, 2)))
+  expect not is_allowed("ann", :member, db => force_sign_up(edit db, "ridge", "ann", each(-1, 1)))
+  expect not is_allowed("bo", :member, db => db.next_turn = 0)
+}
+
+test "sign-ups only change while their hike is open" {
+  expect is_allowed("ann", :member, day: 5, db => db.sign_ups.remove(("ridge", "ann")))
+  expect not is_allowed("ann", :member, day: 6, db => db.sign_ups.remove(("ridge", "ann")))
+  expect not is_allowed("bo", :member, day: 6, db => force_sign_up(edit db, "ridge", "bo", turn: 1))
+  expect not is_allowed("bo", :member, db => force_sign_up(edit db, "nowhere", "bo", turn: 1))
 }

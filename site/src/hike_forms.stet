@@ -3,12 +3,13 @@ import editing { Draft }
 import router
 import ../../share/hike { Details, Grade }
 import ../../src/account
-import ../../src/leading
+import ../../src/leading { NewHike }
 import ./layout { Field, Shell }
+import ./travel_fields { TravelFields }
 
 view PostHike() at "/post" in Shell {
   live is_leader = await Server.account.is_leader()
-  var draft = Draft<Details>.blank()
+  var draft = Draft<NewHike>.blank()
 
   <title>"Post a hike"</title>
   <h1>"Post a hike"</h1>
@@ -25,7 +26,8 @@ view PostHike() at "/post" in Shell {
       router.replace("/")
     }
   >
-    <HikeFields details={edit @draft}/>
+    <HikeFields details={edit @draft.details}/>
+    <TravelFields travel={edit @draft.travel}/>
     <footer>
       <button class="primary">"Post hike"</button>
       <button type="button" on.click={router.push("/")}>"Discard"</button>

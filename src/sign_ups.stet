@@ -1,0 +1,60 @@
+// A member's own sign-up. None of these takes a member's id, so none can reach anyone else's.
+import calls { Edit, Seen }
+import server/backend { Tx, User }
+import ../share/hike { Choice }
+import ./access
+import ./state { SignUp, State }
+
+// The time and the place that someone agrees to by signing up.
+pub data Meeting { hike_id: Text, starts: Moment, meeting_place: Text }
+
+// With `turn`, a withdrawal that arrives late can't remove a newer sign-up.
+pub data OwnSignUp { hike_id: Text, turn: Int, choice: Choice }
+
+pub fn OwnSignUp.new(hike_id: Str, saved: SignUp) -> OwnSignUp {
+  OwnSignUp { hike_id, turn: saved.turn, choice: saved.choice }
+}
+
+export mutation add(user: User, edit db: State, edit tx: Tx, seen: Seen<Meeting>, choice: Choice) {
+  (member, hike_id) = (access.member(user), seen.value.hike_id)
+  details = access.open_hike(db, member, hike_id, tx.now).details
+  seen.check_unchanged(
+    Meeting { hike_id, starts: details.starts, meeting_place: details.meeting_place },
+    message: "The time or the meeting place has just changed. Check them, and sign up again.",
+  )
+  if access.own_sign_up(db, member, hike_id) is not none {
+    fail calls.invalid("You've already signed up for this hike.")
+  }
+
+  add_to_queue(edit db, hike_id, member.id, choice)
+}
+
+pub fn add_to_queue(edit db: State, hike_id: Str, member_id: Str, choice: Choice) {
+  db.sign_ups.insert((hike_id, member_id), SignUp { turn: db.next_turn, choice })
+  db.next_turn += 1
+}
+
+export mutation change(
+  user: User,
+  edit db: State,
+  edit tx: Tx,
+  hike_id: Text,
+  choice: Edit<Choice>,
+) -> Choice {
+  member = access.member(user)
+  _ = access.open_hike(db, member, hike_id, tx.now)
+  var saved = access.own_sign_up(db, member, hike_id) else fail calls.invalid(not_signed_up)
+  saved.choice = choice.over(saved.choice)
+  db.sign_ups.put((hike_id, member.id), saved)
+  saved.choice
+}
+
+export mutation withdraw(user: User, edit db: State, edit tx: Tx, seen: Seen<OwnSignUp>) {
+  (member, hike_id) = (access.member(user), seen.value.hike_id)
+  _ = access.open_hike(db, member, hike_id, tx.now)
+  saved = access.own_sign_up(db, member, hike_id) else fail calls.invalid(not_signed_up)
+  seen.check_unchanged(OwnSignUp(hike_id, saved))
+  db.sign_ups.remove((hike_id, member.id))
+}
+
+const not_signed_up = "You aren't signed up for this hike."

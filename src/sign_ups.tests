@@ -1,0 +1,127 @@
+// These call the server directly, as anyone could.
+import tasks
+import server/scenarios { anonymous, kill, start, wait }
+import ./account { joined, signed_in }
+import ./helpers { drive, lees_hike, member, own_sign_up, ride, seating_of, signing_up }
+import ./hikes
+import ./main { play }
+
+with scenarios
+
+test "each driver lets more riders in, and the latest wait again when one withdraws" {
+  play(() => {
+    (lee, hike) = lees_hike(limit: 6)
+    for name in ["ann", "bo", "cy", "di"] { ride(member(name), hike) }
+    expect seating_of(lee, hike) == "lee ann bo cy di"
+
+    (ed, flo) = (member("ed"), member("flo"))
+    drive(ed, hike, 2)
+    expect seating_of(lee, hike) == "[ed lee ann] bo cy di"
+    drive(flo, hike, 2)
+    expect seating_of(lee, hike) == "[ed lee ann] [flo bo cy] di"
+    helpers.withdraw(ed, hike)
+    expect seating_of(lee, hike) == "[flo lee ann] bo cy di"
+  })
+}
+
+test "changing a sign-up keeps its turn, and signing up again doesn't" {
+  play(() => {
+    (lee, hike) = lees_hike(travel: :driver(1))
+    (ann, bo) = (member("ann"), member("bo"))
+    ride(bo, hike)
+    ride(ann, hike)
+    _ = lee.send(Server.sign_ups.change(hike, Edit.of(Choice { travel: :driver(1) }, Choice {})))
+    expect seating_of(lee, hike) == "lee bo ann"
+
+    expect ride(bo, hike) fails e and e.message == "You've already signed up for this hike."
+    helpers.withdraw(bo, hike)
+    ride(bo, hike)
+    expect seating_of(lee, hike) == "lee ann bo"
+  })
+}
+
+test "nobody can change another member's seat offer, not even the leader or an admin" {
+  play(() => {
+    ((lee, hike), ann) = (lees_hike(), member("ann"))
+    drive(ann, hike, 3)
+    offer = own_sign_up(ann, hike)
+    for other in [member("bo"), lee, signed_in("admin")] {
+      expect other.send(Server.sign_ups.withdraw(Seen.of(offer))) fails _
+      expect other.send(Server.sign_ups.change(hike, Edit.of(offer.choice, Choice {}))) fails _
+    }
+
+    expect own_sign_up(ann, hike) == offer
+  })
+}
+
+test "a stranger can't see a hike or sign up for it" {
+  play(() => {
+    ((lee, hike), newcomer) = (lees_hike(), joined("mal"))
+    call = signing_up(lee, hike, :driver(4))
+    expect anonymous().send(Server.hikes.one(hike)) fails e and e.kind is :signed_out
+    expect anonymous().send(call) fails e and e.kind is :signed_out
+    expect newcomer.send(Server.hikes.one(hike)) fails e and e.kind is :forbidden
+    expect newcomer.send(call) fails e and e.kind is :forbidden
+  })
+}
+
+test "a withdrawal that arrives late doesn't remove a newer sign-up" {
+  play(() => {
+    (lee, hike) = lees_hike()
+    late = Server.sign_ups.withdraw(Seen.of(own_sign_up(lee, hike)))
+    helpers.withdraw(lee, hike)
+    expect lee.send(late) fails e and e.message == "You aren't signed up for this hike."
+    ride(lee, hike)
+    expect lee.send(late) fails e and e.code == "changed_elsewhere"
+  })
+}
+
+test "the list is closed once the hike has set off" {
+  play(() => {
+    (_, hike) = lees_hike()
+    wait(119h)
+    lee = signed_in("lee")
+    closed = "This hike has already set off."
+    offering = Server.sign_ups.change(hike, Edit.of(Choice {}, Choice { travel: :driver(2) }))
+    expect ride(member("ann"), hike) fails e and e.message == closed
+    expect lee.send(offering) fails e and e.message == closed
+    expect helpers.withdraw(lee, hike) fails e and e.message == closed
+  })
+}
+
+test "of four riders who race for two seats, two go and two wait" {
+  play(() => {
+    simulate(only: [], () => {
+      (lee, hike) = lees_hike(travel: :driver(2))
+      (riders, call) = (["ann", "bo", "cy", "di"].map(member), signing_up(lee, hike, :rider))
+      replies = tasks.map_index(riders.size, i => riders[i].post_call(call))
+      expect replies.all(reply => reply.status() == 200)
+
+      page = lee.send(Server.hikes.one(hike))
+      expect page.queue.map(it => it.turn) == [0, 1, 2, 3, 4]
+      expect page.plan.riders == page.queue[1..3] and page.plan.waiting == page.queue[3..]
+    })
+  })
+}
+
+test "a sign-up is saved once, even if the server crashes or its disk fails" {
+  play(() => {
+    (lee, hike) = lees_hike()
+    ann = member("ann").with_header("idempotency-key", "anns-offer")
+    call = signing_up(lee, hike, :driver(2))
+    _ = simulate(() => ann.post_call(call))
+    ann.send(call)
+    expect seating_of(lee, hike) == "[ann lee]"
+  })
+}
+
+test "the queue keeps its order through a restart" {
+  play(() => {
+    ((lee, hike), ann, bo) = (lees_hike(), member("ann"), member("bo"))
+    ride(bo, hike)
+    kill()
+    start([])
+    ride(ann, hike)
+    expect seating_of(lee, hike) == "lee bo ann"
+  })
+}
