@@ -24,6 +24,9 @@ pub data Plan { drivers: List<Walker>, riders: List<Walker>, waiting: List<Walke
 pub fn Plan.going(self) -> Int { @drivers.size + @riders.size }
 pub fn Plan.seats(self) -> Int { @drivers.sum(it => it.spare_seats()) }
 
+// The seats that a rider could still take. An empty seat is no use once the group is full.
+pub fn Plan.free_seats(self, limit: Size) -> Int { min(@seats() - @riders.size, limit - @going()) }
+
 pub fn Plan.is_going(self, id: Str) -> Bool {
   @drivers.any(it => it.id == id) or @riders.any(it => it.id == id)
 }
@@ -85,6 +88,8 @@ pub fn plan(queue: [Walker], limit: Size) -> Plan {
 }
 
 pub data Car { driver: Walker, riders: List<Walker> }
+
+pub fn Car.carries(self, id: Str) -> Bool { @driver.id == id or @riders.any(it => it.id == id) }
 
 // Fills each car in turn, so a new sign-up never moves anyone to another car.
 pub fn Plan.cars(self) -> List<Car> {

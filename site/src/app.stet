@@ -5,6 +5,7 @@ import site
 import ./layout { Porch }
 import ./account_screen
 import ./hike_forms
+import ./hike_screen
 import ./hikes_screen
 import ./people_screen
 import ./reset_screens

@@ -22,8 +22,8 @@ view PostHike() at "/post" in Shell {
     edits={edit @draft}
     key={1}
     on.submit={
-      _ = await Server.leading.post(form)
-      router.replace("/")
+      id = await Server.leading.post(form)
+      router.replace("/hikes/{id}")
     }
   >
     <HikeFields details={edit @draft.details}/>

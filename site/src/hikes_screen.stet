@@ -19,7 +19,7 @@ view HikesScreen() at "/" in Shell {
   <ul class="list">
     for listing in @listings {
       <li>
-        <h2>{listing.details.title}</h2>
+        <h2><a href="/hikes/{listing.id}">{listing.details.title}</a></h2>
         <p>"{locale.date_time(listing.details.starts)}, led by {listing.leader}"</p>
       </li>
     }

@@ -1,0 +1,73 @@
+// Who's in each car, and who's waiting.
+import avatar { Avatar }
+import icons { Icon }
+import ../../share/seating { Car, Walker }
+import ../../src/hikes { HikePage }
+
+pub view Cars(hike: HikePage) {
+  live cars = hike.plan.cars()
+
+  <div class="stack">
+    <h2>"Cars"</h2>
+    if @cars.is_empty() {
+      <p class="empty">"Nobody can go until someone offers a car."</p>
+    } else {
+      <ul class="cars">
+        for car in @cars key car.driver.id { <CarCard car={car} viewer_id={hike.viewer_id}/> }
+      </ul>
+    }
+  </div>
+}
+
+view CarCard(car: Car, viewer_id: Str) {
+  live seats = car.driver.spare_seats()
+
+  <li class="car" class.own={car.carries(viewer_id)} aria-label="{car.driver.name}'s car">
+    <div class="walker at-the-wheel">
+      <Person walker={car.driver} viewer_id={viewer_id}/>
+      <Icon name={icons.car}/>
+    </div>
+    <ul>
+      for rider in car.riders {
+        <li class="walker"><Person walker={rider} viewer_id={viewer_id}/></li>
+      }
+    </ul>
+    <p class="seats-taken">"{car.riders.size} of {@seats.with_noun("seat", "seats")} taken"</p>
+  </li>
+}
+
+pub view WaitingList(hike: HikePage) {
+  if hike.plan.waiting.is_empty() { return }
+  <div class="stack">
+    <hgroup>
+      <h2>"Waiting list"</h2>
+      <p>
+        if hike.plan.going() < hike.details.limit {
+          "There's room in the group, but the cars are full."
+        } else {
+          "The group has reached its limit."
+        }
+      </p>
+    </hgroup>
+    <ol class="waiting">
+      for i, walker in hike.plan.waiting {
+        <li class="walker">
+          <span class="position">"{i + 1}"</span>
+          <Person walker={walker} viewer_id={hike.viewer_id}/>
+          if walker.is_driver() {
+            <span class="badge">"Offers {walker.spare_seats().with_noun("seat", "seats")}"</span>
+          }
+        </li>
+      }
+    </ol>
+  </div>
+}
+
+view Person(walker: Walker, viewer_id: Str) {
+  <Avatar name={walker.name}/>
+  <div class="who">
+    <span class="name">{walker.name}</span>
+    if walker.id == viewer_id { " " <span class="badge primary">"You"</span> }
+    if not walker.note.is_blank() { <small>{walker.note}</small> }
+  </div>
+}

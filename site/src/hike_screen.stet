@@ -1,0 +1,59 @@
+// One hike: who's going, in whose car, and who's waiting.
+import icons { Icon }
+import locale
+import ../../src/hikes { HikePage }
+import ./car_lists { Cars, WaitingList }
+import ./layout { Shell }
+import ./places { DriverWanted, Figures, PlacesMeter }
+
+view HikeScreen(id: Text) at "/hikes/{id}" in Shell {
+  live hike = await Server.hikes.one(id)
+  live details = @hike.details
+
+  <title>{@details.title}</title>
+  <Banner hike={@hike}/>
+  if not @hike.is_open { <p class="alert">"This hike has set off, so its list is closed."</p> }
+  <div class="hike-layout">
+    <div class="hike-main">
+      <div class="stack">
+        <Figures plan={@hike.plan} limit={@details.limit}/>
+        <PlacesMeter plan={@hike.plan} limit={@details.limit} has_legend={true}/>
+        if @hike.is_open { <DriverWanted plan={@hike.plan} limit={@details.limit}/> }
+      </div>
+      <Cars hike={@hike}/>
+      <WaitingList hike={@hike}/>
+    </div>
+    <div class="hike-notes">
+      if not @details.description.is_blank() {
+        <div class="stack">
+          <h2>"About this hike"</h2>
+          <p class="description">{@details.description}</p>
+        </div>
+      }
+      <HowItWorks/>
+    </div>
+  </div>
+}
+
+view Banner(hike: HikePage) {
+  live details = hike.details
+
+  <div class="banner">
+    <h1>{@details.title}</h1>
+    <ul class="facts">
+      <li><Icon name={icons.calendar}/>{locale.date_time(@details.starts, :full)}</li>
+      <li><Icon name={icons.map_pin}/>{@details.meeting_place}</li>
+      <li><Icon name={icons.compass}/>"Led by {hike.leader}"</li>
+      <li><Icon name={icons.mountain}/>{@details.grade.label}</li>
+      if not @details.length.is_blank() { <li><Icon name={icons.route}/>{@details.length}</li> }
+    </ul>
+  </div>
+}
+
+view HowItWorks() {
+  <details class="how">
+    <summary>"How places are given out"</summary>
+    <p>"Each place goes to the first person in line who can get there. A rider needs a free seat, so when the cars are full, the first waiting driver moves ahead. Drivers count toward the limit."</p>
+    <p>"If a driver withdraws, the latest riders go back to the front of the waiting list, whichever car they were in."</p>
+  </details>
+}

@@ -1,0 +1,89 @@
+// These read back what a hike's screen shows.
+import test_tabs { BrowserTab, css, open_blank_tab }
+import server/scenarios { becomes_true }
+import ./account { sign_in_by_form }
+import ./helpers { drive, lees_hike, member, ride, withdraw }
+import ./main { play }
+
+with scenarios
+
+// Gives the number going, the cars, the free seats and the number waiting.
+fn figures(tab: BrowserTab) -> List<Text> { tab.texts(css(".stats dd")) }
+
+fn meter(tab: BrowserTab) -> List<Int> {
+  ["driver", "rider", "free", "seatless"].map(kind => tab.count(css(".places .place-{kind}")))
+}
+
+fn driver_wanted(tab: BrowserTab) -> List<Text> {
+  tab.texts(css(".driver-wanted strong, .driver-wanted p"))
+}
+
+test "a hike shows its cars, its waiting list, and who one more driver would bring" with test_tabs {
+  play(() => {
+    (_, hike) = lees_hike(limit: 8, travel: :driver(1))
+    riders = ["zoe", "ann", "bo", "cy", "di", "ed"].map(member)
+    for rider in riders { ride(rider, hike) }
+    drive(member("flo"), hike, 2)
+
+    tab = riders[1].open_tab("/hikes/{hike}")
+    expect figures(tab) == ["5 of 8", "2", "0", "3"] and meter(tab) == [2, 3, 0, 3]
+    expect tab.texts(css(".car:not(.own) .name")) == ["lee", "zoe"]
+    expect tab.texts(css(".car.own .name")) == ["flo", "ann", "bo"]
+    expect tab.texts(css(".seats-taken")) == ["1 of 1 seat taken", "2 of 2 seats taken"]
+    expect tab.texts(css(".waiting .position, .waiting .name")).join(" ") == "1 cy 2 di 3 ed"
+    expect tab.is_visible("There's room in the group, but the cars are full.")
+    expect driver_wanted(tab) == [
+      "One more driver could bring 2 more people along",
+      "With 2 spare seats, that's cy and di.",
+    ]
+  })
+}
+
+test "seats beyond the limit aren't shown as free" with test_tabs {
+  play(() => {
+    (lee, hike) = lees_hike(limit: 3, travel: :driver(4))
+    tab = lee.open_tab("/hikes/{hike}")
+    expect figures(tab) == ["1 of 3", "1", "2", "0"] and meter(tab) == [1, 0, 2, 0]
+    expect driver_wanted(tab)[1] == "Nobody is waiting for a seat."
+
+    ride(member("ann"), hike)
+    tab.reload()
+    expect driver_wanted(tab)[1] == "There's one place left, and the driver would take it."
+
+    ride(member("bo"), hike)
+    drive(member("cy"), hike, 3)
+    tab.reload()
+    expect figures(tab) == ["3 of 3", "1", "0", "1"] and meter(tab) == [1, 2, 0, 0]
+    expect tab.is_visible("2 of 4 seats taken") and tab.is_visible("Offers 3 seats")
+    expect tab.is_visible("The group has reached its limit.")
+    expect driver_wanted(tab)[1] == "The group is full."
+  })
+}
+
+test "an open screen follows a driver's withdrawal" with test_tabs {
+  play(() => {
+    ((lee, hike), ann) = (lees_hike(), member("ann"))
+    drive(ann, hike, 2)
+    tab = lee.open_tab("/hikes/{hike}")
+    expect figures(tab) == ["2 of 8", "1", "1", "0"] and meter(tab) == [1, 1, 1, 5]
+
+    withdraw(ann, hike)
+    expect becomes_true(15s, () => tab.is_visible("Nobody can go until someone offers a car."))
+    expect figures(tab) == ["0 of 8", "0", "0", "1"]
+    expect driver_wanted(tab)[0] == "One more driver could bring 1 more person along"
+  })
+}
+
+test "a hike's time is shown in the reader's zone" with test_tabs {
+  play(() => {
+    (lee, hike) = lees_hike()
+    expect lee.open_tab("/hikes/nowhere").is_visible("There's no such hike.")
+
+    tab = open_blank_tab()
+    tab.set_time_zone("Europe/Berlin")
+    tab.visit("/hikes/{hike}")
+    sign_in_by_form(tab, "lee", "a-password")
+    expect tab.texts(css(".facts li"))
+      == ["Saturday, March 6, 2027 at 9:00 AM", "Station car park", "Led by lee", "Moderate"]
+  })
+}
