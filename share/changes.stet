@@ -1,5 +1,5 @@
 // What a change to the sign-ups or the limit does to the people on a hike.
-import ./seating { Plan, SpareSeats, Travel, Walker }
+import ./seating { Plan, SpareSeats, Standing, Travel, Walker }
 
 // Who got a place and who lost one, in order of sign-up.
 pub data Moves { promoted: List<Walker>, bumped: List<Walker> }
@@ -23,6 +23,12 @@ pub fn Moves.apart_from(self, id: Str) -> Moves {
 pub fn brought_along(plan: Plan, limit: Size, seats: SpareSeats) -> List<Walker> {
   places_left = max(limit - plan.going() - 1, 0)
   plan.waiting[..min(min(seats, places_left), plan.waiting.size)]
+}
+
+// Where someone would stand if they signed up now.
+pub fn if_signed_up(queue: [Walker], limit: Size, travel: Travel) -> Standing? {
+  newest = Walker { id: "", name: "", turn: Int.max_value(), travel }
+  seating.plan(queue + [newest], limit).standing(newest.id)
 }
 
 // What would happen to the others if this person withdrew.

@@ -109,3 +109,14 @@ pub fn Plan.cars(self) -> List<Car> {
 
   cars
 }
+
+// Where one person stands. A waiting list's first position is 1.
+pub type Standing = driving | riding(driver: Text) | waiting(position: Int)
+
+// Returns none for someone who hasn't signed up.
+pub fn Plan.standing(self, id: Str) -> Standing? {
+  if @waiting.find_where(it => it.id == id) is some(ahead) { return :waiting(ahead + 1) }
+  cars = @cars()
+  car = try cars.first_where(it => it.carries(id))
+  if car.driver.id == id { :driving } else { :riding(car.driver.name) }
+}

@@ -7,7 +7,7 @@ import ../share/seating { Travel, Walker }
 import ./hikes
 import ./leading { NewHike }
 import ./people { invited }
-import ./sign_ups { Meeting, OwnSignUp }
+import ./sign_ups { OwnSignUp }
 
 // A scene starts on Monday, March 1, 2027.
 pub fn march(day: Int) -> Moment {
@@ -29,8 +29,8 @@ pub fn lees_hike(limit: Int = 8, travel: Travel = :rider) -> (TestClient, Text) 
 
 // The call that this person's screen would make now.
 pub fn signing_up(person: TestClient, hike_id: Str, travel: Travel) -> ExportCall<()> {
-  Details { starts, meeting_place, .. } = person.send(Server.hikes.one(hike_id)).details
-  Server.sign_ups.add(Seen.of(Meeting { hike_id, starts, meeting_place }), Choice { travel })
+  meeting = person.send(Server.hikes.one(hike_id)).meeting
+  Server.sign_ups.add(Seen.of(meeting), Choice { travel })
 }
 
 pub fn ride(person: TestClient, hike_id: Str) { person.send(signing_up(person, hike_id, :rider)) }

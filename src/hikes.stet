@@ -4,7 +4,7 @@ import ../share/hike { Details }
 import ../share/seating { Plan, Walker }
 import ./access
 import ./account
-import ./sign_ups { OwnSignUp }
+import ./sign_ups { Meeting, OwnSignUp }
 import ./state { State }
 
 pub data Listing { key id: Text, details: Details, leader: Text }
@@ -21,6 +21,7 @@ pub data HikePage {
   id: Text,
   details: Details,
   leader: Text,
+  meeting: Meeting,
   is_open: Bool,
   queue: List<Walker>,
   plan: Plan,
@@ -36,6 +37,7 @@ export query one(user: User, db: State, now: Now, id: Text) -> HikePage {
     id,
     details: hike.details,
     leader: account.name_of(db, hike.leader_id),
+    meeting: Meeting(id, hike.details),
     is_open: hike.is_open(now),
     queue,
     plan: seating.plan(queue, hike.details.limit),

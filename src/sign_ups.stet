@@ -1,12 +1,16 @@
 // A member's own sign-up. None of these takes a member's id, so none can reach anyone else's.
 import calls { Edit, Seen }
 import server/backend { Tx, User }
-import ../share/hike { Choice }
+import ../share/hike { Choice, Details }
 import ./access
 import ./state { SignUp, State }
 
 // The time and the place that someone agrees to by signing up.
 pub data Meeting { hike_id: Text, starts: Moment, meeting_place: Text }
+
+pub fn Meeting.new(hike_id: Str, details: Details) -> Meeting {
+  Meeting { hike_id, starts: details.starts, meeting_place: details.meeting_place }
+}
 
 // With `turn`, a withdrawal that arrives late can't remove a newer sign-up.
 pub data OwnSignUp { hike_id: Text, turn: Int, choice: Choice }
@@ -19,7 +23,7 @@ export mutation add(user: User, edit db: State, edit tx: Tx, seen: Seen<Meeting>
   (member, hike_id) = (access.member(user), seen.value.hike_id)
   details = access.open_hike(db, member, hike_id, tx.now).details
   seen.check_unchanged(
-    Meeting { hike_id, starts: details.starts, meeting_place: details.meeting_place },
+    Meeting(hike_id, details),
     message: "The time or the meeting place has just changed. Check them, and sign up again.",
   )
   if access.own_sign_up(db, member, hike_id) is not none {

@@ -1,5 +1,6 @@
-// These call the server directly, as anyone could.
+// The first scenes use the page. The rest call the server directly, as anyone could.
 import tasks
+import test_tabs { css }
 import server/scenarios { anonymous, kill, start, wait }
 import ./account { joined, signed_in }
 import ./helpers { drive, lees_hike, member, own_sign_up, ride, seating_of, signing_up }
@@ -7,6 +8,87 @@ import ./hikes
 import ./main { play }
 
 with scenarios
+
+// ## Through the page
+
+test "a member is told where they'd stand, and then stands there" with test_tabs {
+  play(() => {
+    (lee, hike) = lees_hike()
+    for name in ["ann", "bo"] { ride(member(name), hike) }
+    tab = member("cy").open_tab("/hikes/{hike}")
+    expect tab.texts(css(".forecast")) == ["You'd be 4th on the waiting list."]
+
+    tab.click("I can drive")
+    tab.type("Spare seats, not counting yours", "9")
+    tab.click("Sign up")
+    expect tab.is_visible("Offer from 1 to 8 seats.")
+
+    tab.type("Spare seats, not counting yours", "2")
+    tab.type("Note for the group (optional)", "Blue van")
+    expect tab.texts(css(".forecast"))
+      == ["You'd be going, and driving. You'd bring lee and ann along."]
+    tab.click("Sign up")
+    expect tab.is_visible("You're going, and driving") and tab.is_visible("Blue van")
+    expect tab.is_visible("You've offered 2 spare seats.")
+    expect lee.open_tab("/hikes/{hike}").is_visible("You're going, in cy's car")
+    expect signed_in("bo").open_tab("/hikes/{hike}").is_visible("You're 1st on the waiting list")
+  })
+}
+
+test "a driver is told who'd lose a seat before offering fewer or withdrawing" with test_tabs {
+  play(() => {
+    (lee, hike) = lees_hike(travel: :driver(3))
+    for name in ["ann", "bo", "cy"] { ride(member(name), hike) }
+    tab = lee.open_tab("/hikes/{hike}")
+    tab.click("Change")
+    tab.click("I need a seat")
+    expect tab.texts(css(".forecast"))
+      == ["You'd lose your place. ann, bo, and cy would go back to the waiting list."]
+
+    tab.click("I can drive")
+    tab.type("Spare seats, not counting yours", "2")
+    expect tab.texts(css(".forecast")) == ["cy would go back to the waiting list."]
+    tab.click("Save")
+    expect seating_of(lee, hike) == "[lee ann bo] cy"
+
+    tab.click("Withdraw")
+    expect tab.has_text(css("dialog"), "ann and bo would go back to the waiting list.")
+    tab.click("Stay on the list")
+    expect seating_of(lee, hike) == "[lee ann bo] cy"
+    tab.click("Withdraw")
+    tab.click("Yes, withdraw")
+    expect seating_of(lee, hike) == "ann bo cy" and tab.is_visible("Join this hike")
+  })
+}
+
+test "of two people who both see the last seat, the second is told that they're waiting"
+    with test_tabs {
+  play(() => {
+    (_, hike) = lees_hike(travel: :driver(1))
+    (ann, bo) = (member("ann").open_tab("/hikes/{hike}"), member("bo").open_tab("/hikes/{hike}"))
+    expect ann.is_visible("You'd be going, in lee's car.")
+    ann.set_network(:late_request(2s))
+    ann.click("Sign up")
+    bo.click("Sign up")
+    wait(10s)
+    expect bo.is_visible("You're going, in lee's car")
+    expect ann.is_visible("You're 1st on the waiting list")
+  })
+}
+
+test "a member is signed up once, whatever the network does" with test_tabs {
+  play(() => {
+    (lee, hike) = lees_hike()
+    tab = member("ann").open_tab("/hikes/{hike}")
+    tab.set_network(each(:lost_request(1), :lost_reply(1), :repeat(5s)))
+    tab.click("Sign up")
+    wait(45s)
+    expect seating_of(lee, hike) == "lee ann"
+    expect tab.is_visible("You're 2nd on the waiting list") and not tab.screen().contains("already")
+  })
+}
+
+// ## Without the page
 
 test "each driver lets more riders in, and the latest wait again when one withdraws" {
   play(() => {
@@ -76,7 +158,7 @@ test "a withdrawal that arrives late doesn't remove a newer sign-up" {
   })
 }
 
-test "the list is closed once the hike has set off" {
+test "the list is closed once the hike has set off" with test_tabs {
   play(() => {
     (_, hike) = lees_hike()
     wait(119h)
@@ -86,6 +168,10 @@ test "the list is closed once the hike has set off" {
     expect ride(member("ann"), hike) fails e and e.message == closed
     expect lee.send(offering) fails e and e.message == closed
     expect helpers.withdraw(lee, hike) fails e and e.message == closed
+
+    tab = lee.open_tab("/hikes/{hike}")
+    expect tab.is_visible("This hike has set off, so its list is closed.")
+    expect not tab.is_visible("Withdraw")
   })
 }
 

@@ -4,6 +4,7 @@ import locale
 import ../../src/hikes { HikePage }
 import ./car_lists { Cars, WaitingList }
 import ./layout { Shell }
+import ./own_place { OwnPlace }
 import ./places { DriverWanted, Figures, PlacesMeter }
 
 view HikeScreen(id: Text) at "/hikes/{id}" in Shell {
@@ -14,6 +15,7 @@ view HikeScreen(id: Text) at "/hikes/{id}" in Shell {
   <Banner hike={@hike}/>
   if not @hike.is_open { <p class="alert">"This hike has set off, so its list is closed."</p> }
   <div class="hike-layout">
+    if @hike.is_open { <OwnPlace hike={@hike}/> }
     <div class="hike-main">
       <div class="stack">
         <Figures plan={@hike.plan} limit={@details.limit}/>

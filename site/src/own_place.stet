@@ -1,0 +1,126 @@
+// Where the reader stands on a hike, and the forms with which they sign up, change or withdraw.
+import calls
+import editing { Draft }
+import widgets/dialog
+import ../../share/changes
+import ../../share/hike { Choice }
+import ../../share/seating { Standing, Travel }
+import ../../src/hikes { HikePage }
+import ../../src/sign_ups { OwnSignUp }
+import ./layout { Field }
+import ./travel_fields { TravelFields }
+import ./words
+
+pub view OwnPlace(hike: HikePage) {
+  live standing = hike.plan.standing(hike.viewer_id)
+
+  <div
+    class="card stack own-place"
+    class.is-going={hike.plan.is_going(hike.viewer_id)}
+    class.is-waiting={@standing is some(:waiting(_))}
+    tabindex="-1"
+  >
+    if hike.own is some(own) and @standing is some(standing) {
+      <SignedUp hike={hike} own={own} standing={standing}/>
+    } else {
+      <SignUpForm hike={hike}/>
+    }
+  </div>
+}
+
+view SignUpForm(hike: HikePage) {
+  live decision = calls.deciding_on(hike.meeting)
+  var draft = Draft<Choice>.blank()
+
+  <h2>"Join this hike"</h2>
+  <form edits={edit @draft} key={hike.id} on.submit={await Server.sign_ups.add(@decision.seen, form)}>
+    <ChoiceFields choice={edit @draft}/>
+    <p class="forecast" role="status">
+      if @draft.travel.value() is some(travel) { {forecast_of_signing_up(hike, travel)} }
+    </p>
+    <button class="primary">"Sign up"</button>
+  </form>
+}
+
+view SignedUp(hike: HikePage, own: OwnSignUp, standing: Standing) {
+  live decision = calls.deciding_on(own)
+  var is_changing = false
+
+  fn withdraw() {
+    effect = words.would_move(changes.if_withdrawn(hike.queue, hike.details.limit, hike.viewer_id))
+    is_sure = await dialog.confirm(
+      "Withdraw from {hike.details.title}?",
+      detail: "If you sign up again, you'll join the back of the line. {effect}",
+      accept: "Yes, withdraw",
+      decline: "Stay on the list",
+      is_destructive: true,
+    )
+    if is_sure { await Server.sign_ups.withdraw(@decision.seen) }
+  }
+
+  <h2 aria-live="polite">"You're {words.standing(standing)}"</h2>
+  if @is_changing {
+    <ChangeForm hike={hike} own={own} on.close={@is_changing = false}/>
+  } else {
+    <p>{advice(standing, own.choice.travel)}</p>
+    <div class="row">
+      <button on.click={@is_changing = true}>"Change"</button>
+      <button on.click={await withdraw()}>"Withdraw"</button>
+    </div>
+  }
+}
+
+view ChangeForm(hike: HikePage, own: OwnSignUp, on.close) {
+  var draft = Draft.of(own.choice)
+
+  <form
+    edits={edit @draft}
+    key={own.turn}
+    on.submit={
+      await Server.sign_ups.change(hike.id, form)
+      on.close()
+    }
+  >
+    <ChoiceFields choice={edit @draft}/>
+    <p class="forecast" role="status">
+      if @draft.travel.value() is some(travel) { {forecast_of_changing(hike, travel)} }
+    </p>
+    <footer>
+      <button class="primary">"Save"</button>
+      <button type="button" on.click={on.close()}>"Leave as it is"</button>
+    </footer>
+  </form>
+}
+
+view ChoiceFields(edit choice: Draft<Choice>) {
+  <TravelFields travel={edit @choice.travel}/>
+  <Field label="Note for the group (optional)" value={edit @choice.note}/>
+}
+
+fn advice(standing: Standing, travel: Travel) -> Text {
+  match (standing, travel) {
+    (:waiting(_), :driver(_)) => "You'll move ahead if your car is needed."
+    (:waiting(_), :rider) => "You'll get a place as soon as there's room and a seat for you."
+    (_, :driver(seats)) => "You've offered {seats.with_noun("spare seat", "spare seats")}."
+    (_, :rider) => "Cars can change if someone withdraws, so look again before you leave."
+  }
+}
+
+fn forecast_of_signing_up(hike: HikePage, travel: Travel) -> Text {
+  standing = changes.if_signed_up(hike.queue, hike.details.limit, travel) else return ""
+  var forecast = "You'd be {words.standing(standing)}."
+  if travel is :driver(seats) {
+    brought = changes.brought_along(hike.plan, hike.details.limit, seats)
+    if not brought.is_empty() { forecast.add(" You'd bring {words.names(brought)} along.") }
+  }
+
+  forecast
+}
+
+fn forecast_of_changing(hike: HikePage, travel: Travel) -> Text {
+  moves = changes.if_traveling(hike.queue, hike.details.limit, hike.viewer_id, travel)
+  others = words.would_move(moves.apart_from(hike.viewer_id))
+  if moves.bumped.any(it => it.id == hike.viewer_id) { return "You'd lose your place. {others}" }
+  if moves.promoted.any(it => it.id == hike.viewer_id) { return "You'd be going. {others}" }
+  others
+}
