@@ -28,6 +28,12 @@ pub data Details {
   description: Description = "",
 }
 
+pub type Reason = Text
+  where not it.is_blank() and it.char_count() <= 200, "Say why, in up to 200 characters."
+
+// Only an open hike can change.
+pub type Status = open | set_off | canceled(reason: Text)
+
 pub type Note = Text where it.char_count() <= 120, "Keep the note to 120 characters."
 
 pub data Choice { travel: Travel = :rider, note: Note = "" }

@@ -27,10 +27,26 @@ pub fn hike(db: State, _viewer: Member, id: Str) -> Hike {
   db.hikes.get(id) else fail calls.not_found("There's no such hike.")
 }
 
-// A hike whose sign-ups can still change.
+// A hike that can still change, along with its sign-ups.
 pub fn open_hike(db: State, viewer: Member, id: Str, now: Moment) -> Hike {
   found = hike(db, viewer, id)
-  if not found.is_open(now) { fail calls.invalid("This hike has already set off.") }
+  match found.status(now) {
+    :open => found
+    :set_off => fail calls.invalid("This hike has already set off.")
+    :canceled(_) => fail calls.invalid("This hike has been canceled.")
+  }
+}
+
+pub fn Member.may_manage(self, led: Hike) -> Bool {
+  @rank >= Role.admin.rank() or (@rank >= Role.leader.rank() and led.leader_id == @id)
+}
+
+pub fn hike_to_manage(db: State, viewer: Member, id: Str, now: Moment) -> Hike {
+  found = open_hike(db, viewer, id, now)
+  if not viewer.may_manage(found) {
+    fail calls.forbidden("Only this hike's leader or an admin can change it.")
+  }
+
   found
 }
 

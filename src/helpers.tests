@@ -1,5 +1,5 @@
 // What the scenes share.
-import calls { ExportCall, Seen }
+import calls { Edit, ExportCall, Seen }
 import time
 import server/scenarios { TestClient }
 import ../share/hike { Choice, Details }
@@ -45,6 +45,16 @@ pub fn own_sign_up(person: TestClient, hike_id: Str) -> OwnSignUp {
 
 pub fn withdraw(person: TestClient, hike_id: Str) {
   person.send(Server.sign_ups.withdraw(Seen.of(own_sign_up(person, hike_id))))
+}
+
+pub fn update_hike(leader: TestClient, hike_id: Str, details: Details) {
+  seen = leader.send(Server.hikes.one(hike_id)).details
+  _ = leader.send(Server.leading.update(hike_id, Edit.of(seen, details)))
+}
+
+pub fn cancel_hike(leader: TestClient, hike_id: Str) {
+  meeting = leader.send(Server.hikes.one(hike_id)).meeting
+  leader.send(Server.leading.cancel(Seen.of(meeting), "Storms are forecast."))
 }
 
 // Gives each car, with its driver first, and then the waiting list, as in "[lee ann] bo cy".

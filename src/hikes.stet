@@ -1,6 +1,6 @@
 // The hikes as members see them.
 import server/backend { Now, User }
-import ../share/hike { Details }
+import ../share/hike { Details, Status }
 import ../share/seating { Plan, Walker }
 import ./access
 import ./account
@@ -22,7 +22,8 @@ pub data HikePage {
   details: Details,
   leader: Text,
   meeting: Meeting,
-  is_open: Bool,
+  status: Status,
+  may_manage: Bool,
   queue: List<Walker>,
   plan: Plan,
   viewer_id: Text,
@@ -38,7 +39,8 @@ export query one(user: User, db: State, now: Now, id: Text) -> HikePage {
     details: hike.details,
     leader: account.name_of(db, hike.leader_id),
     meeting: Meeting(id, hike.details),
-    is_open: hike.is_open(now),
+    status: hike.status(now),
+    may_manage: viewer.may_manage(hike) and hike.is_open(now),
     queue,
     plan: seating.plan(queue, hike.details.limit),
     viewer_id: viewer.id,

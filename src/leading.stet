@@ -1,9 +1,10 @@
 // What a leader does with a hike.
-import calls
-import server/backend { Staff, Tx }
-import ../share/hike { Choice, Details }
+import calls { Edit, Seen }
+import server/backend { Staff, Tx, User }
+import ../share/hike { Choice, Details, Reason }
 import ../share/seating { Travel }
-import ./sign_ups
+import ./access
+import ./sign_ups { Meeting }
 import ./state { Hike, State }
 
 pub data NewHike { details: Details, travel: Travel = :rider }
@@ -16,6 +17,35 @@ export mutation post(_: Staff, edit db: State, edit tx: Tx, new_hike: NewHike) -
   db.hikes.insert(id, Hike { leader_id: tx.user_id, details })
   sign_ups.add_to_queue(edit db, id, tx.user_id, Choice { travel })
   id
+}
+
+export mutation update(
+  user: User,
+  edit db: State,
+  edit tx: Tx,
+  id: Text,
+  details: Edit<Details>,
+) -> Details {
+  var hike = access.hike_to_manage(db, access.member(user), id, tx.now)
+  hike.details = details.over(hike.details)
+  if hike.details.starts <= tx.now { fail calls.invalid(has_passed, field: "starts") }
+  db.hikes.put(id, hike)
+  hike.details
+}
+
+// The sign-ups stay, as a record of who had meant to go.
+export mutation cancel(
+  user: User,
+  edit db: State,
+  edit tx: Tx,
+  seen: Seen<Meeting>,
+  reason: Reason,
+) {
+  id = seen.value.hike_id
+  var hike = access.hike_to_manage(db, access.member(user), id, tx.now)
+  seen.check_unchanged(Meeting(id, hike.details))
+  hike.cancel_reason = reason
+  db.hikes.put(id, hike)
 }
 
 const has_passed = "That time has already passed."

@@ -3,16 +3,23 @@
 import server/members
 import server/saved_state
 import server/store
-import ../share/hike { Choice, Details }
+import ../share/hike { Choice, Details, Reason, Status }
 import ./roles { Role }
 
 // A form shows the message that follows each `where`.
 pub type UserName = Text
   where not it.is_blank() and it.char_count() <= 100, "Enter a name of up to 100 characters."
 
-pub data Hike { leader_id: Text, details: Details }
+pub data Hike { leader_id: Text, details: Details, cancel_reason: Reason? = none }
 
-pub fn Hike.is_open(self, now: Moment) -> Bool { now < @details.starts }
+pub fn Hike.is_open(self, now: Moment) -> Bool { @cancel_reason is none and now < @details.starts }
+
+pub fn Hike.status(self, now: Moment) -> Status {
+  claim (result is :open) == @is_open(now)
+
+  if @cancel_reason is some(reason) { return :canceled(reason) }
+  if now < @details.starts { :open } else { :set_off }
+}
 
 pub data HikeIndexes { starts: store.Index<Moment> }
 
@@ -64,6 +71,15 @@ pub State is saved_state.Stored {
       id => id == tx.user_id and is_leader,
     )
     tx.guard_rule("only a leader posts a hike, and in their own name", posted_by_leader)
+
+    only_its_leader = hikes.all_old_rows(before.hikes, hike => {
+      (hike.leader_id == tx.user_id and is_leader) or tx.role >= Role.admin.rank()
+    })
+
+    tx.guard_rule("only its leader or an admin changes a hike", only_its_leader)
+
+    still_open = hikes.all_old_rows(before.hikes, hike => hike.is_open(tx.now))
+    tx.guard_rule("a hike that has set off or been canceled doesn't change", still_open)
 
     only_own =
       sign_ups.all_changes(before.sign_ups, ((_, member_id), _, _) => member_id == tx.user_id)

@@ -2,11 +2,12 @@
 // would notice if a rule were weakened or removed.
 import ./helpers { march, ridge_walk }
 
-// Lee leads a hike on March 6, and Ann has offered three seats.
+// Lee leads a hike on March 6, and Ann has offered three seats. Lee has canceled another.
 fn sample_state() -> State {
   var sample = State {}
   sample.hikes.insert("ridge", led_by("lee"))
   sample.sign_ups.insert(("ridge", "ann"), offer(turn: 0, seats: 3))
+  sample.hikes.insert("moor", Hike { ..led_by("lee"), cancel_reason: "Fog" })
   sample.next_turn = 1
   sample
 }
@@ -43,6 +44,23 @@ test "only a leader posts a hike, and in their own name" {
   expect not is_allowed("lee", :leader, db => db.hikes.put("lake", led_by("ann")))
 }
 
+fn call_off(edit db: State, id: Str) {
+  _ = db.hikes.update(id, hike => { hike.cancel_reason = "Snow" })
+}
+
+test "only its leader or an admin changes a hike" {
+  expect is_allowed("lee", :leader, db => call_off(edit db, "ridge"))
+  expect is_allowed("al", :admin, db => call_off(edit db, "ridge"))
+  expect not is_allowed("lee", :member, db => call_off(edit db, "ridge"))
+  expect not is_allowed("max", :leader, db => call_off(edit db, "ridge"))
+  expect not is_allowed("max", :leader, db => db.hikes.put("ridge", led_by("max")))
+}
+
+test "a hike that has set off or been canceled doesn't change" {
+  expect not is_allowed("lee", :leader, day: 6, db => call_off(edit db, "ridge"))
+  expect not is_allowed("lee", :leader, db => db.hikes.put("moor", led_by("lee")))
+}
+
 test "nobody changes another member's sign-up or seat offer" {
   expect is_allowed("ann", :member, db => force_sign_up(edit db, "ridge", "ann", turn: 0))
   expect is_allowed("ann", :member, db => db.sign_ups.remove(("ridge", "ann")))
@@ -65,5 +83,9 @@ test "sign-ups only change while their hike is open" {
   expect is_allowed("ann", :member, day: 5, db => db.sign_ups.remove(("ridge", "ann")))
   expect not is_allowed("ann", :member, day: 6, db => db.sign_ups.remove(("ridge", "ann")))
   expect not is_allowed("bo", :member, day: 6, db => force_sign_up(edit db, "ridge", "bo", turn: 1))
-  expect not is_allowed("bo", :member, db => force_sign_up(edit db, "nowhere", "bo", turn: 1))
+  expect not is_allowed(
+    "bo",
+    :member,
+    db => force_sign_up(edit db, each("moor", "nowhere"), "bo", turn: 1),
+  )
 }

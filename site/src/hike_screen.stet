@@ -6,6 +6,7 @@ import ./car_lists { Cars, WaitingList }
 import ./layout { Shell }
 import ./own_place { OwnPlace }
 import ./places { DriverWanted, Figures, PlacesMeter }
+import ./words
 
 view HikeScreen(id: Text) at "/hikes/{id}" in Shell {
   live hike = await Server.hikes.one(id)
@@ -13,17 +14,17 @@ view HikeScreen(id: Text) at "/hikes/{id}" in Shell {
 
   <title>{@details.title}</title>
   <Banner hike={@hike}/>
-  if not @hike.is_open { <p class="alert">"This hike has set off, so its list is closed."</p> }
+  if @hike.status is :set_off {
+    <p class="alert">"This hike has set off, so its list is closed."</p>
+  }
   <div class="hike-layout">
-    if @hike.is_open { <OwnPlace hike={@hike}/> }
+    if @hike.status is :open { <OwnPlace hike={@hike}/> }
     <div class="hike-main">
-      <div class="stack">
-        <Figures plan={@hike.plan} limit={@details.limit}/>
-        <PlacesMeter plan={@hike.plan} limit={@details.limit} has_legend={true}/>
-        if @hike.is_open { <DriverWanted plan={@hike.plan} limit={@details.limit}/> }
-      </div>
-      <Cars hike={@hike}/>
-      <WaitingList hike={@hike}/>
+      if @hike.status is :canceled(reason) {
+        <Canceled hike={@hike} reason={reason}/>
+      } else {
+        <Lists hike={@hike}/>
+      }
     </div>
     <div class="hike-notes">
       if not @details.description.is_blank() {
@@ -37,11 +38,38 @@ view HikeScreen(id: Text) at "/hikes/{id}" in Shell {
   </div>
 }
 
+view Lists(hike: HikePage) {
+  live limit = hike.details.limit
+
+  <div class="stack">
+    <Figures plan={hike.plan} limit={@limit}/>
+    <PlacesMeter plan={hike.plan} limit={@limit} has_legend={true}/>
+    if hike.status is :open { <DriverWanted plan={hike.plan} limit={@limit}/> }
+  </div>
+  <Cars hike={hike}/>
+  <WaitingList hike={hike}/>
+}
+
+// A canceled hike shows no cars, so that nobody takes themselves to be going.
+view Canceled(hike: HikePage, reason: Str) {
+  <p class="alert danger">"This hike has been canceled: {reason}"</p>
+  if not hike.queue.is_empty() {
+    <p class="muted">"{words.names(hike.queue)} had signed up."</p>
+  }
+}
+
 view Banner(hike: HikePage) {
   live details = hike.details
 
   <div class="banner">
-    <h1>{@details.title}</h1>
+    <div class="row">
+      <h1>{@details.title}</h1>
+      if hike.may_manage {
+        <a class="button small end" href="/hikes/{hike.id}/edit">
+          <Icon name={icons.pencil}/>"Edit hike"
+        </a>
+      }
+    </div>
     <ul class="facts">
       <li><Icon name={icons.calendar}/>{locale.date_time(@details.starts, :full)}</li>
       <li><Icon name={icons.map_pin}/>{@details.meeting_place}</li>
@@ -55,7 +83,11 @@ view Banner(hike: HikePage) {
 view HowItWorks() {
   <details class="how">
     <summary>"How places are given out"</summary>
-    <p>"Each place goes to the first person in line who can get there. A rider needs a free seat, so when the cars are full, the first waiting driver moves ahead. Drivers count toward the limit."</p>
-    <p>"If a driver withdraws, the latest riders go back to the front of the waiting list, whichever car they were in."</p>
+    <p>
+      "Each place goes to the first person in line who can get there. A rider needs a free seat, so when the cars are full, the first waiting driver moves ahead. Drivers count toward the limit."
+    </p>
+    <p>
+      "If a driver withdraws, the latest riders go back to the front of the waiting list, whichever car they were in."
+    </p>
   </details>
 }

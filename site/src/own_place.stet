@@ -33,7 +33,11 @@ view SignUpForm(hike: HikePage) {
   var draft = Draft<Choice>.blank()
 
   <h2>"Join this hike"</h2>
-  <form edits={edit @draft} key={hike.id} on.submit={await Server.sign_ups.add(@decision.seen, form)}>
+  <form
+    edits={edit @draft}
+    key={hike.id}
+    on.submit={await Server.sign_ups.add(@decision.seen, form)}
+  >
     <ChoiceFields choice={edit @draft}/>
     <p class="forecast" role="status">
       if @draft.travel.value() is some(travel) { {forecast_of_signing_up(hike, travel)} }

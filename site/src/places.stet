@@ -15,10 +15,10 @@ pub view Figures(plan: Plan, limit: GroupLimit) {
 }
 
 table Place | label: Str {
-  driver | "Driving"
-  rider | "Riding"
-  free | "Free seat"
-  seatless | "Needs a car"
+  driver    | "Driving"
+  rider     | "Riding"
+  free      | "Free seat"
+  seatless  | "Needs a car"
 }
 
 fn count(kind: Place, plan: Plan, limit: GroupLimit) -> Int {
@@ -39,7 +39,9 @@ pub view PlacesMeter(plan: Plan, limit: GroupLimit, has_legend: Bool = false) {
   </div>
   if has_legend {
     <ul class="legend" aria-hidden="true">
-      for kind in Place.all { <li><span class="place place-{kind.name}"></span>{kind.label}</li> }
+      for kind in Place.all {
+        <li><span class="place place-{kind.name}"></span>{kind.label}</li>
+      }
     </ul>
   }
 }
@@ -56,14 +58,16 @@ pub view DriverWanted(plan: Plan, limit: GroupLimit) {
       } else {
         more = @brought.size.with_noun("more person", "more people")
         <strong>"One more driver could bring {more} along"</strong>
-        <p>"With {@brought.size.with_noun("spare seat", "spare seats")}, that's {words.names(@brought)}."</p>
+        <p>
+          "With {@brought.size.with_noun("spare seat", "spare seats")}, that's {words.names(@brought)}."
+        </p>
       }
     </div>
   </div>
 }
 
 table why_nobody(places_left: Int) -> Str {
-  0 => "The group is full."
-  1 => "There's one place left, and the driver would take it."
+  0    => "The group is full."
+  1    => "There's one place left, and the driver would take it."
   else => "Nobody is waiting for a seat."
 }
