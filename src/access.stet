@@ -2,6 +2,7 @@
 // test the user themselves.
 import calls
 import server/backend { User }
+import server/store
 import ../share/seating { Walker }
 import ./account
 import ./roles { Role }
@@ -18,9 +19,23 @@ pub fn member(user: User) -> Member {
   Member { id: user.id, rank: user.role }
 }
 
-// The hikes that haven't set off yet, with their ids, soonest first.
+// A hike stays current for this long after it sets off, while people may still be out on it.
+const day_out = 24h
+
+// The current hikes, with their ids, soonest first.
 pub fn upcoming_hikes(db: State, _viewer: Member, now: Moment) -> List<(Text, Hike)> {
-  db.hikes.all_by(it => it.starts).after(now).to_list()
+  db.hikes.all_by(it => it.starts).after(now - day_out).to_list()
+}
+
+// The rest, latest first. The first page's cursor is "".
+pub fn past_hikes(
+  db: State,
+  _viewer: Member,
+  now: Moment,
+  cursor: Str,
+) -> store.Page<(Text, Hike)> {
+  latest_first = db.hikes.all_by(it => it.starts).through(now - day_out).reversed()
+  latest_first.page(cursor, 20, (id, past) => some((copy id, copy past)))
 }
 
 pub fn hike(db: State, _viewer: Member, id: Str) -> Hike {

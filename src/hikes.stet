@@ -1,20 +1,47 @@
 // The hikes as members see them.
 import server/backend { Now, User }
 import ../share/hike { Details, Status }
-import ../share/seating { Plan, Walker }
-import ./access
+import ../share/seating { Plan, Standing, Walker }
+import ./access { Member }
 import ./account
 import ./sign_ups { Meeting, OwnSignUp }
-import ./state { State }
+import ./state { Hike, State }
 
-pub data Listing { key id: Text, details: Details, leader: Text }
+// `standing` is the reader's own.
+pub data Listing {
+  key id: Text,
+  details: Details,
+  leader: Text,
+  status: Status,
+  plan: Plan,
+  standing: Standing?,
+}
 
-export query upcoming(user: User, db: State, now: Now) -> List<Listing> {
-  access.upcoming_hikes(db, access.member(user), now).map(((id, hike)) => Listing {
+fn listing(db: State, viewer: Member, now: Moment, id: Str, hike: Hike) -> Listing {
+  plan = seating.plan(access.queue(db, viewer, id), hike.details.limit)
+  Listing {
     id,
     details: hike.details,
     leader: account.name_of(db, hike.leader_id),
-  })
+    status: hike.status(now),
+    standing: plan.standing(viewer.id),
+    plan,
+  }
+}
+
+export query upcoming(user: User, db: State, now: Now) -> List<Listing> {
+  viewer = access.member(user)
+  access.upcoming_hikes(db, viewer, now).map(((id, hike)) => listing(db, viewer, now, id, hike))
+}
+
+// `next` is what to pass as `before` for the following page, if there is one.
+pub data PastHikes { listings: List<Listing>, next: Text? }
+
+export query past(user: User, db: State, now: Now, before: Text?) -> PastHikes {
+  viewer = access.member(user)
+  page = access.past_hikes(db, viewer, now, before else "")
+  listings = page.items.map(((id, hike)) => listing(db, viewer, now, id, hike))
+  PastHikes { listings, next: page.next }
 }
 
 pub data HikePage {

@@ -1,8 +1,9 @@
-// These read back what a hike's screen shows.
+// These read back what a hike's screen and the lists of hikes show.
 import test_tabs { BrowserTab, css, open_blank_tab }
-import server/scenarios { becomes_true }
-import ./account { sign_in_by_form }
-import ./helpers { drive, lees_hike, member, ride, withdraw }
+import server/scenarios { becomes_true, wait }
+import ./account { sign_in_by_form, signed_in }
+import ./helpers { cancel_hike, drive, lees_hike, member, ride, ridge_walk, withdraw }
+import ./leading { NewHike }
 import ./main { play }
 
 with scenarios
@@ -85,5 +86,54 @@ test "a hike's time is shown in the reader's zone" with test_tabs {
     sign_in_by_form(tab, "lee", "a-password")
     expect tab.texts(css(".facts li"))
       == ["Saturday, March 6, 2027 at 9:00 AM", "Station car park", "Led by lee", "Moderate"]
+  })
+}
+
+// ## The lists of hikes
+
+test "the list is in order of date, with the reader's standing and what each hike needs"
+    with test_tabs {
+  play(() => {
+    ((lee, no_car), ann) = (lees_hike(), member("ann"))
+    [full, roomy, canceled] = [(2, 20), (8, 3), (8, 13)].map(((limit, day)) => {
+      lee.send(Server.leading.post(NewHike { details: ridge_walk(limit, day), travel: :driver(3) }))
+    }) else panic("three were posted")
+
+    for hike in [no_car, full, copy canceled] { ride(ann, hike) }
+    cancel_hike(lee, canceled)
+
+    tab = ann.open_tab("/")
+    expect tab.texts(css(".date-tile strong")) == ["3", "6", "13", "20"]
+    expect tab.texts(css(".need"))
+      == ["3 free seats", "A driver could bring 2 more", "Canceled", "Full"]
+    expect tab.texts(css(".tally")) == ["1 of 8 going", "0 of 8 going, 2 waiting", "2 of 2 going"]
+    expect tab.texts(css(".standing"))
+      == ["You're 2nd on the waiting list", "You're going, in lee's car"]
+
+    tab.click("Mine")
+    expect tab.texts(css(".date-tile strong")) == ["6", "13", "20"]
+    expect tab.count(css("a[href='/hikes/{roomy}']")) == 0
+  })
+}
+
+test "a hike moves to the past a day after it sets off, and those come in pages" with test_tabs {
+  play(() => {
+    (lee, _) = lees_hike()
+    for _ in 0..20 {
+      _ = lee.send(Server.leading.post(NewHike { details: ridge_walk(day: 2) }))
+    }
+
+    wait(142h)
+    tab = signed_in("lee").open_tab("/")
+    expect tab.texts(css(".need")) == ["Set off"]
+
+    wait(1h)
+    tab.reload()
+    expect tab.is_visible("No hikes are planned yet.")
+    tab.click("Past hikes")
+    days = tab.texts(css(".date-tile strong"))
+    expect days.size == 20 and days[..2] == ["6", "2"]
+    tab.click("Earlier hikes")
+    expect tab.texts(css(".date-tile strong")) == ["2"] and not tab.is_visible("Earlier hikes")
   })
 }

@@ -50,6 +50,9 @@ pub view Shell(children: view()) in Layout {
         <a href="/" aria-current={if @section == "hikes" { "page" }}>
           <Icon name={icons.footprints}/>"Hikes"
         </a>
+        <a href="/past" aria-current={if @section == "past" { "page" }}>
+          <Icon name={icons.book_open}/>"Past hikes"
+        </a>
         if @is_leader {
           <a href="/people" aria-current={if @section == "people" { "page" }}>
             <Icon name={icons.users}/>"People"
