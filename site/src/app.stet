@@ -2,7 +2,7 @@
 // import that file here.
 import calls { CallError }
 import site
-import ./layout { Porch }
+import ./layout { Porch, Shell }
 import ./account_screen
 import ./hike_forms
 import ./hike_screen
@@ -16,19 +16,17 @@ const config = site.Config {}
 
 // This takes a screen's place if there's no such address, or if a query that the screen awaits is
 // refused.
-view ErrorPage(error: CallError) at else in Porch {
+view ErrorPage(error: CallError) at else in Shell {
   // If a session has just ended, the layout is already offering a sign-in.
   if error.kind is :signed_out and not Server.session_ended {
-    <SignInForm/>
+    <Porch>
+      <p class="tagline">"Find a hike, and a seat to get you there."</p>
+      <SignInForm/>
+    </Porch>
   } else {
     <div class="card stack">
       <h1 class="refusal">{error.message}</h1>
-      <div class="row">
-        <a class="button" href="/" rel="external">"Go to the hikes"</a>
-        if error.kind is :forbidden {
-          <button class="ghost" on.click={Server.sign_out("/")}>"Sign out"</button>
-        }
-      </div>
+      if error.kind is :not_found { <a href="/">"See all hikes"</a> }
     </div>
   }
 }

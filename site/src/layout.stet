@@ -24,8 +24,8 @@ pub view Layout(children: view()) {
   if Server.session_ended { <title>"Sign in again"</title> }
 }
 
-// Goes around the screens that need no account.
-pub view Porch(children: view()) in Layout {
+// Frames the forms for someone who isn't signed in.
+pub view Porch(children: view()) {
   <div class="porch">
     <main class="flow narrow">
       <Brand/>
@@ -33,6 +33,8 @@ pub view Porch(children: view()) in Layout {
     </main>
   </div>
 }
+
+pub view PorchLayout(children: view()) in Layout { <Porch>children()</Porch> }
 
 // Goes around the screens that need an account.
 pub view Shell(children: view()) in Layout {

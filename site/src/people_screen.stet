@@ -2,6 +2,7 @@
 import avatar { Avatar }
 import icons { Icon }
 import extra/data_table
+import widgets/dialog
 import widgets/menus
 import widgets/toasts
 import ../../src/account
@@ -13,9 +14,15 @@ view PeopleScreen() at "/people" in Shell {
   live everyone = await Server.people.list()
   live is_admin = await Server.account.is_admin()
   live newcomers = @everyone.filter(is_waiting)
+  var is_inviting = false
 
   <title>"People"</title>
-  <h1>"People"</h1>
+  <header>
+    <h1>"People"</h1>
+    <button class="primary" on.click={@is_inviting = true}>
+      <Icon name={icons.plus}/>"Invite someone"
+    </button>
+  </header>
   if not @newcomers.is_empty() {
     <div class="card stack">
       <hgroup>
@@ -28,7 +35,11 @@ view PeopleScreen() at "/people" in Shell {
     </div>
   }
   <PeopleTable everyone={@everyone.filter(it => not is_waiting(it))} is_admin={@is_admin}/>
-  <InviteForm is_admin={@is_admin}/>
+  if @is_inviting {
+    <dialog.Dialog aria-label="Invitation" on.close={@is_inviting = false}>
+      <InviteForm is_admin={@is_admin} on.close={@is_inviting = false}/>
+    </dialog.Dialog>
+  }
 }
 
 fn is_waiting(person: Person) -> Bool { person.role is :newcomer and not person.is_disabled }
@@ -101,17 +112,16 @@ view PersonMenu(person: Person, is_admin: Bool) {
   </menus.Menu>
 }
 
-view InviteForm(is_admin: Bool) {
+view InviteForm(is_admin: Bool, on.close) {
   <form
-    class="card"
     on.submit={
       await Server.people.invite(form)
-      form.reset()
       toasts.show("The invitation is on its way.", kind: :success)
+      on.close()
     }
   >
     <h2>"Invite someone"</h2>
-    <div class="columns">
+    <div class="stack">
       <Field label="Their name" name="name" required autocomplete="off"/>
       <Field label="Their email" name="email" type="email" required autocomplete="off"/>
       <label>
@@ -126,6 +136,9 @@ view InviteForm(is_admin: Bool) {
     if is_admin {
       <p class="muted">"An admin can demote or disable any other admin, including you."</p>
     }
-    <footer><button class="primary">"Invite"</button></footer>
+    <footer>
+      <button class="primary">"Invite"</button>
+      <button type="button" on.click={on.close()}>"Cancel"</button>
+    </footer>
   </form>
 }
