@@ -44,4 +44,5 @@
 - Someone who withdraws and signs up again goes to the back.
 - A leader may lower the limit below the number who are going. The list is then worked out again.
 - A hike can't be posted for, or moved to, a time that has passed. Canceling one can't be undone.
+- Each hike has a history of who did what, and who got or lost a place by it. Every member sees its latest 200 lines, and nobody can rewrite it.
 - Times are entered and shown in the time zone of the reader's device.

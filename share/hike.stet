@@ -37,3 +37,13 @@ pub type Status = open | set_off | canceled(reason: Text)
 pub type Note = Text where it.char_count() <= 120, "Keep the note to 120 characters."
 
 pub data Choice { travel: Travel = :rider, note: Note = "" }
+
+// What someone did, as a hike's history has it.
+pub type Deed =
+  | posted(Travel)
+  | signed_up(Travel)
+  | changed_travel(Travel)
+  | withdrew(Travel)
+  | changed_limit(Int)
+  | changed_meeting
+  | canceled

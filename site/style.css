@@ -5,7 +5,7 @@
 :root { --radius: 10px; --font-size: 15px; --font-heading: Charter, "Bitstream Charter", Georgia, serif }
 
 /* Names and notes are whatever people type, so a long word has to wrap. */
-h1, h2, .facts, .who, .description, .alert { overflow-wrap: anywhere }
+h1, h2, .facts, .who, p { overflow-wrap: anywhere }
 h2 { margin: 0; font-family: var(--font-heading); font-size: 1.4rem }
 .shell nav .badge { background: var(--warning-soft); color: var(--warning) }
 .account-link { color: inherit; text-decoration: none }
@@ -23,7 +23,7 @@ h2 { margin: 0; font-family: var(--font-heading); font-size: 1.4rem }
 .banner .facts { color: inherit; font-size: 1em }
 .facts { display: flex; flex-wrap: wrap; gap: .3rem 1.1rem; color: var(--muted-foreground); font-size: .93em }
 .facts li { display: flex; align-items: center; gap: .4em }
-.facts, .hike-cards, .legend, .cars, .car ul, .waiting { margin-block: 0; padding: 0; list-style: none }
+.facts, .hike-cards, .legend, .cars, .car ul, .waiting, .history { margin-block: 0; padding: 0; list-style: none }
 
 /* Lists of hikes */
 .hike-cards { display: grid; gap: .75rem }
@@ -74,6 +74,12 @@ h2 { margin: 0; font-family: var(--font-heading); font-size: 1.4rem }
 .own-place button:not(.primary) { border: 1px solid var(--border); background: var(--card) }
 .description { white-space: pre-line }
 .how p { margin-top: .5rem; color: var(--muted-foreground) }
+
+/* History */
+.history li { position: relative; padding: 0 0 .8rem 1.25rem; font-size: .93em }
+.history li::before { content: ""; position: absolute; top: .45em; left: 0; width: .55rem; height: .55rem; border-radius: 50%; background: var(--input) }
+.history li:not(:last-child)::after { content: ""; position: absolute; inset: 1.3em auto 0 .25rem; border-left: 1px solid var(--border) }
+.history time { color: var(--muted-foreground); font-size: .9em }
 
 /* Cars and the waiting list */
 .cars { display: grid; grid-template-columns: repeat(auto-fill, minmax(min(16rem, 100%), 1fr)); gap: 1rem }

@@ -3,10 +3,10 @@
 import calls
 import server/backend { User }
 import server/store
-import ../share/seating { Walker }
+import ../share/seating { Plan, Walker }
 import ./account
 import ./roles { Role }
-import ./state { Hike, SignUp, State }
+import ./state { Event, Hike, SignUp, State }
 
 // A caller who has been let in. Only this module can make one, so no export can skip the check.
 pub check Member { pub readonly id: Text, rank: Int }
@@ -18,6 +18,16 @@ pub fn member(user: User) -> Member {
 
   Member { id: user.id, rank: user.role }
 }
+
+pub fn leader(user: User) -> Member {
+  if user.role < Role.leader.rank() {
+    fail calls.forbidden("Only a leader can post or change a hike.")
+  }
+
+  member(user)
+}
+
+// ## Hikes
 
 // A hike stays current for this long after it sets off, while people may still be out on it.
 const day_out = 24h
@@ -65,6 +75,8 @@ pub fn hike_to_manage(db: State, viewer: Member, id: Str, now: Moment) -> Hike {
   found
 }
 
+// ## Sign-ups
+
 // Everyone who has signed up for a hike, in order of sign-up.
 pub fn queue(db: State, _viewer: Member, hike_id: Str) -> List<Walker> {
   var walkers = List<Walker>()
@@ -77,6 +89,15 @@ pub fn queue(db: State, _viewer: Member, hike_id: Str) -> List<Walker> {
 
   walkers.sort_by(walker => walker.turn)
   walkers
+}
+
+pub fn plan(db: State, viewer: Member, hike_id: Str) -> Plan {
+  seating.plan(queue(db, viewer, hike_id), hike(db, viewer, hike_id).details.limit)
+}
+
+// The newest come first.
+pub fn latest_events(db: State, _viewer: Member, hike_id: Str) -> List<Event> {
+  db.events.all().under(hike_id).reversed().limit(200).values()
 }
 
 pub fn own_sign_up(db: State, viewer: Member, hike_id: Str) -> SignUp? {

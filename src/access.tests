@@ -15,6 +15,7 @@ test "each route keeps users apart" with scenarios {
     :shared("/_calls/account/join"),
     :shared("/_calls/reset/*"),
     :shared("/_calls/hikes/*"),
+    :shared("/_calls/history/of_hike"),
     :shared_input("/_calls/sign_ups/*", "hike_id"),  // Any member may sign up for any hike.
   ])
 }
@@ -44,7 +45,8 @@ const only_for_admins = """
   /_calls/people/set_disabled /_calls/people/let_in /_calls/people/newcomer_count
   """
 
-const only_for_members = "/_calls/hikes/* /_calls/sign_ups/* /_calls/leading/* /_calls/people/*"
+const only_for_members =
+  "/_calls/hikes/* /_calls/history/* /_calls/sign_ups/* /_calls/leading/* /_calls/people/*"
 
 // This is called for each of two users, on one server. If the test can't make an export work, it
 // prints a line to add here, and a release waits for that.

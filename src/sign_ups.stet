@@ -3,6 +3,7 @@ import calls { Edit, Seen }
 import server/backend { Tx, User }
 import ../share/hike { Choice, Details }
 import ./access
+import ./history
 import ./state { SignUp, State }
 
 // The time and the place that someone agrees to by signing up.
@@ -30,7 +31,9 @@ export mutation add(user: User, edit db: State, edit tx: Tx, seen: Seen<Meeting>
     fail calls.invalid("You've already signed up for this hike.")
   }
 
+  before = access.plan(db, member, hike_id)
   add_to_queue(edit db, hike_id, member.id, choice)
+  history.record(edit db, edit tx, member, hike_id, :signed_up(choice.travel), before)
 }
 
 pub fn add_to_queue(edit db: State, hike_id: Str, member_id: Str, choice: Choice) {
@@ -48,8 +51,13 @@ export mutation change(
   member = access.member(user)
   _ = access.open_hike(db, member, hike_id, tx.now)
   var saved = access.own_sign_up(db, member, hike_id) else fail calls.invalid(not_signed_up)
+  (before, old_travel) = (access.plan(db, member, hike_id), saved.choice.travel)
   saved.choice = choice.over(saved.choice)
   db.sign_ups.put((hike_id, member.id), saved)
+  if saved.choice.travel != old_travel {
+    history.record(edit db, edit tx, member, hike_id, :changed_travel(saved.choice.travel), before)
+  }
+
   saved.choice
 }
 
@@ -58,7 +66,10 @@ export mutation withdraw(user: User, edit db: State, edit tx: Tx, seen: Seen<Own
   _ = access.open_hike(db, member, hike_id, tx.now)
   saved = access.own_sign_up(db, member, hike_id) else fail calls.invalid(not_signed_up)
   seen.check_unchanged(OwnSignUp(hike_id, saved))
+
+  before = access.plan(db, member, hike_id)
   db.sign_ups.remove((hike_id, member.id))
+  history.record(edit db, edit tx, member, hike_id, :withdrew(saved.choice.travel), before)
 }
 
 const not_signed_up = "You aren't signed up for this hike."

@@ -3,7 +3,7 @@
 import server/members
 import server/saved_state
 import server/store
-import ../share/hike { Choice, Details, Reason, Status }
+import ../share/hike { Choice, Deed, Details, Reason, Status }
 import ./roles { Role }
 
 // A form shows the message that follows each `where`.
@@ -30,11 +30,15 @@ pub HikeIndexes is store.Indexes<Text, Hike> {
 // `turn` is this sign-up's place in the order of all the club's sign-ups.
 pub data SignUp { turn: Int, choice: Choice }
 
+// One line of a hike's history, with the ids of those who got or lost a place by it.
+pub data Event { at: Moment, actor_id: Text, deed: Deed, promoted: List<Text>, bumped: List<Text> }
+
 pub type State {
   pub names: store.Table<Text, UserName> = store.Table(),  // by member id
   pub hikes: store.Table<Text, Hike, store.InMemory, HikeIndexes> = store.Table(),  // by id
   pub sign_ups: store.Table<(Text, Text), SignUp> = store.Table(),  // by hike id and member id
   pub next_turn: Int = 0,
+  pub events: store.Table<(Text, Text), Event> = store.Table(),  // by hike id and event id
 }
 
 pub State is store.Tables
@@ -59,7 +63,7 @@ pub State is saved_state.Stored {
   // This runs after every change, whichever mutation, job or sign-up made it. If a rule is broken,
   // nothing is saved. state.tests breaks each on purpose.
   fn rules(before: State, after: State, edit tx: saved_state.Tx) {
-    State { names, hikes, sign_ups, next_turn } = after
+    State { names, hikes, sign_ups, next_turn, events } = after
     is_leader = tx.role >= Role.leader.rank()
 
     only_own_name = names.all_changes(before.names, (member_id, _, _) => member_id == tx.user_id)
@@ -97,5 +101,8 @@ pub State is saved_state.Stored {
     })
 
     tx.guard_rule("sign-ups only change while their hike is open", in_time)
+
+    only_added = events.all_old_rows(before.events, _ => false)
+    tx.guard_rule("a hike's history is never rewritten", only_added)
   }
 }

@@ -8,6 +8,14 @@ fn sample_state() -> State {
   sample.hikes.insert("ridge", led_by("lee"))
   sample.sign_ups.insert(("ridge", "ann"), offer(turn: 0, seats: 3))
   sample.hikes.insert("moor", Hike { ..led_by("lee"), cancel_reason: "Fog" })
+  sample.events.insert(("moor", "1"), Event {
+    at: march(1),
+    actor_id: "lee",
+    deed: :canceled,
+    promoted: [],
+    bumped: [],
+  })
+
   sample.next_turn = 1
   sample
 }
@@ -88,4 +96,8 @@ test "sign-ups only change while their hike is open" {
     :member,
     db => force_sign_up(edit db, each("moor", "nowhere"), "bo", turn: 1),
   )
+}
+
+test "a hike's history is never rewritten" {
+  expect not is_allowed("al", :admin, db => db.events.remove(("moor", "1")))
 }

@@ -3,6 +3,7 @@ import avatar { Avatar }
 import icons { Icon }
 import ../../share/seating { Car, Walker }
 import ../../src/hikes { HikePage }
+import ./words
 
 pub view Cars(hike: HikePage) {
   live cars = hike.plan.cars()
@@ -32,7 +33,7 @@ view CarCard(car: Car, viewer_id: Str) {
         <li class="walker"><Person walker={rider} viewer_id={viewer_id}/></li>
       }
     </ul>
-    <p class="seats-taken">"{car.riders.size} of {@seats.with_noun("seat", "seats")} taken"</p>
+    <p class="seats-taken">"{car.riders.size} of {words.seats(@seats)} taken"</p>
   </li>
 }
 
@@ -55,7 +56,7 @@ pub view WaitingList(hike: HikePage) {
           <span class="position">"{i + 1}"</span>
           <Person walker={walker} viewer_id={hike.viewer_id}/>
           if walker.is_driver() {
-            <span class="badge">"Offers {walker.spare_seats().with_noun("seat", "seats")}"</span>
+            <span class="badge">"Offers {words.seats(walker.spare_seats())}"</span>
           }
         </li>
       }

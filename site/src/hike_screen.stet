@@ -2,7 +2,9 @@
 import icons { Icon }
 import locale
 import ../../src/hikes { HikePage }
+import ../../src/history
 import ./car_lists { Cars, WaitingList }
+import ./history_list { History }
 import ./layout { Shell }
 import ./own_place { OwnPlace }
 import ./places { DriverWanted, Figures, PlacesMeter }
@@ -10,6 +12,7 @@ import ./words
 
 view HikeScreen(id: Text) at "/hikes/{id}" in Shell {
   live hike = await Server.hikes.one(id)
+  live entries = await Server.history.of_hike(id)
   live details = @hike.details
 
   <title>{@details.title}</title>
@@ -33,6 +36,7 @@ view HikeScreen(id: Text) at "/hikes/{id}" in Shell {
           <p class="description">{@details.description}</p>
         </div>
       }
+      <History entries={@entries}/>
       <HowItWorks/>
     </div>
   </div>

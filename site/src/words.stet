@@ -5,6 +5,8 @@ import ../../share/seating { Standing, Walker }
 
 pub fn names(walkers: [Walker]) -> Text { locale.list(walkers.map(it => it.name)) }
 
+pub fn seats(count: Int) -> Text { count.with_noun("seat", "seats") }
+
 // This follows "You're" or "You'd be".
 pub fn standing(place: Standing) -> Text {
   match place {

@@ -1,0 +1,43 @@
+// What has happened on a hike, so that anyone can see why the list is as it is.
+import server/backend { Tx, User }
+import ../share/changes
+import ../share/hike { Deed }
+import ../share/seating { Plan }
+import ./access { Member }
+import ./account
+import ./state { Event, State }
+
+// An event, with names in place of ids.
+pub data Entry { at: Moment, actor: Text, deed: Deed, promoted: List<Text>, bumped: List<Text> }
+
+export query of_hike(user: User, db: State, hike_id: Text) -> List<Entry> {
+  access.latest_events(db, access.member(user), hike_id).map(event => Entry {
+    at: event.at,
+    actor: account.name_of(db, event.actor_id),
+    deed: event.deed,
+    promoted: event.promoted.map(id => account.name_of(db, id)),
+    bumped: event.bumped.map(id => account.name_of(db, id)),
+  })
+}
+
+// Call this after the deed. If that could have moved anyone, pass the plan from before it.
+pub fn record(
+  edit db: State,
+  edit tx: Tx,
+  actor: Member,
+  hike_id: Str,
+  deed: Deed,
+  before: Plan? = none,
+) {
+  after = access.plan(db, actor, hike_id)
+  moves = changes.moves(before else after, after)
+  event = Event {
+    at: tx.now,
+    actor_id: actor.id,
+    deed,
+    promoted: moves.promoted.map(walker => walker.id),
+    bumped: moves.bumped.map(walker => walker.id),
+  }
+
+  db.events.insert((hike_id, tx.new_id()), event)
+}

@@ -1,0 +1,41 @@
+import calls { Edit }
+import test_tabs { css }
+import server/scenarios
+import ../share/hike { Choice }
+import ./helpers { cancel_hike, drive, lees_hike, member, ride, ridge_walk, update_hike, withdraw }
+import ./leading { NewHike }
+import ./main { play }
+import ./sign_ups
+
+test "a hike's history says who did what, and who moved because of it" with scenarios, test_tabs {
+  play(() => {
+    ((lee, hike), ann, bo) = (lees_hike(), member("ann"), member("bo"))
+    ride(ann, hike)
+    drive(bo, hike, 1)
+    (small, large) = (Choice { travel: :driver(1) }, Choice { travel: :driver(3) })
+    _ = bo.send(Server.sign_ups.change(hike, Edit.of(small, large)))
+    _ = bo.send(Server.sign_ups.change(hike, Edit.of(large, Choice { ..large, note: "Red van" })))
+    update_hike(lee, hike, ridge_walk(limit: 2, day: 7))
+    withdraw(bo, hike)
+    cancel_hike(lee, hike)
+    _ = lee.send(Server.leading.post(NewHike { details: ridge_walk(day: 9) }))
+
+    tab = ann.open_tab("/hikes/{hike}")
+    expect tab.count(css(".history li")) == 5
+    tab.click("Show earlier changes")
+    expect tab.texts(css(".history p")) == [
+      "lee canceled the hike.",
+      "bo withdrew, along with 3 seats.",
+      "lee went back to the waiting list.",
+      "lee changed when or where to meet.",
+      "lee changed the limit to 2.",
+      "ann went back to the waiting list.",
+      "bo changed to offering 3 seats.",
+      "ann got a place.",
+      "bo offered 1 seat.",
+      "lee got a place.",
+      "ann asked for a seat.",
+      "lee posted the hike, and asked for a seat.",
+    ]
+  })
+}
