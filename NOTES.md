@@ -45,4 +45,5 @@
 - A leader may lower the limit below the number who are going. The list is then worked out again.
 - A hike can't be posted for, or moved to, a time that has passed. Canceling one can't be undone.
 - Each hike has a history of who did what, and who got or lost a place by it. Every member sees its latest 200 lines, and nobody can rewrite it.
+- People get an email when someone else's change gives or costs them a place, moves the time or the meeting place, or cancels the hike. A change of car gets none. A mail that's held up is dropped once it's no longer true.
 - Times are entered and shown in the time zone of the reader's device.

@@ -3,7 +3,11 @@
 import ./seating { Travel }
 
 pub type Title = Text
-  where not it.is_blank() and it.char_count() <= 80, "Name the hike, in up to 80 characters."
+  where not it.is_blank() and it.char_count() <= 80 and is_one_line(it),
+    "Name the hike, in one line of up to 80 characters."
+
+// A title goes in the subject of an email, which can't have a control character.
+fn is_one_line(text: Str) -> Bool { text.bytes.all(byte => byte >= 32 and byte != 127) }
 
 pub type MeetingPlace = Text
   where not it.is_blank() and it.char_count() <= 120, "Say where to meet, in up to 120 characters."

@@ -31,7 +31,7 @@ pub fn Plan.is_going(self, id: Str) -> Bool {
   @drivers.any(it => it.id == id) or @riders.any(it => it.id == id)
 }
 
-spec fn is_in_order(walkers: [Walker]) -> Bool {
+pub spec fn is_in_order(walkers: [Walker]) -> Bool {
   every later in 0..walkers.size {
     every earlier in 0..later { walkers[earlier].turn <= walkers[later].turn }
   }

@@ -4,7 +4,6 @@ import calls
 import server/backend { User }
 import server/store
 import ../share/seating { Plan, Walker }
-import ./account
 import ./roles { Role }
 import ./state { Event, Hike, SignUp, State }
 
@@ -77,19 +76,7 @@ pub fn hike_to_manage(db: State, viewer: Member, id: Str, now: Moment) -> Hike {
 
 // ## Sign-ups
 
-// Everyone who has signed up for a hike, in order of sign-up.
-pub fn queue(db: State, _viewer: Member, hike_id: Str) -> List<Walker> {
-  var walkers = List<Walker>()
-  for row in db.sign_ups.all().under(hike_id) {
-    (_, id) = row.key()
-    SignUp { turn, choice } = row.value()
-    name = account.name_of(db, id)
-    walkers.push(Walker { id, name, turn, travel: choice.travel, note: choice.note })
-  }
-
-  walkers.sort_by(walker => walker.turn)
-  walkers
-}
+pub fn queue(db: State, _viewer: Member, hike_id: Str) -> List<Walker> { db.queue(hike_id) }
 
 pub fn plan(db: State, viewer: Member, hike_id: Str) -> Plan {
   seating.plan(queue(db, viewer, hike_id), hike(db, viewer, hike_id).details.limit)

@@ -5,6 +5,7 @@ import ../share/hike { Deed }
 import ../share/seating { Plan }
 import ./access { Member }
 import ./account
+import ./hike_mail
 import ./state { Event, State }
 
 // An event, with names in place of ids.
@@ -20,7 +21,8 @@ export query of_hike(user: User, db: State, hike_id: Text) -> List<Entry> {
   })
 }
 
-// Call this after the deed. If that could have moved anyone, pass the plan from before it.
+// Call this after the deed. If that could have moved anyone, pass the plan from before it, and
+// they're told.
 pub fn record(
   edit db: State,
   edit tx: Tx,
@@ -40,4 +42,6 @@ pub fn record(
   }
 
   db.events.insert((hike_id, tx.new_id()), event)
+  hike_mail.tell(edit tx, moves.promoted, hike_id, :got_place)
+  hike_mail.tell(edit tx, moves.bumped, hike_id, :lost_place)
 }

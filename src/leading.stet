@@ -4,6 +4,7 @@ import server/backend { Tx, User }
 import ../share/hike { Choice, Details, Reason }
 import ../share/seating { Travel }
 import ./access
+import ./hike_mail
 import ./history
 import ./sign_ups { Meeting }
 import ./state { Hike, State }
@@ -43,6 +44,7 @@ export mutation update(
 
   if Meeting(id, edited) != Meeting(id, saved.details) {
     history.record(edit db, edit tx, leader, id, :changed_meeting)
+    hike_mail.tell(edit tx, access.queue(db, leader, id), id, :new_meeting)
   }
 
   edited
@@ -62,6 +64,7 @@ export mutation cancel(
   hike.cancel_reason = reason
   db.hikes.put(id, hike)
   history.record(edit db, edit tx, leader, id, :canceled)
+  hike_mail.tell(edit tx, access.queue(db, leader, id), id, :canceled)
 }
 
 const has_passed = "That time has already passed."

@@ -4,6 +4,7 @@ import server/members
 import server/saved_state
 import server/store
 import ../share/hike { Choice, Deed, Details, Reason, Status }
+import ../share/seating { Walker }
 import ./roles { Role }
 
 // A form shows the message that follows each `where`.
@@ -42,6 +43,22 @@ pub type State {
 }
 
 pub State is store.Tables
+
+// Everyone who has signed up for a hike, in order of sign-up.
+pub fn State.queue(self, hike_id: Str) -> List<Walker> {
+  claim seating.is_in_order(result)
+
+  var walkers = List<Walker>()
+  for row in @sign_ups.all().under(hike_id) {
+    (_, id) = row.key()
+    SignUp { turn, choice } = row.value()
+    name = @names.get(id) else ""
+    walkers.push(Walker { id, name, turn, travel: choice.travel, note: choice.note })
+  }
+
+  walkers.sort_by(walker => walker.turn)
+  walkers
+}
 
 pub const database = saved_state.Database<State>.new()
 

@@ -87,7 +87,7 @@ view CancelForm(hike: HikePage) {
   fn cancel(reason: Reason) {
     is_sure = await dialog.confirm(
       "Cancel {hike.details.title}?",
-      detail: "This can't be undone.",
+      detail: "Everyone who has signed up gets an email. This can't be undone.",
       accept: "Yes, cancel it",
       decline: "Keep the hike",
       is_destructive: true,

@@ -103,8 +103,8 @@ view ChoiceFields(edit choice: Draft<Choice>) {
 
 fn advice(standing: Standing, travel: Travel) -> Text {
   match (standing, travel) {
-    (:waiting(_), :driver(_)) => "You'll move ahead if your car is needed."
-    (:waiting(_), :rider) => "You'll get a place as soon as there's room and a seat for you."
+    (:waiting(_), :driver(_)) => "You'll move ahead if your car is needed, and we'll email you."
+    (:waiting(_), :rider) => "We'll email you as soon as there's room and a seat for you."
     (_, :driver(seats)) => "You've offered {seats.with_noun("spare seat", "spare seats")}."
     (_, :rider) => "Cars can change if someone withdraws, so look again before you leave."
   }

@@ -1,0 +1,79 @@
+// Tells people by email when someone else's change affects them.
+import error
+import json { Json }
+import smtp
+import server/backend { Tx }
+import server/jobs
+import server/mail
+import ../share/seating { Walker }
+import ./mail_settings { Mailer }
+import ./state { database, State }
+
+pub table News | subject: Str                      | text: Str {
+  got_place    | "You have a place"                | "You're off the waiting list, and going. If you can't come, please withdraw."
+  lost_place   | "You're back on the waiting list" | "There's no longer a place for you. You've kept your turn, and we'll write if that changes."
+  new_meeting  | "New time or meeting place"       | "When or where we meet has changed. Please check that you can still come."
+  canceled     | "Canceled"                        | "This hike has been called off. Its page says why."
+}
+
+pub News is Json { is_saved = true }
+
+data Notice { member_id: Text, hike_id: Text, news: News }
+
+Notice is Json { is_saved = true }
+
+data Notices {}
+
+Notices is jobs.Queue {
+  name = "hike_notices"
+  Value = Notice
+}
+
+// The mail is queued as part of the change, so a crash can't save one without the other. Whoever
+// made the change already knows.
+pub fn tell(edit tx: Tx, walkers: [Walker], hike_id: Str, news: News) {
+  for walker in walkers {
+    if walker.id != tx.user_id {
+      Notices {}.add(edit tx, walker.id, Notice { member_id: walker.id, hike_id, news })
+    }
+  }
+}
+
+// Runs until the server stops. account_mail logs what's wrong with the settings.
+pub fn send_queued() {
+  (mailer, site_url) = (mail_settings.mailer(), mail_settings.site_url()) catch _ { return }
+  Notices {}.run_calls(database, :one_peer, job => send(mailer, site_url, job.value))
+}
+
+// If this fails, it's called again later.
+fn send(mailer: Mailer, site_url: Href, notice: Notice) {
+  db = database.state()
+  recipient = database.members().get(notice.member_id) else return
+  hike = db.hikes.get(notice.hike_id) else return
+  if recipient.disabled or not is_still_true(db, notice, Clock.now()) { return }
+
+  address = smtp.Address.parse_international(recipient.name)
+    else fail jobs.give_up(error.other("a member's address isn't valid"))
+  link: Href = "{site_url}/hikes/{notice.hike_id}"
+  message = smtp.Mail {
+    sender: smtp.Mailbox { name: "Club Hikes", address: mailer.sender },
+    to: [smtp.Mailbox { name: "", address }],
+    subject: "{notice.news.subject}: {hike.details.title}",
+    text: "{notice.news.text}\n\n{link}\n",
+  }
+
+  with mail.Transport = mailer.relay { jobs.require_sent(mail.try_send("", message)) }
+}
+
+// Mail can be held up and sent out of order, and "You have a place" mustn't follow its loss.
+fn is_still_true(db: State, notice: Notice, now: Moment) -> Bool {
+  hike = db.hikes.get(notice.hike_id) else return false
+  is_on_list = hike.is_open(now) and db.sign_ups.has((notice.hike_id, notice.member_id))
+  is_going = seating.plan(db.queue(notice.hike_id), hike.details.limit).is_going(notice.member_id)
+  match notice.news {
+    :got_place => is_on_list and is_going
+    :lost_place => is_on_list and not is_going
+    :new_meeting => is_on_list
+    :canceled => true
+  }
+}
