@@ -26,7 +26,7 @@
 
 ### Who may see what
 13. A visitor, or a newcomer who hasn't been let in, sees no hikes and no members.
-14. A phone number is seen only by its owner and, until a day after a hike sets off, by that hike's leader and the people in the same car.
+14. A phone number is seen only by its owner, the people in their car and their hike's leader. A leader's own is seen by everyone who's going. That ends when the hike is canceled, or a day after it sets off.
 15. Only leaders and admins see email addresses.
 
 | Who | May |

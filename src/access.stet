@@ -2,10 +2,11 @@
 // test the user themselves.
 import calls
 import server/backend { User }
+import server/private_rows
 import server/store
 import ../share/seating { Plan, Walker }
 import ./roles { Role }
-import ./state { Event, Hike, SignUp, State }
+import ./state { Event, Hike, Phone, SignUp, State }
 
 // A caller who has been let in. Only this module can make one, so no export can skip the check.
 pub check Member { pub readonly id: Text, rank: Int }
@@ -89,4 +90,35 @@ pub fn latest_events(db: State, _viewer: Member, hike_id: Str) -> List<Event> {
 
 pub fn own_sign_up(db: State, viewer: Member, hike_id: Str) -> SignUp? {
   db.sign_ups.get((hike_id, viewer.id))
+}
+
+// ## Phone numbers
+
+pub fn own_phone(db: State, user: User) -> Phone? {
+  stored = try db.phones.get(user.id)
+  copy (try stored.read(private_rows.read_as(user.id)))
+}
+
+pub data Contact { member_id: Text, phone: Text }
+
+// The numbers that the viewer may see of the others who have signed up for a hike.
+pub fn contacts(db: State, viewer: Member, hike_id: Str, now: Moment) -> List<Contact> {
+  may_call(db, viewer, hike_id, now).filter_map(walker => {
+    stored = try db.phones.get(walker.id)
+    Contact { member_id: walker.id, phone: try stored.read(private_rows.read_as(walker.id)) }
+  })
+}
+
+// A hike's leader may call anyone on it. The others who are going may call the leader and the
+// people in their own car.
+fn may_call(db: State, viewer: Member, hike_id: Str, now: Moment) -> List<Walker> {
+  found = hike(db, viewer, hike_id)
+  if found.cancel_reason is not none or found.details.starts <= now - day_out { return [] }
+
+  others = queue(db, viewer, hike_id).filter(it => it.id != viewer.id)
+  if found.leader_id == viewer.id and viewer.may_manage(found) { return others }
+
+  cars = plan(db, viewer, hike_id).cars()
+  own_car = cars.first_where(car => car.carries(viewer.id)) else return []
+  others.filter(it => it.id == found.leader_id or own_car.carries(it.id))
 }

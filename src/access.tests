@@ -2,7 +2,7 @@ import server/access_test { Customer }
 import server/scenarios { anonymous }
 import server/two_worlds
 import ./account { joined, signed_in }
-import ./helpers { drive, lees_hike, ride, ridge_walk, withdraw }
+import ./helpers { drive, lees_hike, ride, ridge_walk, setting_phone, withdraw }
 import ./main { play }
 import ./people { invited }
 import ./leading { NewHike }
@@ -36,6 +36,24 @@ test "only leaders can tell what a member's email address is" with scenarios {
     (_, hike) = lees_hike()
     ride(bo, hike)
     withdraw(bo, hike)
+  })
+}
+
+test "nobody outside a member's car can tell what their phone number is, but for the leader"
+    with scenarios {
+  set_time_limit(5m)
+  two_worlds.run(play, worlds => {
+    (_, hike) = lees_hike(limit: 3, travel: :driver(1))
+    (ann, in_other_car, waiting) =
+      (helpers.member("ann"), helpers.member("bo"), helpers.member("cy"))
+    ride(ann, hike)
+    drive(in_other_car, hike, 2)
+    ride(waiting, hike)
+    _ = worlds.secretly(
+      owner: ann,
+      outsiders: [in_other_car, waiting, signed_in("admin"), joined("mal"), anonymous()],
+      () => ann.post_call(setting_phone(ann, "07700 900123")),
+    )
   })
 }
 

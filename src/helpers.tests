@@ -7,7 +7,9 @@ import ../share/seating { Travel, Walker }
 import ./hikes
 import ./leading { NewHike }
 import ./people { invited }
+import ./profile { Profile }
 import ./sign_ups { OwnSignUp }
+import ./state { Phone }
 
 // A scene starts on Monday, March 1, 2027.
 pub fn march(day: Int) -> Moment {
@@ -55,6 +57,11 @@ pub fn update_hike(leader: TestClient, hike_id: Str, details: Details) {
 pub fn cancel_hike(leader: TestClient, hike_id: Str) {
   meeting = leader.send(Server.hikes.one(hike_id)).meeting
   leader.send(Server.leading.cancel(Seen.of(meeting), "Storms are forecast."))
+}
+
+pub fn setting_phone(person: TestClient, phone: Str) -> ExportCall<Profile> {
+  seen = person.send(Server.profile.mine())
+  Server.profile.update(Edit.of(seen, Profile { ..seen, phone: Phone.of(Text(phone)) }))
 }
 
 // Gives each car, with its driver first, and then the waiting list, as in "[lee ann] bo cy".

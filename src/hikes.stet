@@ -2,7 +2,7 @@
 import server/backend { Now, User }
 import ../share/hike { Details, Status }
 import ../share/seating { Plan, Standing, Walker }
-import ./access { Member }
+import ./access { Contact, Member }
 import ./account
 import ./sign_ups { Meeting, OwnSignUp }
 import ./state { Hike, State }
@@ -53,6 +53,7 @@ pub data HikePage {
   may_manage: Bool,
   queue: List<Walker>,
   plan: Plan,
+  contacts: List<Contact>,
   viewer_id: Text,
   own: OwnSignUp?,
 }
@@ -70,6 +71,7 @@ export query one(user: User, db: State, now: Now, id: Text) -> HikePage {
     may_manage: viewer.may_manage(hike) and hike.is_open(now),
     queue,
     plan: seating.plan(queue, hike.details.limit),
+    contacts: access.contacts(db, viewer, id, now),
     viewer_id: viewer.id,
     own: access.own_sign_up(db, viewer, id).map(saved => OwnSignUp(id, saved)),
   }

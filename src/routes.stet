@@ -8,6 +8,7 @@ import ./hikes
 import ./history
 import ./leading
 import ./people
+import ./profile
 import ./reset
 import ./sign_ups
 import ./state { database }
@@ -26,6 +27,7 @@ pub fn add(edit router: backend.Router) {
   history.add_routes(edit router)
   leading.add_routes(edit router)
   people.add_routes(edit router)
+  profile.add_routes(edit router)
   reset.add_routes(edit router)
   sign_ups.add_routes(edit router)
   backend.add_sign_out(edit router, database)

@@ -1,15 +1,19 @@
 // What the server saves, and the rules that it follows. Rows are held in memory, and each change is
 // synced to a log on disk before the reply is sent.
 import server/members
+import server/private_rows { Private }
 import server/saved_state
 import server/store
 import ../share/hike { Choice, Deed, Details, Reason, Status }
+import ../share/phone_numbers { is_phone_number }
 import ../share/seating { Walker }
 import ./roles { Role }
 
 // A form shows the message that follows each `where`.
 pub type UserName = Text
   where not it.is_blank() and it.char_count() <= 100, "Enter a name of up to 100 characters."
+
+pub type Phone = Text where is_phone_number(it), "Enter a phone number, such as 07700 900123."
 
 pub data Hike { leader_id: Text, details: Details, cancel_reason: Reason? = none }
 
@@ -36,6 +40,7 @@ pub data Event { at: Moment, actor_id: Text, deed: Deed, promoted: List<Text>, b
 
 pub type State {
   pub names: store.Table<Text, UserName> = store.Table(),  // by member id
+  pub phones: store.Table<Text, Private<Phone>> = store.Table(),  // by member id
   pub hikes: store.Table<Text, Hike, store.InMemory, HikeIndexes> = store.Table(),  // by id
   pub sign_ups: store.Table<(Text, Text), SignUp> = store.Table(),  // by hike id and member id
   pub next_turn: Int = 0,
@@ -80,11 +85,14 @@ pub State is saved_state.Stored {
   // This runs after every change, whichever mutation, job or sign-up made it. If a rule is broken,
   // nothing is saved. state.tests breaks each on purpose.
   fn rules(before: State, after: State, edit tx: saved_state.Tx) {
-    State { names, hikes, sign_ups, next_turn, events } = after
+    State { names, phones, hikes, sign_ups, next_turn, events } = after
     is_leader = tx.role >= Role.leader.rank()
 
     only_own_name = names.all_changes(before.names, (member_id, _, _) => member_id == tx.user_id)
     tx.guard_rule("only a leader can set someone else's name", only_own_name or is_leader)
+
+    only_own_phone = phones.all_changes(before.phones, (member_id, _, _) => member_id == tx.user_id)
+    tx.guard_rule("nobody changes someone else's phone number", only_own_phone)
 
     posted_by_leader = hikes.all_new_values(
       before.hikes,

@@ -46,6 +46,12 @@ test "only a leader can set someone else's name" {
   expect is_allowed("lee", :leader, db => db.names.put("ann", "Ann"))
 }
 
+test "nobody changes someone else's phone number" {
+  number: Phone = "07700 900123"
+  expect is_allowed("ann", :member, db => db.phones.put("ann", Private("ann", number)))
+  expect not is_allowed("al", :admin, db => db.phones.put("ann", Private("ann", number)))
+}
+
 test "only a leader posts a hike, and in their own name" {
   expect is_allowed("lee", :leader, db => db.hikes.put("lake", led_by("lee")))
   expect not is_allowed("ann", :member, db => db.hikes.put("lake", led_by("ann")))

@@ -1,15 +1,49 @@
 // A user's own account.
+import editing { Draft }
+import widgets/toasts
 import ../../src/account
+import ../../src/profile { Profile }
 import ./layout { Field, Shell }
 
 view AccountScreen() at "/account" in Shell {
-  var is_changed = false
+  live mine = await Server.profile.mine()
 
   <title>"Your account"</title>
   <header>
     <h1>"Your account"</h1>
     <button on.click={Server.sign_out("/")}>"Sign out"</button>
   </header>
+  <div class="columns">
+    <ProfileForm saved={@mine}/>
+    <PasswordForm/>
+  </div>
+}
+
+view ProfileForm(saved: Profile) {
+  var draft = Draft.of(saved)
+
+  <form
+    class="card"
+    edits={edit @draft}
+    key={1}
+    on.submit={
+      await Server.profile.update(form)
+      toasts.show("Your details have been saved.", kind: :success)
+    }
+  >
+    <h2>"Your details"</h2>
+    <Field label="Name" value={edit @draft.name} required autocomplete="name"/>
+    <Field label="Phone (optional)" type="tel" value={edit @draft.phone} autocomplete="tel"/>
+    <p class="muted">
+      "Your number is shown to the people in your car and to the hike's leader, until a day after it sets off. If you lead a hike, everyone who's going sees it."
+    </p>
+    <button class="primary">"Save details"</button>
+  </form>
+}
+
+view PasswordForm() {
+  var is_changed = false
+
   <form
     class="card"
     on.submit={
@@ -19,6 +53,7 @@ view AccountScreen() at "/account" in Shell {
       @is_changed = true
     }
   >
+    <h2>"Your password"</h2>
     <Field
       label="Current password"
       name="old_password"
@@ -33,7 +68,7 @@ view AccountScreen() at "/account" in Shell {
       required
       autocomplete="new-password"
     />
-    <button class="primary">"Change password"</button>
+    <button>"Change password"</button>
     <p role="status">
       if @is_changed { "Your password has been changed." }
     </p>

@@ -1,6 +1,7 @@
 // Who's in each car, and who's waiting.
 import avatar { Avatar }
 import icons { Icon }
+import ../../share/phone_numbers { call_link }
 import ../../share/seating { Car, Walker }
 import ../../src/hikes { HikePage }
 import ./words
@@ -14,23 +15,23 @@ pub view Cars(hike: HikePage) {
       <p class="empty">"Nobody can go until someone offers a car."</p>
     } else {
       <ul class="cars">
-        for car in @cars key car.driver.id { <CarCard car={car} viewer_id={hike.viewer_id}/> }
+        for car in @cars key car.driver.id { <CarCard car={car} hike={hike}/> }
       </ul>
     }
   </div>
 }
 
-view CarCard(car: Car, viewer_id: Str) {
+view CarCard(car: Car, hike: HikePage) {
   live seats = car.driver.spare_seats()
 
-  <li class="car" class.own={car.carries(viewer_id)} aria-label="{car.driver.name}'s car">
+  <li class="car" class.own={car.carries(hike.viewer_id)} aria-label="{car.driver.name}'s car">
     <div class="walker at-the-wheel">
-      <Person walker={car.driver} viewer_id={viewer_id}/>
+      <Person walker={car.driver} hike={hike}/>
       <Icon name={icons.car}/>
     </div>
     <ul>
       for rider in car.riders {
-        <li class="walker"><Person walker={rider} viewer_id={viewer_id}/></li>
+        <li class="walker"><Person walker={rider} hike={hike}/></li>
       }
     </ul>
     <p class="seats-taken">"{car.riders.size} of {words.seats(@seats)} taken"</p>
@@ -54,7 +55,7 @@ pub view WaitingList(hike: HikePage) {
       for i, walker in hike.plan.waiting {
         <li class="walker">
           <span class="position">"{i + 1}"</span>
-          <Person walker={walker} viewer_id={hike.viewer_id}/>
+          <Person walker={walker} hike={hike}/>
           if walker.is_driver() {
             <span class="badge">"Offers {words.seats(walker.spare_seats())}"</span>
           }
@@ -64,11 +65,14 @@ pub view WaitingList(hike: HikePage) {
   </div>
 }
 
-view Person(walker: Walker, viewer_id: Str) {
+view Person(walker: Walker, hike: HikePage) {
   <Avatar name={walker.name}/>
   <div class="who">
     <span class="name">{walker.name}</span>
-    if walker.id == viewer_id { " " <span class="badge primary">"You"</span> }
+    if walker.id == hike.viewer_id { " " <span class="badge primary">"You"</span> }
     if not walker.note.is_blank() { <small>{walker.note}</small> }
+    if hike.contacts.first_where(it => it.member_id == walker.id) is some(contact) {
+      <small><a class="phone" href={call_link(contact.phone)}>{contact.phone}</a></small>
+    }
   </div>
 }

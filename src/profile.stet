@@ -1,0 +1,25 @@
+// What a person tells the club about themselves.
+import calls { Edit }
+import server/backend { User }
+import server/private_rows { Private }
+import ./access
+import ./account
+import ./state { Phone, State, UserName }
+
+pub data Profile { name: UserName, phone: Phone? }
+
+export query mine(user: User, db: State) -> Profile {
+  Profile { name: account.name_of(db, user.id), phone: access.own_phone(db, user) }
+}
+
+export mutation update(user: User, edit db: State, profile: Edit<Profile>) -> Profile {
+  edited = profile.over(mine(user, db))
+  db.names.put(user.id, edited.name)
+  if edited.phone is some(phone) {
+    db.phones.put(user.id, Private(user.id, phone))
+  } else {
+    db.phones.remove(user.id)
+  }
+
+  edited
+}

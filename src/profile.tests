@@ -1,0 +1,70 @@
+import test_tabs { css }
+import server/scenarios { TestClient, wait }
+import ./account { signed_in }
+import ./helpers { cancel_hike, drive, lees_hike, member, ride, setting_phone, withdraw }
+import ./hikes
+import ./main { play }
+
+with scenarios
+
+fn phones_seen(person: TestClient, hike_id: Str) -> List<Text> {
+  person.send(Server.hikes.one(hike_id)).contacts.map(it => it.phone)
+}
+
+test "a member gives a name and a number, which their driver sees until they remove it"
+    with test_tabs {
+  play(() => {
+    ((lee, hike), ann) = (lees_hike(travel: :driver(2)), member("ann"))
+    ride(ann, hike)
+    tab = ann.open_tab("/account")
+    tab.type("Name", "Ann Park")
+    tab.type("Phone (optional)", "ask me")
+    tab.click("Save details")
+    expect tab.is_visible("Enter a phone number, such as 07700 900123.")
+    tab.type("Phone (optional)", "+44 7700 900123")
+    tab.click("Save details")
+
+    drivers_tab = lee.open_tab("/hikes/{hike}")
+    expect drivers_tab.texts(css(".car li .name, .car li .phone"))
+      == ["Ann Park", "+44 7700 900123"]
+    expect drivers_tab.attribute(css(".phone"), "href") == "tel:+447700900123"
+
+    tab.type("Phone (optional)", "")
+    tab.click("Save details")
+    expect phones_seen(lee, hike).is_empty()
+  })
+}
+
+test "numbers are shared within a car and with the leader, until a day after the hike" {
+  play(() => {
+    (lee, hike) = lees_hike(travel: :driver(1))
+    (ann, bo, cy, di) = (member("ann"), member("bo"), member("cy"), member("di"))
+    for i, person in [lee, ann, bo, cy, di] { _ = person.send(setting_phone(person, "5550{i}")) }
+    ride(ann, hike)
+    drive(bo, hike, 1)
+    ride(cy, hike)
+    ride(di, hike)
+    expect phones_seen(lee, hike) == ["55501", "55502", "55503", "55504"]
+    expect phones_seen(ann, hike) == ["55500"]
+    expect phones_seen(bo, hike) == ["55500", "55503"]
+    expect phones_seen(di, hike).is_empty() and phones_seen(signed_in("admin"), hike).is_empty()
+
+    withdraw(cy, hike)
+    expect phones_seen(cy, hike).is_empty() and phones_seen(di, hike) == ["55500", "55502"]
+
+    wait(142h)
+    expect phones_seen(lee, hike).size == 3
+    wait(1h)
+    expect phones_seen(lee, hike).is_empty() and phones_seen(ann, hike).is_empty()
+  })
+}
+
+test "a canceled hike shares no numbers" {
+  play(() => {
+    ((lee, hike), ann) = (lees_hike(travel: :driver(1)), member("ann"))
+    _ = lee.send(setting_phone(lee, "55500"))
+    ride(ann, hike)
+    cancel_hike(lee, hike)
+    expect phones_seen(ann, hike).is_empty()
+  })
+}
