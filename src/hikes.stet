@@ -5,7 +5,7 @@ import ../share/seating { Plan, Standing, Walker }
 import ./access { Contact, Member }
 import ./account
 import ./sign_ups { Meeting, OwnSignUp }
-import ./state { Hike, State }
+import ./state { database, Hike, State }
 
 // `standing` is the reader's own.
 pub data Listing {
@@ -75,4 +75,12 @@ export query one(user: User, db: State, now: Now, id: Text) -> HikePage {
     viewer_id: viewer.id,
     own: access.own_sign_up(db, viewer, id).map(saved => OwnSignUp(id, saved)),
   }
+}
+
+// Those who have signed up for a hike, but whose accounts have since been disabled. They can't
+// withdraw, and nobody may do it for them, so the others need to know.
+export query disabled_walkers(user: User, id: Text) -> List<Walker> {
+  accounts = database.members()
+  queue = access.queue(database.state(), access.member(user), id)
+  queue.filter(walker => accounts.get(walker.id)?.disabled else true)
 }

@@ -5,6 +5,7 @@ import ./account { sign_in_by_form, signed_in }
 import ./helpers { cancel_hike, drive, lees_hike, member, ride, ridge_walk, withdraw }
 import ./leading { NewHike }
 import ./main { play }
+import ./people { invited }
 
 with scenarios
 
@@ -86,6 +87,19 @@ test "a hike's time is shown in the reader's zone" with test_tabs {
     sign_in_by_form(tab, "lee", "a-password")
     expect tab.texts(css(".facts li"))
       == ["Saturday, March 6, 2027 at 9:00 AM", "Station car park", "Led by lee", "Moderate"]
+  })
+}
+
+test "a disabled driver's offer stays, and everyone is warned" with test_tabs {
+  play(() => {
+    ((lee, hike), (ann, ann_id)) = (lees_hike(), invited("ann"))
+    drive(ann, hike, 2)
+    tab = member("bo").open_tab("/hikes/{hike}")
+    expect tab.count(css(".alert")) == 0
+
+    lee.send(Server.people.set_disabled(ann_id, true))
+    expect becomes_true(15s, () => tab.screen().contains("ann can no longer sign in."))
+    expect tab.texts(css(".car .name")) == ["ann", "lee"]
   })
 }
 

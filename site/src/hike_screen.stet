@@ -13,12 +13,18 @@ import ./words
 view HikeScreen(id: Text) at "/hikes/{id}" in Shell {
   live hike = await Server.hikes.one(id)
   live entries = await Server.history.of_hike(id)
+  live disabled = await Server.hikes.disabled_walkers(id)
   live details = @hike.details
 
   <title>{@details.title}</title>
   <Banner hike={@hike}/>
   if @hike.status is :set_off {
     <p class="alert">"This hike has set off, so its list is closed."</p>
+  }
+  if @hike.status is :open and not @disabled.is_empty() {
+    <p class="alert warning">
+      "{words.names(@disabled)} can no longer sign in. Check that they're still coming, along with any car that they offered."
+    </p>
   }
   <div class="hike-layout">
     if @hike.status is :open { <OwnPlace hike={@hike}/> }
