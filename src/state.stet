@@ -83,51 +83,66 @@ pub State is saved_state.Stored {
   staff_role = Role.leader.rank()  // The lowest rank for an export that takes `Staff`.
 
   // This runs after every change, whichever mutation, job or sign-up made it. If a rule is broken,
-  // nothing is saved. state.tests breaks each on purpose.
+  // nothing is saved. It's proved that none is, and state.tests breaks each on purpose.
   fn rules(before: State, after: State, edit tx: saved_state.Tx) {
     State { names, phones, hikes, sign_ups, next_turn, events } = after
     is_leader = tx.role >= Role.leader.rank()
 
     only_own_name = names.all_changes(before.names, (member_id, _, _) => member_id == tx.user_id)
-    tx.guard_rule("only a leader can set someone else's name", only_own_name or is_leader)
+    kept_only_own_name =
+      tx.keeps_rule("only a leader can set someone else's name", only_own_name or is_leader)
+    proved require kept_only_own_name
 
     only_own_phone = phones.all_changes(before.phones, (member_id, _, _) => member_id == tx.user_id)
-    tx.guard_rule("nobody changes someone else's phone number", only_own_phone)
+    kept_only_own_phone =
+      tx.keeps_rule("nobody changes someone else's phone number", only_own_phone)
+    proved require kept_only_own_phone
 
     posted_by_leader = hikes.all_new_values(
       before.hikes,
       hike => hike.leader_id,
       id => id == tx.user_id and is_leader,
     )
-    tx.guard_rule("only a leader posts a hike, and in their own name", posted_by_leader)
+    kept_posted_by_leader =
+      tx.keeps_rule("only a leader posts a hike, and in their own name", posted_by_leader)
+    proved require kept_posted_by_leader
 
     only_its_leader = hikes.all_old_rows(before.hikes, hike => {
       (hike.leader_id == tx.user_id and is_leader) or tx.role >= Role.admin.rank()
     })
 
-    tx.guard_rule("only its leader or an admin changes a hike", only_its_leader)
+    kept_only_its_leader =
+      tx.keeps_rule("only its leader or an admin changes a hike", only_its_leader)
+    proved require kept_only_its_leader
 
     still_open = hikes.all_old_rows(before.hikes, hike => hike.is_open(tx.now))
-    tx.guard_rule("a hike that has set off or been canceled doesn't change", still_open)
+    kept_still_open =
+      tx.keeps_rule("a hike that has set off or been canceled doesn't change", still_open)
+    proved require kept_still_open
 
     only_own =
       sign_ups.all_changes(before.sign_ups, ((_, member_id), _, _) => member_id == tx.user_id)
-    tx.guard_rule("nobody changes another member's sign-up or seat offer", only_own)
+    kept_only_own = tx.keeps_rule("nobody changes another member's sign-up or seat offer", only_own)
+    proved require kept_only_own
 
     in_turn = sign_ups.all_changes(before.sign_ups, (_, old_row, new_row) => {
       turn = new_row?.turn else return true
       if old_row is some(was) { turn == was.turn } else { before.next_turn <= turn < next_turn }
     })
 
-    tx.guard_rule("nobody jumps the queue", in_turn and before.next_turn <= next_turn)
+    kept_in_turn =
+      tx.keeps_rule("nobody jumps the queue", in_turn and before.next_turn <= next_turn)
+    proved require kept_in_turn
 
     in_time = sign_ups.all_changes(before.sign_ups, ((hike_id, _), _, _) => {
       hikes.get(hike_id) is some(hike) and hike.is_open(tx.now)
     })
 
-    tx.guard_rule("sign-ups only change while their hike is open", in_time)
+    kept_in_time = tx.keeps_rule("sign-ups only change while their hike is open", in_time)
+    proved require kept_in_time
 
     only_added = events.all_old_rows(before.events, _ => false)
-    tx.guard_rule("a hike's history is never rewritten", only_added)
+    kept_only_added = tx.keeps_rule("a hike's history is never rewritten", only_added)
+    proved require kept_only_added
   }
 }
