@@ -37,6 +37,12 @@ pub spec fn is_in_order(walkers: [Walker]) -> Bool {
   }
 }
 
+// How many of these people could get there in their own cars, if the group had no limit.
+pub spec fn could_go(walkers: [Walker]) -> Int {
+  walkers.count(it => it.is_driver())
+    + min(walkers.count(it => not it.is_driver()), walkers.sum(it => it.spare_seats()))
+}
+
 // Goes down the queue until the people so far could fill the group. All the drivers among them go,
 // which is how a driver moves ahead of riders who have no seat. The earliest riders get the places
 // that are left.
@@ -54,6 +60,14 @@ pub fn plan(queue: [Walker], limit: Size) -> Plan {
   // The waiting list is in order of sign-up, and comes after every rider who's going.
   claim if is_in_order(queue) { is_in_order(result.riders + result.waiting) }
 
+  // A driver goes just when the people ahead of them couldn't fill the group.
+  claim every i, walker in queue {
+    if walker.is_driver() {
+      (queue[..i].count(it => it.is_driver()) < result.drivers.size)
+        == (could_go(queue[..i]) < limit)
+    }
+  }
+
   // A place only stays empty if nobody who's waiting could get there.
   claim if result.going() < limit {
     every walker in result.waiting {
@@ -70,6 +84,18 @@ pub fn plan(queue: [Walker], limit: Size) -> Plan {
       == queue[..at].filter(it => not it.is_driver())
     invariant too_late.is_empty() or drivers.size + min(riders.size, seats) >= limit
     invariant every rider in riders { not rider.is_driver() }
+    invariant if too_late.is_empty() {
+      seats == queue[..at].sum(it => it.spare_seats())
+    } else {
+      could_go(queue[..at]) >= limit
+    }
+
+    invariant every i in 0..at {
+      if queue[i].is_driver() {
+        (queue[..i].count(it => it.is_driver()) < drivers.size) == (could_go(queue[..i]) < limit)
+      }
+    }
+
     invariant seats == drivers.sum(it => it.spare_seats())
     invariant if is_in_order(queue) { is_in_order(riders + too_late + queue[at..]) }
 
