@@ -43,6 +43,15 @@ pub spec fn could_go(walkers: [Walker]) -> Int {
     + min(walkers.count(it => not it.is_driver()), walkers.sum(it => it.spare_seats()))
 }
 
+// How far down the queue it takes to fill the group. It's the whole queue if that can't be done.
+pub spec fn cutoff(queue: [Walker], limit: Int) -> Int {
+  claim 0 <= result <= queue.size
+  claim result == queue.size or could_go(queue[..result]) >= limit
+  claim every i in 0..result { could_go(queue[..i]) < limit }
+
+  range_list(0, queue.size).find_where(i => could_go(queue[..i]) >= limit) else queue.size
+}
+
 // Goes down the queue until the people so far could fill the group. All the drivers among them go,
 // which is how a driver moves ahead of riders who have no seat. The earliest riders get the places
 // that are left.
@@ -61,12 +70,11 @@ pub fn plan(queue: [Walker], limit: Size) -> Plan {
   claim if is_in_order(queue) { is_in_order(result.riders + result.waiting) }
 
   // A driver goes just when the people ahead of them couldn't fill the group.
-  claim every i, walker in queue {
-    if walker.is_driver() {
-      (queue[..i].count(it => it.is_driver()) < result.drivers.size)
-        == (could_go(queue[..i]) < limit)
-    }
-  }
+  spec front = queue[..cutoff(queue, limit)]
+  claim result.drivers == front.filter(it => it.is_driver())
+  claim result.riders + result.waiting
+    == front.filter(it => not it.is_driver()) + queue[front.size..]
+  claim result.going() == min(limit, could_go(front))
 
   // A place only stays empty if nobody who's waiting could get there.
   claim if result.going() < limit {
@@ -84,18 +92,11 @@ pub fn plan(queue: [Walker], limit: Size) -> Plan {
       == queue[..at].filter(it => not it.is_driver())
     invariant too_late.is_empty() or drivers.size + min(riders.size, seats) >= limit
     invariant every rider in riders { not rider.is_driver() }
-    invariant if too_late.is_empty() {
-      seats == queue[..at].sum(it => it.spare_seats())
-    } else {
-      could_go(queue[..at]) >= limit
-    }
-
-    invariant every i in 0..at {
-      if queue[i].is_driver() {
-        (queue[..i].count(it => it.is_driver()) < drivers.size) == (could_go(queue[..i]) < limit)
-      }
-    }
-
+    invariant too_late.size <= at and too_late == queue[at - too_late.size..at]
+    invariant drivers == queue[..at - too_late.size].filter(it => it.is_driver())
+    invariant riders == queue[..at - too_late.size].filter(it => not it.is_driver())
+    invariant seats == queue[..at - too_late.size].sum(it => it.spare_seats())
+    invariant at - too_late.size == min(at, cutoff(queue, limit))
     invariant seats == drivers.sum(it => it.spare_seats())
     invariant if is_in_order(queue) { is_in_order(riders + too_late + queue[at..]) }
 
