@@ -24,9 +24,6 @@ proof fn a_new_sign_up_moves_the_cutoff_by_one_at_most(queue: [Walker], limit: S
   } else {
     before == earlier.size and after == queue.size
   }
-
-  prove earlier[..before] == queue[..before]
-  prove after == queue.size or earlier[..after] == queue[..after]
 }
 
 pub proof fn one_more_driver_brings_those_who_were_named(
@@ -82,14 +79,11 @@ proof fn losing_a_driver_cuts_off_no_rider(
   spec same_end = if leaver <= end_after { end_after + 1 } else { end_after }
   if leaver <= end_after {
     prove rest[..end_after] == queue[..leaver] + queue[leaver + 1..same_end]
-    prove queue[..same_end] == queue[..leaver] + [queue[leaver]] + queue[leaver + 1..same_end]
     a_driver_only_helps(queue[..leaver], queue[leaver], queue[leaver + 1..same_end])
   }
 
   prove reached_after == queue[..same_end].filter(it => not it.is_driver())
-  prove could_go(rest[..end_after]) <= could_go(queue[..same_end])
   prove end <= same_end
-  prove queue[..same_end] == queue[..end] + queue[end..same_end]
 }
 
 proof fn a_driver_only_helps(ahead: [Walker], driver: Walker, behind: [Walker]) {

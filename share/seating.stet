@@ -86,17 +86,11 @@ pub fn plan(queue: [Walker], limit: Size) -> Plan {
   var drivers = List<Walker>(), riders = List<Walker>(), too_late = List<Walker>()
   var seats = 0
   for at, walker in queue {
-    invariant drivers + too_late.filter(it => it.is_driver())
-      == queue[..at].filter(it => it.is_driver())
-    invariant riders + too_late.filter(it => not it.is_driver())
-      == queue[..at].filter(it => not it.is_driver())
-    invariant too_late.is_empty() or drivers.size + min(riders.size, seats) >= limit
-    invariant every rider in riders { not rider.is_driver() }
-    invariant too_late.size <= at and too_late == queue[at - too_late.size..at]
+    invariant at - too_late.size == min(at, cutoff(queue, limit))
+    invariant too_late == queue[at - too_late.size..at]
     invariant drivers == queue[..at - too_late.size].filter(it => it.is_driver())
     invariant riders == queue[..at - too_late.size].filter(it => not it.is_driver())
     invariant seats == queue[..at - too_late.size].sum(it => it.spare_seats())
-    invariant at - too_late.size == min(at, cutoff(queue, limit))
     invariant seats == drivers.sum(it => it.spare_seats())
     invariant if is_in_order(queue) { is_in_order(riders + too_late + queue[at..]) }
 
@@ -111,6 +105,11 @@ pub fn plan(queue: [Walker], limit: Size) -> Plan {
   }
 
   seated = min(min(riders.size, seats), limit - drivers.size)
+
+  // The waiting list is the riders who missed out, and then the rest of the queue.
+  prove riders[seated..].filter(it => it.is_driver()).is_empty()
+  prove riders[seated..].filter(it => not it.is_driver()) == riders[seated..]
+    and queue == front + too_late
   Plan { drivers, riders: riders[..seated], waiting: riders[seated..] + too_late }
 }
 
