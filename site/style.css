@@ -8,6 +8,7 @@
 h1, h2, .facts, .who, p { overflow-wrap: anywhere }
 h2 { margin: 0; font-family: var(--font-heading); font-size: 1.4rem }
 .shell nav .badge { background: var(--warning-soft); color: var(--warning) }
+.alert { max-width: none }
 .account-link { color: inherit; text-decoration: none }
 
 /* The top of a screen */
@@ -20,6 +21,7 @@ h2 { margin: 0; font-family: var(--font-heading); font-size: 1.4rem }
   background: url(/hills.svg) bottom / 100% 9rem no-repeat, linear-gradient(115deg, #1c402e, #2f6b45);
 }
 .banner h1 { font-size: clamp(1.6rem, 4vw, 2.25rem); line-height: 1.15 }
+.refusal h1 { max-width: 36rem }
 .banner .facts { color: inherit; font-size: 1em }
 .facts { display: flex; flex-wrap: wrap; gap: .3rem 1.1rem; color: var(--muted-foreground); font-size: .93em }
 .facts li { display: flex; align-items: center; gap: .4em }
@@ -34,6 +36,7 @@ h2 { margin: 0; font-family: var(--font-heading); font-size: 1.4rem }
 .hike-card.canceled h2 { color: var(--muted-foreground); text-decoration: line-through }
 .hike-card.canceled .date-tile { background: var(--secondary); color: var(--muted-foreground) }
 .summary, .fullness { display: grid; gap: .45rem; justify-items: start }
+.standing { white-space: normal }
 .tally { color: var(--muted-foreground); font-size: .93em }
 .date-tile {
   display: grid;
@@ -79,6 +82,7 @@ h2 { margin: 0; font-family: var(--font-heading); font-size: 1.4rem }
 .history li { position: relative; padding: 0 0 .8rem 1.25rem; font-size: .93em }
 .history li::before { content: ""; position: absolute; top: .45em; left: 0; width: .55rem; height: .55rem; border-radius: 50%; background: var(--input) }
 .history li:not(:last-child)::after { content: ""; position: absolute; inset: 1.3em auto 0 .25rem; border-left: 1px solid var(--border) }
+.history p { margin: 0 }
 .history time { color: var(--muted-foreground); font-size: .9em }
 
 /* Cars and the waiting list */
@@ -99,6 +103,7 @@ h2 { margin: 0; font-family: var(--font-heading); font-size: 1.4rem }
 .position { min-width: 1.25rem; color: var(--muted-foreground); font-weight: 600; text-align: center }
 
 /* Forms */
+form.card { align-content: start }
 .hike-form { max-width: 48rem; --column-width: 11rem }
 .travel { display: flex; flex-flow: row wrap; gap: .5rem }
 .travel label {
@@ -124,7 +129,6 @@ h2 { margin: 0; font-family: var(--font-heading); font-size: 1.4rem }
 .porch main > :is(.brand, h1, p), .porch .brand svg { color: #f4f8f1 }
 .porch .brand { display: flex; align-items: center; justify-content: center; gap: .6rem; font: 700 1.8rem var(--font-heading); text-decoration: none }
 .tagline { text-align: center }
-.refusal { font-size: 1.3rem }
 .sign-in { width: 100%; max-width: 24rem; margin-inline: auto }
 .signed-out { visibility: hidden }
 .sign-in-again { width: 26rem; border: 0; background: none; box-shadow: none }

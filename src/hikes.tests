@@ -151,3 +151,16 @@ test "a hike moves to the past a day after it sets off, and those come in pages"
     expect tab.texts(css(".date-tile strong")) == ["2"] and not tab.is_visible("Earlier hikes")
   })
 }
+
+test "the largest group and a long name fit on a phone" with test_tabs {
+  set_time_limit(2m)
+  play(() => {
+    (lee, hike) = lees_hike(limit: 60)
+    drive(member("wolfeschlegelsteinhausenbergerdorff"), hike, 8)
+    tab = lee.open_tab("/")
+    tab.resize(360, 800)
+    expect not tab.overflows_horizontally(css("main"))
+    tab.click("Ridge Walk")
+    expect not tab.overflows_horizontally(css("main"))
+  })
+}

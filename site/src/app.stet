@@ -1,5 +1,4 @@
-// The page. Each screen is a view with an address. To add one, write it in a file of its own and
-// import that file here.
+// The page. Each screen is a view with an address. Its file is imported here.
 import calls { CallError }
 import site
 import ./layout { Porch, Shell }
@@ -24,9 +23,9 @@ view ErrorPage(error: CallError) at else in Shell {
       <SignInForm/>
     </Porch>
   } else {
-    <div class="card stack">
-      <h1 class="refusal">{error.message}</h1>
-      if error.kind is :not_found { <a href="/">"See all hikes"</a> }
+    <div class="banner refusal">
+      <h1>{error.message}</h1>
+      if error.kind is :not_found { <p><a class="button" href="/">"See all hikes"</a></p> }
     </div>
   }
 }

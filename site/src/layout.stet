@@ -34,6 +34,7 @@ pub view Porch(children: view()) {
   </div>
 }
 
+// Goes around the screens for choosing a password.
 pub view PorchLayout(children: view()) in Layout { <Porch>children()</Porch> }
 
 // Goes around the screens that need an account.
