@@ -4,6 +4,7 @@ import ./helpers {
   cancel_hike, drive, lees_hike, march, member, ride, ridge_walk, update_hike, withdraw,
 }
 import ./main { play }
+import ./people { invited }
 import ./state { Hike, SignUp }
 
 // Does something, and gives the mail that it led to, as in "ann got_place".
@@ -37,6 +38,16 @@ test "just the people whom a change affects are told" with scenarios {
     expect mail_after(hike, () => update_hike(lee, hike, ridge_walk(day: 7)))
       == ["ann new_meeting", "bo new_meeting"]
     expect mail_after(hike, () => cancel_hike(lee, hike)) == ["ann canceled", "bo canceled"]
+  })
+}
+
+test "someone whose account is disabled hears no more" with scenarios {
+  play(() => {
+    ((lee, hike), (ann, ann_id)) = (lees_hike(), invited("ann"))
+    ride(ann, hike)
+    ride(member("bo"), hike)
+    lee.send(Server.people.set_disabled(ann_id, true))
+    expect mail_after(hike, () => cancel_hike(lee, hike)) == ["bo canceled"]
   })
 }
 

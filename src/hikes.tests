@@ -2,7 +2,7 @@
 import test_tabs { BrowserTab, css, open_blank_tab }
 import server/scenarios { becomes_true, wait }
 import ./account { sign_in_by_form, signed_in }
-import ./helpers { cancel_hike, drive, lees_hike, member, ride, ridge_walk, withdraw }
+import ./helpers { cancel_hike, drive, lees_hike, member, ride, ridge_walk, update_hike, withdraw }
 import ./leading { NewHike }
 import ./main { play }
 import ./people { invited }
@@ -31,6 +31,7 @@ test "a hike shows its cars, its waiting list, and who one more driver would bri
     expect figures(tab) == ["5 of 8", "2", "0", "3"] and meter(tab) == [2, 3, 0, 3]
     expect tab.texts(css(".car:not(.own) .name")) == ["lee", "zoe"]
     expect tab.texts(css(".car.own .name")) == ["flo", "ann", "bo"]
+    expect tab.texts(css(".who:has(.badge)")) == ["ann You"]
     expect tab.texts(css(".seats-taken")) == ["1 of 1 seat taken", "2 of 2 seats taken"]
     expect tab.texts(css(".waiting .position, .waiting .name")).join(" ") == "1 cy 2 di 3 ed"
     expect tab.is_visible("There's room in the group, but the cars are full.")
@@ -127,6 +128,18 @@ test "the list is in order of date, with the reader's standing and what each hik
     tab.click("Mine")
     expect tab.texts(css(".date-tile strong")) == ["6", "13", "20"]
     expect tab.count(css("a[href='/hikes/{roomy}']")) == 0
+  })
+}
+
+test "a card has the hike's facts, and says when only a driver could take the last place"
+    with test_tabs {
+  play(() => {
+    (lee, hike) = lees_hike(travel: :driver(1))
+    update_hike(lee, hike, Details { ..ridge_walk(limit: 3), grade: :strenuous, length: "9 km" })
+    for name in ["ann", "bo"] { ride(member(name), hike) }
+    tab = lee.open_tab("/")
+    expect tab.texts(css(".facts li")) == ["8:00 AM", "Strenuous", "9 km", "Led by lee"]
+    expect tab.texts(css(".need, .tally")) == ["Room for a driver", "2 of 3 going, 1 waiting"]
   })
 }
 

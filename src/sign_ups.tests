@@ -61,6 +61,20 @@ test "a driver is told who'd lose a seat before offering fewer or withdrawing" w
   })
 }
 
+test "a waiting rider who finds a car keeps their turn, and brings others" with test_tabs {
+  play(() => {
+    (lee, hike) = lees_hike()
+    for name in ["ann", "bo"] { ride(member(name), hike) }
+    tab = lee.open_tab("/hikes/{hike}")
+    tab.click("Change")
+    tab.click("I can drive")
+    tab.type("Spare seats, not counting yours", "1")
+    expect tab.texts(css(".forecast")) == ["You'd be going. ann would get a place."]
+    tab.click("Save")
+    expect seating_of(lee, hike) == "[lee ann] bo" and own_sign_up(lee, hike).turn == 0
+  })
+}
+
 test "of two people who both see the last seat, the second is told that they're waiting"
     with test_tabs {
   play(() => {
