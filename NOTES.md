@@ -32,14 +32,14 @@
 | Who | May |
 |-|-|
 | Visitor | Create an account, sign in and reset their password |
-| Newcomer | Wait for a leader to let them in |
+| Newcomer | Set their own name and phone number, while they wait for a leader to let them in |
 | Member | See every hike with its cars and its waiting list. Sign up, change their own sign-up and withdraw |
 | Leader | Also post hikes, and edit or cancel their own. Let newcomers in, and invite or disable members |
 | Admin | Also edit or cancel any hike, and give roles. Admins can demote or disable each other |
 
 ## Other rules that a user would notice
 - A group's limit is from 2 to 60, and a driver offers from 1 to 8 spare seats.
-- Posting a hike signs its leader up first, as a rider or a driver. They count toward the limit, and need a seat like anyone else.
+- Posting a hike signs its leader up first, as a rider or a driver. They count toward the limit, and need a seat like anyone else. A leader who withdraws still manages the hike.
 - Riders fill the cars in order of sign-up, so a withdrawal can move a rider to another car.
 - Someone who withdraws and signs up again goes to the back.
 - A leader may lower the limit below the number who are going. The list is then worked out again.
