@@ -191,9 +191,9 @@ test "the list is closed once the hike has set off" with test_tabs {
 
 test "of four riders who race for two seats, two go and two wait" {
   play(() => {
+    (lee, hike) = lees_hike(travel: :driver(2))
+    (riders, call) = (["ann", "bo", "cy", "di"].map(member), signing_up(lee, hike, :rider))
     simulate(only: [], () => {
-      (lee, hike) = lees_hike(travel: :driver(2))
-      (riders, call) = (["ann", "bo", "cy", "di"].map(member), signing_up(lee, hike, :rider))
       replies = tasks.map_index(riders.size, i => riders[i].post_call(call))
       expect replies.all(reply => reply.status() == 200)
 
