@@ -6,7 +6,8 @@
 
 /* Names and notes are whatever people type, so a long word has to wrap. */
 h1, h2, .facts, .who, p { overflow-wrap: anywhere }
-h2 { margin: 0; font-family: var(--font-heading); font-size: 1.4rem }
+h2 { font-family: var(--font-heading); font-size: 1.4rem }
+main h2 { margin: 0 }
 .shell nav .badge { background: var(--warning-soft); color: var(--warning) }
 .alert { max-width: none }
 .account-link { color: inherit; text-decoration: none }
