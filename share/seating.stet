@@ -37,6 +37,8 @@ pub spec fn is_in_order(walkers: [Walker]) -> Bool {
   }
 }
 
+pub spec fn has_each_once(walkers: [Walker]) -> Bool { walkers.all_distinct(it => it.id) }
+
 // How many of these people could get there in their own cars, if the group had no limit.
 pub spec fn could_go(walkers: [Walker]) -> Int {
   walkers.count(it => it.is_driver())

@@ -18,6 +18,10 @@ pub data Listing {
 }
 
 fn listing(db: State, viewer: Member, now: Moment, id: Str, hike: Hike) -> Listing {
+  claim result.id == id and result.details == hike.details
+  claim result.plan == seating.plan(db.queue(id), hike.details.limit)
+  claim result.standing == result.plan.standing(viewer.id)
+
   plan = seating.plan(access.queue(db, viewer, id), hike.details.limit)
   Listing {
     id,
@@ -59,6 +63,14 @@ pub data HikePage {
 }
 
 export query one(user: User, db: State, now: Now, id: Text) -> HikePage {
+  // The page is sent the plan for this hike's saved sign-ups and limit.
+  claim if succeeds {
+    db.hikes.row(id)?.details == result.details
+      and result.queue == db.queue(id)
+      and result.plan == seating.plan(result.queue, result.details.limit)
+      and result.viewer_id == user.id
+  }
+
   viewer = access.member(user)
   hike = access.hike(db, viewer, id)
   queue = access.queue(db, viewer, id)

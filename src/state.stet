@@ -51,10 +51,29 @@ pub State is store.Tables
 
 // Everyone who has signed up for a hike, in order of sign-up.
 pub fn State.queue(self, hike_id: Str) -> List<Walker> {
-  claim seating.is_in_order(result)
+  claim seating.is_in_order(result) and seating.has_each_once(result)
+
+  // Everyone in it has signed up for this hike, and has their own name, turn, seats and note.
+  claim every walker in result { @is_signed_up_as(hike_id, walker) }
+
+  // Nobody who has signed up is left out.
+  claim every id: Text {
+    if @sign_ups.row((hike_id, id)) is not none { result.any(it => it.id == id) }
+  }
 
   var walkers = List<Walker>()
   for row in @sign_ups.all().under(hike_id) {
+    invariant seating.has_each_once(walkers)
+    invariant every walker in walkers {
+      @is_signed_up_as(hike_id, walker) and not _rest.rows_left().has((hike_id, walker.id))
+    }
+
+    invariant every other: Text {
+      if @sign_ups.row((hike_id, other)) is not none {
+        _rest.rows_left().has((hike_id, other)) or walkers.any(it => it.id == other)
+      }
+    }
+
     (_, id) = row.key()
     SignUp { turn, choice } = row.value()
     name = @names.get(id) else ""
@@ -63,6 +82,14 @@ pub fn State.queue(self, hike_id: Str) -> List<Walker> {
 
   walkers.sort_by(walker => walker.turn)
   walkers
+}
+
+pub spec fn State.is_signed_up_as(self, hike_id: Str, walker: Walker) -> Bool {
+  @sign_ups.row((hike_id, walker.id)) is some(saved)
+    and walker.turn == saved.turn
+    and walker.travel == saved.choice.travel
+    and walker.note == saved.choice.note
+    and walker.name == (@names.row(walker.id) else "")
 }
 
 pub const database = saved_state.Database<State>.new()

@@ -107,3 +107,20 @@ test "sign-ups only change while their hike is open" {
 test "a hike's history is never rewritten" {
   expect not is_allowed("al", :admin, db => db.events.remove(("moor", "1")))
 }
+
+// ## Reading a queue
+
+test "a queue has just its own hike's sign-ups, by turn and not by name" {
+  var db = sample_state()
+  db.names.insert("ann", "Ann")
+  db.sign_ups.insert(("ridge", "al"), offer(turn: 7, seats: 1))
+  db.sign_ups.insert(("ridge", "cy"), SignUp { turn: 4, choice: Choice { note: "No dogs" } })
+  for similar_id in ["ridg", "ridge2"] { force_sign_up(edit db, similar_id, "bo", turn: 1) }
+
+  expect db.queue("ridge") == [
+    Walker { id: "ann", name: "Ann", turn: 0, travel: :driver(3) },
+    Walker { id: "cy", name: "", turn: 4, travel: :rider, note: "No dogs" },
+    Walker { id: "al", name: "", turn: 7, travel: :driver(1) },
+  ]
+  expect db.queue("moor").is_empty() and db.queue("").is_empty()
+}
