@@ -19,6 +19,26 @@ test "a driver who moved ahead waits again if their car is no longer needed" {
   expect (names(moved.promoted), names(moved.bumped)) == ("D", "E")
 }
 
+// The generated queues below have small limits, so that they often fill the group.
+test "in the largest group, a withdrawal only costs the latest riders their seats" {
+  queue = queue_of(List.filled(60, 0) + [8, 8, 8, 8, 8, 8, 8, 2])
+  before = plan(queue, 60)
+  expect before.drivers == queue[60..67] and before.riders == queue[..53]
+
+  for rider in before.riders {
+    expect if_withdrawn(queue, 60, rider.id) == Moves { promoted: [queue[53]], bumped: [] }
+  }
+
+  for driver in before.drivers {
+    expect if_withdrawn(queue, 60, driver.id)
+      == Moves { promoted: [queue[67]], bumped: queue[50..53] }
+  }
+
+  for walker in before.waiting {
+    expect if_withdrawn(queue, 60, walker.id) == Moves { promoted: [], bumped: [] }
+  }
+}
+
 test "one more driver brings just those who were named" (
   arrivals: List<Arrival>,
   limit: SmallLimit,

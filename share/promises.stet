@@ -77,15 +77,141 @@ proof fn losing_a_driver_cuts_off_no_rider(
   claim reached.size <= reached_after.size and reached_after[..reached.size] == reached
 
   spec same_end = if leaver <= end_after { end_after + 1 } else { end_after }
+  a_withdrawal_cuts_off_nobody(queue, limit, leaver, rest)
   if leaver <= end_after {
     prove rest[..end_after] == queue[..leaver] + queue[leaver + 1..same_end]
-    a_driver_only_helps(queue[..leaver], queue[leaver], queue[leaver + 1..same_end])
   }
 
   prove reached_after == queue[..same_end].filter(it => not it.is_driver())
   prove end <= same_end
 }
 
-proof fn a_driver_only_helps(ahead: [Walker], driver: Walker, behind: [Walker]) {
-  claim could_go(ahead + behind) <= could_go(ahead + [driver] + behind)
+// Whoever withdraws, every other driver who was going still goes.
+pub proof fn a_withdrawal_costs_no_other_driver_their_place(
+  queue: [Walker],
+  limit: Size,
+  leaver: Size,
+  rest: [Walker],
+) {
+  require leaver < queue.size and rest == queue[..leaver] + queue[leaver + 1..]
+
+  spec before = plan(queue, limit)
+  spec after = plan(rest, limit)
+  claim every driver in before.drivers { driver == queue[leaver] or after.drivers.has(driver) }
+
+  spec (end, end_after) = (cutoff(queue, limit), cutoff(rest, limit))
+  a_withdrawal_cuts_off_nobody(queue, limit, leaver, rest)
+  if leaver < end {
+    spec (ahead, behind) = (queue[..leaver], queue[leaver + 1..end])
+    spec let_in = rest[end - 1..end_after]
+    prove queue[..end] == ahead + [queue[leaver]] + behind
+    prove rest[..end_after] == ahead + behind + let_in
+    the_other_drivers_stay(ahead, queue[leaver], behind, let_in)
+  } else {
+    prove rest[..end_after] == queue[..end]
+    prove after.drivers == before.drivers
+  }
+}
+
+proof fn the_other_drivers_stay(
+  ahead: [Walker],
+  leaver: Walker,
+  behind: [Walker],
+  let_in: [Walker],
+) {
+  claim every driver in (ahead + [leaver] + behind).filter(it => it.is_driver()) {
+    driver == leaver or (ahead + behind + let_in).filter(it => it.is_driver()).has(driver)
+  }
+}
+
+// With the promise above, a rider's withdrawal costs nobody their place.
+pub proof fn a_riders_withdrawal_costs_no_other_rider_their_place(
+  queue: [Walker],
+  limit: Size,
+  leaver: Size,
+  rest: [Walker],
+) {
+  require leaver < queue.size and not queue[leaver].is_driver()
+  require rest == queue[..leaver] + queue[leaver + 1..]
+
+  spec before = plan(queue, limit)
+  spec after = plan(rest, limit)
+  claim every rider in before.riders { rider == queue[leaver] or after.riders.has(rider) }
+
+  spec ahead = queue[..leaver].filter(it => not it.is_driver())
+  spec behind = queue[leaver + 1..].filter(it => not it.is_driver())
+  a_rider_takes_no_seat_away(queue, limit, leaver, rest)
+  prove before.riders.size == seated(queue[..cutoff(queue, limit)], limit)
+  prove after.riders.size == seated(rest[..cutoff(rest, limit)], limit)
+  prove queue == queue[..leaver] + [queue[leaver]] + queue[leaver + 1..]
+  prove queue.filter(it => not it.is_driver()) == ahead + [queue[leaver]] + behind
+  prove before.riders.is_prefix_of(ahead + [queue[leaver]] + behind)
+  prove after.riders.is_prefix_of(ahead + behind)
+  prove every i, rider in before.riders {
+    if i < ahead.size {
+      after.riders.get(i) == rider
+    } else if i > ahead.size {
+      after.riders.get(i - 1) == rider
+    }
+  }
+}
+
+// How many of these people's riders go, if all of their drivers do.
+spec fn seated(front: [Walker], limit: Int) -> Int {
+  min(limit, could_go(front)) - front.count(it => it.is_driver())
+}
+
+// As many riders go as before, apart from the leaver if they were one of them.
+proof fn a_rider_takes_no_seat_away(queue: [Walker], limit: Size, leaver: Size, rest: [Walker]) {
+  require leaver < queue.size and not queue[leaver].is_driver()
+  require rest == queue[..leaver] + queue[leaver + 1..]
+
+  spec (end, end_after) = (cutoff(queue, limit), cutoff(rest, limit))
+  spec (before, after) = (seated(queue[..end], limit), seated(rest[..end_after], limit))
+  spec was_going = queue[..leaver].count(it => not it.is_driver()) < before
+  claim after >= if was_going { before - 1 } else { before }
+
+  a_withdrawal_cuts_off_nobody(queue, limit, leaver, rest)
+  if leaver < end {
+    prove queue[..end] == queue[..leaver] + [queue[leaver]] + queue[leaver + 1..end]
+    prove rest[..end - 1] == queue[..leaver] + queue[leaver + 1..end]
+    a_rider_takes_one_seat_at_most(queue[..leaver], queue[leaver], queue[leaver + 1..end], limit)
+    prove seated(rest[..end - 1], limit) >= if was_going { before - 1 } else { before }
+    prove every at in end - 1..end_after + 1 {
+      seated(rest[..at], limit) >= seated(rest[..end - 1], limit)
+    }
+  } else {
+    prove rest[..end_after] == queue[..end]
+  }
+}
+
+proof fn a_rider_takes_one_seat_at_most(
+  ahead: [Walker],
+  rider: Walker,
+  behind: [Walker],
+  limit: Size,
+) {
+  require not rider.is_driver()
+
+  spec before = seated(ahead + [rider] + behind, limit)
+  spec was_going = ahead.count(it => not it.is_driver()) < before
+  claim seated(ahead + behind, limit) >= if was_going { before - 1 } else { before }
+}
+
+// Everyone else who was ahead of the cutoff still is.
+proof fn a_withdrawal_cuts_off_nobody(queue: [Walker], limit: Size, leaver: Size, rest: [Walker]) {
+  require leaver < queue.size and rest == queue[..leaver] + queue[leaver + 1..]
+
+  spec (end, end_after) = (cutoff(queue, limit), cutoff(rest, limit))
+  claim if leaver < end { end - 1 <= end_after } else { end == end_after }
+
+  prove every at in 0..leaver + 1 { rest[..at] == queue[..at] }
+  if leaver <= end_after {
+    prove rest[..end_after] == queue[..leaver] + queue[leaver + 1..end_after + 1]
+    one_more_only_helps(queue[..leaver], queue[leaver], queue[leaver + 1..end_after + 1])
+  }
+}
+
+proof fn one_more_only_helps(ahead: [Walker], walker: Walker, behind: [Walker]) {
+  claim could_go(ahead + behind) <= could_go(ahead + [walker] + behind)
 }
