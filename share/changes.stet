@@ -6,6 +6,11 @@ pub data Moves { promoted: List<Walker>, bumped: List<Walker> }
 
 // This leaves out anyone who's in only one of the plans, since they signed up or withdrew.
 pub fn moves(before: Plan, after: Plan) -> Moves {
+  spec went = before.drivers + before.riders
+  spec goes = after.drivers + after.riders
+  claim result.promoted == before.waiting.filter(walker => goes.any(it => it.id == walker.id))
+  claim result.bumped == after.waiting.filter(walker => went.any(it => it.id == walker.id))
+
   Moves {
     promoted: before.waiting.filter(walker => after.is_going(walker.id)),
     bumped: after.waiting.filter(walker => before.is_going(walker.id)),

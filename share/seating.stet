@@ -123,6 +123,7 @@ pub fn Car.carries(self, id: Str) -> Bool { @driver.id == id or @riders.any(it =
 pub fn Plan.cars(self) -> List<Car> {
   claim result.map(car => car.driver) == @drivers
   claim every car in result { car.riders.size <= car.driver.spare_seats() }
+  claim every car in result { car.riders.all(rider => @riders.has(rider)) }
   claim if @riders.size <= @seats() { result.flat_map(car => car.riders) == @riders }
 
   var cars = List<Car>(), seated = 0
@@ -143,6 +144,21 @@ pub type Standing = driving | riding(driver: Text) | waiting(position: Int)
 
 // Returns none for someone who hasn't signed up.
 pub fn Plan.standing(self, id: Str) -> Standing? {
+  claim match result {
+    some(:driving) => @drivers.any(it => it.id == id)
+    some(:riding(driver)) => @riders.any(it => it.id == id) and any car in @cars() {
+      car.driver.name == driver and car.riders.any(it => it.id == id)
+    }
+    some(:waiting(position)) => @waiting.get(position - 1)?.id == id
+    none => not @waiting.any(it => it.id == id)
+  }
+
+  // If everyone has a seat, then just those who are going, and aren't also waiting, are told so.
+  claim if @riders.size <= @seats() {
+    (result is some(:driving | :riding(_)))
+      == (@is_going(id) and not @waiting.any(it => it.id == id))
+  }
+
   if @waiting.find_where(it => it.id == id) is some(ahead) { return :waiting(ahead + 1) }
   cars = @cars()
   car = try cars.first_where(it => it.carries(id))

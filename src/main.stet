@@ -13,6 +13,7 @@ import server/http
 import server/private_rows
 import server/saved_state
 import ../share/promises  // so that they're proved with the server
+import ../share/standings
 import ./access
 import ./people
 import ./routes
