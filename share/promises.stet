@@ -1,6 +1,55 @@
-// What members can count on when the sign-ups change. Each compares the plans before and after.
+// What members can count on as the sign-ups change. Most of these compare the plans before and
+// after.
 import ./changes { brought_along }
-import ./seating { SpareSeats, Walker, could_go, cutoff, plan }
+import ./seating { SpareSeats, Walker, could_go, cutoff, is_in_order, plan }
+
+// ## Moving ahead
+
+// If any driver goes ahead of someone who signed up earlier, every car but the last is full.
+pub proof fn a_driver_only_moves_ahead_when_the_earlier_cars_are_full(
+  queue: [Walker],
+  limit: Size,
+  driver: Walker,
+  passed: Walker,
+) {
+  require is_in_order(queue) and passed.turn < driver.turn
+
+  spec planned = plan(queue, limit)
+  spec cars = planned.cars()
+  claim if planned.drivers.has(driver) and planned.waiting.has(passed) {
+    every car in cars[..cars.size - 1] { car.riders.size == car.driver.spare_seats() }
+  }
+
+  spec front = queue[..cutoff(queue, limit)]
+  if planned.drivers.has(driver) and planned.waiting.has(passed) {
+    prove front.has(driver)
+    prove not queue[front.size..].has(passed)
+    prove planned.riders.size < front.count(it => not it.is_driver())
+    only_the_last_car_has_room(front, limit)
+    prove every end in 0..planned.drivers.size {
+      planned.drivers[..end].sum(it => it.spare_seats()) <= planned.riders.size
+    }
+  }
+}
+
+proof fn only_the_last_car_has_room(front: [Walker], limit: Size) {
+  require not front.is_empty() and could_go(front[..front.size - 1]) < limit
+  require seated(front, limit) < front.count(it => not it.is_driver())
+
+  spec drivers = front.filter(it => it.is_driver())
+  claim every end in 0..drivers.size {
+    drivers[..end].sum(it => it.spare_seats()) <= seated(front, limit)
+  }
+
+  spec ahead = front[..front.size - 1]
+  spec earlier_drivers = ahead.filter(it => it.is_driver())
+  prove ahead.sum(it => it.spare_seats()) <= seated(front, limit)
+  prove earlier_drivers.sum(it => it.spare_seats()) == ahead.sum(it => it.spare_seats())
+  prove earlier_drivers.is_prefix_of(drivers) and drivers.size <= earlier_drivers.size + 1
+  prove every end in 0..drivers.size { drivers[..end] == earlier_drivers[..end] }
+}
+
+// ## New sign-ups
 
 pub proof fn a_new_sign_up_costs_nobody_their_place(queue: [Walker], limit: Size) {
   require not queue.is_empty()
@@ -38,6 +87,8 @@ pub proof fn one_more_driver_brings_those_who_were_named(
 
   a_new_sign_up_moves_the_cutoff_by_one_at_most(queue, limit)
 }
+
+// ## Withdrawals
 
 // When a driver withdraws, the riders who were going are still the first in line, in the same
 // order. So those who lose a seat are the latest, and nobody waits ahead of them.

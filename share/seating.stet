@@ -125,6 +125,11 @@ pub fn Plan.cars(self) -> List<Car> {
   claim every car in result { car.riders.size <= car.driver.spare_seats() }
   claim every car in result { car.riders.all(rider => @riders.has(rider)) }
   claim if @riders.size <= @seats() { result.flat_map(car => car.riders) == @riders }
+  claim every at, car in result {
+    if @drivers[..at + 1].sum(it => it.spare_seats()) <= @riders.size {
+      car.riders.size == car.driver.spare_seats()
+    }
+  }
 
   var cars = List<Car>(), seated = 0
   for at, driver in @drivers {
