@@ -6,7 +6,7 @@ import server/saved_state
 import server/store
 import ../share/hike { Choice, Deed, Details, Reason, Status }
 import ../share/phone_numbers { is_phone_number }
-import ../share/seating { Walker }
+import ../share/seating { Travel, Walker }
 import ./roles { Role }
 
 // A form shows the message that follows each `where`.
@@ -171,5 +171,61 @@ pub State is saved_state.Stored {
     only_added = events.all_old_rows(before.events, _ => false)
     kept_only_added = tx.keeps_rule("a hike's history is never rewritten", only_added)
     proved require kept_only_added
+
+    is_signed = events.all_changes(before.events, (_, _, new_row) => {
+      event = new_row else return true
+      event.actor_id == tx.user_id and event.at == tx.now
+    })
+
+    kept_is_signed =
+      tx.keeps_rule("a new line of history says who made the change, and when", is_signed)
+    proved require kept_is_signed
+
+    is_true = events.all_changes(before.events, ((hike_id, _), _, new_row) => {
+      event = new_row else return true
+      was_done(event.deed, before.facts(hike_id, tx.user_id), after.facts(hike_id, tx.user_id))
+    })
+
+    kept_is_true = tx.keeps_rule("a new line of history says what was really done", is_true)
+    proved require kept_is_true
+
+    offers_recorded = sign_ups.all_changes(before.sign_ups, ((hike_id, _), old_row, new_row) => {
+      old_row?.choice.travel == new_row?.choice.travel
+        or events.count_under(hike_id) > before.events.count_under(hike_id)
+    })
+
+    limits_recorded = hikes.all_changes(before.hikes, (hike_id, old_row, new_row) => {
+      old_row?.details.limit == new_row?.details.limit
+        or events.count_under(hike_id) > before.events.count_under(hike_id)
+    })
+
+    kept_recorded = tx.keeps_rule(
+      "a change that can move people adds a line of history",
+      offers_recorded and limits_recorded,
+    )
+    proved require kept_recorded
+  }
+}
+
+// What a line of history is about: a hike, and how one person travels on it.
+data Facts { hike: Hike?, travel: Travel? }
+
+fn State.facts(self, hike_id: Str, member_id: Str) -> Facts {
+  Facts { hike: @hikes.get(hike_id), travel: @sign_ups.get((hike_id, member_id))?.choice.travel }
+}
+
+fn was_done(deed: Deed, before: Facts, after: Facts) -> Bool {
+  hike = after.hike else return false
+  was = before.hike else return deed is :posted(travel) and after.travel == travel
+  match deed {
+    :posted(_) => false
+    :signed_up(travel) => before.travel is none and after.travel == travel
+    :changed_travel(travel) =>
+      before.travel is some(earlier) and earlier != travel and after.travel == travel
+    :withdrew(travel) => before.travel == travel and after.travel is none
+    :changed_limit(limit) => was.details.limit != limit and hike.details.limit == limit
+    :changed_meeting => was.details.starts != hike.details.starts
+      or was.details.meeting_place != hike.details.meeting_place
+    :canceled => was.cancel_reason is none and hike.cancel_reason is not none
   }
 }

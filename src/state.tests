@@ -8,14 +8,7 @@ fn sample_state() -> State {
   sample.hikes.insert("ridge", led_by("lee"))
   sample.sign_ups.insert(("ridge", "ann"), offer(turn: 0, seats: 3))
   sample.hikes.insert("moor", Hike { ..led_by("lee"), cancel_reason: "Fog" })
-  sample.events.insert(("moor", "1"), Event {
-    at: march(1),
-    actor_id: "lee",
-    deed: :canceled,
-    promoted: [],
-    bumped: [],
-  })
-
+  add_line(edit sample, "moor", "lee", :canceled)
   sample.next_turn = 1
   sample
 }
@@ -24,88 +17,181 @@ fn offer(turn: Int, seats: Int) -> SignUp {
   SignUp { turn, choice: Choice { travel: :driver(seats) } }
 }
 
-fn force_sign_up(edit db: State, hike_id: Str, member_id: Str, turn: Int) {
-  db.sign_ups.put((hike_id, member_id), offer(turn, seats: 1))
-  db.next_turn = 2
-}
-
 fn led_by(leader_id: Str) -> Hike { Hike { leader_id, details: ridge_walk() } }
 
-// Returns whether the rules let this person make this edit to the sample, on this day in March.
-fn is_allowed(user_id: Str, role: Role, day: Int = 1, make_edit: fn(edit State)) -> Bool {
+fn add_line(edit db: State, hike_id: Str, actor_id: Str, deed: Deed, day: Int = 1) {
+  line = Event { at: march(day), actor_id, deed, promoted: [], bumped: [] }
+  db.events.insert((hike_id, "{db.events.size() + 1}"), line)
+}
+
+// Each of these four edits adds its line of history, as a mutation would.
+fn force_post(edit db: State, hike_id: Str, leader_id: Str) {
+  db.hikes.put(hike_id, led_by(leader_id))
+  db.sign_ups.put((hike_id, leader_id), offer(turn: 1, seats: 1))
+  db.next_turn = 2
+  add_line(edit db, hike_id, leader_id, :posted(:driver(1)))
+}
+
+fn force_sign_up(edit db: State, hike_id: Str, member_id: Str, turn: Int) {
+  is_new = not db.sign_ups.has((hike_id, member_id))
+  db.sign_ups.put((hike_id, member_id), offer(turn, seats: 1))
+  db.next_turn = 2
+  deed: Deed = if is_new { :signed_up(:driver(1)) } else { :changed_travel(:driver(1)) }
+  add_line(edit db, hike_id, member_id, deed)
+}
+
+fn remove_ann(edit db: State, day: Int = 1) {
+  db.sign_ups.remove(("ridge", "ann"))
+  add_line(edit db, "ridge", "ann", :withdrew(:driver(3)), day)
+}
+
+fn call_off(edit db: State, actor_id: Str) {
+  _ = db.hikes.update("ridge", hike => { hike.cancel_reason = "Snow" })
+  add_line(edit db, "ridge", actor_id, :canceled)
+}
+
+const allowed = "allowed"
+
+// Has this person make this edit to the sample, on this day in March. Returns the first rule that
+// it breaks, so that a test can't pass because some other rule refused it.
+fn verdict(user_id: Str, role: Role, day: Int = 1, make_edit: fn(edit State)) -> Text {
   before = sample_state()
   var after = copy before, tx = saved_state.fake_tx(user_id, march(day), role.rank())
   make_edit(edit after)
   saved_state.run_rules(before, after, edit tx)
-  tx.broken_rule is none
+  if tx.broken_rule is some(rule) { "{rule.text()}" } else { allowed }
 }
 
+// ## People
+
 test "only a leader can set someone else's name" {
-  expect is_allowed("ann", :member, db => db.names.put("ann", "Ann"))
-  expect not is_allowed("bo", :member, db => db.names.put("ann", "Ann"))
-  expect is_allowed("lee", :leader, db => db.names.put("ann", "Ann"))
+  rule = "only a leader can set someone else's name"
+  expect verdict("ann", :member, db => db.names.put("ann", "Ann")) == allowed
+  expect verdict("bo", :member, db => db.names.put("ann", "Ann")) == rule
+  expect verdict("lee", :leader, db => db.names.put("ann", "Ann")) == allowed
 }
 
 test "nobody changes someone else's phone number" {
+  rule = "nobody changes someone else's phone number"
   number: Phone = "07700 900123"
-  expect is_allowed("ann", :member, db => db.phones.put("ann", Private("ann", number)))
-  expect not is_allowed("al", :admin, db => db.phones.put("ann", Private("ann", number)))
+  expect verdict("ann", :member, db => db.phones.put("ann", Private("ann", number))) == allowed
+  expect verdict("al", :admin, db => db.phones.put("ann", Private("ann", number))) == rule
 }
+
+// ## Hikes
 
 test "only a leader posts a hike, and in their own name" {
-  expect is_allowed("lee", :leader, db => db.hikes.put("lake", led_by("lee")))
-  expect not is_allowed("ann", :member, db => db.hikes.put("lake", led_by("ann")))
-  expect not is_allowed("lee", :leader, db => db.hikes.put("lake", led_by("ann")))
-}
-
-fn call_off(edit db: State, id: Str) {
-  _ = db.hikes.update(id, hike => { hike.cancel_reason = "Snow" })
+  rule = "only a leader posts a hike, and in their own name"
+  expect verdict("lee", :leader, db => force_post(edit db, "lake", "lee")) == allowed
+  expect verdict("ann", :member, db => force_post(edit db, "lake", "ann")) == rule
+  expect verdict("lee", :leader, db => force_post(edit db, "lake", "ann")) == rule
 }
 
 test "only its leader or an admin changes a hike" {
-  expect is_allowed("lee", :leader, db => call_off(edit db, "ridge"))
-  expect is_allowed("al", :admin, db => call_off(edit db, "ridge"))
-  expect not is_allowed("lee", :member, db => call_off(edit db, "ridge"))
-  expect not is_allowed("max", :leader, db => call_off(edit db, "ridge"))
-  expect not is_allowed("max", :leader, db => db.hikes.put("ridge", led_by("max")))
+  rule = "only its leader or an admin changes a hike"
+  expect verdict("lee", :leader, db => call_off(edit db, "lee")) == allowed
+  expect verdict("al", :admin, db => call_off(edit db, "al")) == allowed
+  expect verdict("lee", :member, db => call_off(edit db, "lee")) == rule
+  expect verdict("max", :leader, db => call_off(edit db, "max")) == rule
+  expect verdict("max", :leader, db => db.hikes.put("ridge", led_by("max"))) == rule
 }
 
 test "a hike that has set off or been canceled doesn't change" {
-  expect not is_allowed("lee", :leader, day: 6, db => call_off(edit db, "ridge"))
-  expect not is_allowed("lee", :leader, db => db.hikes.put("moor", led_by("lee")))
+  rule = "a hike that has set off or been canceled doesn't change"
+  expect verdict("lee", :leader, day: 6, db => call_off(edit db, "lee")) == rule
+  expect verdict("lee", :leader, db => db.hikes.put("moor", led_by("lee"))) == rule
 }
 
+// ## Sign-ups
+
 test "nobody changes another member's sign-up or seat offer" {
-  expect is_allowed("ann", :member, db => force_sign_up(edit db, "ridge", "ann", turn: 0))
-  expect is_allowed("ann", :member, db => db.sign_ups.remove(("ridge", "ann")))
+  rule = "nobody changes another member's sign-up or seat offer"
+  expect verdict("ann", :member, db => force_sign_up(edit db, "ridge", "ann", turn: 0)) == allowed
+  expect verdict("ann", :member, db => remove_ann(edit db)) == allowed
 
   (other, role) =
     each(("bo", Role.member), ("lee", Role.leader), ("al", Role.admin), ("", Role.admin))
-  expect not is_allowed(other, role, db => force_sign_up(edit db, "ridge", "ann", turn: 0))
-  expect not is_allowed(other, role, db => db.sign_ups.remove(("ridge", "ann")))
-  expect not is_allowed(other, role, db => force_sign_up(edit db, "ridge", "cy", turn: 1))
+  expect verdict(other, role, db => force_sign_up(edit db, "ridge", "ann", turn: 0)) == rule
+  expect verdict(other, role, db => remove_ann(edit db)) == rule
+  expect verdict(other, role, db => force_sign_up(edit db, "ridge", "cy", turn: 1)) == rule
 }
 
 test "nobody jumps the queue" {
-  expect is_allowed("bo", :member, db => force_sign_up(edit db, "ridge", "bo", turn: 1))
-  expect not is_allowed("bo", :member, db => force_sign_up(edit db, "ridge", "bo", each(-1, 0, 2)))
-  expect not is_allowed("ann", :member, db => force_sign_up(edit db, "ridge", "ann", each(-1, 1)))
-  expect not is_allowed("bo", :member, db => db.next_turn = 0)
+  rule = "nobody jumps the queue"
+  expect verdict("bo", :member, db => force_sign_up(edit db, "ridge", "bo", turn: 1)) == allowed
+  expect verdict("bo", :member, db => force_sign_up(edit db, "ridge", "bo", each(-1, 0, 2))) == rule
+  expect verdict("ann", :member, db => force_sign_up(edit db, "ridge", "ann", each(-1, 1))) == rule
+  expect verdict("bo", :member, db => db.next_turn = 0) == rule
 }
 
 test "sign-ups only change while their hike is open" {
-  expect is_allowed("ann", :member, day: 5, db => db.sign_ups.remove(("ridge", "ann")))
-  expect not is_allowed("ann", :member, day: 6, db => db.sign_ups.remove(("ridge", "ann")))
-  expect not is_allowed("bo", :member, day: 6, db => force_sign_up(edit db, "ridge", "bo", turn: 1))
-  expect not is_allowed(
-    "bo",
-    :member,
-    db => force_sign_up(edit db, each("moor", "nowhere"), "bo", turn: 1),
-  )
+  rule = "sign-ups only change while their hike is open"
+  expect verdict("ann", :member, day: 5, db => remove_ann(edit db, day: 5)) == allowed
+  expect verdict("ann", :member, day: 6, db => remove_ann(edit db, day: 6)) == rule
+  expect verdict("bo", :member, day: 6, db => force_sign_up(edit db, "ridge", "bo", 1)) == rule
+
+  closed = each("moor", "nowhere")
+  expect verdict("bo", :member, db => force_sign_up(edit db, closed, "bo", turn: 1)) == rule
 }
 
+// ## History
+
 test "a hike's history is never rewritten" {
-  expect not is_allowed("al", :admin, db => db.events.remove(("moor", "1")))
+  rule = "a hike's history is never rewritten"
+  expect verdict("al", :admin, db => db.events.remove(("moor", "1"))) == rule
+  expect verdict("al", :admin, db => {
+    _ = db.events.update(("moor", "1"), line => { line.actor_id = "al" })
+  }) == rule
+}
+
+test "a new line of history says who made the change, and when" {
+  rule = "a new line of history says who made the change, and when"
+  expect verdict("al", :admin, db => call_off(edit db, each("lee", ""))) == rule
+  expect verdict("ann", :member, day: 2, db => remove_ann(edit db, day: each(1, 3))) == rule
+}
+
+fn force_details(edit db: State, details: Details, deed: Deed?) {
+  db.hikes.put("ridge", Hike { leader_id: "lee", details })
+  if deed is some(done) { add_line(edit db, "ridge", "lee", done) }
+}
+
+test "a new line of history says what was really done" {
+  rule = "a new line of history says what was really done"
+  (smaller, later) = (ridge_walk(limit: 4), ridge_walk(day: 7))
+  expect verdict("lee", :leader, db => force_details(edit db, smaller, :changed_limit(4)))
+    == allowed
+  expect verdict("lee", :leader, db => force_details(edit db, smaller, :changed_limit(5))) == rule
+  expect verdict("lee", :leader, db => force_details(edit db, later, :changed_meeting)) == allowed
+  expect verdict("lee", :leader, db => add_line(edit db, each("moor", "nowhere"), "lee", :canceled))
+    == rule
+}
+
+test "a line of history can't be added when nothing was done" {
+  deeds: [Deed] = [
+    :posted(:driver(3)),
+    :signed_up(:driver(3)),
+    :changed_travel(:driver(3)),
+    :changed_travel(:rider),
+    :withdrew(:driver(3)),
+    :changed_limit(8),
+    :changed_meeting,
+    :canceled,
+  ]
+
+  for deed in deeds {
+    expect verdict("ann", :member, db => add_line(edit db, "ridge", "ann", deed))
+      == "a new line of history says what was really done"
+  }
+}
+
+test "a change that can move people adds a line of history" {
+  rule = "a change that can move people adds a line of history"
+  expect verdict("ann", :member, db => db.sign_ups.remove(("ridge", "ann"))) == rule
+  expect verdict("ann", :member, db => db.sign_ups.put(("ridge", "ann"), offer(0, 1))) == rule
+  expect verdict("lee", :leader, db => force_details(edit db, ridge_walk(limit: 4), none)) == rule
+
+  with_note = SignUp { turn: 0, choice: Choice { travel: :driver(3), note: "Red van" } }
+  expect verdict("ann", :member, db => db.sign_ups.put(("ridge", "ann"), with_note)) == allowed
 }
 
 // ## Reading a queue
