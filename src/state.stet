@@ -152,6 +152,10 @@ pub State is saved_state.Stored {
     kept_only_own = tx.keeps_rule("nobody changes another member's sign-up or seat offer", only_own)
     proved require kept_only_own
 
+    by_member = sign_ups.all_changes(before.sign_ups, (_, _, _) => tx.role >= Role.member.rank())
+    kept_by_member = tx.keeps_rule("nobody signs up until they've been let in", by_member)
+    proved require kept_by_member
+
     in_turn = sign_ups.all_changes(before.sign_ups, (_, old_row, new_row) => {
       turn = new_row?.turn else return true
       if old_row is some(was) { turn == was.turn } else { before.next_turn <= turn < next_turn }
@@ -160,6 +164,11 @@ pub State is saved_state.Stored {
     kept_in_turn =
       tx.keeps_rule("nobody jumps the queue", in_turn and before.next_turn <= next_turn)
     proved require kept_in_turn
+
+    // So a new sign-up is behind every one that was there before it.
+    if not tx.skips_proof {
+      proved require if before.is_valid() { after.has_new_sign_ups_last(before) }
+    }
 
     in_time = sign_ups.all_changes(before.sign_ups, ((hike_id, _), _, _) => {
       hikes.get(hike_id) is some(hike) and hike.is_open(tx.now)
@@ -204,6 +213,38 @@ pub State is saved_state.Stored {
       offers_recorded and limits_recorded,
     )
     proved require kept_recorded
+  }
+
+  // This also runs at a start, on any rows that another release saved.
+  fn invariants(before: State, after: State, edit checks: saved_state.Checks) {
+    turns_are_past = before.next_turn <= after.next_turn
+      and after.sign_ups.all_new_values(
+        before.sign_ups,
+        row => row.turn,
+        turn => turn < after.next_turn,
+      )
+    kept_turns_are_past =
+      checks.keeps_rule("the next turn comes after every saved one", turns_are_past)
+    proved require kept_turns_are_past
+    proved require if before.is_valid() and checks.have_passed() { after.is_valid() }
+  }
+}
+
+spec fn State.is_valid(self) -> Bool {
+  every key: (Text, Text) {
+    if @sign_ups.row(key) is some(saved) { saved.turn < @next_turn }
+  }
+}
+
+pub proof fn a_new_state_is_valid() { claim State {}.is_valid() }
+
+spec fn State.has_new_sign_ups_last(self, before: State) -> Bool {
+  every key: (Text, Text) {
+    if @sign_ups.row(key) is some(added) and before.sign_ups.row(key) is none {
+      every other_key: (Text, Text) {
+        if before.sign_ups.row(other_key) is some(earlier) { earlier.turn < added.turn }
+      }
+    }
   }
 }
 

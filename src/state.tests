@@ -116,6 +116,11 @@ test "nobody changes another member's sign-up or seat offer" {
   expect verdict(other, role, db => force_sign_up(edit db, "ridge", "cy", turn: 1)) == rule
 }
 
+test "nobody signs up until they've been let in" {
+  expect verdict("bo", :newcomer, db => force_sign_up(edit db, "ridge", "bo", turn: 1))
+    == "nobody signs up until they've been let in"
+}
+
 test "nobody jumps the queue" {
   rule = "nobody jumps the queue"
   expect verdict("bo", :member, db => force_sign_up(edit db, "ridge", "bo", turn: 1)) == allowed
