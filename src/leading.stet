@@ -6,6 +6,7 @@ import ../share/seating { Travel }
 import ./access
 import ./hike_mail
 import ./history
+import ./roles { Role }
 import ./sign_ups { Meeting }
 import ./state { Hike, State }
 
@@ -13,6 +14,12 @@ pub data NewHike { details: Details, travel: Travel = :rider }
 
 // Signs the leader up first, so that the hike can't fill up without them. Returns its id.
 export mutation post(user: User, edit db: State, edit tx: Tx, new_hike: NewHike) -> Text {
+  claim succeeds == (user.role >= Role.leader.rank() and old tx.now < new_hike.details.starts)
+  claim if succeeds {
+    db.hikes.row(result) == Hike { leader_id: user.id, details: new_hike.details }
+      and db.sign_ups.row((result, user.id))?.choice.travel == new_hike.travel
+  }
+
   leader = access.leader(user)
   NewHike { details, travel } = new_hike
   if details.starts <= tx.now { fail calls.invalid(has_passed, field: "details.starts") }
@@ -24,6 +31,14 @@ export mutation post(user: User, edit db: State, edit tx: Tx, new_hike: NewHike)
   id
 }
 
+spec fn may_change(db: State, user: User, id: Str, now: Moment) -> Bool {
+  hike = db.hikes.row(id) else return false
+  leads_it = user.role >= Role.leader.rank() and hike.leader_id == user.id
+  (leads_it or user.role >= Role.admin.rank())
+    and hike.cancel_reason is none
+    and now < hike.details.starts
+}
+
 export mutation update(
   user: User,
   edit db: State,
@@ -31,6 +46,17 @@ export mutation update(
   id: Text,
   details: Edit<Details>,
 ) -> Details {
+  claim succeeds
+    == (may_change(old db, user, id, old tx.now)
+      and (old db).hikes.row(id) is some(was)
+      and details.over(was.details) succeeds
+      and old tx.now < details.over(was.details).starts)
+  claim if succeeds {
+    (old db).hikes.row(id) is some(was)
+      and result == details.over(was.details)
+      and db.hikes.row(id) == Hike { ..was, details: result }
+  }
+
   leader = access.leader(user)
   saved = access.hike_to_manage(db, leader, id, tx.now)
   edited = details.over(saved.details)
@@ -58,6 +84,16 @@ export mutation cancel(
   seen: Seen<Meeting>,
   reason: Reason,
 ) {
+  spec key = seen.value.hike_id
+  claim succeeds
+    == (may_change(old db, user, key, old tx.now)
+      and (old db).hikes.row(key) is some(was)
+      and seen.value == Meeting(key, was.details))
+  claim if succeeds {
+    (old db).hikes.row(key) is some(was)
+      and db.hikes.row(key) == Hike { ..was, cancel_reason: reason }
+  }
+
   (leader, id) = (access.leader(user), seen.value.hike_id)
   var hike = access.hike_to_manage(db, leader, id, tx.now)
   seen.check_unchanged(Meeting(id, hike.details))

@@ -4,6 +4,7 @@ import server/backend { Tx, User }
 import ../share/hike { Choice, Details }
 import ./access
 import ./history
+import ./roles { Role }
 import ./state { SignUp, State }
 
 // The time and the place that someone agrees to by signing up.
@@ -20,7 +21,26 @@ pub fn OwnSignUp.new(hike_id: Str, saved: SignUp) -> OwnSignUp {
   OwnSignUp { hike_id, turn: saved.turn, choice: saved.choice }
 }
 
+// A server that refused everything would keep the saved rules too. So each mutation here claims
+// just when it's accepted, and that it then saves what was asked for, in that one sign-up.
+spec fn may_change(db: State, user: User, hike_id: Str, now: Moment) -> Bool {
+  user.role >= Role.member.rank()
+    and db.hikes.row(hike_id) is some(hike)
+    and hike.cancel_reason is none
+    and now < hike.details.starts
+}
+
 export mutation add(user: User, edit db: State, edit tx: Tx, seen: Seen<Meeting>, choice: Choice) {
+  spec key = (seen.value.hike_id, user.id)
+  claim succeeds
+    == (may_change(old db, user, key.0, old tx.now)
+      and (old db).sign_ups.row(key) is none
+      and (old db).hikes.row(key.0) is some(hike)
+      and seen.value == Meeting(key.0, hike.details))
+  claim if succeeds {
+    db.sign_ups.row(key)?.choice == choice and db.sign_ups.differs_only_at((old db).sign_ups, key)
+  }
+
   (member, hike_id) = (access.member(user), seen.value.hike_id)
   details = access.open_hike(db, member, hike_id, tx.now).details
   seen.check_unchanged(
@@ -48,6 +68,18 @@ export mutation change(
   hike_id: Text,
   choice: Edit<Choice>,
 ) -> Choice {
+  spec key = (hike_id, user.id)
+  claim succeeds
+    == (may_change(old db, user, hike_id, old tx.now)
+      and (old db).sign_ups.row(key) is some(own)
+      and choice.over(own.choice) succeeds)
+  claim if succeeds {
+    (old db).sign_ups.row(key) is some(own)
+      and result == choice.over(own.choice)
+      and db.sign_ups.row(key)?.choice == result
+      and db.sign_ups.differs_only_at((old db).sign_ups, key)
+  }
+
   member = access.member(user)
   _ = access.open_hike(db, member, hike_id, tx.now)
   var saved = access.own_sign_up(db, member, hike_id) else fail calls.invalid(not_signed_up)
@@ -62,6 +94,14 @@ export mutation change(
 }
 
 export mutation withdraw(user: User, edit db: State, edit tx: Tx, seen: Seen<OwnSignUp>) {
+  spec key = (seen.value.hike_id, user.id)
+  claim succeeds
+    == (may_change(old db, user, key.0, old tx.now)
+      and (old db).sign_ups.row(key) == SignUp { turn: seen.value.turn, choice: seen.value.choice })
+  claim if succeeds {
+    db.sign_ups.row(key) is none and db.sign_ups.differs_only_at((old db).sign_ups, key)
+  }
+
   (member, hike_id) = (access.member(user), seen.value.hike_id)
   _ = access.open_hike(db, member, hike_id, tx.now)
   saved = access.own_sign_up(db, member, hike_id) else fail calls.invalid(not_signed_up)
