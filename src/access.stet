@@ -106,17 +106,47 @@ pub fn own_phone(db: State, user: User) -> Phone? {
 
 pub data Contact { member_id: Text, phone: Text }
 
+// Rule 14 in NOTES.md: whether a hike lets the viewer see someone else's number.
+pub spec fn may_see_number(
+  db: State,
+  now: Moment,
+  hike_id: Str,
+  viewer_id: Str,
+  rank: Int,
+  owner_id: Str,
+) -> Bool {
+  require hike_id.size <= Size.max_items() and owner_id.size <= Size.max_items()
+
+  found = db.hikes.row(hike_id) else return false
+  if found.cancel_reason is not none or found.details.starts <= now - 24h { return false }
+  if db.sign_ups.row((hike_id, owner_id)) is none { return false }
+  if viewer_id == found.leader_id and rank >= Role.leader.rank() { return true }
+
+  any car in seating.plan(db.queue(hike_id), found.details.limit).cars() {
+    car.carries(viewer_id) and (owner_id == found.leader_id or car.carries(owner_id))
+  }
+}
+
 // The numbers that the viewer may see of the others who have signed up for a hike.
 pub fn contacts(db: State, viewer: Member, hike_id: Str, now: Moment) -> List<Contact> {
-  may_call(db, viewer, hike_id, now).filter_map(walker => {
-    stored = try db.phones.get(walker.id)
-    Contact { member_id: walker.id, phone: try stored.read(private_rows.read_as(walker.id)) }
+  // The proof in privacy.stet can follow a `map` that reads the table, but not a `filter_map`.
+  saved =
+    may_call(db, viewer, hike_id, now).map(walker => (copy walker.id, db.phones.get(walker.id)))
+  saved.filter_map(((member_id, row)) => {
+    stored = try row
+    Contact { member_id, phone: try stored.read(private_rows.read_as(member_id)) }
   })
 }
 
 // A hike's leader may call anyone on it. The others who are going may call the leader and the
 // people in their own car.
 fn may_call(db: State, viewer: Member, hike_id: Str, now: Moment) -> List<Walker> {
+  claim if succeeds {
+    every walker in result {
+      may_see_number(db, now, hike_id, viewer.id, viewer.rank, walker.id)
+    }
+  }
+
   found = hike(db, viewer, hike_id)
   if found.cancel_reason is not none or found.details.starts <= now - day_out { return [] }
 

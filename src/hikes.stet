@@ -63,14 +63,6 @@ pub data HikePage {
 }
 
 export query one(user: User, db: State, now: Now, id: Text) -> HikePage {
-  // The page is sent the plan for this hike's saved sign-ups and limit.
-  claim if succeeds {
-    db.hikes.row(id)?.details == result.details
-      and result.queue == db.queue(id)
-      and result.plan == seating.plan(result.queue, result.details.limit)
-      and result.viewer_id == user.id
-  }
-
   viewer = access.member(user)
   hike = access.hike(db, viewer, id)
   queue = access.queue(db, viewer, id)
@@ -86,6 +78,16 @@ export query one(user: User, db: State, now: Now, id: Text) -> HikePage {
     contacts: access.contacts(db, viewer, id, now),
     viewer_id: viewer.id,
     own: access.own_sign_up(db, viewer, id).map(saved => OwnSignUp(id, saved)),
+  }
+}
+
+// This isn't a claim on `one`, since the proofs in privacy.stet couldn't then see inside that.
+pub proof fn a_page_has_its_hikes_plan(user: User, db: State, now: Now, id: Text) {
+  claim if one(user, db, now, id) returns page {
+    db.hikes.row(id)?.details == page.details
+      and page.queue == db.queue(id)
+      and page.plan == seating.plan(page.queue, page.details.limit)
+      and page.viewer_id == user.id
   }
 }
 

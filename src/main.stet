@@ -16,6 +16,7 @@ import ../share/promises  // so that they're proved with the server
 import ../share/standings
 import ./access
 import ./people
+import ./privacy
 import ./routes
 import ./state { database }
 
