@@ -28,7 +28,7 @@ test "only leaders can tell what a member's email address is" with scenarios {
     (admin, (bo, _)) = (signed_in("admin"), invited("bo"))
     _ = worlds.secretly_either(
       owner: admin,
-      outsiders: [bo, anonymous()],
+      outsiders: [bo, joined("mal"), anonymous()],
       () => admin.post_call(Server.people.invite("Ann", "ann@example.com", :member)),
       () => admin.post_call(Server.people.invite("Ann", "amy@example.com", :member)),
     )
@@ -54,6 +54,18 @@ test "nobody outside a member's car can tell what their phone number is, but for
       outsiders: [in_other_car, waiting, signed_in("admin"), joined("mal"), anonymous()],
       () => ann.post_call(setting_phone(ann, "07700 900123")),
     )
+  })
+}
+
+test "neither a newcomer nor a visitor can tell that there's a hike, or who's in the club"
+    with scenarios {
+  set_time_limit(5m)
+  two_worlds.run(play, worlds => {
+    (lee, _) = invited("lee", :leader)
+    _ = worlds.secretly(owner: lee, outsiders: [joined("mal"), anonymous()], () => {
+      lee.send(Server.people.invite("Ann", "ann@example.com", :member))
+      lee.post_call(Server.leading.post(NewHike { details: ridge_walk() }))
+    })
   })
 }
 

@@ -1,9 +1,13 @@
 // The hikes as members see them.
 import server/backend { Now, User }
+import server/private_rows
+import server/saved_state
 import ../share/hike { Details, Status }
 import ../share/seating { Plan, Standing, Walker }
 import ./access { Contact, Member }
 import ./account
+import ./people
+import ./roles { Role }
 import ./sign_ups { Meeting, OwnSignUp }
 import ./state { database, Hike, State }
 
@@ -94,7 +98,13 @@ pub proof fn a_page_has_its_hikes_plan(user: User, db: State, now: Now, id: Text
 // Those who have signed up for a hike, but whose accounts have since been disabled. They can't
 // withdraw, and nobody may do it for them, so the others need to know.
 export query disabled_walkers(user: User, id: Text) -> List<Walker> {
-  accounts = database.members()
-  queue = access.queue(database.state(), access.member(user), id)
-  queue.filter(walker => accounts.get(walker.id)?.disabled else true)
+  // This doesn't take the State, so privacy.stet can't cover it.
+  claim if user.role < Role.member.rank() {
+    fails and saved_state.Database.state never called and people.is_disabled never called
+  }
+
+  claim never uses private_rows.read_as
+
+  viewer = access.member(user)
+  access.queue(database.state(), viewer, id).filter(walker => people.is_disabled(walker.id))
 }

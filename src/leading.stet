@@ -1,5 +1,6 @@
-// What a leader does with a hike.
-import calls { Edit, Seen }
+// What a leader does with a hike. Each mutation has the same three claims as those in
+// sign_ups.stet.
+import calls { CallError, Edit, Seen }
 import server/backend { Tx, User }
 import ../share/hike { Choice, Details, Reason }
 import ../share/seating { Travel }
@@ -14,6 +15,10 @@ pub data NewHike { details: Details, travel: Travel = :rider }
 
 // Signs the leader up first, so that the hike can't fill up without them. Returns its id.
 export mutation post(user: User, edit db: State, edit tx: Tx, new_hike: NewHike) -> Text {
+  claim if user.role < Role.leader.rank() {
+    fails CallError(refusal) and access.leader(user) fails refusal
+  }
+
   claim succeeds == (user.role >= Role.leader.rank() and old tx.now < new_hike.details.starts)
   claim if succeeds {
     db.hikes.row(result) == Hike { leader_id: user.id, details: new_hike.details }
@@ -46,6 +51,10 @@ export mutation update(
   id: Text,
   details: Edit<Details>,
 ) -> Details {
+  claim if user.role < Role.leader.rank() {
+    fails CallError(refusal) and access.leader(user) fails refusal
+  }
+
   claim succeeds
     == (may_change(old db, user, id, old tx.now)
       and (old db).hikes.row(id) is some(was)
@@ -85,6 +94,10 @@ export mutation cancel(
   reason: Reason,
 ) {
   spec key = seen.value.hike_id
+  claim if user.role < Role.leader.rank() {
+    fails CallError(refusal) and access.leader(user) fails refusal
+  }
+
   claim succeeds
     == (may_change(old db, user, key, old tx.now)
       and (old db).hikes.row(key) is some(was)

@@ -28,6 +28,9 @@ pub fn add_first_admin() {
   )
 }
 
+// Other modules ask this, and never hold an account with its address.
+pub fn is_disabled(id: Str) -> Bool { database.members().get(id)?.disabled else true }
+
 pub data Person {
   key id: Text,
   name: Text,

@@ -4,6 +4,7 @@ import ./account { signed_in }
 import ./helpers { cancel_hike, drive, lees_hike, member, ride, setting_phone, withdraw }
 import ./hikes
 import ./main { play }
+import ./people
 
 with scenarios
 
@@ -66,5 +67,19 @@ test "a canceled hike shares no numbers" {
     ride(ann, hike)
     cancel_hike(lee, hike)
     expect phones_seen(ann, hike).is_empty()
+  })
+}
+
+test "a leader who withdraws still sees the numbers, but not once they're demoted" {
+  play(() => {
+    ((lee, hike), ann) = (lees_hike(), member("ann"))
+    for i, person in [lee, ann] { _ = person.send(setting_phone(person, "5550{i}")) }
+    drive(ann, hike, 1)
+    withdraw(lee, hike)
+    expect phones_seen(lee, hike) == ["55501"] and phones_seen(ann, hike).is_empty()
+
+    lee_id = lee.send(Server.hikes.one(hike)).viewer_id
+    signed_in("admin").send(Server.people.set_role(lee_id, :member))
+    expect phones_seen(lee, hike).is_empty()
   })
 }

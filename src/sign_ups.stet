@@ -1,5 +1,8 @@
 // A member's own sign-up. None of these takes a member's id, so none can reach anyone else's.
-import calls { Edit, Seen }
+//
+// Each mutation claims three things that the saved rules can't: that a newcomer's refusal says
+// nothing about the club, just when it's accepted, and that it then saves what was asked for.
+import calls { CallError, Edit, Seen }
 import server/backend { Tx, User }
 import ../share/hike { Choice, Details }
 import ./access
@@ -21,8 +24,6 @@ pub fn OwnSignUp.new(hike_id: Str, saved: SignUp) -> OwnSignUp {
   OwnSignUp { hike_id, turn: saved.turn, choice: saved.choice }
 }
 
-// A server that refused everything would keep the saved rules too. So each mutation here claims
-// just when it's accepted, and that it then saves what was asked for, in that one sign-up.
 spec fn may_change(db: State, user: User, hike_id: Str, now: Moment) -> Bool {
   user.role >= Role.member.rank()
     and db.hikes.row(hike_id) is some(hike)
@@ -32,6 +33,10 @@ spec fn may_change(db: State, user: User, hike_id: Str, now: Moment) -> Bool {
 
 export mutation add(user: User, edit db: State, edit tx: Tx, seen: Seen<Meeting>, choice: Choice) {
   spec key = (seen.value.hike_id, user.id)
+  claim if user.role < Role.member.rank() {
+    fails CallError(refusal) and access.member(user) fails refusal
+  }
+
   claim succeeds
     == (may_change(old db, user, key.0, old tx.now)
       and (old db).sign_ups.row(key) is none
@@ -69,6 +74,10 @@ export mutation change(
   choice: Edit<Choice>,
 ) -> Choice {
   spec key = (hike_id, user.id)
+  claim if user.role < Role.member.rank() {
+    fails CallError(refusal) and access.member(user) fails refusal
+  }
+
   claim succeeds
     == (may_change(old db, user, hike_id, old tx.now)
       and (old db).sign_ups.row(key) is some(own)
@@ -95,6 +104,10 @@ export mutation change(
 
 export mutation withdraw(user: User, edit db: State, edit tx: Tx, seen: Seen<OwnSignUp>) {
   spec key = (seen.value.hike_id, user.id)
+  claim if user.role < Role.member.rank() {
+    fails CallError(refusal) and access.member(user) fails refusal
+  }
+
   claim succeeds
     == (may_change(old db, user, key.0, old tx.now)
       and (old db).sign_ups.row(key) == SignUp { turn: seen.value.turn, choice: seen.value.choice })
