@@ -7,6 +7,7 @@ import server/jobs
 import server/mail
 import ../share/seating { Walker }
 import ./mail_settings { Mailer }
+import ./people
 import ./state { database, State }
 
 pub table News | subject: Str                      | text: Str {
@@ -50,7 +51,7 @@ fn send(mailer: Mailer, site_url: Href, notice: Notice) {
   db = database.state()
   recipient = database.members().get(notice.member_id) else return
   hike = db.hikes.get(notice.hike_id) else return
-  if recipient.disabled or not is_still_true(db, notice, Clock.now()) { return }
+  if people.is_shut_out(notice.member_id) or not is_still_true(db, notice, Clock.now()) { return }
 
   address = smtp.Address.parse_international(recipient.name)
     else fail jobs.give_up(error.other("a member's address isn't valid"))

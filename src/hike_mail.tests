@@ -1,11 +1,13 @@
 import server/scenarios { Checkpoint, checkpoint, kill, last_as_reply, start, wait }
 import ../share/hike { Choice, Title }
+import ./account { signed_in }
 import ./helpers {
   cancel_hike, drive, lees_hike, march, member, ride, ridge_walk, update_hike, withdraw,
 }
 import ./main { play }
 import ./people { invited }
 import ./state { Hike, SignUp }
+import ./hikes
 
 // Does something, and gives the mail that it led to, as in "ann got_place".
 fn mail_after(hike_id: Str, act: fn()) -> List<Text> {
@@ -48,6 +50,18 @@ test "someone whose account is disabled hears no more" with scenarios {
     ride(member("bo"), hike)
     lee.send(Server.people.set_disabled(ann_id, true))
     expect mail_after(hike, () => cancel_hike(lee, hike)) == ["bo canceled"]
+  })
+}
+
+test "someone who is made a newcomer again hears no more, and their hike warns of it"
+    with scenarios {
+  play(() => {
+    ((lee, hike), (ann, ann_id)) = (lees_hike(), invited("ann"))
+    drive(ann, hike, 2)
+    ride(member("bo"), hike)
+    signed_in("admin").send(Server.people.set_role(ann_id, :newcomer))
+    expect mail_after(hike, () => update_hike(lee, hike, ridge_walk(day: 7))) == ["bo new_meeting"]
+    expect lee.send(Server.hikes.disabled_walkers(hike)).map(it => it.id) == [ann_id]
   })
 }
 

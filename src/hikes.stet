@@ -95,16 +95,16 @@ pub proof fn a_page_has_its_hikes_plan(user: User, db: State, now: Now, id: Text
   }
 }
 
-// Those who have signed up for a hike, but whose accounts have since been disabled. They can't
-// withdraw, and nobody may do it for them, so the others need to know.
+// Those who have signed up for a hike, but have since been disabled or made newcomers again. They
+// can't withdraw, and nobody may do it for them, so the others need to know.
 export query disabled_walkers(user: User, id: Text) -> List<Walker> {
   // This doesn't take the State, so privacy.stet can't cover it.
   claim if user.role < Role.member.rank() {
-    fails and saved_state.Database.state never called and people.is_disabled never called
+    fails and saved_state.Database.state never called and people.is_shut_out never called
   }
 
   claim never uses private_rows.read_as
 
   viewer = access.member(user)
-  access.queue(database.state(), viewer, id).filter(walker => people.is_disabled(walker.id))
+  access.queue(database.state(), viewer, id).filter(walker => people.is_shut_out(walker.id))
 }

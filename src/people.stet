@@ -28,8 +28,11 @@ pub fn add_first_admin() {
   )
 }
 
-// Other modules ask this, and never hold an account with its address.
-pub fn is_disabled(id: Str) -> Bool { database.members().get(id)?.disabled else true }
+// Whether someone can't get to the club's hikes. It's false for a member who has only signed out.
+pub fn is_shut_out(id: Str) -> Bool {
+  person = database.members().get(id) else return true
+  person.disabled or person.role < Role.member.rank()
+}
 
 pub data Person {
   key id: Text,
