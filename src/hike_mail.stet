@@ -33,11 +33,33 @@ Notices is jobs.Queue {
 // The mail is queued as part of the change, so a crash can't save one without the other. Whoever
 // made the change already knows.
 pub fn tell(edit tx: Tx, walkers: [Walker], hike_id: Str, news: News) {
+  // Just these people get a notice, and it has this news.
+  claim before queue_notice(_, notice) {
+    notice.hike_id == hike_id
+      and notice.news == news
+      and walkers.any(it => it.id == notice.member_id)
+  }
+
+  claim every walker in walkers {
+    walker.id == old tx.user_id
+      or any queue_notice(_, notice) returned _ { notice.member_id == walker.id }
+  }
+
   for walker in walkers {
     if walker.id != tx.user_id {
-      Notices {}.add(edit tx, walker.id, Notice { member_id: walker.id, hike_id, news })
+      queue_notice(edit tx, Notice { member_id: walker.id, hike_id, news })
     }
   }
+}
+
+fn queue_notice(edit tx: Tx, notice: Notice) { Notices {}.add(edit tx, notice.member_id, notice) }
+
+// Whether the mutation that asks has given this news to these people, and to nobody else.
+pub spec fn has_told_just(walkers: [Walker], hike_id: Str, news: News) -> Bool {
+  (any tell(_, told, id, given) returned _ { given == news and told == walkers and id == hike_id })
+    and every tell(_, told, id, given) returned _ {
+      if given == news and not told.is_empty() { told == walkers and id == hike_id }
+    }
 }
 
 // Runs until the server stops. account_mail logs what's wrong with the settings.
@@ -48,6 +70,14 @@ pub fn send_queued() {
 
 // If this fails, it's called again later.
 fn send(mailer: Mailer, site_url: Href, notice: Notice) {
+  // Nothing is sent to someone who has left the club, or once it's out of date.
+  claim before mail.try_send(_, _) {
+    last people.is_shut_out(id) returned false
+      and id == notice.member_id
+      and last is_still_true(_, checked, _) returned true
+      and checked == notice
+  }
+
   db = database.state()
   recipient = database.members().get(notice.member_id) else return
   hike = db.hikes.get(notice.hike_id) else return

@@ -1,11 +1,11 @@
 // What has happened on a hike, so that anyone can see why the list is as it is.
 import server/backend { Tx, User }
-import ../share/changes
+import ../share/changes { Moves }
 import ../share/hike { Deed }
 import ../share/seating { Plan }
 import ./access { Member }
 import ./account
-import ./hike_mail
+import ./hike_mail { has_told_just }
 import ./state { Event, State }
 
 // An event, with names in place of ids.
@@ -21,6 +21,22 @@ export query of_hike(user: User, db: State, hike_id: Text) -> List<Entry> {
   })
 }
 
+// Who got or lost a place on a hike, going only by what's saved before and after a change.
+pub spec fn moves_between(before: State, after: State, hike_id: Str) -> Moves {
+  require hike_id.size <= Size.max_items()
+
+  changes.moves(
+    seating.plan(before.queue(hike_id), before.hikes.row(hike_id)?.details.limit else 0),
+    seating.plan(after.queue(hike_id), after.hikes.row(hike_id)?.details.limit else 0),
+  )
+}
+
+// Whether the mutation that asks has told just these people that they got or lost a place.
+pub spec fn has_told(hike_id: Str, moved: Moves) -> Bool {
+  has_told_just(moved.promoted, hike_id, :got_place)
+    and has_told_just(moved.bumped, hike_id, :lost_place)
+}
+
 // Call this after the deed. If that could have moved anyone, pass the plan from before it, and
 // they're told.
 pub fn record(
@@ -31,8 +47,11 @@ pub fn record(
   deed: Deed,
   before: Plan? = none,
 ) {
-  after = access.plan(db, actor, hike_id)
-  moves = changes.moves(before else after, after)
+  moves = match before {
+    some(plan) => changes.moves(plan, access.plan(db, actor, hike_id))
+    none => Moves { promoted: [], bumped: [] }
+  }
+
   event = Event {
     at: tx.now,
     actor_id: actor.id,

@@ -1,5 +1,4 @@
-// What a leader does with a hike. Each mutation has the same three claims as those in
-// sign_ups.stet.
+// What a leader does with a hike. The top of sign_ups.stet says what these claims are for.
 import calls { CallError, Edit, Seen }
 import server/backend { Tx, User }
 import ../share/hike { Choice, Details, Reason }
@@ -66,6 +65,16 @@ export mutation update(
       and db.hikes.row(id) == Hike { ..was, details: result }
   }
 
+  spec earlier = (old db).hikes.row(id)?.details
+  claim if succeeds and earlier?.limit != result.limit {
+    history.has_told(id, history.moves_between(old db, db, id))
+  }
+
+  claim if succeeds
+      and (earlier?.starts != result.starts or earlier?.meeting_place != result.meeting_place) {
+    hike_mail.has_told_just(db.queue(id), id, :new_meeting)
+  }
+
   leader = access.leader(user)
   saved = access.hike_to_manage(db, leader, id, tx.now)
   edited = details.over(saved.details)
@@ -106,6 +115,8 @@ export mutation cancel(
     (old db).hikes.row(key) is some(was)
       and db.hikes.row(key) == Hike { ..was, cancel_reason: reason }
   }
+
+  claim if succeeds { hike_mail.has_told_just(db.queue(key), key, :canceled) }
 
   (leader, id) = (access.leader(user), seen.value.hike_id)
   var hike = access.hike_to_manage(db, leader, id, tx.now)

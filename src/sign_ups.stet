@@ -1,7 +1,7 @@
 // A member's own sign-up. None of these takes a member's id, so none can reach anyone else's.
 //
-// Each mutation claims three things that the saved rules can't: that a newcomer's refusal says
-// nothing about the club, just when it's accepted, and that it then saves what was asked for.
+// Each mutation claims what the saved rules can't: that a newcomer's refusal says nothing about the
+// club, just when it's accepted, that it then saves what was asked for, and who's told.
 import calls { CallError, Edit, Seen }
 import server/backend { Tx, User }
 import ../share/hike { Choice, Details }
@@ -44,6 +44,10 @@ export mutation add(user: User, edit db: State, edit tx: Tx, seen: Seen<Meeting>
       and seen.value == Meeting(key.0, hike.details))
   claim if succeeds {
     db.sign_ups.row(key)?.choice == choice and db.sign_ups.differs_only_at((old db).sign_ups, key)
+  }
+
+  claim if succeeds {
+    history.has_told(key.0, history.moves_between(old db, db, key.0))
   }
 
   (member, hike_id) = (access.member(user), seen.value.hike_id)
@@ -89,6 +93,10 @@ export mutation change(
       and db.sign_ups.differs_only_at((old db).sign_ups, key)
   }
 
+  claim if succeeds and (old db).sign_ups.row(key)?.choice.travel != result.travel {
+    history.has_told(hike_id, history.moves_between(old db, db, hike_id))
+  }
+
   member = access.member(user)
   _ = access.open_hike(db, member, hike_id, tx.now)
   var saved = access.own_sign_up(db, member, hike_id) else fail calls.invalid(not_signed_up)
@@ -113,6 +121,10 @@ export mutation withdraw(user: User, edit db: State, edit tx: Tx, seen: Seen<Own
       and (old db).sign_ups.row(key) == SignUp { turn: seen.value.turn, choice: seen.value.choice })
   claim if succeeds {
     db.sign_ups.row(key) is none and db.sign_ups.differs_only_at((old db).sign_ups, key)
+  }
+
+  claim if succeeds {
+    history.has_told(key.0, history.moves_between(old db, db, key.0))
   }
 
   (member, hike_id) = (access.member(user), seen.value.hike_id)
