@@ -64,7 +64,7 @@ test "a driver takes the last place if no rider could get there" {
 
 // The rule as a leader would work it by hand: each place in turn goes to the first person waiting
 // who could get there.
-fn plan_by_hand(queue: [Walker], limit: Size) -> Plan {
+pub fn plan_by_hand(queue: [Walker], limit: Size) -> Plan {
   var made = Plan { drivers: [], riders: [], waiting: queue }, free_seats = 0
   for _ in 0..limit {
     next = made.waiting.find_where(it => it.travel != :rider or free_seats > 0) else break

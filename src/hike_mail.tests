@@ -10,12 +10,12 @@ import ./state { Hike, SignUp }
 import ./hikes
 
 // Does something, and gives the mail that it led to, as in "ann got_place".
-fn mail_after(hike_id: Str, act: fn()) -> List<Text> {
+pub fn mail_after(hike_id: Str, act: fn()) -> List<Text> {
   since = checkpoint()
   act()
   wait(1m)
   var sent = List<Text>()
-  for name in ["lee", "ann", "bo", "cy"] {
+  for name in ["lee", "ann", "bo", "cy", "di"] {
     to_them: Text = "MAIL {name}@example.com"
     for message in since.outgoing_calls(to_them) {
       body = last_as_reply([message]).body

@@ -1,0 +1,240 @@
+// A hike as a leader would keep it on paper, with none of the real code, and a test that the server
+// agrees with that. The proofs cover the parts one by one, and this covers how they're joined.
+import calls { Edit, Seen }
+import server/scenarios { TestClient, kill, start }
+import ../share/hike { Choice, Deed, Details }
+import ../share/seating { Plan, Standing, Travel, Walker, plan_by_hand }
+import ./helpers { member, ridge_walk, seating_of, setting_phone }
+import ./hike_mail { mail_after }
+import ./hikes { HikePage }
+import ./history
+import ./leading { NewHike }
+import ./main { play }
+import ./people { invited }
+import ./sign_ups { OwnSignUp }
+
+// Lee is the leader.
+pub type Person = lee | ann | bo | cy | di
+
+pub type Action =
+  | sign_up(Person, Travel)
+  | change(Person, Travel)
+  | withdraw(Person)
+  | set_limit(Int)
+  | cancel
+
+pub fn Action.actor(self) -> Person {
+  match self {
+    :sign_up(person, _) | :change(person, _) | :withdraw(person) => person
+    :set_limit(_) | :cancel => :lee
+  }
+}
+
+pub data Line { actor: Text, deed: Deed, promoted: List<Text> = [], bumped: List<Text> = [] }
+
+// ## On paper
+
+pub data PaperList { limit: Int, queue: List<Walker>, lines: List<Line>, is_canceled: Bool = false }
+
+fn walker(person: Person, travel: Travel) -> Walker {
+  Walker { id: person.name, name: person.name, turn: 0, travel }
+}
+
+pub fn PaperList.new(limit: Int, travel: Travel) -> PaperList {
+  PaperList {
+    limit,
+    queue: [walker(:lee, travel)],
+    lines: [Line { actor: "lee", deed: :posted(travel) }],
+  }
+}
+
+fn PaperList.plan(self) -> Plan { plan_by_hand(@queue, @limit) }
+fn PaperList.waiting(self) -> List<Text> { @plan().waiting.map(it => it.name) }
+
+fn PaperList.going(self) -> List<Text> {
+  @queue.map(it => it.name).filter(name => not @waiting().has(name))
+}
+
+// Each car has its driver first.
+fn PaperList.cars(self) -> List<List<Text>> {
+  var cars = List<List<Text>>(), riders = @plan().riders
+  for driver in @plan().drivers {
+    var car: List<Text> = [driver.name]
+    while driver.travel is :driver(seats) and car.size <= seats and not riders.is_empty() {
+      car.push(riders.remove(0).name)
+    }
+
+    cars.push(car)
+  }
+
+  cars
+}
+
+pub fn PaperList.seating(self) -> Text {
+  (@cars().map(car => "[{car.join(" ")}]") + @waiting()).join(" ")
+}
+
+fn PaperList.standing(self, name: Text) -> Standing? {
+  if @waiting().find(name) is some(ahead) { return :waiting(ahead + 1) }
+  cars = @cars()
+  car = try cars.first_where(it => it.has(name))
+  if car[0] == name { :driving } else { :riding(car[0]) }
+}
+
+fn PaperList.may_call(self, name: Text) -> List<Text> {
+  others = @queue.map(it => it.name).filter(it => it != name)
+  if name == "lee" { return others }
+  others.filter(other => @cars().any(car => car.has(name) and (other == "lee" or car.has(other))))
+}
+
+// Returns false if the action is refused.
+pub fn PaperList.apply(edit self, action: Action) -> Bool {
+  if @is_canceled { return false }
+  (went, waited) = (@going(), @waiting())
+  found = @queue.find_where(it => it.name == action.actor().name)
+  deed: Deed = match (action, found) {
+    (:sign_up(person, travel), none) => {
+      @queue.push(walker(person, travel))
+      :signed_up(travel)
+    }
+    (:change(_, travel), some(at)) => {
+      if @queue[at].travel == travel { return true }
+      @queue[at].travel = travel
+      :changed_travel(travel)
+    }
+    (:withdraw(_), some(at)) => :withdrew(@queue.remove(at).travel)
+    (:set_limit(limit), _) => {
+      if @limit == limit { return true }
+      @limit = limit
+      :changed_limit(limit)
+    }
+    (:cancel, _) => {
+      @is_canceled = true
+      :canceled
+    }
+    else => return false
+  }
+
+  promoted = @going().filter(it => waited.has(it))
+  bumped = @waiting().filter(it => went.has(it))
+  @lines.push(Line { actor: action.actor().name, deed, promoted, bumped })
+  true
+}
+
+// ## On the server
+
+// A client for each Person.
+pub fn club() -> List<TestClient> {
+  Person.all.map(it => if it is :lee { invited("lee", :leader).0 } else { member(it.name) })
+}
+
+// Takes the action from a screen that shows this page, and returns false if it's refused.
+pub fn send(client: TestClient, page: HikePage, action: Action) -> Bool {
+  own = page.own else OwnSignUp { hike_id: page.id, turn: 0, choice: Choice {} }
+  {
+    match action {
+      :sign_up(_, travel) =>
+        client.send(Server.sign_ups.add(Seen.of(page.meeting), Choice { travel }))
+      :change(_, travel) => {
+        _ = client.send(Server.sign_ups.change(page.id, Edit.of(own.choice, Choice { travel })))
+      }
+      :withdraw(_) => client.send(Server.sign_ups.withdraw(Seen.of(own)))
+      :set_limit(limit) => {
+        _ = client.send(Server.leading.update(page.id, Edit.of(page.details, ridge_walk(limit))))
+      }
+      :cancel => client.send(Server.leading.cancel(Seen.of(page.meeting), "Storms"))
+    }
+  } catch refusal {
+    expect refusal.kind is :invalid
+    return false
+  }
+
+  true
+}
+
+// The oldest line comes first.
+pub fn lines_of(client: TestClient, hike_id: Str) -> List<Line> {
+  client.send(Server.history.of_hike(hike_id)).reversed().map(it => {
+    Line { actor: it.actor, deed: it.deed, promoted: it.promoted, bumped: it.bumped }
+  })
+}
+
+// ## The test
+
+// Cars and limits are small, so that five people run out of both.
+type Limit = Int where 2 <= it <= 5
+type Wish = ride(Person) | drive(Person) | drive_van(Person) | leave(Person) | set_limit(Limit)
+data Step { wish: Wish, is_second_hike: Bool }
+type Steps = List<Step> where 40 <= it.size <= 50
+
+fn PaperList.action_for(self, wish: Wish) -> Action {
+  (person, travel) = match wish {
+    :ride(rider) => (rider, Travel.rider)
+    :drive(driver) => (driver, Travel.driver(1))
+    :drive_van(driver) => (driver, Travel.driver(3))
+    :leave(leaver) => return :withdraw(leaver)
+    :set_limit(limit) => return :set_limit(limit)
+  }
+
+  if @queue.any(it => it.name == person.name) {
+    :change(person, travel)
+  } else {
+    :sign_up(person, travel)
+  }
+}
+
+fn number_of(name: Str) -> Text { "555{name[0]}" }
+
+test "the server agrees with a paper list of each hike" (steps: Steps) with scenarios {
+  set_time_limit(5m)
+  play(() => {
+    clients = club()
+    lee = clients[0]
+    for i, client in clients {
+      _ = client.send(setting_phone(client, number_of(Person.all[i].name)))
+    }
+
+    hike_ids =
+      [3, 4].map(limit => lee.send(Server.leading.post(NewHike { details: ridge_walk(limit) })))
+    var papers = [3, 4].map(limit => PaperList(limit, :rider))
+
+    for step in steps {
+      which = if step.is_second_hike { 1 } else { 0 }
+      take_step(clients, hike_ids[which], edit papers[which], step.wish)
+    }
+
+    kill()
+    start([])
+    for i, paper in papers { check_everyones_view(clients, hike_ids[i], paper) }
+  })
+}
+
+fn take_step(clients: [TestClient], hike_id: Str, edit paper: PaperList, wish: Wish) {
+  (action, line_count) = (paper.action_for(wish), paper.lines.size)
+  actor = clients[Int(action.actor())]
+  is_accepted = paper.apply(action)
+  mail = mail_after(hike_id, () => {
+    expect send(actor, actor.send(Server.hikes.one(hike_id)), action) == is_accepted
+  })
+
+  expect seating_of(actor, hike_id) == paper.seating()
+  expect lines_of(actor, hike_id) == paper.lines
+  expect mail.sorted() == paper.lines[line_count..].flat_map(mail_for).sorted()
+  check_view(actor, action.actor().name, hike_id, paper)
+}
+
+fn mail_for(line: Line) -> List<Text> {
+  line.promoted.filter(it => it != line.actor).map(it => "{it} got_place")
+    + line.bumped.filter(it => it != line.actor).map(it => "{it} lost_place")
+}
+
+fn check_everyones_view(clients: [TestClient], hike_id: Str, paper: PaperList) {
+  for i, client in clients { check_view(client, Person.all[i].name, hike_id, paper) }
+}
+
+fn check_view(client: TestClient, name: Text, hike_id: Str, paper: PaperList) {
+  listings = client.send(Server.hikes.upcoming())
+  expect listings.first_where(it => it.id == hike_id)?.standing == paper.standing(name)
+  contacts = client.send(Server.hikes.one(hike_id)).contacts
+  expect contacts.map(it => it.phone) == paper.may_call(name).map(it => number_of(it))
+}
