@@ -1,0 +1,93 @@
+// Members who act at the same time. Making the accounts takes most of a run, which is why a
+// simulation only gets a few. So each run here has many races, each on a hike of its own.
+import tasks
+import server/scenarios { TestClient, set_disk_fault, wait }
+import ./helpers { ridge_walk, seating_of }
+import ./hikes
+import ./leading { NewHike }
+import ./main { play }
+import ./paper_list { Action, Line, PaperList, club, lines_of, send }
+
+with scenarios
+
+// Each race starts with Lee and Ann driving, and two free seats in a group of five.
+const anns_offer: Action = :sign_up(:ann, :driver(1))
+
+const races: List<List<Action>> = [
+  // Three riders want the seats, while Ann takes one away and needs the other.
+  [:sign_up(:bo, :rider), :sign_up(:cy, :rider), :sign_up(:di, :rider), :change(:ann, :rider)],
+  // A car goes and another comes, while the group shrinks.
+  [:sign_up(:bo, :rider), :sign_up(:cy, :driver(2)), :withdraw(:ann), :set_limit(2)],
+  // Bo signs up from two screens, as the hike is called off.
+  [:sign_up(:bo, :rider), :sign_up(:bo, :driver(2)), :withdraw(:ann), :cancel],
+]
+
+data Outcome { accepted: List<Bool>, seating: Text, lines: List<Line> }
+
+fn all_orders(size: Int) -> List<List<Int>> {
+  if size == 0 { return [[]] }
+  var orders = List<List<Int>>()
+  for shorter in all_orders(size - 1) {
+    for at in 0..size { orders.push(shorter[..at] + [size - 1] + shorter[at..]) }
+  }
+
+  orders
+}
+
+expect Set.of(all_orders(4)).size == 24
+
+// How a race ends if its actions are taken one at a time, in this order.
+fn on_paper(race: [Action], order: [Int]) -> Outcome {
+  var paper = PaperList(5, :driver(1)), accepted = List.filled(race.size, false)
+  _ = paper.apply(anns_offer)
+  for i in order { accepted[i] = paper.apply(race[i]) }
+  Outcome { accepted, seating: paper.seating(), lines: paper.lines }
+}
+
+// Everyone opens the hike, and then acts after their delay, without waiting for the others.
+fn on_server(clients: [TestClient], race: [Action], delays: [Duration]) -> Outcome {
+  (lee, ann) = (clients[0], clients[1])
+  hike =
+    lee.send(Server.leading.post(NewHike { details: ridge_walk(limit: 5), travel: :driver(1) }))
+  expect send(ann, ann.send(Server.hikes.one(hike)), anns_offer)
+
+  actors = race.map(action => copy clients[Int(action.actor())])
+  pages = actors.map(actor => actor.send(Server.hikes.one(hike)))
+  all_sent = Clock.now() + (delays.max() else 0ms)
+  accepted = tasks.map_index(race.size, i => {
+    wait(delays[i])
+    is_accepted = send(actors[i], pages[i], race[i])
+    expect Clock.now() >= all_sent  // Otherwise it wasn't a race.
+    is_accepted
+  })
+
+  Outcome { accepted, seating: seating_of(lee, hike), lines: lines_of(lee, hike) }
+}
+
+test "in each of a race's 24 orders, whoever arrives first is served first" {
+  set_time_limit(5m)
+  race = races[each(0..races.size)]
+  play(() => {
+    clients = club()
+    set_disk_fault(:slow(300ms))  // so that all four arrive before the first has been saved
+    for order in all_orders(race.size) {
+      var delays = List.filled(race.size, 0ms)
+      for position, i in order { delays[i] = 50ms * position }
+      expect on_server(clients, race, delays) == on_paper(race, order)
+    }
+  })
+}
+
+test "actions that arrive together end as if they had come one at a time" {
+  set_time_limit(5m)
+  race = races[each(0..races.size)]
+  possible = all_orders(race.size).map(order => on_paper(race, order))
+  play(() => {
+    clients = club()
+    simulate(only: [], () => {
+      for _ in 0..10 {
+        expect possible.has(on_server(clients, race, List.filled(race.size, 0ms)))
+      }
+    })
+  })
+}
