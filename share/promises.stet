@@ -3,6 +3,18 @@
 import ./changes { brought_along }
 import ./seating { SpareSeats, Walker, could_go, cutoff, is_in_order, plan }
 
+// ## The car lists
+
+// Nobody turns up to find no room. This reads each offer itself, so it doesn't trust `spare_seats`.
+pub proof fn the_car_lists_fit_the_offers_and_the_limit(queue: [Walker], limit: Size) {
+  spec cars = plan(queue, limit).cars()
+  claim every car in cars {
+    car.driver.travel is :driver(seats) and car.riders.size <= seats
+  }
+
+  claim cars.size + cars.flat_map(car => car.riders).size <= limit
+}
+
 // ## Moving ahead
 
 // If any driver goes ahead of someone who signed up earlier, every car but the last is full.

@@ -123,7 +123,9 @@ pub spec fn may_see_number(
   if viewer_id == found.leader_id and rank >= Role.leader.rank() { return true }
 
   any car in seating.plan(db.queue(hike_id), found.details.limit).cars() {
-    car.carries(viewer_id) and (owner_id == found.leader_id or car.carries(owner_id))
+    aboard = [car.driver] + car.riders
+    aboard.any(it => it.id == viewer_id)
+      and (owner_id == found.leader_id or aboard.any(it => it.id == owner_id))
   }
 }
 
