@@ -5,6 +5,7 @@
 - **May a driver take the last place, and bring nobody?** Today they may, if no seat is free. No rider could use that place, so it would otherwise stay empty.
 - **Does a driver who moved ahead keep that place if their car stops being needed?** Today they don't. If an earlier driver adds seats, or an earlier rider offers a car, the order of sign-up decides again.
 - **May someone drive alone?** Today a driver offers at least one seat, since only a car that's needed earns a move ahead.
+- **Should those who are going see the number of a leader who has withdrawn?** Today they don't, though that leader still manages the hike and sees theirs.
 
 ## Rules that must always hold
 
@@ -26,8 +27,11 @@
 
 ### Who may see what
 13. A visitor, or a newcomer who hasn't been let in, sees no hikes and no members.
-14. A phone number is seen only by its owner, the people in their car and their hike's leader. A leader's own is seen by everyone who's going. That ends when the hike is canceled, or a day after it sets off.
+14. A phone number is seen only by its owner, the people in their car and their hike's leader. While a leader is signed up, their own is seen by everyone who's going. That ends when the hike is canceled, or a day after it sets off.
 15. Only leaders and admins see email addresses.
+
+### The record
+16. A hike's history says who really did what, and when. It misses no change that can move people, and nobody can rewrite it.
 
 | Who | May |
 |-|-|
@@ -44,6 +48,8 @@
 - Someone who withdraws and signs up again goes to the back.
 - A leader may lower the limit below the number who are going. The list is then worked out again.
 - A hike can't be posted for, or moved to, a time that has passed. Canceling one can't be undone.
-- Each hike has a history of who did what, and who got or lost a place by it. Every member sees its latest 200 lines, and nobody can rewrite it.
+- Each hike has a history of who did what, and who got or lost a place by it. Every member sees its latest 200 lines.
 - People get an email when someone else's change gives or costs them a place, moves the time or the meeting place, or cancels the hike. A change of car gets none. A mail that's held up is dropped once it's no longer true.
+- Someone who is disabled, or whom an admin makes a newcomer again, gets no more mail about hikes, and each hike that they're on warns everyone.
+- A leader who is demoted no longer manages their hikes, and sees just the numbers that a member would.
 - Times are entered and shown in the time zone of the reader's device.

@@ -14,26 +14,43 @@ Open http://127.0.0.1:8081, sign in as that admin, and post a hike. Under People
 
 ## What's proved, and what's only tested
 
-Proved of the code that works out who's going, for every queue and limit (share/seating.stet and share/promises.stet):
-- Every rider who's going is in a car, no car has more riders than seats, and the group with its drivers is within the limit.
-- Nobody is lost or listed twice, no rider passes anyone who signed up earlier, and the waiting list is in order.
-- A driver goes just when the people ahead couldn't fill the group, and no place stays empty that someone waiting could get to.
-- A new sign-up costs nobody their place.
-- When a driver withdraws, any riders who lose their seats are the latest, and head the waiting list in order.
-- One more driver brings exactly the riders who were forecast.
+The numbers are those of the rules in NOTES.md. The proofs are about calls that don't panic, and they trust Stet's store and sign-in.
 
-Proved for every mutation, and checked again on each save (src/state.stet). These proofs trust Stet's store:
-- Nobody makes, changes or withdraws another member's sign-up or seat offer, or changes their phone number.
-- A new sign-up takes a new turn, and changing one keeps its turn.
-- Only a leader posts a hike, and only that leader or an admin changes it.
-- A hike that has set off or been canceled doesn't change, and nor do its sign-ups. No line of a history is edited or removed.
+**Who's going** is proved for every queue and limit (seating.stet, promises.stet and standings.stet in share/):
+- Every rider who's going is in a car, no car has more riders than its driver offered seats for, and the group with its drivers is within the limit (1, 2).
+- Nobody is lost or listed twice, no rider passes anyone who signed up earlier, and the waiting list is in order (3, 4).
+- A driver goes just when the people ahead couldn't fill the group, and only moves ahead when the earlier cars are full. No place stays empty that someone waiting could get to (4, 5).
+- When a driver withdraws, no other driver loses their place. Any riders who do are the latest, and head the waiting list in order (6).
+- Neither a new sign-up nor a rider's withdrawal costs anyone else their place (7).
+- One more driver brings exactly the riders who were forecast (8).
+- A member's standing is the one that the plan gives them: driving, in that driver's car, or at that position on the waiting list.
 
-Only tested:
-- Reading a hike's sign-ups into its queue, and everything that the page shows.
-- That a rider's withdrawal costs nobody their place, and that a driver's costs no other driver theirs.
-- Who sees what: newcomers, email addresses and phone numbers. The compiler checks that only two functions can read a saved number.
-- The emails, and what a history says.
-- Old screens, people acting at once, lost replies, crashes and restarts.
+A hike's queue is proved to have each of its saved sign-ups once, in order, with its own turn and seats, and nobody else's. The hike's page is sent the plan for that queue. Rules 6 to 8 compare a queue with the same one, less one person or with one more at the back. That a mutation makes just that queue is only tested, though what it saves is proved.
+
+**What may be saved** is proved for every mutation, and checked again on each save (src/state.stet):
+- Nobody makes, changes or withdraws another member's sign-up or seat offer, or changes their phone number. A newcomer doesn't sign up (9).
+- A new sign-up is behind every saved one, and changing one keeps its turn (10). That the saved turns come before the next one is also checked when a new release starts.
+- Only a leader posts a hike, and only that leader or an admin changes it (11).
+- A hike that has set off or been canceled doesn't change, and nor do its sign-ups (12).
+- No line of a history is edited or removed. A new one says who really did what, and when. Each sign-up, withdrawal, and change of seats or limit adds one (16).
+
+**What today's six mutations do** to hikes and sign-ups is proved (src/leading.stet and src/sign_ups.stet). A new one needs its own claims.
+- Each accepts every request that's allowed and comes from an up-to-date screen, and saves what was asked for.
+- When it changes the queue, the seats or the limit, it queues that news for just the others who went from waiting to going, or back. A new time or place, or a cancellation, is queued for everyone else on the hike. Before each such mail is sent, it's checked that it's still true and that its reader is still in the club. Those two checks, and the sending, are only tested.
+
+**Who sees what** is proved of the queries listed in src/privacy.stet, along with their refusals, but not their timing. The queries for leaders aren't among them.
+- What a newcomer gets depends on nothing that's saved but their own name and number. The six mutations refuse them in the same words whatever is saved, and the query for disabled walkers refuses before it reads anything (13).
+- Giving, changing or removing a phone number changes no reply to anyone who may not see it (14). The compiler checks that only two functions can read a saved number.
+- Rule 15 isn't proved. The compiler checks that only src/people.stet and src/hike_mail.stet can look up an account, which is where an address is kept. That those two show none to a member is only tested.
+
+Also only tested:
+- Everything that the page shows, including its other forecasts, and which hikes are listed.
+- That visitors are refused, and who may invite, let in, disable or give roles.
+- That people do see the numbers that they may, and that no mutation copies a number or an address to where others see it.
+- The names of those who moved, in a line of history.
+- The whole server, against a paper list of two hikes: the cars, the history, the mail and the numbers (src/paper_list.tests).
+- Three races of four actions, each in all 24 orders of arrival, and in a sample of the ways that the server's tasks can interleave (src/races.tests).
+- Old screens, lost replies, crashes and restarts.
 
 ## The code
 Start with share/seating.stet, which both the server and the page use. In src/, state.stet has the data and its rules, access.stet says who may see and do what, and the other files export what the screens in site/src/ call.
