@@ -36,7 +36,7 @@ A hike's queue is proved to have each of its saved sign-ups once, in order, with
 
 **What today's six mutations do** to hikes and sign-ups is proved (src/leading.stet and src/sign_ups.stet). A new one needs its own claims.
 - Each accepts every request that's allowed and comes from an up-to-date screen, and saves what was asked for.
-- When it changes the queue, the seats or the limit, it queues that news for just the others who went from waiting to going, or back. A new time or place, or a cancellation, is queued for everyone else on the hike. Before each such mail is sent, it's checked that it's still true and that its reader is still in the club. Those two checks, and the sending, are only tested.
+- A sign-up, a withdrawal, or a change of seats or limit queues news of a place for just the others who went from waiting to going, or back. A new time or place, or a cancellation, is queued for everyone else on the hike. Before each such mail is sent, it's checked that it's still true and that its reader is still in the club. Those two checks, the mail queue and the sending are only tested.
 
 **Who sees what** is proved of the queries listed in src/privacy.stet, along with their refusals, but not their timing. The queries for leaders aren't among them.
 - What a newcomer gets depends on nothing that's saved but their own name and number. The six mutations refuse them in the same words whatever is saved, and the query for disabled walkers refuses before it reads anything (13).

@@ -37,6 +37,7 @@ pub fn tell(edit tx: Tx, walkers: [Walker], hike_id: Str, news: News) {
   claim before queue_notice(_, notice) {
     notice.hike_id == hike_id
       and notice.news == news
+      and notice.member_id != old tx.user_id
       and walkers.any(it => it.id == notice.member_id)
   }
 
