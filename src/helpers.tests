@@ -45,6 +45,11 @@ pub fn own_sign_up(person: TestClient, hike_id: Str) -> OwnSignUp {
   person.send(Server.hikes.one(hike_id)).own else panic("they haven't signed up")
 }
 
+pub fn changing(person: TestClient, hike_id: Str, travel: Travel) -> ExportCall<Choice> {
+  own = own_sign_up(person, hike_id)
+  Server.sign_ups.change(hike_id, Edit.of(own.choice, Choice { travel }))
+}
+
 pub fn withdraw(person: TestClient, hike_id: Str) {
   person.send(Server.sign_ups.withdraw(Seen.of(own_sign_up(person, hike_id))))
 }

@@ -3,7 +3,7 @@ import tasks
 import test_tabs { css }
 import server/scenarios { anonymous, kill, start, wait }
 import ./account { joined, signed_in }
-import ./helpers { drive, lees_hike, member, own_sign_up, ride, seating_of, signing_up }
+import ./helpers { changing, drive, lees_hike, member, own_sign_up, ride, seating_of, signing_up }
 import ./hikes
 import ./main { play }
 
@@ -133,6 +133,19 @@ test "changing a sign-up keeps its turn, and signing up again doesn't" {
     helpers.withdraw(bo, hike)
     ride(bo, hike)
     expect seating_of(lee, hike) == "lee ann bo"
+  })
+}
+
+test "a waiting rider can't take an earlier rider's place with a car that isn't needed" {
+  play(() => {
+    ((lee, hike), bo) = (lees_hike(limit: 3), member("bo"))
+    ride(member("ann"), hike)
+    ride(bo, hike)
+    drive(member("cy"), hike, 8)
+    expect seating_of(lee, hike) == "[cy lee ann] bo"
+
+    _ = bo.post_call(changing(bo, hike, :driver(1)))
+    expect seating_of(lee, hike) == "[cy lee ann] bo"
   })
 }
 
