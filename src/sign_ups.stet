@@ -97,6 +97,13 @@ export mutation change(
     history.has_told(hike_id, history.moves_between(old db, db, hike_id))
   }
 
+  // Nobody gets themselves a place at the cost of someone who signed up before them.
+  claim if succeeds
+      and history.moves_between(old db, db, hike_id).promoted.any(it => it.id == user.id) {
+    (old db).sign_ups.row(key) is some(own)
+      and history.moves_between(old db, db, hike_id).bumped.all(it => it.turn >= own.turn)
+  }
+
   member = access.member(user)
   _ = access.open_hike(db, member, hike_id, tx.now)
   var saved = access.own_sign_up(db, member, hike_id) else fail calls.invalid(not_signed_up)
