@@ -3,7 +3,7 @@
 ## Open questions for the owner
 - **Should anyone be able to take off a driver who has left the club?** The brief says that nobody can change another member's seat offer, so today nobody can, not even an admin. The sign-ups of a disabled account stay, and each hike that it's on warns everyone. If that car won't come, the leader has to cancel the hike and post it again.
 - **May a driver take the last place, and bring nobody?** Today they may, if no seat is free. No rider could use that place, so it would otherwise stay empty.
-- **Does a driver who moved ahead keep that place if their car stops being needed?** Today they don't. If an earlier driver adds seats, or an earlier rider offers a car, the order of sign-up decides again.
+- **Does a driver who moved ahead keep that place if their car stops being needed?** Today they don't. If an earlier driver adds seats, or an earlier rider offers a car, the order of sign-up decides again. That leaves a way around rule 10: a waiting rider offers a large car, takes that driver's place, and then offers fewer seats. The driver is needed again, and the latest rider loses their place. The history shows both steps.
 - **May someone drive alone?** Today a driver offers at least one seat, since only a car that's needed earns a move ahead.
 - **Should those who are going see the number of a leader who has withdrawn?** Today they don't, though that leader still manages the hike and sees theirs.
 
@@ -21,7 +21,7 @@
 
 ### Who may do what
 9. Nobody can make, change or withdraw another member's sign-up or seat offer. That goes for leaders and admins too.
-10. Nobody jumps the queue. A new sign-up goes to the back, and changing one keeps its turn.
+10. Nobody jumps the queue. A new sign-up goes to the back, and changing one keeps its turn. Nobody's change gets them a place at the cost of someone who signed up earlier, so a waiting rider's offer of a car is refused if it would.
 11. Only a leader posts a hike, and in their own name. Only that leader or an admin edits or cancels it.
 12. Once a hike has set off or been canceled, neither it nor its sign-ups change.
 

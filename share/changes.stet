@@ -24,6 +24,12 @@ pub fn Moves.apart_from(self, id: Str) -> Moves {
   }
 }
 
+// Those who lose their place as this person gets one, though they signed up earlier.
+pub fn Moves.pushed_out_by(self, id: Str, turn: Int) -> List<Walker> {
+  if not @promoted.any(it => it.id == id) { return [] }
+  @bumped.filter(it => it.turn < turn)
+}
+
 // The waiting people who would go if one more driver signed up. The driver takes a place too.
 pub fn brought_along(plan: Plan, limit: Size, seats: SpareSeats) -> List<Walker> {
   places_left = max(limit - plan.going() - 1, 0)

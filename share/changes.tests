@@ -98,3 +98,19 @@ test "a driver only moves ahead when the earlier cars are full" (
     }
   }
 }
+
+// So a driver is never held to their offer, and no car that's needed is turned down.
+test "only a rider who's waiting for a full group could push anyone out" (
+  arrivals: List<Arrival>,
+  limit: SmallLimit,
+  travel: Travel,
+) {
+  queue = queue_from(arrivals)
+  before = plan(queue, limit)
+  for walker in queue {
+    moved = if_traveling(queue, limit, walker.id, travel)
+    if not moved.pushed_out_by(walker.id, walker.turn).is_empty() {
+      expect walker.travel == :rider and before.waiting.has(walker) and before.going() == limit
+    }
+  }
+}

@@ -99,7 +99,13 @@ pub fn PaperList.apply(edit self, action: Action) -> Bool {
     }
     (:change(_, travel), some(at)) => {
       if @queue[at].travel == travel { return true }
-      @queue[at].travel = travel
+      old_travel = replace(edit @queue[at].travel, travel)
+      gets_in = waited.has(@queue[at].name) and @going().has(@queue[at].name)
+      if gets_in and @queue[..at].any(it => went.has(it.name) and @waiting().has(it.name)) {
+        @queue[at].travel = old_travel
+        return false
+      }
+
       :changed_travel(travel)
     }
     (:withdraw(_), some(at)) => :withdrew(@queue.remove(at).travel)

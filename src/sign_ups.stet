@@ -4,6 +4,7 @@
 // club, just when it's accepted, that it then saves what was asked for, and who's told.
 import calls { CallError, Edit, Seen }
 import server/backend { Tx, User }
+import ../share/changes
 import ../share/hike { Choice, Details }
 import ./access
 import ./history
@@ -82,10 +83,12 @@ export mutation change(
     fails CallError(refusal) and access.member(user) fails refusal
   }
 
+  // After a refusal, `db` is the draft that the store then discards.
   claim succeeds
     == (may_change(old db, user, hike_id, old tx.now)
       and (old db).sign_ups.row(key) is some(own)
-      and choice.over(own.choice) succeeds)
+      and choice.over(own.choice) succeeds
+      and history.moves_between(old db, db, hike_id).pushed_out_by(user.id, own.turn).is_empty())
   claim if succeeds {
     (old db).sign_ups.row(key) is some(own)
       and result == choice.over(own.choice)
@@ -110,6 +113,12 @@ export mutation change(
   (before, old_travel) = (access.plan(db, member, hike_id), saved.choice.travel)
   saved.choice = choice.over(saved.choice)
   db.sign_ups.put((hike_id, member.id), saved)
+
+  moves = changes.moves(before, access.plan(db, member, hike_id))
+  if not moves.pushed_out_by(member.id, saved.turn).is_empty() {
+    fail calls.invalid("The group is full and has enough seats, so offer your car if that changes.")
+  }
+
   if saved.choice.travel != old_travel {
     history.record(edit db, edit tx, member, hike_id, :changed_travel(saved.choice.travel), before)
   }

@@ -136,7 +136,8 @@ test "changing a sign-up keeps its turn, and signing up again doesn't" {
   })
 }
 
-test "a waiting rider can't take an earlier rider's place with a car that isn't needed" {
+test "a waiting rider can't take an earlier rider's place with a car that isn't needed"
+    with test_tabs {
   play(() => {
     ((lee, hike), bo) = (lees_hike(limit: 3), member("bo"))
     ride(member("ann"), hike)
@@ -144,8 +145,20 @@ test "a waiting rider can't take an earlier rider's place with a car that isn't 
     drive(member("cy"), hike, 8)
     expect seating_of(lee, hike) == "[cy lee ann] bo"
 
-    _ = bo.post_call(changing(bo, hike, :driver(1)))
+    expect bo.send(changing(bo, hike, :driver(1))) fails e
+      and e.message.contains("has enough seats")
     expect seating_of(lee, hike) == "[cy lee ann] bo"
+
+    tab = bo.open_tab("/hikes/{hike}")
+    tab.click("Change")
+    tab.click("I can drive")
+    tab.type("Spare seats, not counting yours", "1")
+    expect tab.texts(css(".forecast"))
+      == ["Your car isn't needed, so it can't move you ahead of ann."]
+
+    helpers.withdraw(signed_in("cy"), hike)
+    tab.click("Save")
+    expect seating_of(lee, hike) == "[bo lee] ann"
   })
 }
 

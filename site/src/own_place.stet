@@ -87,7 +87,7 @@ view ChangeForm(hike: HikePage, own: OwnSignUp, on.close) {
   >
     <ChoiceFields choice={edit @draft}/>
     <p class="forecast" role="status">
-      if @draft.travel.value() is some(travel) { {forecast_of_changing(hike, travel)} }
+      if @draft.travel.value() is some(travel) { {forecast_of_changing(hike, own, travel)} }
     </p>
     <footer>
       <button class="primary">"Save"</button>
@@ -121,8 +121,13 @@ fn forecast_of_signing_up(hike: HikePage, travel: Travel) -> Text {
   forecast
 }
 
-fn forecast_of_changing(hike: HikePage, travel: Travel) -> Text {
+fn forecast_of_changing(hike: HikePage, own: OwnSignUp, travel: Travel) -> Text {
   moves = changes.if_traveling(hike.queue, hike.details.limit, hike.viewer_id, travel)
+  pushed_out = moves.pushed_out_by(hike.viewer_id, own.turn)
+  if not pushed_out.is_empty() {
+    return "Your car isn't needed, so it can't move you ahead of {words.names(pushed_out)}."
+  }
+
   others = words.would_move(moves.apart_from(hike.viewer_id))
   if moves.bumped.any(it => it.id == hike.viewer_id) { return "You'd lose your place. {others}" }
   if moves.promoted.any(it => it.id == hike.viewer_id) { return "You'd be going. {others}" }
