@@ -198,6 +198,18 @@ test "a withdrawal that arrives late doesn't remove a newer sign-up" {
   })
 }
 
+test "a change that arrives late doesn't undo a newer offer" {
+  play(() => {
+    (lee, hike) = lees_hike(travel: :driver(2))
+    late = changing(lee, hike, :rider)
+    helpers.withdraw(lee, hike)
+    drive(lee, hike, 2)
+    ride(member("ann"), hike)
+    expect lee.send(late) fails e and e.kind is :invalid
+    expect seating_of(lee, hike) == "[lee ann]"
+  })
+}
+
 test "the list is closed once the hike has set off" with test_tabs {
   play(() => {
     (_, hike) = lees_hike()
