@@ -2,7 +2,8 @@
 // simulation only gets a few. So each run here has many races, each on a hike of its own.
 import tasks
 import server/scenarios { TestClient, set_disk_fault, wait }
-import ./helpers { ridge_walk, seating_of }
+import ../share/seating { Travel }
+import ./helpers { lees_hike, own_sign_up, ridge_walk, seating_of }
 import ./hikes
 import ./leading { NewHike }
 import ./main { play }
@@ -89,5 +90,24 @@ test "actions that arrive together end as if they had come one at a time" {
         expect possible.has(on_server(clients, race, List.filled(race.size, 0ms)))
       }
     })
+  })
+}
+
+test "nothing that was sent for one sign-up touches the member's next one" (
+  first: Travel,
+  second: Travel?,
+  wanted: Travel,
+) {
+  play(() => {
+    (lee, hike) = lees_hike(travel: first)
+    old_page = lee.send(Server.hikes.one(hike))
+    expect send(lee, old_page, :withdraw(:lee))
+    expect send(lee, old_page, :sign_up(:lee, second else first))
+
+    newer = own_sign_up(lee, hike)
+    late_actions: [Action] = [:sign_up(:lee, wanted), :change(:lee, wanted), :withdraw(:lee)]
+    for late in late_actions {
+      expect not send(lee, old_page, late) and own_sign_up(lee, hike) == newer
+    }
   })
 }
