@@ -2,7 +2,7 @@ import server/access_test { Customer }
 import server/scenarios { anonymous }
 import server/two_worlds
 import ./account { joined, signed_in }
-import ./helpers { drive, lees_hike, ride, ridge_walk, setting_phone, withdraw }
+import ./helpers { changing, drive, lees_hike, ride, ridge_walk, setting_phone, withdraw }
 import ./main { play }
 import ./people { invited }
 import ./leading { NewHike }
@@ -17,6 +17,7 @@ test "each route keeps users apart" with scenarios {
     :shared("/_calls/hikes/*"),
     :shared("/_calls/history/of_hike"),
     :shared_input("/_calls/sign_ups/*", "hike_id"),  // Any member may sign up for any hike.
+    :shared_input("/_calls/sign_ups/add", "seen"),   // This is the hike's id, time and place.
   ])
 }
 
@@ -35,6 +36,7 @@ test "only leaders can tell what a member's email address is" with scenarios {
 
     (_, hike) = lees_hike()
     ride(bo, hike)
+    _ = bo.send(changing(bo, hike, :driver(2)))
     withdraw(bo, hike)
   })
 }
@@ -87,9 +89,11 @@ fn set_up_users(name: Str) -> Customer {
   ((leader, _), (leaver, leaver_id)) =
     (invited("leader-{name}", :leader), invited("left-{name}", :leader))
   hike = leader.send(Server.leading.post(NewHike { details: ridge_walk() }))
-  ride(user, hike)
-  withdraw(user, hike)
+  other_hike = leader.send(Server.leading.post(NewHike { details: ridge_walk(day: 7) }))
+  ride(user, other_hike)
+  withdraw(user, other_hike)
   drive(user, hike, 2)
+  _ = user.send(changing(user, hike, :driver(3)))
   ride(leaver, hike)
   Customer {
     people: [user],

@@ -47,7 +47,7 @@ pub fn own_sign_up(person: TestClient, hike_id: Str) -> OwnSignUp {
 
 pub fn changing(person: TestClient, hike_id: Str, travel: Travel) -> ExportCall<Choice> {
   own = own_sign_up(person, hike_id)
-  Server.sign_ups.change(hike_id, Edit.of(own.choice, Choice { travel }))
+  Server.sign_ups.change(hike_id, own.turn, Edit.of(own.choice, Choice { travel }))
 }
 
 pub fn withdraw(person: TestClient, hike_id: Str) {

@@ -2,7 +2,10 @@ import calls { Edit }
 import test_tabs { css }
 import server/scenarios
 import ../share/hike { Choice }
-import ./helpers { cancel_hike, drive, lees_hike, member, ride, ridge_walk, update_hike, withdraw }
+import ./helpers {
+  cancel_hike, changing, drive, lees_hike, member, own_sign_up, ride, ridge_walk, update_hike,
+  withdraw,
+}
 import ./leading { NewHike }
 import ./main { play }
 import ./sign_ups
@@ -12,9 +15,10 @@ test "a hike's history says who did what, and who moved because of it" with scen
     ((lee, hike), ann, bo) = (lees_hike(), member("ann"), member("bo"))
     ride(ann, hike)
     drive(bo, hike, 1)
-    (small, large) = (Choice { travel: :driver(1) }, Choice { travel: :driver(3) })
-    _ = bo.send(Server.sign_ups.change(hike, Edit.of(small, large)))
-    _ = bo.send(Server.sign_ups.change(hike, Edit.of(large, Choice { ..large, note: "Red van" })))
+    _ = bo.send(changing(bo, hike, :driver(3)))
+    own = own_sign_up(bo, hike)
+    new_note = Edit.of(own.choice, Choice { ..own.choice, note: "Red van" })
+    _ = bo.send(Server.sign_ups.change(hike, own.turn, new_note))
     update_hike(lee, hike, ridge_walk(limit: 2, day: 7))
     withdraw(bo, hike)
     cancel_hike(lee, hike)

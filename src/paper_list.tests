@@ -142,7 +142,9 @@ pub fn send(client: TestClient, page: HikePage, action: Action) -> Bool {
       :sign_up(_, travel) =>
         client.send(Server.sign_ups.add(Seen.of(page.meeting), Choice { travel }))
       :change(_, travel) => {
-        _ = client.send(Server.sign_ups.change(page.id, Edit.of(own.choice, Choice { travel })))
+        _ = client.send(Server.sign_ups.change(page.id, own.turn, Edit.of(own.choice, Choice {
+          travel,
+        })))
       }
       :withdraw(_) => client.send(Server.sign_ups.withdraw(Seen.of(own)))
       :set_limit(limit) => {

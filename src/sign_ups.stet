@@ -18,7 +18,7 @@ pub fn Meeting.new(hike_id: Str, details: Details) -> Meeting {
   Meeting { hike_id, starts: details.starts, meeting_place: details.meeting_place }
 }
 
-// With `turn`, a withdrawal that arrives late can't remove a newer sign-up.
+// With `turn`, a change or a withdrawal that arrives late can't touch a newer sign-up.
 pub data OwnSignUp { hike_id: Text, turn: Int, choice: Choice }
 
 pub fn OwnSignUp.new(hike_id: Str, saved: SignUp) -> OwnSignUp {
@@ -76,6 +76,7 @@ export mutation change(
   edit db: State,
   edit tx: Tx,
   hike_id: Text,
+  turn: Int,
   choice: Edit<Choice>,
 ) -> Choice {
   spec key = (hike_id, user.id)
@@ -87,6 +88,7 @@ export mutation change(
   claim succeeds
     == (may_change(old db, user, hike_id, old tx.now)
       and (old db).sign_ups.row(key) is some(own)
+      and own.turn == turn
       and choice.over(own.choice) succeeds
       and history.moves_between(old db, db, hike_id).pushed_out_by(user.id, own.turn).is_empty())
   claim if succeeds {
@@ -110,6 +112,10 @@ export mutation change(
   member = access.member(user)
   _ = access.open_hike(db, member, hike_id, tx.now)
   var saved = access.own_sign_up(db, member, hike_id) else fail calls.invalid(not_signed_up)
+  if saved.turn != turn {
+    fail calls.invalid("You've signed up again since you began this change.")
+  }
+
   (before, old_travel) = (access.plan(db, member, hike_id), saved.choice.travel)
   saved.choice = choice.over(saved.choice)
   db.sign_ups.put((hike_id, member.id), saved)

@@ -126,7 +126,7 @@ test "changing a sign-up keeps its turn, and signing up again doesn't" {
     (ann, bo) = (member("ann"), member("bo"))
     ride(bo, hike)
     ride(ann, hike)
-    _ = lee.send(Server.sign_ups.change(hike, Edit.of(Choice { travel: :driver(1) }, Choice {})))
+    _ = lee.send(changing(lee, hike, :rider))
     expect seating_of(lee, hike) == "lee bo ann"
 
     expect ride(bo, hike) fails e and e.message == "You've already signed up for this hike."
@@ -169,7 +169,7 @@ test "nobody can change another member's seat offer, not even the leader or an a
     offer = own_sign_up(ann, hike)
     for other in [member("bo"), lee, signed_in("admin")] {
       expect other.send(Server.sign_ups.withdraw(Seen.of(offer))) fails _
-      expect other.send(Server.sign_ups.change(hike, Edit.of(offer.choice, Choice {}))) fails _
+      expect other.send(changing(ann, hike, :rider)) fails _
     }
 
     expect own_sign_up(ann, hike) == offer
@@ -216,7 +216,7 @@ test "the list is closed once the hike has set off" with test_tabs {
     wait(119h)
     lee = signed_in("lee")
     closed = "This hike has already set off."
-    offering = Server.sign_ups.change(hike, Edit.of(Choice {}, Choice { travel: :driver(2) }))
+    offering = changing(lee, hike, :driver(2))
     expect ride(member("ann"), hike) fails e and e.message == closed
     expect lee.send(offering) fails e and e.message == closed
     expect helpers.withdraw(lee, hike) fails e and e.message == closed

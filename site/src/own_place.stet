@@ -81,7 +81,7 @@ view ChangeForm(hike: HikePage, own: OwnSignUp, on.close) {
     edits={edit @draft}
     key={own.turn}
     on.submit={
-      await Server.sign_ups.change(hike.id, form)
+      await Server.sign_ups.change(hike.id, own.turn, form)
       on.close()
     }
   >
