@@ -65,6 +65,20 @@ test "someone who is made a newcomer again hears no more, and their hike warns o
   })
 }
 
+test "a driver who keeps coming and going can't flood a rider's inbox" with scenarios {
+  play(() => {
+    ((_, hike), bo) = (lees_hike(), member("bo"))
+    sent = mail_after(hike, () => {
+      for _ in 0..100 {
+        drive(bo, hike, 1) catch _ { return }
+        withdraw(bo, hike)
+      }
+    })
+
+    expect sent.size == 20
+  })
+}
+
 fn news_for_ann(db: State, day: Int) -> List<News> {
   News.all.filter(
     news => is_still_true(db, Notice { member_id: "ann", hike_id: "ridge", news }, march(day))
