@@ -2,12 +2,16 @@ import calls { Edit }
 import test_tabs { css }
 import server/scenarios
 import ../share/hike { Choice }
+import ../share/seating { Travel }
 import ./helpers {
   cancel_hike, changing, drive, lees_hike, member, own_sign_up, ride, ridge_walk, update_hike,
   withdraw,
 }
+import ./hike_mail { mail_after }
+import ./hikes
 import ./leading { NewHike }
 import ./main { play }
+import ./paper_list { Action, lines_of, send }
 import ./sign_ups
 
 test "a hike's history says who did what, and who moved because of it" with scenarios, test_tabs {
@@ -41,5 +45,31 @@ test "a hike's history says who did what, and who moved because of it" with scen
       "ann asked for a seat.",
       "lee posted the hike, and asked for a seat.",
     ]
+  })
+}
+
+// The ways to travel that someone goes round and round, with none for a withdrawal.
+type Habit = List<Travel?> where 2 <= it.size <= 10
+
+test "whatever a member keeps doing, it makes under 30 lines, and under 30 mails for anyone" (
+  habit: Habit,
+) with scenarios {
+  set_time_limit(2m)
+  play(() => {
+    ((lee, hike), bo) = (lees_hike(), member("bo"))
+    sent = mail_after(hike, () => {
+      for i in 0..60 {
+        page = bo.send(Server.hikes.one(hike))
+        action: Action = match habit[i % habit.size] {
+          none => :withdraw(:bo)
+          some(travel) if page.own is none => :sign_up(:bo, travel)
+          some(travel) => :change(:bo, travel)
+        }
+
+        _ = send(bo, page, action)
+      }
+    })
+
+    expect lines_of(lee, hike).count(it => it.actor == "bo") < 30 and sent.size < 30
   })
 }
