@@ -46,6 +46,7 @@
 - Posting a hike signs its leader up first, as a rider or a driver. They count toward the limit, and need a seat like anyone else. A leader who withdraws still manages the hike.
 - Riders fill the cars in order of sign-up, so a withdrawal can move a rider to another car.
 - Someone who withdraws and signs up again goes to the back.
+- After 20 sign-ups, changes of seats and withdrawals on one hike in 24 hours, a member can't sign up for it or offer more seats until some are a day old. They can always withdraw, offer fewer seats or change their note.
 - A leader may lower the limit below the number who are going. The list is then worked out again.
 - A hike can't be posted for, or moved to, a time that has passed. Canceling one can't be undone.
 - Each hike has a history of who did what, and who got or lost a place by it. Every member sees its latest 200 lines.

@@ -6,17 +6,18 @@ pub const most_spare_seats = 8
 pub type SpareSeats = Int where 1 <= it <= most_spare_seats, "Offer from 1 to 8 seats."
 pub type Travel = rider | driver(spare_seats: SpareSeats)
 
-// Someone who has signed up. A later sign-up has a higher `turn`.
-pub data Walker { key id: Text, name: Text, turn: Int, travel: Travel, note: Text = "" }
-
-pub fn Walker.is_driver(self) -> Bool { @travel is :driver(_) }
-
-pub fn Walker.spare_seats(self) -> Int {
-  match @travel {
+pub fn Travel.spare_seats(self) -> Int {
+  match self {
     :driver(seats) => seats
     :rider => 0
   }
 }
+
+// Someone who has signed up. A later sign-up has a higher `turn`.
+pub data Walker { key id: Text, name: Text, turn: Int, travel: Travel, note: Text = "" }
+
+pub fn Walker.is_driver(self) -> Bool { @travel is :driver(_) }
+pub fn Walker.spare_seats(self) -> Int { @travel.spare_seats() }
 
 // The drivers and the riders who are going, and everyone else. Each is in order of sign-up.
 pub data Plan { drivers: List<Walker>, riders: List<Walker>, waiting: List<Walker> }

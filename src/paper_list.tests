@@ -87,6 +87,12 @@ fn PaperList.may_call(self, name: Text) -> List<Text> {
   others.filter(other => @cars().any(car => car.has(name) and (other == "lee" or car.has(other))))
 }
 
+// No test here lasts a day, so every line counts.
+fn PaperList.has_dithered(self, person: Person) -> Bool {
+  changes = @lines.filter(it => it.deed is not :posted(_) | :changed_limit(_))
+  changes.count(it => it.actor == person.name) >= 20
+}
+
 // Returns false if the action is refused.
 pub fn PaperList.apply(edit self, action: Action) -> Bool {
   if @is_canceled { return false }
@@ -94,11 +100,13 @@ pub fn PaperList.apply(edit self, action: Action) -> Bool {
   found = @queue.find_where(it => it.name == action.actor().name)
   deed: Deed = match (action, found) {
     (:sign_up(person, travel), none) => {
+      if @has_dithered(person) { return false }
       @queue.push(walker(person, travel))
       :signed_up(travel)
     }
-    (:change(_, travel), some(at)) => {
+    (:change(person, travel), some(at)) => {
       if @queue[at].travel == travel { return true }
+      if @has_dithered(person) and travel.spare_seats() > @queue[at].spare_seats() { return false }
       old_travel = replace(edit @queue[at].travel, travel)
       gets_in = waited.has(@queue[at].name) and @going().has(@queue[at].name)
       if gets_in and @queue[..at].any(it => went.has(it.name) and @waiting().has(it.name)) {

@@ -32,6 +32,20 @@ spec fn may_change(db: State, user: User, hike_id: Str, now: Moment) -> Bool {
     and now < hike.details.starts
 }
 
+// Each change can mail others, and adds to a history that's kept for good. Past this many on a hike
+// in a day, a member can still withdraw or offer fewer seats, so no car is shown that won't come.
+const most_changes = 20
+
+fn has_changes_left(db: State, hike_id: Str, member_id: Str, now: Moment) -> Bool {
+  made = db.events.all().under(hike_id).values().count(event => {
+    event.actor_id == member_id
+      and event.at > now - 24h
+      and event.deed is :signed_up(_) | :changed_travel(_) | :withdrew(_)
+  })
+
+  made < most_changes
+}
+
 export mutation add(user: User, edit db: State, edit tx: Tx, seen: Seen<Meeting>, choice: Choice) {
   spec key = (seen.value.hike_id, user.id)
   claim if user.role < Role.member.rank() {
@@ -41,6 +55,7 @@ export mutation add(user: User, edit db: State, edit tx: Tx, seen: Seen<Meeting>
   claim succeeds
     == (may_change(old db, user, key.0, old tx.now)
       and (old db).sign_ups.row(key) is none
+      and has_changes_left(old db, key.0, user.id, old tx.now)
       and (old db).hikes.row(key.0) is some(hike)
       and seen.value == Meeting(key.0, hike.details))
   claim if succeeds {
@@ -60,6 +75,8 @@ export mutation add(user: User, edit db: State, edit tx: Tx, seen: Seen<Meeting>
   if access.own_sign_up(db, member, hike_id) is not none {
     fail calls.invalid("You've already signed up for this hike.")
   }
+
+  if not has_changes_left(db, hike_id, member.id, tx.now) { fail calls.invalid(too_many_changes) }
 
   before = access.plan(db, member, hike_id)
   add_to_queue(edit db, hike_id, member.id, choice)
@@ -90,6 +107,8 @@ export mutation change(
       and (old db).sign_ups.row(key) is some(own)
       and own.turn == turn
       and choice.over(own.choice) succeeds
+      and (choice.over(own.choice).travel.spare_seats() <= own.choice.travel.spare_seats()
+        or has_changes_left(old db, hike_id, user.id, old tx.now))
       and history.moves_between(old db, db, hike_id).pushed_out_by(user.id, own.turn).is_empty())
   claim if succeeds {
     (old db).sign_ups.row(key) is some(own)
@@ -118,8 +137,12 @@ export mutation change(
 
   (before, old_travel) = (access.plan(db, member, hike_id), saved.choice.travel)
   saved.choice = choice.over(saved.choice)
-  db.sign_ups.put((hike_id, member.id), saved)
+  offers_more = saved.choice.travel.spare_seats() > old_travel.spare_seats()
+  if offers_more and not has_changes_left(db, hike_id, member.id, tx.now) {
+    fail calls.invalid(too_many_changes)
+  }
 
+  db.sign_ups.put((hike_id, member.id), saved)
   moves = changes.moves(before, access.plan(db, member, hike_id))
   if not moves.pushed_out_by(member.id, saved.turn).is_empty() {
     fail calls.invalid("The group is full and has enough seats, so offer your car if that changes.")
@@ -160,3 +183,4 @@ export mutation withdraw(user: User, edit db: State, edit tx: Tx, seen: Seen<Own
 }
 
 const not_signed_up = "You aren't signed up for this hike."
+const too_many_changes = "You've changed your plans for this hike too often. Try again in a day."

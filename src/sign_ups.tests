@@ -3,8 +3,11 @@ import tasks
 import test_tabs { css }
 import server/scenarios { anonymous, kill, start, wait }
 import ./account { joined, signed_in }
-import ./helpers { changing, drive, lees_hike, member, own_sign_up, ride, seating_of, signing_up }
+import ./helpers {
+  changing, drive, lees_hike, member, own_sign_up, ride, ridge_walk, seating_of, signing_up,
+}
 import ./hikes
+import ./leading { NewHike }
 import ./main { play }
 
 with scenarios
@@ -207,6 +210,29 @@ test "a change that arrives late doesn't undo a newer offer" {
     ride(member("ann"), hike)
     expect lee.send(late) fails e and e.kind is :invalid
     expect seating_of(lee, hike) == "[lee ann]"
+  })
+}
+
+test "after 20 changes in a day, a member can only offer less or withdraw" {
+  play(() => {
+    ((lee, hike), bo) = (lees_hike(), member("bo"))
+    ride(bo, hike)
+    for i in 0..19 { _ = bo.send(changing(bo, hike, :driver(3 + i % 2))) }
+    expect bo.send(changing(bo, hike, :driver(4))) fails e and e.message == too_many_changes
+
+    _ = bo.send(changing(bo, hike, :driver(2)))
+    _ = bo.send(changing(bo, hike, :rider))
+    helpers.withdraw(bo, hike)
+    expect ride(bo, hike) fails e and e.message == too_many_changes
+
+    // That doesn't hold up another member, or another hike.
+    ride(member("ann"), hike)
+    ride(bo, lee.send(Server.leading.post(NewHike { details: ridge_walk(day: 7) })))
+
+    wait(23h)
+    expect ride(signed_in("bo"), hike) fails e and e.message == too_many_changes
+    wait(1h)
+    ride(signed_in("bo"), hike)
   })
 }
 
