@@ -64,6 +64,17 @@ test "a driver is told who'd lose a seat before offering fewer or withdrawing" w
   })
 }
 
+test "a driver who's about to withdraw hears of a rider who has just joined" with test_tabs {
+  play(() => {
+    (lee, hike) = lees_hike(travel: :driver(2))
+    tab = lee.open_tab("/hikes/{hike}")
+    tab.click("Withdraw")
+    ride(member("ann"), hike)
+    wait(15s)
+    expect tab.has_text(css("dialog"), "ann would go back to the waiting list.")
+  })
+}
+
 test "a waiting rider who finds a car keeps their turn, and brings others" with test_tabs {
   play(() => {
     (lee, hike) = lees_hike()
