@@ -1,6 +1,6 @@
 // The first scenes use the page. The rest call the server directly, as anyone could.
 import tasks
-import test_tabs { css }
+import test_tabs { BrowserTab, css }
 import server/scenarios { anonymous, kill, start, wait }
 import ./account { joined, signed_in }
 import ./helpers {
@@ -73,6 +73,35 @@ test "a driver who's about to withdraw hears of a rider who has just joined" wit
     wait(15s)
     expect tab.has_text(css("dialog"), "ann would go back to the waiting list.")
   })
+}
+
+test "a forecast that's left open says what a new one would" with test_tabs {
+  (name, button, field) = each(
+    ("bo", "I can drive", some("Spare seats, not counting yours")),
+    ("lee", "Change", some("Spare seats, not counting yours")),
+    ("lee", "Edit hike", some("Group limit, with drivers")),
+    ("lee", "Withdraw", none),
+  )
+
+  play(() => {
+    ((_, hike), _) = (lees_hike(travel: :driver(3)), member("bo"))
+    (early, late) = (signed_in(name).open_tab("/"), signed_in(name).open_tab("/", browser: "phone"))
+    opened = forecast_after(early, hike, button, field)
+    for rider in ["ann", "cy", "di", "ed"] { ride(member(rider), hike) }
+    wait(15s)
+
+    fresh = forecast_after(late, hike, button, field)
+    expect fresh != opened and forecast_in(early) == fresh
+  })
+}
+
+fn forecast_in(tab: BrowserTab) -> List<Text> { tab.texts(css(".forecast, dialog")) }
+
+fn forecast_after(tab: BrowserTab, hike_id: Str, button: Str, field: Str?) -> List<Text> {
+  tab.visit("/hikes/{hike_id}")
+  tab.click(button)
+  if field is some(label) { tab.type(label, "2") }
+  forecast_in(tab)
 }
 
 test "a waiting rider who finds a car keeps their turn, and brings others" with test_tabs {
