@@ -49,16 +49,12 @@ view SignUpForm(hike: HikePage) {
 view SignedUp(hike: HikePage, own: OwnSignUp, standing: Standing) {
   live decision = calls.deciding_on(own)
   var is_changing = false
+  var is_withdrawing = false
 
-  fn withdraw() {
-    effect = words.would_move(changes.if_withdrawn(hike.queue, hike.details.limit, hike.viewer_id))
-    is_sure = await dialog.confirm(
-      "Withdraw from {hike.details.title}?",
-      detail: "If you sign up again, you'll join the back of the line. {effect}",
-      accept: "Yes, withdraw",
-      decline: "Stay on the list",
-      is_destructive: true,
-    )
+  action answer(is_sure: Bool) {
+    skip if running
+
+    @is_withdrawing = false
     if is_sure { await Server.sign_ups.withdraw(@decision.seen) }
   }
 
@@ -69,9 +65,29 @@ view SignedUp(hike: HikePage, own: OwnSignUp, standing: Standing) {
     <p>{advice(standing, own.choice.travel)}</p>
     <div class="row">
       <button on.click={@is_changing = true}>"Change"</button>
-      <button on.click={await withdraw()}>"Withdraw"</button>
+      <button aria-busy={answer.running} on.click={@is_withdrawing = true}>"Withdraw"</button>
     </div>
   }
+  if @is_withdrawing { <WithdrawDialog hike={hike} on.answer={answer(value)}/> }
+}
+
+// The words of a `dialog.confirm` wouldn't follow the list while it's open.
+view WithdrawDialog(hike: HikePage, on.answer: Bool) {
+  live moves = changes.if_withdrawn(hike.queue, hike.details.limit, hike.viewer_id)
+  live question = "Withdraw from {hike.details.title}?"
+
+  <dialog.AlertDialog aria-label={@question} aria-describedby="withdrawal" on.close={on.answer(false)}>
+    <form on.submit={on.answer(true)}>
+      <h2>{@question}</h2>
+      <p id="withdrawal" role="status">
+        "If you sign up again, you'll join the back of the line. {words.would_move(@moves)}"
+      </p>
+      <footer>
+        <button type="button" autofocus on.click={on.answer(false)}>"Stay on the list"</button>
+        <button class="primary danger">"Yes, withdraw"</button>
+      </footer>
+    </form>
+  </dialog.AlertDialog>
 }
 
 view ChangeForm(hike: HikePage, own: OwnSignUp, on.close) {
