@@ -106,6 +106,18 @@ test "a disabled driver's offer stays, and everyone is warned" with test_tabs {
 
 // ## The lists of hikes
 
+test "the list warns a rider whose driver has been disabled" with test_tabs {
+  play(() => {
+    ((lee, hike), (ann, ann_id)) = (lees_hike(), invited("ann"))
+    drive(ann, hike, 2)
+    signed_in("admin").send(Server.people.set_disabled(ann_id, true))
+
+    tab = lee.open_tab("/")
+    expect tab.texts(css(".standing")) == ["You're going, in ann's car"]
+    expect tab.count(css(".hike-card .alert")) == 1
+  })
+}
+
 test "the list is in order of date, with the reader's standing and what each hike needs"
     with test_tabs {
   play(() => {
