@@ -104,6 +104,27 @@ test "a disabled driver's offer stays, and everyone is warned" with test_tabs {
   })
 }
 
+test "each screen that promises a seat warns just while its driver is out of the club"
+    with test_tabs {
+  (is_list, is_disabled) = (each(true, false), each(true, false))
+  play(() => {
+    ((lee, hike), (ann, ann_id), admin) = (lees_hike(), invited("ann"), signed_in("admin"))
+    drive(ann, hike, 2)
+    tab = lee.open_tab(if is_list { "/" } else { "/hikes/{hike}" })
+    for is_out in [false, true, false] {
+      if is_disabled {
+        admin.send(Server.people.set_disabled(ann_id, is_out))
+      } else {
+        admin.send(Server.people.set_role(ann_id, if is_out { :newcomer } else { :member }))
+      }
+
+      wait(15s)
+      expect tab.is_visible("You're going, in ann's car")
+      expect tab.texts(css(".alert")).any(it => it.starts_with("ann ")) == is_out
+    }
+  })
+}
+
 // ## The lists of hikes
 
 test "the list warns a rider whose driver has been disabled" with test_tabs {
