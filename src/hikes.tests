@@ -99,7 +99,7 @@ test "a disabled driver's offer stays, and everyone is warned" with test_tabs {
     expect tab.count(css(".alert")) == 0
 
     lee.send(Server.people.set_disabled(ann_id, true))
-    expect becomes_true(15s, () => tab.screen().contains("ann can no longer sign in."))
+    expect becomes_true(15s, () => tab.screen().contains("ann can no longer see this hike"))
     expect tab.texts(css(".car .name")) == ["ann", "lee"]
   })
 }

@@ -7,7 +7,7 @@ import ./car_lists { Cars, WaitingList }
 import ./history_list { History }
 import ./layout { Shell }
 import ./own_place { OwnPlace }
-import ./places { DriverWanted, Figures, PlacesMeter }
+import ./places { DriverWanted, Figures, LeaverWarning, PlacesMeter }
 import ./words
 
 view HikeScreen(id: Text) at "/hikes/{id}" in Shell {
@@ -21,11 +21,7 @@ view HikeScreen(id: Text) at "/hikes/{id}" in Shell {
   if @hike.status is :set_off {
     <p class="alert">"This hike has set off, so its list is closed."</p>
   }
-  if @hike.status is :open and not @disabled.is_empty() {
-    <p class="alert warning">
-      "{words.names(@disabled)} can no longer sign in. Check that they're still coming, along with any car that they offered."
-    </p>
-  }
+  if @hike.status is :open { <LeaverWarning leavers={@disabled}/> }
   <div class="hike-layout">
     if @hike.status is :open { <OwnPlace hike={@hike}/> }
     <div class="hike-main">
