@@ -53,4 +53,5 @@
 - People get an email when someone else's change gives or costs them a place, moves the time or the meeting place, or cancels the hike. A change of car gets none. A mail that's held up is dropped once it's no longer true.
 - Someone who is disabled, or whom an admin makes a newcomer again, gets no more mail about hikes, and each hike that they're on warns everyone. So does its card in the list, for those who have signed up.
 - A leader who is demoted no longer manages their hikes, and sees just the numbers that a member would.
+- A phone number is a link to call it, unless it looks like two numbers.
 - Times are entered and shown in the time zone of the reader's device.

@@ -6,12 +6,29 @@ pub fn is_phone_number(text: Str) -> Bool {
     and text.bytes.all(it => it is '0'..='9' | '+' | ' ' | '-' | '.' | '/' | '(' | ')')
 }
 
-// The plus is written out here, since a hole would escape it. The 0 in "+44 (0)7700" isn't dialed.
-pub fn call_link(phone: Str) -> Href {
-  if phone.has('+') { "tel:+{digits(phone.replace("(0)", ""))}" } else { "tel:{digits(phone)}" }
+// A number has up to 15 digits after an 00. Its country and area codes are never more than 8 with
+// it.
+const most_digits = 17
+const most_code_digits = 8
+
+// Returns none if this may be more than one number. A slash after an area code is just a gap.
+pub fn call_link(phone: Str) -> Href? {
+  // The 0 in "+44 (0)7700" isn't dialed, but the one in "(0)7700" is.
+  packed = phone.replace(" ", "")
+  number = if packed.starts_with("(0)") { packed } else { packed.replace("(0)", "") }
+  if digits(number).size > most_digits
+      or digits_before(number, '/') > most_code_digits
+      or digits_before(number, '+') > 0 {
+    return none
+  }
+
+  // The plus is written out here, since a hole would escape it.
+  if number.has('+') { "tel:+{digits(number)}" } else { "tel:{digits(number)}" }
 }
 
 fn digits(text: Str) -> Text { text.bytes.filter(it => it.is_digit()).utf8_lossy() }
 
-expect "{call_link("+44 (0)7700 900-123")}" == "tel:+447700900123"
-expect "{call_link("07700 900123")}" == "tel:07700900123"
+fn digits_before(text: Str, mark: u8) -> Int {
+  at = text.bytes.find_last(mark) else return 0
+  text.bytes[..at].count(it => it.is_digit())
+}

@@ -3,6 +3,9 @@ fn dialed(phone: Str) -> Text? {
   "{try link}"
 }
 
+expect dialed("+44 (0)7700 900-123") == "tel:+447700900123"
+expect dialed("07700 900123") == "tel:07700900123"
+
 test "a link doesn't dial the (0) after a country code, or two numbers as one" {
   expect dialed("0044 (0)7700 900123") == "tel:00447700900123"
   expect is_phone_number("07700 900123 / 01632 960123")

@@ -72,7 +72,13 @@ view Person(walker: Walker, hike: HikePage) {
     if walker.id == hike.viewer_id { " " <span class="badge primary">"You"</span> }
     if not walker.note.is_blank() { <small>{walker.note}</small> }
     if hike.contacts.first_where(it => it.member_id == walker.id) is some(contact) {
-      <small><a class="phone" href={call_link(contact.phone)}>{contact.phone}</a></small>
+      <small>
+        if call_link(contact.phone) is some(link) {
+          <a class="phone" href={link}>{contact.phone}</a>
+        } else {
+          <span class="phone">{contact.phone}</span>
+        }
+      </small>
     }
   </div>
 }
