@@ -5,6 +5,7 @@ import smtp
 import server/backend { Tx }
 import server/jobs
 import server/mail
+import server/members
 import ../share/seating { Walker }
 import ./mail_settings { Mailer }
 import ./people
@@ -78,6 +79,9 @@ fn send(mailer: Mailer, site_url: Href, notice: Notice) {
       and last is_still_true(_, checked, _) returned true
       and checked == notice
   }
+
+  // No other account is looked up, so no other member's address can get into the mail.
+  claim before members.Members.get(_, id) { id == notice.member_id }
 
   db = database.state()
   recipient = database.members().get(notice.member_id) else return

@@ -213,6 +213,17 @@ pub State is saved_state.Stored {
       offers_recorded and limits_recorded,
     )
     proved require kept_recorded
+
+    meetings_recorded = hikes.all_changes(before.hikes, (hike_id, old_row, new_row) => {
+      is_same = old_row?.details.starts == new_row?.details.starts
+        and old_row?.details.meeting_place == new_row?.details.meeting_place
+        and old_row?.cancel_reason == new_row?.cancel_reason
+      is_same or events.count_under(hike_id) > before.events.count_under(hike_id)
+    })
+
+    kept_meetings_recorded =
+      tx.keeps_rule("moving or canceling a hike adds a line of history", meetings_recorded)
+    proved require kept_meetings_recorded
   }
 
   // This also runs at a start, on any rows that another release saved.

@@ -199,6 +199,19 @@ test "a change that can move people adds a line of history" {
   expect verdict("ann", :member, db => db.sign_ups.put(("ridge", "ann"), with_note)) == allowed
 }
 
+test "moving or canceling a hike adds a line of history" {
+  rule = "moving or canceling a hike adds a line of history"
+  for moved in [ridge_walk(day: 7), Details { ..ridge_walk(), meeting_place: "The pub" }] {
+    expect verdict("lee", :leader, db => force_details(edit db, moved, none)) == rule
+  }
+
+  canceled = Hike { ..led_by("lee"), cancel_reason: "Snow" }
+  expect verdict("lee", :leader, db => db.hikes.put("ridge", canceled)) == rule
+
+  renamed = Details { ..ridge_walk(), title: "High Ridge" }
+  expect verdict("lee", :leader, db => force_details(edit db, renamed, none)) == allowed
+}
+
 // ## Reading a queue
 
 test "a queue has just its own hike's sign-ups, by turn and not by name" {
