@@ -1,11 +1,15 @@
 # Notes
 
 ## Open questions for the owner
-- **Should anyone be able to take off a driver who has left the club?** The brief says that nobody can change another member's seat offer, so today nobody can, not even an admin. The sign-ups of a disabled account stay, and each hike that it's on warns everyone. If that car won't come, the leader has to cancel the hike and post it again.
+- **Should anyone be able to take off a driver who has left the club?** The brief says that nobody can change another member's seat offer, so today nobody can, not even an admin. The sign-ups of a disabled account stay, and each hike that it's on warns everyone. Their car is still given riders, even ahead of a waiting driver who could really come, and nobody gets a mail about it. If it won't come, the leader has to cancel the hike and post it again.
 - **May a driver take the last place, and bring nobody?** Today they may, if no seat is free. No rider could use that place, so it would otherwise stay empty.
 - **Does a driver who moved ahead keep that place if their car stops being needed?** Today they don't. If an earlier driver adds seats, or an earlier rider offers a car, the order of sign-up decides again. That leaves a way around rule 10: a waiting rider offers a large car, takes that driver's place, and then offers fewer seats. The driver is needed again, and the latest rider loses their place. The history shows both steps.
 - **May someone drive alone?** Today a driver offers at least one seat, since only a car that's needed earns a move ahead.
 - **Should those who are going see the number of a leader who has withdrawn?** Today they don't, though that leader still manages the hike and sees theirs.
+- **Should someone's number be hidden once they've left the club, or been demoted?** Today it's shown as before on the hikes that they're on, and a disabled member can't remove it.
+- **Should numbers be held back until just before a hike?** Today any member can offer eight seats, read the numbers of the riders who get them, and withdraw. The history shows that they did.
+- **Should two members be allowed the same name?** Today anyone can take another's, and the lists and all their old lines of history then show it.
+- **Should leaders have limits too?** Today they can post, edit and invite without end, and each edit can mail everyone on the hike. They can also enable a member whom an admin disabled.
 
 ## Rules that must always hold
 

@@ -32,11 +32,12 @@ A hike's queue is proved to have each of its saved sign-ups once, in order, with
 - A new sign-up is behind every saved one, and changing one keeps its turn (10). That the saved turns come before the next one is also checked when a new release starts.
 - Only a leader posts a hike, and only that leader or an admin changes it (11).
 - A hike that has set off or been canceled doesn't change, and nor do its sign-ups (12).
-- No line of a history is edited or removed. A new one says who really did what, and when. Each sign-up, withdrawal, and change of seats or limit adds one (16).
+- No line of a history is edited or removed. A new one says who really did what, and when. Each sign-up, withdrawal, cancellation, and change of seats, limit, time or place adds one (16). That a save which does two of those adds two lines is only tested.
 
 **What today's six mutations do** to hikes and sign-ups is proved (src/leading.stet and src/sign_ups.stet). A new one needs its own claims.
-- Each accepts every request that's allowed and comes from an up-to-date screen, and saves what was asked for.
-- A sign-up, a withdrawal, or a change of seats or limit queues news of a place for just the others who went from waiting to going, or back. A new time or place, or a cancellation, is queued for everyone else on the hike. Before each such mail is sent, it's checked that it's still true and that its reader is still in the club. Those two checks, the mail queue and the sending are only tested.
+- Each accepts every request that's allowed and comes from an up-to-date screen, and saves what was asked for. Counting a member's 20 changes in a day is only tested, and so is that the other hikes' details are left alone.
+- Nobody's change of seats gets them a place at the cost of someone who signed up earlier (10). That's checked on every call, and refused if it would. It's about one change, and NOTES.md says how two can get around it. That only a rider who's waiting for a full group is ever refused for it is only tested.
+- A sign-up, a withdrawal, or a change of seats or limit queues news of a place for just the others who went from waiting to going, or back. A new time or place, or a cancellation, is queued for everyone else on the hike. Before each such mail is sent, it's checked that it's still true and that its reader is still in the club. No account but theirs is looked up. Those two checks, the mail queue and the sending are only tested, and so is that a change queues no other news.
 
 **Who sees what** is proved of the queries listed in src/privacy.stet, along with their refusals, but not their timing. The queries for leaders aren't among them.
 - What a newcomer gets depends on nothing that's saved but their own name and number. The six mutations refuse them in the same words whatever is saved, and the query for disabled walkers refuses before it reads anything (13).
@@ -47,7 +48,7 @@ Also only tested:
 - Everything that the page shows, including its other forecasts, and which hikes are listed.
 - That visitors are refused, and who may invite, let in, disable or give roles.
 - That people do see the numbers that they may, and that no mutation copies a number or an address to where others see it.
-- The names of those who moved, in a line of history.
+- Who a line of history says were moved, and the names that it's shown with.
 - The whole server, against a paper list of two hikes: the cars, the history, the mail and the numbers (src/paper_list.tests).
 - Three races of four actions, each in all 24 orders of arrival, and in a sample of the ways that the server's tasks can interleave (src/races.tests).
 - Old screens, lost replies, crashes and restarts.
