@@ -6,8 +6,7 @@ pub fn is_phone_number(text: Str) -> Bool {
     and text.bytes.all(it => it is '0'..='9' | '+' | ' ' | '-' | '.' | '/' | '(' | ')')
 }
 
-// A number has up to 15 digits after an 00. Its country and area codes are never more than 8 with
-// it.
+// The lengths of a whole number, and of its country and area codes. Both allow for a leading 00.
 const most_digits = 17
 const most_code_digits = 8
 

@@ -51,7 +51,7 @@ test "a hike's history says who did what, and who moved because of it" with scen
 // The ways to travel that someone goes round and round, with none for a withdrawal.
 type Habit = List<Travel?> where 2 <= it.size <= 10
 
-test "whatever a member keeps doing, it makes under 30 lines, and under 30 mails for anyone" (
+test "whatever a member does in a day makes under 30 lines, and under 30 mails for anyone" (
   habit: Habit,
 ) with scenarios {
   set_time_limit(2m)

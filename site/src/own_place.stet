@@ -76,7 +76,11 @@ view WithdrawDialog(hike: HikePage, on.answer: Bool) {
   live moves = changes.if_withdrawn(hike.queue, hike.details.limit, hike.viewer_id)
   live question = "Withdraw from {hike.details.title}?"
 
-  <dialog.AlertDialog aria-label={@question} aria-describedby="withdrawal" on.close={on.answer(false)}>
+  <dialog.AlertDialog
+    aria-label={@question}
+    aria-describedby="withdrawal"
+    on.close={on.answer(false)}
+  >
     <form on.submit={on.answer(true)}>
       <h2>{@question}</h2>
       <p id="withdrawal" role="status">
