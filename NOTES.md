@@ -2,14 +2,9 @@
 
 ## Open questions for the owner
 - **Should anyone be able to take off a driver who has left the club?** The brief says that nobody can change another member's seat offer, so today nobody can, not even an admin. The sign-ups of a disabled account stay, and each hike that it's on warns everyone. Their car is still given riders, even ahead of a waiting driver who could really come, and nobody gets a mail about it. If it won't come, the leader has to cancel the hike and post it again.
-- **May a driver take the last place, and bring nobody?** Today they may, if no seat is free. No rider could use that place, so it would otherwise stay empty.
 - **Does a driver who moved ahead keep that place if their car stops being needed?** Today they don't. If an earlier driver adds seats, or an earlier rider offers a car, the order of sign-up decides again. That leaves a way around rule 10: a waiting rider offers a large car, takes that driver's place, and then offers fewer seats. The driver is needed again, and the latest rider loses their place. The history shows both steps.
-- **May someone drive alone?** Today a driver offers at least one seat, since only a car that's needed earns a move ahead.
-- **Should those who are going see the number of a leader who has withdrawn?** Today they don't, though that leader still manages the hike and sees theirs.
 - **Should someone's number be hidden once they've left the club, or been demoted?** Today it's shown as before on the hikes that they're on, and a disabled member can't remove it.
-- **Should numbers be held back until just before a hike?** Today any member can offer eight seats, read the numbers of the riders who get them, and withdraw. The history shows that they did.
 - **Should two members be allowed the same name?** Today anyone can take another's, and the lists and all their old lines of history then show it.
-- **Should leaders have limits too?** Today they can post, edit and invite without end, and each edit can mail everyone on the hike. They can also enable a member whom an admin disabled.
 
 ## Rules that must always hold
 
@@ -47,6 +42,7 @@
 
 ## Other rules that a user would notice
 - A group's limit is from 2 to 60, and a driver offers from 1 to 8 spare seats.
+- If no seat is free, a driver may take the last place and bring nobody.
 - Posting a hike signs its leader up first, as a rider or a driver. They count toward the limit, and need a seat like anyone else. A leader who withdraws still manages the hike.
 - Riders fill the cars in order of sign-up, so a withdrawal can move a rider to another car.
 - Someone who withdraws and signs up again goes to the back.
@@ -57,5 +53,7 @@
 - People get an email when someone else's change gives or costs them a place, moves the time or the meeting place, or cancels the hike. A change of car gets none. A mail that's held up is dropped once it's no longer true.
 - Someone who is disabled, or whom an admin makes a newcomer again, gets no more mail about hikes, and each hike that they're on warns everyone. So does its card in the list, for those who have signed up.
 - A leader who is demoted no longer manages their hikes, and sees just the numbers that a member would.
+- Leaders are trusted. They can post, edit and invite without limit, and may enable a member whom an admin disabled.
+- Numbers are shown as soon as people share a car, however far off the hike is.
 - A phone number is a link to call it, unless it looks like two numbers.
 - Times are entered and shown in the time zone of the reader's device.
