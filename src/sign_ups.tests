@@ -205,6 +205,41 @@ test "a waiting rider can't take an earlier rider's place with a car that isn't 
   })
 }
 
+test "a rider who's waiting for a full group can't get in by offering a car of any size" {
+  play(() => {
+    ((lee, hike), dee, fay) =
+      (lees_hike(limit: 5, travel: :driver(1)), member("dee"), member("fay"))
+    for name in ["ann", "bo", "cy"] { ride(member(name), hike) }
+    ride(dee, hike)
+    drive(member("eve"), hike, 3)
+    ride(fay, hike)
+    before = lee.send(Server.hikes.one(hike))
+    expect seating_of(lee, hike) == "[lee ann] [eve bo cy] dee fay"
+
+    for seats in 1..=8 {
+      expect dee.send(changing(dee, hike, :driver(seats))) fails e
+        and e.message.contains("has enough seats")
+    }
+
+    expect lee.send(Server.hikes.one(hike)) == before
+    expect fay.send(changing(fay, hike, :driver(4))).travel == :driver(4)
+    expect seating_of(lee, hike) == "[lee ann] [eve bo cy] dee fay"
+  })
+}
+
+test "while there are empty places, a waiting rider's car is taken, even over a later driver's" {
+  play(() => {
+    ((lee, hike), dee) = (lees_hike(limit: 5, travel: :driver(1)), member("dee"))
+    for name in ["ann", "bo", "cy"] { ride(member(name), hike) }
+    ride(dee, hike)
+    drive(member("eve"), hike, 1)
+    expect seating_of(lee, hike) == "[lee ann] [eve bo] cy dee"
+
+    _ = dee.send(changing(dee, hike, :driver(3)))
+    expect seating_of(lee, hike) == "[lee ann] [dee bo cy] eve"
+  })
+}
+
 test "nobody can change another member's seat offer, not even the leader or an admin" {
   play(() => {
     ((lee, hike), ann) = (lees_hike(), member("ann"))
