@@ -1,7 +1,8 @@
 // The first scenes use the page. The rest call the server directly, as anyone could.
 import tasks
 import test_tabs { BrowserTab, css }
-import server/scenarios { anonymous, kill, start, wait }
+import server/scenarios { TestClient, anonymous, kill, start, wait }
+import ../share/seating { Travel }
 import ./account { joined, signed_in }
 import ./helpers {
   changing, drive, lees_hike, member, own_sign_up, ride, ridge_walk, seating_of, signing_up,
@@ -9,6 +10,7 @@ import ./helpers {
 import ./hikes
 import ./leading { NewHike }
 import ./main { play }
+import ./paper_list { Action, Person, club, send }
 
 with scenarios
 
@@ -238,6 +240,54 @@ test "while there are empty places, a waiting rider's car is taken, even over a 
     _ = dee.send(changing(dee, hike, :driver(3)))
     expect seating_of(lee, hike) == "[lee ann] [dee bo cy] eve"
   })
+}
+
+// The seats that someone offers in turn. For 0 they ask for a seat.
+type Offer = Int where 0 <= it <= 3
+type Series = List<Offer> where 7 <= it.size <= 9
+
+fn travel_with(seats: Int) -> Travel {
+  if seats == 0 { :rider } else { :driver(seats) }
+}
+
+test "no series of a waiting member's changes costs anyone earlier their place" (series: Series) {
+  set_time_limit(5m)
+  play(() => {
+    clients = club()
+    for limit in 3..=5 {
+      // Each has a driver at the back, who may have moved ahead.
+      for offers in [[0, 0, 0, 0, 1], [0, 0, 0, 0, 2], [0, 0, 0, 0, 3], [0, 0, 0, 1, 1]] {
+        for person in [Person.bo, Person.cy] {
+          try_series(clients[Int(person)], person, hike_with(clients, limit, offers), series)
+        }
+      }
+    }
+  })
+}
+
+fn hike_with(clients: [TestClient], limit: Int, offers: [Int]) -> Text {
+  new_hike = NewHike { details: ridge_walk(limit), travel: travel_with(offers[0]) }
+  hike = clients[0].send(Server.leading.post(new_hike))
+  for i in 1..clients.size {
+    clients[i].send(signing_up(clients[i], hike, travel_with(offers[i])))
+  }
+
+  hike
+}
+
+// Someone who's waiting makes each offer, withdraws, and makes them again from the back.
+fn try_series(client: TestClient, person: Person, hike: Str, series: Series) {
+  first = client.send(Server.hikes.one(hike))
+  if first.plan.is_going(first.viewer_id) { return }
+
+  earlier = first.queue[..Int(person)].filter(it => first.plan.is_going(it.id))
+  offers = series.map(seats => Action.change(person, travel_with(seats)))
+  var page = copy first
+  for action in offers + [Action.withdraw(person), Action.sign_up(person, :rider)] + offers {
+    _ = send(client, page, action)
+    page = client.send(Server.hikes.one(hike))
+    expect earlier.all(it => page.plan.is_going(it.id))
+  }
 }
 
 test "nobody can change another member's seat offer, not even the leader or an admin" {
