@@ -2,7 +2,6 @@
 
 ## Open questions for the owner
 - **Should anyone be able to take off a driver who has left the club?** The brief says that nobody can change another member's seat offer, so today nobody can, not even an admin. The sign-ups of a disabled account stay, and each hike that it's on warns everyone. Their car is still given riders, even ahead of a waiting driver who could really come, and nobody gets a mail about it. If it won't come, the leader has to cancel the hike and post it again.
-- **Does a driver who moved ahead keep that place if their car stops being needed?** Today they don't. If an earlier driver adds seats, or an earlier rider offers a car, the order of sign-up decides again. That leaves a way around rule 10: a waiting rider offers a large car, takes that driver's place, and then offers fewer seats. The driver is needed again, and the latest rider loses their place. The history shows both steps.
 - **Should someone's number be hidden once they've left the club, or been demoted?** Today it's shown as before on the hikes that they're on, and a disabled member can't remove it.
 - **Should two members be allowed the same name?** Today anyone can take another's, and the lists and all their old lines of history then show it.
 
@@ -20,7 +19,7 @@
 
 ### Who may do what
 9. Nobody can make, change or withdraw another member's sign-up or seat offer. That goes for leaders and admins too.
-10. Nobody jumps the queue. A new sign-up goes to the back, and changing one keeps its turn. Nobody's change gets them a place at the cost of someone who signed up earlier, so a waiting rider's offer of a car is refused if it would.
+10. Nobody jumps the queue. A new sign-up goes to the back, and changing one keeps its turn. No series of a waiting member's own changes gets them a place at the cost of someone who signed up earlier. So while a group is full, a waiting member's change is refused if it would cost anyone their place.
 11. Only a leader posts a hike, and in their own name. Only that leader or an admin edits or cancels it.
 12. Once a hike has set off or been canceled, neither it nor its sign-ups change.
 
@@ -45,6 +44,7 @@
 - If no seat is free, a driver may take the last place and bring nobody.
 - Posting a hike signs its leader up first, as a rider or a driver. They count toward the limit, and need a seat like anyone else. A leader who withdraws still manages the hike.
 - Riders fill the cars in order of sign-up, so a withdrawal can move a rider to another car.
+- A driver who moved ahead can lose that place again: when someone who's going offers more seats, or when an earlier rider offers a car while the group has empty places.
 - Someone who withdraws and signs up again goes to the back.
 - After 20 sign-ups, changes of seats and withdrawals on one hike in 24 hours, a member can't sign up for it or offer more seats until some are a day old. They can always withdraw, offer fewer seats or change their note.
 - A leader may lower the limit below the number who are going. The list is then worked out again.

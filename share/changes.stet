@@ -24,8 +24,10 @@ pub fn Moves.apart_from(self, id: Str) -> Moves {
   }
 }
 
-// Those who lose their place as this person gets one, though they signed up earlier.
-pub fn Moves.pushed_out_by(self, id: Str, turn: Int) -> List<Walker> {
+// Those whom this person's own change would put out, and mustn't. Someone who's waiting may only
+// take the place of a later driver, and only while the group has empty places.
+pub fn Moves.pushed_out_by(self, id: Str, turn: Int, before: Plan, limit: Int) -> List<Walker> {
+  if before.going() >= limit and before.waiting.any(it => it.id == id) { return @bumped }
   if not @promoted.any(it => it.id == id) { return [] }
   @bumped.filter(it => it.turn < turn)
 }

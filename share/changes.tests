@@ -109,7 +109,7 @@ test "only a rider who's waiting for a full group could push anyone out" (
   before = plan(queue, limit)
   for walker in queue {
     moved = if_traveling(queue, limit, walker.id, travel)
-    if not moved.pushed_out_by(walker.id, walker.turn).is_empty() {
+    if not moved.pushed_out_by(walker.id, walker.turn, before, limit).is_empty() {
       expect walker.travel == :rider and before.waiting.has(walker) and before.going() == limit
     }
   }

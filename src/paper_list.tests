@@ -108,8 +108,8 @@ pub fn PaperList.apply(edit self, action: Action) -> Bool {
       if @queue[at].travel == travel { return true }
       if @has_dithered(person) and travel.spare_seats() > @queue[at].spare_seats() { return false }
       old_travel = replace(edit @queue[at].travel, travel)
-      gets_in = waited.has(@queue[at].name) and @going().has(@queue[at].name)
-      if gets_in and @queue[..at].any(it => went.has(it.name) and @waiting().has(it.name)) {
+      waited_for_full_group = waited.has(@queue[at].name) and went.size == @limit
+      if waited_for_full_group and went.any(name => @waiting().has(name)) {
         @queue[at].travel = old_travel
         return false
       }

@@ -6,6 +6,7 @@ import calls { CallError, Edit, Seen }
 import server/backend { Tx, User }
 import ../share/changes
 import ../share/hike { Choice, Details }
+import ../share/seating
 import ./access
 import ./history
 import ./roles { Role }
@@ -101,6 +102,9 @@ export mutation change(
     fails CallError(refusal) and access.member(user) fails refusal
   }
 
+  spec limit = (old db).hikes.row(hike_id)?.details.limit else 0
+  spec old_plan = seating.plan((old db).queue(hike_id), limit)
+
   // After a refusal, `db` is the draft that the store then discards.
   claim succeeds
     == (may_change(old db, user, hike_id, old tx.now)
@@ -109,7 +113,9 @@ export mutation change(
       and choice.over(own.choice) succeeds
       and (choice.over(own.choice).travel.spare_seats() <= own.choice.travel.spare_seats()
         or has_changes_left(old db, hike_id, user.id, old tx.now))
-      and history.moves_between(old db, db, hike_id).pushed_out_by(user.id, own.turn).is_empty())
+      and history.moves_between(old db, db, hike_id)
+        .pushed_out_by(user.id, own.turn, old_plan, limit)
+        .is_empty())
   claim if succeeds {
     (old db).sign_ups.row(key) is some(own)
       and result == choice.over(own.choice)
@@ -128,8 +134,13 @@ export mutation change(
       and history.moves_between(old db, db, hike_id).bumped.all(it => it.turn >= own.turn)
   }
 
+  // Nobody who's waiting for a full group costs anyone their place.
+  claim if succeeds and old_plan.going() >= limit and old_plan.waiting.any(it => it.id == user.id) {
+    history.moves_between(old db, db, hike_id).bumped.is_empty()
+  }
+
   member = access.member(user)
-  _ = access.open_hike(db, member, hike_id, tx.now)
+  details = access.open_hike(db, member, hike_id, tx.now).details
   var saved = access.own_sign_up(db, member, hike_id) else fail calls.invalid(not_signed_up)
   if saved.turn != turn {
     fail calls.invalid("You've signed up again since you began this change.")
@@ -144,7 +155,7 @@ export mutation change(
 
   db.sign_ups.put((hike_id, member.id), saved)
   moves = changes.moves(before, access.plan(db, member, hike_id))
-  if not moves.pushed_out_by(member.id, saved.turn).is_empty() {
+  if not moves.pushed_out_by(member.id, saved.turn, before, details.limit).is_empty() {
     fail calls.invalid("The group is full and has enough seats, so offer your car if that changes.")
   }
 

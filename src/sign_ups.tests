@@ -199,7 +199,7 @@ test "a waiting rider can't take an earlier rider's place with a car that isn't 
     tab.click("I can drive")
     tab.type("Spare seats, not counting yours", "1")
     expect tab.texts(css(".forecast"))
-      == ["Your car isn't needed, so it can't move you ahead of ann."]
+      == ["Your car isn't needed, so you can't take a place from ann."]
 
     helpers.withdraw(signed_in("cy"), hike)
     tab.click("Save")
@@ -207,7 +207,8 @@ test "a waiting rider can't take an earlier rider's place with a car that isn't 
   })
 }
 
-test "a rider who's waiting for a full group can't get in by offering a car of any size" {
+test "a rider who's waiting for a full group can't get in by offering a car of any size"
+    with test_tabs {
   play(() => {
     ((lee, hike), dee, fay) =
       (lees_hike(limit: 5, travel: :driver(1)), member("dee"), member("fay"))
@@ -226,10 +227,22 @@ test "a rider who's waiting for a full group can't get in by offering a car of a
     expect lee.send(Server.hikes.one(hike)) == before
     expect fay.send(changing(fay, hike, :driver(4))).travel == :driver(4)
     expect seating_of(lee, hike) == "[lee ann] [eve bo cy] dee fay"
+
+    expect forecast_of_offer(dee, hike, seats: 3)
+      == ["Your car isn't needed, so you can't take a place from eve."]
   })
 }
 
-test "while there are empty places, a waiting rider's car is taken, even over a later driver's" {
+fn forecast_of_offer(rider: TestClient, hike: Str, seats: Int) -> List<Text> {
+  tab = rider.open_tab("/hikes/{hike}")
+  tab.click("Change")
+  tab.click("I can drive")
+  tab.type("Spare seats, not counting yours", "{seats}")
+  forecast_in(tab)
+}
+
+test "while there are empty places, a waiting rider's car is taken, even over a later driver's"
+    with test_tabs {
   play(() => {
     ((lee, hike), dee) = (lees_hike(limit: 5, travel: :driver(1)), member("dee"))
     for name in ["ann", "bo", "cy"] { ride(member(name), hike) }
@@ -237,6 +250,8 @@ test "while there are empty places, a waiting rider's car is taken, even over a 
     drive(member("eve"), hike, 1)
     expect seating_of(lee, hike) == "[lee ann] [eve bo] cy dee"
 
+    expect forecast_of_offer(dee, hike, seats: 3)
+      == ["You'd be going. cy would get a place. eve would go back to the waiting list."]
     _ = dee.send(changing(dee, hike, :driver(3)))
     expect seating_of(lee, hike) == "[lee ann] [dee bo cy] eve"
   })

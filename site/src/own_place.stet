@@ -143,9 +143,9 @@ fn forecast_of_signing_up(hike: HikePage, travel: Travel) -> Text {
 
 fn forecast_of_changing(hike: HikePage, own: OwnSignUp, travel: Travel) -> Text {
   moves = changes.if_traveling(hike.queue, hike.details.limit, hike.viewer_id, travel)
-  pushed_out = moves.pushed_out_by(hike.viewer_id, own.turn)
+  pushed_out = moves.pushed_out_by(hike.viewer_id, own.turn, hike.plan, hike.details.limit)
   if not pushed_out.is_empty() {
-    return "Your car isn't needed, so it can't move you ahead of {words.names(pushed_out)}."
+    return "Your car isn't needed, so you can't take a place from {words.names(pushed_out)}."
   }
 
   others = words.would_move(moves.apart_from(hike.viewer_id))
