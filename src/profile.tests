@@ -1,10 +1,10 @@
 import test_tabs { css }
 import server/scenarios { TestClient, wait }
-import ./account { signed_in }
+import ./account { joined, signed_in }
 import ./helpers { cancel_hike, drive, lees_hike, member, ride, setting_phone, withdraw }
 import ./hikes
 import ./main { play }
-import ./people
+import ./people { id_of, invited }
 
 with scenarios
 
@@ -86,5 +86,33 @@ test "a leader who withdraws still sees the numbers, but not once they're demote
     lee_id = lee.send(Server.hikes.one(hike)).viewer_id
     signed_in("admin").send(Server.people.set_role(lee_id, :member))
     expect phones_seen(lee, hike).is_empty()
+  })
+}
+
+// ## Names
+
+// Returns false if the name is refused as someone else's.
+fn rename(person: TestClient, name: Str) -> Bool {
+  seen = person.send(Server.profile.mine())
+  _ = person.send(Server.profile.update(Edit.of(seen, Profile { ..seen, name }))) catch refusal {
+    expect refusal.message.contains("already has that name")
+    return false
+  }
+
+  true
+}
+
+test "a member can't take another's name, but a newcomer can, and keeps it" {
+  play(() => {
+    (bo, cy, nia, admin) = (member("bo"), member("cy"), joined("nia"), signed_in("admin"))
+    expect rename(cy, "Cy")
+    expect not rename(bo, " cY ") and bo.send(Server.account.my_name()) == "bo"
+    expect rename(bo, "BO") and rename(bo, "Cy B")
+
+    expect rename(nia, "Cy")
+    admin.send(Server.people.let_in(id_of(admin, "nia")))
+    for person in [nia, cy] {
+      expect person.send(setting_phone(person, "55501")) == Profile { name: "Cy", phone: "55501" }
+    }
   })
 }
