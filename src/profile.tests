@@ -1,10 +1,12 @@
 import test_tabs { css }
+import unicode
 import server/scenarios { TestClient, wait }
 import ./account { joined, signed_in }
 import ./helpers { cancel_hike, drive, lees_hike, member, ride, setting_phone, withdraw }
 import ./hikes
 import ./main { play }
 import ./people { id_of, invited }
+import ./roles { Role }
 
 with scenarios
 
@@ -113,6 +115,56 @@ test "a member can't take another's name, but a newcomer can, and keeps it" {
     admin.send(Server.people.let_in(id_of(admin, "nia")))
     for person in [nia, cy] {
       expect person.send(setting_phone(person, "55501")) == Profile { name: "Cy", phone: "55501" }
+    }
+  })
+}
+
+table Name    | words: Str {
+  ann_park    | "Ann Park"
+  annpark     | "AnnPark"
+  zoe         | "Zoë Ås"
+  plain_zoe   | "Zoe As"
+  of_disabled | "Di Left"
+  of_invited  | "Ivy New"
+}
+
+type Spelling = plain | capitals | small | padded | spread | odd_spaces
+
+fn spelled(name: Name, spelling: Spelling) -> Text {
+  match spelling {
+    :plain => name.words
+    :capitals => unicode.upper(name.words)
+    :small => unicode.lower(name.words)
+    :padded => "  {name.words} "
+    :spread => name.words.replace(" ", "   ")
+    :odd_spaces => name.words.replace(" ", "\u{a0}\t")
+  }
+}
+
+type Renamings = List<(Role, Name, Spelling)> where 40 <= it.size <= 50
+
+test "a change of name is refused just when it would give two of the club one name" (
+  renamings: Renamings,
+) {
+  play(() => {
+    (admin, (di, di_id)) = (signed_in("admin"), invited("di"))
+    expect rename(di, Name.of_disabled.words)
+    admin.send(Server.people.set_disabled(di_id, true))
+    admin.send(Server.people.invite(Name.of_invited.words, "ivy@example.com", :member))
+
+    // There's one person of each role.
+    clients = [joined("nia"), member("bo"), invited("lee", :leader).0, admin]
+    var names = Map<Role, Name>()
+    for (role, name, spelling) in renamings {
+      is_taken = name is :of_disabled | :of_invited
+        or names.any((other, theirs) => other != :newcomer and theirs == name)
+      is_allowed = role == :newcomer or names.get(role) == name or not is_taken
+
+      (client, typed) = (clients[Int(role)], spelled(name, spelling))
+      old_name = client.send(Server.account.my_name())
+      expect rename(client, typed) == is_allowed
+      expect client.send(Server.account.my_name()) == if is_allowed { typed } else { old_name }
+      if is_allowed { names[role] = name }
     }
   })
 }
