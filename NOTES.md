@@ -3,7 +3,7 @@
 ## Open questions for the owner
 - **Should anyone be able to take off a driver who has left the club?** The brief says that nobody can change another member's seat offer, so today nobody can, not even an admin. The sign-ups of a disabled account stay, and each hike that it's on warns everyone. Their car is still given riders, even ahead of a waiting driver who could really come, and nobody gets a mail about it. If it won't come, the leader has to cancel the hike and post it again.
 - **Should someone's number be hidden once they've left the club, or been demoted?** Today it's shown as before on the hikes that they're on, and a disabled member can't remove it.
-- **Should two members be allowed the same name?** Today anyone can take another's, and the lists and all their old lines of history then show it.
+- **Should the history keep the names that people had at the time?** It shows today's. So someone who's made a newcomer again can take a member's name without a leader letting them in, and their old lines then show it. A member can also take a name that another has just given up.
 
 ## Rules that must always hold
 
@@ -30,6 +30,7 @@
 
 ### The record
 16. A hike's history says who really did what, and when. It misses no change that can move people, and nobody can rewrite it.
+17. A member, leader or admin can't change their name to one that another of them has, even one who's disabled or invited. Capitals and extra spaces are ignored.
 
 | Who | May |
 |-|-|
@@ -55,5 +56,6 @@
 - A leader who is demoted no longer manages their hikes, and sees just the numbers that a member would.
 - Leaders are trusted. They can post, edit and invite without limit, and may enable a member whom an admin disabled.
 - Numbers are shown as soon as people share a car, however far off the hike is.
+- People who share a name can still change their number, and the capitals and spaces in that name.
 - A phone number is a link to call it, unless it looks like two numbers.
 - Times are entered and shown in the time zone of the reader's device.

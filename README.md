@@ -4,6 +4,8 @@ A hiking club's trip list, in which the places come from members' cars. A leader
 
 Each place goes to the first person in line who can get there. A rider needs a free seat, so when the cars are full, the first waiting driver moves ahead. The app says who a change would move before you make it, emails those people, and keeps a history. People who share a car see each other's phone numbers. NOTES.md has all the rules, and the open questions.
 
+A member, leader or admin can't change their name to that of another, ignoring capitals and extra spaces. That check has limits. It doesn't catch names that only look alike, as with a letter from another alphabet or an invisible character. A newcomer may choose any name, and a leader may invite someone under any name, so leaders should look at those first. People who already share a name keep it.
+
 ## Starting it
 
     ADMIN_EMAIL=you@example.com ADMIN_PASSWORD=a-long-password stet run --watch

@@ -14,7 +14,7 @@ import ./account { UserName }
 import ./account_mail
 import ./roles
 import ./roles { Role }
-import ./state { database, State }
+import ./state { database, name_key, State }
 
 // If the role went to whoever joined first, a stranger could take over a new server. If no admin
 // can sign in, a new ADMIN_EMAIL adds another, who can then disable the old ones.
@@ -32,6 +32,18 @@ pub fn add_first_admin() {
 pub fn is_shut_out(id: Str) -> Bool {
   person = database.members().get(id) else return true
   person.disabled or person.role < Role.member.rank()
+}
+
+// Whether a member, leader or admin would get another's name by changing theirs to this. Someone
+// who's disabled or invited counts. Those who already share a name may keep it.
+pub fn would_borrow_name(db: State, tx: Tx, id: Str, name: Str) -> Bool {
+  wanted = name_key(name)
+  if not is_let_in(tx, id) or name_key(account.name_of(db, id)) == wanted { return false }
+  db.names.all_with_key(it => it.name_key, wanted).keys().any(other => is_let_in(tx, other))
+}
+
+fn is_let_in(tx: Tx, id: Str) -> Bool {
+  tx.members.get(id) is some(person) and person.role >= Role.member.rank()
 }
 
 pub data Person {

@@ -119,6 +119,27 @@ test "a member can't take another's name, but a newcomer can, and keeps it" {
   })
 }
 
+test "the form says that a name is taken, and saves neither it nor the number" with test_tabs {
+  play(() => {
+    (bo, _) = (member("bo"), member("cy"))
+    tab = bo.open_tab("/account")
+    tab.type("Name", "Cy")
+    tab.type("Phone (optional)", "55501")
+    tab.click("Save details")
+    expect tab.texts(css(".field-error"))
+      == ["Someone in the club already has that name. Add a surname or an initial."]
+    expect bo.send(Server.profile.mine()) == Profile { name: "bo", phone: none }
+  })
+}
+
+test "someone can still be invited under a member's name" {
+  play(() => {
+    (admin, _) = (signed_in("admin"), member("cy"))
+    admin.send(Server.people.invite("cy", "cyrus@example.com", :member))
+    expect admin.send(Server.people.list()).count(it => it.name == "cy") == 2
+  })
+}
+
 table Name    | words: Str {
   ann_park    | "Ann Park"
   annpark     | "AnnPark"

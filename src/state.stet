@@ -1,5 +1,6 @@
 // What the server saves, and the rules that it follows. Rows are held in memory, and each change is
 // synced to a log on disk before the reply is sent.
+import unicode
 import server/members
 import server/private_rows { Private }
 import server/saved_state
@@ -12,6 +13,15 @@ import ./roles { Role }
 // A form shows the message that follows each `where`.
 pub type UserName = Text
   where not it.is_blank() and it.char_count() <= 100, "Enter a name of up to 100 characters."
+
+// Names that differ only in capitals or extra spaces have the same key.
+pub fn name_key(name: Str) -> Text { unicode.name_key(unicode.words(name).join(" ")) }
+
+pub data NameIndexes { name_key: store.Index<Text> }
+
+pub NameIndexes is store.Indexes<Text, UserName> {
+  fn add_keys(edit self, _id: Text, name: UserName) { @name_key.add(name_key(name)) }
+}
 
 pub type Phone = Text where is_phone_number(it), "Enter a phone number, such as 07700 900123."
 
@@ -39,7 +49,7 @@ pub data SignUp { turn: Int, choice: Choice }
 pub data Event { at: Moment, actor_id: Text, deed: Deed, promoted: List<Text>, bumped: List<Text> }
 
 pub type State {
-  pub names: store.Table<Text, UserName> = store.Table(),  // by member id
+  pub names: store.Table<Text, UserName, store.InMemory, NameIndexes> = store.Table(),  // by member id
   pub phones: store.Table<Text, Private<Phone>> = store.Table(),  // by member id
   pub hikes: store.Table<Text, Hike, store.InMemory, HikeIndexes> = store.Table(),  // by id
   pub sign_ups: store.Table<(Text, Text), SignUp> = store.Table(),  // by hike id and member id
