@@ -15,7 +15,7 @@ pub fn mail_after(hike_id: Str, act: fn()) -> List<Text> {
   act()
   wait(1m)
   var sent = List<Text>()
-  for name in ["lee", "ann", "bo", "cy", "di"] {
+  for name in ["lee", "ann", "bo", "cy", "di", "dee", "eve"] {
     to_them: Text = "MAIL {name}@example.com"
     for message in since.outgoing_calls(to_them) {
       body = last_as_reply([message]).body
