@@ -1,16 +1,15 @@
 # Notes
 
 ## Open questions for the owner
-- **Should anyone be able to take off a driver who has left the club?** The brief says that nobody can change another member's seat offer, so today nobody can, not even an admin. The sign-ups of a disabled account stay, and each hike that it's on warns everyone. Their car is still given riders, even ahead of a waiting driver who could really come, and nobody gets a mail about it. If it won't come, the leader has to cancel the hike and post it again.
-- **Should someone's number be hidden once they've left the club, or been demoted?** Today it's shown as before on the hikes that they're on, and a disabled member can't remove it.
+- **Should a leader be emailed when they gain or lose a place by disabling someone, or by letting them back in?** Today they aren't, since the usual emails are only for someone else's change. But the People screen has no forecast, so they may not notice.
 - **Should the history keep the names that people had at the time?** It shows today's. So someone who's made a newcomer again can take a member's name without a leader letting them in, and their old lines then show it. A member can also take a name that another has just given up.
 
 ## Rules that must always hold
 
 ### Who's going
-1. Everyone shown as going has a seat, in their own car or in the car of a driver who's going. No car has more riders than its driver offered seats for.
+1. Everyone shown as going has a seat, in their own car or in the car of a driver who's going. No car has more riders than its driver offered seats for. On a hike that's still to come, they and their driver are in the club.
 2. The group is never over its limit, and drivers count toward that.
-3. Everyone who has signed up is either in one car or on the waiting list, which is in order of sign-up.
+3. Everyone who has signed up is in one car, on hold, or on the waiting list, which is in order of sign-up.
 4. No rider goes while someone who signed up earlier waits. A driver only moves ahead when the earlier cars are full.
 5. Nobody waits while the group has a place that they could get to.
 6. When a driver withdraws, those who lose their seats are the latest riders, and they go to the front of the waiting list, in order.
@@ -21,11 +20,11 @@
 9. Nobody can make, change or withdraw another member's sign-up or seat offer. That goes for leaders and admins too.
 10. Nobody jumps the queue. A new sign-up goes to the back, and changing one keeps its turn. No series of a waiting member's own changes gets them a place at the cost of someone who signed up earlier. So while a group is full, a waiting member's change is refused if it would cost anyone their place.
 11. Only a leader posts a hike, and in their own name. Only that leader or an admin edits or cancels it.
-12. Once a hike has set off or been canceled, neither it nor its sign-ups change.
+12. Once a hike has set off or been canceled, neither it nor its sign-ups change. It keeps its lists, whoever leaves or returns later.
 
 ### Who may see what
 13. A visitor, or a newcomer who hasn't been let in, sees no hikes and no members.
-14. A phone number is seen only by its owner, the people in their car and their hike's leader. While a leader is signed up, their own is seen by everyone who's going. That ends when the hike is canceled, or a day after it sets off.
+14. A phone number is seen only by its owner, the people in their car and their hike's leader. While a leader is signed up, their own is seen by everyone who's going. That ends when the hike is canceled, or a day after it sets off. While someone is out of the club, nobody else sees their number.
 15. Only leaders and admins see email addresses.
 
 ### The record
@@ -52,7 +51,9 @@
 - A hike can't be posted for, or moved to, a time that has passed. Canceling one can't be undone.
 - Each hike has a history of who did what, and who got or lost a place by it. Every member sees its latest 200 lines.
 - People get an email when someone else's change gives or costs them a place, moves the time or the meeting place, or cancels the hike. A change of car gets none. A mail that's held up is dropped once it's no longer true.
-- Someone who is disabled, or whom an admin makes a newcomer again, gets no more mail about hikes, and each hike that they're on warns everyone. So does its card in the list, for those who have signed up.
+- Someone who is disabled, or whom an admin makes a newcomer again, is out of the club. They get no mail about hikes, and their sign-ups for open hikes are on hold.
+- A sign-up that's on hold keeps its turn, seats and note. Cars, the waiting list, counts, forecasts and who sees whose number are worked out without it. When its owner is back, it counts again at its old turn, even if that costs someone a place.
+- Going on hold and coming back each add a line to the history, with the usual emails. A member who comes back to a place gets one too. Neither counts toward anyone's 20 changes.
 - A leader who is demoted no longer manages their hikes, and sees just the numbers that a member would.
 - Leaders are trusted. They can post, edit and invite without limit, and may enable a member whom an admin disabled.
 - Numbers are shown as soon as people share a car, however far off the hike is.

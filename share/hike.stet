@@ -42,7 +42,7 @@ pub type Note = Text where it.char_count() <= 120, "Keep the note to 120 charact
 
 pub data Choice { travel: Travel = :rider, note: Note = "" }
 
-// What someone did, as a hike's history has it.
+// What someone did, as a hike's history has it. A `member` is saved as an id, and shown by name.
 pub type Deed =
   | posted(Travel)
   | signed_up(Travel)
@@ -51,3 +51,5 @@ pub type Deed =
   | changed_limit(Int)
   | changed_meeting
   | canceled
+  | put_on_hold(member: Text)
+  | took_off_hold(member: Text)

@@ -120,6 +120,7 @@ pub spec fn may_see_number(
   found = db.hikes.row(hike_id) else return false
   if found.cancel_reason is not none or found.details.starts <= now - 24h { return false }
   if db.sign_ups.row((hike_id, owner_id)) is none { return false }
+  if db.is_on_hold(hike_id, owner_id) or db.out_of_club.row(owner_id) is not none { return false }
   if viewer_id == found.leader_id and rank >= Role.leader.rank() { return true }
 
   any car in seating.plan(db.queue(hike_id), found.details.limit).cars() {
@@ -141,7 +142,8 @@ pub fn contacts(db: State, viewer: Member, hike_id: Str, now: Moment) -> List<Co
 }
 
 // A hike's leader may call anyone on it. The others who are going may call the leader and the
-// people in their own car.
+// people in their own car. Someone who left the club after it set off is listed, but can't be
+// called.
 fn may_call(db: State, viewer: Member, hike_id: Str, now: Moment) -> List<Walker> {
   claim if succeeds {
     every walker in result {
@@ -152,7 +154,8 @@ fn may_call(db: State, viewer: Member, hike_id: Str, now: Moment) -> List<Walker
   found = hike(db, viewer, hike_id)
   if found.cancel_reason is not none or found.details.starts <= now - day_out { return [] }
 
-  others = queue(db, viewer, hike_id).filter(it => it.id != viewer.id)
+  others =
+    queue(db, viewer, hike_id).filter(it => it.id != viewer.id and not db.out_of_club.has(it.id))
   if found.leader_id == viewer.id and viewer.may_manage(found) { return others }
 
   cars = plan(db, viewer, hike_id).cars()

@@ -74,7 +74,7 @@ pub fn send_queued() {
 fn send(mailer: Mailer, site_url: Href, notice: Notice) {
   // Nothing is sent to someone who has left the club, or once it's out of date.
   claim before mail.try_send(_, _) {
-    last people.is_shut_out(id) returned false
+    last people.is_out(_, id) returned false
       and id == notice.member_id
       and last is_still_true(_, checked, _) returned true
       and checked == notice
@@ -83,10 +83,12 @@ fn send(mailer: Mailer, site_url: Href, notice: Notice) {
   // No other account is looked up, so no other member's address can get into the mail.
   claim before members.Members.get(_, id) { id == notice.member_id }
 
-  db = database.state()
-  recipient = database.members().get(notice.member_id) else return
+  (db, accounts) = (database.state(), database.members())
+  recipient = accounts.get(notice.member_id) else return
   hike = db.hikes.get(notice.hike_id) else return
-  if people.is_shut_out(notice.member_id) or not is_still_true(db, notice, Clock.now()) { return }
+  if people.is_out(accounts, notice.member_id) or not is_still_true(db, notice, Clock.now()) {
+    return
+  }
 
   address = smtp.Address.parse_international(recipient.name)
     else fail jobs.give_up(error.other("a member's address isn't valid"))

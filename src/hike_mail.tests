@@ -7,7 +7,6 @@ import ./helpers {
 import ./main { play }
 import ./people { invited }
 import ./state { Hike, SignUp }
-import ./hikes
 
 // Does something, and gives the mail that it led to, as in "ann got_place".
 pub fn mail_after(hike_id: Str, act: fn()) -> List<Text> {
@@ -53,15 +52,14 @@ test "someone whose account is disabled hears no more" with scenarios {
   })
 }
 
-test "someone who is made a newcomer again hears no more, and their hike warns of it"
-    with scenarios {
+test "someone who is made a newcomer again hears no more" with scenarios {
   play(() => {
     ((lee, hike), (ann, ann_id)) = (lees_hike(), invited("ann"))
     drive(ann, hike, 2)
     ride(member("bo"), hike)
     signed_in("admin").send(Server.people.set_role(ann_id, :newcomer))
+    wait(1m)  // for the mail to those who were in her car
     expect mail_after(hike, () => update_hike(lee, hike, ridge_walk(day: 7))) == ["bo new_meeting"]
-    expect lee.send(Server.hikes.disabled_walkers(hike)).map(it => it.id) == [ann_id]
   })
 }
 

@@ -1,15 +1,11 @@
 // The hikes as members see them.
 import server/backend { Now, User }
-import server/private_rows
-import server/saved_state
 import ../share/hike { Details, Status }
 import ../share/seating { Plan, Standing, Walker }
 import ./access { Contact, Member }
 import ./account
-import ./people
-import ./roles { Role }
 import ./sign_ups { Meeting, OwnSignUp }
-import ./state { database, Hike, State }
+import ./state { Hike, State }
 
 // `standing` is the reader's own.
 pub data Listing {
@@ -93,18 +89,4 @@ pub proof fn a_page_has_its_hikes_plan(user: User, db: State, now: Now, id: Text
       and page.plan == seating.plan(page.queue, page.details.limit)
       and page.viewer_id == user.id
   }
-}
-
-// Those who have signed up for a hike, but have since been disabled or made newcomers again. They
-// can't withdraw, and nobody may do it for them, so the others need to know.
-export query disabled_walkers(user: User, id: Text) -> List<Walker> {
-  // This doesn't take the State, so privacy.stet can't cover it.
-  claim if user.role < Role.member.rank() {
-    fails and saved_state.Database.state never called and people.is_shut_out never called
-  }
-
-  claim never uses private_rows.read_as
-
-  viewer = access.member(user)
-  access.queue(database.state(), viewer, id).filter(walker => people.is_shut_out(walker.id))
 }

@@ -91,21 +91,7 @@ test "a hike's time is shown in the reader's zone" with test_tabs {
   })
 }
 
-test "a disabled driver's offer stays, and everyone is warned" with test_tabs {
-  play(() => {
-    ((lee, hike), (ann, ann_id)) = (lees_hike(), invited("ann"))
-    drive(ann, hike, 2)
-    tab = member("bo").open_tab("/hikes/{hike}")
-    expect tab.count(css(".alert")) == 0
-
-    lee.send(Server.people.set_disabled(ann_id, true))
-    expect becomes_true(15s, () => tab.screen().contains("ann can no longer see this hike"))
-    expect tab.texts(css(".car .name")) == ["ann", "lee"]
-  })
-}
-
-test "each screen that promises a seat warns just while its driver is out of the club"
-    with test_tabs {
+test "each screen promises a seat just while its driver is in the club" with test_tabs {
   (is_list, is_disabled) = (each(true, false), each(true, false))
   play(() => {
     ((lee, hike), (ann, ann_id), admin) = (lees_hike(), invited("ann"), signed_in("admin"))
@@ -119,25 +105,14 @@ test "each screen that promises a seat warns just while its driver is out of the
       }
 
       wait(15s)
-      expect tab.is_visible("You're going, in ann's car")
-      expect tab.texts(css(".alert")).any(it => it.starts_with("ann ")) == is_out
+      expect tab.is_visible("You're going, in ann's car") != is_out
+      expect tab.is_visible("You're 1st on the waiting list") == is_out
+      expect tab.count(css(".alert")) == 0
     }
   })
 }
 
 // ## The lists of hikes
-
-test "the list warns a rider whose driver has been disabled" with test_tabs {
-  play(() => {
-    ((lee, hike), (ann, ann_id)) = (lees_hike(), invited("ann"))
-    drive(ann, hike, 2)
-    signed_in("admin").send(Server.people.set_disabled(ann_id, true))
-
-    tab = lee.open_tab("/")
-    expect tab.texts(css(".standing")) == ["You're going, in ann's car"]
-    expect tab.count(css(".hike-card .alert")) == 1
-  })
-}
 
 test "the list is in order of date, with the reader's standing and what each hike needs"
     with test_tabs {

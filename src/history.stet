@@ -15,7 +15,11 @@ export query of_hike(user: User, db: State, hike_id: Text) -> List<Entry> {
   access.latest_events(db, access.member(user), hike_id).map(event => Entry {
     at: event.at,
     actor: account.name_of(db, event.actor_id),
-    deed: event.deed,
+    deed: match event.deed {
+      :put_on_hold(id) => :put_on_hold(account.name_of(db, id))
+      :took_off_hold(id) => :took_off_hold(account.name_of(db, id))
+      else => event.deed
+    },
     promoted: event.promoted.map(id => account.name_of(db, id)),
     bumped: event.bumped.map(id => account.name_of(db, id)),
   })
@@ -52,9 +56,14 @@ pub fn record(
     none => Moves { promoted: [], bumped: [] }
   }
 
+  add_line(edit db, edit tx, hike_id, deed, moves)
+}
+
+// Adds a line in the name of whoever is making this change, and tells those who moved.
+pub fn add_line(edit db: State, edit tx: Tx, hike_id: Str, deed: Deed, moves: Moves) {
   event = Event {
     at: tx.now,
-    actor_id: actor.id,
+    actor_id: tx.user_id,
     deed,
     promoted: moves.promoted.map(walker => walker.id),
     bumped: moves.bumped.map(walker => walker.id),

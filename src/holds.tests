@@ -1,15 +1,21 @@
 // What happens to people's sign-ups while they're out of the club.
-import server/scenarios { TestClient, wait }
+import calls { Edit }
+import server/scenarios { TestClient, kill, start, wait }
+import ../share/hike { Choice }
 import ./account { signed_in }
 import ./helpers {
-  cancel_hike, drive, lees_hike, member, ride, ridge_walk, seating_of, setting_phone,
+  cancel_hike, changing, drive, lees_hike, member, own_sign_up, ride, ridge_walk, seating_of,
+  setting_phone,
 }
 import ./hike_mail { mail_after }
 import ./hikes
 import ./leading { NewHike }
 import ./main { play }
+import ./paper_list { Line, lines_of }
 import ./people { id_of, invited }
+import ./profile { phones_seen }
 import ./roles { Role }
+import ./sign_ups { OwnSignUp }
 
 with scenarios
 
@@ -28,16 +34,95 @@ fn full_hike() -> (TestClient, Text) {
   (lee, hike)
 }
 
-fn disable(staff: TestClient, name: Str) {
-  staff.send(Server.people.set_disabled(id_of(staff, name), true))
-}
+fn disable(staff: TestClient, name: Str) { change_account(staff, id_of(staff, name), :disable) }
+fn enable(staff: TestClient, name: Str) { change_account(staff, id_of(staff, name), :enable) }
+
+// The history since the six signed up.
+fn new_lines(client: TestClient, hike: Str) -> List<Line> { lines_of(client, hike)[6..] }
+
+const ann_left = Line { actor: "lee", deed: :put_on_hold("ann"), promoted: ["dee"], bumped: ["cy"] }
 
 test "a disabled driver's places go to a car that can come, and those who move are told" {
   play(() => {
     (lee, hike) = full_hike()
+    (ann, bo, dee) = (signed_in("ann"), signed_in("bo"), signed_in("dee"))
+    for i, driver in [ann, dee] { _ = driver.send(setting_phone(driver, "5550{i}")) }
+    expect phones_seen(lee, hike) == ["55500", "55501"] and phones_seen(bo, hike) == ["55500"]
+
     mail = mail_after(hike, () => disable(lee, "ann"))
     expect seating_of(lee, hike) == without_ann
     expect mail == ["cy lost_place", "dee got_place"]
+    expect phones_seen(lee, hike) == ["55501"] and phones_seen(bo, hike) == ["55501"]
+
+    expect mail_after(hike, () => disable(lee, "ann")).is_empty()
+    expect new_lines(lee, hike) == [ann_left]
+  })
+}
+
+test "a driver who's enabled after a restart has her turn, her offer and her note" {
+  play(() => {
+    ((lee, hike), ann) = (full_hike(), signed_in("ann"))
+    own = own_sign_up(ann, hike)
+    choice = Choice { ..own.choice, note: "Red van" }
+    _ = ann.send(Server.sign_ups.change(hike, own.turn, Edit.of(own.choice, choice)))
+    _ = mail_after(hike, () => disable(lee, "ann"))
+    kill()
+    start([])
+    expect seating_of(lee, hike) == without_ann
+
+    expect mail_after(hike, () => enable(lee, "ann"))
+      == ["ann got_place", "cy got_place", "dee lost_place"]
+    expect seating_of(lee, hike) == at_first
+    expect own_sign_up(signed_in("ann"), hike) == OwnSignUp { ..own, choice }
+    expect new_lines(lee, hike) == [
+      ann_left,
+      Line { actor: "lee", deed: :took_off_hold("ann"), promoted: ["cy"], bumped: ["dee"] },
+    ]
+  })
+}
+
+test "a rider who's made a newcomer again is on hold until he's let in" {
+  play(() => {
+    (lee, hike) = full_hike()
+    change_account(signed_in("admin"), id_of(lee, "bo"), :demote)
+    expect seating_of(lee, hike) == "[ann lee cy] [dee] eve"
+
+    disable(lee, "bo")
+    enable(lee, "bo")
+    expect seating_of(lee, hike) == "[ann lee cy] [dee] eve"
+    expect new_lines(lee, hike)
+      == [Line { actor: "Admin", deed: :put_on_hold("bo"), promoted: ["dee"] }]
+
+    change_account(lee, id_of(lee, "bo"), :let_in)
+    expect seating_of(lee, hike) == at_first
+  })
+}
+
+test "a hike that has set off or been canceled stays as it stood, whoever leaves or returns" {
+  (is_canceled, was_out) = (each(false, true), each(false, true))
+  play(() => {
+    (lee, hike) = full_hike()
+    if was_out { disable(lee, "ann") }
+    _ = mail_after(hike, () => if is_canceled { cancel_hike(lee, hike) } else { wait(119h) })
+    lines = new_lines(lee, hike)
+
+    mail = mail_after(hike, () => if was_out { enable(lee, "ann") } else { disable(lee, "ann") })
+    expect seating_of(lee, hike) == if was_out { without_ann } else { at_first }
+    expect mail.is_empty() and new_lines(lee, hike) == lines
+  })
+}
+
+test "holds don't count toward anyone's 20 changes" {
+  play(() => {
+    (lee, hike) = full_hike()
+    for _ in 0..20 {
+      disable(lee, "ann")
+      enable(lee, "ann")
+    }
+
+    for person in [lee, signed_in("ann")] {
+      expect person.send(changing(person, hike, :driver(4))).travel == :driver(4)
+    }
   })
 }
 

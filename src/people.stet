@@ -12,6 +12,7 @@ import server/password_reset
 import ./account
 import ./account { UserName }
 import ./account_mail
+import ./holds
 import ./roles
 import ./roles { Role }
 import ./state { database, name_key, State }
@@ -29,8 +30,8 @@ pub fn add_first_admin() {
 }
 
 // Whether someone can't get to the club's hikes. It's false for a member who has only signed out.
-pub fn is_shut_out(id: Str) -> Bool {
-  person = database.members().get(id) else return true
+pub fn is_out(accounts: members.Members, id: Str) -> Bool {
+  person = accounts.get(id) else return true
   person.disabled or person.role < Role.member.rank()
 }
 
@@ -91,6 +92,7 @@ Invitation is backend.Change {
     member = password_reset.invite(edit tx, @email, members.as_staff(staff), database)
     members.set_role(edit tx, member.id, @role.rank(), members.as_staff(staff), database)
     db.names.put(member.id, @name)
+    holds.follow_account(edit db, edit tx, member.id)
   }
 }
 
@@ -98,25 +100,28 @@ Invitation is backend.Change {
 export mutation withdraw(staff: Staff, edit db: State, edit tx: Tx, id: Text) {
   members.withdraw_invitation(edit tx, id, members.as_staff(staff), database)
   db.names.remove(id)
+  db.out_of_club.remove(id)
 }
 
 // This leaves alone anyone who has been given a role since the leader's screen was drawn.
-export mutation let_in(staff: Staff, edit _db: State, edit tx: Tx, id: Text) {
+export mutation let_in(staff: Staff, edit db: State, edit tx: Tx, id: Text) {
   person = tx.members.get(id) else fail calls.not_found("That account no longer exists.")
   if person.role == Role.newcomer.rank() {
     members.set_role(edit tx, id, Role.member.rank(), members.as_staff(staff), database)
+    holds.follow_account(edit db, edit tx, id)
   }
 }
 
-export mutation set_role(staff: Staff, edit _db: State, edit tx: Tx, id: Text, role: Role) {
+export mutation set_role(staff: Staff, edit db: State, edit tx: Tx, id: Text, role: Role) {
   roles.check_at_least(staff.role, :admin)
   members.set_role(edit tx, id, role.rank(), members.as_staff(staff), database)
+  holds.follow_account(edit db, edit tx, id)
 }
 
 // For someone who has left. They're signed out and can't sign in, and their rows stay.
 export mutation set_disabled(
   staff: Staff,
-  edit _db: State,
+  edit db: State,
   edit tx: Tx,
   id: Text,
   is_disabled: Bool,
@@ -126,4 +131,6 @@ export mutation set_disabled(
   } else {
     members.enable(edit tx, id, members.as_staff(staff), database)
   }
+
+  holds.follow_account(edit db, edit tx, id)
 }

@@ -10,7 +10,7 @@ import ./roles { Role }
 
 with scenarios
 
-fn phones_seen(person: TestClient, hike_id: Str) -> List<Text> {
+pub fn phones_seen(person: TestClient, hike_id: Str) -> List<Text> {
   person.send(Server.hikes.one(hike_id)).contacts.map(it => it.phone)
 }
 

@@ -49,26 +49,38 @@ pub data SignUp { turn: Int, choice: Choice }
 pub data Event { at: Moment, actor_id: Text, deed: Deed, promoted: List<Text>, bumped: List<Text> }
 
 pub type State {
-  pub names: store.Table<Text, UserName, store.InMemory, NameIndexes> = store.Table(),  // by member id
+  // by member id
+  pub names: store.Table<Text, UserName, store.InMemory, NameIndexes> = store.Table(),
   pub phones: store.Table<Text, Private<Phone>> = store.Table(),  // by member id
   pub hikes: store.Table<Text, Hike, store.InMemory, HikeIndexes> = store.Table(),  // by id
   pub sign_ups: store.Table<(Text, Text), SignUp> = store.Table(),  // by hike id and member id
   pub next_turn: Int = 0,
   pub events: store.Table<(Text, Text), Event> = store.Table(),  // by hike id and event id
+
+  // holds.stet keeps these two in step with the accounts, which a query can't read.
+  pub out_of_club: store.Table<Text, ()> = store.Table(),    // by member id
+  pub holds: store.Table<(Text, Text), ()> = store.Table(),  // by hike id and member id
 }
 
 pub State is store.Tables
 
-// Everyone who has signed up for a hike, in order of sign-up.
-pub fn State.queue(self, hike_id: Str) -> List<Walker> {
+// Those whose sign-ups for a hike count, in order of sign-up.
+pub fn State.queue(self, hike_id: Str) -> List<Walker> { @walkers(hike_id, false) }
+
+pub fn State.on_hold(self, hike_id: Str) -> List<Walker> { @walkers(hike_id, true) }
+
+fn State.walkers(self, hike_id: Str, is_held: Bool) -> List<Walker> {
   claim seating.is_in_order(result) and seating.has_each_once(result)
 
   // Everyone in it has signed up for this hike, and has their own name, turn, seats and note.
   claim every walker in result { @is_signed_up_as(hike_id, walker) }
 
-  // Nobody who has signed up is left out.
+  // It has everyone who's on hold, or else everyone who isn't, and nobody else.
+  claim every walker in result { @is_on_hold(hike_id, walker.id) == is_held }
   claim every id: Text {
-    if @sign_ups.row((hike_id, id)) is not none { result.any(it => it.id == id) }
+    if @sign_ups.row((hike_id, id)) is not none and @is_on_hold(hike_id, id) == is_held {
+      result.any(it => it.id == id)
+    }
   }
 
   var walkers = List<Walker>()
@@ -78,13 +90,15 @@ pub fn State.queue(self, hike_id: Str) -> List<Walker> {
       @is_signed_up_as(hike_id, walker) and not _rest.rows_left().has((hike_id, walker.id))
     }
 
+    invariant every walker in walkers { @is_on_hold(hike_id, walker.id) == is_held }
     invariant every other: Text {
-      if @sign_ups.row((hike_id, other)) is not none {
+      if @sign_ups.row((hike_id, other)) is not none and @is_on_hold(hike_id, other) == is_held {
         _rest.rows_left().has((hike_id, other)) or walkers.any(it => it.id == other)
       }
     }
 
     (_, id) = row.key()
+    if @holds.has((hike_id, id)) != is_held { continue }
     SignUp { turn, choice } = row.value()
     name = @names.get(id) else ""
     walkers.push(Walker { id, name, turn, travel: choice.travel, note: choice.note })
@@ -92,6 +106,10 @@ pub fn State.queue(self, hike_id: Str) -> List<Walker> {
 
   walkers.sort_by(walker => walker.turn)
   walkers
+}
+
+pub spec fn State.is_on_hold(self, hike_id: Str, member_id: Str) -> Bool {
+  @holds.row((hike_id, member_id)) is not none
 }
 
 pub spec fn State.is_signed_up_as(self, hike_id: Str, walker: Walker) -> Bool {
@@ -122,7 +140,7 @@ pub State is saved_state.Stored {
   // This runs after every change, whichever mutation, job or sign-up made it. If a rule is broken,
   // nothing is saved. It's proved that none is, and state.tests breaks each on purpose.
   fn rules(before: State, after: State, edit tx: saved_state.Tx) {
-    State { names, phones, hikes, sign_ups, next_turn, events } = after
+    State { names, phones, hikes, sign_ups, next_turn, events, out_of_club: _, holds: _ } = after
     is_leader = tx.role >= Role.leader.rank()
 
     only_own_name = names.all_changes(before.names, (member_id, _, _) => member_id == tx.user_id)
@@ -202,7 +220,8 @@ pub State is saved_state.Stored {
 
     is_true = events.all_changes(before.events, ((hike_id, _), _, new_row) => {
       event = new_row else return true
-      was_done(event.deed, before.facts(hike_id, tx.user_id), after.facts(hike_id, tx.user_id))
+      whose = if event.deed is :put_on_hold(id) | :took_off_hold(id) { id } else { tx.user_id }
+      was_done(event.deed, before.facts(hike_id, whose), after.facts(hike_id, whose))
     })
 
     kept_is_true = tx.keeps_rule("a new line of history says what was really done", is_true)
@@ -269,11 +288,15 @@ spec fn State.has_new_sign_ups_last(self, before: State) -> Bool {
   }
 }
 
-// What a line of history is about: a hike, and how one person travels on it.
-data Facts { hike: Hike?, travel: Travel? }
+// What a line of history is about: a hike, and one person's sign-up for it.
+data Facts { hike: Hike?, travel: Travel?, is_held: Bool }
 
 fn State.facts(self, hike_id: Str, member_id: Str) -> Facts {
-  Facts { hike: @hikes.get(hike_id), travel: @sign_ups.get((hike_id, member_id))?.choice.travel }
+  Facts {
+    hike: @hikes.get(hike_id),
+    travel: @sign_ups.get((hike_id, member_id))?.choice.travel,
+    is_held: @holds.has((hike_id, member_id)),
+  }
 }
 
 fn was_done(deed: Deed, before: Facts, after: Facts) -> Bool {
@@ -289,5 +312,7 @@ fn was_done(deed: Deed, before: Facts, after: Facts) -> Bool {
     :changed_meeting => was.details.starts != hike.details.starts
       or was.details.meeting_place != hike.details.meeting_place
     :canceled => was.cancel_reason is none and hike.cancel_reason is not none
+    :put_on_hold(_) => not before.is_held and after.is_held
+    :took_off_hold(_) => before.is_held and not after.is_held
   }
 }

@@ -5,7 +5,7 @@ import ../../share/changes
 import ../../share/hike { GroupLimit }
 import ../../share/seating { Plan, most_spare_seats }
 import ../../src/hikes { Listing }
-import ./places { LeaverWarning, PlacesMeter }
+import ./places { PlacesMeter }
 import ./words
 
 pub view HikeCards(listings: List<Listing>, if_empty: Str) {
@@ -35,7 +35,6 @@ view HikeCard(listing: Listing) {
         <p class="standing status {if standing is :waiting(_) { "warning" } else { "success" }}">
           "You're {words.standing(standing)}"
         </p>
-        <Leavers hike_id={listing.id}/>
       }
     </div>
     <div class="fullness">
@@ -47,12 +46,6 @@ view HikeCard(listing: Listing) {
       if listing.status is not :canceled(_) { <Tally plan={listing.plan} limit={@details.limit}/> }
     </div>
   </li>
-}
-
-view Leavers(hike_id: Str) {
-  live leavers = Server.hikes.disabled_walkers(hike_id)
-
-  if @leavers is some(leavers) { <LeaverWarning leavers={leavers}/> }
 }
 
 view DateTile(at: Moment) {

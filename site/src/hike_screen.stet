@@ -7,13 +7,12 @@ import ./car_lists { Cars, WaitingList }
 import ./history_list { History }
 import ./layout { Shell }
 import ./own_place { OwnPlace }
-import ./places { DriverWanted, Figures, LeaverWarning, PlacesMeter }
+import ./places { DriverWanted, Figures, PlacesMeter }
 import ./words
 
 view HikeScreen(id: Text) at "/hikes/{id}" in Shell {
   live hike = await Server.hikes.one(id)
   live entries = await Server.history.of_hike(id)
-  live disabled = await Server.hikes.disabled_walkers(id)
   live details = @hike.details
 
   <title>{@details.title}</title>
@@ -21,7 +20,6 @@ view HikeScreen(id: Text) at "/hikes/{id}" in Shell {
   if @hike.status is :set_off {
     <p class="alert">"This hike has set off, so its list is closed."</p>
   }
-  if @hike.status is :open { <LeaverWarning leavers={@disabled}/> }
   <div class="hike-layout">
     if @hike.status is :open { <OwnPlace hike={@hike}/> }
     <div class="hike-main">

@@ -53,5 +53,7 @@ fn describe(deed: Deed) -> Text {
     :changed_limit(limit) => "changed the limit to {limit}"
     :changed_meeting => "changed when or where to meet"
     :canceled => "canceled the hike"
+    :put_on_hold(member) => "put {member}'s sign-up on hold"
+    :took_off_hold(member) => "took {member}'s sign-up off hold"
   }
 }

@@ -2,7 +2,7 @@
 import icons { Icon }
 import ../../share/changes
 import ../../share/hike { GroupLimit }
-import ../../share/seating { Plan, Walker, most_spare_seats }
+import ../../share/seating { Plan, most_spare_seats }
 import ./words
 
 pub view Figures(plan: Plan, limit: GroupLimit) {
@@ -70,11 +70,4 @@ table why_nobody(places_left: Int) -> Str {
   0    => "The group is full."
   1    => "There's one place left, and the driver would take it."
   else => "Nobody is waiting for a seat."
-}
-
-pub view LeaverWarning(leavers: List<Walker>) {
-  if leavers.is_empty() { return }
-  <p class="alert warning">
-    "{words.names(leavers)} can no longer see this hike, or withdraw. Check that they're still coming, along with any car that they offered."
-  </p>
 }
