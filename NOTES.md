@@ -52,7 +52,7 @@
 - Each hike has a history of who did what, and who got or lost a place by it. Every member sees its latest 200 lines.
 - People get an email when someone else's change gives or costs them a place, moves the time or the meeting place, or cancels the hike. A change of car gets none. A mail that's held up is dropped once it's no longer true.
 - Someone who is disabled, or whom an admin makes a newcomer again, is out of the club. They get no mail about hikes, and their sign-ups for open hikes are on hold.
-- A sign-up that's on hold keeps its turn, seats and note. Cars, the waiting list, counts, forecasts and who sees whose number are worked out without it. When its owner is back, it counts again at its old turn, even if that costs someone a place.
+- A sign-up that's on hold keeps its turn, seats and note, and the hike lists it under "On hold". Cars, the waiting list, counts, forecasts and who sees whose number are worked out without it. When its owner is back, it counts again at its old turn, even if that costs someone a place.
 - Going on hold and coming back each add a line to the history, with the usual emails. A member who comes back to a place gets one too. Neither counts toward anyone's 20 changes.
 - A leader who is demoted no longer manages their hikes, and sees just the numbers that a member would.
 - Leaders are trusted. They can post, edit and invite without limit, and may enable a member whom an admin disabled.

@@ -26,7 +26,7 @@ main h2 { margin: 0 }
 .banner .facts { color: inherit; font-size: 1em }
 .facts { display: flex; flex-wrap: wrap; gap: .3rem 1.1rem; color: var(--muted-foreground); font-size: .93em }
 .facts li { display: flex; align-items: center; gap: .4em }
-.facts, .hike-cards, .legend, .cars, .car ul, .waiting, .history { margin-block: 0; padding: 0; list-style: none }
+.facts, .hike-cards, .legend, .cars, .car ul, .waiting, .on-hold, .history { margin-block: 0; padding: 0; list-style: none }
 
 /* Lists of hikes */
 .hike-cards { display: grid; gap: .75rem }
@@ -98,9 +98,10 @@ main h2 { margin: 0 }
 .who { flex: 1 }
 .who small { display: block; color: var(--muted-foreground) }
 .seats-taken { padding: .45rem .9rem; border-top: 1px dashed var(--border); color: var(--muted-foreground); font-size: .85em }
-.waiting { border: 1px solid var(--border); border-radius: var(--radius); background: var(--card) }
-.waiting li { padding-block: .55rem }
-.waiting li + li { border-top: 1px solid var(--border) }
+.waiting, .on-hold { border: 1px solid var(--border); border-radius: var(--radius); background: var(--card) }
+:is(.waiting, .on-hold) li { padding-block: .55rem }
+:is(.waiting, .on-hold) li + li { border-top: 1px solid var(--border) }
+.on-hold { border-style: dashed; background: none }
 .position { min-width: 1.25rem; color: var(--muted-foreground); font-weight: 600; text-align: center }
 
 /* Forms */

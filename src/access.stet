@@ -79,6 +79,8 @@ pub fn hike_to_manage(db: State, viewer: Member, id: Str, now: Moment) -> Hike {
 
 pub fn queue(db: State, _viewer: Member, hike_id: Str) -> List<Walker> { db.queue(hike_id) }
 
+pub fn on_hold(db: State, _viewer: Member, hike_id: Str) -> List<Walker> { db.on_hold(hike_id) }
+
 pub fn plan(db: State, viewer: Member, hike_id: Str) -> Plan {
   claim fails == (db.hikes.row(hike_id) is none)
   claim if db.hikes.row(hike_id) is some(saved) {

@@ -7,13 +7,14 @@ import ./account
 import ./sign_ups { Meeting, OwnSignUp }
 import ./state { Hike, State }
 
-// `standing` is the reader's own.
+// `standing` is the reader's own. They have none if the hike closed while they were on hold.
 pub data Listing {
   key id: Text,
   details: Details,
   leader: Text,
   status: Status,
   plan: Plan,
+  is_signed_up: Bool,
   standing: Standing?,
 }
 
@@ -28,6 +29,7 @@ fn listing(db: State, viewer: Member, now: Moment, id: Str, hike: Hike) -> Listi
     details: hike.details,
     leader: account.name_of(db, hike.leader_id),
     status: hike.status(now),
+    is_signed_up: access.own_sign_up(db, viewer, id) is not none,
     standing: plan.standing(viewer.id),
     plan,
   }
@@ -56,6 +58,7 @@ pub data HikePage {
   status: Status,
   may_manage: Bool,
   queue: List<Walker>,
+  on_hold: List<Walker>,
   plan: Plan,
   contacts: List<Contact>,
   viewer_id: Text,
@@ -74,6 +77,7 @@ export query one(user: User, db: State, now: Now, id: Text) -> HikePage {
     status: hike.status(now),
     may_manage: viewer.may_manage(hike) and hike.is_open(now),
     queue,
+    on_hold: access.on_hold(db, viewer, id),
     plan: seating.plan(queue, hike.details.limit),
     contacts: access.contacts(db, viewer, id, now),
     viewer_id: viewer.id,
@@ -86,6 +90,7 @@ pub proof fn a_page_has_its_hikes_plan(user: User, db: State, now: Now, id: Text
   claim if one(user, db, now, id) returns page {
     db.hikes.row(id)?.details == page.details
       and page.queue == db.queue(id)
+      and page.on_hold == db.on_hold(id)
       and page.plan == seating.plan(page.queue, page.details.limit)
       and page.viewer_id == user.id
   }

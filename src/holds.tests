@@ -1,5 +1,6 @@
 // What happens to people's sign-ups while they're out of the club.
 import calls { Edit }
+import test_tabs { BrowserTab, css }
 import server/scenarios { TestClient, kill, start, wait }
 import ../share/hike { Choice }
 import ./account { signed_in }
@@ -123,6 +124,63 @@ test "holds don't count toward anyone's 20 changes" {
     for person in [lee, signed_in("ann")] {
       expect person.send(changing(person, hike, :driver(4))).travel == :driver(4)
     }
+  })
+}
+
+// ## On the page
+
+fn on_hold(tab: BrowserTab) -> List<Text> {
+  tab.texts(css(".on-hold .name, .on-hold small, .on-hold .badge"))
+}
+
+test "an open screen lists those on hold apart, and counts and forecasts without them"
+    with test_tabs {
+  play(() => {
+    ((lee, hike), ann) = (full_hike(), signed_in("ann"))
+    _ = ann.send(setting_phone(ann, "55500"))
+    tab = lee.open_tab("/hikes/{hike}")
+    expect not tab.is_visible("On hold")
+
+    for name in ["eve", "ann"] { disable(lee, name) }
+    wait(15s)
+    expect tab.is_visible("On hold") and on_hold(tab) == ["ann", "Offers 3 seats", "eve"]
+    expect tab.texts(css(".car .name")) == ["dee", "lee", "bo"]
+    expect tab.texts(css(".waiting .name")) == ["cy"]
+    expect tab.texts(css(".stats dd")) == ["3 of 4", "1", "0", "1"]
+    expect tab.is_visible("There's one place left, and the driver would take it.")
+    expect member("fay").open_tab("/hikes/{hike}").is_visible("You'd be 2nd on the waiting list.")
+
+    for name in ["eve", "ann"] { enable(lee, name) }
+    wait(15s)
+    expect not tab.is_visible("On hold")
+    expect tab.texts(css(".history p"))[..8] == [
+      "lee took ann's sign-up off hold.",
+      "cy got a place.",
+      "dee went back to the waiting list.",
+      "lee took eve's sign-up off hold.",
+      "lee put ann's sign-up on hold.",
+      "dee got a place.",
+      "cy went back to the waiting list.",
+      "lee put eve's sign-up on hold.",
+    ]
+  })
+}
+
+test "a member who's back after a hike has closed finds it among hers, with herself on hold"
+    with test_tabs {
+  is_canceled = each(false, true)
+  play(() => {
+    (lee, hike) = full_hike()
+    disable(lee, "ann")
+    if is_canceled { cancel_hike(lee, hike) } else { wait(119h) }
+    enable(lee, "ann")
+
+    tab = signed_in("ann").open_tab("/")
+    tab.click("Mine")
+    tab.click("Ridge Walk")
+    expect on_hold(tab) == ["ann", "You", "Offers 3 seats"]
+    expect tab.is_visible("They were out of the club when this list closed.")
+    expect tab.texts(css(".car .name")).join(" ") == if is_canceled { "" } else { "dee lee bo" }
   })
 }
 

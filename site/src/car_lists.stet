@@ -1,4 +1,4 @@
-// Who's in each car, and who's waiting.
+// Who's in each car, who's waiting, and who's on hold.
 import avatar { Avatar }
 import icons { Icon }
 import ../../share/phone_numbers { call_link }
@@ -56,13 +56,39 @@ pub view WaitingList(hike: HikePage) {
         <li class="walker">
           <span class="position">"{i + 1}"</span>
           <Person walker={walker} hike={hike}/>
-          if walker.is_driver() {
-            <span class="badge">"Offers {words.seats(walker.spare_seats())}"</span>
-          }
+          <Offer walker={walker}/>
         </li>
       }
     </ol>
   </div>
+}
+
+pub view OnHold(hike: HikePage) {
+  if hike.on_hold.is_empty() { return }
+  <div class="stack">
+    <hgroup>
+      <h2>"On hold"</h2>
+      <p>
+        if hike.status is :open {
+          "While they're out of the club, they take no place and give no seats. They keep their turn."
+        } else {
+          "They were out of the club when this list closed."
+        }
+      </p>
+    </hgroup>
+    <ul class="on-hold">
+      for walker in hike.on_hold {
+        <li class="walker">
+          <Person walker={walker} hike={hike}/>
+          <Offer walker={walker}/>
+        </li>
+      }
+    </ul>
+  </div>
+}
+
+view Offer(walker: Walker) {
+  if walker.is_driver() { <span class="badge">"Offers {words.seats(walker.spare_seats())}"</span> }
 }
 
 view Person(walker: Walker, hike: HikePage) {

@@ -3,7 +3,7 @@ import icons { Icon }
 import locale
 import ../../src/hikes { HikePage }
 import ../../src/history
-import ./car_lists { Cars, WaitingList }
+import ./car_lists { Cars, OnHold, WaitingList }
 import ./history_list { History }
 import ./layout { Shell }
 import ./own_place { OwnPlace }
@@ -28,6 +28,7 @@ view HikeScreen(id: Text) at "/hikes/{id}" in Shell {
       } else {
         <Lists hike={@hike}/>
       }
+      <OnHold hike={@hike}/>
     </div>
     <div class="hike-notes">
       if not @details.description.is_blank() {

@@ -14,7 +14,7 @@ table Shown  | label: Str | if_empty: Str {
 view HikesScreen(edit show: Shown = :everything) at "/" in Shell {
   live listings = await Server.hikes.upcoming()
   live is_leader = await Server.account.is_leader()
-  live shown = @listings.filter(it => @show is :everything or it.standing is not none)
+  live shown = @listings.filter(it => @show is :everything or it.is_signed_up)
 
   <div class="banner">
     <div class="row">
