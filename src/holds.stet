@@ -1,13 +1,22 @@
 // While someone is out of the club, their sign-ups are on hold. A hold is saved for each hike, so
 // one that has set off or been canceled keeps its lists, whoever leaves or returns later.
 import server/backend { Tx }
+import server/rules
 import ../share/changes
 import ../share/hike { Deed }
 import ../share/seating
 import ./hike_mail
 import ./history
 import ./people
-import ./state { State }
+import ./state { database, State }
+
+// For a start on data from a release that had no holds. On any other data, it changes nothing.
+pub fn catch_up() {
+  database.change(rules.no_caller(), (db, tx) => {
+    member_ids = Set.of(db.sign_ups.all().map(row => row.key().1))
+    for member_id in member_ids { follow_account(edit db, edit tx, member_id) }
+  })
+}
 
 // Call this in any change that may have put someone out of the club, or brought them back.
 pub fn follow_account(edit db: State, edit tx: Tx, member_id: Str) {

@@ -1,6 +1,8 @@
 // What happens to people's sign-ups while they're out of the club.
 import calls { Edit }
 import test_tabs { BrowserTab, css }
+import server/members
+import server/saved_state
 import server/scenarios { TestClient, kill, start, wait }
 import ../share/hike { Choice }
 import ./account { signed_in }
@@ -11,7 +13,7 @@ import ./helpers {
 import ./hike_mail { mail_after }
 import ./hikes
 import ./leading { NewHike }
-import ./main { play }
+import ./main { play, scene_settings }
 import ./paper_list { Line, lines_of }
 import ./people { id_of, invited }
 import ./profile { phones_seen }
@@ -124,6 +126,52 @@ test "holds don't count toward anyone's 20 changes" {
     for person in [lee, signed_in("ann")] {
       expect person.send(changing(person, hike, :driver(4))).travel == :driver(4)
     }
+  })
+}
+
+// ## Data from before there were holds
+
+fn main_on_old_data() -> u8 {
+  if Env.get("LEAVER") is some(id) {
+    disable_without_holds(id) catch _ { return 1 }
+  }
+
+  main.main()
+}
+
+fn disable_without_holds(id: Str) {
+  with saved_state.Store = database.open(state.store_options) {
+    database.change(rules.no_caller(), (_, tx) => {
+      members.disable(edit tx, id, members.allowed_by_app(), database)
+    })
+
+    database.close()
+  }
+}
+
+test "someone who was already out goes on hold as the server starts, on open hikes alone"
+    with test_tabs {
+  has_set_off = each(false, true)
+  scenarios.run(main_on_old_data, settings: scene_settings().map(it => it[..]), () => {
+    ((lee, hike), ann) = (full_hike(), signed_in("ann"))
+    _ = ann.send(setting_phone(ann, "55500"))
+    if has_set_off { wait(119h) }
+
+    mail = mail_after(hike, () => start(["LEAVER={id_of(lee, "ann")}"]))
+    expect mail_after(hike, () => start([])).is_empty()
+    expect phones_seen(lee, hike).is_empty()
+    if has_set_off {
+      expect seating_of(lee, hike) == at_first
+        and mail.is_empty()
+        and new_lines(lee, hike).is_empty()
+    } else {
+      expect seating_of(lee, hike) == without_ann and mail == ["cy lost_place", "dee got_place"]
+      expect new_lines(lee, hike) == [Line { ..ann_left, actor: "" }]
+      expect lee.open_tab("/hikes/{hike}").is_visible("The app put ann's sign-up on hold.")
+    }
+
+    enable(lee, "ann")
+    expect seating_of(lee, hike) == at_first and phones_seen(lee, hike) == ["55500"]
   })
 }
 

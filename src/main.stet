@@ -15,6 +15,7 @@ import server/saved_state
 import ../share/promises  // so that they're proved with the server
 import ../share/standings
 import ./access
+import ./holds
 import ./people
 import ./privacy
 import ./routes
@@ -33,6 +34,7 @@ fn main() {
     // After a deploy, a returning visitor then downloads only what has changed in the scripts.
     earlier_pages.remember(edit page, database.upload_folder().path)
     people.add_first_admin()
+    holds.catch_up()
 
     // Up to four cores serve requests. They share what's provided above, and each has its own
     // copy of anything that's created inside this call (stet doc SERVICE.cores).

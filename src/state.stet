@@ -46,6 +46,7 @@ pub HikeIndexes is store.Indexes<Text, Hike> {
 pub data SignUp { turn: Int, choice: Choice }
 
 // One line of a hike's history, with the ids of those who got or lost a place by it.
+// `actor_id` is "" for a hold that the server made as it started.
 pub data Event { at: Moment, actor_id: Text, deed: Deed, promoted: List<Text>, bumped: List<Text> }
 
 pub type State {
@@ -57,7 +58,8 @@ pub type State {
   pub next_turn: Int = 0,
   pub events: store.Table<(Text, Text), Event> = store.Table(),  // by hike id and event id
 
-  // holds.stet keeps these two in step with the accounts, which a query can't read.
+  // holds.stet keeps these two in step with the accounts, which a query can't read. Someone who has
+  // no sign-ups may be missing from the first.
   pub out_of_club: store.Table<Text, ()> = store.Table(),    // by member id
   pub holds: store.Table<(Text, Text), ()> = store.Table(),  // by hike id and member id
 }

@@ -29,7 +29,10 @@ pub view History(entries: List<Entry>) {
 
 view Line(entry: Entry) {
   <li>
-    <p><strong>{entry.actor}</strong>" {describe(entry.deed)}."</p>
+    <p>
+      if entry.actor.is_empty() { "The app" } else { <strong>{entry.actor}</strong> }
+      " {describe(entry.deed)}."
+    </p>
     if not entry.promoted.is_empty() {
       <p class="success">"{locale.list(entry.promoted)} got a place."</p>
     }
