@@ -1,4 +1,4 @@
-import server/scenarios { Checkpoint, checkpoint, kill, last_as_reply, start, wait }
+import server/scenarios { Checkpoint, checkpoint, kill, last_as_reply, set_peer, start, wait }
 import ../share/hike { Choice, Title }
 import ./account { signed_in }
 import ./helpers {
@@ -49,6 +49,24 @@ test "someone whose account is disabled hears no more" with scenarios {
     ride(member("bo"), hike)
     lee.send(Server.people.set_disabled(ann_id, true))
     expect mail_after(hike, () => cancel_hike(lee, hike)) == ["bo canceled"]
+  })
+}
+
+test "a mail that was held up is dropped if its reader has been disabled since" with scenarios {
+  play(() => {
+    ((lee, hike), (ann, ann_id)) = (lees_hike(), invited("ann"))
+    ride(ann, hike)
+    ride(member("bo"), hike)
+    sent = mail_after(hike, () => {
+      set_peer("smtp", :down)
+      cancel_hike(lee, hike)
+      wait(1s)
+      lee.send(Server.people.set_disabled(ann_id, true))
+      set_peer("smtp", :ok)
+      wait(1h)
+    })
+
+    expect sent == ["bo canceled"]
   })
 }
 

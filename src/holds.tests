@@ -129,6 +129,32 @@ test "holds don't count toward anyone's 20 changes" {
   })
 }
 
+test "an account is never disabled without its hold, even if the server crashes or its disk fails" {
+  set_time_limit(5m)
+  play(() => {
+    (lee, hike) = full_hike()
+    call = Server.people.set_disabled(id_of(lee, "ann"), true)
+    _ = simulate(() => lee.post_call(call))
+    if lee.send(Server.people.list()).any(it => it.is_disabled) {
+      expect seating_of(lee, hike) == without_ann and new_lines(lee, hike) == [ann_left]
+    } else {
+      expect seating_of(lee, hike) == at_first and new_lines(lee, hike).is_empty()
+    }
+  })
+}
+
+test "someone who's invited as a newcomer, and then again as a member, is in the club" {
+  play(() => {
+    (lee, hike) = lees_hike()
+    signed_in("admin").send(Server.people.invite("ann", "ann@example.com", :newcomer))
+    wait(1h)
+    ann = member("ann")
+    _ = ann.send(setting_phone(ann, "55500"))
+    drive(ann, hike, 1)
+    expect seating_of(lee, hike) == "[ann lee]" and phones_seen(lee, hike) == ["55500"]
+  })
+}
+
 // ## Data from before there were holds
 
 fn main_on_old_data() -> u8 {

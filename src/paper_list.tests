@@ -4,13 +4,14 @@ import calls { Edit, Seen }
 import server/scenarios { TestClient, kill, start }
 import ../share/hike { Choice, Deed, Details }
 import ../share/seating { Plan, Standing, Travel, Walker, plan_by_hand }
+import ./account { signed_in }
 import ./helpers { member, ridge_walk, seating_of, setting_phone }
 import ./hike_mail { mail_after }
 import ./hikes { HikePage }
 import ./history
 import ./leading { NewHike }
 import ./main { play }
-import ./people { invited }
+import ./people { id_of, invited }
 import ./sign_ups { OwnSignUp }
 
 // Lee is the leader.
@@ -22,11 +23,13 @@ pub type Action =
   | withdraw(Person)
   | set_limit(Int)
   | cancel
+  | disable(Person)
+  | enable(Person)
 
 pub fn Action.actor(self) -> Person {
   match self {
     :sign_up(person, _) | :change(person, _) | :withdraw(person) => person
-    :set_limit(_) | :cancel => :lee
+    :set_limit(_) | :cancel | :disable(_) | :enable(_) => :lee
   }
 }
 
@@ -34,7 +37,13 @@ pub data Line { actor: Text, deed: Deed, promoted: List<Text> = [], bumped: List
 
 // ## On paper
 
-pub data PaperList { limit: Int, queue: List<Walker>, lines: List<Line>, is_canceled: Bool = false }
+pub data PaperList {
+  limit: Int,
+  queue: List<Walker>,
+  lines: List<Line>,
+  is_canceled: Bool = false,
+  out: List<Text> = [],
+}
 
 fn walker(person: Person, travel: Travel) -> Walker {
   Walker { id: person.name, name: person.name, turn: 0, travel }
@@ -48,11 +57,12 @@ pub fn PaperList.new(limit: Int, travel: Travel) -> PaperList {
   }
 }
 
-fn PaperList.plan(self) -> Plan { plan_by_hand(@queue, @limit) }
+fn PaperList.counted(self) -> List<Walker> { @queue.filter(it => not @out.has(it.name)) }
+fn PaperList.plan(self) -> Plan { plan_by_hand(@counted(), @limit) }
 fn PaperList.waiting(self) -> List<Text> { @plan().waiting.map(it => it.name) }
 
 fn PaperList.going(self) -> List<Text> {
-  @queue.map(it => it.name).filter(name => not @waiting().has(name))
+  @counted().map(it => it.name).filter(name => not @waiting().has(name))
 }
 
 // Each car has its driver first.
@@ -82,7 +92,7 @@ fn PaperList.standing(self, name: Text) -> Standing? {
 }
 
 fn PaperList.may_call(self, name: Text) -> List<Text> {
-  others = @queue.map(it => it.name).filter(it => it != name)
+  others = @counted().map(it => it.name).filter(it => it != name)
   if name == "lee" { return others }
   others.filter(other => @cars().any(car => car.has(name) and (other == "lee" or car.has(other))))
 }
@@ -95,7 +105,8 @@ fn PaperList.has_dithered(self, person: Person) -> Bool {
 
 // Returns false if the action is refused.
 pub fn PaperList.apply(edit self, action: Action) -> Bool {
-  if @is_canceled { return false }
+  if @is_canceled { return action is :disable(_) | :enable(_) }
+  if @out.has(action.actor().name) { return false }
   (went, waited) = (@going(), @waiting())
   found = @queue.find_where(it => it.name == action.actor().name)
   deed: Deed = match (action, found) {
@@ -126,6 +137,16 @@ pub fn PaperList.apply(edit self, action: Action) -> Bool {
       @is_canceled = true
       :canceled
     }
+    (:disable(person), _) => {
+      @out.push(person.name)
+      if not @queue.any(it => it.name == person.name) { return true }
+      :put_on_hold(person.name)
+    }
+    (:enable(person), _) => {
+      @out.retain(it => it != person.name)
+      if not @queue.any(it => it.name == person.name) { return true }
+      :took_off_hold(person.name)
+    }
     else => return false
   }
 
@@ -143,7 +164,12 @@ pub fn club() -> List<TestClient> {
 }
 
 // Takes the action from a screen that shows this page, and returns false if it's refused.
-pub fn send(client: TestClient, page: HikePage, action: Action) -> Bool {
+pub fn send(
+  client: TestClient,
+  page: HikePage,
+  action: Action,
+  may_be_disabled: Bool = false,
+) -> Bool {
   own = page.own else OwnSignUp { hike_id: page.id, turn: 0, choice: Choice {} }
   {
     match action {
@@ -159,9 +185,11 @@ pub fn send(client: TestClient, page: HikePage, action: Action) -> Bool {
         _ = client.send(Server.leading.update(page.id, Edit.of(page.details, ridge_walk(limit))))
       }
       :cancel => client.send(Server.leading.cancel(Seen.of(page.meeting), "Storms"))
+      :disable(person) | :enable(person) =>
+        client.send(Server.people.set_disabled(id_of(client, person.name), action is :disable(_)))
     }
   } catch refusal {
-    expect refusal.kind is :invalid
+    expect refusal.kind is :invalid or (may_be_disabled and refusal.kind is :signed_out)
     return false
   }
 
@@ -179,17 +207,36 @@ pub fn lines_of(client: TestClient, hike_id: Str) -> List<Line> {
 
 // Cars and limits are small, so that five people run out of both.
 type Limit = Int where 2 <= it <= 5
-type Wish = ride(Person) | drive(Person) | drive_van(Person) | leave(Person) | set_limit(Limit)
-data Step { wish: Wish, is_second_hike: Bool }
-type Steps = List<Step> where 40 <= it.size <= 50
+type Member = Person where it != :lee
 
+type Wish =
+  | ride(Person)
+  | drive(Person)
+  | drive_van(Person)
+  | leave(Person)
+  | set_limit(Limit)
+  | leave_club(Member)
+
+data Step { wish: Wish, is_second_hike: Bool }
+type Steps = List<Step> where 60 <= it.size <= 70
+
+// Whatever someone who's out of the club wishes for, they're let back in.
 fn PaperList.action_for(self, wish: Wish) -> Action {
+  if wish is :ride(who) | :drive(who) | :drive_van(who) | :leave(who) and @out.has(who.name) {
+    return :enable(who)
+  }
+
   (person, travel) = match wish {
     :ride(rider) => (rider, Travel.rider)
     :drive(driver) => (driver, Travel.driver(1))
     :drive_van(driver) => (driver, Travel.driver(3))
     :leave(leaver) => return :withdraw(leaver)
     :set_limit(limit) => return :set_limit(limit)
+    :leave_club(leaver) => return if @out.has(leaver.name) {
+      :enable(leaver)
+    } else {
+      :disable(leaver)
+    }
   }
 
   if @queue.any(it => it.name == person.name) {
@@ -204,8 +251,8 @@ fn number_of(name: Str) -> Text { "555{name[0]}" }
 test "the server agrees with a paper list of each hike" (steps: Steps) with scenarios {
   set_time_limit(5m)
   play(() => {
-    clients = club()
-    lee = clients[0]
+    var clients = club()
+    lee = copy clients[0]
     for i, client in clients {
       _ = client.send(setting_phone(client, number_of(Person.all[i].name)))
     }
@@ -216,7 +263,12 @@ test "the server agrees with a paper list of each hike" (steps: Steps) with scen
 
     for step in steps {
       which = if step.is_second_hike { 1 } else { 0 }
-      take_step(clients, hike_ids[which], edit papers[which], step.wish)
+      action = papers[which].action_for(step.wish)
+      if action is :disable(_) | :enable(_) {
+        change_account(edit clients, hike_ids, edit papers, action)
+      } else {
+        take_step(clients, hike_ids[which], edit papers[which], action)
+      }
     }
 
     kill()
@@ -225,8 +277,8 @@ test "the server agrees with a paper list of each hike" (steps: Steps) with scen
   })
 }
 
-fn take_step(clients: [TestClient], hike_id: Str, edit paper: PaperList, wish: Wish) {
-  (action, line_count) = (paper.action_for(wish), paper.lines.size)
+fn take_step(clients: [TestClient], hike_id: Str, edit paper: PaperList, action: Action) {
+  line_count = paper.lines.size
   actor = clients[Int(action.actor())]
   is_accepted = paper.apply(action)
   mail = mail_after(hike_id, () => {
@@ -239,18 +291,55 @@ fn take_step(clients: [TestClient], hike_id: Str, edit paper: PaperList, wish: W
   check_view(actor, action.actor().name, hike_id, paper)
 }
 
+// This touches both hikes.
+fn change_account(
+  edit clients: [TestClient],
+  hike_ids: [Text],
+  edit papers: [PaperList],
+  action: Action,
+) {
+  var due = List<Text>()
+  for edit paper in papers {
+    line_count = paper.lines.size
+    expect paper.apply(action)
+    due += paper.lines[line_count..].flat_map(mail_for)
+    if action is :enable(person) and paper.going().has(person.name) {
+      due.push("{person.name} got_place")
+    }
+  }
+
+  lee = copy clients[0]
+  mail = mail_after("", () => {
+    expect send(lee, lee.send(Server.hikes.one(hike_ids[0])), action)
+  })
+
+  expect mail.sorted() == due.sorted()
+
+  if action is :enable(person) { clients[Int(person)] = signed_in(person.name) }
+  for i, paper in papers {
+    expect seating_of(lee, hike_ids[i]) == paper.seating()
+    expect lines_of(lee, hike_ids[i]) == paper.lines
+    check_everyones_view(clients, hike_ids[i], paper)
+  }
+}
+
 fn mail_for(line: Line) -> List<Text> {
   line.promoted.filter(it => it != line.actor).map(it => "{it} got_place")
     + line.bumped.filter(it => it != line.actor).map(it => "{it} lost_place")
 }
 
 fn check_everyones_view(clients: [TestClient], hike_id: Str, paper: PaperList) {
-  for i, client in clients { check_view(client, Person.all[i].name, hike_id, paper) }
+  for i, client in clients {
+    name = Person.all[i].name
+    if not paper.out.has(name) { check_view(client, name, hike_id, paper) }
+  }
 }
 
 fn check_view(client: TestClient, name: Text, hike_id: Str, paper: PaperList) {
   listings = client.send(Server.hikes.upcoming())
   expect listings.first_where(it => it.id == hike_id)?.standing == paper.standing(name)
-  contacts = client.send(Server.hikes.one(hike_id)).contacts
-  expect contacts.map(it => it.phone) == paper.may_call(name).map(it => number_of(it))
+  page = client.send(Server.hikes.one(hike_id))
+  expect page.on_hold.map(it => it.name)
+    == paper.queue.map(it => it.name).filter(it => paper.out.has(it))
+  expect page.contacts.map(it => it.phone) == paper.may_call(name).map(it => number_of(it))
 }

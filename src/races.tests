@@ -3,11 +3,12 @@
 import tasks
 import server/scenarios { TestClient, set_disk_fault, wait }
 import ../share/seating { Travel }
+import ./account { signed_in }
 import ./helpers { lees_hike, own_sign_up, ridge_walk, seating_of }
 import ./hikes
 import ./leading { NewHike }
 import ./main { play }
-import ./paper_list { Action, Line, PaperList, club, lines_of, send }
+import ./paper_list { Action, Line, PaperList, Person, club, lines_of, send }
 
 with scenarios
 
@@ -21,6 +22,10 @@ const races: List<List<Action>> = [
   [:sign_up(:bo, :rider), :sign_up(:cy, :driver(2)), :withdraw(:ann), :set_limit(2)],
   // Bo signs up from two screens, as the hike is called off.
   [:sign_up(:bo, :rider), :sign_up(:bo, :driver(2)), :withdraw(:ann), :cancel],
+  // Ann offers more seats and Bo offers a car, just as each is disabled.
+  [:change(:ann, :driver(3)), :sign_up(:bo, :driver(2)), :disable(:ann), :disable(:bo)],
+  // Two riders want the seats, as Ann is disabled and the hike is called off.
+  [:sign_up(:bo, :rider), :sign_up(:cy, :rider), :disable(:ann), :cancel],
 ]
 
 data Outcome { accepted: List<Bool>, seating: Text, lines: List<Line> }
@@ -46,7 +51,11 @@ fn on_paper(race: [Action], order: [Int]) -> Outcome {
 }
 
 // Everyone opens the hike, and then acts after their delay, without waiting for the others.
-fn on_server(clients: [TestClient], race: [Action], delays: [Duration]) -> Outcome {
+fn on_server(first_clients: [TestClient], race: [Action], delays: [Duration]) -> Outcome {
+  // Whoever this race disables was signed out the last time that it was run.
+  leavers = Person.all.filter(it => race.has(:disable(it)))
+  clients =
+    Person.all.map(it => if leavers.has(it) { signed_in(it.name) } else { first_clients[Int(it)] })
   (lee, ann) = (clients[0], clients[1])
   hike =
     lee.send(Server.leading.post(NewHike { details: ridge_walk(limit: 5), travel: :driver(1) }))
@@ -57,12 +66,14 @@ fn on_server(clients: [TestClient], race: [Action], delays: [Duration]) -> Outco
   all_sent = Clock.now() + (delays.max() else 0ms)
   accepted = tasks.map_index(race.size, i => {
     wait(delays[i])
-    is_accepted = send(actors[i], pages[i], race[i])
+    is_accepted = send(actors[i], pages[i], race[i], may_be_disabled: leavers.has(race[i].actor()))
     expect Clock.now() >= all_sent  // Otherwise it wasn't a race.
     is_accepted
   })
 
-  Outcome { accepted, seating: seating_of(lee, hike), lines: lines_of(lee, hike) }
+  outcome = Outcome { accepted, seating: seating_of(lee, hike), lines: lines_of(lee, hike) }
+  for leaver in leavers { expect send(lee, pages[0], :enable(leaver)) }
+  outcome
 }
 
 test "in each of a race's 24 orders, whoever arrives first is served first" {

@@ -88,7 +88,9 @@ pub view OnHold(hike: HikePage) {
 }
 
 view Offer(walker: Walker) {
-  if walker.is_driver() { <span class="badge">"Offers {words.seats(walker.spare_seats())}"</span> }
+  if walker.is_driver() {
+    <span class="badge">"Offers {words.seats(walker.spare_seats())}"</span>
+  }
 }
 
 view Person(walker: Walker, hike: HikePage) {
