@@ -10,6 +10,7 @@ import server/compression
 import server/config
 import server/earlier_pages
 import server/http
+import server/members
 import server/private_rows
 import server/saved_state
 import ../share/promises  // so that they're proved with the server
@@ -23,6 +24,11 @@ import ./state { database }
 
 // No other code can read a saved phone number.
 claim never uses private_rows.read_as except [access.own_phone, access.contacts]
+
+// No other code can put someone out of the club or bring them back, and these update their holds.
+claim never uses members.disable except [people.set_disabled]
+claim never uses members.enable except [people.set_disabled]
+claim never uses members.set_role except [people.give_role]
 
 fn main() {
   system.private_file_modes()  // so that this machine's other users can't read what it saves

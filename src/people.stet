@@ -90,9 +90,8 @@ Invitation is backend.Change {
   fn save(self, staff: Staff, edit db: State, edit tx: Tx) {
     if @role is not :member { roles.check_at_least(staff.role, :admin) }
     member = password_reset.invite(edit tx, @email, members.as_staff(staff), database)
-    members.set_role(edit tx, member.id, @role.rank(), members.as_staff(staff), database)
+    give_role(staff, edit db, edit tx, member.id, @role)
     db.names.put(member.id, @name)
-    holds.follow_account(edit db, edit tx, member.id)
   }
 }
 
@@ -100,20 +99,22 @@ Invitation is backend.Change {
 export mutation withdraw(staff: Staff, edit db: State, edit tx: Tx, id: Text) {
   members.withdraw_invitation(edit tx, id, members.as_staff(staff), database)
   db.names.remove(id)
-  db.out_of_club.remove(id)
 }
 
 // This leaves alone anyone who has been given a role since the leader's screen was drawn.
 export mutation let_in(staff: Staff, edit db: State, edit tx: Tx, id: Text) {
   person = tx.members.get(id) else fail calls.not_found("That account no longer exists.")
-  if person.role == Role.newcomer.rank() {
-    members.set_role(edit tx, id, Role.member.rank(), members.as_staff(staff), database)
-    holds.follow_account(edit db, edit tx, id)
-  }
+  if person.role == Role.newcomer.rank() { give_role(staff, edit db, edit tx, id, :member) }
 }
 
 export mutation set_role(staff: Staff, edit db: State, edit tx: Tx, id: Text, role: Role) {
   roles.check_at_least(staff.role, :admin)
+  give_role(staff, edit db, edit tx, id, role)
+}
+
+pub fn give_role(staff: Staff, edit db: State, edit tx: Tx, id: Str, role: Role) {
+  claim if succeeds { holds.has_followed(old db, db, tx, id) }
+
   members.set_role(edit tx, id, role.rank(), members.as_staff(staff), database)
   holds.follow_account(edit db, edit tx, id)
 }
@@ -126,6 +127,8 @@ export mutation set_disabled(
   id: Text,
   is_disabled: Bool,
 ) {
+  claim if succeeds { holds.has_followed(old db, db, tx, id) }
+
   if is_disabled {
     members.disable(edit tx, id, members.as_staff(staff), database)
   } else {

@@ -8,6 +8,7 @@ import server/store
 import ../share/hike { Choice, Deed, Details, Reason, Status }
 import ../share/phone_numbers { is_phone_number }
 import ../share/seating { Travel, Walker }
+import ./people
 import ./roles { Role }
 
 // A form shows the message that follows each `where`.
@@ -142,7 +143,7 @@ pub State is saved_state.Stored {
   // This runs after every change, whichever mutation, job or sign-up made it. If a rule is broken,
   // nothing is saved. It's proved that none is, and state.tests breaks each on purpose.
   fn rules(before: State, after: State, edit tx: saved_state.Tx) {
-    State { names, phones, hikes, sign_ups, next_turn, events, out_of_club: _, holds: _ } = after
+    State { names, phones, hikes, sign_ups, next_turn, events, out_of_club, holds } = after
     is_leader = tx.role >= Role.leader.rank()
 
     only_own_name = names.all_changes(before.names, (member_id, _, _) => member_id == tx.user_id)
@@ -207,6 +208,27 @@ pub State is saved_state.Stored {
     kept_in_time = tx.keeps_rule("sign-ups only change while their hike is open", in_time)
     proved require kept_in_time
 
+    is_really_out = out_of_club.all_changes(before.out_of_club, (member_id, _, new_row) => {
+      (new_row is not none) == people.is_out(tx.members, member_id)
+    })
+
+    follows_owner = holds.all_changes(before.holds, ((_, member_id), _, new_row) => {
+      (new_row is not none) == out_of_club.has(member_id)
+    })
+
+    kept_follows_owner = tx.keeps_rule(
+      "a hold starts when its owner is out, and ends when they're back",
+      is_really_out and follows_owner,
+    )
+    proved require kept_follows_owner
+
+    held_in_time = holds.all_changes(before.holds, ((hike_id, _), _, _) => {
+      hikes.get(hike_id) is some(hike) and hike.is_open(tx.now)
+    })
+
+    kept_held_in_time = tx.keeps_rule("holds only change while their hike is open", held_in_time)
+    proved require kept_held_in_time
+
     only_added = events.all_old_rows(before.events, _ => false)
     kept_only_added = tx.keeps_rule("a hike's history is never rewritten", only_added)
     proved require kept_only_added
@@ -239,9 +261,13 @@ pub State is saved_state.Stored {
         or events.count_under(hike_id) > before.events.count_under(hike_id)
     })
 
+    holds_recorded = holds.all_changes(before.holds, ((hike_id, _), _, _) => {
+      events.count_under(hike_id) > before.events.count_under(hike_id)
+    })
+
     kept_recorded = tx.keeps_rule(
       "a change that can move people adds a line of history",
-      offers_recorded and limits_recorded,
+      offers_recorded and limits_recorded and holds_recorded,
     )
     proved require kept_recorded
 

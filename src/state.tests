@@ -55,7 +55,16 @@ const allowed = "allowed"
 // Has this person make this edit to the sample, on this day in March. Returns the first rule that
 // it breaks, so that a test can't pass because some other rule refused it.
 fn verdict(user_id: Str, role: Role, day: Int = 1, make_edit: fn(edit State)) -> Text {
-  before = sample_state()
+  verdict_from(sample_state(), user_id, role, day, make_edit)
+}
+
+fn verdict_from(
+  before: State,
+  user_id: Str,
+  role: Role,
+  day: Int,
+  make_edit: fn(edit State),
+) -> Text {
   var after = copy before, tx = saved_state.fake_tx(user_id, march(day), role.rank())
   make_edit(edit after)
   saved_state.run_rules(before, after, edit tx)
@@ -139,6 +148,41 @@ test "sign-ups only change while their hike is open" {
   expect verdict("bo", :member, db => force_sign_up(edit db, closed, "bo", turn: 1)) == rule
 }
 
+// ## Holds
+
+// The sample has no accounts, so Ann counts as out of the club.
+fn hold_ann(edit db: State, hike_id: Str = "ridge", deed: Deed? = :put_on_hold("ann")) {
+  db.out_of_club.put("ann", ())
+  db.holds.put((hike_id, "ann"), ())
+  if deed is some(done) { add_line(edit db, hike_id, "lee", done) }
+}
+
+test "a hold starts when its owner is out, and ends when they're back" {
+  rule = "a hold starts when its owner is out, and ends when they're back"
+  expect verdict("lee", :leader, db => hold_ann(edit db)) == allowed
+  expect verdict("lee", :leader, db => db.holds.put(("ridge", "ann"), ())) == rule
+
+  var held = sample_state()
+  hold_ann(edit held)
+  expect verdict_from(held, "lee", :leader, 1, db => db.holds.remove(("ridge", "ann"))) == rule
+  expect verdict_from(held, "lee", :leader, 1, db => db.out_of_club.remove("ann")) == rule
+}
+
+test "holds only change while their hike is open" {
+  rule = "holds only change while their hike is open"
+  expect verdict("lee", :leader, day: 6, db => hold_ann(edit db)) == rule
+  expect verdict("lee", :leader, db => hold_ann(edit db, each("moor", "nowhere"))) == rule
+}
+
+test "a hold adds a line of history, which says whose it is" {
+  expect verdict("lee", :leader, db => hold_ann(edit db, deed: none))
+    == "a change that can move people adds a line of history"
+  for deed in [Deed.put_on_hold("bo"), Deed.took_off_hold("ann")] {
+    expect verdict("lee", :leader, db => hold_ann(edit db, deed: deed))
+      == "a new line of history says what was really done"
+  }
+}
+
 // ## History
 
 test "a hike's history is never rewritten" {
@@ -181,6 +225,8 @@ test "a line of history can't be added when nothing was done" {
     :changed_limit(8),
     :changed_meeting,
     :canceled,
+    :put_on_hold("ann"),
+    :took_off_hold("ann"),
   ]
 
   for deed in deeds {
