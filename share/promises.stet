@@ -1,6 +1,6 @@
 // What members can count on as the sign-ups change. Most of these compare the plans before and
 // after.
-import ./changes { brought_along }
+import ./changes { brought_along, moves }
 import ./seating { SpareSeats, Walker, could_go, cutoff, is_in_order, plan }
 
 // ## The car lists
@@ -98,6 +98,142 @@ pub proof fn one_more_driver_brings_those_who_were_named(
   claim plan(queue, limit).riders == before.riders + brought_along(before, limit, seats)
 
   a_new_sign_up_moves_the_cutoff_by_one_at_most(queue, limit)
+}
+
+// ## Changes by someone who's waiting
+
+// While a group has empty places, whatever a rider ends up offering, everyone earlier still goes.
+// Places aren't saved, so it makes no difference what they offered on the way.
+pub proof fn with_room_in_the_group_a_riders_car_costs_nobody_earlier_their_place(
+  queue: [Walker],
+  limit: Size,
+  at: Size,
+  offer: Walker,
+  changed: [Walker],
+) {
+  require at < queue.size and changed == queue[..at] + [offer] + queue[at + 1..]
+  require not queue[at].is_driver() and offer.is_driver()
+
+  spec before = plan(queue, limit)
+  spec after = plan(changed, limit)
+  claim if before.going() < limit {
+    every walker in queue[..at] {
+      if walker.is_driver() {
+        after.drivers.has(walker)
+      } else if before.riders.has(walker) {
+        after.riders.has(walker)
+      }
+    }
+  }
+
+  if before.going() < limit {
+    spec end = cutoff(changed, limit)
+    spec ahead = queue[..at].filter(it => not it.is_driver())
+    spec behind = queue[at + 1..].filter(it => not it.is_driver())
+    prove cutoff(queue, limit) == queue.size
+    prove every i in 0..at + 1 { changed[..i] == queue[..i] }
+    prove at < end
+    prove queue == queue[..at] + [queue[at]] + queue[at + 1..]
+    prove changed.count(it => it.is_driver()) == before.drivers.size + 1
+    prove after.drivers.size <= before.drivers.size + 1
+    prove changed.sum(it => it.spare_seats()) >= queue.sum(it => it.spare_seats())
+    prove after.riders.size >= min(before.riders.size, ahead.size)
+    prove before.riders.is_prefix_of(ahead + [queue[at]] + behind)
+    prove after.riders.is_prefix_of(ahead + behind)
+    the_first_riders_stay(ahead, [queue[at]] + behind, behind, before.riders, after.riders)
+    prove every walker in queue[..at] { changed[..end].has(walker) }
+  }
+}
+
+proof fn the_first_riders_stay(
+  ahead: [Walker],
+  behind: [Walker],
+  new_behind: [Walker],
+  went: [Walker],
+  go: [Walker],
+) {
+  require went.is_prefix_of(ahead + behind) and go.is_prefix_of(ahead + new_behind)
+  require go.size >= min(went.size, ahead.size)
+
+  claim every walker in ahead {
+    if went.has(walker) { go.has(walker) }
+  }
+}
+
+// While a group is full, a waiting member's change is refused if it puts anyone out. Any other
+// leaves the same people going, so however many they make, they're still waiting for a full group.
+pub proof fn in_a_full_group_a_change_that_puts_nobody_out_lets_nobody_in(
+  queue: [Walker],
+  limit: Size,
+  at: Size,
+  offer: Walker,
+  changed: [Walker],
+) {
+  require at < queue.size and changed == queue[..at] + [offer] + queue[at + 1..]
+
+  spec before = plan(queue, limit)
+  spec after = plan(changed, limit)
+  claim if before.going() == limit
+      and not before.is_going(queue[at].id)
+      and moves(before, after).bumped.is_empty() {
+    after.drivers == before.drivers and after.riders == before.riders
+  }
+
+  spec (end, end_after) = (cutoff(queue, limit), cutoff(changed, limit))
+  prove every i in 0..at + 1 { changed[..i] == queue[..i] }
+  if before.going() == limit and not before.is_going(queue[at].id) {
+    if end <= at {
+      prove end_after == end
+    } else {
+      spec ahead = queue[..at].filter(it => not it.is_driver())
+      a_driver_passed_whoever_waits_before_the_cutoff(queue, limit, at)
+      prove queue[..end] == queue[..at] + [queue[at]] + queue[at + 1..end]
+      prove changed[..end] == queue[..at] + [offer] + queue[at + 1..end]
+      prove could_go(changed[..end]) >= could_go(queue[..end])
+      prove at < end_after <= end
+      if end_after < end {
+        prove before.drivers.has(queue[end - 1])
+        prove changed[end_after..].has(queue[end - 1])
+        prove after.waiting.has(queue[end - 1])
+        prove not moves(before, after).bumped.is_empty()
+      } else {
+        prove after.going() == limit
+        prove ahead.is_prefix_of(after.riders + after.waiting)
+        if offer.is_driver() {
+          prove after.riders.size == before.riders.size - 1
+          prove after.waiting.first() == before.riders.last()
+          prove not moves(before, after).bumped.is_empty()
+        } else {
+          prove after.drivers == before.drivers
+          prove after.riders == before.riders
+        }
+      }
+    }
+  }
+}
+
+proof fn a_driver_passed_whoever_waits_before_the_cutoff(queue: [Walker], limit: Size, at: Size) {
+  require at < cutoff(queue, limit)
+
+  spec planned = plan(queue, limit)
+  spec end = cutoff(queue, limit)
+  claim if planned.going() == limit and not planned.is_going(queue[at].id) {
+    not queue[at].is_driver()
+      and queue[end - 1].is_driver()
+      and planned.riders.is_prefix_of(queue[..at].filter(it => not it.is_driver()))
+  }
+
+  if planned.going() == limit and not planned.is_going(queue[at].id) {
+    spec ahead = queue[..at].filter(it => not it.is_driver())
+    spec behind = queue[at + 1..end].filter(it => not it.is_driver())
+    prove queue[..end] == queue[..at] + [queue[at]] + queue[at + 1..end]
+    prove not queue[at].is_driver()
+    prove queue[..end].filter(it => not it.is_driver()) == ahead + [queue[at]] + behind
+    prove (planned.riders + planned.waiting).get(ahead.size) == queue[at]
+    prove planned.riders.size <= ahead.size
+    prove queue[..end] == queue[..end - 1] + [queue[end - 1]]
+    prove could_go(queue[..end - 1]) < limit
+  }
 }
 
 // ## Withdrawals
