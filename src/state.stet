@@ -111,6 +111,15 @@ fn State.walkers(self, hike_id: Str, is_held: Bool) -> List<Walker> {
   walkers
 }
 
+pub proof fn each_sign_up_is_in_the_queue_or_on_hold(db: State, hike_id: Text, id: Text) {
+  spec is_signed_up = db.sign_ups.row((hike_id, id)) is not none
+  spec is_held = db.holds.row((hike_id, id)) is not none
+  claim db.queue(hike_id).any(it => it.id == id) == (is_signed_up and not is_held)
+  claim db.on_hold(hike_id).any(it => it.id == id) == (is_signed_up and is_held)
+  claim seating.is_in_order(db.queue(hike_id)) and seating.has_each_once(db.queue(hike_id))
+  claim every walker in db.queue(hike_id) { db.is_signed_up_as(hike_id, walker) }
+}
+
 pub spec fn State.is_on_hold(self, hike_id: Str, member_id: Str) -> Bool {
   @holds.row((hike_id, member_id)) is not none
 }
