@@ -2,9 +2,9 @@
 
 A hiking club's trip list, in which the places come from members' cars. A leader posts a hike with a limit, and members sign up as riders or as drivers with spare seats. Everyone sees the cars, the waiting list, and who one more driver would bring along.
 
-Each place goes to the first person in line who can get there. A rider needs a free seat, so when the cars are full, the first waiting driver moves ahead. The app says who a change would move before you make it, emails those people, and keeps a history. People who share a car see each other's phone numbers. NOTES.md has all the rules, and the open questions.
+Each place goes to the first person in line who can get there. A rider needs a free seat, so when the cars are full, the first waiting driver moves ahead. The app says who a change would move before you make it, emails those people, and keeps a history. People who share a car see each other's phone numbers. While someone is disabled or a newcomer again, their sign-ups are on hold, and the places are worked out without them. NOTES.md has all the rules, and the open questions.
 
-A member, leader or admin can't change their name to that of another, ignoring capitals and extra spaces. That check has limits. It doesn't catch names that only look alike, as with a letter from another alphabet or an invisible character. A newcomer may choose any name, and a leader may invite someone under any name, so leaders should look at those first. People who already share a name keep it.
+A member, leader or admin can't change their name to that of another, ignoring capitals and extra spaces. That check has limits. It doesn't catch names that only look alike, as with a letter from another alphabet or an invisible character. A newcomer may choose any name, and a leader may invite someone under any name, so leaders should look at those first. People who already share a name keep it. The history shows people's present names.
 
 ## Starting it
 
@@ -25,43 +25,50 @@ The numbers are those of the rules in NOTES.md. The proofs are about calls that 
 - When a driver withdraws, no other driver loses their place. Any riders who do are the latest, and head the waiting list in order (6).
 - Neither a new sign-up nor a rider's withdrawal costs anyone else their place (7).
 - One more driver brings exactly the riders who were forecast (8).
+- While a group has empty places, whatever car a waiting rider ends up offering, everyone earlier who was going still goes. While it's full, a waiting member's change that puts nobody out lets nobody in, so no series of those does (10). A series with a withdrawal and a new sign-up in it is only tested.
 - A member's standing is the one that the plan gives them: driving, in that driver's car, or at that position on the waiting list.
 
-A hike's queue is proved to have each of its saved sign-ups once, in order, with its own turn and seats, and nobody else's. The hike's page is sent the plan for that queue. Rules 6 to 8 compare a queue with the same one, less one person or with one more at the back. That a mutation makes just that queue is only tested, though what it saves is proved.
+A hike's queue is proved to have each of its saved sign-ups that isn't on hold once, in order, with its own turn and seats, and nobody else's. The hike's page is sent the plan for that queue, and the rest as on hold. Rules 6 to 8 and 10 compare a queue with the same one, less one person, with one more at the back, or with one offer changed. That a mutation makes just that queue is only tested, though what it saves is proved.
 
 **What may be saved** is proved for every mutation, and checked again on each save (src/state.stet):
 - Nobody makes, changes or withdraws another member's sign-up or seat offer, or changes their phone number. A newcomer doesn't sign up (9).
 - A new sign-up is behind every saved one, and changing one keeps its turn (10). That the saved turns come before the next one is also checked when a new release starts.
 - Only a leader posts a hike, and only that leader or an admin changes it (11).
-- A hike that has set off or been canceled doesn't change, and nor do its sign-ups (12).
-- No line of a history is edited or removed. A new one says who really did what, and when. Each sign-up, withdrawal, cancellation, and change of seats, limit, time or place adds one (16). That a save which does two of those adds two lines is only tested.
+- A hike that has set off or been canceled doesn't change, and nor do its sign-ups or which of them are on hold (12).
+- A sign-up only goes on hold while its owner is out of the club, and only comes off once they're back.
+- No line of a history is edited or removed. A new one says who really did what, and when. Each sign-up, withdrawal, cancellation, start or end of a hold, and change of seats, limit, time or place adds one (16). That a save which does two of those adds two lines is only tested.
 
-**What today's six mutations do** to hikes and sign-ups is proved (src/leading.stet and src/sign_ups.stet). A new one needs its own claims.
+**What the six mutations of hikes and sign-ups do** is proved (src/leading.stet and src/sign_ups.stet). A new one needs its own claims.
 - Each accepts every request that's allowed and comes from an up-to-date screen, and saves what was asked for. Counting a member's 20 changes in a day is only tested, and so is that the other hikes' details are left alone.
-- Nobody's change of seats gets them a place at the cost of someone who signed up earlier (10). That's checked on every call, and refused if it would. It's about one change, and NOTES.md says how two can get around it. That only a rider who's waiting for a full group is ever refused for it is only tested.
-- A sign-up, a withdrawal, or a change of seats or limit queues news of a place for just the others who went from waiting to going, or back. A new time or place, or a cancellation, is queued for everyone else on the hike. Before each such mail is sent, it's checked that it's still true and that its reader is still in the club. No account but theirs is looked up. Those two checks, the mail queue and the sending are only tested, and so is that a change queues no other news.
+- Nobody's change of seats gets them a place at the cost of someone who signed up earlier, and nobody who's waiting for a full group costs anyone a place (10). Both are checked on every call, which is refused if it would. That only a rider who's waiting for a full group is ever refused for those is only tested.
+- A sign-up, a withdrawal, or a change of seats or limit queues news of a place for just the others who went from waiting to going, or back. A new time or place, or a cancellation, is queued for everyone else on the hike who isn't on hold. Before each such mail is sent, it's checked that it's still true and that its reader is still in the club. No account but theirs is looked up. Those two checks, the mail queue and the sending are only tested, and so is that a change queues no other news.
+
+**Holds** (src/holds.stet). It's proved that disabling, enabling or giving a role leaves that person's sign-ups for open hikes on hold just if they're now out, so long as their holds were right before (1). The compiler checks that no other code does those three things. The rest of "everyone who's going is in the club" is only tested: which accounts count as out, that someone who's out can't sign up, and that those who were already out go on hold at a start. So is the mail about a hold.
 
 **Who sees what** is proved of the queries listed in src/privacy.stet, along with their refusals, but not their timing. The queries for leaders aren't among them.
-- What a newcomer gets depends on nothing that's saved but their own name and number. The six mutations refuse them in the same words whatever is saved, and the query for disabled walkers refuses before it reads anything (13).
-- Giving, changing or removing a phone number changes no reply to anyone who may not see it (14). The compiler checks that only two functions can read a saved number.
+- What a newcomer gets depends on nothing that's saved but their own name and number. The six mutations refuse them in the same words whatever is saved (13).
+- Giving, changing or removing a phone number changes no reply to anyone who may not see it, which is everyone else once its owner is saved as out of the club (14). The compiler checks that only two functions can read a saved number.
 - Rule 15 isn't proved. The compiler checks that only src/people.stet and src/hike_mail.stet can look up an account, which is where an address is kept. That those two show none to a member is only tested.
 
 Also only tested:
 - Everything that the page shows, including its other forecasts, and which hikes are listed.
 - That visitors are refused, and who may invite, let in, disable or give roles.
+- That a name that's taken is refused, and no other (17).
 - That people do see the numbers that they may, and that no mutation copies a number or an address to where others see it.
 - Who a line of history says were moved, and the names that it's shown with.
-- The whole server, against a paper list of two hikes: the cars, the history, the mail and the numbers (src/paper_list.tests).
-- Three races of four actions, each in all 24 orders of arrival, and in a sample of the ways that the server's tasks can interleave (src/races.tests).
+- The whole server, against a paper list of two hikes: the cars, the holds, the history, the mail and the numbers (src/paper_list.tests).
+- Five races of four actions, each in all 24 orders of arrival, and in a sample of the ways that the server's tasks can interleave (src/races.tests).
 - Old screens, lost replies, crashes and restarts.
 
 ## The code
-Start with share/seating.stet, which both the server and the page use. In src/, state.stet has the data and its rules, access.stet says who may see and do what, and the other files export what the screens in site/src/ call.
+Start with share/seating.stet, which both the server and the page use. In src/, state.stet has the data and its rules, access.stet says who may see and do what, holds.stet keeps the holds in step with the accounts, and the other files export what the screens in site/src/ call.
 
-The page uses Stet's look, data_table, tabs, menus, dialog, toasts, relative_time, avatar and icons. The waiting list is a plain numbered list and not a data_table, since its order is the point and mustn't be sorted away.
+The page uses Stet's look, data_table, tabs, menus, dialog, toasts, relative_time, avatar and icons. The waiting list is a plain numbered list and not a data_table, since its order is the point and mustn't be sorted away. The short list of those on hold is drawn in the same way.
 
 ## Putting it online
 Stet's pages are experimental.
+
+Take a backup before you upgrade from a release that had no holds, since that release won't start on data that has any. The first start puts those who are already out on hold, and emails the people whom that moves.
 
 For a hosting service, run `stet release --verify --target x86_64-linux-gnu` and then `stet deploy docker`, which adds a Dockerfile and out/backup. Ship everything in out/, and give it these settings. `stet doc DEPLOY BACKUPS` has the rest.
 - HOST=0.0.0.0 serves other machines, and PORT is 8080 by default. HOSTS lists the names that people call it by, separated by commas, such as notes.example.com or a router's nas.lan or nas.fritz.box. The server refuses any other, apart from an address or a local name such as localhost.
