@@ -99,7 +99,9 @@ fn PaperList.may_call(self, name: Text) -> List<Text> {
 
 // No test here lasts a day, so every line counts.
 fn PaperList.has_dithered(self, person: Person) -> Bool {
-  changes = @lines.filter(it => it.deed is not :posted(_) | :changed_limit(_))
+  changes = @lines.filter(
+    it => it.deed is not :posted(_) | :changed_limit(_) | :put_on_hold(_) | :took_off_hold(_)
+  )
   changes.count(it => it.actor == person.name) >= 20
 }
 
