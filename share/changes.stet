@@ -1,5 +1,6 @@
 // What a change to the sign-ups or the limit does to the people on a hike.
-import ./seating { Plan, SpareSeats, Standing, Travel, Walker }
+import ./lineups { Rides, Standing }
+import ./seating { Plan, SpareSeats, Travel, Walker }
 
 // Who got a place and who lost one, in order of sign-up.
 pub data Moves { promoted: List<Walker>, bumped: List<Walker> }
@@ -39,9 +40,9 @@ pub fn brought_along(plan: Plan, limit: Size, seats: SpareSeats) -> List<Walker>
 }
 
 // Where someone would stand if they signed up now.
-pub fn if_signed_up(queue: [Walker], limit: Size, travel: Travel) -> Standing? {
+pub fn if_signed_up(queue: [Walker], limit: Size, rides: Rides, travel: Travel) -> Standing? {
   newest = Walker { id: "", name: "", turn: Int.max_value(), travel }
-  seating.plan(queue + [newest], limit).standing(newest.id)
+  lineups.seat(seating.plan(queue + [newest], limit), rides).standing(newest.id)
 }
 
 // What would happen to the others if this person withdrew.

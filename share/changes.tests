@@ -1,3 +1,4 @@
+import ./lineups { rides_from, seat }
 import ./seating { Arrival, SmallLimit, names, plan, queue_from, queue_of }
 
 test "one more driver brings as many as their seats, the limit and the waiting list allow" {
@@ -53,9 +54,12 @@ test "a new sign-up leaves everyone in the car that they were in" (
   arrivals: List<Arrival>,
   limit: SmallLimit,
   next: Arrival,
+  picks: List<u8>,
 ) {
-  cars_after = plan(queue_from(arrivals + [next]), limit).cars()
-  for i, car in plan(queue_from(arrivals), limit).cars() {
+  queue = queue_from(arrivals)
+  before = seat(plan(queue, limit), rides_from(queue, picks))
+  cars_after = seat(plan(queue_from(arrivals + [next]), limit), before.rides).cars()
+  for i, car in before.cars() {
     expect cars_after[i].driver == car.driver
     expect cars_after[i].riders[..car.riders.size] == car.riders
   }
@@ -91,7 +95,7 @@ test "a driver only moves ahead when the earlier cars are full" (
   limit: SmallLimit,
 ) {
   planned = plan(queue_from(arrivals), limit)
-  cars = planned.cars()
+  cars = seat(planned, Map()).cars()
   for i, car in cars {
     if planned.waiting.any(it => it.turn < car.driver.turn) {
       expect cars[..i].all(it => it.riders.size == it.driver.spare_seats())

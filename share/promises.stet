@@ -1,13 +1,20 @@
 // What members can count on as the sign-ups change. Most of these compare the plans before and
 // after.
 import ./changes { brought_along, moves }
-import ./seating { SpareSeats, Walker, could_go, cutoff, is_in_order, plan }
+import ./lineups { Rides, seat }
+import ./seating { SpareSeats, Walker, could_go, cutoff, has_each_once, is_in_order, plan }
 
 // ## The car lists
 
 // Nobody turns up to find no room. This reads each offer itself, so it doesn't trust `spare_seats`.
-pub proof fn the_car_lists_fit_the_offers_and_the_limit(queue: [Walker], limit: Size) {
-  spec cars = plan(queue, limit).cars()
+pub proof fn the_car_lists_fit_the_offers_and_the_limit(
+  queue: [Walker],
+  limit: Size,
+  earlier: Rides,
+) {
+  require has_each_once(queue)
+
+  spec cars = seat(plan(queue, limit), earlier).cars()
   claim every car in cars {
     car.driver.travel is :driver(seats) and car.riders.size <= seats
   }
@@ -17,7 +24,8 @@ pub proof fn the_car_lists_fit_the_offers_and_the_limit(queue: [Walker], limit: 
 
 // ## Moving ahead
 
-// If any driver goes ahead of someone who signed up earlier, every car but the last is full.
+// If any driver goes ahead of someone who signed up earlier, the riders who are going would fill
+// every car but the last.
 pub proof fn a_driver_only_moves_ahead_when_the_earlier_cars_are_full(
   queue: [Walker],
   limit: Size,
@@ -27,9 +35,8 @@ pub proof fn a_driver_only_moves_ahead_when_the_earlier_cars_are_full(
   require is_in_order(queue) and passed.turn < driver.turn
 
   spec planned = plan(queue, limit)
-  spec cars = planned.cars()
   claim if planned.drivers.has(driver) and planned.waiting.has(passed) {
-    every car in cars[..cars.size - 1] { car.riders.size == car.driver.spare_seats() }
+    planned.drivers[..planned.drivers.size - 1].sum(it => it.spare_seats()) <= planned.riders.size
   }
 
   spec front = queue[..cutoff(queue, limit)]

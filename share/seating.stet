@@ -115,58 +115,3 @@ pub fn plan(queue: [Walker], limit: Size) -> Plan {
     and queue == front + too_late
   Plan { drivers, riders: riders[..seated], waiting: riders[seated..] + too_late }
 }
-
-pub data Car { driver: Walker, riders: List<Walker> }
-
-pub fn Car.carries(self, id: Str) -> Bool { @driver.id == id or @riders.any(it => it.id == id) }
-
-// Fills each car in turn, so a new sign-up never moves anyone to another car.
-pub fn Plan.cars(self) -> List<Car> {
-  claim result.map(car => car.driver) == @drivers
-  claim every car in result { car.riders.size <= car.driver.spare_seats() }
-  claim every car in result { car.riders.all(rider => @riders.has(rider)) }
-  claim if @riders.size <= @seats() { result.flat_map(car => car.riders) == @riders }
-  claim every at, car in result {
-    if @drivers[..at + 1].sum(it => it.spare_seats()) <= @riders.size {
-      car.riders.size == car.driver.spare_seats()
-    }
-  }
-
-  var cars = List<Car>(), seated = 0
-  for at, driver in @drivers {
-    invariant seated == min(@drivers[..at].sum(it => it.spare_seats()), @riders.size)
-    invariant 0 <= seated and cars.flat_map(car => car.riders) == @riders[..seated]
-
-    end = min(seated + driver.spare_seats(), @riders.size)
-    cars.push(Car { driver, riders: @riders[seated..end] })
-    seated = end
-  }
-
-  cars
-}
-
-// Where one person stands. A waiting list's first position is 1.
-pub type Standing = driving | riding(driver: Text) | waiting(position: Int)
-
-// Returns none for someone who hasn't signed up.
-pub fn Plan.standing(self, id: Str) -> Standing? {
-  claim match result {
-    some(:driving) => @drivers.any(it => it.id == id)
-    some(:riding(driver)) => @riders.any(it => it.id == id) and any car in @cars() {
-      car.driver.name == driver and car.riders.any(it => it.id == id)
-    }
-    some(:waiting(position)) => @waiting.get(position - 1)?.id == id
-    none => not @waiting.any(it => it.id == id)
-  }
-
-  // If everyone has a seat, then just those who are going, and aren't also waiting, are told so.
-  claim if @riders.size <= @seats() {
-    (result is some(:driving | :riding(_)))
-      == (@is_going(id) and not @waiting.any(it => it.id == id))
-  }
-
-  if @waiting.find_where(it => it.id == id) is some(ahead) { return :waiting(ahead + 1) }
-  cars = @cars()
-  car = try cars.first_where(it => it.carries(id))
-  if car.driver.id == id { :driving } else { :riding(car.driver.name) }
-}

@@ -1,3 +1,5 @@
+import ./lineups
+
 // Makes a queue of people named A, B, C and so on. Each number is a driver's spare seats, or 0 for
 // a rider.
 pub fn queue_of(seats: [Int]) -> List<Walker> {
@@ -31,7 +33,7 @@ pub fn names(walkers: [Walker]) -> Text { walkers.map(it => it.name).join("") }
 // Gives each car, with its driver first, and then the waiting list.
 fn outcome(seats: [Int], limit: Size) -> Text {
   planned = plan(queue_of(seats), limit)
-  cars = planned.cars().map(car => "[{car.driver.name}{names(car.riders)}]")
+  cars = lineups.seat(planned, Map()).cars().map(car => "[{car.driver.name}{names(car.riders)}]")
   "{cars.join("")}{names(planned.waiting)}"
 }
 

@@ -1,13 +1,19 @@
 // What members can count on in what they're told: where they stand, and that they've moved.
 import ./changes { moves }
+import ./lineups { Rides, seat }
 import ./seating { Walker, has_each_once, plan }
 
 // Everyone who has signed up has a standing, and nobody else. Nobody is both going and waiting.
-pub proof fn everyone_is_told_where_they_stand(queue: [Walker], limit: Size, id: Str) {
+pub proof fn everyone_is_told_where_they_stand(
+  queue: [Walker],
+  limit: Size,
+  rides: Rides,
+  id: Str,
+) {
   require has_each_once(queue)
 
   spec planned = plan(queue, limit)
-  spec standing = planned.standing(id)
+  spec standing = seat(planned, rides).standing(id)
   claim (standing is not none) == queue.any(it => it.id == id)
   claim (standing is some(:driving)) == planned.drivers.any(it => it.id == id)
   claim (standing is some(:riding(_))) == planned.riders.any(it => it.id == id)
@@ -49,20 +55,22 @@ proof fn everyone_drives_or_rides(walkers: [Walker], id: Str) {
 pub proof fn the_moves_are_the_changes_of_standing(
   queue: [Walker],
   limit: Size,
+  rides: Rides,
   new_queue: [Walker],
   new_limit: Size,
+  new_rides: Rides,
   id: Str,
 ) {
   require has_each_once(queue) and has_each_once(new_queue)
 
   spec before = plan(queue, limit)
   spec after = plan(new_queue, new_limit)
-  spec (stood, stands) = (before.standing(id), after.standing(id))
+  spec (stood, stands) = (seat(before, rides).standing(id), seat(after, new_rides).standing(id))
   claim moves(before, after).promoted.any(it => it.id == id)
     == (stood is some(:waiting(_)) and stands is some(:driving | :riding(_)))
   claim moves(before, after).bumped.any(it => it.id == id)
     == (stood is some(:driving | :riding(_)) and stands is some(:waiting(_)))
 
-  everyone_is_told_where_they_stand(queue, limit, id)
-  everyone_is_told_where_they_stand(new_queue, new_limit, id)
+  everyone_is_told_where_they_stand(queue, limit, rides, id)
+  everyone_is_told_where_they_stand(new_queue, new_limit, new_rides, id)
 }

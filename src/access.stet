@@ -4,6 +4,7 @@ import calls
 import server/backend { User }
 import server/private_rows
 import server/store
+import ../share/lineups { Lineup }
 import ../share/seating { Plan, Walker }
 import ./roles { Role }
 import ./state { Event, Hike, Phone, SignUp, State }
@@ -90,6 +91,10 @@ pub fn plan(db: State, viewer: Member, hike_id: Str) -> Plan {
   seating.plan(queue(db, viewer, hike_id), hike(db, viewer, hike_id).details.limit)
 }
 
+pub fn lineup(db: State, viewer: Member, hike_id: Str) -> Lineup {
+  db.lineup(hike_id, plan(db, viewer, hike_id))
+}
+
 // The newest come first.
 pub fn latest_events(db: State, _viewer: Member, hike_id: Str) -> List<Event> {
   db.events.all().under(hike_id).reversed().limit(200).values()
@@ -125,7 +130,7 @@ pub spec fn may_see_number(
   if db.is_on_hold(hike_id, owner_id) or db.out_of_club.row(owner_id) is not none { return false }
   if viewer_id == found.leader_id and rank >= Role.leader.rank() { return true }
 
-  any car in seating.plan(db.queue(hike_id), found.details.limit).cars() {
+  any car in db.lineup(hike_id, seating.plan(db.queue(hike_id), found.details.limit)).cars() {
     aboard = [car.driver] + car.riders
     aboard.any(it => it.id == viewer_id)
       and (owner_id == found.leader_id or aboard.any(it => it.id == owner_id))
@@ -160,7 +165,7 @@ fn may_call(db: State, viewer: Member, hike_id: Str, now: Moment) -> List<Walker
     queue(db, viewer, hike_id).filter(it => it.id != viewer.id and not db.out_of_club.has(it.id))
   if found.leader_id == viewer.id and viewer.may_manage(found) { return others }
 
-  cars = plan(db, viewer, hike_id).cars()
+  cars = lineup(db, viewer, hike_id).cars()
   own_car = cars.first_where(car => car.carries(viewer.id)) else return []
   others.filter(it => it.id == found.leader_id or own_car.carries(it.id))
 }

@@ -1,10 +1,11 @@
 // What the scenes share.
 import calls { Edit, ExportCall, Seen }
 import time
-import server/scenarios { TestClient }
+import server/scenarios { TestClient, wait }
 import ../share/hike { Choice, Details }
+import ../share/lineups { Car, Lineup }
 import ../share/seating { Travel, Walker }
-import ./hikes
+import ./hikes { HikePage }
 import ./leading { NewHike }
 import ./people { invited }
 import ./profile { Profile }
@@ -71,9 +72,26 @@ pub fn setting_phone(person: TestClient, phone: Str) -> ExportCall<Profile> {
 
 // Gives each car, with its driver first, and then the waiting list, as in "[lee ann] bo cy".
 pub fn seating_of(person: TestClient, hike_id: Str) -> Text {
-  plan = person.send(Server.hikes.one(hike_id)).plan
-  cars = plan.cars().map(car => "[{names([car.driver] + car.riders).join(" ")}]")
-  (cars + names(plan.waiting)).join(" ")
+  page = person.send(Server.hikes.one(hike_id))
+  cars = cars_on(page).map(car => "[{names([car.driver] + car.riders).join(" ")}]")
+  (cars + names(page.plan.waiting)).join(" ")
 }
 
+pub fn cars_on(page: HikePage) -> List<Car> { Lineup { plan: page.plan, rides: page.rides }.cars() }
+
 fn names(walkers: [Walker]) -> List<Text> { walkers.map(it => it.name) }
+
+pub const three_cars = "[lee ann bo] [cy dee eve] [fay gus] hal"
+
+// A full group, in which Fay has two empty seats. Returns Lee, who leads it, and the hike's id.
+pub fn three_car_hike() -> (TestClient, Text) {
+  (lee, hike) = lees_hike(limit: 8, travel: :driver(2))
+  for name in ["ann", "bo"] { ride(member(name), hike) }
+  drive(member("cy"), hike, 2)
+  for name in ["dee", "eve"] { ride(member(name), hike) }
+  drive(member("fay"), hike, 3)
+  for name in ["gus", "hal"] { ride(member(name), hike) }
+  wait(1m)  // for the mail about those
+  expect seating_of(lee, hike) == three_cars
+  (lee, hike)
+}

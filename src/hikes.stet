@@ -1,7 +1,8 @@
 // The hikes as members see them.
 import server/backend { Now, User }
 import ../share/hike { Details, Status }
-import ../share/seating { Plan, Standing, Walker }
+import ../share/lineups { Rides, Standing }
+import ../share/seating { Plan, Walker }
 import ./access { Contact, Member }
 import ./account
 import ./sign_ups { Meeting, OwnSignUp }
@@ -21,7 +22,7 @@ pub data Listing {
 fn listing(db: State, viewer: Member, now: Moment, id: Str, hike: Hike) -> Listing {
   claim result.id == id and result.details == hike.details
   claim result.plan == seating.plan(db.queue(id), hike.details.limit)
-  claim result.standing == result.plan.standing(viewer.id)
+  claim result.standing == db.lineup(id, result.plan).standing(viewer.id)
 
   plan = seating.plan(access.queue(db, viewer, id), hike.details.limit)
   Listing {
@@ -30,7 +31,7 @@ fn listing(db: State, viewer: Member, now: Moment, id: Str, hike: Hike) -> Listi
     leader: account.name_of(db, hike.leader_id),
     status: hike.status(now),
     is_signed_up: access.own_sign_up(db, viewer, id) is not none,
-    standing: plan.standing(viewer.id),
+    standing: db.lineup(id, plan).standing(viewer.id),
     plan,
   }
 }
@@ -60,6 +61,7 @@ pub data HikePage {
   queue: List<Walker>,
   on_hold: List<Walker>,
   plan: Plan,
+  rides: Rides,
   contacts: List<Contact>,
   viewer_id: Text,
   own: OwnSignUp?,
@@ -69,6 +71,7 @@ export query one(user: User, db: State, now: Now, id: Text) -> HikePage {
   viewer = access.member(user)
   hike = access.hike(db, viewer, id)
   queue = access.queue(db, viewer, id)
+  lineup = db.lineup(id, seating.plan(queue, hike.details.limit))
   HikePage {
     id,
     details: hike.details,
@@ -78,7 +81,8 @@ export query one(user: User, db: State, now: Now, id: Text) -> HikePage {
     may_manage: viewer.may_manage(hike) and hike.is_open(now),
     queue,
     on_hold: access.on_hold(db, viewer, id),
-    plan: seating.plan(queue, hike.details.limit),
+    plan: lineup.plan,
+    rides: lineup.rides,
     contacts: access.contacts(db, viewer, id, now),
     viewer_id: viewer.id,
     own: access.own_sign_up(db, viewer, id).map(saved => OwnSignUp(id, saved)),
@@ -92,6 +96,7 @@ pub proof fn a_page_has_its_hikes_plan(user: User, db: State, now: Now, id: Text
       and page.queue == db.queue(id)
       and page.on_hold == db.on_hold(id)
       and page.plan == seating.plan(page.queue, page.details.limit)
+      and page.rides == db.lineup(id, page.plan).rides
       and page.viewer_id == user.id
   }
 }

@@ -2,6 +2,7 @@
 import server/backend { Tx, User }
 import ../share/changes { Moves }
 import ../share/hike { Deed }
+import ../share/lineups { Lineup }
 import ../share/seating { Plan }
 import ./access { Member }
 import ./account
@@ -41,8 +42,8 @@ pub spec fn has_told(hike_id: Str, moved: Moves) -> Bool {
     and has_told_just(moved.bumped, hike_id, :lost_place)
 }
 
-// Call this after the deed. If that could have moved anyone, pass the plan from before it, and
-// they're told.
+// Call this after the deed. If that could have moved anyone, pass the plan from before it. The cars
+// then follow, and those who moved are told.
 pub fn record(
   edit db: State,
   edit tx: Tx,
@@ -51,15 +52,43 @@ pub fn record(
   deed: Deed,
   before: Plan? = none,
 ) {
-  moves = match before {
-    some(plan) => changes.moves(plan, access.plan(db, actor, hike_id))
-    none => Moves { promoted: [], bumped: [] }
+  if before is some(plan) {
+    follow_plan(edit db, edit tx, hike_id, deed, plan, access.plan(db, actor, hike_id))
+  } else {
+    add_line(edit db, edit tx, hike_id, deed, Moves { promoted: [], bumped: [] })
   }
-
-  add_line(edit db, edit tx, hike_id, deed, moves)
 }
 
-// Adds a line in the name of whoever is making this change, and tells those who moved.
+pub fn follow_plan(
+  edit db: State,
+  edit tx: Tx,
+  hike_id: Str,
+  deed: Deed,
+  before: Plan,
+  after: Plan,
+) {
+  earlier = db.lineup(hike_id, before)
+  save_lineup(edit db, edit tx, hike_id, deed, earlier, lineups.seat(after, earlier.rides))
+}
+
+// Saves the cars that a deed led to, adds its line, and tells those who moved.
+fn save_lineup(
+  edit db: State,
+  edit tx: Tx,
+  hike_id: Str,
+  deed: Deed,
+  before: Lineup,
+  after: Lineup,
+) {
+  db.rides.put(hike_id, after.rides)
+
+  moves = changes.moves(before.plan, after.plan)
+  add_line(edit db, edit tx, hike_id, deed, moves)
+  hike_mail.tell(edit tx, moves.promoted, hike_id, :got_place)
+  hike_mail.tell(edit tx, moves.bumped, hike_id, :lost_place)
+}
+
+// Adds a line in the name of whoever is making this change.
 pub fn add_line(edit db: State, edit tx: Tx, hike_id: Str, deed: Deed, moves: Moves) {
   event = Event {
     at: tx.now,
@@ -70,6 +99,4 @@ pub fn add_line(edit db: State, edit tx: Tx, hike_id: Str, deed: Deed, moves: Mo
   }
 
   db.events.insert((hike_id, tx.new_id()), event)
-  hike_mail.tell(edit tx, moves.promoted, hike_id, :got_place)
-  hike_mail.tell(edit tx, moves.bumped, hike_id, :lost_place)
 }

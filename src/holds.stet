@@ -2,7 +2,6 @@
 // one that has set off or been canceled keeps its lists, whoever leaves or returns later.
 import server/backend { Tx }
 import server/rules
-import ../share/changes
 import ../share/hike { Deed }
 import ../share/seating
 import ./hike_mail
@@ -75,7 +74,7 @@ fn set_hold(edit db: State, edit tx: Tx, hike_id: Str, member_id: Str, is_held: 
   after = seating.plan(db.queue(hike_id), hike.details.limit)
 
   deed: Deed = if is_held { :put_on_hold(member_id) } else { :took_off_hold(member_id) }
-  history.add_line(edit db, edit tx, hike_id, deed, changes.moves(before, after))
+  history.follow_plan(edit db, edit tx, hike_id, deed, before, after)
 
   // Someone who comes back wasn't waiting, so they aren't among those who moved.
   back_with_place = (after.drivers + after.riders).filter(it => it.id == member_id)

@@ -7,8 +7,8 @@ import server/scenarios { TestClient, kill, start, wait }
 import ../share/hike { Choice }
 import ./account { signed_in }
 import ./helpers {
-  cancel_hike, changing, drive, lees_hike, member, own_sign_up, ride, ridge_walk, seating_of,
-  setting_phone,
+  cancel_hike, cars_on, changing, drive, lees_hike, member, own_sign_up, ride, ridge_walk,
+  seating_of, setting_phone,
 }
 import ./hike_mail { mail_after }
 import ./hikes
@@ -305,9 +305,10 @@ test "a coming hike lists just those who are in the club, and a closed one keeps
         if page.status is :open {
           listed = page.plan.drivers + page.plan.riders + page.plan.waiting
           expect listed.sorted_by(it => it.turn) == first.queue.filter(it => in_club.has(it.id))
-          expect page.plan.cars().flat_map(car => car.riders) == page.plan.riders
+          expect cars_on(page).flat_map(car => car.riders).sorted_by(it => it.turn)
+            == page.plan.riders
         } else {
-          expect page.plan == first.plan and page.queue == first.queue
+          expect page.plan == first.plan and page.queue == first.queue and page.rides == first.rides
         }
       }
     }

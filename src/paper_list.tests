@@ -3,7 +3,8 @@
 import calls { Edit, Seen }
 import server/scenarios { TestClient, kill, start }
 import ../share/hike { Choice, Deed, Details }
-import ../share/seating { Plan, Standing, Travel, Walker, plan_by_hand }
+import ../share/lineups { Standing }
+import ../share/seating { Plan, Travel, Walker, plan_by_hand }
 import ./account { signed_in }
 import ./helpers { member, ridge_walk, seating_of, setting_phone }
 import ./hike_mail { mail_after }
@@ -37,12 +38,15 @@ pub data Line { actor: Text, deed: Deed, promoted: List<Text> = [], bumped: List
 
 // ## On paper
 
+pub data Seat { rider: Text, driver: Text }
+
 pub data PaperList {
   limit: Int,
   queue: List<Walker>,
   lines: List<Line>,
   is_canceled: Bool = false,
   out: List<Text> = [],
+  seats: List<Seat> = [],
 }
 
 fn walker(person: Person, travel: Travel) -> Walker {
@@ -65,19 +69,37 @@ fn PaperList.going(self) -> List<Text> {
   @counted().map(it => it.name).filter(name => not @waiting().has(name))
 }
 
-// Each car has its driver first.
-fn PaperList.cars(self) -> List<List<Text>> {
-  var cars = List<List<Text>>(), riders = @plan().riders
-  for driver in @plan().drivers {
-    var car: List<Text> = [driver.name]
-    while driver.travel is :driver(seats) and car.size <= seats and not riders.is_empty() {
-      car.push(riders.remove(0).name)
-    }
+fn PaperList.driver_of(self, name: Str) -> Text? {
+  copy (try @seats.first_where(it => it.rider == name)).driver
+}
 
-    cars.push(car)
+fn PaperList.riders_of(self, name: Str) -> List<Text> {
+  @plan().riders.map(it => it.name).filter(rider => @driver_of(rider) == name)
+}
+
+fn PaperList.has_empty_seat(self, name: Str) -> Bool {
+  @plan().drivers.any(it => it.name == name and @riders_of(name).size < it.spare_seats())
+}
+
+fn PaperList.reseat(edit self) {
+  planned = @plan()
+  var kept = List<Seat>()
+  for driver in planned.drivers {
+    for i, rider in @riders_of(driver.name) {
+      if i < driver.spare_seats() { kept.push(Seat { rider, driver: driver.name }) }
+    }
   }
 
-  cars
+  @seats = kept
+  for rider in planned.riders.filter(it => @driver_of(it.name) is none) {
+    driver = planned.drivers.first_where(it => @has_empty_seat(it.name)) else panic("no seat")
+    @seats.push(Seat { rider: rider.name, driver: driver.name })
+  }
+}
+
+// Each car has its driver first.
+fn PaperList.cars(self) -> List<List<Text>> {
+  @plan().drivers.map(driver => [driver.name] + @riders_of(driver.name))
 }
 
 pub fn PaperList.seating(self) -> Text {
@@ -152,6 +174,7 @@ pub fn PaperList.apply(edit self, action: Action) -> Bool {
     else => return false
   }
 
+  @reseat()
   promoted = @going().filter(it => waited.has(it))
   bumped = @waiting().filter(it => went.has(it))
   @lines.push(Line { actor: action.actor().name, deed, promoted, bumped })

@@ -6,6 +6,7 @@ import ../share/seating { Travel }
 import ./account { joined, signed_in }
 import ./helpers {
   changing, drive, lees_hike, member, own_sign_up, ride, ridge_walk, seating_of, signing_up,
+  three_car_hike,
 }
 import ./hikes
 import ./leading { NewHike }
@@ -162,6 +163,21 @@ test "each driver lets more riders in, and the latest wait again when one withdr
     expect seating_of(lee, hike) == "[ed lee ann] [flo bo cy] di"
     helpers.withdraw(ed, hike)
     expect seating_of(lee, hike) == "[flo lee ann] bo cy di"
+  })
+}
+
+test "riders keep their cars, and a forecast of signing up names the one with the empty seat"
+    with test_tabs {
+  play(() => {
+    (lee, hike) = three_car_hike()
+    for name in ["hal", "ann"] { helpers.withdraw(signed_in(name), hike) }
+    expect seating_of(lee, hike) == "[lee bo] [cy dee eve] [fay gus]"
+
+    tab = signed_in("hal").open_tab("/hikes/{hike}")
+    expect forecast_in(tab) == ["You'd be going, in lee's car."]
+    tab.click("Sign up")
+    expect tab.texts(css(".car .name")).join(" ") == "lee bo hal cy dee eve fay gus"
+    expect tab.is_visible("You're going, in lee's car")
   })
 }
 

@@ -6,8 +6,9 @@ import server/private_rows { Private }
 import server/saved_state
 import server/store
 import ../share/hike { Choice, Deed, Details, Reason, Status }
+import ../share/lineups { Lineup, Rides }
 import ../share/phone_numbers { is_phone_number }
-import ../share/seating { Travel, Walker }
+import ../share/seating { Plan, Travel, Walker }
 import ./people
 import ./roles { Role }
 
@@ -63,9 +64,17 @@ pub type State {
   // no sign-ups may be missing from the first.
   pub out_of_club: store.Table<Text, ()> = store.Table(),    // by member id
   pub holds: store.Table<(Text, Text), ()> = store.Table(),  // by hike id and member id
+
+  // A hike has no row until its first change, so read these with `lineup`.
+  pub rides: store.Table<Text, Rides> = store.Table(),  // by hike id
 }
 
 pub State is store.Tables
+
+// Puts a hike's riders in the cars that were last saved for them.
+pub fn State.lineup(self, hike_id: Str, plan: Plan) -> Lineup {
+  lineups.seat(plan, @rides.get(hike_id) else Map())
+}
 
 // Those whose sign-ups for a hike count, in order of sign-up.
 pub fn State.queue(self, hike_id: Str) -> List<Walker> { @walkers(hike_id, false) }
@@ -152,7 +161,7 @@ pub State is saved_state.Stored {
   // This runs after every change, whichever mutation, job or sign-up made it. If a rule is broken,
   // nothing is saved. It's proved that none is, and state.tests breaks each on purpose.
   fn rules(before: State, after: State, edit tx: saved_state.Tx) {
-    State { names, phones, hikes, sign_ups, next_turn, events, out_of_club, holds } = after
+    State { names, phones, hikes, sign_ups, next_turn, events, out_of_club, holds, rides } = after
     is_leader = tx.role >= Role.leader.rank()
 
     only_own_name = names.all_changes(before.names, (member_id, _, _) => member_id == tx.user_id)
@@ -238,6 +247,13 @@ pub State is saved_state.Stored {
     kept_held_in_time = tx.keeps_rule("holds only change while their hike is open", held_in_time)
     proved require kept_held_in_time
 
+    seated_in_time = rides.all_changes(before.rides, (hike_id, _, _) => {
+      hikes.get(hike_id) is some(hike) and hike.is_open(tx.now)
+    })
+
+    kept_seated_in_time = tx.keeps_rule("cars only change while their hike is open", seated_in_time)
+    proved require kept_seated_in_time
+
     only_added = events.all_old_rows(before.events, _ => false)
     kept_only_added = tx.keeps_rule("a hike's history is never rewritten", only_added)
     proved require kept_only_added
@@ -274,9 +290,13 @@ pub State is saved_state.Stored {
       events.count_under(hike_id) > before.events.count_under(hike_id)
     })
 
+    rides_recorded = rides.all_changes(before.rides, (hike_id, _, _) => {
+      events.count_under(hike_id) > before.events.count_under(hike_id)
+    })
+
     kept_recorded = tx.keeps_rule(
       "a change that can move people adds a line of history",
-      offers_recorded and limits_recorded and holds_recorded,
+      offers_recorded and limits_recorded and holds_recorded and rides_recorded,
     )
     proved require kept_recorded
 

@@ -183,6 +183,20 @@ test "a hold adds a line of history, which says whose it is" {
   }
 }
 
+// ## Cars
+
+fn seat_bo(edit db: State, hike_id: Str = "ridge") {
+  db.rides.put(hike_id, Map.of(["bo"], id => (Text(id), Text("ann"))))
+}
+
+test "cars only change while their hike is open, and with a line of history" {
+  rule = "cars only change while their hike is open"
+  expect verdict("bo", :member, day: 6, db => seat_bo(edit db)) == rule
+  expect verdict("bo", :member, db => seat_bo(edit db, each("moor", "nowhere"))) == rule
+  expect verdict("bo", :member, db => seat_bo(edit db))
+    == "a change that can move people adds a line of history"
+}
+
 // ## History
 
 test "a hike's history is never rewritten" {

@@ -1,13 +1,16 @@
 // Who's in each car, who's waiting, and who's on hold.
 import avatar { Avatar }
 import icons { Icon }
+import ../../share/lineups { Car, Lineup }
 import ../../share/phone_numbers { call_link }
-import ../../share/seating { Car, Walker }
+import ../../share/seating { Walker }
 import ../../src/hikes { HikePage }
 import ./words
 
+pub fn lineup_of(hike: HikePage) -> Lineup { Lineup { plan: hike.plan, rides: hike.rides } }
+
 pub view Cars(hike: HikePage) {
-  live cars = hike.plan.cars()
+  live cars = lineup_of(hike).cars()
 
   <div class="stack">
     <h2>"Cars"</h2>

@@ -4,15 +4,17 @@ import editing { Draft }
 import widgets/dialog
 import ../../share/changes
 import ../../share/hike { Choice }
-import ../../share/seating { Standing, Travel }
+import ../../share/lineups { Standing }
+import ../../share/seating { Travel }
 import ../../src/hikes { HikePage }
 import ../../src/sign_ups { OwnSignUp }
+import ./car_lists { lineup_of }
 import ./layout { Field }
 import ./travel_fields { TravelFields }
 import ./words
 
 pub view OwnPlace(hike: HikePage) {
-  live standing = hike.plan.standing(hike.viewer_id)
+  live standing = lineup_of(hike).standing(hike.viewer_id)
 
   <div
     class="card stack own-place"
@@ -126,12 +128,12 @@ fn advice(standing: Standing, travel: Travel) -> Text {
     (:waiting(_), :driver(_)) => "You'll move ahead if your car is needed, and we'll email you."
     (:waiting(_), :rider) => "We'll email you as soon as there's room and a seat for you."
     (_, :driver(seats)) => "You've offered {seats.with_noun("spare seat", "spare seats")}."
-    (_, :rider) => "Cars can change if someone withdraws, so look again before you leave."
+    (_, :rider) => "You keep this car for as long as you're going and it can carry you."
   }
 }
 
 fn forecast_of_signing_up(hike: HikePage, travel: Travel) -> Text {
-  standing = changes.if_signed_up(hike.queue, hike.details.limit, travel) else return ""
+  standing = changes.if_signed_up(hike.queue, hike.details.limit, hike.rides, travel) else return ""
   var forecast = "You'd be {words.standing(standing)}."
   if travel is :driver(seats) {
     brought = changes.brought_along(hike.plan, hike.details.limit, seats)

@@ -1,7 +1,8 @@
 // Phrases that several screens use.
 import locale
 import ../../share/changes { Moves }
-import ../../share/seating { Standing, Walker }
+import ../../share/lineups { Standing }
+import ../../share/seating { Walker }
 
 pub fn names(walkers: [Walker]) -> Text { locale.list(walkers.map(it => it.name)) }
 

@@ -1,0 +1,73 @@
+// Works out who's in whose car. That takes a finished plan, so it can't affect who's going.
+import ./seating { Plan, Walker }
+
+// The id of each rider's driver, by the rider's id.
+pub type Rides = Map<Text, Text>
+
+// Who's going, and with whom.
+pub data Lineup { plan: Plan, rides: Rides }
+
+// Riders keep their `earlier` cars as far as those can carry them, and the rest take the first
+// empty seats. With no earlier rides, that fills each car in turn.
+pub fn seat(plan: Plan, earlier: Rides) -> Lineup {
+  var rides = Map<Text, Text>()
+  for rider in plan.riders {
+    driver = plan.drivers.first_where(it => earlier.get(rider.id) == it.id) else continue
+    if has_room(plan, rides, driver) { rides[rider.id] = driver.id }
+  }
+
+  for rider in plan.riders {
+    if rides.has(rider.id) { continue }
+    driver = plan.drivers.first_where(it => has_room(plan, rides, it)) else continue
+    rides[rider.id] = driver.id
+  }
+
+  Lineup { plan, rides }
+}
+
+fn has_room(plan: Plan, rides: Rides, driver: Walker) -> Bool {
+  plan.riders.count(it => rides.get(it.id) == driver.id) < driver.spare_seats()
+}
+
+// The riders are in order of sign-up.
+pub data Car { driver: Walker, riders: List<Walker> }
+
+pub fn Car.carries(self, id: Str) -> Bool { @driver.id == id or @riders.any(it => it.id == id) }
+
+pub fn Lineup.cars(self) -> List<Car> {
+  @plan.drivers.map(driver => Car { driver, riders: @riders_with(driver.id) })
+}
+
+fn Lineup.riders_with(self, driver_id: Str) -> List<Walker> {
+  @plan.riders.filter(it => @rides.get(it.id) == driver_id)
+}
+
+// Where one person stands. A waiting list's first position is 1.
+pub type Standing = driving | riding(driver: Text) | waiting(position: Int)
+
+// Returns none for someone who hasn't signed up.
+pub fn Lineup.standing(self, id: Str) -> Standing? {
+  claim match result {
+    some(:driving) => @plan.drivers.any(it => it.id == id)
+    some(:riding(driver)) => @plan.riders.any(it => it.id == id) and any car in @cars() {
+      car.driver.name == driver and car.riders.any(it => it.id == id)
+    }
+    some(:waiting(position)) => @plan.waiting.get(position - 1)?.id == id
+    none => not @plan.waiting.any(it => it.id == id)
+  }
+
+  // If everyone has a seat, then just those who are going, and aren't also waiting, are told so.
+  claim if seats_everyone(@plan, @rides) {
+    (result is some(:driving | :riding(_)))
+      == (@plan.is_going(id) and not @plan.waiting.any(it => it.id == id))
+  }
+
+  if @plan.waiting.find_where(it => it.id == id) is some(ahead) { return :waiting(ahead + 1) }
+  cars = @cars()
+  car = try cars.first_where(it => it.carries(id))
+  if car.driver.id == id { :driving } else { :riding(car.driver.name) }
+}
+
+pub spec fn seats_everyone(plan: Plan, rides: Rides) -> Bool {
+  every rider in plan.riders { plan.drivers.any(it => rides.get(rider.id) == it.id) }
+}
