@@ -1,5 +1,5 @@
 // What a change to the sign-ups or the limit does to the people on a hike.
-import ./lineups { Rides, Standing }
+import ./lineups { Car, Lineup, Rides, Standing }
 import ./seating { Plan, SpareSeats, Travel, Walker }
 
 // Who got a place and who lost one, in order of sign-up.
@@ -33,6 +33,18 @@ pub fn Moves.pushed_out_by(self, id: Str, turn: Int, before: Plan, limit: Int) -
   @bumped.filter(it => it.turn < turn)
 }
 
+// Who changed car, and to whose: each car that has riders who came from another, with just those.
+pub fn arrivals(before: Lineup, after: Lineup) -> List<Car> {
+  cars = after.cars().map(car => Car {
+    driver: car.driver,
+    riders: car.riders.filter(
+      it => before.rides.get(it.id) != car.driver.id and before.plan.is_going(it.id)
+    ),
+  })
+
+  cars.filter(car => not car.riders.is_empty())
+}
+
 // The waiting people who would go if one more driver signed up. The driver takes a place too.
 pub fn brought_along(plan: Plan, limit: Size, seats: SpareSeats) -> List<Walker> {
   places_left = max(limit - plan.going() - 1, 0)
@@ -45,14 +57,13 @@ pub fn if_signed_up(queue: [Walker], limit: Size, rides: Rides, travel: Travel) 
   lineups.seat(seating.plan(queue + [newest], limit), rides).standing(newest.id)
 }
 
-// What would happen to the others if this person withdrew.
-pub fn if_withdrawn(queue: [Walker], limit: Size, id: Str) -> Moves {
-  rest = queue.filter(walker => walker.id != id)
-  moves(seating.plan(queue, limit), seating.plan(rest, limit))
+// The plan if this person withdrew.
+pub fn plan_without(queue: [Walker], limit: Size, id: Str) -> Plan {
+  seating.plan(queue.filter(walker => walker.id != id), limit)
 }
 
-// What would happen if this person traveled another way. They may be among those who move.
-pub fn if_traveling(queue: [Walker], limit: Size, id: Str, travel: Travel) -> Moves {
+// The plan if this person traveled another way.
+pub fn plan_with_travel(queue: [Walker], limit: Size, id: Str, travel: Travel) -> Plan {
   changed = queue.map(walker => if walker.id == id { Walker { ..walker, travel } } else { walker })
-  moves(seating.plan(queue, limit), seating.plan(changed, limit))
+  seating.plan(changed, limit)
 }

@@ -1,6 +1,14 @@
 import ./lineups { rides_from, seat }
 import ./seating { Arrival, SmallLimit, names, plan, queue_from, queue_of }
 
+fn if_withdrawn(queue: [Walker], limit: Size, id: Str) -> Moves {
+  moves(plan(queue, limit), plan_without(queue, limit, id))
+}
+
+fn if_traveling(queue: [Walker], limit: Size, id: Str, travel: Travel) -> Moves {
+  moves(plan(queue, limit), plan_with_travel(queue, limit, id, travel))
+}
+
 test "one more driver brings as many as their seats, the limit and the waiting list allow" {
   queue = queue_of([1, 0, 0, 0, 0])
   expect names(brought_along(plan(queue, 9), 9, 2)) == "CD"

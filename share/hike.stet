@@ -53,3 +53,6 @@ pub type Deed =
   | canceled
   | put_on_hold(member: Text)
   | took_off_hold(member: Text)
+
+// The riders whom a deed brought to a driver's car from another. These are saved as ids too.
+pub data CarChange { driver: Text, riders: List<Text> }

@@ -1,8 +1,8 @@
 // What has happened on a hike, so that anyone can see why the list is as it is.
 import server/backend { Tx, User }
 import ../share/changes { Moves }
-import ../share/hike { Deed }
-import ../share/lineups { Lineup }
+import ../share/hike { CarChange, Deed }
+import ../share/lineups { Car, Lineup }
 import ../share/seating { Plan }
 import ./access { Member }
 import ./account
@@ -10,7 +10,14 @@ import ./hike_mail { has_told_just }
 import ./state { Event, State }
 
 // An event, with names in place of ids.
-pub data Entry { at: Moment, actor: Text, deed: Deed, promoted: List<Text>, bumped: List<Text> }
+pub data Entry {
+  at: Moment,
+  actor: Text,
+  deed: Deed,
+  promoted: List<Text>,
+  bumped: List<Text>,
+  car_changes: List<CarChange>,
+}
 
 export query of_hike(user: User, db: State, hike_id: Text) -> List<Entry> {
   access.latest_events(db, access.member(user), hike_id).map(event => Entry {
@@ -23,6 +30,10 @@ export query of_hike(user: User, db: State, hike_id: Text) -> List<Entry> {
     },
     promoted: event.promoted.map(id => account.name_of(db, id)),
     bumped: event.bumped.map(id => account.name_of(db, id)),
+    car_changes: event.car_changes.map(change => CarChange {
+      driver: account.name_of(db, change.driver),
+      riders: change.riders.map(id => account.name_of(db, id)),
+    }),
   })
 }
 
@@ -55,7 +66,7 @@ pub fn record(
   if before is some(plan) {
     follow_plan(edit db, edit tx, hike_id, deed, plan, access.plan(db, actor, hike_id))
   } else {
-    add_line(edit db, edit tx, hike_id, deed, Moves { promoted: [], bumped: [] })
+    add_line(edit db, edit tx, hike_id, deed, Moves { promoted: [], bumped: [] }, [])
   }
 }
 
@@ -83,19 +94,30 @@ fn save_lineup(
   db.rides.put(hike_id, after.rides)
 
   moves = changes.moves(before.plan, after.plan)
-  add_line(edit db, edit tx, hike_id, deed, moves)
+  add_line(edit db, edit tx, hike_id, deed, moves, changes.arrivals(before, after))
   hike_mail.tell(edit tx, moves.promoted, hike_id, :got_place)
   hike_mail.tell(edit tx, moves.bumped, hike_id, :lost_place)
 }
 
 // Adds a line in the name of whoever is making this change.
-pub fn add_line(edit db: State, edit tx: Tx, hike_id: Str, deed: Deed, moves: Moves) {
+pub fn add_line(
+  edit db: State,
+  edit tx: Tx,
+  hike_id: Str,
+  deed: Deed,
+  moves: Moves,
+  arrivals: [Car],
+) {
   event = Event {
     at: tx.now,
     actor_id: tx.user_id,
     deed,
     promoted: moves.promoted.map(walker => walker.id),
     bumped: moves.bumped.map(walker => walker.id),
+    car_changes: arrivals.map(car => CarChange {
+      driver: car.driver.id,
+      riders: car.riders.map(walker => walker.id),
+    }),
   }
 
   db.events.insert((hike_id, tx.new_id()), event)

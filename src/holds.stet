@@ -53,7 +53,7 @@ fn set_hold(edit db: State, edit tx: Tx, hike_id: Str, member_id: Str, is_held: 
   claim identical(tx.members, (old tx).members) and has_only_followed(old db, db, old tx)
 
   // The line, and so the mail, names just those who got or lost a place.
-  claim every history.add_line(_, _, id, _, moved) returned _ {
+  claim every history.add_line(_, _, id, _, moved, _) returned _ {
     id == hike_id and moved == history.moves_between(old db, db, hike_id)
   }
 

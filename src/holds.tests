@@ -4,7 +4,7 @@ import test_tabs { BrowserTab, css }
 import server/members
 import server/saved_state
 import server/scenarios { TestClient, kill, start, wait }
-import ../share/hike { Choice }
+import ../share/hike { CarChange, Choice }
 import ./account { signed_in }
 import ./helpers {
   cancel_hike, cars_on, changing, drive, lees_hike, member, own_sign_up, ride, ridge_walk,
@@ -43,7 +43,13 @@ fn enable(staff: TestClient, name: Str) { change_account(staff, id_of(staff, nam
 // The history since the six signed up.
 fn new_lines(client: TestClient, hike: Str) -> List<Line> { lines_of(client, hike)[6..] }
 
-const ann_left = Line { actor: "lee", deed: :put_on_hold("ann"), promoted: ["dee"], bumped: ["cy"] }
+const ann_left = Line {
+  actor: "lee",
+  deed: :put_on_hold("ann"),
+  promoted: ["dee"],
+  bumped: ["cy"],
+  car_changes: [CarChange { driver: "dee", riders: ["lee", "bo"] }],
+}
 
 test "a disabled driver's places go to a car that can come, and those who move are told" {
   play(() => {
@@ -79,7 +85,13 @@ test "a driver who's enabled after a restart has her turn, her offer and her not
     expect own_sign_up(signed_in("ann"), hike) == OwnSignUp { ..own, choice }
     expect new_lines(lee, hike) == [
       ann_left,
-      Line { actor: "lee", deed: :took_off_hold("ann"), promoted: ["cy"], bumped: ["dee"] },
+      Line {
+        actor: "lee",
+        deed: :took_off_hold("ann"),
+        promoted: ["cy"],
+        bumped: ["dee"],
+        car_changes: [CarChange { driver: "ann", riders: ["lee", "bo"] }],
+      },
     ]
   })
 }
@@ -227,14 +239,16 @@ test "an open screen lists those on hold apart, and counts and forecasts without
     for name in ["eve", "ann"] { enable(lee, name) }
     wait(15s)
     expect not tab.is_visible("On hold")
-    expect tab.texts(css(".history p"))[..8] == [
+    expect tab.texts(css(".history p"))[..10] == [
       "lee took ann's sign-up off hold.",
       "cy got a place.",
       "dee went back to the waiting list.",
+      "lee and bo moved to ann's car.",
       "lee took eve's sign-up off hold.",
       "lee put ann's sign-up on hold.",
       "dee got a place.",
       "cy went back to the waiting list.",
+      "lee and bo moved to dee's car.",
       "lee put eve's sign-up on hold.",
     ]
   })

@@ -2,7 +2,7 @@
 // agrees with that. The proofs cover the parts one by one, and this covers how they're joined.
 import calls { Edit, Seen }
 import server/scenarios { TestClient, kill, start }
-import ../share/hike { Choice, Deed, Details }
+import ../share/hike { CarChange, Choice, Deed, Details }
 import ../share/lineups { Standing }
 import ../share/seating { Plan, Travel, Walker, plan_by_hand }
 import ./account { signed_in }
@@ -34,7 +34,13 @@ pub fn Action.actor(self) -> Person {
   }
 }
 
-pub data Line { actor: Text, deed: Deed, promoted: List<Text> = [], bumped: List<Text> = [] }
+pub data Line {
+  actor: Text,
+  deed: Deed,
+  promoted: List<Text> = [],
+  bumped: List<Text> = [],
+  car_changes: List<CarChange> = [],
+}
 
 // ## On paper
 
@@ -131,7 +137,7 @@ fn PaperList.has_dithered(self, person: Person) -> Bool {
 pub fn PaperList.apply(edit self, action: Action) -> Bool {
   if @is_canceled { return action is :disable(_) | :enable(_) }
   if @out.has(action.actor().name) { return false }
-  (went, waited) = (@going(), @waiting())
+  (went, waited, old_seats) = (@going(), @waiting(), copy @seats)
   found = @queue.find_where(it => it.name == action.actor().name)
   deed: Deed = match (action, found) {
     (:sign_up(person, travel), none) => {
@@ -177,7 +183,14 @@ pub fn PaperList.apply(edit self, action: Action) -> Bool {
   @reseat()
   promoted = @going().filter(it => waited.has(it))
   bumped = @waiting().filter(it => went.has(it))
-  @lines.push(Line { actor: action.actor().name, deed, promoted, bumped })
+  var car_changes = List<CarChange>()
+  for car in @cars() {
+    riders =
+      car[1..].filter(it => went.has(it) and not old_seats.has(Seat { rider: it, driver: car[0] }))
+    if not riders.is_empty() { car_changes.push(CarChange { driver: car[0], riders }) }
+  }
+
+  @lines.push(Line { actor: action.actor().name, deed, promoted, bumped, car_changes })
   true
 }
 
@@ -224,7 +237,13 @@ pub fn send(
 // The oldest line comes first.
 pub fn lines_of(client: TestClient, hike_id: Str) -> List<Line> {
   client.send(Server.history.of_hike(hike_id)).reversed().map(it => {
-    Line { actor: it.actor, deed: it.deed, promoted: it.promoted, bumped: it.bumped }
+    Line {
+      actor: it.actor,
+      deed: it.deed,
+      promoted: it.promoted,
+      bumped: it.bumped,
+      car_changes: it.car_changes,
+    }
   })
 }
 

@@ -67,6 +67,38 @@ test "a driver is told who'd lose a seat before offering fewer or withdrawing" w
   })
 }
 
+test "each forecast says who'd change car, and the history says who did" with test_tabs {
+  play(() => {
+    (lee, hike) = three_car_hike()
+    tab = signed_in("cy").open_tab("/hikes/{hike}")
+    tab.click("Withdraw")
+    expect tab.has_text(css("dialog"), "line. dee and eve would move to fay's car.")
+    tab.click("Stay on the list")
+    tab.click("Change")
+    tab.click("I need a seat")
+    expect forecast_in(tab)
+      == ["gus would go back to the waiting list. You, dee, and eve would move to fay's car."]
+
+    tab.click("I can drive")
+    tab.type("Spare seats, not counting yours", "1")
+    expect forecast_in(tab) == ["eve would move to fay's car."]
+    tab.click("Save")
+    expect tab.texts(css(".history li:first-child p"))
+      == ["cy changed to offering 1 seat.", "eve moved to fay's car."]
+
+    expect forecast_after(tab, hike, "Change", "Spare seats, not counting yours").join("") == ""
+    tab.click("Save")
+    expect tab.texts(css(".history li:first-child p")) == ["cy changed to offering 2 seats."]
+
+    office = lee.open_tab("/hikes/{hike}/edit")
+    office.type("Group limit, with drivers", "6")
+    expect forecast_in(office)
+      == ["fay and gus would go back to the waiting list. eve would move to cy's car."]
+    office.click("Save")
+    expect seating_of(lee, hike) == "[lee ann bo] [cy dee eve] fay gus hal"
+  })
+}
+
 test "a driver who's about to withdraw hears of a rider who has just joined" with test_tabs {
   play(() => {
     (lee, hike) = lees_hike(travel: :driver(2))
@@ -266,8 +298,9 @@ test "while there are empty places, a waiting rider's car is taken, even over a 
     drive(member("eve"), hike, 1)
     expect seating_of(lee, hike) == "[lee ann] [eve bo] cy dee"
 
-    expect forecast_of_offer(dee, hike, seats: 3)
-      == ["You'd be going. cy would get a place. eve would go back to the waiting list."]
+    expect forecast_of_offer(dee, hike, seats: 3) == [
+      "You'd be going. cy would get a place. eve would go back to the waiting list. bo would move to dee's car.",
+    ]
     _ = dee.send(changing(dee, hike, :driver(3)))
     expect seating_of(lee, hike) == "[lee ann] [dee bo cy] eve"
   })

@@ -5,7 +5,7 @@ import server/members
 import server/private_rows { Private }
 import server/saved_state
 import server/store
-import ../share/hike { Choice, Deed, Details, Reason, Status }
+import ../share/hike { CarChange, Choice, Deed, Details, Reason, Status }
 import ../share/lineups { Lineup, Rides }
 import ../share/phone_numbers { is_phone_number }
 import ../share/seating { Plan, Travel, Walker }
@@ -47,9 +47,16 @@ pub HikeIndexes is store.Indexes<Text, Hike> {
 // `turn` is this sign-up's place in the order of all the club's sign-ups.
 pub data SignUp { turn: Int, choice: Choice }
 
-// One line of a hike's history, with the ids of those who got or lost a place by it.
+// One line of a hike's history, with the ids of those who got or lost a place, or changed car.
 // `actor_id` is "" for a hold that the server made as it started.
-pub data Event { at: Moment, actor_id: Text, deed: Deed, promoted: List<Text>, bumped: List<Text> }
+pub data Event {
+  at: Moment,
+  actor_id: Text,
+  deed: Deed,
+  promoted: List<Text>,
+  bumped: List<Text>,
+  car_changes: List<CarChange> = [],
+}
 
 pub type State {
   // by member id

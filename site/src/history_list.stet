@@ -39,6 +39,9 @@ view Line(entry: Entry) {
     if not entry.bumped.is_empty() {
       <p class="warning">"{locale.list(entry.bumped)} went back to the waiting list."</p>
     }
+    for i, change in entry.car_changes key i {
+      <p>"{locale.list(change.riders)} moved to {change.driver}'s car."</p>
+    }
     <RelativeTime at={entry.at} is_past={true}/>
   </li>
 }

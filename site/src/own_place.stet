@@ -75,7 +75,8 @@ view SignedUp(hike: HikePage, own: OwnSignUp, standing: Standing) {
 
 // The words of a `dialog.confirm` wouldn't follow the list while it's open.
 view WithdrawDialog(hike: HikePage, on.answer: Bool) {
-  live moves = changes.if_withdrawn(hike.queue, hike.details.limit, hike.viewer_id)
+  live after = changes.plan_without(hike.queue, hike.details.limit, hike.viewer_id)
+  live forecast = words.would_move(lineup_of(hike), @after)
   live question = "Withdraw from {hike.details.title}?"
 
   <dialog.AlertDialog
@@ -86,7 +87,7 @@ view WithdrawDialog(hike: HikePage, on.answer: Bool) {
     <form on.submit={on.answer(true)}>
       <h2>{@question}</h2>
       <p id="withdrawal" role="status">
-        "If you sign up again, you'll join the back of the line. {words.would_move(@moves)}"
+        "If you sign up again, you'll join the back of the line. {@forecast}"
       </p>
       <footer>
         <button type="button" autofocus on.click={on.answer(false)}>"Stay on the list"</button>
@@ -144,14 +145,12 @@ fn forecast_of_signing_up(hike: HikePage, travel: Travel) -> Text {
 }
 
 fn forecast_of_changing(hike: HikePage, own: OwnSignUp, travel: Travel) -> Text {
-  moves = changes.if_traveling(hike.queue, hike.details.limit, hike.viewer_id, travel)
+  after = changes.plan_with_travel(hike.queue, hike.details.limit, hike.viewer_id, travel)
+  moves = changes.moves(hike.plan, after)
   pushed_out = moves.pushed_out_by(hike.viewer_id, own.turn, hike.plan, hike.details.limit)
   if not pushed_out.is_empty() {
     return "Your car isn't needed, so you can't take a place from {words.names(pushed_out)}."
   }
 
-  others = words.would_move(moves.apart_from(hike.viewer_id))
-  if moves.bumped.any(it => it.id == hike.viewer_id) { return "You'd lose your place. {others}" }
-  if moves.promoted.any(it => it.id == hike.viewer_id) { return "You'd be going. {others}" }
-  others
+  words.would_move(lineup_of(hike), after, own_id: hike.viewer_id)
 }

@@ -1,8 +1,8 @@
 // Phrases that several screens use.
 import locale
-import ../../share/changes { Moves }
-import ../../share/lineups { Standing }
-import ../../share/seating { Walker }
+import ../../share/changes
+import ../../share/lineups { Lineup, Standing }
+import ../../share/seating { Plan, Walker }
 
 pub fn names(walkers: [Walker]) -> Text { locale.list(walkers.map(it => it.name)) }
 
@@ -17,12 +17,27 @@ pub fn standing(place: Standing) -> Text {
   }
 }
 
-// Says who a change would move, before it's made. It's empty if nobody would.
-pub fn would_move(moves: Moves) -> Text {
+// Says who a change of plan would move, before it's made. It's empty if nobody would. Someone who's
+// changing their own sign-up is "you".
+pub fn would_move(before: Lineup, after: Plan, own_id: Str = "") -> Text {
   var sentences = List<Text>()
-  if not moves.promoted.is_empty() { sentences.push("{names(moves.promoted)} would get a place.") }
-  if not moves.bumped.is_empty() {
-    sentences.push("{names(moves.bumped)} would go back to the waiting list.")
+  moves = changes.moves(before.plan, after)
+  if moves.bumped.any(it => it.id == own_id) { sentences.push("You'd lose your place.") }
+  if moves.promoted.any(it => it.id == own_id) { sentences.push("You'd be going.") }
+
+  others = moves.apart_from(own_id)
+  if not others.promoted.is_empty() {
+    sentences.push("{names(others.promoted)} would get a place.")
+  }
+
+  if not others.bumped.is_empty() {
+    sentences.push("{names(others.bumped)} would go back to the waiting list.")
+  }
+
+  for car in changes.arrivals(before, lineups.seat(after, before.rides)) {
+    var riders = car.riders.filter(it => it.id != own_id).map(it => it.name)
+    if riders.size < car.riders.size { riders.insert(0, "You") }
+    sentences.push("{locale.list(riders)} would move to {car.driver.name}'s car.")
   }
 
   sentences.join(" ")
