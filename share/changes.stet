@@ -45,6 +45,13 @@ pub fn arrivals(before: Lineup, after: Lineup) -> List<Car> {
   cars.filter(car => not car.riders.is_empty())
 }
 
+// Those of these people who were already going, and now have another driver or other riders.
+pub fn with_new_companions(going: [Walker], before: Lineup, after: Lineup) -> List<Walker> {
+  going.filter(
+    it => before.plan.is_going(it.id) and before.companion_ids(it.id) != after.companion_ids(it.id)
+  )
+}
+
 // The waiting people who would go if one more driver signed up. The driver takes a place too.
 pub fn brought_along(plan: Plan, limit: Size, seats: SpareSeats) -> List<Walker> {
   places_left = max(limit - plan.going() - 1, 0)

@@ -42,6 +42,14 @@ fn Lineup.riders_with(self, driver_id: Str) -> List<Walker> {
   @plan.riders.filter(it => @rides.get(it.id) == driver_id)
 }
 
+// A rider's driver, or a driver's riders.
+pub fn Lineup.companions(self, id: Str) -> List<Walker> {
+  driver_id = @rides.get(id) else return @riders_with(id)
+  @plan.drivers.filter(it => it.id == driver_id)
+}
+
+pub fn Lineup.companion_ids(self, id: Str) -> List<Text> { @companions(id).map(it => it.id) }
+
 // Where one person stands. A waiting list's first position is 1.
 pub type Standing = driving | riding(driver: Text) | waiting(position: Int)
 

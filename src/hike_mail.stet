@@ -2,25 +2,30 @@
 import error
 import json { Json }
 import smtp
+import unicode
 import server/backend { Tx }
 import server/jobs
 import server/mail
 import server/members
+import ../share/lineups { Lineup }
 import ../share/seating { Walker }
 import ./mail_settings { Mailer }
 import ./people
-import ./state { database, State }
+import ./state { database, Hike, State }
 
 pub table News | subject: Str                      | text: Str {
   got_place    | "You have a place"                | "You're off the waiting list, and going. If you can't come, please withdraw."
   lost_place   | "You're back on the waiting list" | "There's no longer a place for you. You've kept your turn, and we'll write if that changes."
   new_meeting  | "New time or meeting place"       | "When or where we meet has changed. Please check that you can still come."
   canceled     | "Canceled"                        | "This hike has been called off. Its page says why."
+  new_driver   | "You have a new driver"           | "You're still going, in a different car."
+  new_riders   | "Your riders have changed"        | "There's a change to who's in your car."
 }
 
 pub News is Json { is_saved = true }
 
-data Notice { member_id: Text, hike_id: Text, news: News }
+// `companion_ids` has the reader's driver or riders, as the change left them.
+data Notice { member_id: Text, hike_id: Text, news: News, companion_ids: List<Text> = [] }
 
 Notice is Json { is_saved = true }
 
@@ -32,8 +37,8 @@ Notices is jobs.Queue {
 }
 
 // The mail is queued as part of the change, so a crash can't save one without the other. Whoever
-// made the change already knows.
-pub fn tell(edit tx: Tx, walkers: [Walker], hike_id: Str, news: News) {
+// made the change already knows. News of a change of car needs the new `lineup`.
+pub fn tell(edit tx: Tx, walkers: [Walker], hike_id: Str, news: News, lineup: Lineup? = none) {
   // Just these people get a notice, and it has this news.
   claim before queue_notice(_, notice) {
     notice.hike_id == hike_id
@@ -49,7 +54,8 @@ pub fn tell(edit tx: Tx, walkers: [Walker], hike_id: Str, news: News) {
 
   for walker in walkers {
     if walker.id != tx.user_id {
-      queue_notice(edit tx, Notice { member_id: walker.id, hike_id, news })
+      companion_ids = lineup?.companion_ids(walker.id) else []
+      queue_notice(edit tx, Notice { member_id: walker.id, hike_id, news, companion_ids })
     }
   }
 }
@@ -97,21 +103,52 @@ fn send(mailer: Mailer, site_url: Href, notice: Notice) {
     sender: smtp.Mailbox { name: "Club Hikes", address: mailer.sender },
     to: [smtp.Mailbox { name: "", address }],
     subject: "{notice.news.subject}: {hike.details.title}",
-    text: "{notice.news.text}\n\n{link}\n",
+    text: "{describe(notice, lineup_now(db, notice.hike_id, hike))}\n\n{link}\n",
   }
 
   with mail.Transport = mailer.relay { jobs.require_sent(mail.try_send("", message)) }
+}
+
+fn lineup_now(db: State, hike_id: Str, hike: Hike) -> Lineup {
+  db.lineup(hike_id, seating.plan(db.queue(hike_id), hike.details.limit))
+}
+
+fn describe(notice: Notice, lineup: Lineup) -> Text {
+  match notice.news {
+    :got_place | :new_driver | :new_riders =>
+      "{notice.news.text}\n\n{describe_car(lineup, notice.member_id)}"
+    :lost_place | :new_meeting | :canceled => notice.news.text
+  }
+}
+
+fn describe_car(lineup: Lineup, member_id: Str) -> Text {
+  companions = lineup.companions(member_id)
+  if lineup.rides.has(member_id) { return "You're in {names(companions)}'s car." }
+  if companions.is_empty() { return "You're driving, and have no riders." }
+  "You're driving {names(companions)}."
+}
+
+// People choose their own names, and a line break in one could pass for the club's words.
+fn names(walkers: [Walker]) -> Text {
+  var listed = walkers.map(it => unicode.words(it.name).join(" "))
+  last = listed.pop() else return ""
+  if listed.is_empty() { last } else { "{listed.join(", ")} and {last}" }
 }
 
 // Mail can be held up and sent out of order, and "You have a place" mustn't follow its loss.
 fn is_still_true(db: State, notice: Notice, now: Moment) -> Bool {
   hike = db.hikes.get(notice.hike_id) else return false
   is_on_list = hike.is_open(now) and db.sign_ups.has((notice.hike_id, notice.member_id))
-  is_going = seating.plan(db.queue(notice.hike_id), hike.details.limit).is_going(notice.member_id)
+  lineup = lineup_now(db, notice.hike_id, hike)
+  (is_going, is_riding) =
+    (lineup.plan.is_going(notice.member_id), lineup.rides.has(notice.member_id))
+  has_same_car = is_going and lineup.companion_ids(notice.member_id) == notice.companion_ids
   match notice.news {
     :got_place => is_on_list and is_going
     :lost_place => is_on_list and not is_going
     :new_meeting => is_on_list
     :canceled => true
+    :new_driver => is_on_list and has_same_car and is_riding
+    :new_riders => is_on_list and has_same_car and not is_riding
   }
 }

@@ -1,30 +1,54 @@
+import calls { Edit }
 import server/scenarios { Checkpoint, checkpoint, kill, last_as_reply, set_peer, start, wait }
 import ../share/hike { Choice, Title }
 import ./account { signed_in }
 import ./helpers {
-  cancel_hike, drive, lees_hike, march, member, ride, ridge_walk, update_hike, withdraw,
+  cancel_hike, changing, drive, lees_hike, march, member, ride, ridge_walk, seating_of,
+  three_car_hike, update_hike, withdraw,
 }
 import ./main { play }
 import ./people { invited }
+import ./profile { Profile }
 import ./state { Hike, SignUp }
 
-// Does something, and gives the mail that it led to, as in "ann got_place".
+const everyone: List<Text> = ["lee", "ann", "bo", "cy", "di", "dee", "eve", "fay", "gus", "hal"]
+
+// Does something, and gives the mail that it led to. Each has its reader, its news and anyone whom
+// it names, as in "ann got_place lee".
 pub fn mail_after(hike_id: Str, act: fn()) -> List<Text> {
   since = checkpoint()
   act()
   wait(1m)
   var sent = List<Text>()
-  for name in ["lee", "ann", "bo", "cy", "di", "dee", "eve"] {
-    to_them: Text = "MAIL {name}@example.com"
-    for message in since.outgoing_calls(to_them) {
-      body = last_as_reply([message]).body
+  for name in everyone {
+    for body in mail_to(name, since) {
       news = News.all.first_where(it => body.contains(it.text)) else panic("it has other news")
       expect body.contains("https://app.example/hikes/{hike_id}")
-      sent.push("{name} {news.name}")
+      expect not body.contains("@") and not body.cut_text("https:").0.bytes.any(it => it.is_digit())
+
+      bare = body.replace("'s", "").replace(",", "").replace(".", "")
+      named = bare.words().list().filter(word => everyone.any(it => it == word))
+      sent.push("{name} {news.name} {named.join(" ")}".trim())
     }
   }
 
   sent
+}
+
+pub fn mail_to(name: Str, since: Checkpoint) -> List<Text> {
+  to_them: Text = "MAIL {name}@example.com"
+  since.outgoing_calls(to_them).map(message => last_as_reply([message]).body)
+}
+
+// The same as `mail_after`, but none can be sent until it's all done.
+pub fn held_mail_after(hike_id: Str, act: fn()) -> List<Text> {
+  mail_after(hike_id, () => {
+    set_peer("smtp", :down)
+    act()
+    wait(1s)
+    set_peer("smtp", :ok)
+    wait(1h)
+  })
 }
 
 test "just the people whom a change affects are told" with scenarios {
@@ -32,13 +56,75 @@ test "just the people whom a change affects are told" with scenarios {
     ((lee, hike), ann, bo, cy) = (lees_hike(), member("ann"), member("bo"), member("cy"))
     expect mail_after(hike, () => ride(ann, hike)).is_empty()
     ride(bo, hike)
-    expect mail_after(hike, () => drive(cy, hike, 2)) == ["lee got_place", "ann got_place"]
+    expect mail_after(hike, () => drive(cy, hike, 2)) == ["lee got_place cy", "ann got_place cy"]
     expect mail_after(hike, () => update_hike(lee, hike, ridge_walk(limit: 2)))
-      == ["ann lost_place"]
+      == ["ann lost_place", "cy new_riders lee"]
     expect mail_after(hike, () => withdraw(cy, hike)) == ["lee lost_place"]
     expect mail_after(hike, () => update_hike(lee, hike, ridge_walk(day: 7)))
       == ["ann new_meeting", "bo new_meeting"]
     expect mail_after(hike, () => cancel_hike(lee, hike)) == ["ann canceled", "bo canceled"]
+  })
+}
+
+test "a rider's withdrawal changes one car, and is told to just its driver and its new rider"
+    with scenarios {
+  play(() => {
+    ((lee, hike), since) = (three_car_hike(), checkpoint())
+    mail = mail_after(hike, () => withdraw(signed_in("ann"), hike))
+    expect seating_of(lee, hike) == "[lee bo hal] [cy dee eve] [fay gus]"
+    expect mail == ["lee new_riders bo hal", "hal got_place lee"]
+    expect mail_to("lee", since)[0].lines().has("You're driving bo and hal.")
+    expect mail_to("hal", since)[0].lines().has("You're in lee's car.")
+  })
+}
+
+test "a rider who leaves a car that has shrunk is told, and stays put when it grows"
+    with scenarios {
+  play(() => {
+    ((lee, hike), cy) = (three_car_hike(), signed_in("cy"))
+    expect mail_after(hike, () => { _ = cy.send(changing(cy, hike, :driver(1))) })
+      == ["eve new_driver fay", "fay new_riders eve gus"]
+    expect mail_after(hike, () => { _ = cy.send(changing(cy, hike, :driver(2))) }).is_empty()
+    expect seating_of(lee, hike) == "[lee ann bo] [cy dee] [fay eve gus] hal"
+  })
+}
+
+test "mail that was held up names just the cars that still stand" with scenarios {
+  play(() => {
+    (lee, hike) = three_car_hike()
+    mail = held_mail_after(hike, () => {
+      withdraw(signed_in("dee"), hike)
+      expect seating_of(lee, hike) == "[lee ann bo] [cy eve hal] [fay gus]"
+      withdraw(signed_in("cy"), hike)
+      expect seating_of(lee, hike) == "[lee ann bo] [fay eve gus hal]"
+      _ = lee.send(changing(lee, hike, :driver(5)))
+      withdraw(signed_in("fay"), hike)
+      withdraw(signed_in("ann"), hike)
+    })
+
+    expect mail.sorted() == [
+      "eve new_driver lee",
+      "gus new_driver lee",
+      "hal got_place lee",
+      "hal new_driver lee",
+      "lee new_riders bo eve gus hal",
+    ]
+  })
+}
+
+test "a rider's name can't add lines to a driver's mail, or keep it from being sent"
+    with scenarios {
+  play(() => {
+    ((_, hike), ann, since) = (lees_hike(travel: :driver(1)), member("ann"), checkpoint())
+    seen = ann.send(Server.profile.mine())
+    _ = ann.send(Server.profile.update(Edit.of(seen, Profile {
+      ..seen,
+      name: "Zoë\r\n.\r\nIt's off\u{0}",
+    })))
+
+    ride(ann, hike)
+    wait(1m)
+    expect mail_to("lee", since).map(it => it.contains("You're driving Zoë . It's off")) == [true]
   })
 }
 

@@ -97,6 +97,11 @@ fn save_lineup(
   add_line(edit db, edit tx, hike_id, deed, moves, changes.arrivals(before, after))
   hike_mail.tell(edit tx, moves.promoted, hike_id, :got_place)
   hike_mail.tell(edit tx, moves.bumped, hike_id, :lost_place)
+
+  riders = changes.with_new_companions(after.plan.riders, before, after)
+  drivers = changes.with_new_companions(after.plan.drivers, before, after)
+  hike_mail.tell(edit tx, riders, hike_id, :new_driver, after)
+  hike_mail.tell(edit tx, drivers, hike_id, :new_riders, after)
 }
 
 // Adds a line in the name of whoever is making this change.

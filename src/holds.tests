@@ -60,7 +60,7 @@ test "a disabled driver's places go to a car that can come, and those who move a
 
     mail = mail_after(hike, () => disable(lee, "ann"))
     expect seating_of(lee, hike) == without_ann
-    expect mail == ["cy lost_place", "dee got_place"]
+    expect mail == ["bo new_driver dee", "cy lost_place", "dee got_place lee bo"]
     expect phones_seen(lee, hike) == ["55501"] and phones_seen(bo, hike) == ["55501"]
 
     expect mail_after(hike, () => disable(lee, "ann")).is_empty()
@@ -80,7 +80,7 @@ test "a driver who's enabled after a restart has her turn, her offer and her not
     expect seating_of(lee, hike) == without_ann
 
     expect mail_after(hike, () => enable(lee, "ann"))
-      == ["ann got_place", "cy got_place", "dee lost_place"]
+      == ["ann got_place lee bo cy", "bo new_driver ann", "cy got_place ann", "dee lost_place"]
     expect seating_of(lee, hike) == at_first
     expect own_sign_up(signed_in("ann"), hike) == OwnSignUp { ..own, choice }
     expect new_lines(lee, hike) == [
@@ -203,7 +203,9 @@ test "someone who was already out goes on hold as the server starts, on open hik
         and mail.is_empty()
         and new_lines(lee, hike).is_empty()
     } else {
-      expect seating_of(lee, hike) == without_ann and mail == ["cy lost_place", "dee got_place"]
+      expect seating_of(lee, hike) == without_ann
+      expect mail
+        == ["lee new_driver dee", "bo new_driver dee", "cy lost_place", "dee got_place lee bo"]
       expect new_lines(lee, hike) == [Line { ..ann_left, actor: "" }]
       expect lee.open_tab("/hikes/{hike}").is_visible("The app put ann's sign-up on hold.")
     }

@@ -194,6 +194,27 @@ pub fn PaperList.apply(edit self, action: Action) -> Bool {
   true
 }
 
+// The mail that an action should have led to, in the words of `mail_after`.
+fn PaperList.mail_since(self, before: PaperList, action: Action) -> List<Text> {
+  var due = List<Text>()
+  for name in @counted().map(it => it.name) {
+    if name == action.actor().name { continue }
+    went = before.going().has(name)
+    car = @driver_of(name) else @riders_of(name).join(" ")
+    if @waiting().has(name) {
+      if went { due.push("{name} lost_place") }
+    } else if not went {
+      due.push("{name} got_place {car}".trim())
+    } else if @driver_of(name) != before.driver_of(name) {
+      due.push("{name} new_driver {car}")
+    } else if @riders_of(name) != before.riders_of(name) {
+      due.push("{name} new_riders {car}".trim())
+    }
+  }
+
+  due
+}
+
 // ## On the server
 
 // A client for each Person.
@@ -322,7 +343,7 @@ test "the server agrees with a paper list of each hike" (steps: Steps) with scen
 }
 
 fn take_step(clients: [TestClient], hike_id: Str, edit paper: PaperList, action: Action) {
-  line_count = paper.lines.size
+  before = copy paper
   actor = clients[Int(action.actor())]
   is_accepted = paper.apply(action)
   mail = mail_after(hike_id, () => {
@@ -331,7 +352,7 @@ fn take_step(clients: [TestClient], hike_id: Str, edit paper: PaperList, action:
 
   expect seating_of(actor, hike_id) == paper.seating()
   expect lines_of(actor, hike_id) == paper.lines
-  expect mail.sorted() == paper.lines[line_count..].flat_map(mail_for).sorted()
+  expect mail.sorted() == paper.mail_since(before, action).sorted()
   check_view(actor, action.actor().name, hike_id, paper)
 }
 
@@ -344,12 +365,9 @@ fn change_account(
 ) {
   var due = List<Text>()
   for edit paper in papers {
-    line_count = paper.lines.size
+    before = copy paper
     expect paper.apply(action)
-    due += paper.lines[line_count..].flat_map(mail_for)
-    if action is :enable(person) and paper.going().has(person.name) {
-      due.push("{person.name} got_place")
-    }
+    due += paper.mail_since(before, action)
   }
 
   lee = copy clients[0]
@@ -365,11 +383,6 @@ fn change_account(
     expect lines_of(lee, hike_ids[i]) == paper.lines
     check_everyones_view(clients, hike_ids[i], paper)
   }
-}
-
-fn mail_for(line: Line) -> List<Text> {
-  line.promoted.filter(it => it != line.actor).map(it => "{it} got_place")
-    + line.bumped.filter(it => it != line.actor).map(it => "{it} lost_place")
 }
 
 fn check_everyones_view(clients: [TestClient], hike_id: Str, paper: PaperList) {
