@@ -37,23 +37,31 @@ Notices is jobs.Queue {
 }
 
 // The mail is queued as part of the change, so a crash can't save one without the other. Whoever
-// made the change already knows. News of a change of car needs the new `lineup`.
-pub fn tell(edit tx: Tx, walkers: [Walker], hike_id: Str, news: News, lineup: Lineup? = none) {
+// made the change already knows, unless `tells_actor` says otherwise. News of a change of car needs
+// the new `lineup`.
+pub fn tell(
+  edit tx: Tx,
+  walkers: [Walker],
+  hike_id: Str,
+  news: News,
+  lineup: Lineup? = none,
+  tells_actor: Bool = false,
+) {
   // Just these people get a notice, and it has this news.
   claim before queue_notice(_, notice) {
     notice.hike_id == hike_id
       and notice.news == news
-      and notice.member_id != old tx.user_id
+      and (tells_actor or notice.member_id != old tx.user_id)
       and walkers.any(it => it.id == notice.member_id)
   }
 
   claim every walker in walkers {
-    walker.id == old tx.user_id
+    (walker.id == old tx.user_id and not tells_actor)
       or any queue_notice(_, notice) returned _ { notice.member_id == walker.id }
   }
 
   for walker in walkers {
-    if walker.id != tx.user_id {
+    if tells_actor or walker.id != tx.user_id {
       companion_ids = lineup?.companion_ids(walker.id) else []
       queue_notice(edit tx, Notice { member_id: walker.id, hike_id, news, companion_ids })
     }

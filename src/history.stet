@@ -95,13 +95,15 @@ fn save_lineup(
 
   moves = changes.moves(before.plan, after.plan)
   add_line(edit db, edit tx, hike_id, deed, moves, changes.arrivals(before, after))
-  hike_mail.tell(edit tx, moves.promoted, hike_id, :got_place)
-  hike_mail.tell(edit tx, moves.bumped, hike_id, :lost_place)
 
+  // The People screen has no forecast, so a leader may not know that a hold has moved them.
+  tells_actor = deed is :put_on_hold(_) | :took_off_hold(_)
   riders = changes.with_new_companions(after.plan.riders, before, after)
   drivers = changes.with_new_companions(after.plan.drivers, before, after)
-  hike_mail.tell(edit tx, riders, hike_id, :new_driver, after)
-  hike_mail.tell(edit tx, drivers, hike_id, :new_riders, after)
+  hike_mail.tell(edit tx, moves.promoted, hike_id, :got_place, tells_actor: tells_actor)
+  hike_mail.tell(edit tx, moves.bumped, hike_id, :lost_place, tells_actor: tells_actor)
+  hike_mail.tell(edit tx, riders, hike_id, :new_driver, after, tells_actor)
+  hike_mail.tell(edit tx, drivers, hike_id, :new_riders, after, tells_actor)
 }
 
 // Adds a line in the name of whoever is making this change.

@@ -8,7 +8,7 @@ import ../share/hike { CarChange, Choice }
 import ./account { signed_in }
 import ./helpers {
   cancel_hike, cars_on, changing, drive, lees_hike, member, own_sign_up, ride, ridge_walk,
-  seating_of, setting_phone,
+  seating_of, setting_phone, three_car_hike,
 }
 import ./hike_mail { mail_after }
 import ./hikes
@@ -60,7 +60,8 @@ test "a disabled driver's places go to a car that can come, and those who move a
 
     mail = mail_after(hike, () => disable(lee, "ann"))
     expect seating_of(lee, hike) == without_ann
-    expect mail == ["bo new_driver dee", "cy lost_place", "dee got_place lee bo"]
+    expect mail
+      == ["lee new_driver dee", "bo new_driver dee", "cy lost_place", "dee got_place lee bo"]
     expect phones_seen(lee, hike) == ["55501"] and phones_seen(bo, hike) == ["55501"]
 
     expect mail_after(hike, () => disable(lee, "ann")).is_empty()
@@ -79,8 +80,13 @@ test "a driver who's enabled after a restart has her turn, her offer and her not
     start([])
     expect seating_of(lee, hike) == without_ann
 
-    expect mail_after(hike, () => enable(lee, "ann"))
-      == ["ann got_place lee bo cy", "bo new_driver ann", "cy got_place ann", "dee lost_place"]
+    expect mail_after(hike, () => enable(lee, "ann")) == [
+      "lee new_driver ann",
+      "ann got_place lee bo cy",
+      "bo new_driver ann",
+      "cy got_place ann",
+      "dee lost_place",
+    ]
     expect seating_of(lee, hike) == at_first
     expect own_sign_up(signed_in("ann"), hike) == OwnSignUp { ..own, choice }
     expect new_lines(lee, hike) == [
@@ -124,6 +130,37 @@ test "a hike that has set off or been canceled stays as it stood, whoever leaves
     mail = mail_after(hike, () => if was_out { enable(lee, "ann") } else { disable(lee, "ann") })
     expect seating_of(lee, hike) == if was_out { without_ann } else { at_first }
     expect mail.is_empty() and new_lines(lee, hike) == lines
+  })
+}
+
+test "a leader who disables one of their own riders is told of their car like anyone else" {
+  play(() => {
+    (lee, hike) = three_car_hike()
+    expect mail_after(hike, () => disable(lee, "ann"))
+      == ["lee new_riders bo hal", "hal got_place lee"]
+    expect seating_of(lee, hike) == "[lee bo hal] [cy dee eve] [fay gus]"
+  })
+}
+
+test "a leader who loses or gets a place by what they do to an account is told" {
+  play(() => {
+    (lee, hike) = lees_hike()
+    drive(member("ann"), hike, 1)
+    wait(1m)  // for the mail about that
+    expect mail_after(hike, () => disable(lee, "ann")) == ["lee lost_place"]
+    expect mail_after(hike, () => enable(lee, "ann")) == ["lee got_place ann", "ann got_place lee"]
+  })
+}
+
+test "a disabled driver's riders change car, and stay there when he's back" {
+  play(() => {
+    (lee, hike) = three_car_hike()
+    expect mail_after(hike, () => disable(lee, "cy"))
+      == ["dee new_driver fay", "eve new_driver fay", "fay new_riders dee eve gus"]
+    expect seating_of(lee, hike) == "[lee ann bo] [fay dee eve gus] hal"
+
+    expect mail_after(hike, () => enable(lee, "cy")) == ["cy got_place"]
+    expect seating_of(lee, hike) == "[lee ann bo] [cy] [fay dee eve gus] hal"
   })
 }
 

@@ -198,7 +198,7 @@ pub fn PaperList.apply(edit self, action: Action) -> Bool {
 fn PaperList.mail_since(self, before: PaperList, action: Action) -> List<Text> {
   var due = List<Text>()
   for name in @counted().map(it => it.name) {
-    if name == action.actor().name { continue }
+    if name == action.actor().name and action is not :disable(_) | :enable(_) { continue }
     went = before.going().has(name)
     car = @driver_of(name) else @riders_of(name).join(" ")
     if @waiting().has(name) {
