@@ -42,7 +42,7 @@ pub type Note = Text where it.char_count() <= 120, "Keep the note to 120 charact
 
 pub data Choice { travel: Travel = :rider, note: Note = "" }
 
-// What someone did, as a hike's history has it. A `member` is saved as an id, and shown by name.
+// What someone did, as a hike's history has it. A person is saved as an id, and shown by name.
 pub type Deed =
   | posted(Travel)
   | signed_up(Travel)
@@ -53,6 +53,7 @@ pub type Deed =
   | canceled
   | put_on_hold(member: Text)
   | took_off_hold(member: Text)
+  | moved(driver: Text)
 
 // The riders whom a deed brought to a driver's car from another. These are saved as ids too.
 pub data CarChange { driver: Text, riders: List<Text> }

@@ -4,6 +4,8 @@ import ./seating { Plan, Walker }
 // The id of each rider's driver, by the rider's id.
 pub type Rides = Map<Text, Text>
 
+pub data Ride { rider_id: Text, driver_id: Text }
+
 // Who's going, and with whom.
 pub data Lineup { plan: Plan, rides: Rides }
 
@@ -27,6 +29,16 @@ pub fn seat(plan: Plan, earlier: Rides) -> Lineup {
 
 fn has_room(plan: Plan, rides: Rides, driver: Walker) -> Bool {
   plan.riders.count(it => rides.get(it.id) == driver.id) < driver.spare_seats()
+}
+
+pub fn Lineup.has_empty_seat(self, driver_id: Str) -> Bool {
+  @plan.drivers.any(it => it.id == driver_id and has_room(@plan, @rides, it))
+}
+
+pub fn Lineup.with_ride(self, rider_id: Str, driver_id: Str) -> Lineup {
+  var rides = copy @rides
+  rides[rider_id] = driver_id
+  Lineup { plan: @plan, rides }
 }
 
 // The riders are in order of sign-up.

@@ -97,7 +97,8 @@ main h2 { margin: 0 }
 .at-the-wheel > svg { flex: none; width: 1.35rem; height: 1.35rem; color: var(--warning) }
 .who { flex: 1 }
 .who small { display: block; color: var(--muted-foreground) }
-.seats-taken { padding: .45rem .9rem; border-top: 1px dashed var(--border); color: var(--muted-foreground); font-size: .85em }
+.car footer { display: flex; align-items: center; justify-content: space-between; gap: .5rem; padding: .45rem .9rem; border-top: 1px dashed var(--border) }
+.seats-taken { color: var(--muted-foreground); font-size: .85em }
 .waiting, .on-hold { border: 1px solid var(--border); border-radius: var(--radius); background: var(--card) }
 :is(.waiting, .on-hold) li { padding-block: .55rem }
 :is(.waiting, .on-hold) li + li { border-top: 1px solid var(--border) }
@@ -143,9 +144,10 @@ fieldset[name=code] { display: contents }
   .hike-layout { display: block }
   .hike-card { grid-template-columns: auto 1fr; align-items: start }
   .fullness { grid-column: 2 }
+  .car button { min-height: 44px }
 }
 
 @media print {
   .banner { padding: 0; background: none; color: inherit }
-  .banner .button, .own-place, .driver-wanted, .places, .legend, .how { display: none }
+  .banner .button, .car button, .own-place, .driver-wanted, .places, .legend, .how { display: none }
 }

@@ -77,8 +77,10 @@ const only_for_admins = """
   /_calls/people/set_disabled /_calls/people/let_in /_calls/people/newcomer_count
   """
 
-const only_for_members =
-  "/_calls/hikes/* /_calls/history/* /_calls/sign_ups/* /_calls/leading/* /_calls/people/*"
+const only_for_members = """
+  /_calls/hikes/* /_calls/history/* /_calls/sign_ups/* /_calls/seats/* /_calls/leading/*
+  /_calls/people/*
+  """
 
 // This is called for each of two users, on one server. If the test can't make an export work, it
 // prints a line to add here, and a release waits for that.

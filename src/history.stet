@@ -26,6 +26,7 @@ export query of_hike(user: User, db: State, hike_id: Text) -> List<Entry> {
     deed: match event.deed {
       :put_on_hold(id) => :put_on_hold(account.name_of(db, id))
       :took_off_hold(id) => :took_off_hold(account.name_of(db, id))
+      :moved(id) => :moved(account.name_of(db, id))
       else => event.deed
     },
     promoted: event.promoted.map(id => account.name_of(db, id)),
@@ -83,7 +84,7 @@ pub fn follow_plan(
 }
 
 // Saves the cars that a deed led to, adds its line, and tells those who moved.
-fn save_lineup(
+pub fn save_lineup(
   edit db: State,
   edit tx: Tx,
   hike_id: Str,

@@ -10,6 +10,7 @@ import ./leading
 import ./people
 import ./profile
 import ./reset
+import ./seats
 import ./sign_ups
 import ./state { database }
 
@@ -29,6 +30,7 @@ pub fn add(edit router: backend.Router) {
   people.add_routes(edit router)
   profile.add_routes(edit router)
   reset.add_routes(edit router)
+  seats.add_routes(edit router)
   sign_ups.add_routes(edit router)
   backend.add_sign_out(edit router, database)
   router.background(() => account_mail.send_codes(database))

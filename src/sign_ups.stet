@@ -37,11 +37,11 @@ spec fn may_change(db: State, user: User, hike_id: Str, now: Moment) -> Bool {
 // in a day, a member can still withdraw or offer fewer seats, so no car is shown that won't come.
 const most_changes = 20
 
-fn has_changes_left(db: State, hike_id: Str, member_id: Str, now: Moment) -> Bool {
+pub fn has_changes_left(db: State, hike_id: Str, member_id: Str, now: Moment) -> Bool {
   made = db.events.all().under(hike_id).values().count(event => {
     event.actor_id == member_id
       and event.at > now - 24h
-      and event.deed is :signed_up(_) | :changed_travel(_) | :withdrew(_)
+      and event.deed is :signed_up(_) | :changed_travel(_) | :withdrew(_) | :moved(_)
   })
 
   made < most_changes
@@ -142,9 +142,7 @@ export mutation change(
   member = access.member(user)
   details = access.open_hike(db, member, hike_id, tx.now).details
   var saved = access.own_sign_up(db, member, hike_id) else fail calls.invalid(not_signed_up)
-  if saved.turn != turn {
-    fail calls.invalid("You've signed up again since you began this change.")
-  }
+  if saved.turn != turn { fail calls.invalid(signed_up_again) }
 
   (before, old_travel) = (access.plan(db, member, hike_id), saved.choice.travel)
   saved.choice = choice.over(saved.choice)
@@ -194,4 +192,7 @@ export mutation withdraw(user: User, edit db: State, edit tx: Tx, seen: Seen<Own
 }
 
 const not_signed_up = "You aren't signed up for this hike."
-const too_many_changes = "You've changed your plans for this hike too often. Try again in a day."
+pub const signed_up_again = "You've signed up again since you began this change."
+
+pub const too_many_changes =
+  "You've changed your plans for this hike too often. Try again in a day."

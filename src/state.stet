@@ -80,8 +80,10 @@ pub State is store.Tables
 
 // Puts a hike's riders in the cars that were last saved for them.
 pub fn State.lineup(self, hike_id: Str, plan: Plan) -> Lineup {
-  lineups.seat(plan, @rides.get(hike_id) else Map())
+  lineups.seat(plan, @saved_rides(hike_id))
 }
+
+fn State.saved_rides(self, hike_id: Str) -> Rides { @rides.get(hike_id) else Map() }
 
 // Those whose sign-ups for a hike count, in order of sign-up.
 pub fn State.queue(self, hike_id: Str) -> List<Walker> { @walkers(hike_id, false) }
@@ -353,13 +355,14 @@ spec fn State.has_new_sign_ups_last(self, before: State) -> Bool {
 }
 
 // What a line of history is about: a hike, and one person's sign-up for it.
-data Facts { hike: Hike?, travel: Travel?, is_held: Bool }
+data Facts { hike: Hike?, travel: Travel?, is_held: Bool, driver_id: Text? }
 
 fn State.facts(self, hike_id: Str, member_id: Str) -> Facts {
   Facts {
     hike: @hikes.get(hike_id),
     travel: @sign_ups.get((hike_id, member_id))?.choice.travel,
     is_held: @holds.has((hike_id, member_id)),
+    driver_id: @saved_rides(hike_id).get(member_id),
   }
 }
 
@@ -378,5 +381,6 @@ fn was_done(deed: Deed, before: Facts, after: Facts) -> Bool {
     :canceled => was.cancel_reason is none and hike.cancel_reason is not none
     :put_on_hold(_) => not before.is_held and after.is_held
     :took_off_hold(_) => before.is_held and not after.is_held
+    :moved(driver_id) => before.driver_id != driver_id and after.driver_id == driver_id
   }
 }

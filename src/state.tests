@@ -197,6 +197,17 @@ test "cars only change while their hike is open, and with a line of history" {
     == "a change that can move people adds a line of history"
 }
 
+test "a line about a move names the rider's own new car" {
+  (actor, driver) = (each("bo", "ann"), each("ann", "lee"))
+  found = verdict(actor, :member, db => {
+    seat_bo(edit db)
+    add_line(edit db, "ridge", actor, :moved(driver))
+  })
+
+  is_true = actor == "bo" and driver == "ann"
+  expect found == if is_true { allowed } else { "a new line of history says what was really done" }
+}
+
 // ## History
 
 test "a hike's history is never rewritten" {
@@ -241,6 +252,7 @@ test "a line of history can't be added when nothing was done" {
     :canceled,
     :put_on_hold("ann"),
     :took_off_hold("ann"),
+    :moved("lee"),
   ]
 
   for deed in deeds {

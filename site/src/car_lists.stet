@@ -5,6 +5,7 @@ import ../../share/lineups { Car, Lineup }
 import ../../share/phone_numbers { call_link }
 import ../../share/seating { Walker }
 import ../../src/hikes { HikePage }
+import ../../src/seats
 import ./words
 
 pub fn lineup_of(hike: HikePage) -> Lineup { Lineup { plan: hike.plan, rides: hike.rides } }
@@ -24,8 +25,13 @@ pub view Cars(hike: HikePage) {
   </div>
 }
 
+fn may_change_car(hike: HikePage) -> Bool {
+  hike.status is :open and hike.rides.has(hike.viewer_id)
+}
+
 view CarCard(car: Car, hike: HikePage) {
-  live seats = car.driver.spare_seats()
+  live offered = car.driver.spare_seats()
+  live is_on_offer = may_change_car(hike) and not car.carries(hike.viewer_id)
 
   <li class="car" class.own={car.carries(hike.viewer_id)} aria-label="{car.driver.name}'s car">
     <div class="walker at-the-wheel">
@@ -37,7 +43,18 @@ view CarCard(car: Car, hike: HikePage) {
         <li class="walker"><Person walker={rider} hike={hike}/></li>
       }
     </ul>
-    <p class="seats-taken">"{car.riders.size} of {words.seats(@seats)} taken"</p>
+    <footer>
+      <p class="seats-taken">"{car.riders.size} of {words.seats(@offered)} taken"</p>
+      if @is_on_offer and car.riders.size < @offered and hike.own is some(own) {
+        <button
+          class="small"
+          aria-label="Move here, to {car.driver.name}'s car"
+          on.click={await Server.seats.move_to(hike.id, own.turn, car.driver.id)}
+        >
+          "Move here"
+        </button>
+      }
+    </footer>
   </li>
 }
 

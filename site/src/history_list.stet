@@ -39,8 +39,10 @@ view Line(entry: Entry) {
     if not entry.bumped.is_empty() {
       <p class="warning">"{locale.list(entry.bumped)} went back to the waiting list."</p>
     }
-    for i, change in entry.car_changes key i {
-      <p>"{locale.list(change.riders)} moved to {change.driver}'s car."</p>
+    if entry.deed is not :moved(_) {
+      for i, change in entry.car_changes key i {
+        <p>"{locale.list(change.riders)} moved to {change.driver}'s car."</p>
+      }
     }
     <RelativeTime at={entry.at} is_past={true}/>
   </li>
@@ -61,5 +63,6 @@ fn describe(deed: Deed) -> Text {
     :canceled => "canceled the hike"
     :put_on_hold(member) => "put {member}'s sign-up on hold"
     :took_off_hold(member) => "took {member}'s sign-up off hold"
+    :moved(driver) => "moved to {driver}'s car"
   }
 }
