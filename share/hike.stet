@@ -54,6 +54,7 @@ pub type Deed =
   | put_on_hold(member: Text)
   | took_off_hold(member: Text)
   | moved(driver: Text)
+  | swapped(asker: Text)
 
 // The riders whom a deed brought to a driver's car from another. These are saved as ids too.
 pub data CarChange { driver: Text, riders: List<Text> }

@@ -41,6 +41,18 @@ pub fn Lineup.with_ride(self, rider_id: Str, driver_id: Str) -> Lineup {
   Lineup { plan: @plan, rides }
 }
 
+// One rider's request to swap seats with another, and where each sat when it was made.
+pub data Swap { key id: Text, asker: Ride, asked: Ride }
+
+pub fn Swap.involves(self, id: Str) -> Bool { @asker.rider_id == id or @asked.rider_id == id }
+
+pub fn Lineup.has(self, ride: Ride) -> Bool { @rides.get(ride.rider_id) == ride.driver_id }
+pub fn Lineup.allows(self, swap: Swap) -> Bool { @has(swap.asker) and @has(swap.asked) }
+
+pub fn Lineup.with_swap(self, swap: Swap) -> Lineup {
+  @with_ride(swap.asker.rider_id, swap.asked.driver_id).with_ride(swap.asked.rider_id, swap.asker.driver_id)
+}
+
 // The riders are in order of sign-up.
 pub data Car { driver: Walker, riders: List<Walker> }
 

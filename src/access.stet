@@ -4,7 +4,7 @@ import calls
 import server/backend { User }
 import server/private_rows
 import server/store
-import ../share/lineups { Lineup }
+import ../share/lineups { Lineup, Swap }
 import ../share/seating { Plan, Walker }
 import ./roles { Role }
 import ./state { Event, Hike, Phone, SignUp, State }
@@ -102,6 +102,13 @@ pub fn latest_events(db: State, _viewer: Member, hike_id: Str) -> List<Event> {
 
 pub fn own_sign_up(db: State, viewer: Member, hike_id: Str) -> SignUp? {
   db.sign_ups.get((hike_id, viewer.id))
+}
+
+// The requests to swap that the viewer has made or received. They all end when the hike closes.
+pub fn own_swaps(db: State, viewer: Member, hike_id: Str, now: Moment) -> List<Swap> {
+  found = db.hikes.get(hike_id) else return []
+  if not found.is_open(now) { return [] }
+  db.swaps_on(hike_id).filter(swap => swap.involves(viewer.id))
 }
 
 // ## Phone numbers

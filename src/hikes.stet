@@ -1,7 +1,7 @@
 // The hikes as members see them.
 import server/backend { Now, User }
 import ../share/hike { Details, Status }
-import ../share/lineups { Rides, Standing }
+import ../share/lineups { Rides, Standing, Swap }
 import ../share/seating { Plan, Walker }
 import ./access { Contact, Member }
 import ./account
@@ -17,6 +17,7 @@ pub data Listing {
   plan: Plan,
   is_signed_up: Bool,
   standing: Standing?,
+  is_asked_to_swap: Bool,
 }
 
 fn listing(db: State, viewer: Member, now: Moment, id: Str, hike: Hike) -> Listing {
@@ -32,6 +33,7 @@ fn listing(db: State, viewer: Member, now: Moment, id: Str, hike: Hike) -> Listi
     status: hike.status(now),
     is_signed_up: access.own_sign_up(db, viewer, id) is not none,
     standing: db.lineup(id, plan).standing(viewer.id),
+    is_asked_to_swap: access.own_swaps(db, viewer, id, now).any(it => it.asked.rider_id == viewer.id),
     plan,
   }
 }
@@ -51,6 +53,21 @@ export query past(user: User, db: State, now: Now, before: Text?) -> PastHikes {
   PastHikes { listings, next: page.next }
 }
 
+// A request that the reader has made or received, with the other rider and that rider's driver.
+pub data OwnSwap { key id: Text, is_received: Bool, rider_id: Text, rider: Text, driver: Text }
+
+fn own_swap(db: State, viewer: Member, swap: Swap) -> OwnSwap {
+  is_received = swap.asked.rider_id == viewer.id
+  other = if is_received { swap.asker } else { swap.asked }
+  OwnSwap {
+    id: swap.id,
+    is_received,
+    rider_id: other.rider_id,
+    rider: account.name_of(db, other.rider_id),
+    driver: account.name_of(db, other.driver_id),
+  }
+}
+
 pub data HikePage {
   id: Text,
   details: Details,
@@ -65,6 +82,7 @@ pub data HikePage {
   contacts: List<Contact>,
   viewer_id: Text,
   own: OwnSignUp?,
+  own_swaps: List<OwnSwap>,
 }
 
 export query one(user: User, db: State, now: Now, id: Text) -> HikePage {
@@ -86,6 +104,7 @@ export query one(user: User, db: State, now: Now, id: Text) -> HikePage {
     contacts: access.contacts(db, viewer, id, now),
     viewer_id: viewer.id,
     own: access.own_sign_up(db, viewer, id).map(saved => OwnSignUp(id, saved)),
+    own_swaps: access.own_swaps(db, viewer, id, now).map(swap => own_swap(db, viewer, swap)),
   }
 }
 

@@ -27,6 +27,7 @@ export query of_hike(user: User, db: State, hike_id: Text) -> List<Entry> {
       :put_on_hold(id) => :put_on_hold(account.name_of(db, id))
       :took_off_hold(id) => :took_off_hold(account.name_of(db, id))
       :moved(id) => :moved(account.name_of(db, id))
+      :swapped(id) => :swapped(account.name_of(db, id))
       else => event.deed
     },
     promoted: event.promoted.map(id => account.name_of(db, id)),
@@ -83,7 +84,8 @@ pub fn follow_plan(
   save_lineup(edit db, edit tx, hike_id, deed, earlier, lineups.seat(after, earlier.rides))
 }
 
-// Saves the cars that a deed led to, adds its line, and tells those who moved.
+// Saves the cars that a deed led to, which ends the requests of anyone who left theirs. Then it adds
+// the deed's line, and tells those who moved.
 pub fn save_lineup(
   edit db: State,
   edit tx: Tx,
@@ -93,6 +95,7 @@ pub fn save_lineup(
   after: Lineup,
 ) {
   db.rides.put(hike_id, after.rides)
+  db.swaps.put(hike_id, db.swaps_on(hike_id).filter(swap => after.allows(swap)))
 
   moves = changes.moves(before.plan, after.plan)
   add_line(edit db, edit tx, hike_id, deed, moves, changes.arrivals(before, after))

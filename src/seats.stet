@@ -1,7 +1,7 @@
-// A rider's choice of car.
+// A rider's choice of car. Each of these acts for its caller alone.
 import calls
 import server/backend { Tx, User }
-import ../share/lineups { Lineup, Ride }
+import ../share/lineups { Lineup, Ride, Swap }
 import ./access { Member }
 import ./history
 import ./sign_ups
@@ -26,6 +26,75 @@ export mutation move_to(
   history.save_lineup(edit db, edit tx, hike_id, :moved(driver_id), before, after)
 }
 
+// `wanted` has the other rider's car as the screen showed it, since that's what the asker agrees
+// to.
+export mutation ask(
+  user: User,
+  edit db: State,
+  edit tx: Tx,
+  hike_id: Text,
+  turn: Int,
+  wanted: Ride,
+) {
+  member = access.member(user)
+  (lineup, own) = own_ride(db, member, hike_id, turn, tx.now)
+  if not lineup.has(wanted) { fail calls.invalid("They're no longer riding in that car.") }
+  if own.driver_id == wanted.driver_id { fail calls.invalid(already_there) }
+
+  swap = Swap { id: tx.new_id(), asker: own, asked: wanted }
+  of_others = db.swaps_on(hike_id).filter(it => it.asker.rider_id != member.id)
+  db.swaps.put(hike_id, of_others + [swap])
+
+  earlier = sign_ups.recent_requests(db, hike_id, member.id, tx.now)
+  db.asked_at.put((hike_id, member.id), earlier + [tx.now])
+}
+
+export mutation accept(user: User, edit db: State, edit tx: Tx, hike_id: Text, swap_id: Text) {
+  member = access.member(user)
+  swap = own_swap(db, member, hike_id, swap_id, tx.now)
+  if swap.asked.rider_id != member.id { fail calls.invalid(not_asked) }
+
+  before = access.lineup(db, member, hike_id)
+  if not before.allows(swap) { fail calls.invalid(has_ended) }
+  history.save_lineup(
+    edit db,
+    edit tx,
+    hike_id,
+    :swapped(swap.asker.rider_id),
+    before,
+    before.with_swap(swap),
+  )
+}
+
+export mutation decline(user: User, edit db: State, edit tx: Tx, hike_id: Text, swap_id: Text) {
+  member = access.member(user)
+  swap = own_swap(db, member, hike_id, swap_id, tx.now)
+  if swap.asked.rider_id != member.id { fail calls.invalid(not_asked) }
+
+  end_request(edit db, hike_id, swap)
+}
+
+export mutation take_back(user: User, edit db: State, edit tx: Tx, hike_id: Text, swap_id: Text) {
+  member = access.member(user)
+  swap = own_swap(db, member, hike_id, swap_id, tx.now)
+  if swap.asker.rider_id != member.id {
+    fail calls.invalid("Only the rider who asked can take that back.")
+  }
+
+  end_request(edit db, hike_id, swap)
+}
+
+fn end_request(edit db: State, hike_id: Str, swap: Swap) {
+  db.swaps.put(hike_id, db.swaps_on(hike_id).filter(it => it != swap))
+}
+
+// Other people's requests are refused as if they had ended, so that nobody learns of one.
+fn own_swap(db: State, member: Member, hike_id: Str, swap_id: Str, now: Moment) -> Swap {
+  _ = access.open_hike(db, member, hike_id, now)
+  swaps = access.own_swaps(db, member, hike_id, now)
+  swaps.first_where(it => it.id == swap_id) else fail calls.invalid(has_ended)
+}
+
 // Fails unless the member may move or ask for a swap. With `turn`, a call that arrives late can't
 // touch a newer sign-up.
 fn own_ride(db: State, member: Member, hike_id: Str, turn: Int, now: Moment) -> (Lineup, Ride) {
@@ -46,3 +115,5 @@ fn own_ride(db: State, member: Member, hike_id: Str, turn: Int, now: Moment) -> 
 }
 
 const already_there = "You're already in that car."
+const has_ended = "That request to swap has ended."
+const not_asked = "Only the rider who was asked can answer that."

@@ -4,11 +4,14 @@ import test_tabs { BrowserTab, css }
 import server/scenarios { TestClient, kill, start, wait }
 import ../share/hike { CarChange }
 import ./account { joined, signed_in }
-import ./helpers { changing, ride, seating_of, setting_phone, three_car_hike, three_cars, withdraw }
+import ./helpers {
+  cancel_hike, changing, ride, seating_of, setting_phone, three_car_hike, three_cars, withdraw,
+}
 import ./hike_mail { mail_after }
 import ./hikes { HikePage }
 import ./main { play }
 import ./paper_list { Line, lines_of }
+import ./people
 import ./profile { phones_seen }
 
 with scenarios
@@ -25,6 +28,28 @@ fn moving(person: TestClient, hike: Str, driver: Str) -> ExportCall<()> {
 
 fn move_into(person: TestClient, hike: Str, driver: Str) {
   person.send(moving(person, hike, driver))
+}
+
+fn asking(person: TestClient, hike: Str, other: Str) -> ExportCall<()> {
+  page = person.send(Server.hikes.one(hike))
+  rider_id = id_on(page, other)
+  wanted = Ride { rider_id, driver_id: page.rides.get(rider_id) else rider_id }
+  Server.seats.ask(hike, page.own?.turn else 0, wanted)
+}
+
+// Returns the request's id.
+fn ask_to_swap(person: TestClient, hike: Str, other: Str) -> Text {
+  person.send(asking(person, hike, other))
+  swaps_seen(person, hike).last() else panic("it wasn't saved")
+}
+
+fn swaps_seen(person: TestClient, hike: Str) -> List<Text> {
+  person.send(Server.hikes.one(hike)).own_swaps.map(it => it.id)
+}
+
+// The ways to end a request.
+fn endings(hike: Str, id: Str) -> List<ExportCall<()>> {
+  [Server.seats.accept(hike, id), Server.seats.decline(hike, id), Server.seats.take_back(hike, id)]
 }
 
 // The history since the nine signed up.
@@ -105,6 +130,163 @@ test "of two riders who try for the last seat at once, one gets it and the other
           "[lee bo] [cy eve] [fay ann dee gus] hal",
         ][winner]
     })
+  })
+}
+
+// ## Swapping
+
+test "two riders swap, which nobody else sees coming or can do for them, and keep their turns" {
+  play(() => {
+    ((lee, hike), ann, gus) = (three_car_hike(), signed_in("ann"), signed_in("gus"))
+    id = ask_to_swap(ann, hike, "gus")
+    expect swaps_seen(gus, hike) == [id] and new_lines(lee, hike).is_empty()
+    for other in ["lee", "bo", "fay", "admin"].map(signed_in) {
+      expect swaps_seen(other, hike).is_empty()
+      for call in endings(hike, id) { expect other.send(call) fails e and e.message == has_ended }
+    }
+
+    for call in endings(hike, id)[..2] { expect ann.send(call) fails e and e.message == not_asked }
+    expect gus.send(Server.seats.take_back(hike, id)) fails e and e.message.contains("who asked")
+
+    gus.send(Server.seats.accept(hike, id))
+    expect seating_of(lee, hike) == "[lee bo gus] [cy dee eve] [fay ann] hal"
+    car_changes = [
+      CarChange { driver: "lee", riders: ["gus"] },
+      CarChange { driver: "fay", riders: ["ann"] },
+    ]
+    expect new_lines(lee, hike) == [Line { actor: "gus", deed: :swapped("ann"), car_changes }]
+
+    withdraw(signed_in("fay"), hike)
+    expect seating_of(lee, hike) == "[lee ann bo] [cy dee eve] gus hal"
+  })
+}
+
+test "a request ends when it's declined, and for good when its rider accepts another's" {
+  play(() => {
+    (lee, hike) = three_car_hike()
+    (ann, bo, dee) = (signed_in("ann"), signed_in("bo"), signed_in("dee"))
+    signed_in("eve").send(Server.seats.decline(hike, ask_to_swap(ann, hike, "eve")))
+    expect swaps_seen(ann, hike).is_empty() and seating_of(lee, hike) == three_cars
+
+    (anns, bos) = (ask_to_swap(ann, hike, "dee"), ask_to_swap(bo, hike, "dee"))
+    expect swaps_seen(dee, hike) == [anns, bos]
+    dee.send(Server.seats.accept(hike, bos))
+    expect seating_of(lee, hike) == "[lee ann dee] [cy bo eve] [fay gus] hal"
+    expect swaps_seen(ann, hike).is_empty()
+
+    bo.send(Server.seats.accept(hike, ask_to_swap(dee, hike, "bo")))
+    expect dee.send(Server.seats.accept(hike, anns)) fails e and e.message == has_ended
+    expect seating_of(lee, hike) == three_cars
+  })
+}
+
+test "a request that's been replaced or taken back can't be answered" {
+  play(() => {
+    ((lee, hike), ann, gus) = (three_car_hike(), signed_in("ann"), signed_in("gus"))
+    ids = ["gus", "dee", "gus"].map(other => ask_to_swap(ann, hike, other))
+    expect swaps_seen(ann, hike) == [ids[2]] and swaps_seen(signed_in("dee"), hike).is_empty()
+    expect gus.send(Server.seats.accept(hike, ids[0])) fails e and e.message == has_ended
+
+    ann.send(Server.seats.take_back(hike, ids[2]))
+    expect gus.send(Server.seats.accept(hike, ids[2])) fails e and e.message == has_ended
+    expect seating_of(lee, hike) == three_cars
+  })
+}
+
+test "a request is between riders in two cars, as the asker's screen showed them" {
+  play(() => {
+    ((lee, hike), ann) = (three_car_hike(), signed_in("ann"))
+    for other in ["ann", "bo"] {
+      expect ask_to_swap(ann, hike, other) fails e and e.message == already_there
+    }
+
+    for asker in [lee, signed_in("hal")] {
+      expect ask_to_swap(asker, hike, "gus") fails e and e.message == only_riders
+    }
+
+    stale = ["dee", "fay", "hal"].map(other => asking(ann, hike, other))
+    move_into(signed_in("dee"), hike, "fay")
+    for call in stale {
+      expect ann.send(call) fails e and e.message.contains("no longer riding")
+    }
+  })
+}
+
+test "a hike that closes keeps its cars, and ends its requests" {
+  is_canceled = each(false, true)
+  play(() => {
+    (lee, hike) = three_car_hike()
+    cy_id = id_on(lee.send(Server.hikes.one(hike)), "cy")
+    for is_disabled in [true, false] { lee.send(Server.people.set_disabled(cy_id, is_disabled)) }
+    dee = signed_in("dee")
+    move_into(dee, hike, "cy")
+    id = ask_to_swap(signed_in("ann"), hike, "dee")
+
+    if is_canceled { cancel_hike(lee, hike) } else { wait(119h) }
+    closed = if is_canceled {
+      "This hike has been canceled."
+    } else {
+      "This hike has already set off."
+    }
+
+    expect dee.send(Server.seats.accept(hike, id)) fails e and e.message == closed
+    expect move_into(signed_in("eve"), hike, "cy") fails e and e.message == closed
+    expect swaps_seen(dee, hike).is_empty()
+      and not dee.send(Server.hikes.upcoming())[0].is_asked_to_swap
+
+    lee.send(Server.people.set_disabled(cy_id, true))
+    expect seating_of(lee, hike) == "[lee ann bo] [cy dee] [fay eve gus] hal"
+  })
+}
+
+test "moves and requests count toward the 20 changes, and answering and taking back don't" {
+  play(() => {
+    ((_, hike), ann, dee) = (three_car_hike(), signed_in("ann"), signed_in("dee"))
+    for _ in 0..2 {
+      ann.send(Server.seats.accept(hike, ask_to_swap(dee, hike, "ann")))
+    }
+
+    ann.send(Server.seats.decline(hike, ask_to_swap(dee, hike, "ann")))
+
+    // With her sign-up, these make 20.
+    for _ in 0..6 {
+      for driver in ["fay", "lee"] { move_into(ann, hike, driver) }
+      ann.send(Server.seats.take_back(hike, ask_to_swap(ann, hike, "gus")))
+    }
+
+    last = ask_to_swap(ann, hike, "gus")
+    kill()
+    start([])
+    expect move_into(ann, hike, "fay") fails e and e.message == sign_ups.too_many_changes
+    expect ask_to_swap(ann, hike, "eve") fails e and e.message == sign_ups.too_many_changes
+    expect ann.send(changing(ann, hike, :driver(1))) fails e
+      and e.message == sign_ups.too_many_changes
+
+    ann.send(Server.seats.take_back(hike, last))
+    ann.send(Server.seats.decline(hike, ask_to_swap(dee, hike, "ann")))
+    ann.send(Server.seats.accept(hike, ask_to_swap(dee, hike, "ann")))
+
+    wait(23h)
+    expect move_into(ann, hike, "fay") fails e and e.message == sign_ups.too_many_changes
+    wait(1h)
+    for _ in 0..20 { _ = ask_to_swap(ann, hike, "gus") }
+    expect move_into(ann, hike, "fay") fails e and e.message == sign_ups.too_many_changes
+  })
+}
+
+test "a swap is saved whole or not at all, even if the server crashes or its disk fails" {
+  set_time_limit(5m)
+  play(() => {
+    ((lee, hike), gus) = (three_car_hike(), signed_in("gus"))
+    id = ask_to_swap(signed_in("ann"), hike, "gus")
+    wait(1m)
+    _ = simulate(() => gus.post_call(Server.seats.accept(hike, id)))
+    if new_lines(lee, hike).is_empty() {
+      expect seating_of(lee, hike) == three_cars and swaps_seen(gus, hike) == [id]
+    } else {
+      expect seating_of(lee, hike) == "[lee bo gus] [cy dee eve] [fay ann] hal"
+      expect swaps_seen(gus, hike).is_empty()
+    }
   })
 }
 

@@ -44,7 +44,11 @@ pub fn has_changes_left(db: State, hike_id: Str, member_id: Str, now: Moment) ->
       and event.deed is :signed_up(_) | :changed_travel(_) | :withdrew(_) | :moved(_)
   })
 
-  made < most_changes
+  made + recent_requests(db, hike_id, member_id, now).size < most_changes
+}
+
+pub fn recent_requests(db: State, hike_id: Str, member_id: Str, now: Moment) -> List<Moment> {
+  (db.asked_at.get((hike_id, member_id)) else []).filter(at => at > now - 24h)
 }
 
 export mutation add(user: User, edit db: State, edit tx: Tx, seen: Seen<Meeting>, choice: Choice) {

@@ -6,7 +6,7 @@ import server/private_rows { Private }
 import server/saved_state
 import server/store
 import ../share/hike { CarChange, Choice, Deed, Details, Reason, Status }
-import ../share/lineups { Lineup, Rides }
+import ../share/lineups { Lineup, Rides, Swap }
 import ../share/phone_numbers { is_phone_number }
 import ../share/seating { Plan, Travel, Walker }
 import ./people
@@ -74,6 +74,13 @@ pub type State {
 
   // A hike has no row until its first change, so read these with `lineup`.
   pub rides: store.Table<Text, Rides> = store.Table(),  // by hike id
+
+  // The requests to swap that stand, or that did when their hike closed.
+  pub swaps: store.Table<Text, List<Swap>> = store.Table(),  // by hike id
+
+  // When someone's latest requests were made. They count as changes, but are in no history.
+  // by hike id and member id
+  pub asked_at: store.Table<(Text, Text), List<Moment>> = store.Table(),
 }
 
 pub State is store.Tables
@@ -84,6 +91,8 @@ pub fn State.lineup(self, hike_id: Str, plan: Plan) -> Lineup {
 }
 
 fn State.saved_rides(self, hike_id: Str) -> Rides { @rides.get(hike_id) else Map() }
+
+pub fn State.swaps_on(self, hike_id: Str) -> List<Swap> { @swaps.get(hike_id) else [] }
 
 // Those whose sign-ups for a hike count, in order of sign-up.
 pub fn State.queue(self, hike_id: Str) -> List<Walker> { @walkers(hike_id, false) }
@@ -170,7 +179,20 @@ pub State is saved_state.Stored {
   // This runs after every change, whichever mutation, job or sign-up made it. If a rule is broken,
   // nothing is saved. It's proved that none is, and state.tests breaks each on purpose.
   fn rules(before: State, after: State, edit tx: saved_state.Tx) {
-    State { names, phones, hikes, sign_ups, next_turn, events, out_of_club, holds, rides } = after
+    State {
+      names,
+      phones,
+      hikes,
+      sign_ups,
+      next_turn,
+      events,
+      out_of_club,
+      holds,
+      rides,
+      swaps,
+      asked_at,
+    } = after
+
     is_leader = tx.role >= Role.leader.rank()
 
     only_own_name = names.all_changes(before.names, (member_id, _, _) => member_id == tx.user_id)
@@ -262,6 +284,25 @@ pub State is saved_state.Stored {
 
     kept_seated_in_time = tx.keeps_rule("cars only change while their hike is open", seated_in_time)
     proved require kept_seated_in_time
+
+    asked_in_time = swaps.all_changes(before.swaps, (hike_id, _, _) => {
+      hikes.get(hike_id) is some(hike) and hike.is_open(tx.now)
+    })
+
+    kept_asked_in_time =
+      tx.keeps_rule("requests only change while their hike is open", asked_in_time)
+    proved require kept_asked_in_time
+
+    asked_in_person = swaps.all_changes(before.swaps, (hike_id, _, _) => {
+      earlier = before.swaps_on(hike_id)
+      after.swaps_on(hike_id).all(swap => swap.asker.rider_id == tx.user_id or earlier.has(swap))
+    })
+
+    only_own_count =
+      asked_at.all_changes(before.asked_at, ((_, member_id), _, _) => member_id == tx.user_id)
+    kept_asked_in_person =
+      tx.keeps_rule("nobody asks for a swap in another's name", asked_in_person and only_own_count)
+    proved require kept_asked_in_person
 
     only_added = events.all_old_rows(before.events, _ => false)
     kept_only_added = tx.keeps_rule("a hike's history is never rewritten", only_added)
@@ -355,7 +396,7 @@ spec fn State.has_new_sign_ups_last(self, before: State) -> Bool {
 }
 
 // What a line of history is about: a hike, and one person's sign-up for it.
-data Facts { hike: Hike?, travel: Travel?, is_held: Bool, driver_id: Text? }
+data Facts { hike: Hike?, travel: Travel?, is_held: Bool, driver_id: Text?, to_answer: List<Swap> }
 
 fn State.facts(self, hike_id: Str, member_id: Str) -> Facts {
   Facts {
@@ -363,6 +404,7 @@ fn State.facts(self, hike_id: Str, member_id: Str) -> Facts {
     travel: @sign_ups.get((hike_id, member_id))?.choice.travel,
     is_held: @holds.has((hike_id, member_id)),
     driver_id: @saved_rides(hike_id).get(member_id),
+    to_answer: @swaps_on(hike_id).filter(swap => swap.asked.rider_id == member_id),
   }
 }
 
@@ -382,5 +424,8 @@ fn was_done(deed: Deed, before: Facts, after: Facts) -> Bool {
     :put_on_hold(_) => not before.is_held and after.is_held
     :took_off_hold(_) => before.is_held and not after.is_held
     :moved(driver_id) => before.driver_id != driver_id and after.driver_id == driver_id
+    :swapped(asker_id) => before.to_answer.any(
+      swap => swap.asker.rider_id == asker_id and after.driver_id == swap.asker.driver_id
+    )
   }
 }

@@ -1,5 +1,6 @@
 // These tests break each rule in `State.rules` on purpose. The mutations never do, so nothing else
 // would notice if a rule were weakened or removed.
+import ../share/lineups { Ride }
 import ./helpers { march, ridge_walk }
 
 // Lee leads a hike on March 6, and Ann has offered three seats. Lee has canceled another.
@@ -208,6 +209,39 @@ test "a line about a move names the rider's own new car" {
   expect found == if is_true { allowed } else { "a new line of history says what was really done" }
 }
 
+// Cy, who's in Ann's car, asks Bo.
+fn ask_bo(edit db: State, hike_id: Str = "ridge") {
+  (asker, asked) =
+    (Ride { rider_id: "cy", driver_id: "ann" }, Ride { rider_id: "bo", driver_id: "lee" })
+  db.swaps.put(hike_id, [Swap { id: "1", asker, asked }])
+}
+
+test "requests only change while their hike is open" {
+  rule = "requests only change while their hike is open"
+  expect verdict("cy", :member, day: 6, db => ask_bo(edit db)) == rule
+  expect verdict("cy", :member, db => ask_bo(edit db, each("moor", "nowhere"))) == rule
+}
+
+test "nobody asks for a swap in another's name" {
+  rule = "nobody asks for a swap in another's name"
+  expect verdict("cy", :member, db => ask_bo(edit db)) == allowed
+  expect verdict(each("bo", "ann", "lee"), :admin, db => ask_bo(edit db)) == rule
+  expect verdict("bo", :member, db => db.asked_at.put(("ridge", "cy"), [march(1)])) == rule
+}
+
+test "a line about a swap needs the other rider's request" {
+  (was_asked, named) = (each(true, false), each("cy", "di"))
+  var before = sample_state()
+  if was_asked { ask_bo(edit before) }
+  found = verdict_from(before, "bo", :member, 1, db => {
+    seat_bo(edit db)
+    add_line(edit db, "ridge", "bo", :swapped(named))
+  })
+
+  is_true = was_asked and named == "cy"
+  expect found == if is_true { allowed } else { "a new line of history says what was really done" }
+}
+
 // ## History
 
 test "a hike's history is never rewritten" {
@@ -253,6 +287,7 @@ test "a line of history can't be added when nothing was done" {
     :put_on_hold("ann"),
     :took_off_hold("ann"),
     :moved("lee"),
+    :swapped("bo"),
   ]
 
   for deed in deeds {

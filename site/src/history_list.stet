@@ -64,5 +64,6 @@ fn describe(deed: Deed) -> Text {
     :put_on_hold(member) => "put {member}'s sign-up on hold"
     :took_off_hold(member) => "took {member}'s sign-up off hold"
     :moved(driver) => "moved to {driver}'s car"
+    :swapped(asker) => "agreed to swap seats with {asker}"
   }
 }
