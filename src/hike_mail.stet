@@ -7,25 +7,36 @@ import server/backend { Tx }
 import server/jobs
 import server/mail
 import server/members
-import ../share/lineups { Lineup }
+import ../share/lineups { Lineup, Swap }
 import ../share/seating { Walker }
+import ./account
 import ./mail_settings { Mailer }
 import ./people
 import ./state { database, Hike, State }
 
-pub table News | subject: Str                      | text: Str {
-  got_place    | "You have a place"                | "You're off the waiting list, and going. If you can't come, please withdraw."
-  lost_place   | "You're back on the waiting list" | "There's no longer a place for you. You've kept your turn, and we'll write if that changes."
-  new_meeting  | "New time or meeting place"       | "When or where we meet has changed. Please check that you can still come."
-  canceled     | "Canceled"                        | "This hike has been called off. Its page says why."
-  new_driver   | "You have a new driver"           | "You're still going, in a different car."
-  new_riders   | "Your riders have changed"        | "There's a change to who's in your car."
+pub table News  | subject: Str                      | text: Str {
+  got_place     | "You have a place"                | "You're off the waiting list, and going. If you can't come, please withdraw."
+  lost_place    | "You're back on the waiting list" | "There's no longer a place for you. You've kept your turn, and we'll write if that changes."
+  new_meeting   | "New time or meeting place"       | "When or where we meet has changed. Please check that you can still come."
+  canceled      | "Canceled"                        | "This hike has been called off. Its page says why."
+  new_driver    | "You have a new driver"           | "You're still going, in a different car."
+  new_riders    | "Your riders have changed"        | "There's a change to who's in your car."
+  swap_asked    | "Will you swap seats?"            | "You can accept or decline on the hike's page."
+  swap_declined | "Your swap was declined"          | "You've kept your seat."
 }
 
 pub News is Json { is_saved = true }
 
-// `companion_ids` has the reader's driver or riders, as the change left them.
-data Notice { member_id: Text, hike_id: Text, news: News, companion_ids: List<Text> = [] }
+// `companion_ids` has the reader's driver or riders, as the change left them. The last two are
+// for news of a request to swap.
+data Notice {
+  member_id: Text,
+  hike_id: Text,
+  news: News,
+  companion_ids: List<Text> = [],
+  swap_id: Text = "",
+  other_rider_id: Text = "",
+}
 
 Notice is Json { is_saved = true }
 
@@ -66,6 +77,24 @@ pub fn tell(
       queue_notice(edit tx, Notice { member_id: walker.id, hike_id, news, companion_ids })
     }
   }
+}
+
+// A request goes to the rider who's asked, and a decline to the asker.
+pub fn tell_of_swap(edit tx: Tx, hike_id: Str, news: News, swap: Swap) {
+  (reader, other) = if news is :swap_asked {
+    (swap.asked, swap.asker)
+  } else {
+    (swap.asker, swap.asked)
+  }
+
+  queue_notice(edit tx, Notice {
+    member_id: reader.rider_id,
+    hike_id,
+    news,
+    companion_ids: [reader.driver_id],
+    swap_id: swap.id,
+    other_rider_id: other.rider_id,
+  })
 }
 
 fn queue_notice(edit tx: Tx, notice: Notice) { Notices {}.add(edit tx, notice.member_id, notice) }
@@ -111,7 +140,7 @@ fn send(mailer: Mailer, site_url: Href, notice: Notice) {
     sender: smtp.Mailbox { name: "Club Hikes", address: mailer.sender },
     to: [smtp.Mailbox { name: "", address }],
     subject: "{notice.news.subject}: {hike.details.title}",
-    text: "{describe(notice, lineup_now(db, notice.hike_id, hike))}\n\n{link}\n",
+    text: "{describe(db, notice, hike)}\n\n{link}\n",
   }
 
   with mail.Transport = mailer.relay { jobs.require_sent(mail.try_send("", message)) }
@@ -121,11 +150,14 @@ fn lineup_now(db: State, hike_id: Str, hike: Hike) -> Lineup {
   db.lineup(hike_id, seating.plan(db.queue(hike_id), hike.details.limit))
 }
 
-fn describe(notice: Notice, lineup: Lineup) -> Text {
+fn describe(db: State, notice: Notice, hike: Hike) -> Text {
+  (text, other_rider) = (notice.news.text, on_one_line(account.name_of(db, notice.other_rider_id)))
   match notice.news {
     :got_place | :new_driver | :new_riders =>
-      "{notice.news.text}\n\n{describe_car(lineup, notice.member_id)}"
-    :lost_place | :new_meeting | :canceled => notice.news.text
+      "{text}\n\n{describe_car(lineup_now(db, notice.hike_id, hike), notice.member_id)}"
+    :lost_place | :new_meeting | :canceled => text
+    :swap_asked => "{other_rider} has asked to swap seats with you. {text}"
+    :swap_declined => "{other_rider} has declined to swap. {text}"
   }
 }
 
@@ -137,8 +169,10 @@ fn describe_car(lineup: Lineup, member_id: Str) -> Text {
 }
 
 // People choose their own names, and a line break in one could pass for the club's words.
+fn on_one_line(name: Str) -> Text { unicode.words(name).join(" ") }
+
 fn names(walkers: [Walker]) -> Text {
-  var listed = walkers.map(it => unicode.words(it.name).join(" "))
+  var listed = walkers.map(it => on_one_line(it.name))
   last = listed.pop() else return ""
   if listed.is_empty() { last } else { "{listed.join(", ")} and {last}" }
 }
@@ -151,6 +185,7 @@ fn is_still_true(db: State, notice: Notice, now: Moment) -> Bool {
   (is_going, is_riding) =
     (lineup.plan.is_going(notice.member_id), lineup.rides.has(notice.member_id))
   has_same_car = is_going and lineup.companion_ids(notice.member_id) == notice.companion_ids
+  requests = db.swaps_on(notice.hike_id)
   match notice.news {
     :got_place => is_on_list and is_going
     :lost_place => is_on_list and not is_going
@@ -158,5 +193,14 @@ fn is_still_true(db: State, notice: Notice, now: Moment) -> Bool {
     :canceled => true
     :new_driver => is_on_list and has_same_car and is_riding
     :new_riders => is_on_list and has_same_car and not is_riding
+    :swap_asked => is_on_list and requests.any(it => it.id == notice.swap_id)
+
+    // This mustn't pass for the answer to a later request to the same rider.
+    :swap_declined => {
+      has_asked_again = requests.any(
+        it => it.asker.rider_id == notice.member_id and it.asked.rider_id == notice.other_rider_id
+      )
+      is_on_list and has_same_car and is_riding and not has_asked_again
+    }
   }
 }

@@ -3,6 +3,7 @@ import calls
 import server/backend { Tx, User }
 import ../share/lineups { Lineup, Ride, Swap }
 import ./access { Member }
+import ./hike_mail
 import ./history
 import ./sign_ups
 import ./state { State }
@@ -47,6 +48,7 @@ export mutation ask(
 
   earlier = sign_ups.recent_requests(db, hike_id, member.id, tx.now)
   db.asked_at.put((hike_id, member.id), earlier + [tx.now])
+  hike_mail.tell_of_swap(edit tx, hike_id, :swap_asked, swap)
 }
 
 export mutation accept(user: User, edit db: State, edit tx: Tx, hike_id: Text, swap_id: Text) {
@@ -72,6 +74,7 @@ export mutation decline(user: User, edit db: State, edit tx: Tx, hike_id: Text, 
   if swap.asked.rider_id != member.id { fail calls.invalid(not_asked) }
 
   end_request(edit db, hike_id, swap)
+  hike_mail.tell_of_swap(edit tx, hike_id, :swap_declined, swap)
 }
 
 export mutation take_back(user: User, edit db: State, edit tx: Tx, hike_id: Text, swap_id: Text) {

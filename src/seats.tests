@@ -7,7 +7,7 @@ import ./account { joined, signed_in }
 import ./helpers {
   cancel_hike, changing, ride, seating_of, setting_phone, three_car_hike, three_cars, withdraw,
 }
-import ./hike_mail { mail_after }
+import ./hike_mail { held_mail_after, mail_after }
 import ./hikes { HikePage }
 import ./main { play }
 import ./paper_list { Line, lines_of }
@@ -287,6 +287,66 @@ test "a swap is saved whole or not at all, even if the server crashes or its dis
       expect seating_of(lee, hike) == "[lee bo gus] [cy dee eve] [fay ann] hal"
       expect swaps_seen(gus, hike).is_empty()
     }
+  })
+}
+
+// ## Mail
+
+test "a request is told to the rider who's asked, and its answer to the others whom it affects" {
+  play(() => {
+    (_, hike) = three_car_hike()
+    (ann, eve, gus) = (signed_in("ann"), signed_in("eve"), signed_in("gus"))
+    expect mail_after(hike, () => ann.send(asking(ann, hike, "eve"))) == ["eve swap_asked ann"]
+    declining = Server.seats.decline(hike, swaps_seen(eve, hike)[0])
+    expect mail_after(hike, () => eve.send(declining)) == ["ann swap_declined eve"]
+
+    expect mail_after(hike, () => ann.send(asking(ann, hike, "gus"))) == ["gus swap_asked ann"]
+    accepting = Server.seats.accept(hike, swaps_seen(gus, hike)[0])
+    expect mail_after(hike, () => gus.send(accepting))
+      == ["lee new_riders bo gus", "ann new_driver fay", "fay new_riders ann"]
+  })
+}
+
+test "mail that was held up names just the requests that still stand" {
+  play(() => {
+    (_, hike) = three_car_hike()
+    (ann, bo, dee) = (signed_in("ann"), signed_in("bo"), signed_in("dee"))
+    mail = held_mail_after(hike, () => {
+      for other in ["eve", "gus", "gus"] { _ = ask_to_swap(ann, hike, other) }
+      bo.send(Server.seats.take_back(hike, ask_to_swap(bo, hike, "eve")))
+      _ = ask_to_swap(dee, hike, "bo")
+      move_into(dee, hike, "fay")
+    })
+
+    expect mail == ["cy new_riders eve", "fay new_riders dee gus", "gus swap_asked ann"]
+  })
+}
+
+test "a decline that was held up is dropped once it could pass for a later request's answer" {
+  (next, is_accepted) = (each("gus", "eve"), each(false, true))
+  play(() => {
+    ((_, hike), ann) = (three_car_hike(), signed_in("ann"))
+    mail = held_mail_after(hike, () => {
+      signed_in("eve").send(Server.seats.decline(hike, ask_to_swap(ann, hike, "eve")))
+      id = ask_to_swap(ann, hike, next)
+      if is_accepted { signed_in(next).send(Server.seats.accept(hike, id)) }
+    })
+
+    expect mail.has("ann swap_declined eve") == (next == "gus" and not is_accepted)
+  })
+}
+
+test "no mail about a car or a request follows a cancellation" {
+  play(() => {
+    ((lee, hike), ann) = (three_car_hike(), signed_in("ann"))
+    mail = held_mail_after(hike, () => {
+      signed_in("gus").send(Server.seats.accept(hike, ask_to_swap(ann, hike, "gus")))
+      signed_in("eve").send(Server.seats.decline(hike, ask_to_swap(ann, hike, "eve")))
+      _ = ask_to_swap(ann, hike, "dee")
+      cancel_hike(lee, hike)
+    })
+
+    expect mail.size == 8 and mail.all(it => it.ends_with(" canceled"))
   })
 }
 
