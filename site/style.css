@@ -37,7 +37,7 @@ main h2 { margin: 0 }
 .hike-card.canceled h2 { color: var(--muted-foreground); text-decoration: line-through }
 .hike-card.canceled .date-tile { background: var(--secondary); color: var(--muted-foreground) }
 .summary, .fullness { display: grid; gap: .45rem; justify-items: start }
-.standing { white-space: normal }
+.standing, .asked { white-space: normal }
 .tally { color: var(--muted-foreground); font-size: .93em }
 .date-tile {
   display: grid;
@@ -98,6 +98,10 @@ main h2 { margin: 0 }
 .who { flex: 1 }
 .who small { display: block; color: var(--muted-foreground) }
 .car footer { display: flex; align-items: center; justify-content: space-between; gap: .5rem; padding: .45rem .9rem; border-top: 1px dashed var(--border) }
+.car button { flex: none }
+.swap { display: flex; flex-wrap: wrap; align-items: center; justify-content: space-between; gap: .5rem; padding: .5rem .7rem; border: 1px solid var(--warning-mark); border-radius: var(--radius); background: var(--warning-soft) }
+.swap > *, .car footer > *, .asked { margin: 0 }
+.car .swap { margin: 0 .6rem .4rem; font-size: .93em }
 .seats-taken { color: var(--muted-foreground); font-size: .85em }
 .waiting, .on-hold { border: 1px solid var(--border); border-radius: var(--radius); background: var(--card) }
 :is(.waiting, .on-hold) li { padding-block: .55rem }
@@ -144,10 +148,10 @@ fieldset[name=code] { display: contents }
   .hike-layout { display: block }
   .hike-card { grid-template-columns: auto 1fr; align-items: start }
   .fullness { grid-column: 2 }
-  .car button { min-height: 44px }
+  .car button, .swap button { min-height: 44px }
 }
 
 @media print {
   .banner { padding: 0; background: none; color: inherit }
-  .banner .button, .car button, .own-place, .driver-wanted, .places, .legend, .how { display: none }
+  .banner .button, .car button, .swap, .own-place, .driver-wanted, .places, .legend, .how { display: none }
 }

@@ -372,3 +372,90 @@ test "the car lists offer a rider each other car that has an empty seat" with te
     expect tab.is_visible("You're going, in fay's car")
   })
 }
+
+fn requests_in(tab: BrowserTab) -> List<Text> { tab.texts(css(".own-place .swap p")) }
+
+fn is_flagged(name: Str) -> Bool {
+  signed_in(name).open_tab("/").is_visible("A request to swap seats awaits your answer")
+}
+
+test "a request shows to its two riders, and is flagged for the one who has to answer"
+    with test_tabs {
+  play(() => {
+    (lee, hike) = three_car_hike()
+    (ann, gus) =
+      (signed_in("ann").open_tab("/hikes/{hike}"), signed_in("gus").open_tab("/hikes/{hike}"))
+    expect ann.texts(css(".walker:has(button) .name")) == ["dee", "eve", "gus"]
+    ann.click("Ask to swap with dee")
+    ann.click("Ask to swap with gus")
+    wait(15s)
+    expect requests_in(ann) == ["You've asked gus to swap seats. You'd move to fay's car."]
+    expect requests_in(gus) == ["ann has asked to swap seats. You'd move to lee's car."]
+    expect gus.texts(css(".car li:has(.swap) .name")) == ["ann"]
+    expect lee.open_tab("/hikes/{hike}").count(css(".swap, .car button")) == 0
+    expect ["gus", "ann", "lee"].map(is_flagged) == [true, false, false]
+
+    gus.click(css(".own-place button", text: "Accept"))
+    wait(15s)
+    expect cars_in(ann) == "lee bo gus cy dee eve fay ann"
+      and ann.is_visible("You're going, in fay's car")
+    expect ann.count(css(".swap")) == 0 and not is_flagged("gus")
+    expect gus.texts(css(".history li:first-child p")) == [
+      "gus agreed to swap seats with ann.",
+      "gus moved to lee's car.",
+      "ann moved to fay's car.",
+    ]
+  })
+}
+
+test "a request is declined or taken back on the car lists, which offer nothing once closed"
+    with test_tabs {
+  play(() => {
+    (lee, hike) = three_car_hike()
+    for name in ["ann", "bo"] { _ = ask_to_swap(signed_in(name), hike, "dee") }
+    tab = signed_in("dee").open_tab("/hikes/{hike}")
+    tab.click("Ask to swap with gus")
+    expect tab.texts(css(".car .swap p"))
+      == ["Wants to swap", "Wants to swap", "You've asked to swap"]
+
+    tab.click(css(".car button", text: "Take back"))
+    tab.click(css(".car li:first-child button", text: "Decline"))
+    expect requests_in(tab) == ["bo has asked to swap seats. You'd move to lee's car."]
+    expect seating_of(lee, hike) == three_cars
+
+    tab.close()
+    wait(119h)
+    expect signed_in("dee").open_tab("/hikes/{hike}").count(css(".swap, .car button")) == 0
+  })
+}
+
+test "a rider whose seat or request has gone meanwhile is told so" with test_tabs {
+  (button, refusal) = each(("Move here", seat_has_gone), ("Accept", has_ended))
+  play(() => {
+    (_, hike) = three_car_hike()
+    _ = ask_to_swap(signed_in("ann"), hike, "dee")
+    tab = signed_in("dee").open_tab("/hikes/{hike}")
+    tab.set_network(:late_request(5s))
+    tab.click(css(".car button", text: button))
+    tab.set_network(:ok)
+    for name in ["ann", "bo"] { move_into(signed_in(name), hike, "fay") }
+    wait(6s)
+    expect tab.screen().contains(refusal) and tab.is_visible("You're going, in cy's car")
+  })
+}
+
+test "a request and a long name fit on a phone" with test_tabs {
+  set_time_limit(2m)
+  play(() => {
+    ((_, hike), long) = (three_car_hike(), helpers.member("wolfeschlegelsteinhausenbergerdorff"))
+    ride(long, hike)
+    for name in ["hal", "gus"] { withdraw(signed_in(name), hike) }
+    _ = ask_to_swap(long, hike, "ann")
+    for name in ["ann", "bo"] {
+      tab = signed_in(name).open_tab("/hikes/{hike}")
+      tab.resize(360, 800)
+      expect not tab.overflows_horizontally(css("main"))
+      expect not tab.overflows_horizontally(css(".car:last-child"))
+    }
+  })
+}

@@ -1,11 +1,12 @@
 // Who's in each car, who's waiting, and who's on hold.
 import avatar { Avatar }
 import icons { Icon }
-import ../../share/lineups { Car, Lineup }
+import ../../share/lineups { Car, Lineup, Ride }
 import ../../share/phone_numbers { call_link }
 import ../../share/seating { Walker }
 import ../../src/hikes { HikePage }
 import ../../src/seats
+import ./swap_requests { SwapButtons }
 import ./words
 
 pub fn lineup_of(hike: HikePage) -> Lineup { Lineup { plan: hike.plan, rides: hike.rides } }
@@ -14,7 +15,12 @@ pub view Cars(hike: HikePage) {
   live cars = lineup_of(hike).cars()
 
   <div class="stack">
-    <h2>"Cars"</h2>
+    <hgroup>
+      <h2>"Cars"</h2>
+      if may_change_car(hike) and @cars.size > 1 {
+        <p>"Move to an empty seat, or ask a rider to swap. A new request replaces your last one."</p>
+      }
+    </hgroup>
     if @cars.is_empty() {
       <p class="empty">"Nobody can go until someone offers a car."</p>
     } else {
@@ -40,7 +46,7 @@ view CarCard(car: Car, hike: HikePage) {
     </div>
     <ul>
       for rider in car.riders {
-        <li class="walker"><Person walker={rider} hike={hike}/></li>
+        <RiderRow rider={rider} driver={car.driver} hike={hike} is_on_offer={@is_on_offer}/>
       }
     </ul>
     <footer>
@@ -55,6 +61,32 @@ view CarCard(car: Car, hike: HikePage) {
         </button>
       }
     </footer>
+  </li>
+}
+
+view RiderRow(rider: Walker, driver: Walker, hike: HikePage, is_on_offer: Bool) {
+  live swaps = hike.own_swaps.filter(it => it.rider_id == rider.id)
+  live wanted = Ride { rider_id: rider.id, driver_id: driver.id }
+
+  <li>
+    <div class="walker">
+      <Person walker={rider} hike={hike}/>
+      if is_on_offer and @swaps.is_empty() and hike.own is some(own) {
+        <button
+          class="small"
+          aria-label="Ask to swap with {rider.name}"
+          on.click={await Server.seats.ask(hike.id, own.turn, @wanted)}
+        >
+          "Ask to swap"
+        </button>
+      }
+    </div>
+    for swap in @swaps {
+      <div class="swap">
+        <p>if swap.is_received { "Wants to swap" } else { "You've asked to swap" }</p>
+        <SwapButtons hike_id={hike.id} swap={swap}/>
+      </div>
+    }
   </li>
 }
 

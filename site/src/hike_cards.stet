@@ -36,6 +36,9 @@ view HikeCard(listing: Listing) {
           "You're {words.standing(standing)}"
         </p>
       }
+      if listing.is_asked_to_swap {
+        <p class="asked status warning">"A request to swap seats awaits your answer"</p>
+      }
     </div>
     <div class="fullness">
       match listing.status {

@@ -94,5 +94,8 @@ view HowItWorks() {
     <p>
       "If a driver withdraws, the latest riders go back to the front of the waiting list, whichever car they were in."
     </p>
+    <p>
+      "Riders keep their car while it can carry them. Moving or swapping never changes who's going, so an empty seat may stay empty when the group is full."
+    </p>
   </details>
 }

@@ -10,6 +10,7 @@ import ../../src/hikes { HikePage }
 import ../../src/sign_ups { OwnSignUp }
 import ./car_lists { lineup_of }
 import ./layout { Field }
+import ./swap_requests { SwapRequests }
 import ./travel_fields { TravelFields }
 import ./words
 
@@ -61,6 +62,7 @@ view SignedUp(hike: HikePage, own: OwnSignUp, standing: Standing) {
   }
 
   <h2 aria-live="polite">"You're {words.standing(standing)}"</h2>
+  <SwapRequests hike={hike}/>
   if @is_changing {
     <ChangeForm hike={hike} own={own} on.close={@is_changing = false}/>
   } else {
