@@ -3,7 +3,7 @@
 import calls { Edit, Seen }
 import server/scenarios { TestClient, kill, start }
 import ../share/hike { CarChange, Choice, Deed, Details }
-import ../share/lineups { Standing }
+import ../share/lineups { Ride, Standing }
 import ../share/seating { Plan, Travel, Walker, plan_by_hand }
 import ./account { signed_in }
 import ./helpers { member, ridge_walk, seating_of, setting_phone }
@@ -13,10 +13,11 @@ import ./history
 import ./leading { NewHike }
 import ./main { play }
 import ./people { id_of, invited }
+import ./seats { id_on }
 import ./sign_ups { OwnSignUp }
 
-// Lee is the leader.
-pub type Person = lee | ann | bo | cy | di
+// Lee is the leader. Most tests need only the first five.
+pub type Person = lee | ann | bo | cy | di | eve | fay | gus | hal
 
 pub type Action =
   | sign_up(Person, Travel)
@@ -26,10 +27,17 @@ pub type Action =
   | cancel
   | disable(Person)
   | enable(Person)
+  | move_to(rider: Person, driver: Person)
+  | ask(asker: Person, asked: Person)
+  | accept(asked: Person, asker: Person)
+  | decline(asked: Person, asker: Person)
+  | take_back(Person)
 
 pub fn Action.actor(self) -> Person {
   match self {
     :sign_up(person, _) | :change(person, _) | :withdraw(person) => person
+    :move_to(person, _) | :ask(person, _) | :take_back(person) => person
+    :accept(person, _) | :decline(person, _) => person
     :set_limit(_) | :cancel | :disable(_) | :enable(_) => :lee
   }
 }
@@ -45,6 +53,7 @@ pub data Line {
 // ## On paper
 
 pub data Seat { rider: Text, driver: Text }
+pub data Request { asker: Text, asked: Text }
 
 pub data PaperList {
   limit: Int,
@@ -53,6 +62,8 @@ pub data PaperList {
   is_canceled: Bool = false,
   out: List<Text> = [],
   seats: List<Seat> = [],
+  requests: List<Request> = [],
+  askers: List<Text> = [],  // of every request that was ever made
 }
 
 fn walker(person: Person, travel: Travel) -> Walker {
@@ -128,9 +139,13 @@ fn PaperList.may_call(self, name: Text) -> List<Text> {
 // No test here lasts a day, so every line counts.
 fn PaperList.has_dithered(self, person: Person) -> Bool {
   changes = @lines.filter(
-    it => it.deed is not :posted(_) | :changed_limit(_) | :put_on_hold(_) | :took_off_hold(_)
+    it => it.deed is not :posted(_)
+      | :changed_limit(_)
+      | :put_on_hold(_)
+      | :took_off_hold(_)
+      | :swapped(_)
   )
-  changes.count(it => it.actor == person.name) >= 20
+  changes.count(it => it.actor == person.name) + @askers.count(it => it == person.name) >= 20
 }
 
 // Returns false if the action is refused.
@@ -177,10 +192,47 @@ pub fn PaperList.apply(edit self, action: Action) -> Bool {
       if not @queue.any(it => it.name == person.name) { return true }
       :took_off_hold(person.name)
     }
+    (:move_to(rider, driver), _) => {
+      at = @seats.find_where(it => it.rider == rider.name and it.driver != driver.name)
+        else return false
+      if @has_dithered(rider) or not @has_empty_seat(driver.name) { return false }
+      @seats[at].driver = driver.name
+      :moved(driver.name)
+    }
+    (:ask(asker, asked), _) => {
+      (some(own), some(wanted)) = (@driver_of(asker.name), @driver_of(asked.name)) else return false
+      if @has_dithered(asker) or own == wanted { return false }
+      @requests.retain(it => it.asker != asker.name)
+      @requests.push(Request { asker: asker.name, asked: asked.name })
+      @askers.push(asker.name)
+      return true
+    }
+    (:accept(asked, asker) | :decline(asked, asker), _) => {
+      at = @requests.find(Request { asker: asker.name, asked: asked.name }) else return false
+      _ = @requests.remove(at)
+      if action is :decline(_, _) { return true }
+      for edit seat in @seats {
+        if seat.rider == asker.name {
+          seat.rider = asked.name
+        } else if seat.rider == asked.name {
+          seat.rider = asker.name
+        }
+      }
+
+      :swapped(asker.name)
+    }
+    (:take_back(asker), _) => {
+      at = @requests.find_where(it => it.asker == asker.name) else return false
+      _ = @requests.remove(at)
+      return true
+    }
     else => return false
   }
 
   @reseat()
+  stayed = old_seats.filter(it => @seats.has(it)).map(it => it.rider)
+  @requests.retain(it => stayed.has(it.asker) and stayed.has(it.asked))
+
   promoted = @going().filter(it => waited.has(it))
   bumped = @waiting().filter(it => went.has(it))
   var car_changes = List<CarChange>()
@@ -197,6 +249,10 @@ pub fn PaperList.apply(edit self, action: Action) -> Bool {
 // The mail that an action should have led to, in the words of `mail_after`.
 fn PaperList.mail_since(self, before: PaperList, action: Action) -> List<Text> {
   var due = List<Text>()
+  if self == before { return due }
+  if action is :ask(asker, asked) { due.push("{asked.name} swap_asked {asker.name}") }
+  if action is :decline(asked, asker) { due.push("{asker.name} swap_declined {asked.name}") }
+
   for name in @counted().map(it => it.name) {
     if name == action.actor().name and action is not :disable(_) | :enable(_) { continue }
     went = before.going().has(name)
@@ -217,9 +273,9 @@ fn PaperList.mail_since(self, before: PaperList, action: Action) -> List<Text> {
 
 // ## On the server
 
-// A client for each Person.
-pub fn club() -> List<TestClient> {
-  Person.all.map(it => if it is :lee { invited("lee", :leader).0 } else { member(it.name) })
+// A client for each of the first people.
+pub fn club(size: Int = 5) -> List<TestClient> {
+  Person.all[..size].map(it => if it is :lee { invited("lee", :leader).0 } else { member(it.name) })
 }
 
 // Takes the action from a screen that shows this page, and returns false if it's refused.
@@ -246,6 +302,19 @@ pub fn send(
       :cancel => client.send(Server.leading.cancel(Seen.of(page.meeting), "Storms"))
       :disable(person) | :enable(person) =>
         client.send(Server.people.set_disabled(id_of(client, person.name), action is :disable(_)))
+      :move_to(_, driver) =>
+        client.send(Server.seats.move_to(page.id, own.turn, id_on(page, driver.name)))
+      :ask(_, asked) => {
+        rider_id = id_on(page, asked.name)
+        wanted = Ride { rider_id, driver_id: page.rides.get(rider_id) else "" }
+        client.send(Server.seats.ask(page.id, own.turn, wanted))
+      }
+      :accept(_, asker) => client.send(Server.seats.accept(page.id, request_from(page, asker)))
+      :decline(_, asker) => client.send(Server.seats.decline(page.id, request_from(page, asker)))
+      :take_back(_) => {
+        id = page.own_swaps.first_where(it => not it.is_received)?.id else ""
+        client.send(Server.seats.take_back(page.id, id))
+      }
     }
   } catch refusal {
     expect refusal.kind is :invalid or (may_be_disabled and refusal.kind is :signed_out)
@@ -253,6 +322,10 @@ pub fn send(
   }
 
   true
+}
+
+fn request_from(page: HikePage, asker: Person) -> Text {
+  page.own_swaps.first_where(it => it.is_received and it.rider == asker.name)?.id else ""
 }
 
 // The oldest line comes first.
@@ -268,17 +341,18 @@ pub fn lines_of(client: TestClient, hike_id: Str) -> List<Line> {
   })
 }
 
-// ## The test
+// ## The tests
 
 // Cars and limits are small, so that five people run out of both.
 type Limit = Int where 2 <= it <= 5
-type Member = Person where it != :lee
+type Regular = Person where it is :lee | :ann | :bo | :cy | :di
+type Member = Regular where it != :lee
 
 type Wish =
-  | ride(Person)
-  | drive(Person)
-  | drive_van(Person)
-  | leave(Person)
+  | ride(Regular)
+  | drive(Regular)
+  | drive_van(Regular)
+  | leave(Regular)
   | set_limit(Limit)
   | leave_club(Member)
 
@@ -342,6 +416,67 @@ test "the server agrees with a paper list of each hike" (steps: Steps) with scen
   })
 }
 
+// Random people would seldom be in a position to move or swap, so these pick from those who are.
+type Urge = move_to | ask | ask_again | accept | decline | take_back | travel | come_or_go | lead
+type Pick = Int where 0 <= it < 36
+type Urges = List<(Urge, Pick, Pick)> where 60 <= it.size <= 70
+
+fn pick(names: [Text], number: Int) -> Person {
+  if names.is_empty() { return :lee }
+  Person.from_name(names[number % names.size]) else panic("there's no such person")
+}
+
+fn PaperList.action_on(self, urge: Urge, first: Int, second: Int) -> Action {
+  (planned, anyone) = (@plan(), Person.all[first % Person.all.size])
+  rider = pick(planned.riders.map(it => it.name), first)
+  asker = pick(@requests.map(it => it.asker), first)
+  asked = pick(@requests.map(it => it.asked), first)
+  travel: Travel = if second % 6 < 3 { :rider } else { :driver(second % 6 - 2) }
+  match urge {
+    :move_to => :move_to(rider, pick(planned.drivers.map(it => it.name), second))
+    :ask | :ask_again => :ask(rider, pick(planned.riders.map(it => it.name), second))
+    :accept => :accept(asked, asker)
+    :decline => :decline(asked, asker)
+    :take_back => :take_back(asker)
+    _ if @out.has(anyone.name) => :enable(anyone)
+    :lead => if second % 2 == 0 and anyone != :lee {
+      :disable(anyone)
+    } else {
+      :set_limit(5 + second % 5)
+    }
+    _ if not @queue.any(it => it.name == anyone.name) => :sign_up(anyone, travel)
+    :travel => :change(anyone, travel)
+    :come_or_go => :withdraw(anyone)
+  }
+}
+
+test "the server agrees with a paper list of who's in whose car" (urges: Urges) with scenarios {
+  set_time_limit(5m)
+  play(() => {
+    var clients = club(size: Person.all.size), papers = [PaperList(8, :driver(2))]
+    hike_id =
+      clients[0].send(Server.leading.post(NewHike { details: ridge_walk(8), travel: :driver(2) }))
+    for i, person in Person.all {
+      _ = clients[i].send(setting_phone(clients[i], number_of(person.name)))
+      travel: Travel = if person is :cy | :fay { :driver(3) } else { :rider }
+      take_step(clients, hike_id, edit papers[0], :sign_up(person, travel))
+    }
+
+    for i, (urge, first, second) in urges {
+      action = papers[0].action_on(urge, first + i, second + i / 2)
+      if action is :disable(_) | :enable(_) {
+        change_account(edit clients, [hike_id], edit papers, action)
+      } else {
+        take_step(clients, hike_id, edit papers[0], action)
+      }
+    }
+
+    kill()
+    start([])
+    check_everyones_view(clients, hike_id, papers[0])
+  })
+}
+
 fn take_step(clients: [TestClient], hike_id: Str, edit paper: PaperList, action: Action) {
   before = copy paper
   actor = clients[Int(action.actor())]
@@ -399,4 +534,15 @@ fn check_view(client: TestClient, name: Text, hike_id: Str, paper: PaperList) {
   expect page.on_hold.map(it => it.name)
     == paper.queue.map(it => it.name).filter(it => paper.out.has(it))
   expect page.contacts.map(it => it.phone) == paper.may_call(name).map(it => number_of(it))
+
+  requests = paper.requests.filter(it => it.asker == name or it.asked == name)
+  expect listings.first_where(it => it.id == hike_id)?.is_asked_to_swap
+    == requests.any(it => it.asked == name)
+  expect requests == page.own_swaps.map(it => {
+    if it.is_received {
+      Request { asker: it.rider, asked: name }
+    } else {
+      Request { asker: name, asked: it.rider }
+    }
+  })
 }

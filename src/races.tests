@@ -12,8 +12,19 @@ import ./paper_list { Action, Line, PaperList, Person, club, lines_of, send }
 
 with scenarios
 
-// Each race starts with Lee and Ann driving, and two free seats in a group of five.
-const anns_offer: Action = :sign_up(:ann, :driver(1))
+// Most races start with Lee and Ann driving, and two free seats in a group of five. In one about a
+// swap, Bo is in Lee's car and Cy and Di are in Ann's, which has room. Both have asked Bo to swap.
+fn lead_up(race: [Action]) -> List<Action> {
+  if not race.any(it => it is :accept(_, _)) { return [:sign_up(:ann, :driver(1))] }
+  [
+    :sign_up(:ann, :driver(3)),
+    :sign_up(:bo, :rider),
+    :sign_up(:cy, :rider),
+    :sign_up(:di, :rider),
+    :ask(:cy, :bo),
+    :ask(:di, :bo),
+  ]
+}
 
 const races: List<List<Action>> = [
   // Three riders want the seats, while Ann takes one away and needs the other.
@@ -26,6 +37,10 @@ const races: List<List<Action>> = [
   [:change(:ann, :driver(3)), :sign_up(:bo, :driver(2)), :disable(:ann), :disable(:bo)],
   // Two riders want the seats, as Ann is disabled and the hike is called off.
   [:sign_up(:bo, :rider), :sign_up(:cy, :rider), :disable(:ann), :cancel],
+  // Bo accepts both requests and moves, from three screens, as one is taken back.
+  [:accept(:bo, :cy), :accept(:bo, :di), :move_to(:bo, :ann), :take_back(:cy)],
+  // Bo accepts Di's request and withdraws, as her car shrinks and Cy tries for his seat.
+  [:accept(:bo, :di), :change(:ann, :driver(1)), :withdraw(:bo), :move_to(:cy, :lee)],
 ]
 
 data Outcome { accepted: List<Bool>, seating: Text, lines: List<Line> }
@@ -45,7 +60,7 @@ expect Set.of(all_orders(4)).size == 24
 // How a race ends if its actions are taken one at a time, in this order.
 fn on_paper(race: [Action], order: [Int]) -> Outcome {
   var paper = PaperList(5, :driver(1)), accepted = List.filled(race.size, false)
-  _ = paper.apply(anns_offer)
+  for action in lead_up(race) { _ = paper.apply(action) }
   for i in order { accepted[i] = paper.apply(race[i]) }
   Outcome { accepted, seating: paper.seating(), lines: paper.lines }
 }
@@ -54,12 +69,19 @@ fn on_paper(race: [Action], order: [Int]) -> Outcome {
 fn on_server(first_clients: [TestClient], race: [Action], delays: [Duration]) -> Outcome {
   // Whoever this race disables was signed out the last time that it was run.
   leavers = Person.all.filter(it => race.has(:disable(it)))
-  clients =
-    Person.all.map(it => if leavers.has(it) { signed_in(it.name) } else { first_clients[Int(it)] })
-  (lee, ann) = (clients[0], clients[1])
+  clients = Person.all[..first_clients.size].map(it => if leavers.has(it) {
+    signed_in(it.name)
+  } else {
+    first_clients[Int(it)]
+  })
+
+  lee = clients[0]
   hike =
     lee.send(Server.leading.post(NewHike { details: ridge_walk(limit: 5), travel: :driver(1) }))
-  expect send(ann, ann.send(Server.hikes.one(hike)), anns_offer)
+  for action in lead_up(race) {
+    client = clients[Int(action.actor())]
+    expect send(client, client.send(Server.hikes.one(hike)), action)
+  }
 
   actors = race.map(action => copy clients[Int(action.actor())])
   pages = actors.map(actor => actor.send(Server.hikes.one(hike)))
