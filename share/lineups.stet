@@ -50,7 +50,8 @@ pub fn Lineup.has(self, ride: Ride) -> Bool { @rides.get(ride.rider_id) == ride.
 pub fn Lineup.allows(self, swap: Swap) -> Bool { @has(swap.asker) and @has(swap.asked) }
 
 pub fn Lineup.with_swap(self, swap: Swap) -> Lineup {
-  @with_ride(swap.asker.rider_id, swap.asked.driver_id).with_ride(swap.asked.rider_id, swap.asker.driver_id)
+  @with_ride(swap.asker.rider_id, swap.asked.driver_id)
+    .with_ride(swap.asked.rider_id, swap.asker.driver_id)
 }
 
 // The riders are in order of sign-up.

@@ -1,11 +1,12 @@
 import server/access_test { Customer }
-import server/scenarios { anonymous }
+import server/scenarios { TestClient, anonymous }
 import server/two_worlds
 import ./account { joined, signed_in }
 import ./helpers { changing, drive, lees_hike, ride, ridge_walk, setting_phone, withdraw }
 import ./main { play }
 import ./people { invited }
 import ./leading { NewHike }
+import ./seats { ask_to_swap, asking, move_into }
 
 // This fails if a member can see or change what's another's, or use what's only for leaders. It
 // finds each export by itself, so whatever the whole club shares is listed here.
@@ -59,6 +60,24 @@ test "nobody outside a member's car can tell what their phone number is, but for
   })
 }
 
+test "nobody but its two riders can tell that there's a request to swap" with scenarios {
+  set_time_limit(5m)
+  two_worlds.run(play, worlds => {
+    (lee, hike) = lees_hike(travel: :driver(1))
+    (ann, driver, in_same_car) = (helpers.member("ann"), helpers.member("bo"), helpers.member("di"))
+    ride(ann, hike)
+    drive(driver, hike, 3)
+    for rider in [helpers.member("cy"), copy in_same_car] { ride(rider, hike) }
+    _ = worlds.secretly(
+      owner: ann,
+      outsiders: [lee, copy in_same_car, signed_in("admin")],
+      () => ann.post_call(asking(ann, hike, "cy")),
+    )
+
+    in_same_car.send(Server.seats.take_back(hike, ask_to_swap(in_same_car, hike, "ann")))
+  })
+}
+
 test "neither a newcomer nor a visitor can tell that there's a hike, or who's in the club"
     with scenarios {
   set_time_limit(5m)
@@ -92,6 +111,7 @@ fn set_up_users(name: Str) -> Customer {
     (invited("leader-{name}", :leader), invited("left-{name}", :leader))
   hike = leader.send(Server.leading.post(NewHike { details: ridge_walk() }))
   other_hike = leader.send(Server.leading.post(NewHike { details: ridge_walk(day: 7) }))
+  change_cars(name, user, leader, leaver)
   ride(user, other_hike)
   withdraw(user, other_hike)
   drive(user, hike, 2)
@@ -108,4 +128,17 @@ fn set_up_users(name: Str) -> Customer {
     ],
     leavers: [(leaver, admin.new_call(Server.people.set_disabled(leaver_id, true)))],
   }
+}
+
+fn change_cars(name: Str, user: TestClient, leader: TestClient, driver: TestClient) {
+  hike =
+    leader.send(Server.leading.post(NewHike { details: ridge_walk(day: 8), travel: :driver(2) }))
+  friend = helpers.member("friend-{name}")
+  for rider in [copy user, copy friend] { ride(rider, hike) }
+  drive(driver, hike, 2)
+  move_into(user, hike, "left-{name}")
+  user.send(Server.seats.take_back(hike, ask_to_swap(user, hike, "friend-{name}")))
+  user.send(Server.seats.decline(hike, ask_to_swap(friend, hike, name)))
+  user.send(Server.seats.accept(hike, ask_to_swap(friend, hike, name)))
+  _ = (ask_to_swap(friend, hike, name), ask_to_swap(user, hike, "friend-{name}"))
 }

@@ -33,7 +33,8 @@ fn listing(db: State, viewer: Member, now: Moment, id: Str, hike: Hike) -> Listi
     status: hike.status(now),
     is_signed_up: access.own_sign_up(db, viewer, id) is not none,
     standing: db.lineup(id, plan).standing(viewer.id),
-    is_asked_to_swap: access.own_swaps(db, viewer, id, now).any(it => it.asked.rider_id == viewer.id),
+    is_asked_to_swap: access.own_swaps(db, viewer, id, now)
+      .any(it => it.asked.rider_id == viewer.id),
     plan,
   }
 }

@@ -84,8 +84,8 @@ pub fn follow_plan(
   save_lineup(edit db, edit tx, hike_id, deed, earlier, lineups.seat(after, earlier.rides))
 }
 
-// Saves the cars that a deed led to, which ends the requests of anyone who left theirs. Then it adds
-// the deed's line, and tells those who moved.
+// Saves the cars that a deed led to, which ends the requests of anyone who left theirs. Then it
+// adds the deed's line, and tells those who moved.
 pub fn save_lineup(
   edit db: State,
   edit tx: Tx,

@@ -1,8 +1,10 @@
 import calls { ExportCall }
 import tasks
 import test_tabs { BrowserTab, css }
+import server/saved_state
 import server/scenarios { TestClient, kill, start, wait }
-import ../share/hike { CarChange }
+import ../share/hike { CarChange, Choice }
+import ../share/seating { queue_of }
 import ./account { joined, signed_in }
 import ./helpers {
   cancel_hike, changing, ride, seating_of, setting_phone, three_car_hike, three_cars, withdraw,
@@ -13,6 +15,7 @@ import ./main { play }
 import ./paper_list { Line, lines_of }
 import ./people
 import ./profile { phones_seen }
+import ./state { Hike, SignUp }
 
 with scenarios
 
@@ -26,11 +29,11 @@ fn moving(person: TestClient, hike: Str, driver: Str) -> ExportCall<()> {
   Server.seats.move_to(hike, page.own?.turn else 0, id_on(page, driver))
 }
 
-fn move_into(person: TestClient, hike: Str, driver: Str) {
+pub fn move_into(person: TestClient, hike: Str, driver: Str) {
   person.send(moving(person, hike, driver))
 }
 
-fn asking(person: TestClient, hike: Str, other: Str) -> ExportCall<()> {
+pub fn asking(person: TestClient, hike: Str, other: Str) -> ExportCall<()> {
   page = person.send(Server.hikes.one(hike))
   rider_id = id_on(page, other)
   wanted = Ride { rider_id, driver_id: page.rides.get(rider_id) else rider_id }
@@ -38,7 +41,7 @@ fn asking(person: TestClient, hike: Str, other: Str) -> ExportCall<()> {
 }
 
 // Returns the request's id.
-fn ask_to_swap(person: TestClient, hike: Str, other: Str) -> Text {
+pub fn ask_to_swap(person: TestClient, hike: Str, other: Str) -> Text {
   person.send(asking(person, hike, other))
   swaps_seen(person, hike).last() else panic("it wasn't saved")
 }
@@ -57,6 +60,34 @@ fn new_lines(client: TestClient, hike: Str) -> List<Line> { lines_of(client, hik
 
 const only_riders = "Only a rider who's going can change car."
 const seat_has_gone = "That seat has gone, so you've kept your own."
+
+// ## Data from before cars were kept
+
+fn saved_cars(db: State) -> List<Text> {
+  cars = db.lineup("ridge", seating.plan(db.queue("ridge"), 8)).cars()
+  cars.map(car => ([car.driver] + car.riders).map(it => it.id).join(" "))
+}
+
+test "a hike that has no saved cars shows the ones that it did, and keeps them from then on" {
+  var db = State {}, tx = saved_state.fake_tx("bo", helpers.march(1), 1)
+  db.hikes.insert("ridge", Hike { leader_id: "lee", details: helpers.ridge_walk() })
+  ids = ["lee", "bo", "cy", "dee", "eve", "fay", "gus", "hal"]
+  for turn, walker in queue_of([2, 0, 2, 0, 0, 3, 0, 0]) {
+    db.sign_ups.insert(("ridge", ids[turn]), SignUp {
+      turn,
+      choice: Choice { travel: walker.travel },
+    })
+  }
+
+  expect saved_cars(db) == ["lee bo dee", "cy eve gus", "fay hal"]
+
+  before = seating.plan(db.queue("ridge"), 8)
+  db.sign_ups.remove(("ridge", "bo"))
+  after = seating.plan(db.queue("ridge"), 8)
+  history.follow_plan(edit db, edit tx, "ridge", :withdrew(:rider), before, after)
+  expect saved_cars(db) == ["lee dee", "cy eve gus", "fay hal"]
+  expect db.events.all().values().map(it => it.car_changes.size) == [0]
+}
 
 // ## Moving
 
@@ -209,6 +240,31 @@ test "a request is between riders in two cars, as the asker's screen showed them
     for call in stale {
       expect ann.send(call) fails e and e.message.contains("no longer riding")
     }
+  })
+}
+
+test "a rider who's put out of the club can do none of this, and her requests end for good" {
+  is_disabled = each(true, false)
+  play(() => {
+    ((lee, hike), ann, admin) = (three_car_hike(), signed_in("ann"), signed_in("admin"))
+    ann_id = ann.send(Server.hikes.one(hike)).viewer_id
+    ids = [ask_to_swap(signed_in("dee"), hike, "ann"), ask_to_swap(ann, hike, "gus")]
+    tries =
+      ids.flat_map(id => endings(hike, id)) + [moving(ann, hike, "fay"), asking(ann, hike, "eve")]
+    admin.send(
+      if is_disabled {
+        Server.people.set_disabled(ann_id, true)
+      } else {
+        Server.people.set_role(ann_id, :newcomer)
+      }
+    )
+    for call in tries {
+      expect ann.send(call) fails e and e.kind == if is_disabled { :signed_out } else { :forbidden }
+    }
+
+    admin.send(Server.people.set_disabled(ann_id, false))
+    admin.send(Server.people.let_in(ann_id))
+    expect seating_of(lee, hike) == three_cars and swaps_seen(signed_in("ann"), hike).is_empty()
   })
 }
 

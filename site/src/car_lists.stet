@@ -18,7 +18,9 @@ pub view Cars(hike: HikePage) {
     <hgroup>
       <h2>"Cars"</h2>
       if may_change_car(hike) and @cars.size > 1 {
-        <p>"Move to an empty seat, or ask a rider to swap. A new request replaces your last one."</p>
+        <p>
+          "Move to an empty seat, or ask a rider to swap. A new request replaces your last one."
+        </p>
       }
     </hgroup>
     if @cars.is_empty() {
@@ -83,7 +85,9 @@ view RiderRow(rider: Walker, driver: Walker, hike: HikePage, is_on_offer: Bool) 
     </div>
     for swap in @swaps {
       <div class="swap">
-        <p>if swap.is_received { "Wants to swap" } else { "You've asked to swap" }</p>
+        <p>
+          if swap.is_received { "Wants to swap" } else { "You've asked to swap" }
+        </p>
         <SwapButtons hike_id={hike.id} swap={swap}/>
       </div>
     }
