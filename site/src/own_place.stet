@@ -69,7 +69,9 @@ view SignedUp(hike: HikePage, own: OwnSignUp, standing: Standing) {
     <p>{advice(standing, own.choice.travel)}</p>
     <div class="row">
       <button on.click={@is_changing = true}>"Change"</button>
-      <button aria-busy={answer.running} on.click={@is_withdrawing = true}>"Withdraw"</button>
+      <button aria-busy={if answer.running { true }} on.click={@is_withdrawing = true}>
+        "Withdraw"
+      </button>
     </div>
   }
   if @is_withdrawing { <WithdrawDialog hike={hike} on.answer={answer(value)}/> }
