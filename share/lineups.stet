@@ -11,28 +11,28 @@ pub data Lineup { plan: Plan, rides: Rides }
 
 // Riders keep their `earlier` cars as far as those can carry them, and the rest take the first
 // empty seats. With no earlier rides, that fills each car in turn.
-pub fn seat(plan: Plan, earlier: Rides) -> Lineup {
-  var rides = Map<Text, Text>()
+pub fn seat(take plan: Plan, earlier: Rides) -> Lineup {
+  var rides = Map<Text, Text>(), empty_seats = plan.drivers.map(it => it.spare_seats())
   for rider in plan.riders {
-    driver = plan.drivers.first_where(it => earlier.get(rider.id) == it.id) else continue
-    if has_room(plan, rides, driver) { rides[rider.id] = driver.id }
+    driver_id = earlier.get(rider.id) else continue
+    car = plan.drivers.find_where(it => it.id == driver_id) else continue
+    if empty_seats[car] == 0 { continue }
+    rides[rider.id] = driver_id
+    empty_seats[car] -= 1
   }
 
   for rider in plan.riders {
     if rides.has(rider.id) { continue }
-    driver = plan.drivers.first_where(it => has_room(plan, rides, it)) else continue
-    rides[rider.id] = driver.id
+    car = empty_seats.find_where(it => it > 0) else continue
+    rides[rider.id] = plan.drivers[car].id
+    empty_seats[car] -= 1
   }
 
   Lineup { plan, rides }
 }
 
-fn has_room(plan: Plan, rides: Rides, driver: Walker) -> Bool {
-  plan.riders.count(it => rides.get(it.id) == driver.id) < driver.spare_seats()
-}
-
 pub fn Lineup.has_empty_seat(self, driver_id: Str) -> Bool {
-  @plan.drivers.any(it => it.id == driver_id and has_room(@plan, @rides, it))
+  @plan.drivers.any(it => it.id == driver_id and @riders_with(it.id).size < it.spare_seats())
 }
 
 pub fn Lineup.with_ride(self, rider_id: Str, driver_id: Str) -> Lineup {
@@ -96,9 +96,10 @@ pub fn Lineup.standing(self, id: Str) -> Standing? {
   }
 
   if @plan.waiting.find_where(it => it.id == id) is some(ahead) { return :waiting(ahead + 1) }
-  cars = @cars()
-  car = try cars.first_where(it => it.carries(id))
-  if car.driver.id == id { :driving } else { :riding(car.driver.name) }
+  if @plan.drivers.any(it => it.id == id) { return :driving }
+  if not @plan.riders.any(it => it.id == id) { return none }
+  driver_id = try @rides.get(id)
+  :riding((try @plan.drivers.first_where(it => it.id == driver_id)).name)
 }
 
 pub spec fn seats_everyone(plan: Plan, rides: Rides) -> Bool {

@@ -25,17 +25,17 @@ fn listing(db: State, viewer: Member, now: Moment, id: Str, hike: Hike) -> Listi
   claim result.plan == seating.plan(db.queue(id), hike.details.limit)
   claim result.standing == db.lineup(id, result.plan).standing(viewer.id)
 
-  plan = seating.plan(access.queue(db, viewer, id), hike.details.limit)
+  lineup = db.lineup(id, seating.plan(access.queue(db, viewer, id), hike.details.limit))
   Listing {
     id,
     details: hike.details,
     leader: account.name_of(db, hike.leader_id),
     status: hike.status(now),
     is_signed_up: access.own_sign_up(db, viewer, id) is not none,
-    standing: db.lineup(id, plan).standing(viewer.id),
+    standing: lineup.standing(viewer.id),
     is_asked_to_swap: access.own_swaps(db, viewer, id, now)
       .any(it => it.asked.rider_id == viewer.id),
-    plan,
+    plan: lineup.plan,
   }
 }
 

@@ -86,7 +86,7 @@ pub type State {
 pub State is store.Tables
 
 // Puts a hike's riders in the cars that were last saved for them.
-pub fn State.lineup(self, hike_id: Str, plan: Plan) -> Lineup {
+pub fn State.lineup(self, hike_id: Str, take plan: Plan) -> Lineup {
   lineups.seat(plan, @saved_rides(hike_id))
 }
 
