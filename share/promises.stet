@@ -1,26 +1,7 @@
 // What members can count on as the sign-ups change. Most of these compare the plans before and
 // after.
 import ./changes { brought_along, moves }
-import ./lineups { Rides, seat }
-import ./seating { SpareSeats, Walker, could_go, cutoff, has_each_once, is_in_order, plan }
-
-// ## The car lists
-
-// Nobody turns up to find no room. This reads each offer itself, so it doesn't trust `spare_seats`.
-pub proof fn the_car_lists_fit_the_offers_and_the_limit(
-  queue: [Walker],
-  limit: Size,
-  earlier: Rides,
-) {
-  require has_each_once(queue)
-
-  spec cars = seat(plan(queue, limit), earlier).cars()
-  claim every car in cars {
-    car.driver.travel is :driver(seats) and car.riders.size <= seats
-  }
-
-  claim cars.size + cars.flat_map(car => car.riders).size <= limit
-}
+import ./seating { SpareSeats, Walker, could_go, cutoff, is_in_order, plan }
 
 // ## Moving ahead
 

@@ -1,6 +1,7 @@
 // What members can count on in what they're told: where they stand, and that they've moved.
+import ./car_promises { a_queues_plan_is_sound }
 import ./changes { moves }
-import ./lineups { Rides, seat }
+import ./lineups { Rides, listed_once_at_most, seat }
 import ./seating { Walker, has_each_once, plan }
 
 // Everyone who has signed up has a standing, and nobody else. Nobody is both going and waiting.
@@ -19,6 +20,7 @@ pub proof fn everyone_is_told_where_they_stand(
   claim (standing is some(:riding(_))) == planned.riders.any(it => it.id == id)
   claim (standing is some(:waiting(_))) == planned.waiting.any(it => it.id == id)
 
+  a_queues_plan_is_sound(queue, limit)
   nobody_is_in_two_lists(queue, limit, id)
   prove not (planned.drivers.any(it => it.id == id) and planned.riders.any(it => it.id == id))
   prove not (planned.is_going(id) and planned.waiting.any(it => it.id == id))
@@ -36,12 +38,6 @@ proof fn nobody_is_in_two_lists(queue: [Walker], limit: Size, id: Str) {
   listed_once_at_most(queue, id)
   everyone_drives_or_rides(queue, id)
   everyone_drives_or_rides(planned.waiting, id)
-}
-
-proof fn listed_once_at_most(queue: [Walker], id: Str) {
-  require has_each_once(queue)
-
-  claim queue.count(it => it.id == id) <= 1
 }
 
 proof fn everyone_drives_or_rides(walkers: [Walker], id: Str) {

@@ -102,8 +102,10 @@ fn queue_notice(edit tx: Tx, notice: Notice) { Notices {}.add(edit tx, notice.me
 // Whether the mutation that asks has given this news to these people, and to nobody else.
 pub spec fn has_told_just(walkers: [Walker], hike_id: Str, news: News) -> Bool {
   (any tell(_, told, id, given) returned _ { given == news and told == walkers and id == hike_id })
-    and every tell(_, told, id, given) returned _ {
-      if given == news and not told.is_empty() { told == walkers and id == hike_id }
+    and every tell(_, told, id, given, _, tells_actor) returned _ {
+      if given == news and not told.is_empty() {
+        told == walkers and id == hike_id and not tells_actor
+      }
     }
 }
 

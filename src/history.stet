@@ -55,6 +55,44 @@ pub spec fn has_told(hike_id: Str, moved: Moves) -> Bool {
     and has_told_just(moved.bumped, hike_id, :lost_place)
 }
 
+// The cars that a hike shows, going only by what's saved.
+pub spec fn lineup_in(db: State, hike_id: Str) -> Lineup {
+  require hike_id.size <= Size.max_items()
+
+  db.lineup(hike_id, plan_in(db, hike_id))
+}
+
+spec fn plan_in(db: State, hike_id: Str) -> Plan {
+  require hike_id.size <= Size.max_items()
+
+  seating.plan(db.queue(hike_id), db.hikes.row(hike_id)?.details.limit else 0)
+}
+
+// Whether a change has saved these cars, for this hike alone, and ended the requests of just those
+// who left theirs.
+pub spec fn has_saved(before: State, after: State, hike_id: Str, lineup: Lineup) -> Bool {
+  require hike_id.size <= Size.max_items()
+
+  after.rides.row(hike_id) is some(saved)
+    and identical(saved, lineup.rides)
+    and after.rides.differs_only_at(before.rides, hike_id)
+    and after.swaps_on(hike_id) == before.swaps_on(hike_id).filter(swap => lineup.allows(swap))
+}
+
+// Whether a change has seated the hike's riders starting from the cars that it showed before.
+pub spec fn has_kept_cars(before: State, after: State, hike_id: Str) -> Bool {
+  require hike_id.size <= Size.max_items()
+
+  if kept_cars(before, hike_id, plan_in(before, hike_id), plan_in(after, hike_id)) is some(kept) {
+    has_saved(before, after, hike_id, kept)
+  }
+}
+
+// To a proof, this is none if it runs out of memory.
+fn kept_cars(db: State, hike_id: Str, before: Plan, after: Plan) -> Lineup? {
+  lineups.seat(after, db.lineup(hike_id, before).rides)
+}
+
 // Call this after the deed. If that could have moved anyone, pass the plan from before it. The cars
 // then follow, and those who moved are told.
 pub fn record(

@@ -52,6 +52,12 @@ fn set_hold(edit db: State, edit tx: Tx, hike_id: Str, member_id: Str, is_held: 
   claim db.holds.differs_only_at((old db).holds, (hike_id, member_id))
   claim identical(tx.members, (old tx).members) and has_only_followed(old db, db, old tx)
 
+  claim if db.is_on_hold(hike_id, member_id) != (old db).is_on_hold(hike_id, member_id) {
+    history.has_kept_cars(old db, db, hike_id)
+  } else {
+    identical(db.rides, (old db).rides)
+  }
+
   // The line, and so the mail, names just those who got or lost a place.
   claim every history.add_line(_, _, id, _, moved, _) returned _ {
     id == hike_id and moved == history.moves_between(old db, db, hike_id)

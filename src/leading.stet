@@ -70,6 +70,12 @@ export mutation update(
     history.has_told(id, history.moves_between(old db, db, id))
   }
 
+  claim if succeeds and earlier?.limit != result.limit {
+    history.has_kept_cars(old db, db, id)
+  } else {
+    identical(db.rides, (old db).rides)
+  }
+
   claim if succeeds
       and (earlier?.starts != result.starts or earlier?.meeting_place != result.meeting_place) {
     hike_mail.has_told_just(db.queue(id), id, :new_meeting)
@@ -117,6 +123,7 @@ export mutation cancel(
   }
 
   claim if succeeds { hike_mail.has_told_just(db.queue(key), key, :canceled) }
+  claim identical(db.rides, (old db).rides)
 
   (leader, id) = (access.leader(user), seen.value.hike_id)
   var hike = access.hike_to_manage(db, leader, id, tx.now)

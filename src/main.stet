@@ -13,7 +13,8 @@ import server/http
 import server/members
 import server/private_rows
 import server/saved_state
-import ../share/promises  // so that they're proved with the server
+import ../share/car_promises  // so that they're proved with the server
+import ../share/promises
 import ../share/standings
 import ./access
 import ./holds

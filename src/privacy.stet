@@ -4,6 +4,7 @@ import calls { CallError }
 import error
 import server/backend { Now, User }
 import server/private_rows { Private }
+import ../share/lineups { Swap }
 import ./access
 import ./account
 import ./hikes { HikePage, Listing, PastHikes }
@@ -95,4 +96,24 @@ pub fn a_hidden_number_changes_no_reply(
 
   after = reply_to(asked, user, db, now)
   proof_only(may_see or identical(before, after))
+}
+
+// Other people's requests to swap make no difference to anyone, whatever their role.
+pub fn a_request_between_others_changes_no_reply(
+  asked: Query,
+  user: User,
+  edit db: State,
+  now: Now,
+  hike_id: Text,
+  swaps: List<Swap>,
+) -> ProofOnly<Bool> fails nothing {
+  claim result
+
+  spec has_same_own = swaps.filter(swap => swap.involves(user.id))
+    == db.swaps_on(hike_id).filter(swap => swap.involves(user.id))
+
+  before = reply_to(asked, user, db, now)
+  db.swaps.put(hike_id, swaps)
+  after = reply_to(asked, user, db, now)
+  proof_only(if has_same_own { identical(before, after) })
 }

@@ -26,7 +26,7 @@ pub fn OwnSignUp.new(hike_id: Str, saved: SignUp) -> OwnSignUp {
   OwnSignUp { hike_id, turn: saved.turn, choice: saved.choice }
 }
 
-spec fn may_change(db: State, user: User, hike_id: Str, now: Moment) -> Bool {
+pub spec fn may_change(db: State, user: User, hike_id: Str, now: Moment) -> Bool {
   user.role >= Role.member.rank()
     and db.hikes.row(hike_id) is some(hike)
     and hike.cancel_reason is none
@@ -70,6 +70,8 @@ export mutation add(user: User, edit db: State, edit tx: Tx, seen: Seen<Meeting>
   claim if succeeds {
     history.has_told(key.0, history.moves_between(old db, db, key.0))
   }
+
+  claim if succeeds { history.has_kept_cars(old db, db, key.0) }
 
   (member, hike_id) = (access.member(user), seen.value.hike_id)
   details = access.open_hike(db, member, hike_id, tx.now).details
@@ -131,6 +133,12 @@ export mutation change(
     history.has_told(hike_id, history.moves_between(old db, db, hike_id))
   }
 
+  claim if succeeds and (old db).sign_ups.row(key)?.choice.travel != result.travel {
+    history.has_kept_cars(old db, db, hike_id)
+  } else {
+    identical(db.rides, (old db).rides)
+  }
+
   // Nobody gets themselves a place at the cost of someone who signed up before them.
   claim if succeeds
       and history.moves_between(old db, db, hike_id).promoted.any(it => it.id == user.id) {
@@ -184,6 +192,8 @@ export mutation withdraw(user: User, edit db: State, edit tx: Tx, seen: Seen<Own
   claim if succeeds {
     history.has_told(key.0, history.moves_between(old db, db, key.0))
   }
+
+  claim if succeeds { history.has_kept_cars(old db, db, key.0) }
 
   (member, hike_id) = (access.member(user), seen.value.hike_id)
   _ = access.open_hike(db, member, hike_id, tx.now)

@@ -90,6 +90,11 @@ pub fn State.lineup(self, hike_id: Str, take plan: Plan) -> Lineup {
   lineups.seat(plan, @saved_rides(hike_id))
 }
 
+fn State.driver_of(self, hike_id: Str, member_id: Str) -> Text? {
+  hike = try @hikes.get(hike_id)
+  @lineup(hike_id, seating.plan(@queue(hike_id), hike.details.limit)).rides.get(member_id)
+}
+
 fn State.saved_rides(self, hike_id: Str) -> Rides { @rides.get(hike_id) else Map() }
 
 pub fn State.swaps_on(self, hike_id: Str) -> List<Swap> { @swaps.get(hike_id) else [] }
@@ -319,6 +324,7 @@ pub State is saved_state.Stored {
 
     is_true = events.all_changes(before.events, ((hike_id, _), _, new_row) => {
       event = new_row else return true
+      if event.deed is :moved(id) and before.driver_of(hike_id, tx.user_id) == id { return false }
       whose = if event.deed is :put_on_hold(id) | :took_off_hold(id) { id } else { tx.user_id }
       was_done(event.deed, before.facts(hike_id, whose), after.facts(hike_id, whose))
     })
@@ -423,7 +429,7 @@ fn was_done(deed: Deed, before: Facts, after: Facts) -> Bool {
     :canceled => was.cancel_reason is none and hike.cancel_reason is not none
     :put_on_hold(_) => not before.is_held and after.is_held
     :took_off_hold(_) => before.is_held and not after.is_held
-    :moved(driver_id) => before.driver_id != driver_id and after.driver_id == driver_id
+    :moved(driver_id) => after.driver_id == driver_id
     :swapped(asker_id) => before.to_answer.any(
       swap => swap.asker.rider_id == asker_id and after.driver_id == swap.asker.driver_id
     )
