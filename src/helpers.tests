@@ -3,9 +3,8 @@ import calls { Edit, ExportCall, Seen }
 import time
 import server/scenarios { TestClient, wait }
 import ../share/hike { Choice, Details }
-import ../share/lineups { Car, Lineup }
 import ../share/seating { Travel, Walker }
-import ./hikes { HikePage }
+import ./hikes
 import ./leading { NewHike }
 import ./people { invited }
 import ./profile { Profile }
@@ -73,11 +72,9 @@ pub fn setting_phone(person: TestClient, phone: Str) -> ExportCall<Profile> {
 // Gives each car, with its driver first, and then the waiting list, as in "[lee ann] bo cy".
 pub fn seating_of(person: TestClient, hike_id: Str) -> Text {
   page = person.send(Server.hikes.one(hike_id))
-  cars = cars_on(page).map(car => "[{names([car.driver] + car.riders).join(" ")}]")
-  (cars + names(page.plan.waiting)).join(" ")
+  cars = page.lineup.cars().map(car => "[{names([car.driver] + car.riders).join(" ")}]")
+  (cars + names(page.lineup.plan.waiting)).join(" ")
 }
-
-pub fn cars_on(page: HikePage) -> List<Car> { Lineup { plan: page.plan, rides: page.rides }.cars() }
 
 fn names(walkers: [Walker]) -> List<Text> { walkers.map(it => it.name) }
 

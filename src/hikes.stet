@@ -1,7 +1,7 @@
 // The hikes as members see them.
 import server/backend { Now, User }
 import ../share/hike { Details, Status }
-import ../share/lineups { Rides, Standing, Swap }
+import ../share/lineups { Lineup, Standing, Swap }
 import ../share/seating { Plan, Walker }
 import ./access { Contact, Member }
 import ./account
@@ -78,8 +78,7 @@ pub data HikePage {
   may_manage: Bool,
   queue: List<Walker>,
   on_hold: List<Walker>,
-  plan: Plan,
-  rides: Rides,
+  lineup: Lineup,
   contacts: List<Contact>,
   viewer_id: Text,
   own: OwnSignUp?,
@@ -90,7 +89,6 @@ export query one(user: User, db: State, now: Now, id: Text) -> HikePage {
   viewer = access.member(user)
   hike = access.hike(db, viewer, id)
   queue = access.queue(db, viewer, id)
-  lineup = db.lineup(id, seating.plan(queue, hike.details.limit))
   HikePage {
     id,
     details: hike.details,
@@ -100,8 +98,7 @@ export query one(user: User, db: State, now: Now, id: Text) -> HikePage {
     may_manage: viewer.may_manage(hike) and hike.is_open(now),
     queue,
     on_hold: access.on_hold(db, viewer, id),
-    plan: lineup.plan,
-    rides: lineup.rides,
+    lineup: db.lineup(id, seating.plan(queue, hike.details.limit)),
     contacts: access.contacts(db, viewer, id, now),
     viewer_id: viewer.id,
     own: access.own_sign_up(db, viewer, id).map(saved => OwnSignUp(id, saved)),
@@ -115,8 +112,8 @@ pub proof fn a_page_has_its_hikes_plan(user: User, db: State, now: Now, id: Text
     db.hikes.row(id)?.details == page.details
       and page.queue == db.queue(id)
       and page.on_hold == db.on_hold(id)
-      and page.plan == seating.plan(page.queue, page.details.limit)
-      and page.rides == db.lineup(id, page.plan).rides
+      and page.lineup.plan == seating.plan(page.queue, page.details.limit)
+      and page.lineup.rides == db.lineup(id, page.lineup.plan).rides
       and page.viewer_id == user.id
   }
 }

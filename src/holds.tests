@@ -7,8 +7,8 @@ import server/scenarios { TestClient, kill, start, wait }
 import ../share/hike { CarChange, Choice }
 import ./account { signed_in }
 import ./helpers {
-  cancel_hike, cars_on, changing, drive, lees_hike, member, own_sign_up, ride, ridge_walk,
-  seating_of, setting_phone, three_car_hike,
+  cancel_hike, changing, drive, lees_hike, member, own_sign_up, ride, ridge_walk, seating_of,
+  setting_phone, three_car_hike,
 }
 import ./hike_mail { mail_after }
 import ./hikes
@@ -356,12 +356,14 @@ test "a coming hike lists just those who are in the club, and a closed one keeps
         page = lee.send(Server.hikes.one(first.id))
         expect page.contacts == first.contacts.filter(it => in_club.has(it.member_id))
         if page.status is :open {
-          listed = page.plan.drivers + page.plan.riders + page.plan.waiting
+          listed = page.lineup.plan.drivers + page.lineup.plan.riders + page.lineup.plan.waiting
           expect listed.sorted_by(it => it.turn) == first.queue.filter(it => in_club.has(it.id))
-          expect cars_on(page).flat_map(car => car.riders).sorted_by(it => it.turn)
-            == page.plan.riders
+          expect page.lineup.cars().flat_map(car => car.riders).sorted_by(it => it.turn)
+            == page.lineup.plan.riders
         } else {
-          expect page.plan == first.plan and page.queue == first.queue and page.rides == first.rides
+          expect page.lineup.plan == first.lineup.plan
+            and page.queue == first.queue
+            and page.lineup.rides == first.lineup.rides
         }
       }
     }

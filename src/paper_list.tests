@@ -306,7 +306,7 @@ pub fn send(
         client.send(Server.seats.move_to(page.id, own.turn, id_on(page, driver.name)))
       :ask(_, asked) => {
         rider_id = id_on(page, asked.name)
-        wanted = Ride { rider_id, driver_id: page.rides.get(rider_id) else "" }
+        wanted = Ride { rider_id, driver_id: page.lineup.rides.get(rider_id) else "" }
         client.send(Server.seats.ask(page.id, own.turn, wanted))
       }
       :accept(_, asker) => client.send(Server.seats.accept(page.id, request_from(page, asker)))

@@ -36,7 +36,7 @@ pub fn move_into(person: TestClient, hike: Str, driver: Str) {
 pub fn asking(person: TestClient, hike: Str, other: Str) -> ExportCall<()> {
   page = person.send(Server.hikes.one(hike))
   rider_id = id_on(page, other)
-  wanted = Ride { rider_id, driver_id: page.rides.get(rider_id) else rider_id }
+  wanted = Ride { rider_id, driver_id: page.lineup.rides.get(rider_id) else rider_id }
   Server.seats.ask(hike, page.own?.turn else 0, wanted)
 }
 

@@ -342,15 +342,15 @@ fn hike_with(clients: [TestClient], limit: Int, offers: [Int]) -> Text {
 // Someone who's waiting makes each offer, withdraws, and makes them again from the back.
 fn try_series(client: TestClient, person: Person, hike: Str, series: Series) {
   first = client.send(Server.hikes.one(hike))
-  if first.plan.is_going(first.viewer_id) { return }
+  if first.lineup.plan.is_going(first.viewer_id) { return }
 
-  earlier = first.queue[..Int(person)].filter(it => first.plan.is_going(it.id))
+  earlier = first.queue[..Int(person)].filter(it => first.lineup.plan.is_going(it.id))
   offers = series.map(seats => Action.change(person, travel_with(seats)))
   var page = copy first
   for action in offers + [Action.withdraw(person), Action.sign_up(person, :rider)] + offers {
     _ = send(client, page, action)
     page = client.send(Server.hikes.one(hike))
-    expect earlier.all(it => page.plan.is_going(it.id))
+    expect earlier.all(it => page.lineup.plan.is_going(it.id))
   }
 }
 
@@ -452,7 +452,8 @@ test "of four riders who race for two seats, two go and two wait" {
 
       page = lee.send(Server.hikes.one(hike))
       expect page.queue.map(it => it.turn) == [0, 1, 2, 3, 4]
-      expect page.plan.riders == page.queue[1..3] and page.plan.waiting == page.queue[3..]
+      expect page.lineup.plan.riders == page.queue[1..3]
+        and page.lineup.plan.waiting == page.queue[3..]
     })
   })
 }

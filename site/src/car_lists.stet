@@ -1,7 +1,7 @@
 // Who's in each car, who's waiting, and who's on hold.
 import avatar { Avatar }
 import icons { Icon }
-import ../../share/lineups { Car, Lineup, Ride }
+import ../../share/lineups { Car, Ride }
 import ../../share/phone_numbers { call_link }
 import ../../share/seating { Walker }
 import ../../src/hikes { HikePage }
@@ -9,10 +9,8 @@ import ../../src/seats
 import ./swap_requests { SwapButtons }
 import ./words
 
-pub fn lineup_of(hike: HikePage) -> Lineup { Lineup { plan: hike.plan, rides: hike.rides } }
-
 pub view Cars(hike: HikePage) {
-  live cars = lineup_of(hike).cars()
+  live cars = hike.lineup.cars()
 
   <div class="stack">
     <hgroup>
@@ -34,7 +32,7 @@ pub view Cars(hike: HikePage) {
 }
 
 fn may_change_car(hike: HikePage) -> Bool {
-  hike.status is :open and hike.rides.has(hike.viewer_id)
+  hike.status is :open and hike.lineup.rides.has(hike.viewer_id)
 }
 
 view CarCard(car: Car, hike: HikePage) {
@@ -95,12 +93,12 @@ view RiderRow(rider: Walker, driver: Walker, hike: HikePage, is_on_offer: Bool) 
 }
 
 pub view WaitingList(hike: HikePage) {
-  if hike.plan.waiting.is_empty() { return }
+  if hike.lineup.plan.waiting.is_empty() { return }
   <div class="stack">
     <hgroup>
       <h2>"Waiting list"</h2>
       <p>
-        if hike.plan.going() < hike.details.limit {
+        if hike.lineup.plan.going() < hike.details.limit {
           "There's room in the group, but the cars are full."
         } else {
           "The group has reached its limit."
@@ -108,7 +106,7 @@ pub view WaitingList(hike: HikePage) {
       </p>
     </hgroup>
     <ol class="waiting">
-      for i, walker in hike.plan.waiting {
+      for i, walker in hike.lineup.plan.waiting {
         <li class="walker">
           <span class="position">"{i + 1}"</span>
           <Person walker={walker} hike={hike}/>

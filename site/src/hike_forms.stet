@@ -8,7 +8,6 @@ import ../../share/seating
 import ../../src/account
 import ../../src/hikes { HikePage }
 import ../../src/leading { NewHike }
-import ./car_lists { lineup_of }
 import ./layout { Field, Shell }
 import ./travel_fields { TravelFields }
 import ./words
@@ -71,7 +70,7 @@ view DetailsForm(hike: HikePage) {
     <HikeFields details={edit @draft}/>
     <p class="forecast" role="status">
       if @draft.limit.value() is some(limit) {
-        {words.would_move(lineup_of(hike), seating.plan(hike.queue, limit))}
+        {words.would_move(hike.lineup, seating.plan(hike.queue, limit))}
       }
     </p>
     <footer>

@@ -47,9 +47,9 @@ view Lists(hike: HikePage) {
   live limit = hike.details.limit
 
   <div class="stack">
-    <Figures plan={hike.plan} limit={@limit}/>
-    <PlacesMeter plan={hike.plan} limit={@limit} has_legend={true}/>
-    if hike.status is :open { <DriverWanted plan={hike.plan} limit={@limit}/> }
+    <Figures plan={hike.lineup.plan} limit={@limit}/>
+    <PlacesMeter plan={hike.lineup.plan} limit={@limit} has_legend={true}/>
+    if hike.status is :open { <DriverWanted plan={hike.lineup.plan} limit={@limit}/> }
   </div>
   <Cars hike={hike}/>
   <WaitingList hike={hike}/>

@@ -8,18 +8,17 @@ import ../../share/lineups { Standing }
 import ../../share/seating { Travel }
 import ../../src/hikes { HikePage }
 import ../../src/sign_ups { OwnSignUp }
-import ./car_lists { lineup_of }
 import ./layout { Field }
 import ./swap_requests { SwapRequests }
 import ./travel_fields { TravelFields }
 import ./words
 
 pub view OwnPlace(hike: HikePage) {
-  live standing = lineup_of(hike).standing(hike.viewer_id)
+  live standing = hike.lineup.standing(hike.viewer_id)
 
   <div
     class="card stack own-place"
-    class.is-going={hike.plan.is_going(hike.viewer_id)}
+    class.is-going={hike.lineup.plan.is_going(hike.viewer_id)}
     class.is-waiting={@standing is some(:waiting(_))}
     tabindex="-1"
   >
@@ -80,7 +79,7 @@ view SignedUp(hike: HikePage, own: OwnSignUp, standing: Standing) {
 // The words of a `dialog.confirm` wouldn't follow the list while it's open.
 view WithdrawDialog(hike: HikePage, on.answer: Bool) {
   live after = changes.plan_without(hike.queue, hike.details.limit, hike.viewer_id)
-  live forecast = words.would_move(lineup_of(hike), @after)
+  live forecast = words.would_move(hike.lineup, @after)
   live question = "Withdraw from {hike.details.title}?"
 
   <dialog.AlertDialog
@@ -138,10 +137,11 @@ fn advice(standing: Standing, travel: Travel) -> Text {
 }
 
 fn forecast_of_signing_up(hike: HikePage, travel: Travel) -> Text {
-  standing = changes.if_signed_up(hike.queue, hike.details.limit, hike.rides, travel) else return ""
+  standing =
+    changes.if_signed_up(hike.queue, hike.details.limit, hike.lineup.rides, travel) else return ""
   var forecast = "You'd be {words.standing(standing)}."
   if travel is :driver(seats) {
-    brought = changes.brought_along(hike.plan, hike.details.limit, seats)
+    brought = changes.brought_along(hike.lineup.plan, hike.details.limit, seats)
     if not brought.is_empty() { forecast.add(" You'd bring {words.names(brought)} along.") }
   }
 
@@ -150,11 +150,11 @@ fn forecast_of_signing_up(hike: HikePage, travel: Travel) -> Text {
 
 fn forecast_of_changing(hike: HikePage, own: OwnSignUp, travel: Travel) -> Text {
   after = changes.plan_with_travel(hike.queue, hike.details.limit, hike.viewer_id, travel)
-  moves = changes.moves(hike.plan, after)
-  pushed_out = moves.pushed_out_by(hike.viewer_id, own.turn, hike.plan, hike.details.limit)
+  moves = changes.moves(hike.lineup.plan, after)
+  pushed_out = moves.pushed_out_by(hike.viewer_id, own.turn, hike.lineup.plan, hike.details.limit)
   if not pushed_out.is_empty() {
     return "Your car isn't needed, so you can't take a place from {words.names(pushed_out)}."
   }
 
-  words.would_move(lineup_of(hike), after, own_id: hike.viewer_id)
+  words.would_move(hike.lineup, after, own_id: hike.viewer_id)
 }
