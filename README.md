@@ -32,7 +32,7 @@ A hike's queue is proved to have each of its saved sign-ups that isn't on hold o
 
 **Who's in which car** is proved for every queue, whatever cars were saved (lineups.stet and car_promises.stet in share/):
 - Every rider who's going is in exactly one car that's going, and no car has more riders than its driver offered seats for (1, 3).
-- A rider stays with a driver who's still going, unless that car's earlier riders take all its seats. Nobody is put out of a car that then goes with an empty seat (18).
+- A rider who's still going stays with a driver who is too, unless that car's earlier riders take all its seats. Nobody is put out of a car that then goes with an empty seat (18).
 - A move changes only the mover's car, and a swap only exchanges the two riders'. Both leave cars that fit, and saved cars that fit are shown as they were saved (18).
 
 Which empty seat a rider with no car is given is only tested. So is that a hike from an earlier release starts with the cars that it showed.
@@ -79,7 +79,7 @@ Also only tested:
 ## The code
 Start with share/seating.stet for who's going, and share/lineups.stet for whose car they're in. Both the server and the page use those. In src/, state.stet has the data and its rules, access.stet says who may see and do what, holds.stet keeps the holds in step with the accounts, and the other files export what the screens in site/src/ call.
 
-The page uses Stet's look, data_table, tabs, menus, dialog, toasts, relative_time, avatar and icons. The waiting list is a plain numbered list and not a data_table, since its order is the point and mustn't be sorted away. The short list of those on hold is drawn in the same way.
+The page uses Stet's look, data_table, tabs, menus, dialog, toasts, relative_time, avatar and icons. The waiting list is a plain numbered list and not a data_table, since its order is the point and mustn't be sorted away. The short list of those on hold is drawn in the same way. The cars have buttons and not a sortable board, since riders may only move themselves, and a swap waits for an answer.
 
 ## Putting it online
 Stet's pages are experimental.
