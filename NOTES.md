@@ -1,7 +1,7 @@
 # Notes
 
 ## Open questions for the owner
-- **Is it all right that a driver who moved ahead keeps that place when riders move out of the earlier cars?** Rule 4 used to say that those cars are full. Riders may now leave them, and cars mustn't affect who's going, so it says that the riders would fill them. Someone who waits may see an empty car beside a driver who passed them.
+- **Is it all right that a driver who's ahead of someone on the waiting list can't leave their car at home?** The ticket says that they'd keep their place, but as a rider they'd be going while someone who signed up earlier waits, which rule 4 forbids. Giving the place to that person would break rule 22. So they aren't offered it, the page says why, and they're refused if they try. Allowing it would take an exception to rules 4 and 10, since offering a car would then be a way past the queue.
 
 ## Rules that must always hold
 
@@ -35,12 +35,14 @@
 19. Which car anyone is in never affects who's going, the waiting list or anyone's seat offer.
 20. Nobody moves, asks for a swap, answers or takes one back for someone else. That goes for drivers, leaders and admins too.
 21. Only its two riders see a request to swap. It ends for good once either leaves their car, or the hike closes.
+22. Leaving a car at home never changes who's going or the waiting list, and moves nobody else.
+23. It happens whole or not at all, and only the driver can do it.
 
 | Who | May |
 |-|-|
 | Visitor | Create an account, sign in and reset their password |
 | Newcomer | Set their own name and phone number, while they wait for a leader to let them in |
-| Member | See every hike with its cars and its waiting list. Sign up, change their own sign-up and withdraw. Move to an empty seat, or swap with another rider |
+| Member | See every hike with its cars and its waiting list. Sign up, change their own sign-up and withdraw. Move to an empty seat, swap with another rider, or leave their empty car at home |
 | Leader | Also post hikes, and edit or cancel their own. Let newcomers in, and invite or disable members |
 | Admin | Also edit or cancel any hike, and give roles. Admins can demote or disable each other |
 
@@ -55,12 +57,15 @@
 - They may also ask a rider in another car to swap, who accepts or declines. The asker may take it back. A rider has one request out per hike, so a new one replaces it, and may receive several.
 - Asking is refused if the other rider has changed car since the screen was drawn. Answering or taking back a request that has ended is refused.
 - A request shows beside the reader's own place, and by the other rider in the car lists. The list of hikes flags one that awaits the reader's answer.
+- On an open hike, a driver who's going and has no riders is offered "Ride here instead" on each other car that has an empty seat, even if the group is full, unless someone who signed up earlier is waiting. Once they confirm, their offer ends and they ride in that car, with the same place, turn and note. Just their new driver is emailed.
+- That's refused if the seat has gone, or a rider has joined their car. Each refusal says why, and leaves their offer as it was.
+- A driver who moved ahead keeps that place when riders move out of the earlier cars, so someone who waits may see an empty car beside a driver who passed them.
 - A driver who moved ahead can lose that place again: when someone who's going offers more seats, or when an earlier rider offers a car while the group has empty places.
 - Someone who withdraws and signs up again goes to the back.
-- After 20 sign-ups, changes of seats, withdrawals, moves and requests to swap on one hike in 24 hours, a member can't sign up for it, offer more seats, move or ask until some are a day old. They can always withdraw, offer fewer seats or change their note. Answering and taking back never count, and are never limited.
+- After 20 sign-ups, changes of seats, withdrawals, moves, requests to swap and cars left at home on one hike in 24 hours, a member can't sign up for it, offer more seats, move, ask or leave their car at home until some are a day old. They can always withdraw, or use the Change form to offer fewer seats, ask for a seat or change their note. Answering and taking back never count, and are never limited.
 - A leader may lower the limit below the number who are going. The list is then worked out again.
 - A hike can't be posted for, or moved to, a time that has passed. Canceling one can't be undone.
-- Each hike has a history of who did what, who got or lost a place by it, and who changed car, and to whose. Each move and accepted swap adds a line. Every member sees its latest 200 lines.
+- Each hike has a history of who did what, who got or lost a place by it, and who changed car, and to whose. Each move, accepted swap and car left at home adds one line. Every member sees its latest 200 lines.
 - Each forecast says who'd change car. There and in the history, that includes a driver who becomes someone's rider.
 - People get an email when someone else's change gives or costs them a place, moves the time or the meeting place, or cancels the hike. A leader or admin also gets one for what they do to their own place or car on the People screen.
 - When someone else's change gives a rider a new driver, they're emailed that name. When it changes a going driver's riders, the driver is emailed the new list. "You have a place" gives those names too, so a change sends a person at most one email per hike about their place or car.
