@@ -55,6 +55,7 @@ pub type Deed =
   | took_off_hold(member: Text)
   | moved(driver: Text)
   | swapped(asker: Text)
+  | left_car(driver: Text)
 
 // The riders whom a deed brought to a driver's car from another. These are saved as ids too.
 pub data CarChange { driver: Text, riders: List<Text> }

@@ -86,6 +86,10 @@ pub fn Lineup.has_empty_seat(self, driver_id: Str) -> Bool {
   @plan.drivers.any(it => it.id == driver_id and @riders_with(it.id).size < it.spare_seats())
 }
 
+pub fn Lineup.drives_alone(self, id: Str) -> Bool {
+  @plan.drivers.any(it => it.id == id) and @riders_with(id).is_empty()
+}
+
 pub fn Lineup.with_ride(self, rider_id: Str, driver_id: Str) -> Lineup {
   claim result.plan == @plan and is_one_ride_apart(@rides, result.rides, rider_id, driver_id)
 

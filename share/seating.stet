@@ -32,6 +32,11 @@ pub fn Plan.is_going(self, id: Str) -> Bool {
   @drivers.any(it => it.id == id) or @riders.any(it => it.id == id)
 }
 
+// Whether this driver is going ahead of someone who's waiting, and so couldn't go as a rider.
+pub fn Plan.has_moved_ahead(self, id: Str) -> Bool {
+  @drivers.any(driver => driver.id == id and @waiting.any(it => it.turn <= driver.turn))
+}
+
 pub spec fn is_in_order(walkers: [Walker]) -> Bool {
   every later in 0..walkers.size {
     every earlier in 0..later { walkers[earlier].turn <= walkers[later].turn }

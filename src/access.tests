@@ -2,6 +2,7 @@ import server/access_test { Customer }
 import server/scenarios { TestClient, anonymous }
 import server/two_worlds
 import ./account { joined, signed_in }
+import ./empty_cars { leave_car }
 import ./helpers { changing, drive, lees_hike, ride, ridge_walk, setting_phone, withdraw }
 import ./main { play }
 import ./people { invited }
@@ -75,6 +76,8 @@ test "nobody but its two riders can tell that there's a request to swap" with sc
     )
 
     in_same_car.send(Server.seats.take_back(hike, ask_to_swap(in_same_car, hike, "ann")))
+    _ = in_same_car.send(changing(in_same_car, hike, :driver(1)))
+    leave_car(in_same_car, hike, "bo")
   })
 }
 
@@ -97,8 +100,8 @@ const only_for_admins = """
   """
 
 const only_for_members = """
-  /_calls/hikes/* /_calls/history/* /_calls/sign_ups/* /_calls/seats/* /_calls/leading/*
-  /_calls/people/*
+  /_calls/hikes/* /_calls/history/* /_calls/sign_ups/* /_calls/seats/* /_calls/empty_cars/*
+  /_calls/leading/* /_calls/people/*
   """
 
 // This is called for each of two users, on one server. If the test can't make an export work, it
@@ -117,6 +120,9 @@ fn set_up_users(name: Str) -> Customer {
   drive(user, hike, 2)
   _ = user.send(changing(user, hike, :driver(3)))
   ride(leaver, hike)
+  drive(leaver, other_hike, 2)
+  drive(user, other_hike, 3)
+  leave_car(user, other_hike, "left-{name}")
   Customer {
     people: [user],
     staff: [copy admin, copy leader],  // They may see every user's data.

@@ -28,6 +28,7 @@ export query of_hike(user: User, db: State, hike_id: Text) -> List<Entry> {
       :took_off_hold(id) => :took_off_hold(account.name_of(db, id))
       :moved(id) => :moved(account.name_of(db, id))
       :swapped(id) => :swapped(account.name_of(db, id))
+      :left_car(id) => :left_car(account.name_of(db, id))
       else => event.deed
     },
     promoted: event.promoted.map(id => account.name_of(db, id)),

@@ -3,6 +3,7 @@ import server/backend
 import server/http
 import ./account
 import ./account_mail
+import ./empty_cars
 import ./hike_mail
 import ./hikes
 import ./history
@@ -24,6 +25,7 @@ pub fn config() -> http.Config {
 // A file's add_routes serves its queries and mutations.
 pub fn add(edit router: backend.Router) {
   account.add_routes(edit router)
+  empty_cars.add_routes(edit router)
   hikes.add_routes(edit router)
   history.add_routes(edit router)
   leading.add_routes(edit router)

@@ -41,7 +41,7 @@ pub fn has_changes_left(db: State, hike_id: Str, member_id: Str, now: Moment) ->
   made = db.events.all().under(hike_id).values().count(event => {
     event.actor_id == member_id
       and event.at > now - 24h
-      and event.deed is :signed_up(_) | :changed_travel(_) | :withdrew(_) | :moved(_)
+      and event.deed is :signed_up(_) | :changed_travel(_) | :withdrew(_) | :moved(_) | :left_car(_)
   })
 
   made + recent_requests(db, hike_id, member_id, now).size < most_changes
@@ -205,7 +205,7 @@ export mutation withdraw(user: User, edit db: State, edit tx: Tx, seen: Seen<Own
   history.record(edit db, edit tx, member, hike_id, :withdrew(saved.choice.travel), before)
 }
 
-const not_signed_up = "You aren't signed up for this hike."
+pub const not_signed_up = "You aren't signed up for this hike."
 pub const signed_up_again = "You've signed up again since you began this change."
 
 pub const too_many_changes =

@@ -433,5 +433,7 @@ fn was_done(deed: Deed, before: Facts, after: Facts) -> Bool {
     :swapped(asker_id) => before.to_answer.any(
       swap => swap.asker.rider_id == asker_id and after.driver_id == swap.asker.driver_id
     )
+    :left_car(driver_id) =>
+      before.travel is some(:driver(_)) and after.travel == :rider and after.driver_id == driver_id
   }
 }

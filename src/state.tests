@@ -209,6 +209,21 @@ test "a line about a move names the rider's own new car" {
   expect found == if is_true { allowed } else { "a new line of history says what was really done" }
 }
 
+test "a line about a car left at home needs an offer that has ended, and names the new car" {
+  (was, now) = (each(Travel.driver(1), Travel.rider), each(Travel.driver(1), Travel.rider))
+  named = each("ann", "lee")
+  var before = sample_state()
+  before.sign_ups.put(("ridge", "bo"), SignUp { turn: -1, choice: Choice { travel: was } })
+  found = verdict_from(before, "bo", :member, 1, db => {
+    db.sign_ups.put(("ridge", "bo"), SignUp { turn: -1, choice: Choice { travel: now } })
+    seat_bo(edit db)
+    add_line(edit db, "ridge", "bo", :left_car(named))
+  })
+
+  is_true = was != :rider and now == :rider and named == "ann"
+  expect found == if is_true { allowed } else { "a new line of history says what was really done" }
+}
+
 // Cy, who's in Ann's car, asks Bo.
 fn ask_bo(edit db: State, hike_id: Str = "ridge") {
   (asker, asked) =
@@ -288,6 +303,7 @@ test "a line of history can't be added when nothing was done" {
     :took_off_hold("ann"),
     :moved("lee"),
     :swapped("bo"),
+    :left_car("lee"),
   ]
 
   for deed in deeds {

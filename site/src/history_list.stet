@@ -39,7 +39,7 @@ view Line(entry: Entry) {
     if not entry.bumped.is_empty() {
       <p class="warning">"{locale.list(entry.bumped)} went back to the waiting list."</p>
     }
-    if entry.deed is not :moved(_) {
+    if entry.deed is not :moved(_) | :left_car(_) {
       for i, change in entry.car_changes key i {
         <p>"{locale.list(change.riders)} moved to {change.driver}'s car."</p>
       }
@@ -65,5 +65,6 @@ fn describe(deed: Deed) -> Text {
     :took_off_hold(member) => "took {member}'s sign-up off hold"
     :moved(driver) => "moved to {driver}'s car"
     :swapped(asker) => "agreed to swap seats with {asker}"
+    :left_car(driver) => "left their car at home, and joined {driver}'s"
   }
 }
