@@ -148,7 +148,7 @@ fieldset[name=code] { display: contents }
   .hike-layout { display: block }
   .hike-card { grid-template-columns: auto 1fr; align-items: start }
   .fullness { grid-column: 2 }
-  .car button, .swap button { min-height: 44px }
+  .car button, .swap button, .leave-car button { min-height: 44px }
 }
 
 @media print {

@@ -1,4 +1,5 @@
 import calls { Edit, ExportCall }
+import test_tabs { BrowserTab, css }
 import server/scenarios { TestClient, kill, start, wait }
 import ../share/hike { CarChange, Choice }
 import ./account { joined, signed_in }
@@ -271,5 +272,129 @@ test "it's saved whole or not at all, even if the server crashes or its disk fai
     } else {
       expect seating_of(lee, hike) == "[lee ann bo] [cy eve fay]" and lines_of(lee, hike).size == 11
     }
+  })
+}
+
+// ## On the page
+
+const ride_with_cy = "Ride here instead, in cy's car"
+const confirm = "Yes, leave it at home"
+
+fn offers_in(tab: BrowserTab) -> Int { tab.count(css(".car button", text: "Ride here instead")) }
+
+test "a driver with no riders is offered each other car that has a seat, and has to confirm"
+    with test_tabs {
+  play(() => {
+    (lee, fay, hike) = hike_with_an_empty_car()
+    for name in ["lee", "cy", "ann", "gus", "admin"] {
+      other = signed_in(name).open_tab("/hikes/{hike}")
+      expect offers_in(other) == 0 and not other.screen().contains("at home")
+      other.close()
+    }
+
+    tab = fay.open_tab("/hikes/{hike}")
+    expect offers_in(tab) == 1
+    tab.click(ride_with_cy)
+    expect tab.is_visible("Leave your car at home?")
+      and tab.screen().contains("Your seat offer will end, and you'll ride in cy's car.")
+    expect mail_after(hike, () => tab.click("Keep driving")).is_empty()
+    expect seating_of(lee, hike) == at_first and lines_of(lee, hike).size == 8
+
+    tab.click(ride_with_cy)
+    tab.click(confirm)
+    expect tab.texts(css(".car .name")).join(" ") == "lee ann bo dee cy eve fay"
+    expect tab.count(css(".car")) == 2 and tab.texts(css(".waiting .name")) == ["gus"]
+    expect tab.is_visible("You're going, in cy's car") and offers_in(tab) == 0
+    expect tab.texts(css(".history li:first-child p"))
+      == ["fay left their car at home, and joined cy's."]
+
+    tab.click("Change")
+    tab.click("I can drive")
+    tab.type("Spare seats, not counting yours", "3")
+    tab.click("Save")
+    expect seating_of(lee, hike) == at_first
+
+    move_into(signed_in("ann"), hike, "cy")
+    wait(15s)
+    expect offers_in(tab) == 1 and tab.is_visible("Ride here instead, in lee's car")
+    withdraw(signed_in("gus"), hike)
+    withdraw(signed_in("eve"), hike)
+    wait(15s)
+    expect offers_in(tab) == 2
+
+    tab.close()
+    wait(119h)
+    expect offers_in(fay.open_tab("/hikes/{hike}")) == 0
+  })
+}
+
+type Mishap = seat_taken | rider_joins | driver_withdraws | signs_up_again
+
+test "a driver who confirms after the cars have changed is told why she's refused" with test_tabs {
+  (mishap, reason) = each(
+    (Mishap.seat_taken, seat_has_gone),
+    (Mishap.rider_joins, has_riders),
+    (Mishap.driver_withdraws, seat_has_gone),
+    (Mishap.signs_up_again, sign_ups.signed_up_again),
+  )
+  play(() => {
+    (_, fay, hike) = hike_with_an_empty_car()
+    withdraw(signed_in("gus"), hike)
+    tab = fay.open_tab("/hikes/{hike}")
+    tab.click(ride_with_cy)
+    match mishap {
+      :seat_taken => move_into(signed_in("ann"), hike, "cy")
+      :rider_joins => move_into(signed_in("ann"), hike, "fay")
+      :driver_withdraws => {
+        for name in ["eve", "cy"] { withdraw(signed_in(name), hike) }
+      }
+      :signs_up_again => {
+        withdraw(fay, hike)
+        drive(fay, hike, 3)
+      }
+    }
+
+    wait(15s)  // for her screen to follow
+    tab.click(confirm)
+    expect tab.screen().contains(reason)
+    expect own_sign_up(fay, hike).choice.travel == :driver(3)
+  })
+}
+
+test "the question goes with the cars when the hike is canceled, and the page says so"
+    with test_tabs {
+  play(() => {
+    (lee, fay, hike) = hike_with_an_empty_car()
+    tab = fay.open_tab("/hikes/{hike}")
+    tab.click(ride_with_cy)
+    cancel_hike(lee, hike)
+    wait(15s)
+    expect not tab.is_visible(confirm) and tab.screen().contains("This hike has been canceled")
+  })
+}
+
+test "a driver who's ahead of the waiting list is told why it isn't offered" with test_tabs {
+  play(() => {
+    (cy, hike) = hike_with_a_driver_who_moved_ahead()
+    tab = cy.open_tab("/hikes/{hike}")
+    expect offers_in(tab) == 0
+      and tab.is_visible(
+        "You can't leave your car at home while someone who signed up before you is waiting."
+      )
+  })
+}
+
+test "the offer and its question fit on a phone" with test_tabs {
+  set_time_limit(2m)
+  play(() => {
+    (_, fay, hike) = hike_with_an_empty_car()
+    tab = fay.open_tab("/hikes/{hike}")
+    tab.resize(320, 640)
+    expect not tab.overflows_horizontally(css("main"))
+    expect not tab.overflows_horizontally(css(".car:nth-child(2)"))
+    tab.click(ride_with_cy)
+    expect not tab.overflows_horizontally(css("dialog"))
+    tab.click(confirm)
+    expect tab.is_visible("You're going, in cy's car")
   })
 }

@@ -1,16 +1,29 @@
 // Who's in each car, who's waiting, and who's on hold.
 import avatar { Avatar }
 import icons { Icon }
+import widgets/dialog
 import ../../share/lineups { Car, Ride }
 import ../../share/phone_numbers { call_link }
 import ../../share/seating { Walker }
+import ../../src/empty_cars
 import ../../src/hikes { HikePage }
 import ../../src/seats
 import ./swap_requests { SwapButtons }
 import ./words
 
+// The car that a driver has chosen to ride in, and the turn of the sign-up that they chose it for.
+data Lift { driver: Walker, turn: Int }
+
 pub view Cars(hike: HikePage) {
   live cars = hike.lineup.cars()
+  var to_confirm: Lift? = none
+
+  action answer(lift: Lift, is_sure: Bool) {
+    overlap if running
+
+    @to_confirm = none
+    if is_sure { await Server.empty_cars.ride_instead(hike.id, lift.turn, lift.driver.id) }
+  }
 
   <div class="stack">
     <hgroup>
@@ -19,25 +32,43 @@ pub view Cars(hike: HikePage) {
         <p>
           "Move to an empty seat, or ask a rider to swap. A new request replaces your last one."
         </p>
+      } else if @cars.any(car => could_join(hike, car)) {
+        <p>
+          if hike.lineup.plan.has_moved_ahead(hike.viewer_id) {
+            "You can't leave your car at home while someone who signed up before you is waiting."
+          } else {
+            "You have no riders, so you can leave your car at home and ride in another."
+          }
+        </p>
       }
     </hgroup>
     if @cars.is_empty() {
       <p class="empty">"Nobody can go until someone offers a car."</p>
     } else {
-      <ul class="cars">
-        for car in @cars key car.driver.id { <CarCard car={car} hike={hike}/> }
+      <ul class="cars" aria-busy={if answer.running { true }}>
+        for car in @cars key car.driver.id { <CarCard car={car} hike={hike} on.ride_instead={@to_confirm = value}/> }
       </ul>
     }
   </div>
+  if @to_confirm is some(lift) { <LeaveCarDialog driver={lift.driver} on.answer={answer(lift, value)}/> }
 }
 
 fn may_change_car(hike: HikePage) -> Bool {
   hike.status is :open and hike.lineup.rides.has(hike.viewer_id)
 }
 
-view CarCard(car: Car, hike: HikePage) {
+// Whether the reader is driving alone, while this car has a seat to spare.
+fn could_join(hike: HikePage, car: Car) -> Bool {
+  hike.status is :open
+    and hike.lineup.drives_alone(hike.viewer_id)
+    and car.driver.id != hike.viewer_id
+    and hike.lineup.has_empty_seat(car.driver.id)
+}
+
+view CarCard(car: Car, hike: HikePage, on.ride_instead: Lift) {
   live offered = car.driver.spare_seats()
   live is_on_offer = may_change_car(hike) and not car.carries(hike.viewer_id)
+  live may_ride_instead = could_join(hike, car) and not hike.lineup.plan.has_moved_ahead(hike.viewer_id)
 
   <li class="car" class.own={car.carries(hike.viewer_id)} aria-label="{car.driver.name}'s car">
     <div class="walker at-the-wheel">
@@ -60,8 +91,38 @@ view CarCard(car: Car, hike: HikePage) {
           "Move here"
         </button>
       }
+      if @may_ride_instead and hike.own is some(own) {
+        <button
+          class="small"
+          aria-label="Ride here instead, in {car.driver.name}'s car"
+          on.click={on.ride_instead(Lift { driver: car.driver, turn: own.turn })}
+        >
+          "Ride here instead"
+        </button>
+      }
     </footer>
   </li>
+}
+
+// A `dialog.confirm` would vanish with its button, as when the seat is taken. This stays, so that
+// the driver is told why they're refused.
+view LeaveCarDialog(driver: Walker, on.answer: Bool) {
+  <dialog.AlertDialog
+    aria-label="Leave your car at home?"
+    aria-describedby="leaving-car"
+    on.close={on.answer(false)}
+  >
+    <form class="leave-car" on.submit={on.answer(true)}>
+      <h2>"Leave your car at home?"</h2>
+      <p id="leaving-car">
+        "Your seat offer will end, and you'll ride in {driver.name}'s car. You keep your place."
+      </p>
+      <footer>
+        <button type="button" autofocus on.click={on.answer(false)}>"Keep driving"</button>
+        <button class="primary">"Yes, leave it at home"</button>
+      </footer>
+    </form>
+  </dialog.AlertDialog>
 }
 
 view RiderRow(rider: Walker, driver: Walker, hike: HikePage, is_on_offer: Bool) {
