@@ -15,6 +15,7 @@ import ./main { play }
 import ./people { id_of, invited }
 import ./seats { id_on }
 import ./sign_ups { OwnSignUp }
+import ./empty_cars
 
 // Lee is the leader. Most tests need only the first five.
 pub type Person = lee | ann | bo | cy | di | eve | fay | gus | hal
@@ -32,12 +33,13 @@ pub type Action =
   | accept(asked: Person, asker: Person)
   | decline(asked: Person, asker: Person)
   | take_back(Person)
+  | ride_instead(Person, driver: Person)
 
 pub fn Action.actor(self) -> Person {
   match self {
     :sign_up(person, _) | :change(person, _) | :withdraw(person) => person
     :move_to(person, _) | :ask(person, _) | :take_back(person) => person
-    :accept(person, _) | :decline(person, _) => person
+    :accept(person, _) | :decline(person, _) | :ride_instead(person, _) => person
     :set_limit(_) | :cancel | :disable(_) | :enable(_) => :lee
   }
 }
@@ -226,6 +228,18 @@ pub fn PaperList.apply(edit self, action: Action) -> Bool {
       _ = @requests.remove(at)
       return true
     }
+    (:ride_instead(person, driver), some(at)) => {
+      if not @cars().any(car => car == [person.name]) or driver == person { return false }
+      if @has_dithered(person) or not @has_empty_seat(driver.name) { return false }
+      offer = replace(edit @queue[at].travel, :rider)
+      if @waiting() != waited {
+        @queue[at].travel = offer
+        return false
+      }
+
+      @seats.push(Seat { rider: person.name, driver: driver.name })
+      :left_car(driver.name)
+    }
     else => return false
   }
 
@@ -315,6 +329,8 @@ pub fn send(
         id = page.own_swaps.first_where(it => not it.is_received)?.id else ""
         client.send(Server.seats.take_back(page.id, id))
       }
+      :ride_instead(_, driver) =>
+        client.send(Server.empty_cars.ride_instead(page.id, own.turn, id_on(page, driver.name)))
     }
   } catch refusal {
     expect refusal.kind is :invalid or (may_be_disabled and refusal.kind is :signed_out)
@@ -417,7 +433,18 @@ test "the server agrees with a paper list of each hike" (steps: Steps) with scen
 }
 
 // Random people would seldom be in a position to move or swap, so these pick from those who are.
-type Urge = move_to | ask | ask_again | accept | decline | take_back | travel | come_or_go | lead
+type Urge =
+  | move_to
+  | ask
+  | ask_again
+  | accept
+  | decline
+  | take_back
+  | ride_instead
+  | travel
+  | come_or_go
+  | lead
+
 type Pick = Int where 0 <= it < 36
 type Urges = List<(Urge, Pick, Pick)> where 60 <= it.size <= 70
 
@@ -438,6 +465,14 @@ fn PaperList.action_on(self, urge: Urge, first: Int, second: Int) -> Action {
     :accept => :accept(asked, asker)
     :decline => :decline(asked, asker)
     :take_back => :take_back(asker)
+    :ride_instead => {
+      drivers = planned.drivers.map(it => it.name)
+      alone = drivers.filter(it => @riders_of(it).is_empty())
+      :ride_instead(
+        pick(if alone.is_empty() { drivers } else { alone }, first),
+        pick(drivers, second),
+      )
+    }
     _ if @out.has(anyone.name) => :enable(anyone)
     :lead => if second % 2 == 0 and anyone != :lee {
       :disable(anyone)

@@ -14,7 +14,12 @@ with scenarios
 
 // Most races start with Lee and Ann driving, and two free seats in a group of five. In one about a
 // swap, Bo is in Lee's car and Cy and Di are in Ann's, which has room. Both have asked Bo to swap.
+// In one about leaving a car at home, Bo is in Lee's car, and Ann and Cy each have one empty seat.
 fn lead_up(race: [Action]) -> List<Action> {
+  if race.any(it => it is :ride_instead(_, _)) {
+    return [:sign_up(:ann, :driver(1)), :sign_up(:bo, :rider), :sign_up(:cy, :driver(1))]
+  }
+
   if not race.any(it => it is :accept(_, _)) { return [:sign_up(:ann, :driver(1))] }
   [
     :sign_up(:ann, :driver(3)),
@@ -41,6 +46,8 @@ const races: List<List<Action>> = [
   [:accept(:bo, :cy), :accept(:bo, :di), :move_to(:bo, :ann), :take_back(:cy)],
   // Bo accepts Di's request and withdraws, as her car shrinks and Cy tries for his seat.
   [:accept(:bo, :di), :change(:ann, :driver(1)), :withdraw(:bo), :move_to(:cy, :lee)],
+  // Ann and Cy each choose the other's car, as Bo tries for Cy's seat and Di signs up.
+  [:ride_instead(:ann, :cy), :ride_instead(:cy, :ann), :move_to(:bo, :cy), :sign_up(:di, :rider)],
 ]
 
 data Outcome { accepted: List<Bool>, seating: Text, lines: List<Line> }
