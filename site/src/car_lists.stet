@@ -22,7 +22,9 @@ pub view Cars(hike: HikePage) {
     overlap if running
 
     @to_confirm = none
-    if is_sure { await Server.empty_cars.ride_instead(hike.id, lift.turn, lift.driver.id) }
+    if is_sure {
+      await Server.empty_cars.ride_instead(hike.id, lift.turn, lift.driver.id)
+    }
   }
 
   <div class="stack">
@@ -46,11 +48,15 @@ pub view Cars(hike: HikePage) {
       <p class="empty">"Nobody can go until someone offers a car."</p>
     } else {
       <ul class="cars" aria-busy={if answer.running { true }}>
-        for car in @cars key car.driver.id { <CarCard car={car} hike={hike} on.ride_instead={@to_confirm = value}/> }
+        for car in @cars key car.driver.id {
+          <CarCard car={car} hike={hike} on.ride_instead={@to_confirm = value}/>
+        }
       </ul>
     }
   </div>
-  if @to_confirm is some(lift) { <LeaveCarDialog driver={lift.driver} on.answer={answer(lift, value)}/> }
+  if @to_confirm is some(lift) {
+    <LeaveCarDialog driver={lift.driver} on.answer={answer(lift, value)}/>
+  }
 }
 
 fn may_change_car(hike: HikePage) -> Bool {
@@ -68,7 +74,8 @@ fn could_join(hike: HikePage, car: Car) -> Bool {
 view CarCard(car: Car, hike: HikePage, on.ride_instead: Lift) {
   live offered = car.driver.spare_seats()
   live is_on_offer = may_change_car(hike) and not car.carries(hike.viewer_id)
-  live may_ride_instead = could_join(hike, car) and not hike.lineup.plan.has_moved_ahead(hike.viewer_id)
+  live may_ride_instead =
+    could_join(hike, car) and not hike.lineup.plan.has_moved_ahead(hike.viewer_id)
 
   <li class="car" class.own={car.carries(hike.viewer_id)} aria-label="{car.driver.name}'s car">
     <div class="walker at-the-wheel">
