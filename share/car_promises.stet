@@ -1,9 +1,10 @@
 // What riders can count on in the car lists.
 import ./lineups {
-  Car, Lineup, Rides, Swap, aboard, fits, is_sound, listed_once_at_most,
-  one_ride_changes_two_counts, seat,
+  Car, Lineup, Rides, Swap, aboard, first_seat, fits, is_sound, listed_once_at_most,
+  one_ride_changes_two_counts, seat, fills_in_turn, the_seats_are_in_order,
 }
-import ./seating { Plan, Walker, has_each_once }
+import ./promises
+import ./seating { Plan, Walker, has_each_once, is_in_order }
 
 pub proof fn a_queues_plan_is_sound(queue: [Walker], limit: Size) {
   require has_each_once(queue)
@@ -74,6 +75,105 @@ pub proof fn each_rider_is_in_just_one_car(
     prove every car in cars { car.riders.has(rider) == (car.driver.id == driver_id) }
     prove cars.count(car => car.driver.id == driver_id) == 1
   }
+}
+
+// Whether the first car has the first riders, as many as it has seats for, and the next car the
+// next, until they run out. So reading down the cars gives the riders in order of sign-up.
+pub spec fn is_filled_in_turn(lineup: Lineup) -> Bool {
+  (plan, cars) = (lineup.plan, lineup.cars())
+  cars.map(car => car.driver) == plan.drivers
+    and cars.flat_map(car => car.riders) == plan.riders
+    and every at, car in cars {
+      car.riders.size == car.driver.spare_seats() or cars[at + 1..].all(it => it.riders.is_empty())
+    }
+}
+
+// A hike from before cars were kept has none saved, and this is what it showed.
+pub proof fn with_no_saved_cars_each_is_filled_in_turn(queue: [Walker], limit: Size, saved: Rides) {
+  require has_each_once(queue) and saved.is_empty()
+
+  spec planned = seating.plan(queue, limit)
+  claim is_filled_in_turn(seat(planned, saved))
+
+  a_queues_plan_is_sound(queue, limit)
+  the_cars_share_out_the_riders(seat(planned, saved))
+}
+
+// On such a hike, if a driver goes ahead of someone who signed up earlier, every car but the last
+// is full.
+pub proof fn with_no_saved_cars_a_driver_only_moves_ahead_of_full_ones(
+  queue: [Walker],
+  limit: Size,
+  saved: Rides,
+  driver: Walker,
+  passed: Walker,
+) {
+  require has_each_once(queue) and saved.is_empty()
+  require is_in_order(queue) and passed.turn < driver.turn
+
+  spec planned = seating.plan(queue, limit)
+  spec cars = seat(planned, saved).cars()
+  claim if planned.drivers.has(driver) and planned.waiting.has(passed) {
+    every car in cars[..cars.size - 1] { car.riders.size == car.driver.spare_seats() }
+  }
+
+  a_queues_plan_is_sound(queue, limit)
+  the_seats_are_in_order(planned)
+  the_cars_share_out_the_riders(seat(planned, saved))
+  promises.a_driver_only_moves_ahead_when_the_earlier_cars_are_full(queue, limit, driver, passed)
+}
+
+proof fn the_cars_share_out_the_riders(lineup: Lineup) {
+  spec (plan, cars) = (lineup.plan, lineup.cars())
+
+  require lineup.plan.riders.size <= lineup.plan.seats()
+  require fills_in_turn(lineup.plan, lineup.rides, lineup.plan.riders.size)
+
+  claim is_filled_in_turn(lineup)
+  claim every at, car in cars {
+    car.riders == plan.riders[seated_before(plan, at)..seated_before(plan, at + 1)]
+  }
+
+  the_seats_are_in_order(plan)
+  prove every at, car in cars {
+    car.riders == plan.riders[seated_before(plan, at)..seated_before(plan, at + 1)]
+  } by {
+    those_in_one_car_are_a_run(
+      plan.riders,
+      lineup.rides,
+      car.driver.id,
+      seated_before(plan, at),
+      seated_before(plan, at + 1),
+    )
+  }
+
+  prove every end in 0..=cars.size {
+    cars[..end].flat_map(car => car.riders) == plan.riders[..seated_before(plan, end)]
+  }
+}
+
+spec fn seated_before(plan: Plan, car: Int) -> Int {
+  require 0 <= car <= plan.drivers.size
+
+  min(first_seat(plan, car), plan.riders.size)
+}
+
+proof fn those_in_one_car_are_a_run(
+  riders: [Walker],
+  rides: Rides,
+  driver_id: Str,
+  start: Int,
+  end: Int,
+) {
+  require 0 <= start <= end <= riders.size
+  require every at, rider in riders { (rides.get(rider.id) == driver_id) == (start <= at < end) }
+
+  claim riders.filter(it => rides.get(it.id) == driver_id) == riders[start..end]
+
+  prove riders == riders[..start] + riders[start..end] + riders[end..]
+  prove riders[..start].filter(it => rides.get(it.id) == driver_id).is_empty()
+  prove riders[end..].filter(it => rides.get(it.id) == driver_id).is_empty()
+  prove riders[start..end].filter(it => rides.get(it.id) == driver_id) == riders[start..end]
 }
 
 // So the cars that a change saves are the ones that everyone then sees.

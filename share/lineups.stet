@@ -25,6 +25,10 @@ pub fn seat(take plan: Plan, earlier: Rides) -> Lineup {
     }
   }
 
+  claim if is_sound(plan) and earlier.is_empty() {
+    fills_in_turn(plan, result.rides, plan.riders.size)
+  }
+
   var rides = Map<Text, Text>(), empty_seats = plan.drivers.map(it => it.spare_seats())
   for at, rider in plan.riders {
     invariant empty_seats.size == plan.drivers.size
@@ -42,6 +46,8 @@ pub fn seat(take plan: Plan, earlier: Rides) -> Lineup {
         empty_seats[i] == 0 or has_lost_nobody(plan.riders[..at], earlier, rides, driver.id)
       }
     }
+
+    invariant if earlier.is_empty() { empty_seats == plan.drivers.map(it => it.spare_seats()) }
 
     driver_id = earlier.get(rider.id) else continue
     car = plan.drivers.find_where(it => it.id == driver_id) else continue
@@ -68,10 +74,17 @@ pub fn seat(take plan: Plan, earlier: Rides) -> Lineup {
       }
     }
 
+    invariant if is_sound(plan) and earlier.is_empty() {
+      fills_in_turn(plan, rides, at)
+        and has_first_seats_taken(plan, empty_seats, at)
+        and every i in at..plan.riders.size { not rides.has(plan.riders[i].id) }
+    }
+
     if rides.has(rider.id) { continue }
     prove plan.riders.count(it => rides.has(it.id)) < plan.riders.size
     prove if is_sound(plan) { empty_seats.sum() > 0 }
     car = empty_seats.find_where(it => it > 0) else continue
+    proof the_first_empty_seat_is_the_next(plan, empty_seats, at, car)
 
     spec old_rides = rides
     rides[rider.id] = plan.drivers[car].id
@@ -212,6 +225,58 @@ spec fn keeps_car(plan: Plan, earlier: Rides, rides: Rides, at: Int) -> Bool {
         and aboard(plan.riders[..at], earlier, driver.id) < driver.spare_seats() {
       rides.get(rider.id) == driver.id
     }
+  }
+}
+
+// Counting through the cars in order, the first seat of this one.
+pub spec fn first_seat(plan: Plan, car: Int) -> Int {
+  require 0 <= car <= plan.drivers.size
+
+  plan.drivers[..car].sum(it => it.spare_seats())
+}
+
+// The first rider has the first seat, the second has the second, and so on, for this many riders.
+pub spec fn fills_in_turn(plan: Plan, rides: Rides, seated: Int) -> Bool {
+  every at, rider in plan.riders {
+    every car, driver in plan.drivers {
+      if at < seated {
+        (rides.get(rider.id) == driver.id)
+          == (first_seat(plan, car) <= at < first_seat(plan, car + 1))
+      }
+    }
+  }
+}
+
+spec fn has_first_seats_taken(plan: Plan, empty_seats: [Int], taken: Int) -> Bool {
+  every car in 0..plan.drivers.size {
+    empty_seats.get(car) == max(first_seat(plan, car + 1) - max(first_seat(plan, car), taken), 0)
+  }
+}
+
+proof fn the_first_empty_seat_is_the_next(plan: Plan, empty_seats: [Int], taken: Size, car: Size) {
+  require car < empty_seats.size == plan.drivers.size and empty_seats[car] > 0
+  require every i in 0..car { empty_seats[i] <= 0 }
+
+  claim if has_first_seats_taken(plan, empty_seats, taken) {
+    every i in 0..plan.drivers.size {
+      (i == car) == (first_seat(plan, i) <= taken < first_seat(plan, i + 1))
+    }
+  }
+
+  the_seats_are_in_order(plan)
+  if has_first_seats_taken(plan, empty_seats, taken) {
+    prove every i in 0..=car { first_seat(plan, i) <= taken }
+  }
+}
+
+pub proof fn the_seats_are_in_order(plan: Plan) {
+  claim first_seat(plan, 0) == 0 and first_seat(plan, plan.drivers.size) == plan.seats()
+  claim every car, driver in plan.drivers {
+    first_seat(plan, car + 1) == first_seat(plan, car) + driver.spare_seats()
+  }
+
+  claim every later in 0..=plan.drivers.size {
+    every car in 0..=later { first_seat(plan, car) <= first_seat(plan, later) }
   }
 }
 

@@ -5,6 +5,7 @@ import server/members
 import server/private_rows { Private }
 import server/saved_state
 import server/store
+import ../share/car_promises
 import ../share/hike { CarChange, Choice, Deed, Details, Reason, Status }
 import ../share/lineups { Lineup, Rides, Swap }
 import ../share/phone_numbers { is_phone_number }
@@ -150,6 +151,18 @@ pub proof fn each_sign_up_is_in_the_queue_or_on_hold(db: State, hike_id: Text, i
   claim db.on_hold(hike_id).any(it => it.id == id) == (is_signed_up and is_held)
   claim seating.is_in_order(db.queue(hike_id)) and seating.has_each_once(db.queue(hike_id))
   claim every walker in db.queue(hike_id) { db.is_signed_up_as(hike_id, walker) }
+}
+
+pub proof fn a_hike_with_no_saved_cars_fills_them_in_turn(db: State, hike_id: Text, limit: Size) {
+  require db.rides.row(hike_id) is none
+
+  claim car_promises.is_filled_in_turn(db.lineup(hike_id, seating.plan(db.queue(hike_id), limit)))
+
+  car_promises.with_no_saved_cars_each_is_filled_in_turn(
+    db.queue(hike_id),
+    limit,
+    db.saved_rides(hike_id),
+  )
 }
 
 pub spec fn State.is_on_hold(self, hike_id: Str, member_id: Str) -> Bool {
