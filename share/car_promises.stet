@@ -47,7 +47,7 @@ proof fn the_cars_add_up(cars: [Car]) {
   if not cars.is_empty() { the_cars_add_up(cars[1..]) }
 }
 
-proof fn nobody_is_counted_in_two_cars(drivers: [Walker], riders: [Walker], rides: Rides) {
+pub proof fn nobody_is_counted_in_two_cars(drivers: [Walker], riders: [Walker], rides: Rides) {
   require has_each_once(drivers)
 
   claim drivers.sum(it => aboard(riders, rides, it.id))

@@ -96,10 +96,16 @@ pub fn seat(take plan: Plan, earlier: Rides) -> Lineup {
 }
 
 pub fn Lineup.has_empty_seat(self, driver_id: Str) -> Bool {
+  claim result == @plan.drivers.any(
+    it => it.id == driver_id and aboard(@plan.riders, @rides, it.id) < it.spare_seats()
+  )
+
   @plan.drivers.any(it => it.id == driver_id and @riders_with(it.id).size < it.spare_seats())
 }
 
 pub fn Lineup.drives_alone(self, id: Str) -> Bool {
+  claim result == (@plan.drivers.any(it => it.id == id) and aboard(@plan.riders, @rides, id) == 0)
+
   @plan.drivers.any(it => it.id == id) and @riders_with(id).is_empty()
 }
 

@@ -43,6 +43,11 @@ pub spec fn is_in_order(walkers: [Walker]) -> Bool {
   }
 }
 
+// Two sign-ups never share a turn, but a proof starts from any saved rows, so ids break ties.
+pub spec fn is_before(first: Walker, second: Walker) -> Bool {
+  first.turn < second.turn or (first.turn == second.turn and first.id < second.id)
+}
+
 pub spec fn has_each_once(walkers: [Walker]) -> Bool { walkers.all_distinct(it => it.id) }
 
 // How many of these people could get there in their own cars, if the group had no limit.

@@ -63,7 +63,7 @@ pub spec fn lineup_in(db: State, hike_id: Str) -> Lineup {
   db.lineup(hike_id, plan_in(db, hike_id))
 }
 
-spec fn plan_in(db: State, hike_id: Str) -> Plan {
+pub spec fn plan_in(db: State, hike_id: Str) -> Plan {
   require hike_id.size <= Size.max_items()
 
   seating.plan(db.queue(hike_id), db.hikes.row(hike_id)?.details.limit else 0)

@@ -96,7 +96,7 @@ fn State.driver_of(self, hike_id: Str, member_id: Str) -> Text? {
   @lineup(hike_id, seating.plan(@queue(hike_id), hike.details.limit)).rides.get(member_id)
 }
 
-fn State.saved_rides(self, hike_id: Str) -> Rides { @rides.get(hike_id) else Map() }
+pub fn State.saved_rides(self, hike_id: Str) -> Rides { @rides.get(hike_id) else Map() }
 
 pub fn State.swaps_on(self, hike_id: Str) -> List<Swap> { @swaps.get(hike_id) else [] }
 
@@ -107,6 +107,7 @@ pub fn State.on_hold(self, hike_id: Str) -> List<Walker> { @walkers(hike_id, tru
 
 fn State.walkers(self, hike_id: Str, is_held: Bool) -> List<Walker> {
   claim seating.is_in_order(result) and seating.has_each_once(result)
+  claim result.strictly_sorted(seating.is_before)
 
   // Everyone in it has signed up for this hike, and has their own name, turn, seats and note.
   claim every walker in result { @is_signed_up_as(hike_id, walker) }
@@ -140,7 +141,7 @@ fn State.walkers(self, hike_id: Str, is_held: Bool) -> List<Walker> {
     walkers.push(Walker { id, name, turn, travel: choice.travel, note: choice.note })
   }
 
-  walkers.sort_by(walker => walker.turn)
+  walkers.sort_by(walker => (walker.turn, walker.id[..]))
   walkers
 }
 
