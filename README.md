@@ -2,7 +2,7 @@
 
 A hiking club's trip list, in which the places come from members' cars. A leader posts a hike with a limit, and members sign up as riders or as drivers with spare seats. Everyone sees the cars, the waiting list, and who one more driver would bring along.
 
-Each place goes to the first person in line who can get there. A rider needs a free seat, so when the cars are full, the first waiting driver moves ahead. The app says who a change would move before you make it, emails those people, and keeps a history. Riders keep their car for as long as it can carry them, and can move to an empty seat or agree to swap, none of which changes who's going. People who share a car see each other's phone numbers. While someone is disabled or a newcomer again, their sign-ups are on hold, and the places are worked out without them. NOTES.md has all the rules, and the open questions.
+Each place goes to the first person in line who can get there. A rider needs a free seat, so when the cars are full, the first waiting driver moves ahead. The app says who a change would move before you make it, emails those people, and keeps a history. Riders keep their car for as long as it can carry them, and can move to an empty seat or agree to swap, none of which changes who's going. Nor does a driver who has no riders leaving their car at home, to ride in another. People who share a car see each other's phone numbers. While someone is disabled or a newcomer again, their sign-ups are on hold, and the places are worked out without them. NOTES.md has all the rules, and the open questions.
 
 A member, leader or admin can't change their name to that of another, ignoring capitals and extra spaces. That check has limits. It doesn't catch names that only look alike, as with a letter from another alphabet or an invisible character. A newcomer may choose any name, and a leader may invite someone under any name, so leaders should look at those first. People who already share a name keep it. The history shows people's present names.
 
@@ -34,8 +34,9 @@ A hike's queue is proved to have each of its saved sign-ups that isn't on hold o
 - Every rider who's going is in exactly one car that's going, and no car has more riders than its driver offered seats for (1, 3).
 - A rider who's still going stays with a driver who is too, unless that car's earlier riders take all its seats. Nobody is put out of a car that then goes with an empty seat (18).
 - A move changes only the mover's car, and a swap only exchanges the two riders'. Both leave cars that fit, and saved cars that fit are shown as they were saved (18).
+- A hike with no saved cars, such as one from before cars were kept, fills each in turn with the riders in order of sign-up. On such a hike, a driver only moves ahead when every car but the last is full (4).
 
-Which empty seat a rider with no car is given is only tested. So is that a hike from an earlier release starts with the cars that it showed.
+Once a hike has saved cars, which empty seat a rider with no car is given is only tested.
 
 **What may be saved** is proved for every mutation, and checked again on each save (src/state.stet):
 - Nobody makes, changes or withdraws another member's sign-up or seat offer, or changes their phone number. A newcomer doesn't sign up (9).
@@ -58,10 +59,17 @@ Which empty seat a rider with no car is given is only tested. So is that a hike 
 - A request is accepted on the same terms, to a rider in another car. It replaces the asker's last one, and changes no car or history.
 - Only the rider who was asked can accept or decline, and only the asker can take it back, however many changes they've made. The request has to be saved still, and the hike open (20, 21). Accepting exchanges the two seats, and the other two change no car or history.
 
+**Leaving a car at home** is proved (src/empty_cars.stet and share/empty_car_promises.stet):
+- It's accepted just from a driver who's going and has no riders, on an open hike, with changes left and their present sign-up, for an empty seat in another car that's going, and with nobody waiting who signed up before them. That last one is needed, since they couldn't otherwise go as a rider while that person waits (4).
+- In the lists that are shown afterward, the same people are going, the waiting list is the same, and the driver rides in the car that they chose. Nobody else has changed car (22).
+- It ends its caller's offer, keeps their turn and note, and changes no other sign-up. A refusal changes nothing (23).
+
+Its mail, the words of its refusals, that it adds just one line of history, and that it counts toward the 20 are only tested.
+
 **Holds** (src/holds.stet). It's proved that disabling, enabling or giving a role leaves that person's sign-ups for open hikes on hold just if they're now out, so long as their holds were right before (1). The compiler checks that no other code does those three things. The rest of "everyone who's going is in the club" is only tested: which accounts count as out, that someone who's out can't sign up, and that those who were already out go on hold at a start. So is the mail about a hold.
 
 **Who sees what** is proved of the queries listed in src/privacy.stet, along with their refusals, but not their timing. The queries for leaders aren't among them.
-- What a newcomer gets depends on nothing that's saved but their own name and number. The eleven mutations above refuse them in the same words whatever is saved (13).
+- What a newcomer gets depends on nothing that's saved but their own name and number. The twelve mutations above refuse them in the same words whatever is saved (13).
 - Giving, changing or removing a phone number changes no reply to anyone who may not see it, which is everyone else once its owner is saved as out of the club (14). The compiler checks that only two functions can read a saved number.
 - The saved requests between other people change no reply to anyone, whatever their role (21). That nothing else gives one away, such as the count of someone's changes, is only tested.
 - Rule 15 isn't proved. The compiler checks that only src/people.stet and src/hike_mail.stet can look up an account, which is where an address is kept. That those two show none to a member is only tested.
@@ -73,7 +81,7 @@ Also only tested:
 - That people do see the numbers that they may, and that no mutation copies a number or an address to where others see it.
 - Who a line of history says were moved or changed car, and the names that it's shown with.
 - The whole server, against a paper list: the cars, the requests, the holds, the history, the mail and the numbers (src/paper_list.tests).
-- Seven races of four actions, each in all 24 orders of arrival, and in a sample of the ways that the server's tasks can interleave (src/races.tests).
+- Eight races of four actions, each in all 24 orders of arrival, and in a sample of the ways that the server's tasks can interleave (src/races.tests).
 - Old screens, lost replies, crashes and restarts.
 
 ## The code
@@ -84,7 +92,7 @@ The page uses Stet's look, data_table, tabs, menus, dialog, toasts, relative_tim
 ## Putting it online
 Stet's pages are experimental.
 
-Take a backup before you upgrade from a release that didn't keep cars, since that release won't start once any are saved. Each hike starts with the cars that it showed, with no line or email. If the release had no holds either, the first start puts those who are already out on hold, and emails the people whom that moves.
+Take a backup before you upgrade, since an earlier release refuses the data once this one has saved something that's new to it, such as a car left at home. If the release didn't keep cars, each hike starts with the cars that it showed, with no line or email. If the release had no holds either, the first start puts those who are already out on hold, and emails the people whom that moves.
 
 For a hosting service, run `stet release --verify --target x86_64-linux-gnu` and then `stet deploy docker`, which adds a Dockerfile and out/backup. Ship everything in out/, and give it these settings. `stet doc DEPLOY BACKUPS` has the rest.
 - HOST=0.0.0.0 serves other machines, and PORT is 8080 by default. HOSTS lists the names that people call it by, separated by commas, such as notes.example.com or a router's nas.lan or nas.fritz.box. The server refuses any other, apart from an address or a local name such as localhost.
