@@ -3,14 +3,13 @@
 import calls { CallError }
 import server/backend { Tx, User }
 import ../share/empty_car_promises { has_moved_just, may_leave_car, now_rides }
-import ../share/hike { Choice }
 import ../share/lineups { Lineup }
 import ../share/seating { Walker }
 import ./access
 import ./history { lineup_in, plan_in }
 import ./roles { Role }
 import ./sign_ups
-import ./state { SignUp, State }
+import ./state { State }
 
 // With `turn`, a call that arrives late can't touch a newer sign-up.
 export mutation ride_instead(
