@@ -16,70 +16,81 @@ Open http://127.0.0.1:8081, sign in as that admin, and post a hike. Under People
 
 ## What's proved, and what's only tested
 
-The numbers are those of the rules in NOTES.md. The proofs are about calls that don't panic, and they trust Stet's store and sign-in.
+A number such as (4) is that of a rule in NOTES.md. The proofs are about calls that don't panic, and they trust Stet's store and sign-in.
 
-**Who's going** is proved for every queue and limit (seating.stet, promises.stet and standings.stet in share/):
-- There's a seat for every rider who's going, and the group with its drivers is within the limit (1, 2).
-- Nobody is lost or listed twice, no rider passes anyone who signed up earlier, and the waiting list is in order (3, 4).
-- A driver goes just when the people ahead couldn't fill the group, and only moves ahead when the riders who are going would fill the earlier cars. No place stays empty that someone waiting could get to (4, 5).
+### Proved
+
+**Who's going,** for any sign-ups and any limit (seating.stet, promises.stet and standings.stet in share/):
+- Every rider who's going has a seat, and the group, with its drivers, is within the limit (1, 2).
+- Everyone who has signed up is going, waiting or on hold, and is listed once. No rider passes anyone who signed up earlier, and the waiting list is in order (3, 4).
+- A driver goes if, and only if, the people ahead couldn't fill the group. They only move ahead when the riders who are going would fill the earlier cars (4).
+- No place stays empty that someone waiting could get to (5).
 - When a driver withdraws, no other driver loses their place. Any riders who do are the latest, and head the waiting list in order (6).
 - Neither a new sign-up nor a rider's withdrawal costs anyone else their place (7).
 - One more driver brings exactly the riders who were forecast (8).
-- While a group has empty places, whatever car a waiting rider ends up offering, everyone earlier who was going still goes. While it's full, a waiting member's change that puts nobody out lets nobody in, so no series of those does (10). A series with a withdrawal and a new sign-up in it is only tested.
-- A member's standing is the one that the plan gives them: driving, in that driver's car, or at that position on the waiting list.
+- While the group has empty places, a waiting rider's offer of a car costs nobody earlier their place. While it's full, no series of changes to their own seats gets a waiting member in (10). A series in which they withdraw and sign up again is only tested.
+- The server sends a hike's page those lists, and each member is told where they stand in them: driving, in whose car, or how far down the waiting list.
 
-A hike's queue is proved to have each of its saved sign-ups that isn't on hold once, in order, with its own turn and seats, and nobody else's. The hike's page is sent the plan and the cars for that queue, and the rest as on hold. Rules 6 to 8 and 10 compare a queue with the same one, less one person, with one more at the back, or with one offer changed. That a mutation makes just that queue is only tested, though what it saves is proved.
+Rules 6, 7, 8 and 10 are proved of a list that loses one person, gains one at the back, or has one offer changed. It's also proved that withdrawing, signing up or changing seats saves only that member's sign-up. The step between the two, that the hike's list then changes in just that way, is only tested.
 
-**Who's in which car** is proved for every queue, whatever cars were saved (lineups.stet and car_promises.stet in share/):
+**Who's in which car** (lineups.stet and car_promises.stet in share/):
 - Every rider who's going is in exactly one car that's going, and no car has more riders than its driver offered seats for (1, 3).
-- A rider who's still going stays with a driver who is too, unless that car's earlier riders take all its seats. Nobody is put out of a car that then goes with an empty seat (18).
-- A move changes only the mover's car, and a swap only exchanges the two riders'. Both leave cars that fit, and saved cars that fit are shown as they were saved (18).
-- A hike with no saved cars, such as one from before cars were kept, fills each in turn with the riders in order of sign-up. On such a hike, a driver only moves ahead when every car but the last is full (4).
+- While a rider and their driver are both going, the rider keeps that car, unless its earlier riders take all its seats. Nobody is put out of a car that then goes with an empty seat (18).
+- After a move, only the mover has changed car. After a swap, only its two riders have (18).
+- A hike with no saved cars, such as one from before cars were kept, fills each car in turn, in order of sign-up. There, a driver only moves ahead when every car but the last is full (4).
 
 Once a hike has saved cars, which empty seat a rider with no car is given is only tested.
 
-**What may be saved** is proved for every mutation, and checked again on each save (src/state.stet):
-- Nobody makes, changes or withdraws another member's sign-up or seat offer, or changes their phone number. A newcomer doesn't sign up (9).
-- A new sign-up is behind every saved one, and changing one keeps its turn (10). That the saved turns come before the next one is also checked when a new release starts.
-- Only a leader posts a hike, and only that leader or an admin changes it (11).
-- A hike that has set off or been canceled doesn't change, and nor do its sign-ups, its cars, its requests to swap or who is on hold (12).
-- Nobody asks for a swap in another's name (20).
-- A sign-up only goes on hold while its owner is out of the club, and only comes off once they're back.
-- No line of a history is edited or removed. A new one says who really did what, and when. Each sign-up, withdrawal, cancellation, start or end of a hold, and change of seats, cars, limit, time or place adds one (16). That a save which does two of those adds two lines is only tested.
+**What nobody can do,** by any call to the server. These are also checked on each save (src/state.stet):
+- Make, change or withdraw another member's sign-up or seat offer, or change their phone number (9).
+- Sign up as a newcomer, put a new sign-up ahead of an older one, or change a sign-up's turn (10).
+- Post a hike without being a leader, or change one without being its leader or an admin (11).
+- Change a hike that has set off or been canceled, or its sign-ups, cars, requests to swap or holds (12).
+- Ask for a swap in another's name (20).
+- Put a sign-up on hold while its owner is in the club, or take it off hold while they're out.
+- Edit or remove a line of history, or add one that's wrong about who did what, or when (16).
+- Sign up, withdraw, cancel, start or end a hold, or change seats, cars, the limit, the time or the place, without adding a line of history (16). That doing two of those at once adds two lines is only tested.
 
-**What the six mutations of hikes and sign-ups do** is proved (src/leading.stet and src/sign_ups.stet). A new one needs its own claims.
-- Each accepts every request that's allowed and comes from an up-to-date screen, and saves what was asked for. Counting a member's 20 changes in a day is only tested, and so is that the other hikes' details are left alone.
-- Nobody's change of seats gets them a place at the cost of someone who signed up earlier, and nobody who's waiting for a full group costs anyone a place (10). Both are checked on every call, which is refused if it would. That only a rider who's waiting for a full group is ever refused for those is only tested.
-- A sign-up, a withdrawal, or a change of seats or limit seats the riders starting from the cars that were shown, and ends the requests of just those who left theirs (18, 21). So does each start or end of a hold.
-- A sign-up, a withdrawal, or a change of seats or limit queues news of a place for just the others who went from waiting to going, or back. A new time or place, or a cancellation, is queued for everyone else on the hike who isn't on hold. Before each such mail is sent, it's checked that it's still true and that its reader is still in the club. No account but theirs is looked up. Those two checks, the mail queue and the sending are only tested, and so is that a change queues no other news. So is all mail about cars and requests: who gets it, whom it names, and when it's dropped.
+**Posting, editing and canceling a hike, and signing up, changing and withdrawing** (src/leading.stet and src/sign_ups.stet):
+- Each is accepted whenever it's allowed and the screen is up to date, and saves what was asked for. That other hikes' details are left alone is only tested.
+- Nobody gets an earlier person's place by changing their own seats, and nobody who's waiting for a full group costs anyone a place that way (10). Both are checked on every call, and the change is refused. That nobody but a rider who's waiting for a full group is refused for this is only tested.
+- After a sign-up, a withdrawal, or a change of seats or limit, riders keep their cars as above. A request to swap ends if, and only if, one of its riders has left their car (18, 21). The same goes for the start or end of a hold.
+- After a sign-up, a withdrawal, or a change of seats or limit, news of a place is queued for exactly those who got or lost one. A new time or place, or a cancellation, is queued for everyone who has signed up and isn't on hold. Neither is queued for whoever made the change.
 
-**What the five mutations of moving and swapping do** is proved (src/seats.stet):
-- None changes a sign-up, a hold or a hike, which are all that decide who's going (19).
-- A move is accepted just from a rider who's going, on an open hike, with changes left and their present sign-up, to an empty seat in another car that's going. It moves only its caller (18, 20).
-- A request is accepted on the same terms, to a rider in another car. It replaces the asker's last one, and changes no car or history.
-- Only the rider who was asked can accept or decline, and only the asker can take it back, however many changes they've made. The request has to be saved still, and the hike open (20, 21). Accepting exchanges the two seats, and the other two change no car or history.
+**Moving and swapping** (src/seats.stet):
+- Neither changes who's going, the waiting list or anyone's seat offer (19).
+- On an open hike, a rider who's going can move to an empty seat in another car that's going, or ask a rider in another car to swap. Nobody else can, and nobody can do it for them (18, 20).
+- A new request replaces the asker's last one.
+- Only the rider who was asked can accept or decline, and only the asker can take a request back. They can while the request stands and the hike is open, however many changes they've made (20, 21).
+- Accepting exchanges the two seats. Asking, declining and taking back change no car, and add no history.
 
-**Leaving a car at home** is proved (src/empty_cars.stet and share/empty_car_promises.stet):
-- It's accepted just from a driver who's going and has no riders, on an open hike, with changes left and their present sign-up, for an empty seat in another car that's going, and with nobody waiting who signed up before them. That last one is needed, since they couldn't otherwise go as a rider while that person waits (4).
-- In the lists that are shown afterward, the same people are going, the waiting list is the same, and the driver rides in the car that they chose. Nobody else has changed car (22).
-- It ends its caller's offer, keeps their turn and note, and changes no other sign-up. A refusal changes nothing (23).
+**Leaving a car at home** (src/empty_cars.stet and share/empty_car_promises.stet):
+- On an open hike, a driver who's going and has no riders can take an empty seat in another car that's going, unless someone who signed up before them is waiting (4). Nobody else can, and nobody can do it for them (23).
+- Afterward the same people are going, the waiting list is the same, and the driver rides in the car that they chose. Nobody else has changed car (22).
+- Their offer ends, and they keep their turn and note. No other sign-up changes, and a refusal changes nothing (23).
 
-Its mail, the words of its refusals, that it adds just one line of history, and that it counts toward the 20 are only tested.
+A move, a request and leaving a car are also refused if the member has used their 20 changes, or has signed up again since their screen was drawn.
 
-**Holds** (src/holds.stet). It's proved that disabling, enabling or giving a role leaves that person's sign-ups for open hikes on hold just if they're now out, so long as their holds were right before (1). The compiler checks that no other code does those three things. The rest of "everyone who's going is in the club" is only tested: which accounts count as out, that someone who's out can't sign up, and that those who were already out go on hold at a start. So is the mail about a hold.
+**Holds** (src/holds.stet):
+- After someone is disabled, enabled or given a role, their sign-ups for open hikes are on hold if, and only if, they're now out of the club (1). That assumes that their holds were right before. The compiler checks that no other code does those three things.
 
-**Who sees what** is proved of the queries listed in src/privacy.stet, along with their refusals, but not their timing. The queries for leaders aren't among them.
-- What a newcomer gets depends on nothing that's saved but their own name and number. The twelve mutations above refuse them in the same words whatever is saved (13).
-- Giving, changing or removing a phone number changes no reply to anyone who may not see it, which is everyone else once its owner is saved as out of the club (14). The compiler checks that only two functions can read a saved number.
-- The saved requests between other people change no reply to anyone, whatever their role (21). That nothing else gives one away, such as the count of someone's changes, is only tested.
-- Rule 15 isn't proved. The compiler checks that only src/people.stet and src/hike_mail.stet can look up an account, which is where an address is kept. That those two show none to a member is only tested.
+The rest of "everyone who's going is in the club" is only tested: which accounts count as out, that someone who's out can't sign up, and that those who were already out go on hold as the server starts.
 
-Also only tested:
+**Who sees what** (src/privacy.stet). This covers what the server answers when a page asks for hikes, a history or the reader's own details, including a refusal. It doesn't cover the People screen, or how long an answer takes.
+- A newcomer learns nothing but their own name and number. If they try any of the changes to a hike above, the refusal tells them nothing either (13).
+- No answer reveals a phone number to someone who may not see it, which is everyone else once its owner is out of the club (14). The compiler checks that only two functions can read a saved number.
+- Whatever their role, a reader learns only of the requests to swap that were picked out as theirs (21). Picking out the right ones, so that only its two riders see a request, is only tested.
+
+### Only tested
 - Everything that the page shows, including its other forecasts, and which hikes are listed.
+- Counting a member's 20 changes in a day. The proofs above take that count as given.
+- The rest of the mail: sending it, its words, that a change queues no other news, and all mail about cars, requests and holds. Every mail about a hike is checked before it's sent, to see that it's still true and that its reader is still in the club. That those checks are made is proved, and that they're right is only tested.
+- Who sees email addresses (15). The compiler does check that only src/people.stet and src/hike_mail.stet can look up an account, and it's proved that a mail about a hike looks up only its reader's.
+- That people do see the numbers that they may, that no change copies a number or an address to where others see it, and that no change gives away someone else's request to swap.
 - That visitors are refused, and who may invite, let in, disable or give roles.
 - That a name that's taken is refused, and no other (17).
-- That people do see the numbers that they may, and that no mutation copies a number or an address to where others see it.
-- Who a line of history says were moved or changed car, and the names that it's shown with.
+- Whom a line of history lists as having got or lost a place or changed car, and the names that it's shown with.
+- That leaving a car at home adds just one line of history, and the words of its refusals.
 - The whole server, against a paper list: the cars, the requests, the holds, the history, the mail and the numbers (src/paper_list.tests).
 - Eight races of four actions, each in all 24 orders of arrival, and in a sample of the ways that the server's tasks can interleave (src/races.tests).
 - Old screens, lost replies, crashes and restarts.
