@@ -30,3 +30,41 @@ I saw each of these. They may be deliberate, but could hurt someone.
 - **A demoted leader's number is still shown to everyone who's going** on the hikes that they posted and are signed up for, though they no longer manage those.
 - **A member's name is free to take while they're a newcomer again.** Bo took `cy` then, and once Cy was let back in, the club had two.
 - **The People screen can't make someone a newcomer again.** NOTES.md speaks of an admin doing that, and the server accepts it, but a member's menu has only "Make leader", "Make admin" and "Disable".
+
+## 2027-01-08, a second review, of commit 5856d86
+
+The code is the same as above, so those two bugs still stand. I looked at accounts, forms, upgrades and saved data, and found three more small bugs. None loses data, or affects who's going or the cars.
+
+### What I tried
+- **Accounts:** inviting someone twice or over an account, joining while invited, an expired invitation, odd addresses, lost replies, a new ADMIN_EMAIL, and two admins demoting each other at once, 40 times.
+- **Open screens, in Chromium:** eight left open through about 300 random changes, and compared 90 times with ones that had just been loaded. None differed.
+- **Forms:** two people editing one hike, one member in two tabs, signing up or canceling as the meeting place changes, a reload while typing, a shared device, the hour that the clocks skip, and years past 9999.
+- **Upgrades:** 25 hikes saved by the release before holds, and 25 by the one before cars were kept. Closed hikes kept their lists and cars, and everyone whom a hold moved was emailed.
+- **Saved data:** the server refused a journal that was cut short or had a changed bit, and read one through a link. I didn't try backups.
+- **Size:** listing 2,304 accounts took 11 ms. Disabling a driver on 100 hikes took 17 ms, and all 800 mails came.
+
+### Bugs
+**1. On a phone, a leader can't read the address of the newcomer whom they're letting in.**
+- Input: `sarah.jones@example.com` and `sarah.jones@stranger.example` each create an account as Sarah Jones. Lee opens People on a screen that's 390 pixels wide.
+- Right answer: each whole address. The screen says "only let in people that you know", and a newcomer may choose any name, so the address is all that he can go by.
+- What it did: both rows read "Sarah Jones, sarah.jones…", and looked the same. At 360 pixels, `nia@example.com` was cut to "nia@exa…". The search doesn't find newcomers, and "Let in" acts at once, so one press made the stranger a member. At 768 pixels the addresses were whole.
+
+**2. A call link keeps the 0 of a bracketed area code after a country code.**
+- Input: Lee saves his phone as `+44 (020) 7946 0000`. Ann, who's in his car, opens the hike.
+- Right answer: `tel:+442079460000`, or else plain text. NOTES.md says that a number is a link to call it. That 0 isn't dialed after +44, and it's rightly dropped from `+44 (0)7700 900123`.
+- What it did: it linked to `tel:+4402079460000`, which has a digit too many. Likewise `+49 (0211) 123456` gave `tel:+490211123456`, and `+61 (02) 9876 5432` gave `tel:+610298765432`. I only read the links, and some phones may correct them.
+
+**3. On a phone, a badge covers the end of a person's role.**
+- Input: disable the member Cy, invite Pat as a leader, and open People at 360 or 390 pixels.
+- Right answer: "member" and "leader", each with its badge beside it.
+- What it did: "disabled" and "invited" were drawn over the last letter, leaving "membe" and "leade".
+
+### For the owner to decide
+I saw each of these too. I've left out what earlier tickets settled, such as names that only look alike.
+- **Someone who comes back from a hold isn't told what they missed.** Ann was going. While she was disabled, Lee brought the hike forward two days and changed the meeting place. Her only mail was "You have a place", which gives neither. When he lowered the limit instead, she came back to the waiting list with no mail at all.
+- **A hike can become a different walk with nobody told.** Lee changed a moderate "Ridge Walk" to a strenuous 30 km "Summit scramble", with "Bring crampons". There was no mail, and no line of history.
+- **A leader who has withdrawn isn't told when an admin cancels their hike,** though they still manage it.
+- **"Disable" doesn't ask first, or say whom it would move.** One press in a menu changed who was going, and sent the mails. Enabling the member again then took the new place back, with more mails.
+- **A late "Turn away" disables someone who has since been let in.** Lee's press took 20 seconds to arrive, and an admin let Nia in meanwhile. She ended as a disabled member.
+- **Sending an invitation again can lower its role.** Pat was invited as a leader. The only way to send a new link is to fill in the form again, where the role starts as "member", and she became one with no warning.
+- **Searching People for "disabled" or "invited" finds nobody,** though those words are in the table.
