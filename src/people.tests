@@ -1,6 +1,6 @@
 import test_tabs { css, open_tab }
 import server/scenarios { TestClient, anonymous, becomes_true, checkpoint }
-import ./account { joined, mailed_code, signed_in }
+import ./account { joined, joined_at, mailed_code, signed_in }
 import ./main { play }
 import ./people
 import ./reset
@@ -95,5 +95,29 @@ test "letting someone in from an old screen doesn't take away a role" with scena
     (lee, lee_id) = invited("lee", :leader)
     signed_in("admin").send(Server.people.let_in(lee_id))
     expect lee.send(Server.account.is_leader())
+  })
+}
+
+// ## On screens of any size
+
+test "on a phone, a leader tells newcomers apart by their whole addresses"
+    with scenarios, test_tabs {
+  set_time_limit(2m)
+  play(() => {
+    addresses = [
+      "sarah.jones@example.com",
+      "sarah.jones@stranger.example",
+      "{"s".repeat(58)}@example.com",
+    ]
+    for address in addresses { _ = joined_at("Sarah Jones", address) }
+    office = invited("lee", :leader).0.open_tab("/people")
+    for width in [320, 360, 390] {
+      office.resize(width, 800)
+      expect office.texts(css(".list small")) == addresses
+      expect not office.overflows_horizontally(css("html, main, .list small"))
+    }
+
+    office.click("Let sarah.jones@example.com in")
+    expect office.texts(css(".list small")) == addresses[1..]
   })
 }
