@@ -38,6 +38,9 @@
 22. Leaving a car at home never changes who's going or the waiting list, and moves nobody else.
 23. It happens whole or not at all, and only the driver can do it.
 
+### Joining and coming back
+24. A leader can read a newcomer's whole address before letting them in, on any screen that's 320 pixels or wider.
+
 | Who | May |
 |-|-|
 | Visitor | Create an account, sign in and reset their password |

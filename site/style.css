@@ -109,6 +109,13 @@ main h2 { margin: 0 }
 .on-hold { border-style: dashed; background: none }
 .position { min-width: 1.25rem; color: var(--muted-foreground); font-weight: 600; text-align: center }
 
+/* People. An address is all that tells a friend from a stranger, so it's never cut short. */
+.newcomer { flex-wrap: wrap }
+.newcomer .who { flex: 1 1 10rem }
+.newcomer .row { margin-inline-start: auto }
+.newcomer small, td.wrapping { white-space: normal; overflow-wrap: anywhere }
+td.wrapping { min-width: 9rem }
+
 /* Forms */
 form.card { align-content: start }
 .hike-form { max-width: 48rem; --column-width: 11rem }
@@ -148,7 +155,7 @@ fieldset[name=code] { display: contents }
   .hike-layout { display: block }
   .hike-card { grid-template-columns: auto 1fr; align-items: start }
   .fullness { grid-column: 2 }
-  .car button, .swap button, .leave-car button { min-height: 44px }
+  .car button, .swap button, .leave-car button, .newcomer button { min-height: 44px }
 }
 
 @media print {

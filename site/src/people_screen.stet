@@ -47,9 +47,9 @@ fn is_waiting(person: Person) -> Bool { person.role is :newcomer and not person.
 const club_roles: List<Role> = [:member, :leader, :admin]
 
 view NewcomerRow(person: Person) {
-  <li>
+  <li class="newcomer">
     <Avatar name={person.name}/>
-    <div>{person.name}<small>{person.email}</small></div>
+    <div class="who">{person.name}<small>{person.email}</small></div>
     <span class="row">
       <button
         class="ghost"
@@ -67,8 +67,8 @@ view NewcomerRow(person: Person) {
 
 view PeopleTable(everyone: List<Person>, is_admin: Bool) {
   live columns = [
-    data_table.column("name", "Name"),
-    data_table.column("email", "Email"),
+    data_table.column("name", "Name", cell_class: "wrapping"),
+    data_table.column("email", "Email", cell_class: "wrapping"),
     data_table.column("role", "Role"),
     data_table.actions_column("Actions"),
   ]
