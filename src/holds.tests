@@ -37,8 +37,8 @@ fn full_hike() -> (TestClient, Text) {
   (lee, hike)
 }
 
-fn disable(staff: TestClient, name: Str) { change_account(staff, id_of(staff, name), :disable) }
-fn enable(staff: TestClient, name: Str) { change_account(staff, id_of(staff, name), :enable) }
+pub fn disable(staff: TestClient, name: Str) { change_account(staff, id_of(staff, name), :disable) }
+pub fn enable(staff: TestClient, name: Str) { change_account(staff, id_of(staff, name), :enable) }
 
 // The history since the six signed up.
 fn new_lines(client: TestClient, hike: Str) -> List<Line> { lines_of(client, hike)[6..] }
