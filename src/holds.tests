@@ -314,10 +314,10 @@ test "a member who's back after a hike has closed finds it among hers, with hers
 // ## Whatever is done to the accounts
 
 type Who = ann | bo | cy
-type AccountChange = disable | enable | let_in | demote | give(Role)
+pub type AccountChange = disable | enable | let_in | demote | give(Role)
 type AccountChanges = List<(Who, AccountChange)> where 20 <= it.size <= 30
 
-fn change_account(admin: TestClient, id: Str, change: AccountChange) {
+pub fn change_account(admin: TestClient, id: Str, change: AccountChange) {
   admin.send(match change {
     :disable => Server.people.set_disabled(id, true)
     :enable => Server.people.set_disabled(id, false)

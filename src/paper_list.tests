@@ -273,6 +273,7 @@ fn PaperList.mail_since(self, before: PaperList, action: Action) -> List<Text> {
     car = @driver_of(name) else @riders_of(name).join(" ")
     if @waiting().has(name) {
       if went { due.push("{name} lost_place") }
+      if before.out.has(name) { due.push("{name} back_and_waiting") }
     } else if not went {
       due.push("{name} got_place {car}".trim())
     } else if @driver_of(name) != before.driver_of(name) {
