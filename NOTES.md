@@ -40,6 +40,7 @@
 
 ### Joining and coming back
 24. A leader can read a newcomer's whole address before letting them in, on any screen that's 320 pixels or wider.
+25. Nobody comes back to the club without being told that a coming hike of theirs was canceled or moved meanwhile, or that they're waiting for it.
 
 | Who | May |
 |-|-|
@@ -76,7 +77,8 @@
 - A mail that's held up is dropped once it's no longer true, or the car or request that it names no longer stands. "You have a place" names the car as it is when the mail is sent. A decline is dropped once the asker has left their car, or has a new request out to the same rider.
 - Someone who is disabled, or whom an admin makes a newcomer again, is out of the club. They get no mail about hikes, and their sign-ups for open hikes are on hold.
 - A sign-up that's on hold keeps its turn, seats and note, and the hike lists it under "On hold". Cars, the waiting list, counts, forecasts and who sees whose number are worked out without it. When its owner is back, it counts again at its old turn, even if that costs someone a place.
-- Going on hold and coming back each add a line to the history, with the usual emails. A member who comes back to a place gets one too. Neither counts toward anyone's 20 changes.
+- Going on hold and coming back each add a line to the history, with the usual emails. A member who comes back gets one too, which says that they have a place or that they're on the waiting list. Neither counts toward anyone's 20 changes.
+- Someone who comes back is also told what they missed of each hike on which they were on hold, unless its time has passed. If it was canceled, they get just "Canceled". Otherwise they get one "New time or meeting place" if either was changed, however often, and even if it was changed back. Coming back again repeats neither.
 - Anyone who was out before there were holds goes on hold as the server starts, one person after another. So someone whom that moves twice may get an email that only confirms where they stand. The lines say that "The app" did it, since who put them out wasn't saved.
 - A leader who is demoted no longer manages their hikes, and sees just the numbers that a member would.
 - Leaders are trusted. They can post, edit and invite without limit, and may enable a member whom an admin disabled.

@@ -14,15 +14,16 @@ import ./mail_settings { Mailer }
 import ./people
 import ./state { database, Hike, State }
 
-pub table News  | subject: Str                      | text: Str {
-  got_place     | "You have a place"                | "You're off the waiting list, and going. If you can't come, please withdraw."
-  lost_place    | "You're back on the waiting list" | "There's no longer a place for you. You've kept your turn, and we'll write if that changes."
-  new_meeting   | "New time or meeting place"       | "When or where we meet has changed. Please check that you can still come."
-  canceled      | "Canceled"                        | "This hike has been called off. Its page says why."
-  new_driver    | "You have a new driver"           | "You're still going, in a different car."
-  new_riders    | "Your riders have changed"        | "There's a change to who's in your car."
-  swap_asked    | "Will you swap seats?"            | "You can accept or decline on the hike's page."
-  swap_declined | "Your swap was declined"          | "You've kept your seat."
+pub table News     | subject: Str                      | text: Str {
+  got_place        | "You have a place"                | "You're off the waiting list, and going. If you can't come, please withdraw."
+  lost_place       | "You're back on the waiting list" | "There's no longer a place for you. You've kept your turn, and we'll write if that changes."
+  new_meeting      | "New time or meeting place"       | "When or where we meet has changed. Please check that you can still come."
+  canceled         | "Canceled"                        | "This hike has been called off. Its page says why."
+  new_driver       | "You have a new driver"           | "You're still going, in a different car."
+  new_riders       | "Your riders have changed"        | "There's a change to who's in your car."
+  swap_asked       | "Will you swap seats?"            | "You can accept or decline on the hike's page."
+  swap_declined    | "Your swap was declined"          | "You've kept your seat."
+  back_and_waiting | "You're on the waiting list"      | "Your sign-up is no longer on hold, and you're on the waiting list. You've kept your turn, and we'll write if you get a place."
 }
 
 pub News is Json { is_saved = true }
@@ -97,6 +98,23 @@ pub fn tell_of_swap(edit tx: Tx, hike_id: Str, news: News, swap: Swap) {
   })
 }
 
+// Call this when a hike is moved or canceled, since those on hold can't be told yet.
+pub fn keep_for_those_on_hold(edit db: State, hike_id: Str) {
+  for walker in db.on_hold(hike_id) { db.missed.put((walker.id, hike_id), ()) }
+}
+
+// For someone who has just come back to the club.
+pub fn tell_missed(edit db: State, edit tx: Tx, member_id: Str) {
+  for key in db.missed.all().under(member_id).keys() {
+    db.missed.remove(key)
+    hike_id = key.1
+    if db.hikes.get(hike_id) is some(hike) and tx.now < hike.details.starts {
+      news: News = if hike.cancel_reason is none { :new_meeting } else { :canceled }
+      queue_notice(edit tx, Notice { member_id, hike_id, news })
+    }
+  }
+}
+
 fn queue_notice(edit tx: Tx, notice: Notice) { Notices {}.add(edit tx, notice.member_id, notice) }
 
 // Whether the mutation that asks has given this news to these people, and to nobody else.
@@ -157,7 +175,7 @@ fn describe(db: State, notice: Notice, hike: Hike) -> Text {
   match notice.news {
     :got_place | :new_driver | :new_riders =>
       "{text}\n\n{describe_car(lineup_now(db, notice.hike_id, hike), notice.member_id)}"
-    :lost_place | :new_meeting | :canceled => text
+    :lost_place | :back_and_waiting | :new_meeting | :canceled => text
     :swap_asked => "{other_rider} has asked to swap seats with you. {text}"
     :swap_declined => "{other_rider} has declined to swap. {text}"
   }
@@ -190,7 +208,7 @@ fn is_still_true(db: State, notice: Notice, now: Moment) -> Bool {
   requests = db.swaps_on(notice.hike_id)
   match notice.news {
     :got_place => is_on_list and is_going
-    :lost_place => is_on_list and not is_going
+    :lost_place | :back_and_waiting => is_on_list and not is_going
     :new_meeting => is_on_list
     :canceled => true
     :new_driver => is_on_list and has_same_car and is_riding

@@ -193,7 +193,7 @@ test "a mail that was held up is dropped once it's no longer true" {
   expect news_for_ann(db, day: 1) == [:canceled]
 
   db.sign_ups.insert(("ridge", "ann"), SignUp { turn: 0, choice: Choice {} })
-  expect news_for_ann(db, day: 1) == [:lost_place, :new_meeting, :canceled]
+  expect news_for_ann(db, day: 1) == [:lost_place, :new_meeting, :canceled, :back_and_waiting]
 
   db.sign_ups.insert(("ridge", "bo"), SignUp { turn: 1, choice: Choice { travel: :driver(1) } })
   expect news_for_ann(db, day: 1) == [:got_place, :new_meeting, :canceled]

@@ -43,6 +43,8 @@ pub fn follow_account(edit db: State, edit tx: Tx, member_id: Str) {
     set_hold(edit db, edit tx, hike_id, member_id, is_out)
     proof following_adds_up(old db, earlier, db, old tx)
   }
+
+  if not is_out { hike_mail.tell_missed(edit db, edit tx, member_id) }
 }
 
 fn set_hold(edit db: State, edit tx: Tx, hike_id: Str, member_id: Str, is_held: Bool) {
@@ -82,9 +84,11 @@ fn set_hold(edit db: State, edit tx: Tx, hike_id: Str, member_id: Str, is_held: 
   deed: Deed = if is_held { :put_on_hold(member_id) } else { :took_off_hold(member_id) }
   history.follow_plan(edit db, edit tx, hike_id, deed, before, after)
 
-  // Someone who comes back wasn't waiting, so they aren't among those who moved.
+  // Someone who comes back was neither going nor waiting, so they aren't among those who moved.
   back_with_place = (after.drivers + after.riders).filter(it => it.id == member_id)
+  back_to_wait = after.waiting.filter(it => it.id == member_id)
   hike_mail.tell(edit tx, back_with_place, hike_id, :got_place)
+  hike_mail.tell(edit tx, back_to_wait, hike_id, :back_and_waiting)
 }
 
 // ## For the proofs

@@ -95,6 +95,7 @@ export mutation update(
   if Meeting(id, edited) != Meeting(id, saved.details) {
     history.record(edit db, edit tx, leader, id, :changed_meeting)
     hike_mail.tell(edit tx, access.queue(db, leader, id), id, :new_meeting)
+    hike_mail.keep_for_those_on_hold(edit db, id)
   }
 
   edited
@@ -132,6 +133,7 @@ export mutation cancel(
   db.hikes.put(id, hike)
   history.record(edit db, edit tx, leader, id, :canceled)
   hike_mail.tell(edit tx, access.queue(db, leader, id), id, :canceled)
+  hike_mail.keep_for_those_on_hold(edit db, id)
 }
 
 const has_passed = "That time has already passed."

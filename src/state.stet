@@ -73,6 +73,9 @@ pub type State {
   pub out_of_club: store.Table<Text, ()> = store.Table(),    // by member id
   pub holds: store.Table<(Text, Text), ()> = store.Table(),  // by hike id and member id
 
+  // The hikes that were moved or canceled while someone was on hold, until they're back to be told.
+  pub missed: store.Table<(Text, Text), ()> = store.Table(),  // by member id and hike id
+
   // A hike has no row until its first change, so read these with `lineup`.
   pub rides: store.Table<Text, Rides> = store.Table(),  // by hike id
 
@@ -207,6 +210,7 @@ pub State is saved_state.Stored {
       events,
       out_of_club,
       holds,
+      missed,
       rides,
       swaps,
       asked_at,
@@ -371,15 +375,29 @@ pub State is saved_state.Stored {
     proved require kept_recorded
 
     meetings_recorded = hikes.all_changes(before.hikes, (hike_id, old_row, new_row) => {
-      is_same = old_row?.details.starts == new_row?.details.starts
-        and old_row?.details.meeting_place == new_row?.details.meeting_place
-        and old_row?.cancel_reason == new_row?.cancel_reason
-      is_same or events.count_under(hike_id) > before.events.count_under(hike_id)
+      meets_as_before(old_row, new_row)
+        or events.count_under(hike_id) > before.events.count_under(hike_id)
     })
 
     kept_meetings_recorded =
       tx.keeps_rule("moving or canceling a hike adds a line of history", meetings_recorded)
     proved require kept_meetings_recorded
+
+    is_noted = hikes.all_changes(before.hikes, (hike_id, old_row, new_row) => {
+      old_row is none
+        or meets_as_before(old_row, new_row)
+        or after.on_hold(hike_id).all(walker => missed.has((walker.id, hike_id)))
+    })
+
+    stays_noted = missed.all_changes(before.missed, ((member_id, _), _, new_row) => {
+      new_row is not none or not out_of_club.has(member_id)
+    })
+
+    kept_noted = tx.keeps_rule(
+      "news of a move or a cancellation is kept for those on hold, until they're back",
+      is_noted and stays_noted,
+    )
+    proved require kept_noted
   }
 
   // This also runs at a start, on any rows that another release saved.
@@ -413,6 +431,12 @@ spec fn State.has_new_sign_ups_last(self, before: State) -> Bool {
       }
     }
   }
+}
+
+fn meets_as_before(before: Hike?, after: Hike?) -> Bool {
+  before?.details.starts == after?.details.starts
+    and before?.details.meeting_place == after?.details.meeting_place
+    and before?.cancel_reason == after?.cancel_reason
 }
 
 // What a line of history is about: a hike, and one person's sign-up for it.

@@ -184,6 +184,28 @@ test "a hold adds a line of history, which says whose it is" {
   }
 }
 
+test "news of a move or a cancellation is kept for those on hold, until they're back" {
+  rule = "news of a move or a cancellation is kept for those on hold, until they're back"
+  var held = sample_state()
+  hold_ann(edit held)
+  moved = each(ridge_walk(day: 7), Details { ..ridge_walk(), meeting_place: "The pub" })
+  (is_canceled, reader) = (each(false, true), each("ann", "bo"))
+  found = verdict_from(held, "lee", :leader, 1, db => {
+    if is_canceled {
+      call_off(edit db, "lee")
+    } else {
+      force_details(edit db, moved, :changed_meeting)
+    }
+
+    db.missed.put((reader, "ridge"), ())
+  })
+
+  expect found == if reader == "ann" { allowed } else { rule }
+
+  held.missed.put(("ann", "ridge"), ())
+  expect verdict_from(held, "lee", :leader, 1, db => db.missed.remove(("ann", "ridge"))) == rule
+}
+
 // ## Cars
 
 fn seat_bo(edit db: State, hike_id: Str = "ridge") {
