@@ -78,7 +78,7 @@
 - Someone who is disabled, or whom an admin makes a newcomer again, is out of the club. They get no mail about hikes, and their sign-ups for open hikes are on hold.
 - A sign-up that's on hold keeps its turn, seats and note, and the hike lists it under "On hold". Cars, the waiting list, counts, forecasts and who sees whose number are worked out without it. When its owner is back, it counts again at its old turn, even if that costs someone a place.
 - Going on hold and coming back each add a line to the history, with the usual emails. A member who comes back gets one too, which says that they have a place or that they're on the waiting list. Neither counts toward anyone's 20 changes.
-- Someone who comes back is also told what they missed of each hike on which they were on hold, unless its time has passed. If it was canceled, they get just "Canceled". Otherwise they get one "New time or meeting place" if either was changed, however often, and even if it was changed back. Coming back again repeats neither.
+- Someone who comes back is also told what they missed of each hike on which they were on hold, unless its time has passed. If it was canceled, they get just "Canceled". Otherwise they get one "New time or meeting place" if either was changed, however often, and even if it was changed back. Coming back again repeats neither, but if they're out again before that mail can be sent, it waits for their next return.
 - Anyone who was out before there were holds goes on hold as the server starts, one person after another. So someone whom that moves twice may get an email that only confirms where they stand. The lines say that "The app" did it, since who put them out wasn't saved.
 - A leader who is demoted no longer manages their hikes, and sees just the numbers that a member would.
 - Leaders are trusted. They can post, edit and invite without limit, and may enable a member whom an admin disabled.

@@ -28,8 +28,8 @@ pub table News     | subject: Str                      | text: Str {
 
 pub News is Json { is_saved = true }
 
-// `companion_ids` has the reader's driver or riders, as the change left them. The last two are
-// for news of a request to swap.
+// `companion_ids` has the reader's driver or riders, as the change left them. The next two are
+// for news of a request to swap. `was_missed` marks news that waited for its reader to come back.
 data Notice {
   member_id: Text,
   hike_id: Text,
@@ -37,6 +37,7 @@ data Notice {
   companion_ids: List<Text> = [],
   swap_id: Text = "",
   other_rider_id: Text = "",
+  was_missed: Bool = false,
 }
 
 Notice is Json { is_saved = true }
@@ -110,7 +111,7 @@ pub fn tell_missed(edit db: State, edit tx: Tx, member_id: Str) {
     hike_id = key.1
     if db.hikes.get(hike_id) is some(hike) and tx.now < hike.details.starts {
       news: News = if hike.cancel_reason is none { :new_meeting } else { :canceled }
-      queue_notice(edit tx, Notice { member_id, hike_id, news })
+      queue_notice(edit tx, Notice { member_id, hike_id, news, was_missed: true })
     }
   }
 }
@@ -130,11 +131,22 @@ pub spec fn has_told_just(walkers: [Walker], hike_id: Str, news: News) -> Bool {
 // Runs until the server stops. account_mail logs what's wrong with the settings.
 pub fn send_queued() {
   (mailer, site_url) = (mail_settings.mailer(), mail_settings.site_url()) catch _ { return }
-  Notices {}.run_calls(database, :one_peer, job => send(mailer, site_url, job.value))
+  Notices {}.run(database, :one_peer, job => send(mailer, site_url, job.value), keep_if_missed_again)
 }
 
-// If this fails, it's called again later.
-fn send(mailer: Mailer, site_url: Href, notice: Notice) {
+// Missed news is still owed if its reader was out again by the time that it could be sent. They
+// may even have come back since then.
+fn keep_if_missed_again(edit db: State, edit tx: Tx, notice: Notice, was_sent: Bool) {
+  if was_sent or not notice.was_missed or not is_still_true(db, notice, tx.now) { return }
+  if people.is_out(tx.members, notice.member_id) {
+    db.missed.put((notice.member_id, notice.hike_id), ())
+  } else {
+    queue_notice(edit tx, notice)
+  }
+}
+
+// Returns false if the mail was dropped. If this fails, it's called again later.
+fn send(mailer: Mailer, site_url: Href, notice: Notice) -> Bool {
   // Nothing is sent to someone who has left the club, or once it's out of date.
   claim before mail.try_send(_, _) {
     last people.is_out(_, id) returned false
@@ -147,10 +159,10 @@ fn send(mailer: Mailer, site_url: Href, notice: Notice) {
   claim before members.Members.get(_, id) { id == notice.member_id }
 
   (db, accounts) = (database.state(), database.members())
-  recipient = accounts.get(notice.member_id) else return
-  hike = db.hikes.get(notice.hike_id) else return
+  recipient = accounts.get(notice.member_id) else return false
+  hike = db.hikes.get(notice.hike_id) else return false
   if people.is_out(accounts, notice.member_id) or not is_still_true(db, notice, Clock.now()) {
-    return
+    return false
   }
 
   address = smtp.Address.parse_international(recipient.name)
@@ -164,6 +176,7 @@ fn send(mailer: Mailer, site_url: Href, notice: Notice) {
   }
 
   with mail.Transport = mailer.relay { jobs.require_sent(mail.try_send("", message)) }
+  true
 }
 
 fn lineup_now(db: State, hike_id: Str, hike: Hike) -> Lineup {

@@ -1,5 +1,9 @@
 // What someone is told when they come back to the club.
-import server/scenarios { Checkpoint, TestClient, checkpoint, kill, set_peer, start, wait }
+import calls { Seen }
+import tasks
+import server/scenarios {
+  Checkpoint, TestClient, checkpoint, kill, set_disk_fault, set_peer, start, wait,
+}
 import ../share/hike { Details }
 import ./account { signed_in }
 import ./helpers {
@@ -299,5 +303,47 @@ test "missed news arrives once, even if its reader is out again before it can be
     wait(1h)
     expect news_of(hike, "ann", first).filter(it => it != "got_place")
       == [if is_canceled { "canceled" } else { "new_meeting" }]
+  })
+}
+
+test "a cancellation arrives once, even if two people enable its reader just as it's made" {
+  set_time_limit(5m)
+  play(() => {
+    ((lee, hike), admin, first) = (anns_hike(), signed_in("admin"), checkpoint())
+    ann_id = id_of(lee, "ann")
+    disable(lee, "ann")
+    simulate(only: [], () => {
+      _ = tasks.map_index(3, i => match i {
+        0 => cancel_hike(lee, hike)
+        1 => change_account(lee, ann_id, :enable)
+        else => change_account(admin, ann_id, :enable)
+      })
+    })
+
+    wait(1m)
+    expect news_of(hike, "ann", first).filter(it => it != "got_place") == ["canceled"]
+  })
+}
+
+// On a slow disk, the mail's turn can come while she's out, and be saved once she's back.
+test "a cancellation arrives once, however soon its reader is disabled and enabled again" {
+  last_delay = 100ms + 25ms * each(1..=24)
+  play(() => {
+    ((lee, hike), first) = (anns_hike(), checkpoint())
+    (ann_id, meeting) = (id_of(lee, "ann"), lee.send(Server.hikes.one(hike)).meeting)
+    disable(lee, "ann")
+    wait(1m)
+    set_disk_fault(:slow(300ms))
+    delays = [0ms, 50ms, 100ms, last_delay]
+    _ = tasks.map_index(delays.size, i => {
+      wait(delays[i])
+      lee.send(match i {
+        0 => Server.leading.cancel(Seen.of(meeting), "Storms")
+        else => Server.people.set_disabled(ann_id, i == 2)
+      })
+    })
+
+    wait(1m)
+    expect news_of(hike, "ann", first) == ["canceled"]
   })
 }
