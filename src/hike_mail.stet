@@ -101,12 +101,58 @@ pub fn tell_of_swap(edit tx: Tx, hike_id: Str, news: News, swap: Swap) {
 
 // Call this when a hike is moved or canceled, since those on hold can't be told yet.
 pub fn keep_for_those_on_hold(edit db: State, hike_id: Str) {
-  for walker in db.on_hold(hike_id) { db.missed.put((walker.id, hike_id), ()) }
+  claim every id: Text {
+    if db.is_on_hold(hike_id, id) { db.missed.row((id, hike_id)) is not none }
+  }
+
+  held = db.holds.all().under(hike_id).keys()
+  for done, (_, member_id) in held {
+    invariant every i in 0..done { db.missed.row((held[i].1, hike_id)) is not none }
+
+    db.missed.put((member_id, hike_id), ())
+  }
 }
 
 // For someone who has just come back to the club.
 pub fn tell_missed(edit db: State, edit tx: Tx, member_id: Str) {
-  for key in db.missed.all().under(member_id).keys() {
+  // They're told all that they missed of the hikes that are still to come, and nothing else.
+  claim every hike_id: Text {
+    if missed_news(old db, member_id, hike_id, old tx.now) is some(due) {
+      any queue_notice(_, notice) returned _ {
+        notice.member_id == member_id and notice.hike_id == hike_id and notice.news == due
+      }
+    }
+  }
+
+  claim before queue_notice(_, notice) {
+    notice.member_id == member_id
+      and missed_news(old db, member_id, notice.hike_id, old tx.now) == notice.news
+  }
+
+  // None of it is left for their next return, and others keep theirs.
+  claim every key: (Text, Text) {
+    db.missed.row(key) == if key.0 == member_id { none } else { (old db).missed.row(key) }
+  }
+
+  claim identical(db, State { ..old db, missed: db.missed })
+  claim identical(tx.members, (old tx).members) and tx.now == old tx.now
+
+  keys = db.missed.all().under(member_id).keys()
+  for done, key in keys {
+    invariant identical(tx.members, (old tx).members) and tx.now == old tx.now
+    invariant every other: (Text, Text) {
+      db.missed.row(other)
+        == if keys[..done].has(other) { none } else { (old db).missed.row(other) }
+    }
+
+    invariant every i in 0..done {
+      if missed_news(old db, member_id, keys[i].1, old tx.now) is some(due) {
+        any queue_notice(_, notice) returned _ {
+          notice.member_id == member_id and notice.hike_id == keys[i].1 and notice.news == due
+        }
+      }
+    }
+
     db.missed.remove(key)
     hike_id = key.1
     if db.hikes.get(hike_id) is some(hike) and tx.now < hike.details.starts {
@@ -128,10 +174,22 @@ pub spec fn has_told_just(walkers: [Walker], hike_id: Str, news: News) -> Bool {
     }
 }
 
+spec fn missed_news(db: State, member_id: Str, hike_id: Str, now: Moment) -> News? {
+  hike = try db.hikes.row(hike_id)
+  if db.missed.row((member_id, hike_id)) is none { return none }
+  if hike.is_open(now) { return :new_meeting }
+  if hike.details.starts > now { :canceled } else { none }
+}
+
 // Runs until the server stops. account_mail logs what's wrong with the settings.
 pub fn send_queued() {
   (mailer, site_url) = (mail_settings.mailer(), mail_settings.site_url()) catch _ { return }
-  Notices {}.run(database, :one_peer, job => send(mailer, site_url, job.value), keep_if_missed_again)
+  Notices {}.run(
+    database,
+    :one_peer,
+    job => send(mailer, site_url, job.value),
+    keep_if_missed_again,
+  )
 }
 
 // Missed news is still owed if its reader was out again by the time that it could be sent. They

@@ -30,10 +30,20 @@ pub fn follow_account(edit db: State, edit tx: Tx, member_id: Str) {
   claim has_followed(old db, db, tx, member_id)
   claim identical(tx.members, (old tx).members) and has_only_followed(old db, db, old tx)
 
+  // They're told what they missed if, and only if, this brings them back.
+  claim (is_marked_out(old db, member_id) and not is_marked_out(db, member_id))
+    == (any hike_mail.tell_missed(_, _, id) returned _ { id == member_id })
+
   is_out = people.is_out(tx.members, member_id)
   if db.out_of_club.has(member_id) == is_out { return }
 
-  if is_out { db.out_of_club.put(member_id, ()) } else { db.out_of_club.remove(member_id) }
+  if is_out {
+    db.out_of_club.put(member_id, ())
+  } else {
+    db.out_of_club.remove(member_id)
+    hike_mail.tell_missed(edit db, edit tx, member_id)
+  }
+
   coming = db.hikes.all_by(it => it.starts).after(tx.now).keys()
   for done, hike_id in coming {
     invariant identical(tx.members, (old tx).members) and has_only_followed(old db, db, old tx)
@@ -43,8 +53,6 @@ pub fn follow_account(edit db: State, edit tx: Tx, member_id: Str) {
     set_hold(edit db, edit tx, hike_id, member_id, is_out)
     proof following_adds_up(old db, earlier, db, old tx)
   }
-
-  if not is_out { hike_mail.tell_missed(edit db, edit tx, member_id) }
 }
 
 fn set_hold(edit db: State, edit tx: Tx, hike_id: Str, member_id: Str, is_held: Bool) {
@@ -63,6 +71,12 @@ fn set_hold(edit db: State, edit tx: Tx, hike_id: Str, member_id: Str, is_held: 
   // The line, and so the mail, names just those who got or lost a place.
   claim every history.add_line(_, _, id, _, moved, _) returned _ {
     id == hike_id and moved == history.moves_between(old db, db, hike_id)
+  }
+
+  // Someone who comes back to the waiting list is told so.
+  claim if (old db).is_on_hold(hike_id, member_id) and not db.is_on_hold(hike_id, member_id) {
+    waiting = history.plan_in(db, hike_id).waiting.filter(it => it.id == member_id)
+    hike_mail.has_told_just(waiting, hike_id, :back_and_waiting)
   }
 
   hike = db.hikes.get(hike_id) else return

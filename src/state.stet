@@ -386,7 +386,7 @@ pub State is saved_state.Stored {
     is_noted = hikes.all_changes(before.hikes, (hike_id, old_row, new_row) => {
       old_row is none
         or meets_as_before(old_row, new_row)
-        or after.on_hold(hike_id).all(walker => missed.has((walker.id, hike_id)))
+        or holds.all().under(hike_id).keys().all(key => missed.has((key.1, hike_id)))
     })
 
     stays_noted = missed.all_changes(before.missed, ((member_id, _), _, new_row) => {
