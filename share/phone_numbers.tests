@@ -39,3 +39,21 @@ test "however a number is written, its link dials just that number" (
     }
   }
 }
+
+test "two short numbers, or any with a slash, are saved and have no link" {
+  phone = each(
+    "2012 3456 / 3312 3456",
+    "555-1234/555-9876",
+    "555-1234 555-9876",
+    "900123 / 07700 900456",
+    "0211/123456",
+  )
+  expect is_phone_number(phone) and dialed(phone) is none
+}
+
+test dialed {
+  "(020) 7946 0000"    => "tel:02079460000"
+  "+44 (0)7700 900123" => "tel:+447700900123"
+  "+1 (202) 555-0123"  => "tel:+12025550123"
+  "+39 06 6982 1234"   => "tel:+390669821234"
+}
