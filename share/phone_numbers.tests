@@ -21,7 +21,7 @@ test "however a number is written, its link dials just that number" (
   area: Area,
   local: Local,
 ) {
-  for gap in ["", " ", "-", ".", "/", " / "] {
+  for gap in ["", " ", "-", "."] {
     national = "0{area}{gap}{local}"
     expect dialed(national) == "tel:0{area}{local}"
     expect dialed("(0){area}{gap}{local}") == "tel:0{area}{local}"
@@ -56,4 +56,37 @@ test dialed {
   "+44 (0)7700 900123" => "tel:+447700900123"
   "+1 (202) 555-0123"  => "tel:+12025550123"
   "+39 06 6982 1234"   => "tel:+390669821234"
+}
+
+type Digit = Int where 0 <= it <= 9
+type Gap = Text where it is "" | " " | "-" | "." | " - "
+type Written = List<(Digit, Gap)> where it.size == 18
+
+test "digits are a link only while they're few enough for one number, and have no slash" (
+  written: Written,
+) {
+  // How a number starts, what's dialed for that, and how many more digits it may have.
+  starts: [(Str, Str, Int)] = [
+    ("5", "5", 11),
+    ("07", "07", 10),
+    ("(0)7", "07", 10),
+    ("+4", "+4", 14),
+    ("(+4)", "+4", 14),
+    ("+4 (0)", "+4", 14),
+    ("004", "004", 14),
+    ("(004)", "004", 14),
+    ("004 (0)", "004", 14),
+  ]
+
+  for (start, first_dialed, room) in starts {
+    var typed = Text(start), wanted = "tel:{first_dialed}"
+    for i, (digit, gap) in written {
+      typed.add("{gap}{digit}")
+      wanted.add("{digit}")
+      expect dialed(typed) == if i < room { some(wanted) } else { none }
+      for at in 0..=typed.size {
+        expect dialed(concat([typed.bytes[..at], "/", typed.bytes[at..]]).utf8_lossy()) is none
+      }
+    }
+  }
 }
