@@ -84,5 +84,4 @@
 - Leaders are trusted. They can post, edit and invite without limit, and may enable a member whom an admin disabled.
 - Numbers are shown as soon as people share a car, however far off the hike is.
 - People who share a name can still change their number, and the capitals and spaces in that name.
-- A phone number is a link to call it, unless it looks like two numbers.
 - Times are entered and shown in the time zone of the reader's device.

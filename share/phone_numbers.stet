@@ -6,23 +6,32 @@ pub fn is_phone_number(text: Str) -> Bool {
     and text.bytes.all(it => it is '0'..='9' | '+' | ' ' | '-' | '.' | '/' | '(' | ')')
 }
 
-// The lengths of a whole number, and of its country and area codes. Both allow for a leading 00.
-const most_digits = 17
-const most_code_digits = 8
+// The most digits in one number, after a leading + or 00, and with neither.
+const most_international_digits = 15
+const most_national_digits = 12
 
-// Returns none if this may be more than one number. A slash after an area code is just a gap.
+// Returns none if this may be more than one number.
 pub fn call_link(phone: Str) -> Href? {
   // The 0 in "+44 (0)7700" isn't dialed, but the one in "(0)7700" is.
   packed = phone.replace(" ", "")
   number = if packed.starts_with("(0)") { packed } else { packed.replace("(0)", "") }
-  if digits(number).size > most_digits
-      or digits_before(number, '/') > most_code_digits
-      or digits_before(number, '+') > 0 {
+  if number.has('/') or digits_before(number, '+') > 0 { return none }
+
+  if international_part(number) is some(part) {
+    if digits(part).size > most_international_digits { return none }
+  } else if digits(number).size > most_national_digits {
     return none
   }
 
   // The plus is written out here, since a hole would escape it.
   if number.has('+') { "tel:+{digits(number)}" } else { "tel:{digits(number)}" }
+}
+
+// What follows a leading + or 00, if there is one.
+fn international_part(number: Str) -> Str? {
+  if number.has('+') { return number.cut('+').1 }
+  if not digits(number).starts_with("00") { return none }
+  (try number.cut('0').1).cut('0').1
 }
 
 fn digits(text: Str) -> Text { text.bytes.filter(it => it.is_digit()).utf8_lossy() }
