@@ -90,3 +90,8 @@ test "digits are a link only while they're few enough for one number, and have n
     }
   }
 }
+
+test "a 0 in a bracketed area code, after a country code, is saved and has no link" {
+  phone = each("+44 (020) 7946 0000", "0049 (0211) 123456", "+39 (06) 6982 1234")
+  expect is_phone_number(phone) and dialed(phone) is none
+}
