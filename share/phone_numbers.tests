@@ -95,3 +95,26 @@ test "a 0 in a bracketed area code, after a country code, is saved and has no li
   phone = each("+44 (020) 7946 0000", "0049 (0211) 123456", "+39 (06) 6982 1234")
   expect is_phone_number(phone) and dialed(phone) is none
 }
+
+test "a link never guesses whether to dial a bracketed 0, and other brackets keep theirs" (
+  country: Country,
+  area: Area,
+  local: Local,
+  gap: Gap,
+) {
+  for exit in ["+", "00"] {
+    for code in ["{exit}{country}", "({exit}{country})", "{exit}({country})"] {
+      for bracket in ["(0{area})", "( 0{area} )", "(0{gap}{area})", "(0)(0{area})"] {
+        expect dialed("{code}{gap}{bracket}{gap}{local}") is none
+      }
+
+      whole = "tel:{exit}{country}{area}{local}"
+      expect dialed("{code}{gap}({area}){gap}{local}") == whole
+      expect dialed("{code}{gap}(0){gap}({area}){gap}{local}") == whole
+      expect dialed("{code}{gap}0{area}{gap}{local}") == "tel:{exit}{country}0{area}{local}"
+    }
+  }
+
+  // With no country code, the 0 is always dialed.
+  expect dialed("(0{area}){gap}{local}") == "tel:0{area}{local}"
+}
