@@ -6,7 +6,7 @@ Each place goes to the first person in line who can get there. A rider needs a f
 
 A member, leader or admin can't change their name to that of another, ignoring capitals and extra spaces. That check has limits. It doesn't catch names that only look alike, as with a letter from another alphabet or an invisible character. A newcomer may choose any name, and a leader may invite someone under any name, so leaders should look at those first. People who already share a name keep it. The history shows people's present names.
 
-A phone number is saved and shown as it was typed, and is a link to call it. A "(0)" isn't dialed, unless it starts the number. One that may be two numbers is plain text: if it has a slash, a + after a digit, or too many digits, which is over 15 after a leading + or 00, and otherwise over 12. Two very short numbers can still pass for one.
+A phone number is saved and shown as it was typed, and is a link to call it. A "(0)" isn't dialed, unless it starts the number. One that may be two numbers is plain text: if it has a slash, a + after a digit, or too many digits, which is over 15 after a leading + or 00, and otherwise over 12. So is one that has a bracket with a 0 and then more digits after its country code, such as `+44 (020) 7946 0000`, since only some countries dial that 0. Those checks have limits. Two very short numbers can still pass for one, and a 0 outside brackets is dialed as typed.
 
 ## Starting it
 

@@ -10,7 +10,7 @@ pub fn is_phone_number(text: Str) -> Bool {
 const most_international_digits = 15
 const most_national_digits = 12
 
-// Returns none if this may be more than one number.
+// Returns none if this may be more than one number, or has a 0 that may not be dialed.
 pub fn call_link(phone: Str) -> Href? {
   // The 0 in "+44 (0)7700" isn't dialed, but the one in "(0)7700" is.
   packed = phone.replace(" ", "")
@@ -18,7 +18,7 @@ pub fn call_link(phone: Str) -> Href? {
   if number.has('/') or digits_before(number, '+') > 0 { return none }
 
   if international_part(number) is some(part) {
-    if digits(part).size > most_international_digits { return none }
+    if digits(part).size > most_international_digits or has_bracketed_zero(part) { return none }
   } else if digits(number).size > most_national_digits {
     return none
   }
@@ -32,6 +32,16 @@ fn international_part(number: Str) -> Str? {
   if number.has('+') { return number.cut('+').1 }
   if not digits(number).starts_with("00") { return none }
   (try number.cut('0').1).cut('0').1
+}
+
+// Whether a bracket after the country code has a 0 and then more digits. Italy dials that 0, and
+// Britain doesn't.
+fn has_bracketed_zero(international: Str) -> Bool {
+  country_at = international.bytes.find_where(it => it.is_digit()) else return false
+  international[country_at..].split('(').list()[1..].any(opened => {
+    inside = digits(opened.cut(')').0)
+    inside.size > 1 and inside.starts_with("0")
+  })
 }
 
 fn digits(text: Str) -> Text { text.bytes.filter(it => it.is_digit()).utf8_lossy() }

@@ -32,10 +32,12 @@ test "a member gives a name and a number, which their driver sees until they rem
       == ["Ann Park", "+44 7700 900123"]
     expect drivers_tab.attribute(css(".phone"), "href") == "tel:+447700900123"
 
-    tab.type("Phone (optional)", "07700 900123 / 01632 960123")
-    tab.click("Save details")
-    drivers_tab.reload()
-    expect drivers_tab.texts(css(".phone:not([href])")) == ["07700 900123 / 01632 960123"]
+    for unsure in ["07700 900123 / 01632 960123", "555-1234 555-9876", "+44 (020) 7946 0000"] {
+      tab.type("Phone (optional)", unsure)
+      tab.click("Save details")
+      drivers_tab.reload()
+      expect drivers_tab.texts(css(".phone:not([href])")) == [unsure]
+    }
 
     tab.type("Phone (optional)", "")
     tab.click("Save details")
