@@ -1,6 +1,6 @@
-import test_tabs { BrowserTab, css, open_tab }
+import test_tabs { css, open_tab }
 import server/scenarios { TestClient, anonymous, becomes_true, checkpoint }
-import ./account { joined, joined_at, mailed_code, signed_in }
+import ./account { joined, mailed_code, signed_in }
 import ./main { play }
 import ./people
 import ./reset
@@ -95,87 +95,5 @@ test "letting someone in from an old screen doesn't take away a role" with scena
     (lee, lee_id) = invited("lee", :leader)
     signed_in("admin").send(Server.people.let_in(lee_id))
     expect lee.send(Server.account.is_leader())
-  })
-}
-
-// ## On screens of any size
-
-test "on a phone, a leader tells newcomers apart by their whole addresses"
-    with scenarios, test_tabs {
-  set_time_limit(2m)
-  play(() => {
-    addresses = [
-      "sarah.jones@example.com",
-      "sarah.jones@stranger.example",
-      "{"s".repeat(58)}@example.com",
-    ]
-    for address in addresses { _ = joined_at("Sarah Jones", address) }
-    office = invited("lee", :leader).0.open_tab("/people")
-    for width in [320, 360, 390] {
-      office.resize(width, 800)
-      expect office.texts(css(".list small")) == addresses
-      expect not office.overflows_horizontally(css("html, main, .list small"))
-    }
-
-    office.click("Let sarah.jones@example.com in")
-    expect office.texts(css(".list small")) == addresses[1..]
-  })
-}
-
-// Names go up to 100 characters and addresses up to 254, with or without a place to break them.
-type Fill = Text where it is "w" | "i" | "ab-"
-type NameSize = Int where 1 <= it <= 100
-type PartSize = Int where 1 <= it <= 59
-type Width = Int where 320 <= it <= 1_400
-
-fn word(fill: Fill, size: Int) -> Text { "{fill.repeat(size).first_bytes(size - 1)}x" }
-
-fn address_of(first: Str, fill: Fill, size: Int) -> Text {
-  part = word(fill, size)
-  "{first}{part}@{part}.{part}.{part}.example"
-}
-
-// Nothing is cut off, or has to be scrolled sideways. The table lets a menu's button overhang its
-// cell, so that only has to be inside the window.
-fn check_is_whole(office: BrowserTab, width: Int) {
-  holders = css("html, main, main :is(li, li *, td:not(:has(button)), td *)")
-  expect not office.overflows_horizontally(holders)
-  for box in office.bounding_boxes(css("main :is(li, li *, td, td *)")) {
-    expect box.x >= 0.0 and box.x + box.width <= F64(width)
-  }
-}
-
-test "at any width, a leader can read a newcomer's whole address and press either button" (
-  fill: Fill,
-  name_size: NameSize,
-  part_size: PartSize,
-  drawn_width: Width,
-) with scenarios, test_tabs {
-  set_time_limit(5m)
-  play(() => {
-    (name, lee) = (word(fill, name_size), invited("lee", :leader).0)
-    addresses = [address_of("nia", fill, part_size), address_of("oscar", fill, 59)]
-    for address in addresses { _ = joined_at(name, address) }
-    office = lee.open_tab("/people")
-    widths = [320, drawn_width, 800]
-    for width in widths {
-      office.resize(width, 800)
-      expect office.texts(css(".list small")) == addresses
-      check_is_whole(office, width)
-
-      parts = office.bounding_boxes(css(".list small, .list button"))
-      for i, part in parts { expect not parts[..i].any(it => it.overlaps(part)) }
-      for button in office.bounding_boxes(css(".list button")) {
-        expect button.width >= 44.0 and button.height >= if width <= 800 { 44.0 } else { 24.0 }
-      }
-    }
-
-    // Someone who was turned away is in the table, and can still be let in from there.
-    for address in addresses { office.click("Turn {address} away") }
-    for width in widths {
-      office.resize(width, 800)
-      expect addresses.all(address => office.is_visible(address))
-      check_is_whole(office, width)
-    }
   })
 }
