@@ -1,9 +1,9 @@
 // What People shows on screens of any size. These tests need Chromium.
-import test_tabs { BrowserTab, css }
+import test_tabs { BoundingBox, BrowserTab, css, in_row }
 import server/scenarios
-import ./account { joined_at }
+import ./account { joined_at, signed_in }
 import ./main { play }
-import ./people { invited }
+import ./people { id_of, invited }
 
 with scenarios, test_tabs
 
@@ -81,6 +81,49 @@ test "at any width, a leader can read a newcomer's whole address and press eithe
     for width in widths {
       office.resize(width, 800)
       expect addresses.all(address => office.is_visible(address))
+      check_is_whole(office, width)
+    }
+  })
+}
+
+// ## Roles and badges
+
+fn are_apart(a: BoundingBox, b: BoundingBox) -> Bool {
+  not a.overlaps(BoundingBox {
+    x: b.x - 2.0,
+    y: b.y - 2.0,
+    width: b.width + 4.0,
+    height: b.height + 4.0,
+  })
+}
+
+// Someone's row has each of these words on one line, and none touches another.
+fn check_standing(office: BrowserTab, address: Str, words: [Str]) {
+  boxes = words.map(it => office.bounding_box(in_row(address, css("td *", text: it))))
+  for i, box in boxes {
+    expect box.height < 30.0 and boxes[..i].all(other => are_apart(box, other))
+  }
+}
+
+test "on a phone, a role is shown whole, with its badges clear of it" {
+  set_time_limit(2m)
+  play(() => {
+    (admin, (_, cy)) = (signed_in("admin"), invited("cy"))
+    admin.send(Server.people.set_disabled(cy, true))
+    admin.send(Server.people.invite("Pat", "pat@example.com", :leader))
+    office = admin.open_tab("/people")
+    for width in [320, 360, 390] {
+      office.resize(width, 800)
+      check_standing(office, "cy@example.com", ["member", "disabled"])
+      check_standing(office, "pat@example.com", ["leader", "invited"])
+      check_is_whole(office, width)
+    }
+
+    office.click("Change pat@example.com")
+    office.click("Disable")
+    for width in [320, 360, 390] {
+      office.resize(width, 800)
+      check_standing(office, "pat@example.com", ["leader", "invited", "disabled"])
       check_is_whole(office, width)
     }
   })
