@@ -4,6 +4,7 @@ import server/scenarios
 import ./account { joined_at, signed_in }
 import ./main { play }
 import ./people { id_of, invited }
+import ./roles { Role }
 
 with scenarios, test_tabs
 
@@ -98,7 +99,7 @@ fn are_apart(a: BoundingBox, b: BoundingBox) -> Bool {
 }
 
 // Someone's row has each of these words on one line, and none touches another.
-fn check_standing(office: BrowserTab, address: Str, words: [Str]) {
+fn check_standing(office: BrowserTab, address: Str, words: [Text]) {
   boxes = words.map(it => office.bounding_box(in_row(address, css("td *", text: it))))
   for i, box in boxes {
     expect box.height < 30.0 and boxes[..i].all(other => are_apart(box, other))
@@ -124,6 +125,44 @@ test "on a phone, a role is shown whole, with its badges clear of it" {
     for width in [320, 360, 390] {
       office.resize(width, 800)
       check_standing(office, "pat@example.com", ["leader", "invited", "disabled"])
+      check_is_whole(office, width)
+    }
+  })
+}
+
+const badge_sets: List<List<Text>> = [["disabled"], ["invited"], ["invited", "disabled"]]
+
+test "at any width, every role is whole and clear of any badges, whatever else is in the table" (
+  fill: Fill,
+  name_size: NameSize,
+  part_size: PartSize,
+  drawn_width: Width,
+) {
+  set_time_limit(5m)
+  play(() => {
+    admin = signed_in("admin")
+    var rows = List<(Text, List<Text>)>()
+    for role in Role.all {
+      for badges in badge_sets {
+        // Unless they're disabled, a newcomer waits above the table.
+        if role is :newcomer and not badges.has("disabled") { continue }
+        (login, is_invited) = ("{role.name}{rows.size}", badges.has("invited"))
+        if is_invited {
+          admin.send(Server.people.invite(word(fill, name_size), "{login}@example.com", role))
+        } else {
+          _ = invited(login, role)
+        }
+
+        admin.send(Server.people.set_disabled(id_of(admin, login), badges.has("disabled")))
+        rows.push(("{login}@example.com", [Text(role.name)] + badges))
+      }
+    }
+
+    admin.send(Server.people.invite("Nia", address_of("nia", fill, part_size), :member))
+    office = admin.open_tab("/people")
+    for width in [320, drawn_width] {
+      office.resize(width, 800)
+      for (address, words) in rows { check_standing(office, address, words) }
       check_is_whole(office, width)
     }
   })
