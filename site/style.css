@@ -115,6 +115,7 @@ main h2 { margin: 0 }
 .newcomer .row { margin-inline-start: auto }
 .newcomer small, td.wrapping { white-space: normal; overflow-wrap: anywhere }
 td.wrapping { min-width: 9rem }
+td .badge { margin-block: .125rem }
 
 /* Forms */
 form.card { align-content: start }

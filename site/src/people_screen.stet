@@ -89,10 +89,11 @@ view PeopleTable(everyone: List<Person>, is_admin: Bool) {
   </div>
 }
 
+// The table pulls a badge left if it's a cell's first element, so the role has one of its own.
 view Standing(person: Person) {
-  "{person.role.name} "
-  if person.is_invited { <span class="badge">"invited"</span> }
-  if person.is_disabled { <span class="badge danger">"disabled"</span> }
+  <span>{person.role.name}</span>
+  if person.is_invited { " " <span class="badge">"invited"</span> }
+  if person.is_disabled { " " <span class="badge danger">"disabled"</span> }
 }
 
 view PersonMenu(person: Person, is_admin: Bool) {
