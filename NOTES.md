@@ -1,7 +1,7 @@
 # Notes
 
 ## Open questions for the owner
-- **Is it all right that a driver who's ahead of someone on the waiting list can't leave their car at home?** The ticket says that they'd keep their place, but as a rider they'd be going while someone who signed up earlier waits, which rule 4 forbids. Giving the place to that person would break rule 22. So they aren't offered it, the page says why, and they're refused if they try. Allowing it would take an exception to rules 4 and 10, since offering a car would then be a way past the queue.
+- **Should someone who comes back also get a mail that was still held up when they left?** Say that the relay is down when Lee moves a hike, and he disables Ann before it's up again. Her mail is dropped, since she's out. It isn't sent when she's back, since the change came before she left, so she's never told. Sending it would mean keeping any such mail, as missed news is kept.
 
 ## Rules that must always hold
 
@@ -61,7 +61,7 @@
 - They may also ask a rider in another car to swap, who accepts or declines. The asker may take it back. A rider has one request out per hike, so a new one replaces it, and may receive several.
 - Asking is refused if the other rider has changed car since the screen was drawn. Answering or taking back a request that has ended is refused.
 - A request shows beside the reader's own place, and by the other rider in the car lists. The list of hikes flags one that awaits the reader's answer.
-- On an open hike, a driver who's going and has no riders is offered "Ride here instead" on each other car that has an empty seat, even if the group is full, unless someone who signed up earlier is waiting. Once they confirm, their offer ends and they ride in that car, with the same place, turn and note. Just their new driver is emailed.
+- On an open hike, a driver who's going and has no riders is offered "Ride here instead" on each other car that has an empty seat, even if the group is full, unless someone who signed up earlier is waiting, and then the page says why. Once they confirm, their offer ends and they ride in that car, with the same place, turn and note. Just their new driver is emailed.
 - That's refused if the seat has gone, or a rider has joined their car. Each refusal says why, and leaves their offer as it was.
 - A driver who moved ahead keeps that place when riders move out of the earlier cars, so someone who waits may see an empty car beside a driver who passed them.
 - A driver who moved ahead can lose that place again: when someone who's going offers more seats, or when an earlier rider offers a car while the group has empty places.

@@ -2,7 +2,7 @@
 
 A hiking club's trip list, in which the places come from members' cars. A leader posts a hike with a limit, and members sign up as riders or as drivers with spare seats. Everyone sees the cars, the waiting list, and who one more driver would bring along.
 
-Each place goes to the first person in line who can get there. A rider needs a free seat, so when the cars are full, the first waiting driver moves ahead. The app says who a change would move before you make it, emails those people, and keeps a history. Riders keep their car for as long as it can carry them, and can move to an empty seat or agree to swap, none of which changes who's going. Nor does a driver who has no riders leaving their car at home, to ride in another. People who share a car see each other's phone numbers. While someone is disabled or a newcomer again, their sign-ups are on hold, and the places are worked out without them. NOTES.md has all the rules, and the open questions.
+Each place goes to the first person in line who can get there. A rider needs a free seat, so when the cars are full, the first waiting driver moves ahead. The app says who a change would move before you make it, emails those people, and keeps a history. Riders keep their car for as long as it can carry them, and can move to an empty seat or agree to swap, none of which changes who's going. Nor does a driver who has no riders leaving their car at home, to ride in another. People who share a car see each other's phone numbers. While someone is disabled or a newcomer again, their sign-ups are on hold, and the places are worked out without them. When they're back, they're emailed what they missed. NOTES.md has all the rules, and the open questions.
 
 A member, leader or admin can't change their name to that of another, ignoring capitals and extra spaces. That check has limits. It doesn't catch names that only look alike, as with a letter from another alphabet or an invisible character. A newcomer may choose any name, and a leader may invite someone under any name, so leaders should look at those first. People who already share a name keep it. The history shows people's present names.
 
@@ -50,6 +50,7 @@ Once a hike has saved cars, which empty seat a rider with no car is given is onl
 - Change a hike that has set off or been canceled, or its sign-ups, cars, requests to swap or holds (12).
 - Ask for a swap in another's name (20).
 - Put a sign-up on hold while its owner is in the club, or take it off hold while they're out.
+- Move or cancel a hike without keeping that news for everyone who's on hold, or drop such news while they're out (25).
 - Edit or remove a line of history, or add one that's wrong about who did what, or when (16).
 - Sign up, withdraw, cancel, start or end a hold, or change seats, cars, the limit, the time or the place, without adding a line of history (16). That doing two of those at once adds two lines is only tested.
 
@@ -75,8 +76,10 @@ A move, a request and leaving a car are also refused if the member has used thei
 
 **Holds** (src/holds.stet):
 - After someone is disabled, enabled or given a role, their sign-ups for open hikes are on hold if, and only if, they're now out of the club (1). That assumes that their holds were right before. The compiler checks that no other code does those three things.
+- When someone comes back, mail is queued for each hike that has news kept for them, unless its time has passed. It says "Canceled" if the hike is, and otherwise "New time or meeting place". None is left for their next return (25).
+- When someone's hold is ended by someone else, and they're then on the waiting list, a mail that says so is queued for them (25).
 
-The rest of "everyone who's going is in the club" is only tested: which accounts count as out, that someone who's out can't sign up, and that those who were already out go on hold as the server starts.
+The rest of "everyone who's going is in the club" is only tested: which accounts count as out, that someone who's out can't sign up, and that those who were already out go on hold as the server starts. So is that news is kept only for those who missed it, that it's queued just once, and that it's kept again if its reader is out before it can be sent.
 
 **Who sees what** (src/privacy.stet). This covers what the server answers when a page asks for hikes, a history or the reader's own details, including a refusal. It doesn't cover the People screen, or how long an answer takes.
 - A newcomer learns nothing but their own name and number. If they try any of the changes to a hike above, the refusal tells them nothing either (13).
@@ -84,9 +87,9 @@ The rest of "everyone who's going is in the club" is only tested: which accounts
 - Whatever their role, a reader learns only of the requests to swap that were picked out as theirs (21). Picking out the right ones, so that only its two riders see a request, is only tested.
 
 ### Only tested
-- Everything that the page shows, including its other forecasts, and which hikes are listed.
+- Everything that the page shows, including its other forecasts, which hikes are listed, and which numbers are links. That People shows whole addresses (24) and roles is tested in Chromium, at a sample of widths from 320 to 1,400 pixels.
 - Counting a member's 20 changes in a day. The proofs above take that count as given.
-- The rest of the mail: sending it, its words, that a change queues no other news, and all mail about cars, requests and holds. Every mail about a hike is checked before it's sent, to see that it's still true and that its reader is still in the club. That those checks are made is proved, and that they're right is only tested.
+- The rest of the mail: sending it, its words, that a change queues no other news, and all mail about cars and requests, or about a place that a hold gives or costs. Every mail about a hike is checked before it's sent, to see that it's still true and that its reader is still in the club. That those checks are made is proved, and that they're right is only tested.
 - Who sees email addresses (15). The compiler does check that only src/people.stet and src/hike_mail.stet can look up an account, and it's proved that a mail about a hike looks up only its reader's.
 - That people do see the numbers that they may, that no change copies a number or an address to where others see it, and that no change gives away someone else's request to swap.
 - That visitors are refused, and who may invite, let in, disable or give roles.
@@ -95,6 +98,7 @@ The rest of "everyone who's going is in the club" is only tested: which accounts
 - That leaving a car at home adds just one line of history, and the words of its refusals.
 - The whole server, against a paper list: the cars, the requests, the holds, the history, the mail and the numbers (src/paper_list.tests).
 - Eight races of four actions, each in all 24 orders of arrival, and in a sample of the ways that the server's tasks can interleave (src/races.tests).
+- What each return to the club sends, against what the hikes' pages showed meanwhile, and with the relay down or in a race (src/missed_news.tests).
 - Old screens, lost replies, crashes and restarts.
 
 ## The code
@@ -105,7 +109,7 @@ The page uses Stet's look, data_table, tabs, menus, dialog, toasts, relative_tim
 ## Putting it online
 Stet's pages are experimental.
 
-Take a backup before you upgrade, since an earlier release refuses the data once this one has saved something that's new to it, such as a car left at home. If the release didn't keep cars, each hike starts with the cars that it showed, with no line or email. If the release had no holds either, the first start puts those who are already out on hold, and emails the people whom that moves.
+Take a backup before you upgrade, since an earlier release refuses the data once this one has saved something that's new to it, such as news that someone has missed. What people missed under an earlier release isn't sent. If the release didn't keep cars, each hike starts with the cars that it showed, with no line or email. If the release had no holds either, the first start puts those who are already out on hold, and emails the people whom that moves.
 
 For a hosting service, run `stet release --verify --target x86_64-linux-gnu` and then `stet deploy docker`, which adds a Dockerfile and out/backup. Ship everything in out/, and give it these settings. `stet doc DEPLOY BACKUPS` has the rest.
 - HOST=0.0.0.0 serves other machines, and PORT is 8080 by default. HOSTS lists the names that people call it by, separated by commas, such as notes.example.com or a router's nas.lan or nas.fritz.box. The server refuses any other, apart from an address or a local name such as localhost.
