@@ -134,6 +134,7 @@ pub fn tell_missed(edit db: State, edit tx: Tx, member_id: Str) {
     db.missed.row(key) == if key.0 == member_id { none } else { (old db).missed.row(key) }
   }
 
+  // The proofs about holds need to know that nothing else changes.
   claim identical(db, State { ..old db, missed: db.missed })
   claim identical(tx.members, (old tx).members) and tx.now == old tx.now
 
