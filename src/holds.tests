@@ -129,7 +129,8 @@ test "a hike that has set off or been canceled stays as it stood, whoever leaves
 
     mail = mail_after(hike, () => if was_out { enable(lee, "ann") } else { disable(lee, "ann") })
     expect seating_of(lee, hike) == if was_out { without_ann } else { at_first }
-    expect mail.is_empty() and new_lines(lee, hike) == lines
+    expect mail == if is_canceled and was_out { ["ann canceled"] } else { [] }
+    expect new_lines(lee, hike) == lines
   })
 }
 
