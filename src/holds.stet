@@ -136,6 +136,7 @@ spec fn has_only_followed(before: State, after: State, tx: Tx) -> Bool {
   identical(before.hikes, after.hikes)
     and changes_agree_with_accounts(before, after, tx)
     and each_hold_has_a_line(before, after)
+    and each_change_of_cars_has_a_line(before, after)
     and each_line_has_a_hold(before, after)
 }
 
@@ -156,6 +157,13 @@ spec fn each_hold_has_a_line(before: State, after: State) -> Bool {
     (hike_id, id) = key
     added = after.events.count_in(:under(hike_id)) - before.events.count_in(:under(hike_id))
     added >= if after.is_on_hold(hike_id, id) == before.is_on_hold(hike_id, id) { 0 } else { 1 }
+  }
+}
+
+spec fn each_change_of_cars_has_a_line(before: State, after: State) -> Bool {
+  every hike_id: Text {
+    added = after.events.count_in(:under(hike_id)) - before.events.count_in(:under(hike_id))
+    added >= if identical(after.rides.row(hike_id), before.rides.row(hike_id)) { 0 } else { 1 }
   }
 }
 
