@@ -97,6 +97,9 @@ fn set_hold(edit db: State, edit tx: Tx, hike_id: Str, member_id: Str, is_held: 
 
   deed: Deed = if is_held { :put_on_hold(member_id) } else { :took_off_hold(member_id) }
   history.follow_plan(edit db, edit tx, hike_id, deed, before, after)
+  prove each_hold_has_a_line(old db, db)
+  prove each_change_of_cars_has_a_line(old db, db)
+  prove each_line_has_a_hold(old db, db)
 
   // Someone who comes back was neither going nor waiting, so they aren't among those who moved.
   back_with_place = (after.drivers + after.riders).filter(it => it.id == member_id)
