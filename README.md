@@ -79,7 +79,7 @@ A move, a request and leaving a car are also refused if the member has used thei
 - When someone comes back, mail is queued for each hike that has news kept for them, unless its time has passed. It says "Canceled" if the hike is, and otherwise "New time or meeting place". None is left for their next return (25).
 - When someone's hold is ended by someone else, and they're then on the waiting list, a mail that says so is queued for them (25).
 
-The rest of "everyone who's going is in the club" is only tested: which accounts count as out, that someone who's out can't sign up, and that those who were already out go on hold as the server starts. So is that news is kept only for those who missed it, that it's queued just once, and that it's kept again if its reader is out before it can be sent.
+The rest of "everyone who's going is in the club" is only tested: which accounts count as out, that someone who's out can't sign up, and that those who were already out go on hold as the server starts. Of missed news, it's only tested that it's kept just for those who missed it, that it's queued just once, and that it's kept again if its reader is out before it can be sent.
 
 **Who sees what** (src/privacy.stet). This covers what the server answers when a page asks for hikes, a history or the reader's own details, including a refusal. It doesn't cover the People screen, or how long an answer takes.
 - A newcomer learns nothing but their own name and number. If they try any of the changes to a hike above, the refusal tells them nothing either (13).

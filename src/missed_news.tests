@@ -6,9 +6,7 @@ import server/scenarios {
 }
 import ../share/hike { Details }
 import ./account { signed_in }
-import ./helpers {
-  cancel_hike, lees_hike, march, member, ride, ridge_walk, seating_of, update_hike,
-}
+import ./helpers { cancel_hike, lees_hike, member, ride, ridge_walk, seating_of, update_hike }
 import ./hike_mail { News, mail_after, mail_to }
 import ./hikes
 import ./holds { AccountChange, change_account, disable, enable }
