@@ -1,8 +1,5 @@
 # Notes
 
-## Open questions for the owner
-- **Should someone who comes back also get a mail that was still held up when they left?** Say that the relay is down when Lee moves a hike, and he disables Ann before it's up again. Her mail is dropped, since she's out. It isn't sent when she's back, since the change came before she left, so she's never told. Sending it would mean keeping any such mail, as missed news is kept.
-
 ## Rules that must always hold
 
 ### Who's going

@@ -2,7 +2,7 @@
 
 A hiking club's trip list, in which the places come from members' cars. A leader posts a hike with a limit, and members sign up as riders or as drivers with spare seats. Everyone sees the cars, the waiting list, and who one more driver would bring along.
 
-Each place goes to the first person in line who can get there. A rider needs a free seat, so when the cars are full, the first waiting driver moves ahead. The app says who a change would move before you make it, emails those people, and keeps a history. Riders keep their car for as long as it can carry them, and can move to an empty seat or agree to swap, none of which changes who's going. Nor does a driver who has no riders leaving their car at home, to ride in another. People who share a car see each other's phone numbers. While someone is disabled or a newcomer again, their sign-ups are on hold, and the places are worked out without them. When they're back, they're emailed what they missed. NOTES.md has all the rules, and the open questions.
+Each place goes to the first person in line who can get there. A rider needs a free seat, so when the cars are full, the first waiting driver moves ahead. The app says who a change would move before you make it, emails those people, and keeps a history. Riders keep their car for as long as it can carry them, and can move to an empty seat or agree to swap, none of which changes who's going. Nor does a driver who has no riders leaving their car at home, to ride in another. People who share a car see each other's phone numbers. While someone is disabled or a newcomer again, their sign-ups are on hold, and the places are worked out without them. When they're back, they're emailed what they missed. But a mail that was still held up when its reader left the club is dropped, and isn't sent when they're back. NOTES.md has all the rules.
 
 A member, leader or admin can't change their name to that of another, ignoring capitals and extra spaces. That check has limits. It doesn't catch names that only look alike, as with a letter from another alphabet or an invisible character. A newcomer may choose any name, and a leader may invite someone under any name, so leaders should look at those first. People who already share a name keep it. The history shows people's present names.
 
