@@ -98,7 +98,7 @@ test "when a driver withdraws, the latest riders go to the front of the waiting 
   }
 }
 
-test "a driver only moves ahead when the earlier cars are full" (
+test "with no saved cars, a driver only moves ahead of full ones" (
   arrivals: List<Arrival>,
   limit: SmallLimit,
 ) {

@@ -6,8 +6,8 @@ import ./seating { SpareSeats, Walker, could_go, cutoff, is_in_order, plan }
 // ## Moving ahead
 
 // If any driver goes ahead of someone who signed up earlier, the riders who are going would fill
-// every car but the last.
-pub proof fn a_driver_only_moves_ahead_when_the_earlier_cars_are_full(
+// every car but the last. Those cars may not be full, since riders can move.
+pub proof fn a_driver_only_moves_ahead_if_the_riders_would_fill_the_earlier_cars(
   queue: [Walker],
   limit: Size,
   driver: Walker,

@@ -99,7 +99,7 @@ fn are_apart(a: BoundingBox, b: BoundingBox) -> Bool {
 }
 
 // Someone's row has each of these words on one line, and none touches another.
-fn check_standing(office: BrowserTab, address: Str, words: [Text]) {
+fn check_role_and_badges(office: BrowserTab, address: Str, words: [Text]) {
   boxes = words.map(it => office.bounding_box(in_row(address, css("td *", text: it))))
   for i, box in boxes {
     expect box.height < 30.0 and boxes[..i].all(other => are_apart(box, other))
@@ -115,8 +115,8 @@ test "on a phone, a role is shown whole, with its badges clear of it" {
     office = admin.open_tab("/people")
     for width in [320, 360, 390] {
       office.resize(width, 800)
-      check_standing(office, "cy@example.com", ["member", "disabled"])
-      check_standing(office, "pat@example.com", ["leader", "invited"])
+      check_role_and_badges(office, "cy@example.com", ["member", "disabled"])
+      check_role_and_badges(office, "pat@example.com", ["leader", "invited"])
       check_is_whole(office, width)
     }
 
@@ -124,7 +124,7 @@ test "on a phone, a role is shown whole, with its badges clear of it" {
     office.click("Disable")
     for width in [320, 360, 390] {
       office.resize(width, 800)
-      check_standing(office, "pat@example.com", ["leader", "invited", "disabled"])
+      check_role_and_badges(office, "pat@example.com", ["leader", "invited", "disabled"])
       check_is_whole(office, width)
     }
   })
@@ -162,7 +162,7 @@ test "at any width, every role is whole and clear of any badges, whatever else i
     office = admin.open_tab("/people")
     for width in [320, drawn_width] {
       office.resize(width, 800)
-      for (address, words) in rows { check_standing(office, address, words) }
+      for (address, words) in rows { check_role_and_badges(office, address, words) }
       check_is_whole(office, width)
     }
   })

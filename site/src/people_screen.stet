@@ -79,7 +79,7 @@ view PeopleTable(everyone: List<Person>, is_admin: Bool) {
     <data_table.Table table={@table} label="People">
       view cell(person, field) {
         match field {
-          "role" => <Standing person={person}/>
+          "role" => <RoleWithBadges person={person}/>
           "actions" => if person.may_change { <PersonMenu person={person} is_admin={is_admin}/> }
           else => "{@table.cell_text(person, field)}"
         }
@@ -90,7 +90,7 @@ view PeopleTable(everyone: List<Person>, is_admin: Bool) {
 }
 
 // The table pulls a badge left if it's a cell's first element, so the role has one of its own.
-view Standing(person: Person) {
+view RoleWithBadges(person: Person) {
   <span>{person.role.name}</span>
   if person.is_invited { " " <span class="badge">"invited"</span> }
   if person.is_disabled { " " <span class="badge danger">"disabled"</span> }
