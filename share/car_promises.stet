@@ -120,7 +120,9 @@ pub proof fn with_no_saved_cars_a_driver_only_moves_ahead_of_full_ones(
   a_queues_plan_is_sound(queue, limit)
   the_seats_are_in_order(planned)
   the_cars_share_out_the_riders(seat(planned, saved))
-  promises.a_driver_only_moves_ahead_if_the_riders_would_fill_the_earlier_cars(queue, limit, driver, passed)
+  promises.a_driver_only_moves_ahead_if_the_riders_would_fill_the_earlier_cars(
+    queue, limit, driver, passed,
+  )
 }
 
 proof fn the_cars_share_out_the_riders(lineup: Lineup) {

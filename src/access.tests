@@ -1,13 +1,14 @@
 import server/access_test { Customer }
 import server/scenarios { TestClient, anonymous }
 import server/two_worlds
-import ./account { joined, signed_in }
-import ./empty_cars { leave_car }
-import ./helpers { changing, drive, lees_hike, ride, ridge_walk, setting_phone, withdraw }
+import ./helpers {
+  ask_to_swap, asking, changing, drive, invited, joined, leave_car, lees_hike, move_into, ride,
+  ridge_walk, setting_phone, signed_in, withdraw,
+}
 import ./main { play }
-import ./people { invited }
+import ./people
 import ./leading { NewHike }
-import ./seats { ask_to_swap, asking, move_into }
+import ./seats
 
 // This fails if a member can see or change what's another's, or use what's only for leaders. It
 // finds each export by itself, so whatever the whole club shares is listed here.

@@ -2,16 +2,13 @@ import calls { Edit, ExportCall }
 import test_tabs { BrowserTab, css }
 import server/scenarios { TestClient, kill, start, wait }
 import ../share/hike { CarChange, Choice }
-import ./account { joined, signed_in }
 import ./helpers {
-  cancel_hike, changing, drive, lees_hike, member, own_sign_up, ride, seating_of, setting_phone,
-  update_hike, withdraw,
+  Line, ask_to_swap, cancel_hike, changing, drive, joined, leave_car, leaving_car, lees_hike,
+  lines_of, mail_after, member, move_into, own_sign_up, phones_seen, ride, seating_of,
+  setting_phone, signed_in, update_hike, withdraw,
 }
-import ./hike_mail { mail_after }
 import ./main { play }
-import ./paper_list { Line, lines_of }
-import ./profile { phones_seen }
-import ./seats { ask_to_swap, id_on, move_into }
+import ./seats
 import ./hikes
 import ./people
 
@@ -32,16 +29,6 @@ fn hike_with_an_empty_car() -> (TestClient, TestClient, Text) {
   wait(1m)  // for the mail about those
   expect seating_of(lee, hike) == at_first
   (lee, fay, hike)
-}
-
-// The call that this person's screen would make now.
-fn leaving_car(person: TestClient, hike: Str, driver: Str) -> ExportCall<()> {
-  page = person.send(Server.hikes.one(hike))
-  Server.empty_cars.ride_instead(hike, page.own?.turn else 0, id_on(page, driver))
-}
-
-pub fn leave_car(person: TestClient, hike: Str, driver: Str) {
-  person.send(leaving_car(person, hike, driver))
 }
 
 // Returns the reason, having checked that the call changed nothing and mailed nobody.

@@ -1,55 +1,14 @@
 import calls { Edit }
-import server/scenarios { Checkpoint, checkpoint, kill, last_as_reply, set_peer, start, wait }
+import server/scenarios { checkpoint, set_peer, wait }
 import ../share/hike { Choice, Title }
-import ./account { signed_in }
 import ./helpers {
-  cancel_hike, changing, drive, lees_hike, march, member, ride, ridge_walk, seating_of,
-  three_car_hike, update_hike, withdraw,
+  cancel_hike, changing, drive, held_mail_after, invited, lees_hike, mail_after, mail_to, march,
+  member, ride, ridge_walk, seating_of, signed_in, three_car_hike, update_hike, withdraw,
 }
 import ./main { play }
-import ./people { invited }
+import ./people
 import ./profile { Profile }
 import ./state { Hike, SignUp }
-
-const everyone: List<Text> = ["lee", "ann", "bo", "cy", "di", "dee", "eve", "fay", "gus", "hal"]
-
-// Does something, and gives the mail that it led to. Each has its reader, its news and anyone whom
-// it names, as in "ann got_place lee".
-pub fn mail_after(hike_id: Str, act: fn()) -> List<Text> {
-  since = checkpoint()
-  act()
-  wait(1m)
-  var sent = List<Text>()
-  for name in everyone {
-    for body in mail_to(name, since) {
-      news = News.all.first_where(it => body.contains(it.text)) else panic("it has other news")
-      expect body.contains("https://app.example/hikes/{hike_id}")
-      expect not body.contains("@") and not body.cut_text("https:").0.bytes.any(it => it.is_digit())
-
-      bare = body.replace("'s", "").replace(",", "").replace(".", "")
-      named = bare.words().list().filter(word => everyone.any(it => it == word))
-      sent.push("{name} {news.name} {named.join(" ")}".trim())
-    }
-  }
-
-  sent
-}
-
-pub fn mail_to(name: Str, since: Checkpoint) -> List<Text> {
-  to_them: Text = "MAIL {name}@example.com"
-  since.outgoing_calls(to_them).map(message => last_as_reply([message]).body)
-}
-
-// The same as `mail_after`, but none can be sent until it's all done.
-pub fn held_mail_after(hike_id: Str, act: fn()) -> List<Text> {
-  mail_after(hike_id, () => {
-    set_peer("smtp", :down)
-    act()
-    wait(1s)
-    set_peer("smtp", :ok)
-    wait(1h)
-  })
-}
 
 test "just the people whom a change affects are told" with scenarios {
   play(() => {

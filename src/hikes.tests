@@ -1,11 +1,13 @@
 // These read back what a hike's screen and the lists of hikes show.
 import test_tabs { BrowserTab, css, open_blank_tab }
 import server/scenarios { becomes_true, wait }
-import ./account { sign_in_by_form, signed_in }
-import ./helpers { cancel_hike, drive, lees_hike, member, ride, ridge_walk, update_hike, withdraw }
+import ./helpers {
+  cancel_hike, drive, invited, lees_hike, member, ride, ridge_walk, sign_in_by_form, signed_in,
+  update_hike, withdraw,
+}
 import ./leading { NewHike }
 import ./main { play }
-import ./people { invited }
+import ./people
 
 with scenarios
 

@@ -4,14 +4,13 @@ import server/scenarios
 import ../share/hike { Choice }
 import ../share/seating { Travel }
 import ./helpers {
-  cancel_hike, changing, drive, lees_hike, member, own_sign_up, ride, ridge_walk, update_hike,
-  withdraw,
+  cancel_hike, changing, drive, lees_hike, lines_of, mail_after, member, own_sign_up, ride,
+  ridge_walk, update_hike, withdraw,
 }
-import ./hike_mail { mail_after }
 import ./hikes
 import ./leading { NewHike }
 import ./main { play }
-import ./paper_list { Action, lines_of, send }
+import ./paper_list { Action, send }
 import ./sign_ups
 
 test "a hike's history says who did what, and who moved because of it" with scenarios, test_tabs {

@@ -5,19 +5,15 @@ import server/members
 import server/saved_state
 import server/scenarios { TestClient, kill, start, wait }
 import ../share/hike { CarChange, Choice }
-import ./account { signed_in }
 import ./helpers {
-  cancel_hike, changing, drive, lees_hike, member, own_sign_up, ride, ridge_walk, seating_of,
-  setting_phone, three_car_hike,
+  AccountChange, Line, cancel_hike, change_account, changing, disable, drive, enable, id_of,
+  invited, lees_hike, lines_of, mail_after, member, own_sign_up, phones_seen, ride, ridge_walk,
+  seating_of, setting_phone, signed_in, three_car_hike,
 }
-import ./hike_mail { mail_after }
 import ./hikes
 import ./leading { NewHike }
 import ./main { play, scene_settings }
-import ./paper_list { Line, lines_of }
-import ./people { id_of, invited }
-import ./profile { phones_seen }
-import ./roles { Role }
+import ./people
 import ./sign_ups { OwnSignUp }
 
 with scenarios
@@ -36,9 +32,6 @@ fn full_hike() -> (TestClient, Text) {
   expect seating_of(lee, hike) == at_first
   (lee, hike)
 }
-
-pub fn disable(staff: TestClient, name: Str) { change_account(staff, id_of(staff, name), :disable) }
-pub fn enable(staff: TestClient, name: Str) { change_account(staff, id_of(staff, name), :enable) }
 
 // The history since the six signed up.
 fn new_lines(client: TestClient, hike: Str) -> List<Line> { lines_of(client, hike)[6..] }
@@ -315,18 +308,8 @@ test "a member who's back after a hike has closed finds it among hers, with hers
 // ## Whatever is done to the accounts
 
 type Who = ann | bo | cy
-pub type AccountChange = disable | enable | let_in | demote | give(Role)
-type AccountChanges = List<(Who, AccountChange)> where 20 <= it.size <= 30
 
-pub fn change_account(admin: TestClient, id: Str, change: AccountChange) {
-  admin.send(match change {
-    :disable => Server.people.set_disabled(id, true)
-    :enable => Server.people.set_disabled(id, false)
-    :let_in => Server.people.let_in(id)
-    :demote => Server.people.set_role(id, :newcomer)
-    :give(role) => Server.people.set_role(id, role)
-  })
-}
+type AccountChanges = List<(Who, AccountChange)> where 20 <= it.size <= 30
 
 test "a coming hike lists just those who are in the club, and a closed one keeps its lists" (
   changes: AccountChanges,

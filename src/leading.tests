@@ -1,12 +1,11 @@
 import test_tabs { css }
 import server/scenarios { wait }
-import ./account { signed_in }
 import ./helpers {
-  cancel_hike, lees_hike, member, ride, ridge_walk, seating_of, signing_up, update_hike, withdraw,
+  cancel_hike, invited, lees_hike, member, ride, ridge_walk, seating_of, signed_in, signing_up,
+  update_hike, withdraw,
 }
 import ./hikes
 import ./main { play }
-import ./people { invited }
 
 with scenarios
 

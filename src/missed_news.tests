@@ -5,15 +5,15 @@ import server/scenarios {
   Checkpoint, TestClient, checkpoint, kill, set_disk_fault, set_peer, start, wait,
 }
 import ../share/hike { Details }
-import ./account { signed_in }
-import ./helpers { cancel_hike, lees_hike, member, ride, ridge_walk, seating_of, update_hike }
-import ./hike_mail { News, mail_after, mail_to }
+import ./helpers {
+  AccountChange, cancel_hike, change_account, disable, enable, id_of, invited, lees_hike, lines_of,
+  mail_after, mail_to, member, ride, ridge_walk, seating_of, signed_in, update_hike,
+}
+import ./hike_mail { News }
 import ./hikes
-import ./holds { AccountChange, change_account, disable, enable }
 import ./leading { NewHike }
 import ./main { play }
-import ./paper_list { lines_of }
-import ./people { id_of, invited }
+import ./people
 
 with scenarios
 

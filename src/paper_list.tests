@@ -2,18 +2,18 @@
 // agrees with that. The proofs cover the parts one by one, and this covers how they're joined.
 import calls { Edit, Seen }
 import server/scenarios { TestClient, kill, start }
-import ../share/hike { CarChange, Choice, Deed, Details }
+import ../share/hike { CarChange, Choice, Deed }
 import ../share/lineups { Ride, Standing }
 import ../share/seating { Plan, Travel, Walker, plan_by_hand }
-import ./account { signed_in }
-import ./helpers { member, ridge_walk, seating_of, setting_phone }
-import ./hike_mail { mail_after }
+import ./helpers {
+  Line, id_of, id_on, invited, lines_of, mail_after, member, ridge_walk, seating_of, setting_phone,
+  signed_in,
+}
 import ./hikes { HikePage }
-import ./history
 import ./leading { NewHike }
 import ./main { play }
-import ./people { id_of, invited }
-import ./seats { id_on }
+import ./people
+import ./seats
 import ./sign_ups { OwnSignUp }
 import ./empty_cars
 
@@ -42,14 +42,6 @@ pub fn Action.actor(self) -> Person {
     :accept(person, _) | :decline(person, _) | :ride_instead(person, _) => person
     :set_limit(_) | :cancel | :disable(_) | :enable(_) => :lee
   }
-}
-
-pub data Line {
-  actor: Text,
-  deed: Deed,
-  promoted: List<Text> = [],
-  bumped: List<Text> = [],
-  car_changes: List<CarChange> = [],
 }
 
 // ## On paper
@@ -343,19 +335,6 @@ pub fn send(
 
 fn request_from(page: HikePage, asker: Person) -> Text {
   page.own_swaps.first_where(it => it.is_received and it.rider == asker.name)?.id else ""
-}
-
-// The oldest line comes first.
-pub fn lines_of(client: TestClient, hike_id: Str) -> List<Line> {
-  client.send(Server.history.of_hike(hike_id)).reversed().map(it => {
-    Line {
-      actor: it.actor,
-      deed: it.deed,
-      promoted: it.promoted,
-      bumped: it.bumped,
-      car_changes: it.car_changes,
-    }
-  })
 }
 
 // ## The tests

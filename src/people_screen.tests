@@ -1,9 +1,9 @@
 // What People shows on screens of any size. These tests need Chromium.
 import test_tabs { BoundingBox, BrowserTab, css, in_row }
 import server/scenarios
-import ./account { joined_at, signed_in }
+import ./helpers { id_of, invited, joined_at, signed_in }
 import ./main { play }
-import ./people { id_of, invited }
+import ./people
 import ./roles { Role }
 
 with scenarios, test_tabs

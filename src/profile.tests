@@ -1,18 +1,17 @@
 import test_tabs { css }
 import unicode
 import server/scenarios { TestClient, wait }
-import ./account { joined, signed_in }
-import ./helpers { cancel_hike, drive, lees_hike, member, ride, setting_phone, withdraw }
+import ./account
+import ./helpers {
+  cancel_hike, drive, id_of, invited, joined, lees_hike, member, phones_seen, ride, setting_phone,
+  signed_in, withdraw,
+}
 import ./hikes
 import ./main { play }
-import ./people { id_of, invited }
+import ./people
 import ./roles { Role }
 
 with scenarios
-
-pub fn phones_seen(person: TestClient, hike_id: Str) -> List<Text> {
-  person.send(Server.hikes.one(hike_id)).contacts.map(it => it.phone)
-}
 
 test "a member gives a name and a number, which their driver sees until they remove it"
     with test_tabs {

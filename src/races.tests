@@ -3,12 +3,11 @@
 import tasks
 import server/scenarios { TestClient, set_disk_fault, wait }
 import ../share/seating { Travel }
-import ./account { signed_in }
-import ./helpers { lees_hike, own_sign_up, ridge_walk, seating_of }
+import ./helpers { Line, lees_hike, lines_of, own_sign_up, ridge_walk, seating_of, signed_in }
 import ./hikes
 import ./leading { NewHike }
 import ./main { play }
-import ./paper_list { Action, Line, PaperList, Person, club, lines_of, send }
+import ./paper_list { Action, PaperList, Person, club, send }
 
 with scenarios
 

@@ -5,50 +5,17 @@ import server/saved_state
 import server/scenarios { TestClient, kill, start, wait }
 import ../share/hike { CarChange, Choice }
 import ../share/seating { queue_of }
-import ./account { joined, signed_in }
 import ./helpers {
-  cancel_hike, changing, ride, seating_of, setting_phone, three_car_hike, three_cars, withdraw,
+  Line, ask_to_swap, asking, cancel_hike, changing, held_mail_after, id_on, joined, lines_of,
+  mail_after, move_into, moving, phones_seen, ride, seating_of, setting_phone, signed_in,
+  swaps_seen, three_car_hike, three_cars, withdraw,
 }
-import ./hike_mail { held_mail_after, mail_after }
-import ./hikes { HikePage }
+import ./hikes
 import ./main { play }
-import ./paper_list { Line, lines_of }
 import ./people
-import ./profile { phones_seen }
 import ./state { Hike, SignUp }
 
 with scenarios
-
-pub fn id_on(page: HikePage, name: Str) -> Text {
-  page.queue.first_where(it => it.name == name)?.id else "nobody"
-}
-
-// The call that this person's screen would make now.
-fn moving(person: TestClient, hike: Str, driver: Str) -> ExportCall<()> {
-  page = person.send(Server.hikes.one(hike))
-  Server.seats.move_to(hike, page.own?.turn else 0, id_on(page, driver))
-}
-
-pub fn move_into(person: TestClient, hike: Str, driver: Str) {
-  person.send(moving(person, hike, driver))
-}
-
-pub fn asking(person: TestClient, hike: Str, other: Str) -> ExportCall<()> {
-  page = person.send(Server.hikes.one(hike))
-  rider_id = id_on(page, other)
-  wanted = Ride { rider_id, driver_id: page.lineup.rides.get(rider_id) else rider_id }
-  Server.seats.ask(hike, page.own?.turn else 0, wanted)
-}
-
-// Returns the request's id.
-pub fn ask_to_swap(person: TestClient, hike: Str, other: Str) -> Text {
-  person.send(asking(person, hike, other))
-  swaps_seen(person, hike).last() else panic("it wasn't saved")
-}
-
-fn swaps_seen(person: TestClient, hike: Str) -> List<Text> {
-  person.send(Server.hikes.one(hike)).own_swaps.map(it => it.id)
-}
 
 // The ways to end a request.
 fn endings(hike: Str, id: Str) -> List<ExportCall<()>> {

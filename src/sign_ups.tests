@@ -3,10 +3,9 @@ import tasks
 import test_tabs { BrowserTab, css }
 import server/scenarios { TestClient, anonymous, kill, start, wait }
 import ../share/seating { Travel }
-import ./account { joined, signed_in }
 import ./helpers {
-  changing, drive, lees_hike, member, own_sign_up, ride, ridge_walk, seating_of, signing_up,
-  three_car_hike,
+  changing, drive, joined, lees_hike, member, own_sign_up, ride, ridge_walk, seating_of, signed_in,
+  signing_up, three_car_hike,
 }
 import ./hikes
 import ./leading { NewHike }
