@@ -5,7 +5,7 @@ import ../share/hike { CarChange, Choice }
 import ./helpers {
   Line, ask_to_swap, cancel_hike, changing, drive, joined, leave_car, leaving_car, lees_hike,
   lines_of, mail_after, member, move_into, own_sign_up, phones_seen, ride, seating_of,
-  setting_phone, signed_in, update_hike, withdraw,
+  setting_phone, signed_in, update_hike, wait_until_it_sets_off, withdraw,
 }
 import ./main { play }
 import ./seats
@@ -60,7 +60,8 @@ test "a driver rides instead in a full group, keeps her turn and note, and can d
     for _ in 0..2 {
       expect seating_of(lee, hike) == with_fay_riding
       car_changes = [CarChange { driver: "cy", riders: ["fay"] }]
-      expect lines_of(lee, hike)[8..] == [Line { actor: "fay", deed: :left_car("cy"), car_changes }]
+      expect lines_of(lee, hike, after: 8)
+        == [Line { actor: "fay", deed: :left_car("cy"), car_changes }]
       expect own_sign_up(fay, hike).turn == own.turn
       expect own_sign_up(fay, hike).choice == Choice { travel: :rider, note: "Bringing cake" }
       expect phones_seen(fay, hike) == ["55500", "55502", "55503"]
@@ -236,7 +237,7 @@ test "it's refused once the hike has set off or been canceled" {
   is_canceled = each(false, true)
   play(() => {
     (lee, fay, hike) = hike_with_an_empty_car()
-    if is_canceled { cancel_hike(lee, hike) } else { wait(119h) }
+    if is_canceled { cancel_hike(lee, hike) } else { wait_until_it_sets_off() }
     expect refusal_of(fay, hike, leaving_car(fay, hike, "cy"))
       == if is_canceled { "This hike has been canceled." } else { "This hike has already set off." }
   })
@@ -310,7 +311,7 @@ test "a driver with no riders is offered each other car that has a seat, and has
     expect offers_in(tab) == 2
 
     tab.close()
-    wait(119h)
+    wait_until_it_sets_off()
     expect offers_in(fay.open_tab("/hikes/{hike}")) == 0
   })
 }

@@ -1,4 +1,5 @@
-// What the scenes share, apart from `play` in main.tests, and the model in paper_list.tests.
+// What the scenes share, apart from `play` in main.tests, and the model in paper_list.tests, with
+// its actions.
 //
 // `Server.FILE.NAME(…)` makes the call that the page would. A client's `send` sends it and returns
 // the result, or fails as it would on the page. `post_call` returns the whole reply. A helper that
@@ -122,6 +123,7 @@ pub fn lees_hike(limit: Int = 8, travel: Travel = :rider) -> (TestClient, Text) 
 }
 
 pub const three_cars = "[lee ann bo] [cy dee eve] [fay gus] hal"
+pub const three_car_lines = 9  // of history, one for each sign-up
 
 // A full group, in which Fay has two empty seats. Returns Lee, who leads it, and the hike's id.
 pub fn three_car_hike() -> (TestClient, Text) {
@@ -135,6 +137,9 @@ pub fn three_car_hike() -> (TestClient, Text) {
   expect seating_of(lee, hike) == three_cars
   (lee, hike)
 }
+
+// For a ridge walk that's on its usual day.
+pub fn wait_until_it_sets_off() { wait(ridge_walk().starts - Clock.now()) }
 
 pub fn update_hike(leader: TestClient, hike_id: Str, details: Details) {
   seen = leader.send(Server.hikes.one(hike_id)).details
@@ -236,9 +241,9 @@ pub data Line {
   car_changes: List<CarChange> = [],
 }
 
-// The oldest line comes first.
-pub fn lines_of(client: TestClient, hike_id: Str) -> List<Line> {
-  client.send(Server.history.of_hike(hike_id)).reversed().map(it => {
+// A hike's history, oldest first, `after` that many lines.
+pub fn lines_of(client: TestClient, hike_id: Str, after: Int = 0) -> List<Line> {
+  client.send(Server.history.of_hike(hike_id)).reversed()[after..].map(it => {
     Line {
       actor: it.actor,
       deed: it.deed,
@@ -251,11 +256,19 @@ pub fn lines_of(client: TestClient, hike_id: Str) -> List<Line> {
 
 // ## Mail
 
+// `mail_after` sees only these people's mail, and only these names in it.
 const mail_readers: List<Text> = ["lee", "ann", "bo", "cy", "di", "dee", "eve", "fay", "gus", "hal"]
 
-// Does something, and gives the mail that it led to. Each has its reader, its news and anyone whom
-// it names, as in "ann got_place lee".
+// Does something, and gives the mail that it led to, all of which has to be about this hike. Each
+// has its reader, its news and anyone whom it names, as in "ann got_place lee". They're in the
+// order of `mail_readers`.
 pub fn mail_after(hike_id: Str, act: fn()) -> List<Text> {
+  mail_linking_to("/hikes/{hike_id}", act)
+}
+
+pub fn mail_on_any_hike_after(act: fn()) -> List<Text> { mail_linking_to("/hikes/", act) }
+
+fn mail_linking_to(path: Str, act: fn()) -> List<Text> {
   since = checkpoint()
   act()
   wait(1m)
@@ -263,7 +276,7 @@ pub fn mail_after(hike_id: Str, act: fn()) -> List<Text> {
   for name in mail_readers {
     for body in mail_to(name, since) {
       news = News.all.first_where(it => body.contains(it.text)) else panic("it has other news")
-      expect body.contains("https://app.example/hikes/{hike_id}")
+      expect body.contains("https://app.example{path}")
       expect not body.contains("@") and not body.cut_text("https:").0.bytes.any(it => it.is_digit())
 
       bare = body.replace("'s", "").replace(",", "").replace(".", "")

@@ -8,7 +8,7 @@ import ../share/hike { CarChange, Choice }
 import ./helpers {
   AccountChange, Line, cancel_hike, change_account, changing, disable, drive, enable, id_of,
   invited, lees_hike, lines_of, mail_after, member, own_sign_up, phones_seen, ride, ridge_walk,
-  seating_of, setting_phone, signed_in, three_car_hike,
+  seating_of, setting_phone, signed_in, three_car_hike, wait_until_it_sets_off,
 }
 import ./hikes
 import ./leading { NewHike }
@@ -20,6 +20,7 @@ with scenarios
 
 const at_first = "[ann lee bo cy] dee eve"
 const without_ann = "[dee lee bo] cy eve"
+const full_hike_lines = 6  // of history, one for each sign-up
 
 // Returns Lee, who leads it, and the hike's id.
 fn full_hike() -> (TestClient, Text) {
@@ -32,9 +33,6 @@ fn full_hike() -> (TestClient, Text) {
   expect seating_of(lee, hike) == at_first
   (lee, hike)
 }
-
-// The history since the six signed up.
-fn new_lines(client: TestClient, hike: Str) -> List<Line> { lines_of(client, hike)[6..] }
 
 const ann_left = Line {
   actor: "lee",
@@ -58,7 +56,7 @@ test "a disabled driver's places go to a car that can come, and those who move a
     expect phones_seen(lee, hike) == ["55501"] and phones_seen(bo, hike) == ["55501"]
 
     expect mail_after(hike, () => disable(lee, "ann")).is_empty()
-    expect new_lines(lee, hike) == [ann_left]
+    expect lines_of(lee, hike, after: full_hike_lines) == [ann_left]
   })
 }
 
@@ -82,7 +80,7 @@ test "a driver who's enabled after a restart has her turn, her offer and her not
     ]
     expect seating_of(lee, hike) == at_first
     expect own_sign_up(signed_in("ann"), hike) == OwnSignUp { ..own, choice }
-    expect new_lines(lee, hike) == [
+    expect lines_of(lee, hike, after: full_hike_lines) == [
       ann_left,
       Line {
         actor: "lee",
@@ -104,7 +102,7 @@ test "a rider who's made a newcomer again is on hold until he's let in" {
     disable(lee, "bo")
     enable(lee, "bo")
     expect seating_of(lee, hike) == "[ann lee cy] [dee] eve"
-    expect new_lines(lee, hike)
+    expect lines_of(lee, hike, after: full_hike_lines)
       == [Line { actor: "Admin", deed: :put_on_hold("bo"), promoted: ["dee"] }]
 
     change_account(lee, id_of(lee, "bo"), :let_in)
@@ -117,13 +115,18 @@ test "a hike that has set off or been canceled stays as it stood, whoever leaves
   play(() => {
     (lee, hike) = full_hike()
     if was_out { disable(lee, "ann") }
-    _ = mail_after(hike, () => if is_canceled { cancel_hike(lee, hike) } else { wait(119h) })
-    lines = new_lines(lee, hike)
+    _ = mail_after(hike, () => if is_canceled {
+      cancel_hike(lee, hike)
+    } else {
+      wait_until_it_sets_off()
+    })
+
+    lines = lines_of(lee, hike, after: full_hike_lines)
 
     mail = mail_after(hike, () => if was_out { enable(lee, "ann") } else { disable(lee, "ann") })
     expect seating_of(lee, hike) == if was_out { without_ann } else { at_first }
     expect mail == if is_canceled and was_out { ["ann canceled"] } else { [] }
-    expect new_lines(lee, hike) == lines
+    expect lines_of(lee, hike, after: full_hike_lines) == lines
   })
 }
 
@@ -179,9 +182,11 @@ test "an account is never disabled without its hold, even if the server crashes 
     call = Server.people.set_disabled(id_of(lee, "ann"), true)
     _ = simulate(() => lee.post_call(call))
     if lee.send(Server.people.list()).any(it => it.is_disabled) {
-      expect seating_of(lee, hike) == without_ann and new_lines(lee, hike) == [ann_left]
+      expect seating_of(lee, hike) == without_ann
+        and lines_of(lee, hike, after: full_hike_lines) == [ann_left]
     } else {
-      expect seating_of(lee, hike) == at_first and new_lines(lee, hike).is_empty()
+      expect seating_of(lee, hike) == at_first
+        and lines_of(lee, hike, after: full_hike_lines).is_empty()
     }
   })
 }
@@ -224,7 +229,7 @@ test "someone who was already out goes on hold as the server starts, on open hik
   scenarios.run(main_on_old_data, settings: scene_settings().map(it => it[..]), () => {
     ((lee, hike), ann) = (full_hike(), signed_in("ann"))
     _ = ann.send(setting_phone(ann, "55500"))
-    if has_set_off { wait(119h) }
+    if has_set_off { wait_until_it_sets_off() }
 
     mail = mail_after(hike, () => start(["LEAVER={id_of(lee, "ann")}"]))
     expect mail_after(hike, () => start([])).is_empty()
@@ -232,12 +237,12 @@ test "someone who was already out goes on hold as the server starts, on open hik
     if has_set_off {
       expect seating_of(lee, hike) == at_first
         and mail.is_empty()
-        and new_lines(lee, hike).is_empty()
+        and lines_of(lee, hike, after: full_hike_lines).is_empty()
     } else {
       expect seating_of(lee, hike) == without_ann
       expect mail
         == ["lee new_driver dee", "bo new_driver dee", "cy lost_place", "dee got_place lee bo"]
-      expect new_lines(lee, hike) == [Line { ..ann_left, actor: "" }]
+      expect lines_of(lee, hike, after: full_hike_lines) == [Line { ..ann_left, actor: "" }]
       expect lee.open_tab("/hikes/{hike}").is_visible("The app put ann's sign-up on hold.")
     }
 
@@ -293,7 +298,7 @@ test "a member who's back after a hike has closed finds it among hers, with hers
   play(() => {
     (lee, hike) = full_hike()
     disable(lee, "ann")
-    if is_canceled { cancel_hike(lee, hike) } else { wait(119h) }
+    if is_canceled { cancel_hike(lee, hike) } else { wait_until_it_sets_off() }
     enable(lee, "ann")
 
     tab = signed_in("ann").open_tab("/")

@@ -7,7 +7,8 @@ import server/scenarios {
 import ../share/hike { Details }
 import ./helpers {
   AccountChange, cancel_hike, change_account, disable, enable, id_of, invited, lees_hike, lines_of,
-  mail_after, mail_to, member, ride, ridge_walk, seating_of, signed_in, update_hike,
+  mail_after, mail_on_any_hike_after, mail_to, member, ride, ridge_walk, seating_of, signed_in,
+  update_hike, wait_until_it_sets_off,
 }
 import ./hike_mail { News }
 import ./hikes
@@ -31,7 +32,7 @@ fn at_the_pub(day: Int = 6) -> Details {
 }
 
 fn ann_hears_nothing_of(act: fn()) {
-  expect not mail_after("", act).any(it => it.starts_with("ann "))
+  expect not mail_on_any_hike_after(act).any(it => it.starts_with("ann "))
 }
 
 // Ann takes her place back from Dee.
@@ -63,7 +64,7 @@ test "someone who's back after a hike's time has passed is told nothing of it" {
     (lee, hike) = anns_hike()
     disable(lee, "ann")
     if is_canceled { cancel_hike(lee, hike) } else { update_hike(lee, hike, at_the_pub()) }
-    wait(119h)
+    wait_until_it_sets_off()
     expect mail_after(hike, () => enable(lee, "ann")).is_empty()
   })
 }

@@ -6,8 +6,8 @@ import ../share/hike { CarChange, Choice, Deed }
 import ../share/lineups { Ride, Standing }
 import ../share/seating { Plan, Travel, Walker, plan_by_hand }
 import ./helpers {
-  Line, id_of, id_on, invited, lines_of, mail_after, member, ridge_walk, seating_of, setting_phone,
-  signed_in,
+  Line, id_of, id_on, invited, lines_of, mail_after, mail_on_any_hike_after, member, ridge_walk,
+  seating_of, setting_phone, signed_in,
 }
 import ./hikes { HikePage }
 import ./leading { NewHike }
@@ -400,7 +400,7 @@ test "the server agrees with a paper list of each hike" (steps: Steps) with scen
       which = if step.is_second_hike { 1 } else { 0 }
       action = papers[which].action_for(step.wish)
       if action is :disable(_) | :enable(_) {
-        change_account(edit clients, hike_ids, edit papers, action)
+        take_account_step(edit clients, hike_ids, edit papers, action)
       } else {
         take_step(clients, hike_ids[which], edit papers[which], action)
       }
@@ -480,7 +480,7 @@ test "the server agrees with a paper list of who's in whose car" (urges: Urges) 
     for i, (urge, first, second) in urges {
       action = papers[0].action_on(urge, first + i, second + i / 2)
       if action is :disable(_) | :enable(_) {
-        change_account(edit clients, [hike_id], edit papers, action)
+        take_account_step(edit clients, [hike_id], edit papers, action)
       } else {
         take_step(clients, hike_id, edit papers[0], action)
       }
@@ -506,8 +506,8 @@ fn take_step(clients: [TestClient], hike_id: Str, edit paper: PaperList, action:
   check_view(actor, action.actor().name, hike_id, paper)
 }
 
-// This touches both hikes.
-fn change_account(
+// Disabling or enabling someone touches every hike.
+fn take_account_step(
   edit clients: [TestClient],
   hike_ids: [Text],
   edit papers: [PaperList],
@@ -521,7 +521,7 @@ fn change_account(
   }
 
   lee = copy clients[0]
-  mail = mail_after("", () => {
+  mail = mail_on_any_hike_after(() => {
     expect send(lee, lee.send(Server.hikes.one(hike_ids[0])), action)
   })
 

@@ -2,13 +2,13 @@ import calls { ExportCall }
 import tasks
 import test_tabs { BrowserTab, css }
 import server/saved_state
-import server/scenarios { TestClient, kill, start, wait }
+import server/scenarios { kill, start, wait }
 import ../share/hike { CarChange, Choice }
 import ../share/seating { queue_of }
 import ./helpers {
   Line, ask_to_swap, asking, cancel_hike, changing, held_mail_after, id_on, joined, lines_of,
   mail_after, move_into, moving, phones_seen, ride, seating_of, setting_phone, signed_in,
-  swaps_seen, three_car_hike, three_cars, withdraw,
+  swaps_seen, three_car_hike, three_car_lines, three_cars, wait_until_it_sets_off, withdraw,
 }
 import ./hikes
 import ./main { play }
@@ -21,9 +21,6 @@ with scenarios
 fn endings(hike: Str, id: Str) -> List<ExportCall<()>> {
   [Server.seats.accept(hike, id), Server.seats.decline(hike, id), Server.seats.take_back(hike, id)]
 }
-
-// The history since the nine signed up.
-fn new_lines(client: TestClient, hike: Str) -> List<Line> { lines_of(client, hike)[9..] }
 
 const only_riders = "Only a rider who's going can change car."
 const seat_has_gone = "That seat has gone, so you've kept your own."
@@ -72,7 +69,8 @@ test "a rider moves in a full group, which lets nobody in, and stays there throu
     expect move_into(signed_in("hal"), hike, "lee") fails e and e.message == only_riders
     expect seating_of(lee, hike) == "[lee ann] [cy dee eve] [fay bo gus] hal"
     car_changes = [CarChange { driver: "fay", riders: ["bo"] }]
-    expect new_lines(lee, hike) == [Line { actor: "bo", deed: :moved("fay"), car_changes }]
+    expect lines_of(lee, hike, after: three_car_lines)
+      == [Line { actor: "bo", deed: :moved("fay"), car_changes }]
     expect phones_seen(bo, hike) == ["55500", "55503", "55504"]
 
     kill()
@@ -137,7 +135,7 @@ test "two riders swap, which nobody else sees coming or can do for them, and kee
   play(() => {
     ((lee, hike), ann, gus) = (three_car_hike(), signed_in("ann"), signed_in("gus"))
     id = ask_to_swap(ann, hike, "gus")
-    expect swaps_seen(gus, hike) == [id] and new_lines(lee, hike).is_empty()
+    expect swaps_seen(gus, hike) == [id] and lines_of(lee, hike, after: three_car_lines).is_empty()
     for other in ["lee", "bo", "fay", "admin"].map(signed_in) {
       expect swaps_seen(other, hike).is_empty()
       for call in endings(hike, id) { expect other.send(call) fails e and e.message == has_ended }
@@ -152,7 +150,8 @@ test "two riders swap, which nobody else sees coming or can do for them, and kee
       CarChange { driver: "lee", riders: ["gus"] },
       CarChange { driver: "fay", riders: ["ann"] },
     ]
-    expect new_lines(lee, hike) == [Line { actor: "gus", deed: :swapped("ann"), car_changes }]
+    expect lines_of(lee, hike, after: three_car_lines)
+      == [Line { actor: "gus", deed: :swapped("ann"), car_changes }]
 
     withdraw(signed_in("fay"), hike)
     expect seating_of(lee, hike) == "[lee ann bo] [cy dee eve] gus hal"
@@ -245,7 +244,7 @@ test "a hike that closes keeps its cars, and ends its requests" {
     move_into(dee, hike, "cy")
     id = ask_to_swap(signed_in("ann"), hike, "dee")
 
-    if is_canceled { cancel_hike(lee, hike) } else { wait(119h) }
+    if is_canceled { cancel_hike(lee, hike) } else { wait_until_it_sets_off() }
     closed = if is_canceled {
       "This hike has been canceled."
     } else {
@@ -304,7 +303,7 @@ test "a swap is saved whole or not at all, even if the server crashes or its dis
     id = ask_to_swap(signed_in("ann"), hike, "gus")
     wait(1m)
     _ = simulate(() => gus.post_call(Server.seats.accept(hike, id)))
-    if new_lines(lee, hike).is_empty() {
+    if lines_of(lee, hike, after: three_car_lines).is_empty() {
       expect seating_of(lee, hike) == three_cars and swaps_seen(gus, hike) == [id]
     } else {
       expect seating_of(lee, hike) == "[lee bo gus] [cy dee eve] [fay ann] hal"
@@ -447,7 +446,7 @@ test "a request is declined or taken back on the car lists, which offer nothing 
     expect seating_of(lee, hike) == three_cars
 
     tab.close()
-    wait(119h)
+    wait_until_it_sets_off()
     expect signed_in("dee").open_tab("/hikes/{hike}").count(css(".swap, .car button")) == 0
   })
 }

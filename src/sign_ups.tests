@@ -5,7 +5,7 @@ import server/scenarios { TestClient, anonymous, kill, start, wait }
 import ../share/seating { Travel }
 import ./helpers {
   changing, drive, joined, lees_hike, member, own_sign_up, ride, ridge_walk, seating_of, signed_in,
-  signing_up, three_car_hike,
+  signing_up, three_car_hike, wait_until_it_sets_off,
 }
 import ./hikes
 import ./leading { NewHike }
@@ -427,7 +427,7 @@ test "after 20 changes in a day, a member can only offer less or withdraw" {
 test "the list is closed once the hike has set off" with test_tabs {
   play(() => {
     (_, hike) = lees_hike()
-    wait(119h)
+    wait_until_it_sets_off()
     lee = signed_in("lee")
     closed = "This hike has already set off."
     offering = changing(lee, hike, :driver(2))
