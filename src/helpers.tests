@@ -99,6 +99,17 @@ pub fn disable(staff: TestClient, name: Str) { change_account(staff, id_of(staff
 
 pub fn enable(staff: TestClient, name: Str) { change_account(staff, id_of(staff, name), :enable) }
 
+// Returns false if the name is refused as someone else's.
+pub fn rename(person: TestClient, name: Str) -> Bool {
+  seen = person.send(Server.profile.mine())
+  _ = person.send(Server.profile.update(Edit.of(seen, Profile { ..seen, name }))) catch refusal {
+    expect refusal.message.contains("already has that name")
+    return false
+  }
+
+  true
+}
+
 pub fn setting_phone(person: TestClient, phone: Str) -> ExportCall<Profile> {
   seen = person.send(Server.profile.mine())
   Server.profile.update(Edit.of(seen, Profile { ..seen, phone: Phone.of(Text(phone)) }))
@@ -136,6 +147,20 @@ pub fn three_car_hike() -> (TestClient, Text) {
   wait(1m)  // for the mail about those
   expect seating_of(lee, hike) == three_cars
   (lee, hike)
+}
+
+// A full group, in which Ann has the last seat. Returns Lee, who leads it, and the hike's id.
+pub fn anns_hike() -> (TestClient, Text) {
+  (lee, hike) = lees_hike(limit: 4, travel: :driver(3))
+  for name in ["bo", "cy", "ann", "dee"] { ride(member(name), hike) }
+  wait(1m)  // for the mail about those
+  expect seating_of(lee, hike) == "[lee bo cy ann] dee"
+  (lee, hike)
+}
+
+// Ann's hike, with another meeting place.
+pub fn at_the_pub(day: Int = 6) -> Details {
+  Details { ..ridge_walk(limit: 4, day), meeting_place: "The pub" }
 }
 
 // For a ridge walk that's on its usual day.

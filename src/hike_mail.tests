@@ -2,12 +2,14 @@ import calls { Edit }
 import server/scenarios { checkpoint, set_peer, wait }
 import ../share/hike { Choice, Title }
 import ./helpers {
-  cancel_hike, changing, drive, held_mail_after, invited, lees_hike, mail_after, mail_to, march,
-  member, ride, ridge_walk, seating_of, signed_in, three_car_hike, update_hike, withdraw,
+  ask_to_swap, asking, cancel_hike, changing, disable, drive, enable, held_mail_after, invited,
+  lees_hike, mail_after, mail_to, march, member, ride, ridge_walk, seating_of, signed_in,
+  three_car_hike, update_hike, withdraw,
 }
 import ./main { play }
 import ./people
 import ./profile { Profile }
+import ./seats
 import ./state { Hike, SignUp }
 
 test "just the people whom a change affects are told" with scenarios {
@@ -22,6 +24,57 @@ test "just the people whom a change affects are told" with scenarios {
     expect mail_after(hike, () => update_hike(lee, hike, ridge_walk(day: 7)))
       == ["ann new_meeting", "bo new_meeting"]
     expect mail_after(hike, () => cancel_hike(lee, hike)) == ["ann canceled", "bo canceled"]
+  })
+}
+
+// Does something, and gives the subject and the first line of each mail that it sends Ann.
+fn ann_reads(act: fn()) -> List<Text> {
+  since = checkpoint()
+  act()
+  wait(1m)
+  mails = since.outgoing_calls("MAIL ann@example.com")
+  mails.flat_map(mail => [mail.header("Subject"), copy mail.body.lines()[0]])
+}
+
+test "each kind of news has its own subject and words" with scenarios {
+  play(() => {
+    ((lee, hike), ann, gus) = (three_car_hike(), signed_in("ann"), signed_in("gus"))
+    expect ann_reads(() => gus.send(Server.seats.decline(hike, ask_to_swap(ann, hike, "gus"))))
+      == ["Your swap was declined: Ridge Walk", "gus has declined to swap. You've kept your seat."]
+    expect ann_reads(() => gus.send(asking(gus, hike, "ann"))) == [
+      "Will you swap seats?: Ridge Walk",
+      "gus has asked to swap seats with you. You can accept or decline on the hike's page.",
+    ]
+    expect ann_reads(() => withdraw(lee, hike))
+      == ["You have a new driver: Ridge Walk", "You're still going, in a different car."]
+    expect ann_reads(() => update_hike(lee, hike, ridge_walk(day: 7))) == [
+      "New time or meeting place: Ridge Walk",
+      "When or where we meet has changed. Please check that you can still come.",
+    ]
+
+    disable(lee, "fay")
+    wait(1m)
+    expect ann_reads(() => disable(lee, "cy")) == [
+      "You're back on the waiting list: Ridge Walk",
+      "There's no longer a place for you. You've kept your turn, and we'll write if that changes.",
+    ]
+
+    disable(lee, "ann")
+    expect ann_reads(() => enable(lee, "ann")) == [
+      "You're on the waiting list: Ridge Walk",
+      "Your sign-up is no longer on hold, and you're on the waiting list. You've kept your turn, and we'll write if you get a place.",
+    ]
+    expect ann_reads(() => enable(lee, "cy")) == [
+      "You have a place: Ridge Walk",
+      "You're off the waiting list, and going. If you can't come, please withdraw.",
+    ]
+
+    ann_again = signed_in("ann")
+    _ = ann_again.send(changing(ann_again, hike, :driver(1)))
+    expect ann_reads(() => withdraw(signed_in("dee"), hike))
+      == ["Your riders have changed: Ridge Walk", "There's a change to who's in your car."]
+    expect ann_reads(() => cancel_hike(lee, hike))
+      == ["Canceled: Ridge Walk", "This hike has been called off. Its page says why."]
   })
 }
 

@@ -4,8 +4,8 @@ import server/scenarios
 import ../share/hike { Choice }
 import ../share/seating { Travel }
 import ./helpers {
-  cancel_hike, changing, drive, lees_hike, lines_of, mail_after, member, own_sign_up, ride,
-  ridge_walk, update_hike, withdraw,
+  Line, anns_hike, cancel_hike, changing, drive, lees_hike, lines_of, mail_after, member,
+  own_sign_up, rename, ride, ridge_walk, signed_in, update_hike, withdraw,
 }
 import ./hikes
 import ./leading { NewHike }
@@ -44,6 +44,29 @@ test "a hike's history says who did what, and who moved because of it" with scen
       "ann asked for a seat.",
       "lee posted the hike, and asked for a seat.",
     ]
+  })
+}
+
+test "a line shows people's present names, and a new name adds none" with scenarios {
+  play(() => {
+    ((lee, hike), bo) = (anns_hike(), signed_in("bo"))
+    withdraw(bo, hike)
+    expect rename(bo, "Bo Lind") and rename(signed_in("dee"), "Dee Park")
+    expect lines_of(lee, hike, after: 5)
+      == [Line { actor: "Bo Lind", deed: :withdrew(:rider), promoted: ["Dee Park"] }]
+  })
+}
+
+test "the history shows its latest 200 lines" with scenarios {
+  play(() => {
+    (lee, hike) = anns_hike()
+    for i in 0..195 { update_hike(lee, hike, ridge_walk(limit: 5 - i % 2)) }
+    full = lines_of(lee, hike)
+    expect full.size == 200 and full[0] == Line { actor: "lee", deed: :posted(:driver(3)) }
+
+    update_hike(lee, hike, ridge_walk(limit: 4))
+    latest = lines_of(lee, hike)
+    expect latest.size == 200 and latest[0] == Line { actor: "bo", deed: :signed_up(:rider) }
   })
 }
 

@@ -6,9 +6,9 @@ import server/saved_state
 import server/scenarios { TestClient, kill, start, wait }
 import ../share/hike { CarChange, Choice }
 import ./helpers {
-  AccountChange, Line, cancel_hike, change_account, changing, disable, drive, enable, id_of,
-  invited, lees_hike, lines_of, mail_after, member, own_sign_up, phones_seen, ride, ridge_walk,
-  seating_of, setting_phone, signed_in, three_car_hike, wait_until_it_sets_off,
+  AccountChange, Line, anns_hike, cancel_hike, change_account, changing, disable, drive, enable,
+  id_of, invited, lees_hike, lines_of, mail_after, member, own_sign_up, phones_seen, ride,
+  ridge_walk, seating_of, setting_phone, signed_in, three_car_hike, wait_until_it_sets_off,
 }
 import ./hikes
 import ./leading { NewHike }
@@ -107,6 +107,19 @@ test "a rider who's made a newcomer again is on hold until he's let in" {
 
     change_account(lee, id_of(lee, "bo"), :let_in)
     expect seating_of(lee, hike) == at_first
+  })
+}
+
+test "a leader may enable someone whom an admin disabled, and each line names who did it" {
+  play(() => {
+    (lee, hike) = anns_hike()
+    disable(signed_in("admin"), "ann")
+    enable(lee, "ann")
+    expect seating_of(lee, hike) == "[lee bo cy ann] dee"
+    expect lines_of(lee, hike, after: 5) == [
+      Line { actor: "Admin", deed: :put_on_hold("ann"), promoted: ["dee"] },
+      Line { actor: "lee", deed: :took_off_hold("ann"), bumped: ["dee"] },
+    ]
   })
 }
 

@@ -1,8 +1,9 @@
+import calls { ExportCall }
 import test_tabs { css }
-import server/scenarios { wait }
+import server/scenarios { TestClient, wait }
 import ./helpers {
-  cancel_hike, invited, lees_hike, member, ride, ridge_walk, seating_of, signed_in, signing_up,
-  update_hike, withdraw,
+  Line, anns_hike, at_the_pub, cancel_hike, invited, lees_hike, lines_of, mail_after, member,
+  own_sign_up, ride, ridge_walk, seating_of, signed_in, signing_up, update_hike, withdraw,
 }
 import ./hikes
 import ./main { play }
@@ -114,5 +115,72 @@ test "a screen that shows a hike's old date can't sign up, save or cancel" {
     expect ann.send(joining) fails e and e.message.contains("has just changed")
     expect lee.send(saving) fails e and e.code == "changed_elsewhere"
     expect lee.send(canceling) fails e and e.code == "changed_elsewhere"
+  })
+}
+
+test "a new title, grade, length and description are shown, with no mail and no line"
+    with test_tabs {
+  play(() => {
+    (lee, hike) = anns_hike()
+    scramble = Details {
+      ..ridge_walk(limit: 4),
+      title: "Summit Scramble",
+      grade: :strenuous,
+      length: "30 km",
+      description: "Bring crampons.",
+    }
+
+    expect mail_after(hike, () => update_hike(lee, hike, scramble)).is_empty()
+    expect lines_of(lee, hike).size == 5
+
+    tab = signed_in("ann").open_tab("/hikes/{hike}")
+    for text in ["Summit Scramble", "Strenuous", "30 km", "Bring crampons."] {
+      expect tab.screen().contains(text)
+    }
+  })
+}
+
+test "a new limit and a new meeting place in one save each get their line and their mail" {
+  play(() => {
+    (lee, hike) = anns_hike()
+    mail = mail_after(hike, () => update_hike(lee, hike, Details { ..at_the_pub(), limit: 3 }))
+    expect seating_of(lee, hike) == "[lee bo cy] ann dee"
+    expect lines_of(lee, hike, after: 5) == [
+      Line { actor: "lee", deed: :changed_limit(3), bumped: ["ann"] },
+      Line { actor: "lee", deed: :changed_meeting },
+    ]
+    expect mail.sorted() == [
+      "ann lost_place", "ann new_meeting", "bo new_meeting", "cy new_meeting", "dee new_meeting",
+    ]
+  })
+}
+
+// The call has a text of `limit` characters. A longer one wouldn't fit its type, so that's written
+// into the request.
+fn check_limit<T: Owned>(client: TestClient, limit: Int, call: ExportCall<T>) {
+  longest = "é".repeat(limit)
+  expect call.body.contains(longest)
+  expect client.post(call.path, call.body.replace(longest, "{longest}é")).status() == 400
+  expect client.post(call.path, call.body).status() == 200
+}
+
+test "limits count characters, not bytes" {
+  play(() => {
+    (lee, hike) = anns_hike()
+    (seen, own) = (lee.send(Server.hikes.one(hike)), own_sign_up(lee, hike))
+    for (limit, details) in [
+      (80, Details { ..seen.details, title: "é".repeat(80) }),
+      (120, Details { ..seen.details, meeting_place: "é".repeat(120) }),
+      (40, Details { ..seen.details, length: "é".repeat(40) }),
+      (4_000, Details { ..seen.details, description: "é".repeat(4_000) }),
+    ] {
+      check_limit(lee, limit, Server.leading.update(hike, Edit.of(seen.details, details)))
+      expect lee.send(Server.hikes.one(hike)).details == details
+      update_hike(lee, hike, seen.details)
+    }
+
+    noting = Edit.of(own.choice, Choice { ..own.choice, note: "é".repeat(120) })
+    check_limit(lee, 120, Server.sign_ups.change(hike, own.turn, noting))
+    check_limit(lee, 200, Server.leading.cancel(Seen.of(seen.meeting), "é".repeat(200)))
   })
 }

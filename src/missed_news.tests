@@ -4,11 +4,10 @@ import tasks
 import server/scenarios {
   Checkpoint, TestClient, checkpoint, kill, set_disk_fault, set_peer, start, wait,
 }
-import ../share/hike { Details }
 import ./helpers {
-  AccountChange, cancel_hike, change_account, disable, enable, id_of, invited, lees_hike, lines_of,
-  mail_after, mail_on_any_hike_after, mail_to, member, ride, ridge_walk, seating_of, signed_in,
-  update_hike, wait_until_it_sets_off,
+  AccountChange, anns_hike, at_the_pub, cancel_hike, change_account, disable, enable,
+  held_mail_after, id_of, invited, lines_of, mail_after, mail_on_any_hike_after, mail_to, member,
+  ride, ridge_walk, seating_of, signed_in, update_hike, wait_until_it_sets_off,
 }
 import ./hike_mail { News }
 import ./hikes
@@ -17,19 +16,6 @@ import ./main { play }
 import ./people
 
 with scenarios
-
-// Returns Lee, who leads it, and the hike's id.
-fn anns_hike() -> (TestClient, Text) {
-  (lee, hike) = lees_hike(limit: 4, travel: :driver(3))
-  for name in ["bo", "cy", "ann", "dee"] { ride(member(name), hike) }
-  wait(1m)  // for the mail about those
-  expect seating_of(lee, hike) == "[lee bo cy ann] dee"
-  (lee, hike)
-}
-
-fn at_the_pub(day: Int = 6) -> Details {
-  Details { ..ridge_walk(limit: 4, day), meeting_place: "The pub" }
-}
 
 fn ann_hears_nothing_of(act: fn()) {
   expect not mail_on_any_hike_after(act).any(it => it.starts_with("ann "))
@@ -91,6 +77,19 @@ test "a change from before someone was out isn't told again" {
     (lee, hike) = anns_hike()
     expect mail_after(hike, () => update_hike(lee, hike, at_the_pub())).has("ann new_meeting")
     ann_hears_nothing_of(() => disable(lee, "ann"))
+    expect mail_after(hike, () => enable(lee, "ann")) == ann_is_back
+  })
+}
+
+test "a mail that was still held up when its reader left is dropped for good" {
+  play(() => {
+    ((lee, hike), since) = (anns_hike(), checkpoint())
+    _ = held_mail_after(hike, () => {
+      update_hike(lee, hike, ridge_walk(limit: 4, day: 7))
+      disable(lee, "ann")
+    })
+
+    expect mail_to("ann", since).is_empty() and news_of(hike, "bo", since) == ["new_meeting"]
     expect mail_after(hike, () => enable(lee, "ann")) == ann_is_back
   })
 }

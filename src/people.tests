@@ -1,7 +1,7 @@
 import test_tabs { css }
 import server/scenarios { anonymous, becomes_true, checkpoint }
 import ./account
-import ./helpers { id_of, invited, joined, mailed_code, signed_in }
+import ./helpers { anns_hike, id_of, invited, joined, mailed_code, seating_of, signed_in }
 import ./main { play }
 import ./reset
 import ./hikes
@@ -26,6 +26,27 @@ test "an admin invites someone as a leader, demotes them, and disables them"
     office.click("Change ann@example.com")
     office.click("Disable")
     expect ann.send(Server.people.list()) fails e and e.kind is :signed_out
+  })
+}
+
+test "withdrawing an invitation ends its link, unless it has been accepted" with scenarios {
+  play(() => {
+    ((lee, hike), first) = (anns_hike(), checkpoint())
+    inviting = Server.people.invite("Pat", "pat@example.com", :member)
+    lee.send(inviting)
+    old_code = mailed_code("pat", first)
+    lee.send(Server.people.withdraw(id_of(lee, "pat")))
+    expect not lee.send(Server.people.list()).any(it => it.email == "pat@example.com")
+    expect anonymous().send(Server.reset.set_password(old_code, "a-password")) fails e
+      and e.message == "This link has been used or has expired."
+
+    second = checkpoint()
+    lee.send(inviting)
+    anonymous().send(Server.reset.set_password(mailed_code("pat", second), "a-password"))
+    expect signed_in("pat").send(Server.account.my_name()) == "Pat"
+
+    expect lee.send(Server.people.withdraw(id_of(lee, "bo"))) fails _
+    expect seating_of(signed_in("bo"), hike) == "[lee bo cy ann] dee"
   })
 }
 

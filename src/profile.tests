@@ -1,10 +1,10 @@
 import test_tabs { css }
 import unicode
-import server/scenarios { TestClient, wait }
+import server/scenarios { wait }
 import ./account
 import ./helpers {
-  cancel_hike, drive, id_of, invited, joined, lees_hike, member, phones_seen, ride, setting_phone,
-  signed_in, withdraw,
+  cancel_hike, drive, id_of, invited, joined, lees_hike, member, phones_seen, rename, ride,
+  setting_phone, signed_in, withdraw,
 }
 import ./hikes
 import ./main { play }
@@ -94,17 +94,6 @@ test "a leader who withdraws still sees the numbers, but not once they're demote
 
 // ## Names
 
-// Returns false if the name is refused as someone else's.
-fn rename(person: TestClient, name: Str) -> Bool {
-  seen = person.send(Server.profile.mine())
-  _ = person.send(Server.profile.update(Edit.of(seen, Profile { ..seen, name }))) catch refusal {
-    expect refusal.message.contains("already has that name")
-    return false
-  }
-
-  true
-}
-
 test "a member can't take another's name, but a newcomer can, and keeps it" {
   play(() => {
     (bo, cy, nia, admin) = (member("bo"), member("cy"), joined("nia"), signed_in("admin"))
@@ -117,6 +106,13 @@ test "a member can't take another's name, but a newcomer can, and keeps it" {
     for person in [nia, cy] {
       expect person.send(setting_phone(person, "55501")) == Profile { name: "Cy", phone: "55501" }
     }
+  })
+}
+
+// README.md gives this limit.
+test "the check doesn't pair Turkish capitals" {
+  play(() => {
+    expect rename(member("ann"), "Işık") and rename(member("bo"), "IŞIK")
   })
 }
 
