@@ -88,11 +88,15 @@ pub fn plan(db: State, viewer: Member, hike_id: Str) -> Plan {
     succeeds and result == seating.plan(db.queue(hike_id), saved.details.limit)
   }
 
-  seating.plan(queue(db, viewer, hike_id), hike(db, viewer, hike_id).details.limit)
+  db.plan(hike_id, hike(db, viewer, hike_id))
 }
 
 pub fn lineup(db: State, viewer: Member, hike_id: Str) -> Lineup {
-  db.lineup(hike_id, plan(db, viewer, hike_id))
+  db.lineup(hike_id, hike(db, viewer, hike_id))
+}
+
+pub fn queue_and_lineup(db: State, _viewer: Member, hike_id: Str, found: Hike) -> (List<Walker>, Lineup) {
+  db.queue_and_lineup(hike_id, found)
 }
 
 // The newest come first.
@@ -137,7 +141,7 @@ pub spec fn may_see_number(
   if db.is_on_hold(hike_id, owner_id) or db.out_of_club.row(owner_id) is not none { return false }
   if viewer_id == found.leader_id and rank >= Role.leader.rank() { return true }
 
-  any car in db.lineup(hike_id, seating.plan(db.queue(hike_id), found.details.limit)).cars() {
+  any car in db.seat(hike_id, seating.plan(db.queue(hike_id), found.details.limit)).cars() {
     aboard = [car.driver] + car.riders
     aboard.any(it => it.id == viewer_id)
       and (owner_id == found.leader_id or aboard.any(it => it.id == owner_id))

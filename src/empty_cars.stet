@@ -41,7 +41,7 @@ export mutation ride_instead(
   }
 
   // In the lists that everyone then sees, the same people go and wait, and nobody else has moved.
-  claim if succeeds and db.lineup(hike_id, plan_in(db, hike_id)) returns shown_next {
+  claim if succeeds and db.seat(hike_id, plan_in(db, hike_id)) returns shown_next {
     has_moved_just(shown, shown_next, user.id, driver_id)
   }
 

@@ -238,15 +238,11 @@ fn send(mailer: Mailer, site_url: Href, notice: Notice) -> Bool {
   true
 }
 
-fn lineup_now(db: State, hike_id: Str, hike: Hike) -> Lineup {
-  db.lineup(hike_id, seating.plan(db.queue(hike_id), hike.details.limit))
-}
-
 fn describe(db: State, notice: Notice, hike: Hike) -> Text {
   (text, other_rider) = (notice.news.text, on_one_line(account.name_of(db, notice.other_rider_id)))
   match notice.news {
     :got_place | :new_driver | :new_riders =>
-      "{text}\n\n{describe_car(lineup_now(db, notice.hike_id, hike), notice.member_id)}"
+      "{text}\n\n{describe_car(db.lineup(notice.hike_id, hike), notice.member_id)}"
     :lost_place | :back_and_waiting | :new_meeting | :canceled => text
     :swap_asked => "{other_rider} has asked to swap seats with you. {text}"
     :swap_declined => "{other_rider} has declined to swap. {text}"
@@ -273,7 +269,7 @@ fn names(walkers: [Walker]) -> Text {
 fn is_still_true(db: State, notice: Notice, now: Moment) -> Bool {
   hike = db.hikes.get(notice.hike_id) else return false
   is_on_list = hike.is_open(now) and db.sign_ups.has((notice.hike_id, notice.member_id))
-  lineup = lineup_now(db, notice.hike_id, hike)
+  lineup = db.lineup(notice.hike_id, hike)
   (is_going, is_riding) =
     (lineup.plan.is_going(notice.member_id), lineup.rides.has(notice.member_id))
   has_same_car = is_going and lineup.companion_ids(notice.member_id) == notice.companion_ids

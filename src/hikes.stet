@@ -23,9 +23,9 @@ pub data Listing {
 fn listing(db: State, viewer: Member, now: Moment, id: Str, hike: Hike) -> Listing {
   claim result.id == id and result.details == hike.details
   claim result.plan == seating.plan(db.queue(id), hike.details.limit)
-  claim result.standing == db.lineup(id, result.plan).standing(viewer.id)
+  claim result.standing == db.seat(id, result.plan).standing(viewer.id)
 
-  lineup = db.lineup(id, seating.plan(access.queue(db, viewer, id), hike.details.limit))
+  (_, lineup) = access.queue_and_lineup(db, viewer, id, hike)
   Listing {
     id,
     details: hike.details,
@@ -88,7 +88,7 @@ pub data HikePage {
 export query one(user: User, db: State, now: Now, id: Text) -> HikePage {
   viewer = access.member(user)
   hike = access.hike(db, viewer, id)
-  queue = access.queue(db, viewer, id)
+  (queue, lineup) = access.queue_and_lineup(db, viewer, id, hike)
   HikePage {
     id,
     details: hike.details,
@@ -98,7 +98,7 @@ export query one(user: User, db: State, now: Now, id: Text) -> HikePage {
     may_manage: viewer.may_manage(hike) and hike.is_open(now),
     queue,
     on_hold: access.on_hold(db, viewer, id),
-    lineup: db.lineup(id, seating.plan(queue, hike.details.limit)),
+    lineup,
     contacts: access.contacts(db, viewer, id, now),
     viewer_id: viewer.id,
     own: access.own_sign_up(db, viewer, id).map(saved => OwnSignUp(id, saved)),
@@ -113,7 +113,7 @@ pub proof fn a_page_has_its_hikes_plan(user: User, db: State, now: Now, id: Text
       and page.queue == db.queue(id)
       and page.on_hold == db.on_hold(id)
       and page.lineup.plan == seating.plan(page.queue, page.details.limit)
-      and page.lineup.rides == db.lineup(id, page.lineup.plan).rides
+      and page.lineup.rides == db.seat(id, page.lineup.plan).rides
       and page.viewer_id == user.id
   }
 }

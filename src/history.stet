@@ -60,7 +60,7 @@ pub spec fn has_told(hike_id: Str, moved: Moves) -> Bool {
 pub spec fn lineup_in(db: State, hike_id: Str) -> Lineup {
   require hike_id.size <= Size.max_items()
 
-  db.lineup(hike_id, plan_in(db, hike_id))
+  db.seat(hike_id, plan_in(db, hike_id))
 }
 
 pub spec fn plan_in(db: State, hike_id: Str) -> Plan {
@@ -91,7 +91,7 @@ pub spec fn has_kept_cars(before: State, after: State, hike_id: Str) -> Bool {
 
 // To a proof, this is none if it runs out of memory.
 fn kept_cars(db: State, hike_id: Str, before: Plan, after: Plan) -> Lineup? {
-  lineups.seat(after, db.lineup(hike_id, before).rides)
+  lineups.seat(after, db.seat(hike_id, before).rides)
 }
 
 // Call this after the deed. If that could have moved anyone, pass the plan from before it. The cars
@@ -119,7 +119,7 @@ pub fn follow_plan(
   before: Plan,
   after: Plan,
 ) {
-  earlier = db.lineup(hike_id, before)
+  earlier = db.seat(hike_id, before)
   save_lineup(edit db, edit tx, hike_id, deed, earlier, lineups.seat(after, earlier.rides))
 }
 

@@ -3,7 +3,6 @@
 import server/backend { Tx }
 import server/rules
 import ../share/hike { Deed }
-import ../share/seating
 import ./hike_mail
 import ./history
 import ./people
@@ -86,14 +85,14 @@ fn set_hold(edit db: State, edit tx: Tx, hike_id: Str, member_id: Str, is_held: 
     return
   }
 
-  before = seating.plan(db.queue(hike_id), hike.details.limit)
+  before = db.plan(hike_id, hike)
   if is_held {
     db.holds.put((hike_id, member_id), ())
   } else {
     db.holds.remove((hike_id, member_id))
   }
 
-  after = seating.plan(db.queue(hike_id), hike.details.limit)
+  after = db.plan(hike_id, hike)
 
   deed: Deed = if is_held { :put_on_hold(member_id) } else { :took_off_hold(member_id) }
   history.follow_plan(edit db, edit tx, hike_id, deed, before, after)

@@ -28,7 +28,7 @@ const seat_has_gone = "That seat has gone, so you've kept your own."
 // ## Data from before cars were kept
 
 fn saved_cars(db: State) -> List<Text> {
-  cars = db.lineup("ridge", seating.plan(db.queue("ridge"), 8)).cars()
+  cars = db.seat("ridge", seating.plan(db.queue("ridge"), 8)).cars()
   cars.map(car => ([car.driver] + car.riders).map(it => it.id).join(" "))
 }
 

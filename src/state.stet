@@ -89,14 +89,32 @@ pub type State {
 
 pub State is store.Tables
 
-// Puts a hike's riders in the cars that were last saved for them.
-pub fn State.lineup(self, hike_id: Str, take plan: Plan) -> Lineup {
+// ## A hike as it now stands
+//
+// The server gets every plan and lineup from here. Claims spell them out again, as a check on these.
+
+pub fn State.plan(self, hike_id: Str, hike: Hike) -> Plan { hike.plan(@queue(hike_id)) }
+
+pub fn State.lineup(self, hike_id: Str, hike: Hike) -> Lineup {
+  @seat(hike_id, @plan(hike_id, hike))
+}
+
+// For a caller that needs both, this reads the sign-ups just once.
+pub fn State.queue_and_lineup(self, hike_id: Str, hike: Hike) -> (List<Walker>, Lineup) {
+  queue = @queue(hike_id)
+  lineup = @seat(hike_id, hike.plan(queue))
+  (queue, lineup)
+}
+
+fn Hike.plan(self, queue: [Walker]) -> Plan { seating.plan(queue, @details.limit) }
+
+// Puts a plan's riders in the cars that were last saved for them.
+pub fn State.seat(self, hike_id: Str, take plan: Plan) -> Lineup {
   lineups.seat(plan, @saved_rides(hike_id))
 }
 
 fn State.driver_of(self, hike_id: Str, member_id: Str) -> Text? {
-  hike = try @hikes.get(hike_id)
-  @lineup(hike_id, seating.plan(@queue(hike_id), hike.details.limit)).rides.get(member_id)
+  @lineup(hike_id, try @hikes.get(hike_id)).rides.get(member_id)
 }
 
 pub fn State.saved_rides(self, hike_id: Str) -> Rides { @rides.get(hike_id) else Map() }
@@ -160,7 +178,7 @@ pub proof fn each_sign_up_is_in_the_queue_or_on_hold(db: State, hike_id: Text, i
 pub proof fn a_hike_with_no_saved_cars_fills_them_in_turn(db: State, hike_id: Text, limit: Size) {
   require db.rides.row(hike_id) is none
 
-  claim car_promises.is_filled_in_turn(db.lineup(hike_id, seating.plan(db.queue(hike_id), limit)))
+  claim car_promises.is_filled_in_turn(db.seat(hike_id, seating.plan(db.queue(hike_id), limit)))
 
   car_promises.with_no_saved_cars_each_is_filled_in_turn(
     db.queue(hike_id),
@@ -180,6 +198,8 @@ pub spec fn State.is_signed_up_as(self, hike_id: Str, walker: Walker) -> Bool {
     and walker.note == saved.choice.note
     and walker.name == (@names.row(walker.id) else "")
 }
+
+// ## The store
 
 pub const database = saved_state.Database<State>.new()
 
