@@ -3,7 +3,7 @@
 import unicode
 import server/members
 import server/private_rows { Private }
-import server/saved_state
+import server/saved_state { Tx }
 import server/store
 import ../share/car_promises
 import ../share/hike { CarChange, Choice, Deed, Details, Reason, Status }
@@ -91,7 +91,8 @@ pub State is store.Tables
 
 // ## A hike as it now stands
 //
-// The server gets every plan and lineup from here. Claims spell them out again, as a check on these.
+// The server gets every plan and lineup from here. Claims spell them out again, as a check on
+// these.
 
 pub fn State.plan(self, hike_id: Str, hike: Hike) -> Plan { hike.plan(@queue(hike_id)) }
 
@@ -111,10 +112,6 @@ fn Hike.plan(self, queue: [Walker]) -> Plan { seating.plan(queue, @details.limit
 // Puts a plan's riders in the cars that were last saved for them.
 pub fn State.seat(self, hike_id: Str, take plan: Plan) -> Lineup {
   lineups.seat(plan, @saved_rides(hike_id))
-}
-
-fn State.driver_of(self, hike_id: Str, member_id: Str) -> Text? {
-  @lineup(hike_id, try @hikes.get(hike_id)).rides.get(member_id)
 }
 
 pub fn State.saved_rides(self, hike_id: Str) -> Rides { @rides.get(hike_id) else Map() }
@@ -220,204 +217,29 @@ pub State is saved_state.Stored {
 
   // This runs after every change, whichever mutation, job or sign-up made it. If a rule is broken,
   // nothing is saved. It's proved that none is, and state.tests breaks each on purpose.
-  fn rules(before: State, after: State, edit tx: saved_state.Tx) {
+  fn rules(before: State, after: State, edit tx: Tx) {
+    // A new table won't compile until it's listed here, as a reminder to give it rules.
     State {
-      names,
-      phones,
-      hikes,
-      sign_ups,
-      next_turn,
-      events,
-      out_of_club,
-      holds,
-      missed,
-      rides,
-      swaps,
-      asked_at,
+      names: _,
+      phones: _,
+      hikes: _,
+      sign_ups: _,
+      next_turn: _,
+      events: _,
+      out_of_club: _,
+      holds: _,
+      missed: _,
+      rides: _,
+      swaps: _,
+      asked_at: _,
     } = after
 
-    is_leader = tx.role >= Role.leader.rank()
-
-    only_own_name = names.all_changes(before.names, (member_id, _, _) => member_id == tx.user_id)
-    kept_only_own_name =
-      tx.keeps_rule("only a leader can set someone else's name", only_own_name or is_leader)
-    proved require kept_only_own_name
-
-    only_own_phone = phones.all_changes(before.phones, (member_id, _, _) => member_id == tx.user_id)
-    kept_only_own_phone =
-      tx.keeps_rule("nobody changes someone else's phone number", only_own_phone)
-    proved require kept_only_own_phone
-
-    posted_by_leader = hikes.all_new_values(
-      before.hikes,
-      hike => hike.leader_id,
-      id => id == tx.user_id and is_leader,
-    )
-    kept_posted_by_leader =
-      tx.keeps_rule("only a leader posts a hike, and in their own name", posted_by_leader)
-    proved require kept_posted_by_leader
-
-    only_its_leader = hikes.all_old_rows(before.hikes, hike => {
-      (hike.leader_id == tx.user_id and is_leader) or tx.role >= Role.admin.rank()
-    })
-
-    kept_only_its_leader =
-      tx.keeps_rule("only its leader or an admin changes a hike", only_its_leader)
-    proved require kept_only_its_leader
-
-    still_open = hikes.all_old_rows(before.hikes, hike => hike.is_open(tx.now))
-    kept_still_open =
-      tx.keeps_rule("a hike that has set off or been canceled doesn't change", still_open)
-    proved require kept_still_open
-
-    only_own =
-      sign_ups.all_changes(before.sign_ups, ((_, member_id), _, _) => member_id == tx.user_id)
-    kept_only_own = tx.keeps_rule("nobody changes another member's sign-up or seat offer", only_own)
-    proved require kept_only_own
-
-    by_member = sign_ups.all_changes(before.sign_ups, (_, _, _) => tx.role >= Role.member.rank())
-    kept_by_member = tx.keeps_rule("nobody signs up until they've been let in", by_member)
-    proved require kept_by_member
-
-    in_turn = sign_ups.all_changes(before.sign_ups, (_, old_row, new_row) => {
-      turn = new_row?.turn else return true
-      if old_row is some(was) { turn == was.turn } else { before.next_turn <= turn < next_turn }
-    })
-
-    kept_in_turn =
-      tx.keeps_rule("nobody jumps the queue", in_turn and before.next_turn <= next_turn)
-    proved require kept_in_turn
-
-    // So a new sign-up is behind every one that was there before it.
-    if not tx.skips_proof {
-      proved require if before.is_valid() { after.has_new_sign_ups_last(before) }
-    }
-
-    in_time = sign_ups.all_changes(before.sign_ups, ((hike_id, _), _, _) => {
-      hikes.get(hike_id) is some(hike) and hike.is_open(tx.now)
-    })
-
-    kept_in_time = tx.keeps_rule("sign-ups only change while their hike is open", in_time)
-    proved require kept_in_time
-
-    is_really_out = out_of_club.all_changes(before.out_of_club, (member_id, _, new_row) => {
-      (new_row is not none) == people.is_out(tx.members, member_id)
-    })
-
-    follows_owner = holds.all_changes(before.holds, ((_, member_id), _, new_row) => {
-      (new_row is not none) == out_of_club.has(member_id)
-    })
-
-    kept_follows_owner = tx.keeps_rule(
-      "a hold starts when its owner is out, and ends when they're back",
-      is_really_out and follows_owner,
-    )
-    proved require kept_follows_owner
-
-    held_in_time = holds.all_changes(before.holds, ((hike_id, _), _, _) => {
-      hikes.get(hike_id) is some(hike) and hike.is_open(tx.now)
-    })
-
-    kept_held_in_time = tx.keeps_rule("holds only change while their hike is open", held_in_time)
-    proved require kept_held_in_time
-
-    seated_in_time = rides.all_changes(before.rides, (hike_id, _, _) => {
-      hikes.get(hike_id) is some(hike) and hike.is_open(tx.now)
-    })
-
-    kept_seated_in_time = tx.keeps_rule("cars only change while their hike is open", seated_in_time)
-    proved require kept_seated_in_time
-
-    asked_in_time = swaps.all_changes(before.swaps, (hike_id, _, _) => {
-      hikes.get(hike_id) is some(hike) and hike.is_open(tx.now)
-    })
-
-    kept_asked_in_time =
-      tx.keeps_rule("requests only change while their hike is open", asked_in_time)
-    proved require kept_asked_in_time
-
-    asked_in_person = swaps.all_changes(before.swaps, (hike_id, _, _) => {
-      earlier = before.swaps_on(hike_id)
-      after.swaps_on(hike_id).all(swap => swap.asker.rider_id == tx.user_id or earlier.has(swap))
-    })
-
-    only_own_count =
-      asked_at.all_changes(before.asked_at, ((_, member_id), _, _) => member_id == tx.user_id)
-    kept_asked_in_person =
-      tx.keeps_rule("nobody asks for a swap in another's name", asked_in_person and only_own_count)
-    proved require kept_asked_in_person
-
-    only_added = events.all_old_rows(before.events, _ => false)
-    kept_only_added = tx.keeps_rule("a hike's history is never rewritten", only_added)
-    proved require kept_only_added
-
-    is_signed = events.all_changes(before.events, (_, _, new_row) => {
-      event = new_row else return true
-      event.actor_id == tx.user_id and event.at == tx.now
-    })
-
-    kept_is_signed =
-      tx.keeps_rule("a new line of history says who made the change, and when", is_signed)
-    proved require kept_is_signed
-
-    is_true = events.all_changes(before.events, ((hike_id, _), _, new_row) => {
-      event = new_row else return true
-      if event.deed is :moved(id) and before.driver_of(hike_id, tx.user_id) == id { return false }
-      whose = if event.deed is :put_on_hold(id) | :took_off_hold(id) { id } else { tx.user_id }
-      was_done(event.deed, before.facts(hike_id, whose), after.facts(hike_id, whose))
-    })
-
-    kept_is_true = tx.keeps_rule("a new line of history says what was really done", is_true)
-    proved require kept_is_true
-
-    offers_recorded = sign_ups.all_changes(before.sign_ups, ((hike_id, _), old_row, new_row) => {
-      old_row?.choice.travel == new_row?.choice.travel
-        or events.count_under(hike_id) > before.events.count_under(hike_id)
-    })
-
-    limits_recorded = hikes.all_changes(before.hikes, (hike_id, old_row, new_row) => {
-      old_row?.details.limit == new_row?.details.limit
-        or events.count_under(hike_id) > before.events.count_under(hike_id)
-    })
-
-    holds_recorded = holds.all_changes(before.holds, ((hike_id, _), _, _) => {
-      events.count_under(hike_id) > before.events.count_under(hike_id)
-    })
-
-    rides_recorded = rides.all_changes(before.rides, (hike_id, _, _) => {
-      events.count_under(hike_id) > before.events.count_under(hike_id)
-    })
-
-    kept_recorded = tx.keeps_rule(
-      "a change that can move people adds a line of history",
-      offers_recorded and limits_recorded and holds_recorded and rides_recorded,
-    )
-    proved require kept_recorded
-
-    meetings_recorded = hikes.all_changes(before.hikes, (hike_id, old_row, new_row) => {
-      meets_as_before(old_row, new_row)
-        or events.count_under(hike_id) > before.events.count_under(hike_id)
-    })
-
-    kept_meetings_recorded =
-      tx.keeps_rule("moving or canceling a hike adds a line of history", meetings_recorded)
-    proved require kept_meetings_recorded
-
-    is_noted = hikes.all_changes(before.hikes, (hike_id, old_row, new_row) => {
-      old_row is none
-        or meets_as_before(old_row, new_row)
-        or holds.all().under(hike_id).keys().all(key => missed.has((key.1, hike_id)))
-    })
-
-    stays_noted = missed.all_changes(before.missed, ((member_id, _), _, new_row) => {
-      new_row is not none or not out_of_club.has(member_id)
-    })
-
-    kept_noted = tx.keeps_rule(
-      "news of a move or a cancellation is kept for those on hold, until they're back",
-      is_noted and stays_noted,
-    )
-    proved require kept_noted
+    rules_of_who_may(before, after, edit tx)
+    rules_of_turns(before, after, edit tx)
+    rules_of_closed_hikes(before, after, edit tx)
+    rules_of_holds(before, after, edit tx)
+    rules_of_true_history(before, after, edit tx)
+    rules_of_whole_history(before, after, edit tx)
   }
 
   // This also runs at a start, on any rows that another release saved.
@@ -443,6 +265,75 @@ spec fn State.is_valid(self) -> Bool {
 
 pub proof fn a_new_state_is_valid() { claim State {}.is_valid() }
 
+// ## Rules: who may change what
+//
+// Each `keeps_rule` tests its rule on every save, and the `proved require` has it proved too.
+
+fn rules_of_who_may(before: State, after: State, edit tx: Tx) {
+  is_leader = tx.role >= Role.leader.rank()
+
+  own_name = after.names.all_changes(before.names, (id, _, _) => id == tx.user_id)
+  kept_name = tx.keeps_rule("only a leader can set someone else's name", own_name or is_leader)
+  proved require kept_name
+
+  own_phone = after.phones.all_changes(before.phones, (id, _, _) => id == tx.user_id)
+  kept_phone = tx.keeps_rule("nobody changes someone else's phone number", own_phone)
+  proved require kept_phone
+
+  own_post = after.hikes.all_new_values(
+    before.hikes,
+    hike => hike.leader_id,
+    id => id == tx.user_id and is_leader,
+  )
+  kept_post = tx.keeps_rule("only a leader posts a hike, and in their own name", own_post)
+  proved require kept_post
+
+  own_hike = after.hikes.all_old_rows(before.hikes, hike => {
+    (hike.leader_id == tx.user_id and is_leader) or tx.role >= Role.admin.rank()
+  })
+
+  kept_hike = tx.keeps_rule("only its leader or an admin changes a hike", own_hike)
+  proved require kept_hike
+
+  own_offer = after.sign_ups.all_changes(before.sign_ups, ((_, id), _, _) => id == tx.user_id)
+  kept_offer = tx.keeps_rule("nobody changes another member's sign-up or seat offer", own_offer)
+  proved require kept_offer
+
+  by_member =
+    after.sign_ups.all_changes(before.sign_ups, (_, _, _) => tx.role >= Role.member.rank())
+  kept_member = tx.keeps_rule("nobody signs up until they've been let in", by_member)
+  proved require kept_member
+
+  own_swap = after.swaps.all_changes(before.swaps, (hike_id, _, _) => {
+    earlier = before.swaps_on(hike_id)
+    after.swaps_on(hike_id).all(swap => swap.asker.rider_id == tx.user_id or earlier.has(swap))
+  })
+
+  kept_swap = tx.keeps_rule("nobody asks for a swap in another's name", own_swap)
+  proved require kept_swap
+
+  own_count = after.asked_at.all_changes(before.asked_at, ((_, id), _, _) => id == tx.user_id)
+  kept_count = tx.keeps_rule("nobody changes another member's count of requests", own_count)
+  proved require kept_count
+}
+
+// ## Rules: the order of sign-up
+
+fn rules_of_turns(before: State, after: State, edit tx: Tx) {
+  in_turn = after.sign_ups.all_changes(before.sign_ups, (_, old_row, new_row) => {
+    turn = new_row?.turn else return true
+    if old_row is some(was) { turn == was.turn } else { before.next_turn <= turn < after.next_turn }
+  })
+
+  kept = tx.keeps_rule("nobody jumps the queue", in_turn and before.next_turn <= after.next_turn)
+  proved require kept
+
+  // So a new sign-up is behind every one that was there before it.
+  if not tx.skips_proof {
+    proved require if before.is_valid() { after.has_new_sign_ups_last(before) }
+  }
+}
+
 spec fn State.has_new_sign_ups_last(self, before: State) -> Bool {
   every key: (Text, Text) {
     if @sign_ups.row(key) is some(added) and before.sign_ups.row(key) is none {
@@ -453,45 +344,158 @@ spec fn State.has_new_sign_ups_last(self, before: State) -> Bool {
   }
 }
 
+// ## Rules: a hike that has closed stays as it was
+
+fn rules_of_closed_hikes(before: State, after: State, edit tx: Tx) {
+  was_open = after.hikes.all_old_rows(before.hikes, hike => hike.is_open(tx.now))
+  kept_hikes = tx.keeps_rule("a hike that has set off or been canceled doesn't change", was_open)
+  proved require kept_hikes
+
+  sign_ups =
+    after.sign_ups.all_changes(before.sign_ups, (key, _, _) => after.is_open(key.0, tx.now))
+  kept_sign_ups = tx.keeps_rule("sign-ups only change while their hike is open", sign_ups)
+  proved require kept_sign_ups
+
+  holds = after.holds.all_changes(before.holds, (key, _, _) => after.is_open(key.0, tx.now))
+  kept_holds = tx.keeps_rule("holds only change while their hike is open", holds)
+  proved require kept_holds
+
+  cars = after.rides.all_changes(before.rides, (id, _, _) => after.is_open(id, tx.now))
+  kept_cars = tx.keeps_rule("cars only change while their hike is open", cars)
+  proved require kept_cars
+
+  swaps = after.swaps.all_changes(before.swaps, (id, _, _) => after.is_open(id, tx.now))
+  kept_swaps = tx.keeps_rule("requests only change while their hike is open", swaps)
+  proved require kept_swaps
+}
+
+fn State.is_open(self, hike_id: Str, now: Moment) -> Bool {
+  @hikes.get(hike_id) is some(hike) and hike.is_open(now)
+}
+
+// ## Rules: those who are out of the club
+
+fn rules_of_holds(before: State, after: State, edit tx: Tx) {
+  is_really_out = after.out_of_club.all_changes(before.out_of_club, (id, _, new_row) => {
+    (new_row is not none) == people.is_out(tx.members, id)
+  })
+
+  follows_owner = after.holds.all_changes(before.holds, ((_, id), _, new_row) => {
+    (new_row is not none) == after.out_of_club.has(id)
+  })
+
+  kept_holds = tx.keeps_rule(
+    "a hold starts when its owner is out, and ends when they're back",
+    is_really_out and follows_owner,
+  )
+  proved require kept_holds
+
+  is_noted = after.hikes.all_changes(before.hikes, (hike_id, old_row, new_row) => {
+    old_row is none
+      or meets_as_before(old_row, new_row)
+      or after.holds.all().under(hike_id).keys().all(key => after.missed.has((key.1, hike_id)))
+  })
+
+  stays_noted = after.missed.all_changes(before.missed, ((id, _), _, new_row) => {
+    new_row is not none or not after.out_of_club.has(id)
+  })
+
+  kept_news = tx.keeps_rule(
+    "news of a move or a cancellation is kept for those on hold, until they're back",
+    is_noted and stays_noted,
+  )
+  proved require kept_news
+}
+
 fn meets_as_before(before: Hike?, after: Hike?) -> Bool {
   before?.details.starts == after?.details.starts
     and before?.details.meeting_place == after?.details.meeting_place
     and before?.cancel_reason == after?.cancel_reason
 }
 
-// What a line of history is about: a hike, and one person's sign-up for it.
-data Facts { hike: Hike?, travel: Travel?, is_held: Bool, driver_id: Text?, to_answer: List<Swap> }
+// ## Rules: the history is true
 
-fn State.facts(self, hike_id: Str, member_id: Str) -> Facts {
-  Facts {
-    hike: @hikes.get(hike_id),
-    travel: @sign_ups.get((hike_id, member_id))?.choice.travel,
-    is_held: @holds.has((hike_id, member_id)),
-    driver_id: @saved_rides(hike_id).get(member_id),
-    to_answer: @swaps_on(hike_id).filter(swap => swap.asked.rider_id == member_id),
-  }
+fn rules_of_true_history(before: State, after: State, edit tx: Tx) {
+  only_added = after.events.all_old_rows(before.events, _ => false)
+  kept_old = tx.keeps_rule("a hike's history is never rewritten", only_added)
+  proved require kept_old
+
+  is_signed = after.events.all_changes(before.events, (_, _, new_row) => {
+    event = new_row else return true
+    event.actor_id == tx.user_id and event.at == tx.now
+  })
+
+  kept_signed = tx.keeps_rule("a new line of history says who made the change, and when", is_signed)
+  proved require kept_signed
+
+  is_true = after.events.all_changes(before.events, ((hike_id, _), _, new_row) => {
+    event = new_row else return true
+    was_done(event.deed, tx.user_id, hike_id, before, after)
+  })
+
+  kept_true = tx.keeps_rule("a new line of history says what was really done", is_true)
+  proved require kept_true
 }
 
-fn was_done(deed: Deed, before: Facts, after: Facts) -> Bool {
-  hike = after.hike else return false
-  was = before.hike else return deed is :posted(travel) and after.travel == travel
+fn was_done(deed: Deed, actor_id: Str, hike_id: Str, before: State, after: State) -> Bool {
+  hike = after.hikes.get(hike_id) else return false
+  old_travel = before.sign_ups.get((hike_id, actor_id))?.choice.travel
+  new_travel = after.sign_ups.get((hike_id, actor_id))?.choice.travel
+  new_driver = after.saved_rides(hike_id).get(actor_id)
+  was = before.hikes.get(hike_id) else return deed is :posted(travel) and new_travel == travel
   match deed {
     :posted(_) => false
-    :signed_up(travel) => before.travel is none and after.travel == travel
+    :signed_up(travel) => old_travel is none and new_travel == travel
     :changed_travel(travel) =>
-      before.travel is some(earlier) and earlier != travel and after.travel == travel
-    :withdrew(travel) => before.travel == travel and after.travel is none
+      old_travel is some(earlier) and earlier != travel and new_travel == travel
+    :withdrew(travel) => old_travel == travel and new_travel is none
     :changed_limit(limit) => was.details.limit != limit and hike.details.limit == limit
     :changed_meeting => was.details.starts != hike.details.starts
       or was.details.meeting_place != hike.details.meeting_place
     :canceled => was.cancel_reason is none and hike.cancel_reason is not none
-    :put_on_hold(_) => not before.is_held and after.is_held
-    :took_off_hold(_) => before.is_held and not after.is_held
-    :moved(driver_id) => after.driver_id == driver_id
-    :swapped(asker_id) => before.to_answer.any(
-      swap => swap.asker.rider_id == asker_id and after.driver_id == swap.asker.driver_id
-    )
+    :put_on_hold(id) => not before.holds.has((hike_id, id)) and after.holds.has((hike_id, id))
+    :took_off_hold(id) => before.holds.has((hike_id, id)) and not after.holds.has((hike_id, id))
+
+    // The old car is the one that was shown, since an older hike has none saved.
+    :moved(driver_id) =>
+      before.lineup(hike_id, was).rides.get(actor_id) != driver_id and new_driver == driver_id
+    :swapped(asker_id) => before.swaps_on(hike_id).any(swap => {
+      swap.asked.rider_id == actor_id
+        and swap.asker.rider_id == asker_id
+        and new_driver == swap.asker.driver_id
+    })
     :left_car(driver_id) =>
-      before.travel is some(:driver(_)) and after.travel == :rider and after.driver_id == driver_id
+      old_travel is some(:driver(_)) and new_travel == :rider and new_driver == driver_id
   }
+}
+
+// ## Rules: the history misses nothing
+
+fn rules_of_whole_history(before: State, after: State, edit tx: Tx) {
+  offers = after.sign_ups.all_changes(before.sign_ups, ((id, _), old_row, new_row) => {
+    old_row?.choice.travel == new_row?.choice.travel or has_new_line(before, after, id)
+  })
+
+  limits = after.hikes.all_changes(before.hikes, (id, old_row, new_row) => {
+    old_row?.details.limit == new_row?.details.limit or has_new_line(before, after, id)
+  })
+
+  holds = after.holds.all_changes(before.holds, ((id, _), _, _) => has_new_line(before, after, id))
+  cars = after.rides.all_changes(before.rides, (id, _, _) => has_new_line(before, after, id))
+  kept_moves = tx.keeps_rule(
+    "a change that can move people adds a line of history",
+    offers and limits and holds and cars,
+  )
+  proved require kept_moves
+
+  meetings = after.hikes.all_changes(before.hikes, (id, old_row, new_row) => {
+    meets_as_before(old_row, new_row) or has_new_line(before, after, id)
+  })
+
+  kept_meetings = tx.keeps_rule("moving or canceling a hike adds a line of history", meetings)
+  proved require kept_meetings
+}
+
+fn has_new_line(before: State, after: State, hike_id: Str) -> Bool {
+  after.events.count_under(hike_id) > before.events.count_under(hike_id)
 }

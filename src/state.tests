@@ -231,6 +231,17 @@ test "a line about a move names the rider's own new car" {
   expect found == if is_true { allowed } else { "a new line of history says what was really done" }
 }
 
+test "a line about a move can't name the car that the rider was shown in, though none was saved" {
+  var before = sample_state()
+  before.sign_ups.put(("ridge", "bo"), SignUp { turn: -1, choice: Choice {} })
+  found = verdict_from(before, "bo", :member, 1, db => {
+    seat_bo(edit db)
+    add_line(edit db, "ridge", "bo", :moved("ann"))
+  })
+
+  expect found == "a new line of history says what was really done"
+}
+
 test "a line about a car left at home needs an offer that has ended, and names the new car" {
   (was, now) = (each(Travel.driver(1), Travel.rider), each(Travel.driver(1), Travel.rider))
   named = each("ann", "lee")
@@ -263,6 +274,11 @@ test "nobody asks for a swap in another's name" {
   rule = "nobody asks for a swap in another's name"
   expect verdict("cy", :member, db => ask_bo(edit db)) == allowed
   expect verdict(each("bo", "ann", "lee"), :admin, db => ask_bo(edit db)) == rule
+}
+
+test "nobody changes another member's count of requests" {
+  rule = "nobody changes another member's count of requests"
+  expect verdict("cy", :member, db => db.asked_at.put(("ridge", "cy"), [march(1)])) == allowed
   expect verdict("bo", :member, db => db.asked_at.put(("ridge", "cy"), [march(1)])) == rule
 }
 
