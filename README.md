@@ -90,7 +90,7 @@ The rest of "everyone who's going is in the club" is only tested: which accounts
 - Everything that the page shows, including its other forecasts, which hikes are listed, and which numbers are links. That People shows whole addresses (24) and roles is tested in Chromium, at a sample of widths from 320 to 1,400 pixels.
 - Counting a member's 20 changes in a day. The proofs above take that count as given.
 - The rest of the mail: sending it, its words, that a change queues no other news, and all mail about cars and requests, or about a place that a hold gives or costs. Every mail about a hike is checked before it's sent, to see that it's still true and that its reader is still in the club. That those checks are made is proved, and that they're right is only tested.
-- Who sees email addresses (15). The compiler does check that only src/people.stet and src/hike_mail.stet can look up an account, and it's proved that a mail about a hike looks up only its reader's.
+- Who sees email addresses (15). The compiler does check that only src/people.stet and src/hike_mail_sender.stet can look up an account, and it's proved that a mail about a hike looks up only its reader's.
 - That people do see the numbers that they may, that no change copies a number or an address to where others see it, and that no change gives away someone else's request to swap.
 - That visitors are refused, and who may invite, let in, disable or give roles.
 - That a name that's taken is refused, and no other (17).

@@ -10,7 +10,7 @@ limits src/main.stet
   // So that no mutation can excuse itself from the proofs of the saved rules.
   nobody may use saved_state.Tx.skip_proof
   // An account has its owner's email address, so few modules may look one up.
-  only src/people, src/hike_mail, deps/server may use members.Members
+  only src/people, src/hike_mail_sender, deps/server may use members.Members
 
 // The sites that the page may load from or send to. It checks each address against this as it runs (stet doc NEEDS, Pages).
 limits site

@@ -95,7 +95,12 @@ pub fn lineup(db: State, viewer: Member, hike_id: Str) -> Lineup {
   db.lineup(hike_id, hike(db, viewer, hike_id))
 }
 
-pub fn queue_and_lineup(db: State, _viewer: Member, hike_id: Str, found: Hike) -> (List<Walker>, Lineup) {
+pub fn queue_and_lineup(
+  db: State,
+  _viewer: Member,
+  hike_id: Str,
+  found: Hike,
+) -> (List<Walker>, Lineup) {
   db.queue_and_lineup(hike_id, found)
 }
 

@@ -17,6 +17,7 @@ import ../share/seating { Travel, Walker }
 import ./account
 import ./empty_cars
 import ./hike_mail { News }
+import ./hike_mail_words { stock_text }
 import ./hikes { HikePage }
 import ./history
 import ./leading { NewHike }
@@ -300,7 +301,8 @@ fn mail_linking_to(path: Str, act: fn()) -> List<Text> {
   var sent = List<Text>()
   for name in mail_readers {
     for body in mail_to(name, since) {
-      news = News.all.first_where(it => body.contains(it.text)) else panic("it has other news")
+      news =
+        News.all.first_where(it => body.contains(stock_text(it))) else panic("it has other news")
       expect body.contains("https://app.example{path}")
       expect not body.contains("@") and not body.cut_text("https:").0.bytes.any(it => it.is_digit())
 

@@ -5,6 +5,7 @@ import server/rules
 import ../share/hike { Deed }
 import ./hike_mail
 import ./history
+import ./missed_news
 import ./people
 import ./state { database, State }
 
@@ -31,7 +32,7 @@ pub fn follow_account(edit db: State, edit tx: Tx, member_id: Str) {
 
   // They're told what they missed if, and only if, this brings them back.
   claim (is_marked_out(old db, member_id) and not is_marked_out(db, member_id))
-    == (any hike_mail.tell_missed(_, _, id) returned _ { id == member_id })
+    == (any missed_news.tell_missed(_, _, id) returned _ { id == member_id })
 
   is_out = people.is_out(tx.members, member_id)
   if db.out_of_club.has(member_id) == is_out { return }
@@ -40,7 +41,7 @@ pub fn follow_account(edit db: State, edit tx: Tx, member_id: Str) {
     db.out_of_club.put(member_id, ())
   } else {
     db.out_of_club.remove(member_id)
-    hike_mail.tell_missed(edit db, edit tx, member_id)
+    missed_news.tell_missed(edit db, edit tx, member_id)
   }
 
   coming = db.hikes.all_by(it => it.starts).after(tx.now).keys()

@@ -6,6 +6,7 @@ import ../share/seating { Travel }
 import ./access
 import ./hike_mail
 import ./history
+import ./missed_news
 import ./roles { Role }
 import ./sign_ups { Meeting }
 import ./state { Hike, State }
@@ -94,8 +95,7 @@ export mutation update(
 
   if Meeting(id, edited) != Meeting(id, saved.details) {
     history.record(edit db, edit tx, leader, id, :changed_meeting)
-    hike_mail.tell(edit tx, access.queue(db, leader, id), id, :new_meeting)
-    hike_mail.keep_for_those_on_hold(edit db, id)
+    missed_news.tell_or_keep(edit db, edit tx, id, :new_meeting)
   }
 
   edited
@@ -132,8 +132,7 @@ export mutation cancel(
   hike.cancel_reason = reason
   db.hikes.put(id, hike)
   history.record(edit db, edit tx, leader, id, :canceled)
-  hike_mail.tell(edit tx, access.queue(db, leader, id), id, :canceled)
-  hike_mail.keep_for_those_on_hold(edit db, id)
+  missed_news.tell_or_keep(edit db, edit tx, id, :canceled)
 }
 
 const has_passed = "That time has already passed."

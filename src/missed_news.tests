@@ -9,7 +9,7 @@ import ./helpers {
   held_mail_after, id_of, invited, lines_of, mail_after, mail_on_any_hike_after, mail_to, member,
   ride, ridge_walk, seating_of, signed_in, update_hike, wait_until_it_sets_off,
 }
-import ./hike_mail { News }
+import ./hike_mail_words { stock_text }
 import ./hikes
 import ./leading { NewHike }
 import ./main { play }
@@ -149,7 +149,9 @@ type Happenings = List<Happening> where 30 <= it.size <= 40
 
 fn news_of(hike: Str, name: Str, since: Checkpoint) -> List<Text> {
   bodies = mail_to(name, since).filter(body => body.contains("/hikes/{hike}"))
-  bodies.flat_map(body => News.all.filter(it => body.contains(it.text)).map(it => Text(it.name)))
+  bodies.flat_map(
+    body => News.all.filter(it => body.contains(stock_text(it))).map(it => Text(it.name))
+  )
 }
 
 fn in_club(admin: TestClient) -> List<Text> {

@@ -4,7 +4,7 @@ import server/http
 import ./account
 import ./account_mail
 import ./empty_cars
-import ./hike_mail
+import ./hike_mail_sender
 import ./hikes
 import ./history
 import ./leading
@@ -36,7 +36,7 @@ pub fn add(edit router: backend.Router) {
   backend.add_sign_out(edit router, database)
   router.background(() => account_mail.send_codes(database))
   router.background(() => account_mail.send_links(database))
-  router.background(() => hike_mail.send_queued())
+  router.background(() => hike_mail_sender.send_queued())
 }
 
 // Says who sent each request.
