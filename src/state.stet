@@ -240,6 +240,13 @@ pub State is saved_state.Stored {
     rules_of_holds(before, after, edit tx)
     rules_of_true_history(before, after, edit tx)
     rules_of_whole_history(before, after, edit tx)
+
+    // It follows that a new sign-up is behind every one that was there before it. This stays here
+    // because a function only hands its helpers' `proved require` lines on to its callers, the
+    // mutations, if it has one of its own.
+    if not tx.skips_proof {
+      proved require if before.is_valid() { after.has_new_sign_ups_last(before) }
+    }
   }
 
   // This also runs at a start, on any rows that another release saved.
@@ -327,11 +334,6 @@ fn rules_of_turns(before: State, after: State, edit tx: Tx) {
 
   kept = tx.keeps_rule("nobody jumps the queue", in_turn and before.next_turn <= after.next_turn)
   proved require kept
-
-  // So a new sign-up is behind every one that was there before it.
-  if not tx.skips_proof {
-    proved require if before.is_valid() { after.has_new_sign_ups_last(before) }
-  }
 }
 
 spec fn State.has_new_sign_ups_last(self, before: State) -> Bool {
