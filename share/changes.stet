@@ -45,11 +45,14 @@ pub fn arrivals(before: Lineup, after: Lineup) -> List<Car> {
   cars.filter(car => not car.riders.is_empty())
 }
 
-// Those of these people who were already going, and now have another driver or other riders.
-pub fn with_new_companions(going: [Walker], before: Lineup, after: Lineup) -> List<Walker> {
-  going.filter(
-    it => before.plan.is_going(it.id) and before.companion_ids(it.id) != after.companion_ids(it.id)
-  )
+// Those who were already going, and now have another driver or other riders.
+pub fn with_new_companions(before: Lineup, after: Lineup) -> List<Walker> {
+  after.plan.riders.filter(it => has_new_companions(it.id, before, after))
+    + after.plan.drivers.filter(it => has_new_companions(it.id, before, after))
+}
+
+fn has_new_companions(id: Str, before: Lineup, after: Lineup) -> Bool {
+  before.plan.is_going(id) and before.companion_ids(id) != after.companion_ids(id)
 }
 
 // The waiting people who would go if one more driver signed up. The driver takes a place too.

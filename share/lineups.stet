@@ -109,6 +109,9 @@ pub fn Lineup.drives_alone(self, id: Str) -> Bool {
   @plan.drivers.any(it => it.id == id) and @riders_with(id).is_empty()
 }
 
+// The cars once this is who's going, with riders keeping theirs as far as they can.
+pub fn Lineup.with_plan(self, take plan: Plan) -> Lineup { seat(plan, @rides) }
+
 pub fn Lineup.with_ride(self, rider_id: Str, driver_id: Str) -> Lineup {
   claim result.plan == @plan and is_one_ride_apart(@rides, result.rides, rider_id, driver_id)
 

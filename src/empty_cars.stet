@@ -6,7 +6,7 @@ import ../share/empty_car_promises { has_moved_just, may_leave_car, now_rides }
 import ../share/lineups { Lineup }
 import ../share/seating { Walker }
 import ./access
-import ./history { lineup_in, plan_in }
+import ./outcomes { lineup_in, plan_in }
 import ./roles { Role }
 import ./sign_ups
 import ./state { State }
@@ -37,7 +37,7 @@ export mutation ride_instead(
   claim if succeeds { has_only_ended_offer(old db, db, hike_id, user.id) }
   claim if succeeds {
     rides = shown.with_ride(user.id, driver_id).rides
-    history.has_saved(old db, db, hike_id, Lineup { plan: plan_in(db, hike_id), rides })
+    outcomes.has_saved(old db, db, hike_id, Lineup { plan: plan_in(db, hike_id), rides })
   }
 
   // In the lists that everyone then sees, the same people go and wait, and nobody else has moved.
@@ -71,8 +71,8 @@ export mutation ride_instead(
   }
 
   proof the_lists_follow(old db, db, hike_id, before, after, user.id, driver_id)
-  history.save_lineup(edit db, edit tx, hike_id, :left_car(driver_id), before, after)
-  prove history.has_saved(old db, db, hike_id, after)
+  outcomes.save(edit db, edit tx, hike_id, :left_car(driver_id), before, after)
+  prove outcomes.has_saved(old db, db, hike_id, after)
 }
 
 const only_drivers = "Only a driver who's going can leave their car at home."

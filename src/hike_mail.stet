@@ -41,35 +41,42 @@ pub Notices is jobs.Queue {
   Value = Notice
 }
 
-// The mail is queued as part of the change, so a crash can't save one without the other. Whoever
-// made the change already knows, unless `tells_actor` says otherwise. News of a change of car needs
-// the new `lineup`.
-pub fn tell(
-  edit tx: Tx,
-  walkers: [Walker],
-  hike_id: Str,
-  news: News,
-  lineup: Lineup? = none,
-  tells_actor: Bool = false,
-) {
+pub fn tell(edit tx: Tx, walkers: [Walker], hike_id: Str, news: News) {
   // Just these people get a notice, and it has this news.
   claim before queue_notice(_, notice) {
     notice.hike_id == hike_id
       and notice.news == news
-      and (tells_actor or notice.member_id != old tx.user_id)
       and walkers.any(it => it.id == notice.member_id)
   }
 
   claim every walker in walkers {
-    (walker.id == old tx.user_id and not tells_actor)
-      or any queue_notice(_, notice) returned _ { notice.member_id == walker.id }
+    any queue_notice(_, notice) returned _ { notice.member_id == walker.id }
   }
 
   for walker in walkers {
-    if tells_actor or walker.id != tx.user_id {
-      companion_ids = lineup?.companion_ids(walker.id) else []
-      queue_notice(edit tx, Notice { member_id: walker.id, hike_id, news, companion_ids })
-    }
+    queue_notice(edit tx, Notice { member_id: walker.id, hike_id, news })
+  }
+}
+
+// Tells each rider of their new driver, and each driver of their new riders.
+pub fn tell_of_cars(edit tx: Tx, walkers: [Walker], hike_id: Str, lineup: Lineup) {
+  // Just these people get a notice, and it's about their car.
+  claim before queue_notice(_, notice) {
+    notice.hike_id == hike_id
+      and walkers.any(
+        it => it.id == notice.member_id
+          and notice.news == if it.is_driver() { :new_riders } else { :new_driver }
+      )
+  }
+
+  claim every walker in walkers {
+    any queue_notice(_, notice) returned _ { notice.member_id == walker.id }
+  }
+
+  for walker in walkers {
+    news: News = if walker.is_driver() { :new_riders } else { :new_driver }
+    companion_ids = lineup.companion_ids(walker.id)
+    queue_notice(edit tx, Notice { member_id: walker.id, hike_id, news, companion_ids })
   }
 }
 
@@ -91,6 +98,7 @@ pub fn tell_of_swap(edit tx: Tx, hike_id: Str, news: News, swap: Swap) {
   })
 }
 
+// A notice is saved with the change that it's about, so a crash can't keep one without the other.
 pub fn queue_notice(edit tx: Tx, notice: Notice) {
   Notices {}.add(edit tx, notice.member_id, notice)
 }
@@ -128,9 +136,12 @@ pub fn is_still_true(db: State, notice: Notice, now: Moment) -> Bool {
 // Whether the mutation that asks has given this news to these people, and to nobody else.
 pub spec fn has_told_just(walkers: [Walker], hike_id: Str, news: News) -> Bool {
   (any tell(_, told, id, given) returned _ { given == news and told == walkers and id == hike_id })
-    and every tell(_, told, id, given, _, tells_actor) returned _ {
-      if given == news and not told.is_empty() {
-        told == walkers and id == hike_id and not tells_actor
-      }
+    and every tell(_, told, id, given) returned _ {
+      if given == news and not told.is_empty() { told == walkers and id == hike_id }
     }
+}
+
+// The same, leaving out whoever made the change.
+pub spec fn has_told_others(walkers: [Walker], hike_id: Str, news: News, actor_id: Str) -> Bool {
+  has_told_just(walkers.filter(it => it.id != actor_id), hike_id, news)
 }

@@ -6,6 +6,7 @@ import ../share/hike { Deed }
 import ./hike_mail
 import ./history
 import ./missed_news
+import ./outcomes
 import ./people
 import ./state { database, State }
 
@@ -63,19 +64,19 @@ fn set_hold(edit db: State, edit tx: Tx, hike_id: Str, member_id: Str, is_held: 
   claim identical(tx.members, (old tx).members) and has_only_followed(old db, db, old tx)
 
   claim if db.is_on_hold(hike_id, member_id) != (old db).is_on_hold(hike_id, member_id) {
-    history.has_kept_cars(old db, db, hike_id)
+    outcomes.has_kept_cars(old db, db, hike_id)
   } else {
     identical(db.rides, (old db).rides)
   }
 
   // The line, and so the mail, names just those who got or lost a place.
   claim every history.add_line(_, _, id, _, moved, _) returned _ {
-    id == hike_id and moved == history.moves_between(old db, db, hike_id)
+    id == hike_id and moved == outcomes.moves_between(old db, db, hike_id)
   }
 
   // Someone who comes back to the waiting list is told so.
   claim if (old db).is_on_hold(hike_id, member_id) and not db.is_on_hold(hike_id, member_id) {
-    waiting = history.plan_in(db, hike_id).waiting.filter(it => it.id == member_id)
+    waiting = outcomes.plan_in(db, hike_id).waiting.filter(it => it.id == member_id)
     hike_mail.has_told_just(waiting, hike_id, :back_and_waiting)
   }
 
@@ -86,24 +87,23 @@ fn set_hold(edit db: State, edit tx: Tx, hike_id: Str, member_id: Str, is_held: 
     return
   }
 
-  before = db.plan(hike_id, hike)
+  before = db.lineup(hike_id, hike)
   if is_held {
     db.holds.put((hike_id, member_id), ())
   } else {
     db.holds.remove((hike_id, member_id))
   }
 
-  after = db.plan(hike_id, hike)
-
+  after = before.with_plan(db.plan(hike_id, hike))
   deed: Deed = if is_held { :put_on_hold(member_id) } else { :took_off_hold(member_id) }
-  history.follow_plan(edit db, edit tx, hike_id, deed, before, after)
+  outcomes.save(edit db, edit tx, hike_id, deed, before, after)
   prove each_hold_has_a_line(old db, db)
   prove each_change_of_cars_has_a_line(old db, db)
   prove each_line_has_a_hold(old db, db)
 
   // Someone who comes back was neither going nor waiting, so they aren't among those who moved.
-  back_with_place = (after.drivers + after.riders).filter(it => it.id == member_id)
-  back_to_wait = after.waiting.filter(it => it.id == member_id)
+  back_with_place = (after.plan.drivers + after.plan.riders).filter(it => it.id == member_id)
+  back_to_wait = after.plan.waiting.filter(it => it.id == member_id)
   hike_mail.tell(edit tx, back_with_place, hike_id, :got_place)
   hike_mail.tell(edit tx, back_to_wait, hike_id, :back_and_waiting)
 }

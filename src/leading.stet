@@ -7,6 +7,7 @@ import ./access
 import ./hike_mail
 import ./history
 import ./missed_news
+import ./outcomes
 import ./roles { Role }
 import ./sign_ups { Meeting }
 import ./state { Hike, State }
@@ -32,7 +33,7 @@ export mutation post(user: User, edit db: State, edit tx: Tx, new_hike: NewHike)
   id = tx.new_id()
   db.hikes.insert(id, Hike { leader_id: leader.id, details })
   sign_ups.add_to_queue(edit db, id, leader.id, Choice { travel })
-  history.record(edit db, edit tx, leader, id, :posted(travel))
+  history.add_line(edit db, edit tx, id, :posted(travel))
   id
 }
 
@@ -68,18 +69,18 @@ export mutation update(
 
   spec earlier = (old db).hikes.row(id)?.details
   claim if succeeds and earlier?.limit != result.limit {
-    history.has_told(id, history.moves_between(old db, db, id))
+    outcomes.has_told(id, outcomes.moves_between(old db, db, id), old tx.user_id)
   }
 
   claim if succeeds and earlier?.limit != result.limit {
-    history.has_kept_cars(old db, db, id)
+    outcomes.has_kept_cars(old db, db, id)
   } else {
     identical(db.rides, (old db).rides)
   }
 
   claim if succeeds
       and (earlier?.starts != result.starts or earlier?.meeting_place != result.meeting_place) {
-    hike_mail.has_told_just(db.queue(id), id, :new_meeting)
+    hike_mail.has_told_others(db.queue(id), id, :new_meeting, old tx.user_id)
   }
 
   leader = access.leader(user)
@@ -87,14 +88,15 @@ export mutation update(
   edited = details.over(saved.details)
   if edited.starts <= tx.now { fail calls.invalid(has_passed, field: "starts") }
 
-  before = access.plan(db, leader, id)
   db.hikes.put(id, Hike { ..saved, details: edited })
   if edited.limit != saved.details.limit {
-    history.record(edit db, edit tx, leader, id, :changed_limit(edited.limit), before)
+    before = db.lineup(id, saved)
+    after = before.with_plan(access.plan(db, leader, id))
+    outcomes.save(edit db, edit tx, id, :changed_limit(edited.limit), before, after)
   }
 
   if Meeting(id, edited) != Meeting(id, saved.details) {
-    history.record(edit db, edit tx, leader, id, :changed_meeting)
+    history.add_line(edit db, edit tx, id, :changed_meeting)
     missed_news.tell_or_keep(edit db, edit tx, id, :new_meeting)
   }
 
@@ -123,7 +125,10 @@ export mutation cancel(
       and db.hikes.row(key) == Hike { ..was, cancel_reason: reason }
   }
 
-  claim if succeeds { hike_mail.has_told_just(db.queue(key), key, :canceled) }
+  claim if succeeds {
+    hike_mail.has_told_others(db.queue(key), key, :canceled, old tx.user_id)
+  }
+
   claim identical(db.rides, (old db).rides)
 
   (leader, id) = (access.leader(user), seen.value.hike_id)
@@ -131,7 +136,7 @@ export mutation cancel(
   seen.check_unchanged(Meeting(id, hike.details))
   hike.cancel_reason = reason
   db.hikes.put(id, hike)
-  history.record(edit db, edit tx, leader, id, :canceled)
+  history.add_line(edit db, edit tx, id, :canceled)
   missed_news.tell_or_keep(edit db, edit tx, id, :canceled)
 }
 

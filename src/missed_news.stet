@@ -5,9 +5,11 @@ import ./hike_mail { News, Notice, is_still_true, queue_notice }
 import ./people
 import ./state { State }
 
-// For a hike that has just been moved or canceled. Everyone on it hears, now or when they're back.
+// For a hike that has just been moved or canceled. Everyone on it hears, now or when they're back,
+// apart from whoever did it.
 pub fn tell_or_keep(edit db: State, edit tx: Tx, hike_id: Str, news: News) {
-  hike_mail.tell(edit tx, db.queue(hike_id), hike_id, news)
+  others = db.queue(hike_id).filter(it => it.id != tx.user_id)
+  hike_mail.tell(edit tx, others, hike_id, news)
   keep_for_those_on_hold(edit db, hike_id)
 }
 

@@ -5,7 +5,7 @@ import server/backend { Tx, User }
 import ../share/lineups { Lineup, Ride, Swap }
 import ./access { Member }
 import ./hike_mail
-import ./history { lineup_in }
+import ./outcomes { lineup_in }
 import ./roles { Role }
 import ./sign_ups
 import ./state { State }
@@ -30,7 +30,7 @@ export mutation move_to(
       and shown.rides.get(user.id) != driver_id
       and shown.has_empty_seat(driver_id))
   claim if succeeds {
-    history.has_saved(old db, db, hike_id, shown.with_ride(user.id, driver_id))
+    outcomes.has_saved(old db, db, hike_id, shown.with_ride(user.id, driver_id))
   }
 
   member = access.member(user)
@@ -41,7 +41,7 @@ export mutation move_to(
   }
 
   after = before.with_ride(member.id, driver_id)
-  history.save_lineup(edit db, edit tx, hike_id, :moved(driver_id), before, after)
+  outcomes.save(edit db, edit tx, hike_id, :moved(driver_id), before, after)
 }
 
 // `wanted` has the other rider's car as the screen showed it, since that's what the asker agrees
@@ -103,7 +103,7 @@ export mutation accept(user: User, edit db: State, edit tx: Tx, hike_id: Text, s
   claim succeeds
     == (found is some(agreed) and agreed.asked.rider_id == user.id and shown.allows(agreed))
   claim if succeeds {
-    found is some(agreed) and history.has_saved(old db, db, hike_id, shown.with_swap(agreed))
+    found is some(agreed) and outcomes.has_saved(old db, db, hike_id, shown.with_swap(agreed))
   }
 
   member = access.member(user)
@@ -112,7 +112,7 @@ export mutation accept(user: User, edit db: State, edit tx: Tx, hike_id: Text, s
 
   before = access.lineup(db, member, hike_id)
   if not before.allows(swap) { fail calls.invalid(has_ended) }
-  history.save_lineup(
+  outcomes.save(
     edit db,
     edit tx,
     hike_id,

@@ -34,7 +34,8 @@ fn saved_cars(db: State) -> List<Text> {
 
 test "a hike that has no saved cars shows the ones that it did, and keeps them from then on" {
   var db = State {}, tx = saved_state.fake_tx("bo", helpers.march(1), 1)
-  db.hikes.insert("ridge", Hike { leader_id: "lee", details: helpers.ridge_walk() })
+  ridge = Hike { leader_id: "lee", details: helpers.ridge_walk() }
+  db.hikes.insert("ridge", ridge)
   ids = ["lee", "bo", "cy", "dee", "eve", "fay", "gus", "hal"]
   for turn, walker in queue_of([2, 0, 2, 0, 0, 3, 0, 0]) {
     db.sign_ups.insert(("ridge", ids[turn]), SignUp {
@@ -45,10 +46,10 @@ test "a hike that has no saved cars shows the ones that it did, and keeps them f
 
   expect saved_cars(db) == ["lee bo dee", "cy eve gus", "fay hal"]
 
-  before = seating.plan(db.queue("ridge"), 8)
+  before = db.lineup("ridge", ridge)
   db.sign_ups.remove(("ridge", "bo"))
-  after = seating.plan(db.queue("ridge"), 8)
-  history.follow_plan(edit db, edit tx, "ridge", :withdrew(:rider), before, after)
+  after = before.with_plan(db.plan("ridge", ridge))
+  outcomes.save(edit db, edit tx, "ridge", :withdrew(:rider), before, after)
   expect saved_cars(db) == ["lee dee", "cy eve gus", "fay hal"]
   expect db.events.all().values().map(it => it.car_changes.size) == [0]
 }

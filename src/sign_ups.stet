@@ -8,7 +8,7 @@ import ../share/changes
 import ../share/hike { Choice, Details }
 import ../share/seating
 import ./access
-import ./history
+import ./outcomes
 import ./roles { Role }
 import ./state { SignUp, State }
 
@@ -68,10 +68,10 @@ export mutation add(user: User, edit db: State, edit tx: Tx, seen: Seen<Meeting>
   }
 
   claim if succeeds {
-    history.has_told(key.0, history.moves_between(old db, db, key.0))
+    outcomes.has_told(key.0, outcomes.moves_between(old db, db, key.0), old tx.user_id)
   }
 
-  claim if succeeds { history.has_kept_cars(old db, db, key.0) }
+  claim if succeeds { outcomes.has_kept_cars(old db, db, key.0) }
 
   (member, hike_id) = (access.member(user), seen.value.hike_id)
   details = access.open_hike(db, member, hike_id, tx.now).details
@@ -85,9 +85,10 @@ export mutation add(user: User, edit db: State, edit tx: Tx, seen: Seen<Meeting>
 
   if not has_changes_left(db, hike_id, member.id, tx.now) { fail calls.invalid(too_many_changes) }
 
-  before = access.plan(db, member, hike_id)
+  before = access.lineup(db, member, hike_id)
   add_to_queue(edit db, hike_id, member.id, choice)
-  history.record(edit db, edit tx, member, hike_id, :signed_up(choice.travel), before)
+  after = before.with_plan(access.plan(db, member, hike_id))
+  outcomes.save(edit db, edit tx, hike_id, :signed_up(choice.travel), before, after)
 }
 
 pub fn add_to_queue(edit db: State, hike_id: Str, member_id: Str, choice: Choice) {
@@ -119,7 +120,7 @@ export mutation change(
       and choice.over(own.choice) succeeds
       and (choice.over(own.choice).travel.spare_seats() <= own.choice.travel.spare_seats()
         or has_changes_left(old db, hike_id, user.id, old tx.now))
-      and history.moves_between(old db, db, hike_id)
+      and outcomes.moves_between(old db, db, hike_id)
         .pushed_out_by(user.id, own.turn, old_plan, limit)
         .is_empty())
   claim if succeeds {
@@ -130,25 +131,25 @@ export mutation change(
   }
 
   claim if succeeds and (old db).sign_ups.row(key)?.choice.travel != result.travel {
-    history.has_told(hike_id, history.moves_between(old db, db, hike_id))
+    outcomes.has_told(hike_id, outcomes.moves_between(old db, db, hike_id), old tx.user_id)
   }
 
   claim if succeeds and (old db).sign_ups.row(key)?.choice.travel != result.travel {
-    history.has_kept_cars(old db, db, hike_id)
+    outcomes.has_kept_cars(old db, db, hike_id)
   } else {
     identical(db.rides, (old db).rides)
   }
 
   // Nobody gets themselves a place at the cost of someone who signed up before them.
   claim if succeeds
-      and history.moves_between(old db, db, hike_id).promoted.any(it => it.id == user.id) {
+      and outcomes.moves_between(old db, db, hike_id).promoted.any(it => it.id == user.id) {
     (old db).sign_ups.row(key) is some(own)
-      and history.moves_between(old db, db, hike_id).bumped.all(it => it.turn >= own.turn)
+      and outcomes.moves_between(old db, db, hike_id).bumped.all(it => it.turn >= own.turn)
   }
 
   // Nobody who's waiting for a full group costs anyone their place.
   claim if succeeds and old_plan.going() >= limit and old_plan.waiting.any(it => it.id == user.id) {
-    history.moves_between(old db, db, hike_id).bumped.is_empty()
+    outcomes.moves_between(old db, db, hike_id).bumped.is_empty()
   }
 
   member = access.member(user)
@@ -156,7 +157,7 @@ export mutation change(
   var saved = access.own_sign_up(db, member, hike_id) else fail calls.invalid(not_signed_up)
   if saved.turn != turn { fail calls.invalid(signed_up_again) }
 
-  (before, old_travel) = (access.plan(db, member, hike_id), saved.choice.travel)
+  (before, old_travel) = (access.lineup(db, member, hike_id), saved.choice.travel)
   saved.choice = choice.over(saved.choice)
   offers_more = saved.choice.travel.spare_seats() > old_travel.spare_seats()
   if offers_more and not has_changes_left(db, hike_id, member.id, tx.now) {
@@ -164,13 +165,15 @@ export mutation change(
   }
 
   db.sign_ups.put((hike_id, member.id), saved)
-  moves = changes.moves(before, access.plan(db, member, hike_id))
-  if not moves.pushed_out_by(member.id, saved.turn, before, details.limit).is_empty() {
+  plan = access.plan(db, member, hike_id)
+  moves = changes.moves(before.plan, plan)
+  if not moves.pushed_out_by(member.id, saved.turn, before.plan, details.limit).is_empty() {
     fail calls.invalid("The group is full and has enough seats, so offer your car if that changes.")
   }
 
   if saved.choice.travel != old_travel {
-    history.record(edit db, edit tx, member, hike_id, :changed_travel(saved.choice.travel), before)
+    after = before.with_plan(plan)
+    outcomes.save(edit db, edit tx, hike_id, :changed_travel(saved.choice.travel), before, after)
   }
 
   saved.choice
@@ -190,19 +193,20 @@ export mutation withdraw(user: User, edit db: State, edit tx: Tx, seen: Seen<Own
   }
 
   claim if succeeds {
-    history.has_told(key.0, history.moves_between(old db, db, key.0))
+    outcomes.has_told(key.0, outcomes.moves_between(old db, db, key.0), old tx.user_id)
   }
 
-  claim if succeeds { history.has_kept_cars(old db, db, key.0) }
+  claim if succeeds { outcomes.has_kept_cars(old db, db, key.0) }
 
   (member, hike_id) = (access.member(user), seen.value.hike_id)
   _ = access.open_hike(db, member, hike_id, tx.now)
   saved = access.own_sign_up(db, member, hike_id) else fail calls.invalid(not_signed_up)
   seen.check_unchanged(OwnSignUp(hike_id, saved))
 
-  before = access.plan(db, member, hike_id)
+  before = access.lineup(db, member, hike_id)
   db.sign_ups.remove((hike_id, member.id))
-  history.record(edit db, edit tx, member, hike_id, :withdrew(saved.choice.travel), before)
+  after = before.with_plan(access.plan(db, member, hike_id))
+  outcomes.save(edit db, edit tx, hike_id, :withdrew(saved.choice.travel), before, after)
 }
 
 pub const not_signed_up = "You aren't signed up for this hike."
