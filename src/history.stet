@@ -3,7 +3,6 @@ import server/backend { Tx, User }
 import ../share/changes { Moves }
 import ../share/hike { CarChange, Deed }
 import ../share/lineups { Car }
-import ../share/seating
 import ./access
 import ./account
 import ./state { Event, State }

@@ -90,7 +90,7 @@ export mutation update(
 
   db.hikes.put(id, Hike { ..saved, details: edited })
   if edited.limit != saved.details.limit {
-    before = db.lineup(id, saved)
+    before = db.lineup(id, saved)  // under the old limit
     after = before.with_plan(access.plan(db, leader, id))
     outcomes.save(edit db, edit tx, id, :changed_limit(edited.limit), before, after)
   }
